@@ -1,0 +1,251 @@
+"""Translates Python's ast into the smaller tree of syntax.stet. The script is never run."""
+import ast
+import importlib.util
+import itertools
+import warnings
+
+from stet import Arm, Expr, Form, Handler, InvalidScript, Jump, LoopBlocks, Script, Span, Statement
+
+SCOPES = (ast.Module, ast.FunctionDef, ast.AsyncFunctionDef, ast.ClassDef)
+
+# A result with records and cases nested much deeper than this can't be returned to Stet.
+MAX_DEPTH = 250
+
+# Python's warnings about a script's style would end up in our own standard error.
+warnings.simplefilter("ignore")
+
+
+def parse(contents):
+    try:
+        source = importlib.util.decode_source(contents)
+        tree = ast.parse(source)
+        translator = Translator(source)
+        scopes = [translator.block(node.body) for node in ast.walk(tree) if isinstance(node, SCOPES)]
+        check_depth(scopes, MAX_DEPTH)
+        return Script(source, scopes)
+    except SyntaxError as error:
+        raise InvalidScript(error.lineno or None, error.msg)
+    except (ValueError, LookupError) as error:  # The bytes don't fit the encoding, or it isn't one for text.
+        raise InvalidScript(None, str(error))
+    except (RecursionError, MemoryError):  # Python's parser reports its own stack's overflow as a MemoryError.
+        raise InvalidScript(None, "it's nested too deeply")
+
+
+def check_depth(values, room):
+    for value in values:
+        if isinstance(value, list):
+            check_depth(value, room)
+        elif not isinstance(value, (Span, str, int)):
+            if room == 0:
+                raise RecursionError
+            check_depth([getattr(value, field) for field in value.__match_args__], room - 1)
+
+
+def expressions_in(node):
+    """Yields the outermost expressions below a node, apart from those in its statements."""
+    for child in ast.iter_child_nodes(node):
+        if isinstance(child, ast.expr):
+            yield child
+        elif not isinstance(child, ast.stmt):
+            yield from expressions_in(child)
+
+
+def operator_name(*operators):
+    return " ".join(type(operator).__name__ for operator in operators)
+
+
+def captures(pattern):
+    names = (getattr(node, "name", None) or getattr(node, "rest", None) for node in ast.walk(pattern))
+    return [name for name in names if name]
+
+
+def always_matches(pattern):
+    match pattern:
+        case ast.MatchAs():
+            return pattern.pattern is None or always_matches(pattern.pattern)
+        case ast.MatchOr():
+            return any(map(always_matches, pattern.patterns))
+    return False
+
+
+def suppresses_exceptions(manager):
+    match manager:
+        case ast.Call(func=ast.Name(id="suppress") | ast.Attribute(attr="suppress")):
+            return True
+    return False
+
+
+class Translator:
+    def __init__(self, source):
+        lines = source.encode().split(b"\n")
+        self.line_starts = list(itertools.accumulate((len(line) + 1 for line in lines), initial=0))
+
+    def span(self, node):
+        start = self.line_starts[node.lineno - 1] + node.col_offset
+        return Span(node.lineno, start, self.line_starts[node.end_lineno - 1] + node.end_col_offset)
+
+    def opaque(self, node, parts=()):
+        return Expr(self.span(node), Form.opaque(list(parts)))
+
+    def binding(self, node, name, parts=()):
+        return Statement.assign([Expr(self.span(node), Form.variable(name))], self.opaque(node, parts))
+
+    def expr(self, node, hidden=frozenset()):
+        """`hidden` has the names that belong to an enclosing lambda or comprehension, and not to the scope."""
+        return Expr(self.span(node), self.form(node, hidden))
+
+    def exprs(self, nodes, hidden=frozenset()):
+        return [self.expr(node, hidden) for node in nodes]
+
+    def form(self, node, hidden):
+        match node:
+            case ast.Name():
+                return Form.opaque([]) if node.id in hidden else Form.variable(node.id)
+            case ast.Constant():
+                # Python refuses to write a very long number in decimal.
+                is_huge = isinstance(node.value, int) and node.value.bit_length() > 64
+                return Form.constant(hex(node.value) if is_huge else ascii(node.value), bool(node.value))
+            case ast.NamedExpr():
+                value = self.expr(node.value, hidden)
+                return Form.opaque([value]) if node.target.id in hidden else Form.walrus(node.target.id, value)
+            case ast.Call():
+                function, *arguments = (self.call_part(part, hidden) for part in expressions_in(node))
+                return Form.call(function, arguments)
+            case ast.BinOp():
+                return self.arithmetic(node, hidden)
+            case ast.ListComp() | ast.SetComp() | ast.DictComp() | ast.GeneratorExp():
+                return self.comprehension(node, hidden)
+            case ast.Lambda():
+                return Form.opaque(self.exprs(expressions_in(node.args), hidden))
+
+        parts = self.exprs(expressions_in(node), hidden)
+        match node:
+            case ast.Attribute():
+                return Form.attribute(*parts, node.attr)
+            case ast.Subscript():
+                return Form.item(*parts)
+            case ast.Compare():
+                return Form.comparison(operator_name(*node.ops), parts)
+            case ast.UnaryOp(op=ast.Not()):
+                return Form.negation(*parts)
+            case ast.UnaryOp():
+                return Form.operation(operator_name(node.op), parts)
+            case ast.BoolOp():
+                return Form.all_of(parts) if isinstance(node.op, ast.And) else Form.any_of(parts)
+            case ast.IfExp():
+                return Form.choice(*parts)
+            case ast.List() | ast.Tuple() | ast.Dict(keys=[]):
+                return Form.collection(parts)
+            case ast.Starred():
+                return Form.starred(*parts)
+        return Form.opaque(parts)
+
+    def arithmetic(self, node, hidden):
+        """Flattens `a + b - c`, which ast nests one level for each operator."""
+        links = []
+        while isinstance(node, ast.BinOp):
+            links.append(node)
+            node = node.left
+        links.reverse()
+        operands = self.exprs([node, *(link.right for link in links)], hidden)
+        return Form.operation(operator_name(*(link.op for link in links)), operands)
+
+    def call_part(self, node, hidden):
+        """A lambda that's passed to a call, as a sort's key is, is taken to run during that call."""
+        if not isinstance(node, ast.Lambda):
+            return self.expr(node, hidden)
+        own = {each.arg for each in ast.walk(node.args) if isinstance(each, ast.arg)}
+        own |= {each.target.id for each in ast.walk(node.body) if isinstance(each, ast.NamedExpr)}
+        return self.opaque(node, [self.expr(node, hidden), self.expr(node.body, hidden | own)])
+
+    def comprehension(self, node, hidden):
+        """Each clause may keep the later ones from running, just as the operands of `and` may."""
+        targets = (each for clause in node.generators for each in ast.walk(clause.target))
+        inside = hidden | {each.id for each in targets if isinstance(each, ast.Name)}
+        clauses = []
+        for clause in node.generators:
+            clauses.append(self.opaque(clause.iter, [self.expr(clause.iter, inside if clauses else hidden)]))
+            clauses += self.exprs(clause.ifs, inside)
+        clauses.append(self.opaque(node, self.exprs(
+            [node.key, node.value] if isinstance(node, ast.DictComp) else [node.elt], inside)))
+        return Form.opaque([Expr(self.span(node), Form.all_of(clauses))])
+
+    def block(self, nodes):
+        return [statement for node in nodes for statement in self.statements(node)]
+
+    def statements(self, node):
+        match node:
+            case ast.Assign():
+                return [Statement.assign(self.exprs(node.targets), self.expr(node.value))]
+            case ast.AnnAssign():
+                return [Statement.assign([self.expr(node.target)], self.expr(node.value))] if node.value else []
+            case ast.AugAssign():
+                update = Form.operation(operator_name(node.op), self.exprs([node.target, node.value]))
+                return [Statement.assign([self.expr(node.target)], Expr(self.span(node), update))]
+            case ast.Delete():
+                return [Statement.delete(self.exprs(node.targets))]
+            case ast.FunctionDef() | ast.AsyncFunctionDef() | ast.ClassDef():
+                return [self.binding(node, node.name, self.exprs(expressions_in(node)))]
+            case ast.Import() | ast.ImportFrom():
+                return [self.binding(node, alias.asname or alias.name.partition(".")[0]) for alias in node.names]
+            case ast.If():
+                return [self.conditional(node)]
+            case ast.Match():
+                arms = [self.case(case) for case in node.cases]
+                return [Statement.evaluate(self.expr(node.subject)), Statement.conditional(arms, [])]
+            case ast.For() | ast.AsyncFor():
+                return [Statement.for_loop(self.expr(node.target), self.expr(node.iter), self.loop_blocks(node))]
+            case ast.While():
+                return [Statement.while_loop(self.expr(node.test), self.loop_blocks(node))]
+            case ast.Try() | ast.TryStar():
+                return self.attempt(node)
+            case ast.With() | ast.AsyncWith():
+                return self.managed(node)
+            case ast.Assert():
+                message = [Statement.evaluate(self.expr(node.msg))] if node.msg else []
+                return [Statement.conditional([Arm(self.expr(node.test), [])], [*message, Statement.jump(Jump.raises)])]
+
+        evaluated = [Statement.evaluate(part) for part in self.exprs(expressions_in(node))]
+        jumps = {ast.Break: Jump.breaks, ast.Continue: Jump.continues, ast.Return: Jump.returns, ast.Raise: Jump.raises}
+        return [*evaluated, Statement.jump(jumps[type(node)])] if type(node) in jumps else evaluated
+
+    def conditional(self, node):
+        """Flattens a chain of elifs, which ast nests one level for each."""
+        arms, rest = [], [node]
+        while len(rest) == 1 and isinstance(rest[0], ast.If):
+            arms.append(Arm(self.expr(rest[0].test), self.block(rest[0].body)))
+            rest = rest[0].orelse
+        return Statement.conditional(arms, self.block(rest))
+
+    def case(self, case):
+        span = self.span(case.pattern)
+        condition = Expr(span, Form.pattern(captures(case.pattern), always_matches(case.pattern)))
+        if case.guard:
+            condition = Expr(span, Form.all_of([condition, self.expr(case.guard)]))
+        return Arm(condition, self.block(case.body))
+
+    def loop_blocks(self, node):
+        return LoopBlocks(node.lineno, self.block(node.body), self.block(node.orelse))
+
+    def attempt(self, node):
+        body = self.block(node.body)
+        if node.handlers:
+            body = [Statement.try_except(body, [self.handler(each) for each in node.handlers], self.block(node.orelse))]
+        return [Statement.try_finally(body, self.block(node.finalbody))] if node.finalbody else body
+
+    def handler(self, node):
+        body = self.block(node.body)
+        if node.name:  # Python deletes the name, however the handler ends.
+            binding = self.binding(node, node.name)
+            body = [binding, Statement.try_finally(body, [Statement.delete(binding.targets)])]
+        return Handler(self.expr(node.type) if node.type else self.opaque(node), node.type is None, body)
+
+    def managed(self, node):
+        body = self.block(node.body)
+        for item in reversed(node.items):
+            manager = item.context_expr
+            if suppresses_exceptions(manager):
+                body = [Statement.try_except(body, [Handler(self.opaque(manager), False, [])], [])]
+            targets = self.exprs([item.optional_vars] if item.optional_vars else [])
+            body = [Statement.assign(targets, self.opaque(manager, [self.expr(manager)])), *body]
+        return body

@@ -1,0 +1,50 @@
+// A Python script, reduced to what decides where its values go. syntax.py answers the port, using
+// Python's own ast module.
+
+// A piece of a Script's `source`, in bytes, and the line on which it starts.
+pub data Span { line: Size, start: Size, end: Size }
+
+pub data Expr { span: Span, form: Form }
+
+pub type Form =
+  | variable(name: Text)
+  | constant(text: Text, is_true: Bool)
+  | attribute(owner: Expr, name: Text)
+  | item(owner: Expr, key: Expr)
+  | call(function: Expr, arguments: List<Expr>)
+  | comparison(operator: Text, operands: List<Expr>)  // The operator is ast's name, such as NotEq.
+  | operation(operator: Text, operands: List<Expr>)
+  | negation(operand: Expr)
+  | all_of(operands: List<Expr>)
+  | any_of(operands: List<Expr>)
+  | choice(condition: Expr, if_true: Expr, if_false: Expr)
+  | walrus(name: Text, value: Expr)
+  | collection(items: List<Expr>)
+  | starred(operand: Expr)
+  | pattern(captures: List<Text>, always_matches: Bool)
+  | opaque(parts: List<Expr>)  // It evaluates its parts, and nothing is known of its value.
+
+pub type Statement =
+  | evaluate(value: Expr)
+  | assign(targets: List<Expr>, value: Expr)
+  | delete(targets: List<Expr>)
+  | conditional(arms: List<Arm>, otherwise: List<Statement>)
+  | for_loop(target: Expr, items: Expr, blocks: LoopBlocks)
+  | while_loop(condition: Expr, blocks: LoopBlocks)
+  | try_except(body: List<Statement>, handlers: List<Handler>, otherwise: List<Statement>)
+  | try_finally(body: List<Statement>, cleanup: List<Statement>)
+  | jump(kind: Jump)
+
+pub type Jump = breaks | continues | returns | raises
+pub data Arm { condition: Expr, body: List<Statement> }
+pub data LoopBlocks { line: Size, body: List<Statement>, otherwise: List<Statement> }
+pub data Handler { caught: Expr, catches_all: Bool, body: List<Statement> }
+
+// The scopes are the bodies of the module and of each function and class in it.
+pub data Script { source: Text, scopes: List<List<Statement>> }
+
+pub data InvalidScript { line: Size?, reason: Text }
+
+pub port Syntax {
+  parse(contents: [u8]) readonly -> Script fails InvalidScript
+}
