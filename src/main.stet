@@ -4,6 +4,7 @@
 import cli
 import io
 import system
+import ./findings
 import ./syntax { InvalidScript, Syntax }
 
 // Finds variables that carry one record's value into the next pass of a loop.
@@ -21,9 +22,13 @@ fn complain(message: Str) -> u8 {
 
 fn check_script(path: Path, name: Str) -> u8 {
   contents = io.read(path) catch e { return complain(e.unquoted()) }
-  _ = Syntax.parse(contents) catch InvalidScript(e) {
+  script = Syntax.parse(contents) catch InvalidScript(e) {
     place = if e.line is some(line) { "{name}:{line}" } else { "{name}" }
     return complain("{place}: can't be read as Python: {e.reason}")
+  }
+
+  for finding in findings.find(script) {
+    Console.print("{name}:{finding.loop_line}: `{finding.variable}` is carried to the next pass")
   }
 
   0

@@ -1,0 +1,67 @@
+// What can be told about an expression just by looking at it.
+import ./syntax { Expr }
+
+// The expressions directly inside this one.
+pub fn parts(expr: Expr) -> List<read Expr> {
+  var found = List<read Expr>()
+  match expr.form {
+    :variable(_) | :constant(_, _) | :pattern(_, _) => {}
+    :attribute(only, _) | :negation(only) | :walrus(_, only) | :starred(only) => found.push(only)
+    :item(owner, key) => found = [owner, key]
+    :choice(condition, if_true, if_false) => found = [condition, if_true, if_false]
+    :call(function, arguments) => {
+      found.push(function)
+      for argument in arguments { found.push(argument) }
+    }
+    :comparison(_, items)
+      | :operation(_, items)
+      | :all_of(items)
+      | :any_of(items)
+      | :collection(items)
+      | :opaque(items) => for item in items { found.push(item) }
+  }
+
+  found
+}
+
+// Whether it's true, for a literal that's always true or always false.
+pub fn fixed_truth(expr: Expr) -> Bool? {
+  match expr.form {
+    :constant(_, is_true) => is_true
+    :pattern(_, true) => true
+    :collection(items) if items.is_empty() => false
+    :collection(items) if items.any(item => item.form is not :starred(_)) => true
+    else => none
+  }
+}
+
+// Whether a loop over it is sure to run, as one over `(a, b)` or `range(3)` is.
+pub fn surely_has_items(expr: Expr) -> Bool {
+  :call(function, arguments) = expr.form else return fixed_truth(expr) == true
+  if function.form is not :variable("range") { return false }
+  match arguments.map(whole_number) {
+    [some(end)] => end > 0
+    [some(start), some(end)] => start < end
+    else => false
+  }
+}
+
+fn whole_number(expr: Expr) -> Int? {
+  if expr.form is :constant(text, _) { text.to_int() } else { none }
+}
+
+const exit_functions: List<Text> = ["exit", "quit", "sys.exit", "os._exit", "os.abort"]
+
+pub fn ends_script(expr: Expr) -> Bool {
+  expr.form is :call(function, _)
+    and dotted_name(function) is some(name)
+    and exit_functions.has(name)
+}
+
+fn dotted_name(expr: Expr) -> Text? {
+  match expr.form {
+    :variable(name) => name
+    :attribute(owner, name) => "{try dotted_name(owner)}.{name}"
+    else => none
+  }
+}

@@ -1,0 +1,224 @@
+// Turns a scope into a graph of its reads, assignments and branches, in the order that they run.
+import ./expressions
+import ./syntax { Arm, Expr, Jump, LoopBlocks, Span, Statement }
+
+pub type Action =
+  | reads(name: Text)
+  | assigns(name: Text, value: Expr)
+  | deletes(name: Text)
+  | decides(question: Question, answer: Bool)  // Each side of a branch begins with one of these.
+  | joins
+
+pub type Question = is_true(condition: Expr) | has_item
+
+pub data Step { span: Span, action: Action, next: List<Int> = [] }
+
+// A loop's steps are `start..=end`. Its only edge that leads backward is from `end` to `start`.
+pub data Loop { line: Int, start: Int, end: Int }
+
+// An inner loop is listed before the loop around it.
+pub data Flow { steps: List<Step>, loops: List<Loop> }
+
+pub fn Flow.of(scope: [Statement]) -> Flow {
+  var builder = Builder {}
+  builder.block(scope)
+  Flow { steps: builder.steps, loops: builder.loops }
+}
+
+type Builder {
+  steps: List<Step> = [],
+  loops: List<Loop> = [],
+  open: List<Int> = [],  // the steps that lead to whichever is added next
+  jumps: List<PendingJump> = [],
+}
+
+// A jump that's waiting for the statement around it to say where it lands.
+data PendingJump { kind: Jump, from: List<Int> }
+
+fn Builder.add(edit self, span: Span, take action: Action) -> ignorable Int {
+  added = @steps.size
+  @steps.push(Step { span, action })
+  for from in replace(edit @open, [added]) { @steps[from].next.push(added) }
+  added
+}
+
+// Goes on along the side whose answer is yes, and returns the other.
+fn Builder.branch(edit self, span: Span, question: Question) -> List<Int> {
+  before = copy @open
+  no = @add(span, :decides(question, false))
+  @open = before
+  @add(span, :decides(question, true))
+  [no]
+}
+
+fn Builder.jump(edit self, kind: Jump) {
+  from = replace(edit @open, [])
+  @jumps.push(PendingJump { kind, from })
+}
+
+// Removes the jumps of one kind, apart from the first `since`, and returns where they're from.
+fn Builder.land(edit self, kind: Jump, since: Int) -> List<Int> {
+  var landed = List<Int>()
+  recent = @jumps.split_off(since)
+  for pending in take recent {
+    if pending.kind == kind { landed += pending.from } else { @jumps.push(pending) }
+  }
+
+  landed
+}
+
+fn Builder.evaluate(edit self, expr: Expr) {
+  match expr.form {
+    :variable(name) => @add(expr.span, :reads(name))
+    :walrus(name, value) => {
+      @evaluate(value)
+      @add(expr.span, :assigns(name, value))
+    }
+    :all_of(_) | :any_of(_) => {
+      when_false = @test(expr)
+      @open += when_false
+    }
+    :choice(condition, if_true, if_false) => {
+      when_false = @test(condition)
+      @evaluate(if_true)
+      done = replace(edit @open, when_false)
+      @evaluate(if_false)
+      @open += done
+    }
+    else => for part in expressions.parts(expr) { @evaluate(part) }
+  }
+}
+
+// Goes on as if the condition were true, and returns the steps after which it's false.
+fn Builder.test(edit self, condition: Expr) -> List<Int> {
+  match condition.form {
+    :negation(operand) => {
+      when_true = @test(operand)
+      replace(edit @open, when_true)
+    }
+    :all_of(operands) => operands.flat_map(operand => @test(operand))
+    :any_of(operands) => {
+      var when_true = List<Int>()
+      for operand in operands {
+        when_false = @test(operand)
+        when_true += replace(edit @open, when_false)
+      }
+
+      replace(edit @open, when_true)
+    }
+    else => @test_simple(condition)
+  }
+}
+
+fn Builder.test_simple(edit self, condition: Expr) -> List<Int> {
+  @evaluate(condition)
+  when_false: List<Int> = match expressions.fixed_truth(condition) {
+    some(true) => []
+    some(false) => replace(edit @open, [])
+    none => @branch(condition.span, :is_true(condition))
+  }
+
+  if condition.form is :pattern(captures, _) {
+    for name in captures { @add(condition.span, :assigns(name, part_of(condition))) }
+  }
+
+  when_false
+}
+
+// Stands for some value that's taken out of another, as a loop's item is.
+fn part_of(whole: Expr) -> Expr { Expr { span: whole.span, form: :opaque([whole]) } }
+
+fn Builder.assign(edit self, target: Expr, value: Expr) {
+  match target.form {
+    :variable(name) => @add(target.span, :assigns(name, value))
+    :starred(rest) => @assign(rest, part_of(value))
+    :collection(targets) => for at, each in targets {
+      if value.form is :collection(values)
+          and values.size == targets.size
+          and values.all(item => item.form is not :starred(_)) {
+        @assign(each, values[at])
+      } else {
+        @assign(each, part_of(value))
+      }
+    }
+    else => @evaluate(target)
+  }
+}
+
+fn Builder.delete(edit self, target: Expr) {
+  match target.form {
+    :variable(name) => @add(target.span, :deletes(name))
+    :collection(targets) => for each in targets { @delete(each) }
+    else => @evaluate(target)
+  }
+}
+
+fn Builder.block(edit self, statements: [Statement]) {
+  for statement in statements {
+    match statement {
+      :evaluate(value) => {
+        @evaluate(value)
+        if expressions.ends_script(value) { @jump(:returns) }
+      }
+      :assign(targets, value) => {
+        @evaluate(value)
+        for target in targets { @assign(target, value) }
+      }
+      :delete(targets) => for target in targets { @delete(target) }
+      :conditional(arms, otherwise) => @conditional(arms, otherwise)
+      :for_loop(target, items, blocks) => @for_loop(target, items, blocks)
+      :while_loop(condition, blocks) => {
+        start = @add(condition.span, :joins)
+        finished = @test(condition)
+        @loop_blocks(start, finished, blocks)
+      }
+      :try_except(body, _, rest) | :try_finally(body, rest) => {
+        @block(body)
+        @block(rest)
+      }
+      :jump(kind) => @jump(kind)
+    }
+  }
+}
+
+fn Builder.conditional(edit self, arms: [Arm], otherwise: [Statement]) {
+  var done = List<Int>()
+  for arm in arms {
+    when_false = @test(arm.condition)
+    @block(arm.body)
+    done += replace(edit @open, when_false)
+  }
+
+  @block(otherwise)
+  @open += done
+}
+
+fn Builder.for_loop(edit self, target: Expr, items: Expr, blocks: LoopBlocks) {
+  @evaluate(items)
+  first_item: List<Int> = if expressions.surely_has_items(items) {
+    replace(edit @open, [])
+  } else {
+    []
+  }
+
+  start = @add(items.span, :joins)
+  finished = @branch(items.span, :has_item)
+  @open += first_item
+  @assign(target, part_of(items))
+  @loop_blocks(start, finished, blocks)
+}
+
+fn Builder.loop_blocks(edit self, start: Int, take finished: List<Int>, blocks: LoopBlocks) {
+  since = @jumps.size
+  @block(blocks.body)
+  continued = @land(:continues, since)
+  broken = @land(:breaks, since)
+  @open += continued
+  end = @add(@steps[start].span, :joins)
+  @steps[end].next.push(start)
+  @loops.push(Loop { line: blocks.line, start, end })
+
+  @open = finished
+  @block(blocks.otherwise)
+  @open += broken
+}

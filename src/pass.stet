@@ -1,0 +1,46 @@
+// One pass of a loop, as a graph of its own. It starts at step 0, and the last step leads on to the
+// next pass. A step that leaves the loop leads nowhere.
+import graph { Graph }
+import ./flow { Flow, Loop, Step }
+
+pub type Pass { pub readonly steps: List<Step>, forward: Graph, backward: Graph }
+
+pub fn Pass.of(flow: Flow, around: Loop) -> Pass {
+  var steps = copy flow.steps[around.start..=around.end]
+  for edit step in steps {
+    step.next = step.next.filter(to => around.start < to <= around.end).map(to => to - around.start)
+  }
+
+  forward = Graph.of(steps, (edges, step) => edges.add_all(step.next))
+  Pass { steps, backward: forward.reversed(), forward }
+}
+
+pub fn Pass.end(self) -> Int { @steps.size - 1 }
+
+// The steps that assign each variable.
+pub fn Pass.assignments(self) -> Map<Text, List<Int>> {
+  var found = Map<Text, List<Int>>()
+  for at, step in @steps {
+    if step.action is :assigns(name, _) { found.get_or_insert(name, []).push(at) }
+  }
+
+  found
+}
+
+pub fn Pass.reads(self, at: Int, variable: Str) -> Bool {
+  @steps[at].action is :reads(name) and name == variable
+}
+
+pub fn Pass.overwrites(self, at: Int, variable: Str) -> Bool {
+  @steps[at].action is :assigns(name, _) | :deletes(name) and name == variable
+}
+
+// Flags `from`, and the steps that can follow it without entering one that's avoided.
+pub fn Pass.following(self, from: Int, is_avoided: fn(Int) -> Bool) -> List<Bool> {
+  @forward.reached_along([from], (_, to) => not is_avoided(to))
+}
+
+// Flags `goal`, and the steps that can lead to it without entering one that's avoided.
+pub fn Pass.leading_to(self, goal: Int, is_avoided: fn(Int) -> Bool) -> List<Bool> {
+  @backward.reached_along([goal], (_, from) => not is_avoided(from))
+}

@@ -1,0 +1,14 @@
+// Helpers for tests that check a few lines of Python.
+import ./findings
+import ./syntax { Syntax }
+
+// Puts the lines in a loop, so that the first of them is line 2.
+pub fn in_loop(lines: [Str]) -> Text {
+  "for t in tenants:\n" + lines.map(line => "  {line}\n").join("")
+}
+
+// The variables that are reported for a loop with this body.
+pub fn carried(lines: [Str]) -> Text {
+  found = findings.find(Syntax.parse(in_loop(lines)))
+  found.filter(each => each.loop_line == 1).map(each => each.variable).join(" ")
+}
