@@ -24,6 +24,16 @@ pub fn parts(expr: Expr) -> List<read Expr> {
   found
 }
 
+pub fn can_raise(expr: Expr) -> Bool {
+  match expr.form {
+    :variable(_) | :constant(_, _) => false
+    :walrus(_, _) => false  // Its value is asked separately, before the name is assigned.
+    :collection(items) => items.any(can_raise)
+    :operation("USub", [operand]) => operand.form is not :constant(_, _)
+    else => true
+  }
+}
+
 // Whether it's true, for a literal that's always true or always false.
 pub fn fixed_truth(expr: Expr) -> Bool? {
   match expr.form {

@@ -1,6 +1,6 @@
 // Turns a scope into a graph of its reads, assignments and branches, in the order that they run.
 import ./expressions
-import ./syntax { Arm, Expr, Jump, LoopBlocks, Span, Statement }
+import ./syntax { Arm, Expr, Handler, Jump, LoopBlocks, Span, Statement }
 
 pub type Action =
   | reads(name: Text)
@@ -9,7 +9,7 @@ pub type Action =
   | decides(question: Question, answer: Bool)  // Each side of a branch begins with one of these.
   | joins
 
-pub type Question = is_true(condition: Expr) | has_item
+pub type Question = is_true(condition: Expr) | has_item | raises | is_caught
 
 pub data Step { span: Span, action: Action, next: List<Int> = [] }
 
@@ -30,6 +30,7 @@ type Builder {
   loops: List<Loop> = [],
   open: List<Int> = [],  // the steps that lead to whichever is added next
   jumps: List<PendingJump> = [],
+  try_depth: Int = 0,
 }
 
 // A jump that's waiting for the statement around it to say where it lands.
@@ -67,11 +68,24 @@ fn Builder.land(edit self, kind: Jump, since: Int) -> List<Int> {
   landed
 }
 
+// Outside any `try`, an exception ends every loop in the scope, so it needs no branch.
+fn Builder.may_raise(edit self, span: Span) {
+  if @try_depth == 0 { return }
+  completed = @branch(span, :raises)
+  @jump(:raises)
+  @open = completed
+}
+
+fn Builder.compute(edit self, expr: Expr) {
+  @evaluate(expr)
+  if expressions.can_raise(expr) { @may_raise(expr.span) }
+}
+
 fn Builder.evaluate(edit self, expr: Expr) {
   match expr.form {
     :variable(name) => @add(expr.span, :reads(name))
     :walrus(name, value) => {
-      @evaluate(value)
+      @compute(value)
       @add(expr.span, :assigns(name, value))
     }
     :all_of(_) | :any_of(_) => {
@@ -111,7 +125,7 @@ fn Builder.test(edit self, condition: Expr) -> List<Int> {
 }
 
 fn Builder.test_simple(edit self, condition: Expr) -> List<Int> {
-  @evaluate(condition)
+  @compute(condition)
   when_false: List<Int> = match expressions.fixed_truth(condition) {
     some(true) => []
     some(false) => replace(edit @open, [])
@@ -132,16 +146,19 @@ fn Builder.assign(edit self, target: Expr, value: Expr) {
   match target.form {
     :variable(name) => @add(target.span, :assigns(name, value))
     :starred(rest) => @assign(rest, part_of(value))
-    :collection(targets) => for at, each in targets {
-      if value.form is :collection(values)
-          and values.size == targets.size
-          and values.all(item => item.form is not :starred(_)) {
-        @assign(each, values[at])
-      } else {
-        @assign(each, part_of(value))
-      }
-    }
-    else => @evaluate(target)
+    :collection(targets) => @unpack(targets, value)
+    else => @compute(target)
+  }
+}
+
+fn Builder.unpack(edit self, targets: [Expr], value: Expr) {
+  if value.form is :collection(values)
+      and values.size == targets.size
+      and values.all(item => item.form is not :starred(_)) {
+    for at, target in targets { @assign(target, values[at]) }
+  } else {
+    @may_raise(value.span)
+    for target in targets { @assign(target, part_of(value)) }
   }
 }
 
@@ -149,7 +166,7 @@ fn Builder.delete(edit self, target: Expr) {
   match target.form {
     :variable(name) => @add(target.span, :deletes(name))
     :collection(targets) => for each in targets { @delete(each) }
-    else => @evaluate(target)
+    else => @compute(target)
   }
 }
 
@@ -157,11 +174,11 @@ fn Builder.block(edit self, statements: [Statement]) {
   for statement in statements {
     match statement {
       :evaluate(value) => {
-        @evaluate(value)
+        @compute(value)
         if expressions.ends_script(value) { @jump(:returns) }
       }
       :assign(targets, value) => {
-        @evaluate(value)
+        @compute(value)
         for target in targets { @assign(target, value) }
       }
       :delete(targets) => for target in targets { @delete(target) }
@@ -172,10 +189,8 @@ fn Builder.block(edit self, statements: [Statement]) {
         finished = @test(condition)
         @loop_blocks(start, finished, blocks)
       }
-      :try_except(body, _, rest) | :try_finally(body, rest) => {
-        @block(body)
-        @block(rest)
-      }
+      :try_except(body, handlers, otherwise) => @try_except(body, handlers, otherwise)
+      :try_finally(body, cleanup) => @try_finally(body, cleanup)
       :jump(kind) => @jump(kind)
     }
   }
@@ -194,7 +209,7 @@ fn Builder.conditional(edit self, arms: [Arm], otherwise: [Statement]) {
 }
 
 fn Builder.for_loop(edit self, target: Expr, items: Expr, blocks: LoopBlocks) {
-  @evaluate(items)
+  @compute(items)
   first_item: List<Int> = if expressions.surely_has_items(items) {
     replace(edit @open, [])
   } else {
@@ -221,4 +236,51 @@ fn Builder.loop_blocks(edit self, start: Int, take finished: List<Int>, blocks: 
   @open = finished
   @block(blocks.otherwise)
   @open += broken
+}
+
+fn Builder.try_block(edit self, body: [Statement]) {
+  @try_depth += 1
+  @block(body)
+  @try_depth -= 1
+}
+
+fn Builder.try_except(edit self, body: [Statement], handlers: [Handler], otherwise: [Statement]) {
+  since = @jumps.size
+  @try_block(body)
+  raised = @land(:raises, since)
+  @block(otherwise)
+
+  var done = replace(edit @open, raised)
+  for handler in handlers {
+    @evaluate(handler.caught)
+    uncaught: List<Int> = if handler.catches_all {
+      []
+    } else {
+      @branch(handler.caught.span, :is_caught)
+    }
+
+    @block(handler.body)
+    done += replace(edit @open, uncaught)
+  }
+
+  @jump(:raises)
+  @open = done
+}
+
+// Each way out of the body gets its own copy of the cleanup. With one copy, a path could go in by
+// `continue` and come out at the next statement.
+fn Builder.try_finally(edit self, body: [Statement], cleanup: [Statement]) {
+  since = @jumps.size
+  @try_block(body)
+  completed = replace(edit @open, [])
+  ways_out = Jump.all.map(kind => PendingJump { kind, from: @land(kind, since) })
+  for way in ways_out {
+    if way.from.is_empty() { continue }
+    @open = way.from
+    @block(cleanup)
+    @jump(way.kind)
+  }
+
+  @open = completed
+  @block(cleanup)
 }

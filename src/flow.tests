@@ -78,3 +78,27 @@ test "an inner loop may not run" {
   expect carried(["while True:", "  fee = ask()", "  if fee: break", "bill(fee)"]) == ""
   expect carried(["for s in t:", "  if s: fee = s; break", "else: fee = 0", "bill(fee)"]) == ""
 }
+
+test "an exception skips the rest of its try" {
+  expect carried(["try: fee = fees[t]", "except KeyError: log(t)", "bill(fee)"]) == "fee"
+  expect carried(["try: _, fee = t", "except: pass", "bill(fee)"]) == "fee"
+  expect carried(["with suppress(KeyError): fee = fees[t]", "bill(fee)"]) == "fee"
+  handler = each("fee = 0", "continue", "raise")
+  expect carried(["try: fee = fees[t]", "except KeyError: {handler}", "bill(fee)"]) == ""
+  expect carried(["try: fee = fees[t]", "except KeyError: pass", "else: bill(fee)"]) == ""
+}
+
+test "assigning a literal can't raise" {
+  literal = each("0", "-1", "[]", "None")
+  expect carried(["try: fee = {literal}; fee = fees[t]", "except: pass", "bill(fee)"]) == ""
+}
+
+test "a finally runs on each way out, and keeps them apart" {
+  expect carried(["try: file = open(t)", "finally: file.close()"]) == "file"
+  expect carried(["try:", "  if t.free: continue", "  fee = t.fee", "finally: log(t)", "bill(fee)"])
+    == ""
+}
+
+test "an exception's name doesn't outlive its handler" {
+  expect carried(["try: bill(t)", "except Oops as error: pass", "log(error)"]) == ""
+}
