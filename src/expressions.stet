@@ -68,10 +68,59 @@ pub fn ends_script(expr: Expr) -> Bool {
     and exit_functions.has(name)
 }
 
-fn dotted_name(expr: Expr) -> Text? {
+pub fn dotted_name(expr: Expr) -> Text? {
   match expr.form {
     :variable(name) => name
     :attribute(owner, name) => "{try dotted_name(owner)}.{name}"
     else => none
   }
+}
+
+// For `t.space.fee`, that's also `t.space` and `t`.
+pub fn dotted_names(expr: Expr) -> Set<Text> {
+  var names = Set<Text>()
+  if dotted_name(expr) is some(name) { names.add(name) }
+  for part in parts(expr) { names.add_all(dotted_names(part)) }
+  names
+}
+
+// The name of the object that this is, or is inside of. For `t.fees[0].paid`, that's `t.fees`.
+pub fn enclosing_name(expr: Expr) -> Text? {
+  dotted_name(expr)
+    else if expr.form is :attribute(owner, _) | :item(owner, _) {
+      enclosing_name(owner)
+    } else {
+      none
+    }
+}
+
+// Functions and methods that change nothing, and give the same answer each time.
+const pure_functions: List<Text> = [
+  "abs", "bool", "endswith", "float", "get", "int", "isdigit", "isinstance", "len", "lower",
+  "startswith", "str", "strip", "upper",
+]
+
+pub fn is_pure(function: Expr) -> Bool {
+  function.form is :variable(name) | :attribute(_, name) and pure_functions.has(name)
+}
+
+// Two expressions with the same key have the same value, unless something in them has changed.
+pub fn stable_key(expr: Expr) -> Text? {
+  operator: Text = match expr.form {
+    :variable(text) | :constant(text, _) => return text
+    :attribute(_, name) => ".{name}"
+    :item(_, _) => "item"
+    :collection(_) => "collection"
+    :call(function, _) if is_pure(function) => "call"
+    :comparison(name, _) | :operation(name, _) => name
+    else => return none
+  }
+
+  var keys = List<Text>()
+  for part in parts(expr) { keys.push(try stable_key(part)) }
+  operation_key(operator, keys)
+}
+
+pub fn operation_key(operator: Str, operands: [Text]) -> Text {
+  "{operator}({operands.join(", ")})"
 }

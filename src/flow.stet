@@ -6,6 +6,9 @@ pub type Action =
   | reads(name: Text)
   | assigns(name: Text, value: Expr)
   | deletes(name: Text)
+  // It may change an object in place. The name can be dotted, as `t.fees` is.
+  | changes(name: Text)
+  | hands_over(name: Text)                     // It passes an object to a function.
   | decides(question: Question, answer: Bool)  // Each side of a branch begins with one of these.
   | joins
 
@@ -101,6 +104,21 @@ fn Builder.evaluate(edit self, expr: Expr) {
     }
     else => for part in expressions.parts(expr) { @evaluate(part) }
   }
+
+  if expr.form is :call(function, arguments) and not expressions.is_pure(function) {
+    if function.form is :attribute(owner, _) { @may_change(owner) }
+    for name in arguments.filter_map(expressions.dotted_name) { @add(expr.span, :hands_over(name)) }
+  }
+}
+
+fn Builder.may_change(edit self, object: Expr) {
+  if expressions.enclosing_name(object) is some(name) { @add(object.span, :changes(name)) }
+}
+
+// Assigns or deletes an attribute or an item.
+fn Builder.change_part(edit self, target: Expr) {
+  @compute(target)
+  @may_change(target)
 }
 
 // Goes on as if the condition were true, and returns the steps after which it's false.
@@ -147,7 +165,7 @@ fn Builder.assign(edit self, target: Expr, value: Expr) {
     :variable(name) => @add(target.span, :assigns(name, value))
     :starred(rest) => @assign(rest, part_of(value))
     :collection(targets) => @unpack(targets, value)
-    else => @compute(target)
+    else => @change_part(target)
   }
 }
 
@@ -166,7 +184,7 @@ fn Builder.delete(edit self, target: Expr) {
   match target.form {
     :variable(name) => @add(target.span, :deletes(name))
     :collection(targets) => for each in targets { @delete(each) }
-    else => @compute(target)
+    else => @change_part(target)
   }
 }
 

@@ -35,6 +35,19 @@ pub fn Pass.overwrites(self, at: Int, variable: Str) -> Bool {
   @steps[at].action is :assigns(name, _) | :deletes(name) and name == variable
 }
 
+// The reads that some path gets to without assigning the variable.
+pub fn Pass.unassigned_reads(self, variable: Str) -> List<Int> { @reads_after(0, variable) }
+
+// The reads that can see the value which the variable has after a step.
+pub fn Pass.reads_after(self, from: Int, variable: Str) -> List<Int> {
+  var found = List<Int>()
+  for at, is_reached in @following(from, at => @overwrites(at, variable)) {
+    if is_reached and @reads(at, variable) { found.push(at) }
+  }
+
+  found
+}
+
 // Flags `from`, and the steps that can follow it without entering one that's avoided.
 pub fn Pass.following(self, from: Int, is_avoided: fn(Int) -> Bool) -> List<Bool> {
   @forward.reached_along([from], (_, to) => not is_avoided(to))

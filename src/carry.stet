@@ -1,0 +1,53 @@
+// Traces a value from its assignment in one pass to a read in the next.
+import ./pass { Pass }
+import ./search { Reach, Search, Walk }
+
+// Two passes, step by step. The first assigns a value, and the second ends by reading it.
+pub data Carry { assignment: Int, first: List<Int>, second: List<Int> }
+
+pub fn Carry.of(assignment: Int, walk: Walk) -> Carry {
+  split = walk.steps.find_last_where(step => step == 0) else panic("a walk begins at step 0")
+  Carry { assignment, first: walk.steps[..split], second: walk.steps[split..] }
+}
+
+pub fn Carry.read(self) -> Int { @second[@second.size - 1] }
+
+// `surviving` has every assignment whose value the next pass can read.
+pub data Carried { variable: Text, assignments: List<Int>, surviving: List<Int>, example: Carry }
+
+pub type Tracer { pub readonly search: Search, first_pass: Reach }
+
+pub fn Tracer.of(take pass: Pass) -> Tracer {
+  search = Search.of(pass)
+  Tracer { first_pass: search.from([Walk {}], _ => false), search }
+}
+
+pub fn Tracer.pass(self) -> read Pass { @search.pass }
+
+// Where the next pass can get to with an assignment's value. In its own pass, the value lives on
+// through the assignments in `updates`, as a fee does through `fee += tax`.
+pub fn Tracer.next_pass(self, variable: Str, assignment: Int, updates: [Int]) -> Reach {
+  pass = @pass()
+  rest = @search.from(
+    @first_pass.walks_to(assignment),
+    at => pass.overwrites(at, variable) and not updates.has(at),
+  )
+
+  walks = rest.walks_to(pass.end()).map(walk => @search.begin_next_pass(walk))
+  @search.from(walks, at => pass.overwrites(at, variable))
+}
+
+pub fn Tracer.carried(self, variable: Str, assignments: [Int]) -> Carried? {
+  reads = @pass().unassigned_reads(variable)
+  if reads.is_empty() { return none }
+
+  var surviving = List<Int>(), example: Carry? = none
+  for assignment in assignments {
+    stale = @next_pass(variable, assignment, [])
+    read = reads.first_where(at => stale.has(at)) else continue
+    surviving.push(assignment)
+    if example is none { example = Carry.of(assignment, stale.walks_to(read)[0]) }
+  }
+
+  Carried { variable, assignments, surviving, example: try example }
+}

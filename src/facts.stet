@@ -1,0 +1,111 @@
+// What a path has learned from the branches that it took, so that it doesn't find `t.space` false
+// at one `if` and true at the next.
+import graph { Graph }
+import ./expressions
+import ./flow { Action }
+import ./pass { Pass }
+import ./syntax { Expr }
+
+// A topic is a condition whose answer stays the same until something in it changes.
+pub data Fact { topic: Int, answer: Bool }
+
+pub type Tracker {
+  effects: List<Effect>,        // for each step
+  is_needed: List<List<Bool>>,  // for each topic and step, whether a branch may still ask about it
+  handed_over: Set<Int>,        // the topics about an object that some function is given
+}
+
+data Effect { forgets: List<Int> = [], learns: List<Fact> = [] }
+
+type Topics { keys: Set<Text> = Set(), by_name: Map<Text, List<Int>> = Map() }
+
+pub fn Tracker.of(pass: Pass) -> Tracker {
+  var topics = Topics {}, asked_at = Map<Int, List<Int>>()
+  var effects = List.filled(pass.steps.size, Effect {})
+  for at, step in pass.steps {
+    :decides(:is_true(condition), answer) = step.action else continue
+    fact = topics.add(condition, answer) else continue
+    effects[at].learns.push(fact)
+    asked_at.get_or_insert(fact.topic, []).push(at)
+  }
+
+  var handed_over = Set<Int>()
+  for at, step in pass.steps {
+    if step.action is :hands_over(name) and topics.by_name.get(name) is some(about) {
+      handed_over.extend(about)
+    }
+
+    if topics.effect_of_change(step.action) is some(effect) { effects[at] = effect }
+  }
+
+  // A fact may be needed in the next pass too.
+  backward = Graph
+    .filled_by(pass.steps.size, (edges, at) => {
+      if at == pass.end() { edges.add(0) } else { edges.add_all(pass.steps[at].next) }
+    })
+    .reversed()
+
+  is_needed = asked_at.map((topic, askers) => {
+    backward.reached_along(askers, (later, _) => not effects[later].forgets.has(topic))
+  })
+
+  Tracker { effects, is_needed, handed_over }
+}
+
+// What's known after a step, or none if the step contradicts what was known.
+pub fn Tracker.after(self, at: Int, known: [Fact]) -> List<Fact>? {
+  effect = @effects[at]
+  var facts =
+    known.filter(fact => @is_needed[fact.topic][at] and not effect.forgets.has(fact.topic))
+  for fact in effect.learns {
+    if facts.has(Fact { ..fact, answer: not fact.answer }) { return none }
+    facts.push_unique(fact)
+  }
+
+  facts
+}
+
+// What's still known when the next pass begins. A function such as `read_into(record)` may have put
+// the next record into an object that it was given.
+pub fn Tracker.lasting(self, known: [Fact]) -> List<Fact> {
+  known.filter(fact => not @handed_over.has(fact.topic))
+}
+
+table opposite(operator: Str) -> Str? {
+  "NotEq" => "Eq"
+  "IsNot" => "Is"
+  "NotIn" => "In"
+  else    => none
+}
+
+fn Topics.add(edit self, condition: Expr, answer: Bool) -> Fact? {
+  if condition.form is :comparison(operator, operands) and opposite(operator) is some(positive) {
+    return @add(
+      Expr { span: condition.span, form: :comparison(positive, copy operands) },
+      not answer,
+    )
+  }
+
+  key = try expressions.stable_key(condition)
+  if @keys.position(key) is some(known) { return Fact { topic: known, answer } }
+
+  topic = @keys.size
+  @keys.add(key)
+  for name in expressions.dotted_names(condition) { @by_name.get_or_insert(name, []).push(topic) }
+  Fact { topic, answer }
+}
+
+fn Topics.effect_of_change(self, action: Action) -> Effect? {
+  :assigns(name, _) | :deletes(name) | :changes(name) = action else return none
+  var effect = Effect { forgets: try @by_name.get(name) }
+
+  // After `found = False` or `space = None`, the usual tests of a flag have known answers.
+  if action is :assigns(_, value) and value.form is :constant(text, is_true) {
+    if @keys.position(name) is some(topic) { effect.learns.push(Fact { topic, answer: is_true }) }
+    if @keys.position(expressions.operation_key("Is", [name, "None"])) is some(topic) {
+      effect.learns.push(Fact { topic, answer: text == "None" })
+    }
+  }
+
+  effect
+}
