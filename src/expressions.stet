@@ -124,3 +124,7 @@ pub fn stable_key(expr: Expr) -> Text? {
 pub fn operation_key(operator: Str, operands: [Text]) -> Text {
   "{operator}({operands.join(", ")})"
 }
+
+pub fn is_ordering(operator: Str) -> Bool {
+  operator.starts_with("Lt") or operator.starts_with("Gt")
+}

@@ -57,3 +57,20 @@ pub fn Pass.following(self, from: Int, is_avoided: fn(Int) -> Bool) -> List<Bool
 pub fn Pass.leading_to(self, goal: Int, is_avoided: fn(Int) -> Bool) -> List<Bool> {
   @backward.reached_along([goal], (_, from) => not is_avoided(from))
 }
+
+// Flags the steps from which `goal` is still ahead. Going around an inner loop to come back to it
+// doesn't count, or no branch in such a loop could be said to skip anything.
+pub fn Pass.approaching(self, goal: Int) -> List<Bool> {
+  @backward.reached_along([goal], (to, from) => not to <= goal <= from)
+}
+
+// The sides of branches that turn away from a step.
+pub fn Pass.skips(self, goal: Int) -> List<Int> {
+  is_approaching = @approaching(goal)
+  var found = Set<Int>()
+  for at, step in @steps[..goal] {
+    if is_approaching[at] { found.extend(step.next.filter(to => not is_approaching[to])) }
+  }
+
+  found.into_list()
+}

@@ -12,3 +12,13 @@ pub fn carried(lines: [Str]) -> Text {
   found = findings.find(Syntax.parse(in_loop(lines)))
   found.filter(each => each.loop_line == 1).map(each => each.variable).join(" ")
 }
+
+// What each variable is called, in a whole script.
+pub fn kinds_in(source: Str) -> Text {
+  findings.find(Syntax.parse(source))
+    .map(each => "{each.variable}: {each.kind.name}")
+    .sorted()
+    .join(", ")
+}
+
+pub fn kinds(lines: [Str]) -> Text { kinds_in(in_loop(lines)) }

@@ -1,0 +1,49 @@
+// Tells apart the assignments whose value is made from the variable's own old value.
+import ./expressions
+import ./syntax { Expr }
+import ./verdict { Role }
+
+pub fn role(value: Expr, variable: Str) -> Role {
+  if not only_chooses(value, variable) { return :adds }
+  if ranks(value, variable) { :keeps_best } else { :remembers }
+}
+
+fn mentions(expr: Expr, variable: Str) -> Bool { expressions.dotted_names(expr).has(variable) }
+
+fn is_extreme(function: Expr) -> Bool {
+  function.form is :variable(name) | :attribute(_, name)
+    and name is "max" | "min" | "maximum" | "minimum"
+}
+
+// Whether the old value is either kept as it is or replaced, and never combined with another.
+fn only_chooses(expr: Expr, variable: Str) -> Bool {
+  match expr.form {
+    :variable(_) => true
+    :attribute(owner, _) | :item(owner, _) => only_chooses(owner, variable)
+    :choice(_, if_true, if_false) => is_an_option([if_true, if_false], variable)
+    :any_of(options) | :all_of(options) => is_an_option(options, variable)
+    :call(function, options) if is_extreme(function) => is_an_option(options, variable)
+    :call(function, [_, fallback]) if function.form is :attribute(_, "get") =>
+      is_an_option([fallback], variable)
+    else => false
+  }
+}
+
+fn is_an_option(options: [Expr], variable: Str) -> Bool {
+  options.any(option => mentions(option, variable))
+    and options.all(option => not mentions(option, variable) or only_chooses(option, variable))
+}
+
+fn ranks(expr: Expr, variable: Str) -> Bool {
+  is_ranking = match expr.form {
+    :call(function, _) => is_extreme(function)
+    :comparison(operator, _) => expressions.is_ordering(operator)
+    else => false
+  }
+
+  if is_ranking {
+    mentions(expr, variable)
+  } else {
+    expressions.parts(expr).any(part => ranks(part, variable))
+  }
+}
