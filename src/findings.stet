@@ -2,9 +2,10 @@
 import ./carry { Carried, Tracer }
 import ./flow { Flow, Loop }
 import ./intent { Intent }
+import ./leak
 import ./pass { Pass }
 import ./syntax { Script }
-import ./verdict { Kind }
+import ./verdict { Kind, Role }
 
 pub data Finding { variable: Text, kind: Kind, loop_line: Int }
 
@@ -27,11 +28,24 @@ fn find_in_loop(flow: Flow, around: Loop) -> List<Finding> {
   intent = Intent.of(tracer.pass(), carried)
   carried.filter_map(each => Finding {
     variable: each.variable,
-    kind: try classify(intent, each),
+    kind: try classify(tracer, intent, each),
     loop_line: around.line,
   })
 }
 
-fn classify(intent: Intent, carried: Carried) -> Kind? {
-  verdict.kind_of(carried.surviving.map(at => intent.role(carried.variable, at) else :remembers))
+fn classify(tracer: Tracer, intent: Intent, carried: Carried) -> Kind? {
+  var roles = List<Role>()
+  for at in carried.assignments {
+    role = intent.role(carried.variable, at)
+    if role is none and leak.find(tracer, intent, carried, at) is not none {
+      roles.push(:gets_skipped)
+      break
+    }
+
+    if carried.surviving.has(at) {
+      roles.push(role else if intent.is_reset(at) { :resets } else { :remembers })
+    }
+  }
+
+  verdict.kind_of(roles)
 }

@@ -3,29 +3,44 @@ import ./carry { Carried }
 import ./expressions
 import ./inputs { Inputs }
 import ./pass { Pass }
+import ./syntax { Expr }
 import ./updates
 import ./verdict { Role }
 
 pub type Intent {
   pass: read Pass,
   inputs: Inputs,
-  // for each step, the loop's own variables that its expression is made from
+  assigned: Map<Text, List<Int>>,
+  carried: Set<Text>,
+
+  // For each step, the loop's own variables that its expression is made from.
   behind: List<Set<Text>>,
-  carried: Map<Text, List<Int>>,  // the assignments of each carried variable
+
+  // For each total and best-so-far, the assignments that build it up.
+  builders: Map<Text, List<Int>> = Map(),
 }
 
 pub fn Intent.of(pass: Pass, carried: [Carried]) -> Intent {
   inputs = Inputs.of(pass)
   assigned = pass.assignments()
-  Intent {
+  behind =
+    List.filled_by(pass.steps.size, at => inputs.behind(at).filter(name => assigned.has(name)))
+  var intent = Intent {
     pass,
-    behind: List.filled_by(
-      pass.steps.size,
-      at => inputs.behind(at).filter(name => assigned.has(name)),
-    ),
     inputs,
-    carried: Map.of(carried, each => (each.variable, each.assignments)),
+    assigned,
+    behind,
+    carried: Set.of(carried.map(each => each.variable)),
   }
+
+  for each in carried {
+    builders = each.assignments.filter(
+      at => intent.building_role(each.variable, at) is some(:adds | :keeps_best)
+    )
+    if not builders.is_empty() { intent.builders[each.variable] = builders }
+  }
+
+  intent
 }
 
 // Whether an assignment's value is made from the variable's old one.
@@ -37,6 +52,11 @@ fn Intent.varies(self, at: Int) -> Bool { not @behind[at].is_empty() }
 
 // What an assignment is for, if its value or the conditions around it show that it's meant to last.
 pub fn Intent.role(self, variable: Str, assignment: Int) -> Role? {
+  if @building_role(variable, assignment) is some(role) { return role }
+  if @is_restart(variable, assignment) { :restarts } else { none }
+}
+
+fn Intent.building_role(self, variable: Str, assignment: Int) -> Role? {
   if @is_update(variable, assignment) { return @update_role(variable, assignment) }
 
   // A constant, such as `is_record = True`, says something about this pass, whatever it's under.
@@ -48,7 +68,66 @@ pub fn Intent.role(self, variable: Str, assignment: Int) -> Role? {
 }
 
 fn Intent.update_role(self, variable: Str, assignment: Int) -> Role {
+  // After `fee = t.fee`, `fee += tax` adds nothing to an earlier pass's value.
+  holds_old_value =
+    @pass.following(0, at => @pass.overwrites(at, variable) and not @is_update(variable, at))
+  if not holds_old_value[assignment] { return :remembers }
   updates.role(@inputs.resolve(@pass, assignment), variable)
+}
+
+// Whether an assignment puts back the value that the loop began with.
+pub fn Intent.is_reset(self, assignment: Int) -> Bool {
+  not @varies(assignment) and @pass.restores(assignment)
+}
+
+// Whether an assignment gives a total or a best-so-far its starting value.
+fn Intent.is_restart(self, variable: Str, assignment: Int) -> Bool {
+  builders = @builders.get(variable) else return false
+  value = @inputs.resolve(@pass, assignment)
+  if expressions.fixed_truth(value) == false or @is_reset(assignment) { return true }
+
+  is_fresh_start = @pass.skips(assignment).any(skip => {
+    @behind[skip].has(variable) or @is_same_group(skip) or @is_past_first_pass(skip)
+  })
+
+  // In `if late: streak += 1` with `else: streak = 1`, each pass either adds or starts over.
+  is_later = @pass.following(assignment, _ => false)
+  is_first_term = @varies(assignment) or value.form is :constant("1", _)
+  is_fresh_start or (is_first_term and not builders.any(at => is_later[at]))
+}
+
+// Whether a branch skips an assignment only because that's meant to run once.
+pub fn Intent.is_already_set_up(self, variable: Str, assignment: Int, skip: Int) -> Bool {
+  if @varies(assignment) and @is_past_first_pass(skip) { return true }
+
+  // `if db is None: db = connect()` is set up once, but `if rate is None: rate = t.rate` on its own
+  // gives everyone the first tenant's rate.
+  tests_only_itself = @behind[skip].size == 1 and @behind[skip].has(variable)
+  tests_only_itself and (not @varies(assignment) or @assigned[variable].size > 1)
+}
+
+// Whether a branch is the side of `if first` or `if index == 0` that every later pass takes.
+fn Intent.is_past_first_pass(self, skip: Int) -> Bool {
+  :decides(:is_true(condition), answer) = @pass.steps[skip].action else return false
+  match condition.form {
+    :variable(flag) =>
+      @carried.has(flag) and @is_only_given(flag, value => expressions.fixed_truth(value) == answer)
+    :comparison(operator, [left, right]) => {
+      :variable(index) = left.form else return false
+      (operator[..], answer) is ("Eq", false) | ("NotEq" | "Gt", true)
+        and right.form is :constant("0" | "1", _)
+        and @is_only_given(
+          index,
+          value => expressions.dotted_names(value).any(name => name is "enumerate" | "range"),
+        )
+    }
+    else => false
+  }
+}
+
+fn Intent.is_only_given(self, variable: Str, is_wanted: fn(Expr) -> Bool) -> Bool {
+  assignments = @assigned.get(variable) else return false
+  assignments.all(at => is_wanted(@inputs.resolve(@pass, at)))
 }
 
 // A comparison between a carried variable and something from this pass, and how it came out.
@@ -65,7 +144,7 @@ fn Intent.comparison(self, at: Int) -> Comparison? {
 fn Intent.is_no_better(self, skip: Int) -> Bool {
   comparison = @comparison(skip) else return false
   expressions.is_ordering(comparison.operator) and comparison.carried.any(best => {
-    @carried[best].any(assignment => if @is_update(best, assignment) {
+    @assigned[best].any(assignment => if @is_update(best, assignment) {
       @update_role(best, assignment) == :keeps_best
     } else {
       @varies(assignment) and @pass.skips(assignment).has(skip)
@@ -79,6 +158,6 @@ fn Intent.is_same_group(self, skip: Int) -> Bool {
   is_equal =
     (comparison.operator[..], comparison.answer) is ("Eq" | "Is", true) | ("NotEq" | "IsNot", false)
   is_equal and comparison.carried.any(key => {
-    @carried[key].any(assignment => @varies(assignment) and not @is_update(key, assignment))
+    @assigned[key].any(assignment => @varies(assignment) and not @is_update(key, assignment))
   })
 }

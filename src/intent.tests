@@ -1,4 +1,4 @@
-import ./samples { kinds }
+import ./samples { in_loop, kinds, kinds_in }
 
 test "a value that's stored after it's read is a previous item" {
   expect kinds(["if last: print(t.meter - last.meter)", "last = t"]) == "last: previous_item"
@@ -32,4 +32,44 @@ test "what's looked up when the group changes is remembered for the group" {
     "bill(rate)",
     "last = t",
   ]) == "last: previous_item, rate: previous_item"
+}
+
+test "a total may be started again" {
+  restart = each(
+    "if t.is_first: total = 0",
+    "if t.is_first: total = budget",
+    "if total > 99: total = t.rent",
+    "if i == 0: total = t.opening",
+  )
+  expect kinds_in(
+    "total = budget\nfor i, t in enumerate(ts):\n {restart}\n total += t.rent\n print(total)"
+  ) == "total: running_total"
+  expect kinds(["if t.late: run += 1", "else: run = {each("0", "1", "t.days")}", "print(run)"])
+    == "run: running_total"
+  expect kinds(["if t.house != house: house = t.house; total = 5", "total += t.rent"])
+    == "house: previous_item, total: running_total"
+}
+
+test "a sum that's begun afresh whenever it's added to isn't a running total" {
+  expect kinds(["if t.spaces:", "  fee = 0", "  fee += t.fee", "bill(fee)"]) == "fee: likely_leak"
+}
+
+test "a best-so-far may start from the first record" {
+  expect kinds(["if top is None: top = t", "elif t.rent > top.rent: top = t", "print(top)"])
+    == "top: best_so_far"
+}
+
+test "what's set up once is remembered" {
+  expect kinds(["if t.mail:", "  if db is None: db = connect()", "  db.send(t)"])
+    == "db: previous_item"
+  expect kinds(["if t.late and not warned: warn(); warned = True"]) == "warned: previous_item"
+  expect kinds(["if first: base = t.rent; first = False", "print(t.rent - base)"])
+    == "base: previous_item, first: previous_item"
+  expect kinds_in("for i, t in enumerate(ts):\n if i == 0: base = t\n print(base)")
+    == "base: previous_item"
+}
+
+test "a default that sticks at the first record's value is a leak" {
+  expect kinds(["if rate is None: rate = t.rate", "bill(rate)"]) == "rate: likely_leak"
+  expect kinds(["if t.space and not fee: fee = 50", "bill(fee)"]) == "fee: likely_leak"
 }

@@ -1,9 +1,15 @@
 // One pass of a loop, as a graph of its own. It starts at step 0, and the last step leads on to the
 // next pass. A step that leaves the loop leads nowhere.
 import graph { Graph }
+import ./expressions
 import ./flow { Flow, Loop, Step }
 
-pub type Pass { pub readonly steps: List<Step>, forward: Graph, backward: Graph }
+pub type Pass {
+  pub readonly steps: List<Step>,
+  forward: Graph,
+  backward: Graph,
+  before_loop: [Step],
+}
 
 pub fn Pass.of(flow: Flow, around: Loop) -> Pass {
   var steps = copy flow.steps[around.start..=around.end]
@@ -12,7 +18,7 @@ pub fn Pass.of(flow: Flow, around: Loop) -> Pass {
   }
 
   forward = Graph.of(steps, (edges, step) => edges.add_all(step.next))
-  Pass { steps, backward: forward.reversed(), forward }
+  Pass { steps, backward: forward.reversed(), forward, before_loop: flow.steps[..around.start] }
 }
 
 pub fn Pass.end(self) -> Int { @steps.size - 1 }
@@ -33,6 +39,19 @@ pub fn Pass.reads(self, at: Int, variable: Str) -> Bool {
 
 pub fn Pass.overwrites(self, at: Int, variable: Str) -> Bool {
   @steps[at].action is :assigns(name, _) | :deletes(name) and name == variable
+}
+
+// Whether an assignment repeats the variable's last one above the loop.
+pub fn Pass.restores(self, assignment: Int) -> Bool {
+  :assigns(variable, value) = @steps[assignment].action else return false
+  key = expressions.stable_key(value) else return false
+  for step in reverse @before_loop {
+    if step.action is :assigns(name, first) and name == variable {
+      return expressions.stable_key(first) == key
+    }
+  }
+
+  false
 }
 
 // The reads that some path gets to without assigning the variable.

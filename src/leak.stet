@@ -1,0 +1,59 @@
+// Looks for a pass that skips an assignment, and goes on to read an earlier pass's value instead.
+import ./carry { Carried, Carry, Tracer }
+import ./intent { Intent }
+import ./pass { Pass }
+
+// In the carry's second pass, `branch` turns away from the assignment `skipped`. That's the carry's
+// own assignment, unless the variable is used again for something else later in the pass.
+pub data Leak { carry: Carry, skipped: Int, branch: Int }
+
+pub fn find(tracer: Tracer, intent: Intent, carried: Carried, skipped: Int) -> Leak? {
+  if find_from(tracer, intent, carried, skipped, skipped) is some(leak) { return leak }
+  if carried.surviving.has(skipped) { return none }
+
+  for source in carried.surviving {
+    if intent.role(carried.variable, source) is not none { continue }
+    if find_from(tracer, intent, carried, source, skipped) is some(leak) { return leak }
+  }
+
+  none
+}
+
+fn find_from(tracer: Tracer, intent: Intent, carried: Carried, source: Int, skipped: Int) -> Leak? {
+  pass = tracer.pass()
+  variable = carried.variable
+
+  // A value that its own pass never reads can only have been stored for a later one.
+  if pass.reads_after(source, variable).is_empty() { return none }
+
+  updates = carried.assignments.filter(at => intent.is_update(variable, at))
+  stale = tracer.next_pass(variable, source, updates)
+  reads = exposed_reads(pass, variable, source, skipped).filter(at => stale.has(at))
+  if reads.is_empty() { return none }
+
+  for branch in clearest_first(pass, pass.skips(skipped)) {
+    if not stale.has(branch) or intent.is_already_set_up(variable, skipped, branch) { continue }
+    onward = tracer.search.from(stale.walks_to(branch), at => pass.overwrites(at, variable))
+    read = reads.first_where(at => onward.has(at)) else continue
+    return Leak { carry: Carry.of(source, onward.walks_to(read)[0]), skipped, branch }
+  }
+
+  none
+}
+
+// The reads that go wrong if an assignment is skipped, beginning with those that it feeds. A read
+// that comes before the assignment is left out, since it's meant to see the pass before.
+fn exposed_reads(pass: Pass, variable: Str, source: Int, skipped: Int) -> List<Int> {
+  var reads = pass.reads_after(skipped, variable)
+  if source == skipped { reads += pass.unassigned_reads(variable) }
+  is_approaching = pass.approaching(skipped)
+  reads.filter(at => not is_approaching[at])
+}
+
+// The nearest branch explains a leak best, and one that's written out does so better than an
+// exception.
+fn clearest_first(pass: Pass, branches: [Int]) -> List<Int> {
+  branches.sorted_by(
+    at => (pass.steps[at].action is :decides(:raises, true) | :decides(:is_caught, _), -at)
+  )
+}

@@ -1,0 +1,48 @@
+import ./samples { in_loop, kinds, kinds_in }
+
+test "a fee that's set for some and billed to all is a leak" {
+  value = each("50", "True", "t.space.fee", "rates[t.space]")
+  later =
+    each("pass", "fee += tax", "fee = round(fee, 2)", "fee = min(fee, cap)", "if t.free: fee = 0")
+  expect kinds(["if t.space: fee = {value}", later, "bill(fee)"]) == "fee: likely_leak"
+  expect kinds(["if t.space: fee = {value}", later, "total += fee"])
+    == "fee: likely_leak, total: running_total"
+}
+
+test "a read in the other arm is a leak if the value's own pass uses it too" {
+  expect kinds(["if t.space: fee = 50; bill(fee)", "else: bill(fee)"]) == "fee: likely_leak"
+  expect kinds(["if t.is_heading: house = t", "else: print(house, t)"]) == "house: previous_item"
+}
+
+test "a reset at the end of the pass works, unless it can be missed" {
+  charge = "if t.space: fee = 50"
+  expect kinds_in(
+    "fee = 0\n" + in_loop([charge, "bill(fee)", each("fee = 0", "if t.space: fee = 0")])
+  ) == ""
+  expect kinds_in("fee = 0\n" + in_loop([charge, "if t.away: continue", "bill(fee)", "fee = 0"]))
+    == "fee: likely_leak"
+}
+
+test "a variable that's used for two things leaks the second into the first" {
+  expect kinds(["if t.space: due = 50", "bill(due)", "due = t.rent", "bill(due)"])
+    == "due: likely_leak"
+}
+
+test "a comparison with a carried value doesn't excuse everything under it" {
+  expect kinds(["if t.unit == last: cut = t.rent / 10", "bill(cut)", "last = t.unit"])
+    == "cut: likely_leak, last: previous_item"
+  expect kinds(["if t.date > last: gap = t.date - last", "print(gap)", "last = t.date"])
+    == "gap: likely_leak, last: previous_item"
+  expect kinds(["total += t.rent", "if total > t.limit: fee = t.fee", "bill(fee)"])
+    == "fee: likely_leak, total: running_total"
+  expect kinds(["if t.rent > top: top = t.rent; star = True", "print(star)"])
+    == "star: likely_leak, top: best_so_far"
+}
+
+test "a while loop leaks too" {
+  expect kinds_in(
+    "while i < len(ts):\n if ts[i].kind != 'flat': fee = ts[i].fee\n bill(fee)\n i += 1"
+  ) == "fee: likely_leak, i: running_total"
+  expect kinds_in("while t:\n if t.rent > cap: fee = t.fee\n bill(fee)\n t = rows.fetchone()")
+    == "fee: likely_leak, t: previous_item"
+}
