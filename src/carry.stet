@@ -12,8 +12,12 @@ pub fn Carry.of(assignment: Int, walk: Walk) -> Carry {
 
 pub fn Carry.read(self) -> Int { @second[@second.size - 1] }
 
-// `surviving` has every assignment whose value the next pass can read.
-pub data Carried { variable: Text, assignments: List<Int>, surviving: List<Int>, example: Carry }
+// There's a carry for each assignment whose value the next pass can read.
+pub data Carried { variable: Text, assignments: List<Int>, carries: List<Carry> }
+
+pub fn Carried.carry_from(self, assignment: Int) -> read Carry? {
+  @carries.first_where(carry => carry.assignment == assignment)
+}
 
 pub type Tracer { pub readonly search: Search, first_pass: Reach }
 
@@ -41,13 +45,10 @@ pub fn Tracer.carried(self, variable: Str, assignments: [Int]) -> Carried? {
   reads = @pass().unassigned_reads(variable)
   if reads.is_empty() { return none }
 
-  var surviving = List<Int>(), example: Carry? = none
-  for assignment in assignments {
+  carries = assignments.filter_map(assignment => {
     stale = @next_pass(variable, assignment, [])
-    read = reads.first_where(at => stale.has(at)) else continue
-    surviving.push(assignment)
-    if example is none { example = Carry.of(assignment, stale.walks_to(read)[0]) }
-  }
+    Carry.of(assignment, stale.walks_to(try reads.first_where(at => stale.has(at)))[0])
+  })
 
-  Carried { variable, assignments, surviving, example: try example }
+  if carries.is_empty() { none } else { Carried { variable, assignments, carries } }
 }

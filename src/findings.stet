@@ -1,13 +1,21 @@
 // Finds the variables whose value can survive one pass of a loop, and says what each one is.
-import ./carry { Carried, Tracer }
+import ./carry { Carried, Carry, Tracer }
 import ./flow { Flow, Loop }
 import ./intent { Intent }
-import ./leak
+import ./leak { Leak }
 import ./pass { Pass }
-import ./syntax { Script }
+import ./story { Story }
+import ./syntax { Script, Span }
 import ./verdict { Kind, Role }
 
-pub data Finding { variable: Text, kind: Kind, loop_line: Int }
+pub data Finding {
+  variable: Text,
+  kind: Kind,
+  loop_line: Int,
+  assignment: Span,
+  read: Span,
+  story: Story?,
+}
 
 pub fn find(script: Script) -> List<Finding> {
   var found = List<Finding>()
@@ -16,7 +24,19 @@ pub fn find(script: Script) -> List<Finding> {
     for around in flow.loops { found += find_in_loop(flow, around) }
   }
 
-  found.sorted_by(finding => finding.loop_line)
+  // A leak is only told for its innermost loop, which comes first. A loop in a `finally` also has
+  // several copies.
+  var seen = Set<(Text, Span, Int?)>()
+  found.retain(
+    each => seen.add(
+      (
+        each.variable,
+        each.assignment,
+        if each.kind is :likely_leak { none } else { each.loop_line },
+      )
+    )
+  )
+  found.sorted_by(each => (each.loop_line, each.assignment.start))
 }
 
 fn find_in_loop(flow: Flow, around: Loop) -> List<Finding> {
@@ -26,26 +46,40 @@ fn find_in_loop(flow: Flow, around: Loop) -> List<Finding> {
   if carried.is_empty() { return [] }
 
   intent = Intent.of(tracer.pass(), carried)
-  carried.filter_map(each => Finding {
-    variable: each.variable,
-    kind: try classify(tracer, intent, each),
-    loop_line: around.line,
-  })
+  carried.filter_map(each => classify(tracer, intent, each, around.line))
 }
 
-fn classify(tracer: Tracer, intent: Intent, carried: Carried) -> Kind? {
-  var roles = List<Role>()
-  for at in carried.assignments {
-    role = intent.role(carried.variable, at)
-    if role is none and leak.find(tracer, intent, carried, at) is not none {
-      roles.push(:gets_skipped)
-      break
-    }
+// What one assignment does, and the passes that show it.
+data Evidence { role: Role, carry: Carry, story: Story? = none }
 
-    if carried.surviving.has(at) {
-      roles.push(role else if intent.is_reset(at) { :resets } else { :remembers })
+fn examine(tracer: Tracer, intent: Intent, carried: Carried, assignment: Int) -> Evidence? {
+  role = intent.role(carried.variable, assignment)
+  if role is none and Leak.find(tracer, intent, carried, assignment) is some(found) {
+    return Evidence {
+      role: :gets_skipped,
+      carry: found.carry,
+      story: Story.of(tracer.pass(), carried.variable, found),
     }
   }
 
-  verdict.kind_of(roles)
+  Evidence {
+    role: role else if intent.is_reset(assignment) { :resets } else { :remembers },
+    carry: try carried.carry_from(assignment),
+  }
+}
+
+fn classify(tracer: Tracer, intent: Intent, carried: Carried, loop_line: Int) -> Finding? {
+  evidence = carried.assignments.filter_map(at => examine(tracer, intent, carried, at))
+  kind = try verdict.kind_of(evidence.map(each => each.role))
+  shown = evidence.first_where(each => verdict.kind_of([each.role]) == kind)
+    else panic("a verdict comes from one of its roles")
+  steps = tracer.pass().steps
+  Finding {
+    variable: carried.variable,
+    kind,
+    loop_line,
+    assignment: steps[shown.carry.assignment].span,
+    read: steps[shown.carry.read()].span,
+    story: shown.story,
+  }
 }

@@ -12,7 +12,7 @@ pub type Action =
   | decides(question: Question, answer: Bool)  // Each side of a branch begins with one of these.
   | joins
 
-pub type Question = is_true(condition: Expr) | has_item | raises | is_caught
+pub type Question = is_true(condition: Expr) | matches | has_item | raises | is_caught
 
 pub data Step { span: Span, action: Action, next: List<Int> = [] }
 
@@ -147,6 +147,7 @@ fn Builder.test_simple(edit self, condition: Expr) -> List<Int> {
   when_false: List<Int> = match expressions.fixed_truth(condition) {
     some(true) => []
     some(false) => replace(edit @open, [])
+    none if condition.form is :pattern(_, _) => @branch(condition.span, :matches)
     none => @branch(condition.span, :is_true(condition))
   }
 

@@ -7,11 +7,11 @@ import ./pass { Pass }
 // own assignment, unless the variable is used again for something else later in the pass.
 pub data Leak { carry: Carry, skipped: Int, branch: Int }
 
-pub fn find(tracer: Tracer, intent: Intent, carried: Carried, skipped: Int) -> Leak? {
+pub fn Leak.find(tracer: Tracer, intent: Intent, carried: Carried, skipped: Int) -> Leak? {
   if find_from(tracer, intent, carried, skipped, skipped) is some(leak) { return leak }
-  if carried.surviving.has(skipped) { return none }
+  if carried.carry_from(skipped) is not none { return none }
 
-  for source in carried.surviving {
+  for source in carried.carries.map(each => each.assignment) {
     if intent.role(carried.variable, source) is not none { continue }
     if find_from(tracer, intent, carried, source, skipped) is some(leak) { return leak }
   }

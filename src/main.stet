@@ -5,7 +5,9 @@ import cli
 import io
 import system
 import ./findings
+import ./report
 import ./syntax { InvalidScript, Syntax }
+import ./verdict { Kind }
 
 // Finds variables that carry one record's value into the next pass of a loop.
 data Options { paths: Paths }
@@ -14,29 +16,36 @@ type Paths = List<cli.File> where it.size > 0
 
 Options is cli.Cli { paths as "SCRIPT" }
 
-const could_not_check: u8 = 2
+type Run { checked: Int = 0, kinds: List<Kind> = [], is_incomplete: Bool = false }
 
-fn complain(message: Str) -> u8 {
-  io.report(could_not_check, "leftover: {system.unquoted_line(message)}")
+fn Run.complain(edit self, message: Str) {
+  Log.line("leftover: {system.unquoted_line(message)}")
+  @is_incomplete = true
 }
 
-fn check_script(path: Path, name: Str) -> u8 {
-  contents = io.read(path) catch e { return complain(e.unquoted()) }
+fn Run.check_script(edit self, path: Path, name: Str) {
+  contents = io.read(path) catch e { return @complain(e.unquoted()) }
   script = Syntax.parse(contents) catch InvalidScript(e) {
     place = if e.line is some(line) { "{name}:{line}" } else { "{name}" }
-    return complain("{place}: can't be read as Python: {e.reason}")
+    return @complain("{place}: can't be read as Python: {e.reason}")
   }
 
   for finding in findings.find(script) {
-    Console.print("{name}:{finding.loop_line}: `{finding.variable}` is carried to the next pass")
+    Console.print(report.describe(name, script.source, finding))
+    @kinds.push(finding.kind)
   }
 
-  0
+  @checked += 1
+}
+
+fn Run.exit_code(self) -> u8 {
+  if @is_incomplete { 2 } else if @kinds.has(:likely_leak) { 1 } else { 0 }
 }
 
 fn main() -> u8 {
   options = cli.read<Options>("leftover") catch e { return cli.report(e) }
-  var worst: u8 = 0
-  for file in options.paths { worst = max(worst, check_script(file.path(), file.text())) }
-  worst
+  var run = Run {}
+  for file in options.paths { run.check_script(file.path(), file.text()) }
+  Console.print(report.summary(run.checked, run.kinds))
+  run.exit_code()
 }

@@ -1,0 +1,74 @@
+import ./samples { in_loop }
+import ./syntax { Syntax }
+
+// The two passes of a loop's only leak, without their first lines, which take an item.
+fn passes(lines: [Str]) -> List<Text> {
+  source = in_loop(lines)
+  [leak] = findings.find(Syntax.parse(source)).filter(each => each.kind is :likely_leak)
+    else panic("expected one leak")
+  text = describe("a.py", source, leak)
+  text.lines()[5..].filter(line => not line.contains("`tenants`")).map(line => "{line.trim()}")
+}
+
+const stale = "`fee` is read, and still has the first pass's value"
+
+test "only the branches that matter are shown" {
+  expect passes([
+    "if t.late: warn()",
+    "if t.a: fee = 1",
+    "elif t.b: fee = 2",
+    "if t.away: continue",
+    "bill(fee)",
+  ])
+    == [
+      "line 3: `t.a` is true",
+      "line 3: `fee` is assigned",
+      "next pass",
+      "line 3: `t.a` is false, which skips the assignment on line 3",
+      "line 4: `t.b` is false",
+      "line 5: `t.away` is false",
+      "line 6: {stale}",
+    ]
+}
+
+test "the first pass shows how the value gets past a reset" {
+  expect passes(["if not t.free: fee = 1", "fee += 2", "if t.away: continue", "fee = 0"]) == [
+    "line 2: `t.free` is false",
+    "line 2: `fee` is assigned",
+    "line 3: `fee` is assigned",
+    "line 4: `t.away` is true",
+    "next pass",
+    "line 2: `t.free` is true, which skips the assignment on line 2",
+    "line 3: {stale}",
+  ]
+}
+
+test "an exception can be the branch" {
+  expect passes(["try: fee = fees[t]", "except KeyError: pass", "bill(fee)"]) == [
+    "line 2: `fee` is assigned",
+    "next pass",
+    "line 2: `fees[t]` raises an exception, which skips the assignment on line 2",
+    "line 3: `KeyError` catches it",
+    "line 4: {stale}",
+  ]
+}
+
+test "a search that finds nothing is blamed on its condition" {
+  expect passes(["for s in spaces:", "  if s.owner == t: fee = s.fee; break", "bill(fee)"]) == [
+    "line 2: `spaces` gives an item",
+    "line 3: `s.owner == t` is true",
+    "line 3: `fee` is assigned",
+    "next pass",
+    "line 2: `spaces` gives an item",
+    "line 3: `s.owner == t` is false, which skips the assignment on line 3",
+    "line 4: {stale}",
+  ]
+}
+
+test "a leak in nested loops is told once" {
+  expect passes(["for s in t:", "  match s:", "    case [fee]: pass", "  bill(fee)"])
+    .has("line 4: `[fee]` doesn't match, which skips the assignment on line 4")
+}
+
+expect excerpt("f(a,\n\t  '\x1b')") == "f(a, '\u{fffd}')"
+expect excerpt("a" + "é".repeat(60)) == "a" + "é".repeat(49) + "..."

@@ -1,0 +1,60 @@
+// Picks out the steps of a leak's two passes that a reader needs in order to follow them.
+import ./flow { Step }
+import ./leak { Leak }
+import ./pass { Pass }
+import ./syntax { Span }
+
+pub data Story {
+  first_pass: List<Step>,
+  before_branch: List<Step>,
+  branch: Step,
+  skipped: Span,
+  after_branch: List<Step>,
+}
+
+pub fn Story.of(pass: Pass, variable: Str, leak: Leak) -> Story {
+  (first, second, assignment) = (leak.carry.first, leak.carry.second, leak.carry.assignment)
+  assigned_at = first.find_last_where(at => at == assignment) else panic("the first pass assigns")
+  branch_at = second.find(leak.branch) else panic("the second pass takes the branch")
+  rest = first[assigned_at..]
+  keeps_value =
+    pass.leading_to(pass.end(), at => pass.overwrites(at, variable) and not rest.has(at))
+  gets_to_read = pass.leading_to(leak.carry.read(), at => pass.overwrites(at, variable))
+
+  Story {
+    first_pass: highlights(
+      pass,
+      first[..=assigned_at],
+      pass.approaching(assignment),
+      at => at == assignment,
+    ) + highlights(pass, rest, keeps_value, at => pass.overwrites(at, variable)),
+    before_branch: highlights(
+      pass,
+      second[..branch_at],
+      pass.leading_to(leak.branch, at => pass.overwrites(at, variable)),
+      _ => false,
+    ),
+    branch: pass.steps[leak.branch],
+    skipped: pass.steps[leak.skipped].span,
+    after_branch: highlights(pass, second[branch_at..], gets_to_read, _ => false),
+  }
+}
+
+// The steps after a path's first that are wanted, or that had to go this way to stay on course.
+fn highlights(
+  pass: Pass,
+  path: [Int],
+  is_on_course: [Bool],
+  is_wanted: fn(Int) -> Bool,
+) -> List<Step> {
+  var found = List<Step>()
+  for at in 1..path.size {
+    step = pass.steps[path[at]]
+    is_forced =
+      pass.steps[path[at - 1]].next.any(side => side != path[at] and not is_on_course[side])
+    goes_without_saying = step.action is :decides(:raises, false)
+    if is_wanted(path[at]) or (is_forced and not goes_without_saying) { found.push(step) }
+  }
+
+  found
+}
