@@ -1,6 +1,6 @@
-// leftover SCRIPT...
+// leftover PATH...
 //
-// Checks each Python script, and goes on to the next if one can't be checked.
+// Checks each Python script or folder of scripts, and goes on to the next if one can't be checked.
 import cli
 import io
 import system
@@ -14,7 +14,7 @@ data Options { paths: Paths }
 
 type Paths = List<cli.File> where it.size > 0
 
-Options is cli.Cli { paths as "SCRIPT" }
+Options is cli.Cli { paths as "PATH" }
 
 type Run { checked: Int = 0, kinds: List<Kind> = [], is_incomplete: Bool = false }
 
@@ -38,6 +38,28 @@ fn Run.check_script(edit self, path: Path, name: Str) {
   @checked += 1
 }
 
+// Hidden folders and installed packages aren't the user's own scripts.
+fn is_searched(folder: Str) -> Bool {
+  not folder.split('/').any(name => name.starts_with(".") or name == "site-packages")
+}
+
+fn Run.check_folder(edit self, folder: Path, name: Str) {
+  entries = io.walk(folder, is_searched, on_failure: (_, e) => @complain(e.unquoted())) catch e {
+    return @complain(e.unquoted())
+  }
+
+  scripts = entries.filter(entry => entry.name.ends_with(".py") and entry.stat.kind is not :folder)
+  if scripts.is_empty() { @complain("{name}: there are no .py files in this folder") }
+  for script in scripts {
+    @check_script(script.path, "{name.trim_suffix("/")}/{script.name}")
+  }
+}
+
+fn Run.check(edit self, path: Path, name: Str) {
+  stat = io.stat(path) catch e { return @complain(e.unquoted()) }
+  if stat?.kind == :folder { @check_folder(path, name) } else { @check_script(path, name) }
+}
+
 fn Run.exit_code(self) -> u8 {
   if @is_incomplete { 2 } else if @kinds.has(:likely_leak) { 1 } else { 0 }
 }
@@ -45,7 +67,7 @@ fn Run.exit_code(self) -> u8 {
 fn main() -> u8 {
   options = cli.read<Options>("leftover") catch e { return cli.report(e) }
   var run = Run {}
-  for file in options.paths { run.check_script(file.path(), file.text()) }
+  for file in options.paths { run.check(file.path(), file.text()) }
   Console.print(report.summary(run.checked, run.kinds))
   run.exit_code()
 }

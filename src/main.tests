@@ -57,3 +57,18 @@ test "a script that can't be checked is an error, and the rest are still checked
     }
   })
 }
+
+test "a folder is searched for the user's own scripts" with scenarios {
+  with_scripts(() => {
+    for name in ["notes.txt", ".git/hook.py", "venv/site-packages/a.py"] {
+      write_file("office/{name}", "for")
+    }
+
+    empty = run_command("office")
+    expect empty.exit_code == 2
+      and empty.stderr == "leftover: office: there are no .py files in this folder\n"
+
+    write_file("office/rent/clean.py", "for t in ts: n += 1\n")
+    expect run_command("office/") == CommandResult { stdout: "office/rent/{clean_report}" }
+  })
+}
