@@ -28,15 +28,16 @@ pub fn Tracer.of(take pass: Pass) -> Tracer {
 
 pub fn Tracer.pass(self) -> read Pass { @search.pass }
 
-// Where the next pass can get to with an assignment's value. In its own pass, the value lives on
-// through the assignments in `updates`, as a fee does through `fee += tax`.
-pub fn Tracer.next_pass(self, variable: Str, assignment: Int, updates: [Int]) -> Reach {
+// Where the next pass can get to with an assignment's value. `loses_value` says which steps end
+// that value in its own pass.
+pub fn Tracer.next_pass(
+  self,
+  variable: Str,
+  assignment: Int,
+  loses_value: fn(Int) -> Bool,
+) -> Reach {
   pass = @pass()
-  rest = @search.from(
-    @first_pass.walks_to(assignment),
-    at => pass.overwrites(at, variable) and not updates.has(at),
-  )
-
+  rest = @search.from(@first_pass.walks_to(assignment), loses_value)
   walks = rest.walks_to(pass.end()).map(walk => @search.begin_next_pass(walk))
   @search.from(walks, at => pass.overwrites(at, variable))
 }
@@ -46,7 +47,7 @@ pub fn Tracer.carried(self, variable: Str, assignments: [Int]) -> Carried? {
   if reads.is_empty() { return none }
 
   carries = assignments.filter_map(assignment => {
-    stale = @next_pass(variable, assignment, [])
+    stale = @next_pass(variable, assignment, at => @pass().overwrites(at, variable))
     Carry.of(assignment, stale.walks_to(try reads.first_where(at => stale.has(at)))[0])
   })
 

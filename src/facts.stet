@@ -3,7 +3,7 @@
 import graph { Graph }
 import ./expressions
 import ./flow { Action }
-import ./pass { Pass }
+import ./pass { Pass, reached }
 import ./syntax { Expr }
 
 // A topic is a condition whose answer stays the same until something in it changes.
@@ -46,7 +46,7 @@ pub fn Tracker.of(pass: Pass) -> Tracker {
     .reversed()
 
   is_needed = asked_at.map((topic, askers) => {
-    backward.reached_along(askers, (later, _) => not effects[later].forgets.has(topic))
+    reached(backward, askers, (later, _) => not effects[later].forgets.has(topic))
   })
 
   Tracker { effects, is_needed, handed_over }
@@ -96,7 +96,7 @@ fn Topics.add(edit self, condition: Expr, answer: Bool) -> Fact? {
 }
 
 fn Topics.effect_of_change(self, action: Action) -> Effect? {
-  :assigns(name, _) | :deletes(name) | :changes(name) = action else return none
+  :assigns(name, _) | :deletes(name) | :changes(name, _) = action else return none
   var effect = Effect { forgets: try @by_name.get(name) }
 
   // After `found = False` or `space = None`, the usual tests of a flag have known answers.

@@ -69,7 +69,9 @@ fn examine(tracer: Tracer, intent: Intent, carried: Carried, assignment: Int) ->
 }
 
 fn classify(tracer: Tracer, intent: Intent, carried: Carried, loop_line: Int) -> Finding? {
-  evidence = carried.assignments.filter_map(at => examine(tracer, intent, carried, at))
+  // A leftover 50 makes a clearer example than a leftover 0.
+  assignments = carried.assignments.sorted_by(at => tracer.pass().assigns_empty(at))
+  evidence = assignments.filter_map(at => examine(tracer, intent, carried, at))
   kind = try verdict.kind_of(evidence.map(each => each.role))
   shown = evidence.first_where(each => verdict.kind_of([each.role]) == kind)
     else panic("a verdict comes from one of its roles")

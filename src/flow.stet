@@ -7,7 +7,7 @@ pub type Action =
   | assigns(name: Text, value: Expr)
   | deletes(name: Text)
   // It may change an object in place. The name can be dotted, as `t.fees` is.
-  | changes(name: Text)
+  | changes(name: Text, is_addition: Bool)
   | hands_over(name: Text)                     // It passes an object to a function.
   | decides(question: Question, answer: Bool)  // Each side of a branch begins with one of these.
   | joins
@@ -106,19 +106,24 @@ fn Builder.evaluate(edit self, expr: Expr) {
   }
 
   if expr.form is :call(function, arguments) and not expressions.is_pure(function) {
-    if function.form is :attribute(owner, _) { @may_change(owner) }
+    if function.form is :attribute(owner, method) {
+      @may_change(owner, is_addition: method is "append" | "extend" | "add")
+    }
+
     for name in arguments.filter_map(expressions.dotted_name) { @add(expr.span, :hands_over(name)) }
   }
 }
 
-fn Builder.may_change(edit self, object: Expr) {
-  if expressions.enclosing_name(object) is some(name) { @add(object.span, :changes(name)) }
+fn Builder.may_change(edit self, object: Expr, is_addition: Bool) {
+  if expressions.enclosing_name(object) is some(name) {
+    @add(object.span, :changes(name, is_addition))
+  }
 }
 
 // Assigns or deletes an attribute or an item.
 fn Builder.change_part(edit self, target: Expr) {
   @compute(target)
-  @may_change(target)
+  @may_change(target, is_addition: target.form is :item(_, _))
 }
 
 // Goes on as if the condition were true, and returns the steps after which it's false.

@@ -16,7 +16,7 @@ pub type Intent {
   // For each step, the loop's own variables that its expression is made from.
   behind: List<Set<Text>>,
 
-  // For each total and best-so-far, the assignments that build it up.
+  // For each total and best-so-far, the steps that build it up.
   builders: Map<Text, List<Int>> = Map(),
 }
 
@@ -34,10 +34,11 @@ pub fn Intent.of(pass: Pass, carried: [Carried]) -> Intent {
   }
 
   for each in carried {
-    builders = each.assignments.filter(
-      at => intent.building_role(each.variable, at) is some(:adds | :keeps_best)
-    )
-    if not builders.is_empty() { intent.builders[each.variable] = builders }
+    for at, holds_old_value in intent.holding_old_value(each.variable) {
+      if intent.builds_on(each.variable, at, holds_old_value) {
+        intent.builders.get_or_insert(each.variable, []).push(at)
+      }
+    }
   }
 
   intent
@@ -53,7 +54,10 @@ fn Intent.varies(self, at: Int) -> Bool { not @behind[at].is_empty() }
 // What an assignment is for, if its value or the conditions around it show that it's meant to last.
 pub fn Intent.role(self, variable: Str, assignment: Int) -> Role? {
   if @building_role(variable, assignment) is some(role) { return role }
-  if @is_restart(variable, assignment) { :restarts } else { none }
+  if not @is_restart(variable, assignment) { return none }
+
+  // A list that's filled in place is a total too, and has no other assignment to say so.
+  if @builders[variable].any(at => @pass.overwrites(at, variable)) { :restarts } else { :adds }
 }
 
 fn Intent.building_role(self, variable: Str, assignment: Int) -> Role? {
@@ -67,12 +71,24 @@ fn Intent.building_role(self, variable: Str, assignment: Int) -> Role? {
   if skips.any(skip => @is_same_group(skip)) { :remembers } else { none }
 }
 
+// Flags the steps at which the variable may still include an earlier pass's value. After
+// `fee = t.fee`, it doesn't, so `fee += tax` is no running total.
+fn Intent.holding_old_value(self, variable: Str) -> List<Bool> {
+  @pass.following(0, at => @pass.overwrites(at, variable) and not @is_update(variable, at))
+}
+
 fn Intent.update_role(self, variable: Str, assignment: Int) -> Role {
-  // After `fee = t.fee`, `fee += tax` adds nothing to an earlier pass's value.
-  holds_old_value =
-    @pass.following(0, at => @pass.overwrites(at, variable) and not @is_update(variable, at))
-  if not holds_old_value[assignment] { return :remembers }
+  if not @holding_old_value(variable)[assignment] { return :remembers }
   updates.role(@inputs.resolve(@pass, assignment), variable)
+}
+
+fn Intent.builds_on(self, variable: Str, at: Int, holds_old_value: Bool) -> Bool {
+  match @pass.steps[at].action {
+    :assigns(name, _) =>
+      name == variable and @building_role(variable, at) is some(:adds | :keeps_best)
+    :changes(name, is_addition) => name == variable and is_addition and holds_old_value
+    else => false
+  }
 }
 
 // Whether an assignment puts back the value that the loop began with.

@@ -73,3 +73,9 @@ test "a default that sticks at the first record's value is a leak" {
   expect kinds(["if rate is None: rate = t.rate", "bill(rate)"]) == "rate: likely_leak"
   expect kinds(["if t.space and not fee: fee = 50", "bill(fee)"]) == "fee: likely_leak"
 }
+
+test "a list that's filled over several passes may be started again" {
+  expect kinds(["if t.is_first: batch = []", "batch.append(t)"]) == "batch: running_total"
+  expect kinds(["if t.space: fees = []; fees.append(5)", "bill(fees)"]) == "fees: likely_leak"
+  expect kinds(["if t.space: fees = [t.fee]", "fees.append(t.rent)"]) == "fees: likely_leak"
+}

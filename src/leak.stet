@@ -26,8 +26,14 @@ fn find_from(tracer: Tracer, intent: Intent, carried: Carried, source: Int, skip
   // A value that its own pass never reads can only have been stored for a later one.
   if pass.reads_after(source, variable).is_empty() { return none }
 
-  updates = carried.assignments.filter(at => intent.is_update(variable, at))
-  stale = tracer.next_pass(variable, source, updates)
+  // A fee lives on through `fee += tax`. But what gets past `if found: break` is no record's value.
+  is_empty = pass.assigns_empty(source)
+  stale = tracer.next_pass(variable, source, at => if pass.overwrites(at, variable) {
+    not intent.is_update(variable, at)
+  } else {
+    not is_empty and pass.finds_empty(at, variable)
+  })
+
   reads = exposed_reads(pass, variable, source, skipped).filter(at => stale.has(at))
   if reads.is_empty() { return none }
 

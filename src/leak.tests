@@ -46,3 +46,10 @@ test "a while loop leaks too" {
   expect kinds_in("while t:\n if t.rent > cap: fee = t.fee\n bill(fee)\n t = rows.fetchone()")
     == "fee: likely_leak, t: previous_item"
 }
+
+test "a search that stops when it has found something leaks nothing" {
+  expect kinds(["if t.late: found = t", "if {each("found", "found is not None")}: break"])
+    == "found: previous_item"
+  expect kinds(["if t.late: may_renew = False", "if may_renew: renew(t)"])
+    == "may_renew: likely_leak"
+}

@@ -41,6 +41,22 @@ pub fn Pass.overwrites(self, at: Int, variable: Str) -> Bool {
   @steps[at].action is :assigns(name, _) | :deletes(name) and name == variable
 }
 
+// Whether a step assigns a literal such as 0, None or [].
+pub fn Pass.assigns_empty(self, at: Int) -> Bool {
+  @steps[at].action is :assigns(_, value) and expressions.fixed_truth(value) == false
+}
+
+// Whether a step is the side of a branch on which the variable is false or None.
+pub fn Pass.finds_empty(self, at: Int, variable: Str) -> Bool {
+  :decides(:is_true(condition), answer) = @steps[at].action else return false
+  match (condition.form, answer) {
+    (:variable(name), false) => name == variable
+    (:comparison("Is", [left, right]), true) | (:comparison("IsNot", [left, right]), false) =>
+      left.form is :variable(name) and name == variable and right.form is :constant("None", _)
+    else => false
+  }
+}
+
 // Whether an assignment repeats the variable's last one above the loop.
 pub fn Pass.restores(self, assignment: Int) -> Bool {
   :assigns(variable, value) = @steps[assignment].action else return false
@@ -67,20 +83,25 @@ pub fn Pass.reads_after(self, from: Int, variable: Str) -> List<Int> {
   found
 }
 
+pub fn reached(edges: Graph, starts: [Int], should_follow: fn(Int, Int) -> Bool) -> List<Bool> {
+  // allow(slow-guard): the search has to visit each start anyway
+  edges.reached_along(starts, should_follow)
+}
+
 // Flags `from`, and the steps that can follow it without entering one that's avoided.
 pub fn Pass.following(self, from: Int, is_avoided: fn(Int) -> Bool) -> List<Bool> {
-  @forward.reached_along([from], (_, to) => not is_avoided(to))
+  reached(@forward, [from], (_, to) => not is_avoided(to))
 }
 
 // Flags `goal`, and the steps that can lead to it without entering one that's avoided.
 pub fn Pass.leading_to(self, goal: Int, is_avoided: fn(Int) -> Bool) -> List<Bool> {
-  @backward.reached_along([goal], (_, from) => not is_avoided(from))
+  reached(@backward, [goal], (_, from) => not is_avoided(from))
 }
 
 // Flags the steps from which `goal` is still ahead. Going around an inner loop to come back to it
 // doesn't count, or no branch in such a loop could be said to skip anything.
 pub fn Pass.approaching(self, goal: Int) -> List<Bool> {
-  @backward.reached_along([goal], (to, from) => not to <= goal <= from)
+  reached(@backward, [goal], (to, from) => not to <= goal <= from)
 }
 
 // The sides of branches that turn away from a step.
