@@ -234,13 +234,10 @@ fn Builder.conditional(edit self, arms: [Arm], otherwise: [Statement]) {
 
 fn Builder.for_loop(edit self, target: Expr, items: Expr, blocks: LoopBlocks) {
   @compute(items)
-  first_item: List<Int> = if expressions.surely_has_items(items) {
-    replace(edit @open, [])
-  } else {
-    []
-  }
-
+  has_items = expressions.surely_has_items(items)
+  first_item: List<Int> = if has_items { replace(edit @open, []) } else { [] }
   start = @add(items.span, :joins)
+  if not has_items { @may_raise(items.span) }
   finished = @branch(items.span, :has_item)
   @open += first_item
   @assign(target, part_of(items))

@@ -83,6 +83,8 @@ test "an exception skips the rest of its try" {
   expect carried(["try: fee = fees[t]", "except KeyError: log(t)", "bill(fee)"]) == "fee"
   expect carried(["try: _, fee = t", "except: pass", "bill(fee)"]) == "fee"
   expect carried(["with suppress(KeyError): fee = fees[t]", "bill(fee)"]) == "fee"
+  expect carried(["try:", "  for row in reader: pass", "  fee = 1", "except: pass", "bill(fee)"])
+    == "fee"
   handler = each("fee = 0", "continue", "raise")
   expect carried(["try: fee = fees[t]", "except KeyError: {handler}", "bill(fee)"]) == ""
   expect carried(["try: fee = fees[t]", "except KeyError: pass", "else: bill(fee)"]) == ""
