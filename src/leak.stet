@@ -52,8 +52,13 @@ fn find_from(tracer: Tracer, intent: Intent, carried: Carried, source: Int, skip
 fn exposed_reads(pass: Pass, variable: Str, source: Int, skipped: Int) -> List<Int> {
   var reads = pass.reads_after(skipped, variable)
   if source == skipped { reads += pass.unassigned_reads(variable) }
+
+  // Reads are compared by their place in the script, since one in a `finally` has several steps.
   is_approaching = pass.approaching(skipped)
-  reads.filter(at => not is_approaching[at])
+  earlier = Set.of(
+    pass.unassigned_reads(variable).filter(at => is_approaching[at]).map(at => pass.steps[at].span)
+  )
+  reads.filter(at => not earlier.has(pass.steps[at].span))
 }
 
 // The nearest branch explains a leak best, and one that's written out does so better than an

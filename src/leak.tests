@@ -53,3 +53,8 @@ test "a search that stops when it has found something leaks nothing" {
   expect kinds(["if t.late: may_renew = False", "if may_renew: renew(t)"])
     == "may_renew: likely_leak"
 }
+
+test "a read in a finally above the assignment is meant to see the pass before" {
+  expect kinds(["try: bill(t)", "finally: log(last)", "last = t", "log(last)"])
+    == "last: previous_item"
+}
