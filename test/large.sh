@@ -1,0 +1,36 @@
+#!/bin/sh
+# Runs the built program, $PROGRAM, on scripts far larger than anyone writes by hand.
+set -eu
+
+# Checks one script, which has leaks, and compares the summary.
+expect_summary() {
+  code=0
+  "$PROGRAM" "$1" > out || code=$?
+  summary=$(tail -n 1 out)
+  [ "$code" = 1 ] && [ "$summary" = "Checked 1 script: $2 carried on purpose." ] \
+    || { echo "$1: exit code $code: $summary"; exit 1; }
+}
+
+# Prints a pattern for each number up to a count, with the number in place of each &.
+repeat() { seq "$1" | sed "s/.*/$2/" | tr '|' '\n'; }
+
+repeat 10000 'for t in ts:| if t.space: fee& = 50| total += fee&' > many_loops.py
+expect_summary many_loops.py '10,000 likely leaks, 10,000 values'
+
+{ echo 'for t in ts:'; repeat 500 ' if t.has&: fee& = t.fee| total& += fee&'; } > long_loop.py
+expect_summary long_loop.py '500 likely leaks, 500 values'
+
+{
+  printf 'for t in ts:\n if t.free: fee = 0\n'
+  repeat 500 ' elif t.kind == &: fee = t.rent * &'
+  echo ' total += fee'
+} > long_chain.py
+expect_summary long_chain.py '1 likely leak, 1 value'
+
+{
+  echo 'for t in ts:'
+  repeat 100 ' if t.has&: fee& = t.fee'
+  repeat 100 ' if t.has&: total += fee&'
+  echo ' bill(fee7)'
+} > many_conditions.py
+expect_summary many_conditions.py '1 likely leak, 1 value'
