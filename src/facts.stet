@@ -23,7 +23,7 @@ pub fn Tracker.of(pass: Pass) -> Tracker {
   var topics = Topics {}, asked_at = Map<Int, List<Int>>()
   var effects = List.filled(pass.steps.size, Effect {})
   for at, step in pass.steps {
-    :decides(:is_true(condition), answer) = step.action else continue
+    :decides(:is_true(condition) | :is_caught(condition), answer) = step.action else continue
     fact = topics.add(condition, answer) else continue
     effects[at].learns.push(fact)
     asked_at.get_or_insert(fact.topic, []).push(at)

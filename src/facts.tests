@@ -45,3 +45,16 @@ test "many conditions at once neither hide a value nor invent one" {
 
   expect carried(lines.map(line => line[..])) == "fee7"
 }
+
+test "an exception that one handler missed isn't caught by another for the same class" {
+  (outer, expected) = each(("Oops", ""), ("Other", "fee"))
+  inner = "  try: fee = fees[t]"
+  expect carried(["try:", inner, "  except Oops: return", "except {outer}: bill(fee)"]) == expected
+  expect carried([
+    "try:",
+    inner,
+    "  except Oops: raise Other",
+    "except Oops: return",
+    "except: bill(fee)",
+  ]) == "fee"
+}

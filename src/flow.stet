@@ -12,7 +12,12 @@ pub type Action =
   | decides(question: Question, answer: Bool)  // Each side of a branch begins with one of these.
   | joins
 
-pub type Question = is_true(condition: Expr) | matches | has_item | raises | is_caught
+pub type Question =
+  | is_true(condition: Expr)
+  | matches
+  | has_item
+  | raises
+  | is_caught(condition: Expr)
 
 pub data Step { span: Span, action: Action, next: List<Int> = [] }
 
@@ -71,11 +76,20 @@ fn Builder.land(edit self, kind: Jump, since: Int) -> List<Int> {
   landed
 }
 
+// A name that no script can use. Handlers ask about it, so two for the same class answer alike.
+const current_exception = "<exception>"
+
+fn Builder.raise(edit self) {
+  from = @open.first() else return
+  @add(@steps[from].span, :changes(current_exception, false))
+  @jump(:raises)
+}
+
 // Outside any `try`, an exception ends every loop in the scope, so it needs no branch.
 fn Builder.may_raise(edit self, span: Span) {
   if @try_depth == 0 { return }
   completed = @branch(span, :raises)
-  @jump(:raises)
+  @raise()
   @open = completed
 }
 
@@ -215,6 +229,7 @@ fn Builder.block(edit self, statements: [Statement]) {
       }
       :try_except(body, handlers, otherwise) => @try_except(body, handlers, otherwise)
       :try_finally(body, cleanup) => @try_finally(body, cleanup)
+      :jump(:raises) => @raise()
       :jump(kind) => @jump(kind)
     }
   }
@@ -274,18 +289,19 @@ fn Builder.try_except(edit self, body: [Statement], handlers: [Handler], otherwi
   var done = replace(edit @open, raised)
   for handler in handlers {
     @evaluate(handler.caught)
-    uncaught: List<Int> = if handler.catches_all {
-      []
-    } else {
-      @branch(handler.caught.span, :is_caught)
-    }
-
+    uncaught: List<Int> = if handler.catches_all { [] } else { @test_handler(handler.caught) }
     @block(handler.body)
     done += replace(edit @open, uncaught)
   }
 
   @jump(:raises)
   @open = done
+}
+
+fn Builder.test_handler(edit self, caught: Expr) -> List<Int> {
+  span = caught.span
+  exception = Expr { span, form: :variable(current_exception) }
+  @branch(span, :is_caught(Expr { span, form: :operation("catches", [caught, exception]) }))
 }
 
 // Each way out of the body gets its own copy of the cleanup. With one copy, a path could go in by

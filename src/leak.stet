@@ -65,6 +65,6 @@ fn exposed_reads(pass: Pass, variable: Str, source: Int, skipped: Int) -> List<I
 // exception.
 fn clearest_first(pass: Pass, branches: [Int]) -> List<Int> {
   branches.sorted_by(
-    at => (pass.steps[at].action is :decides(:raises, true) | :decides(:is_caught, _), -at)
+    at => (pass.steps[at].action is :decides(:raises, true) | :decides(:is_caught(..), _), -at)
   )
 }

@@ -49,16 +49,16 @@ fn event(source: Str, step: Step) -> Text {
 }
 
 table outcome(question: Question, answer: Bool) -> Str {
-  :is_true(_) | true  => "is true"
-  :is_true(_) | false => "is false"
-  :matches    | true  => "matches"
-  :matches    | false => "doesn't match"
-  :has_item   | true  => "gives an item"
-  :has_item   | false => "has no items left"
-  :raises     | true  => "raises an exception"
-  :raises     | false => "doesn't raise an exception"
-  :is_caught  | true  => "catches it"
-  :is_caught  | false => "doesn't catch it"
+  :is_true(_)    | true  => "is true"
+  :is_true(_)    | false => "is false"
+  :matches       | true  => "matches"
+  :matches       | false => "doesn't match"
+  :has_item      | true  => "gives an item"
+  :has_item      | false => "has no items left"
+  :raises        | true  => "raises an exception"
+  :raises        | false => "doesn't raise an exception"
+  :is_caught(..) | true  => "catches it"
+  :is_caught(..) | false => "doesn't catch it"
 }
 
 fn whole_line(source: Str, span: Span) -> Text {

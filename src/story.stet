@@ -52,8 +52,10 @@ fn highlights(
     step = pass.steps[path[at]]
     is_forced =
       pass.steps[path[at - 1]].next.any(side => side != path[at] and not is_on_course[side])
-    goes_without_saying = step.action is :decides(:raises, false)
-    if is_wanted(path[at]) or (is_forced and not goes_without_saying) { found.push(step) }
+
+    // An exception is always worth telling, and the lack of one never is.
+    is_told = if step.action is :decides(:raises, answer) { answer } else { is_forced }
+    if is_told or is_wanted(path[at]) { found.push(step) }
   }
 
   found
