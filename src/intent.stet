@@ -67,8 +67,12 @@ fn Intent.building_role(self, variable: Str, assignment: Int) -> Role? {
   if not @varies(assignment) { return none }
 
   skips = @pass.skips(assignment)
-  if skips.any(skip => @is_no_better(skip)) { return :keeps_best }
-  if skips.any(skip => @is_same_group(skip)) { :remembers } else { none }
+  for skip in reverse skips {
+    if @keepers_of_best(skip).any(at => @moves_with(skips, at)) { return :keeps_best }
+    if @keepers_of_key(skip).any(at => @moves_with(skips, at)) { return :remembers }
+  }
+
+  none
 }
 
 // Flags the steps at which the variable may still include an earlier pass's value. After
@@ -103,7 +107,9 @@ fn Intent.is_restart(self, variable: Str, assignment: Int) -> Bool {
   if expressions.fixed_truth(value) == false or @is_reset(assignment) { return true }
 
   is_fresh_start = @pass.skips(assignment).any(skip => {
-    @behind[skip].has(variable) or @is_same_group(skip) or @is_past_first_pass(skip)
+    is_same_group = not @keepers_of_key(skip).is_empty()
+    (is_same_group or @behind[skip].has(variable) or @is_past_first_pass(skip))
+      and not @pass.reads_after(skip, variable).is_empty()
   })
 
   // In `if late: streak += 1` with `else: streak = 1`, each pass either adds or starts over.
@@ -156,24 +162,34 @@ fn Intent.comparison(self, at: Int) -> Comparison? {
   Comparison { operator, answer, carried: @behind[at].keys().filter(name => @carried.has(name)) }
 }
 
-// Whether a branch is the one where a record fails to beat the best so far.
-fn Intent.is_no_better(self, skip: Int) -> Bool {
-  comparison = @comparison(skip) else return false
-  expressions.is_ordering(comparison.operator) and comparison.carried.any(best => {
-    @assigned[best].any(assignment => if @is_update(best, assignment) {
-      @update_role(best, assignment) == :keeps_best
+// Given a branch on which a record fails to beat the best so far, returns the assignments that keep
+// that best. For any other branch, there are none.
+fn Intent.keepers_of_best(self, skip: Int) -> List<Int> {
+  comparison = @comparison(skip) else return []
+  if not expressions.is_ordering(comparison.operator) { return [] }
+  comparison.carried.flat_map(best => {
+    @assigned[best].filter(at => if @is_update(best, at) {
+      @update_role(best, at) == :keeps_best
     } else {
-      @varies(assignment) and @pass.skips(assignment).has(skip)
+      @varies(at) and @pass.skips(at).has(skip)
     })
   })
 }
 
-// Whether a branch is the one where a record has the same key as the one before it.
-fn Intent.is_same_group(self, skip: Int) -> Bool {
-  comparison = @comparison(skip) else return false
-  is_equal =
-    (comparison.operator[..], comparison.answer) is ("Eq" | "Is", true) | ("NotEq" | "IsNot", false)
-  is_equal and comparison.carried.any(key => {
-    @assigned[key].any(assignment => @varies(assignment) and not @is_update(key, assignment))
-  })
+// The same for a branch on which a record has the same key as the one before it.
+fn Intent.keepers_of_key(self, skip: Int) -> List<Int> {
+  comparison = @comparison(skip) else return []
+  ("Eq" | "Is", true) | ("NotEq" | "IsNot", false) =
+    (comparison.operator[..], comparison.answer) else return []
+  comparison.carried.flat_map(
+    key => @assigned[key].filter(at => @varies(at) and not @is_update(key, at))
+  )
+}
+
+// Whether an assignment with these skips is made whenever the kept best or key changes. One with a
+// further condition of its own can still leak.
+fn Intent.moves_with(self, skips: [Int], keeper: Int) -> Bool {
+  :assigns(kept, _) = @pass.steps[keeper].action else panic("a keeper is an assignment")
+  shared = @pass.skips(keeper)
+  skips.all(skip => shared.has(skip) or @behind[skip].has(kept))
 }

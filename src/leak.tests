@@ -58,3 +58,16 @@ test "a read in a finally above the assignment is meant to see the pass before" 
   expect kinds(["try: bill(t)", "finally: log(last)", "last = t", "log(last)"])
     == "last: previous_item"
 }
+
+test "a check for duplicates or for order doesn't hide a leak below it" {
+  guard = each("if t.id == last: continue", "if t.id < last: raise Unsorted")
+  later = each("pass", "fee += tax")
+  expect kinds([guard, "if t.space: fee = t.fee", later, "bill(fee)", "last = t.id"])
+    .starts_with("fee: likely_leak")
+  expect kinds([
+    "if t.house != house:",
+    "  house = t.house",
+    "  if t.garage: fee = t.fee",
+    "bill(fee)",
+  ]) == "fee: likely_leak, house: previous_item"
+}
