@@ -1,16 +1,7 @@
 // Traces a value from its assignment in one pass to a read in the next.
 import ./pass { Pass }
 import ./search { Reach, Search, Walk }
-
-// Two passes, step by step. The first assigns a value, and the second ends by reading it.
-pub data Carry { assignment: Int, first: List<Int>, second: List<Int> }
-
-pub fn Carry.of(assignment: Int, walk: Walk) -> Carry {
-  split = walk.steps.find_last_where(step => step == 0) else panic("a walk begins at step 0")
-  Carry { assignment, first: walk.steps[..split], second: walk.steps[split..] }
-}
-
-pub fn Carry.read(self) -> Int { @second[@second.size - 1] }
+import ./witness { Carry }
 
 // There's a carry for each assignment whose value the next pass can read.
 pub data Carried { variable: Text, assignments: List<Int>, carries: List<Carry> }
@@ -42,14 +33,21 @@ pub fn Tracer.next_pass(
   @search.from(walks, at => pass.overwrites(at, variable))
 }
 
+fn Tracer.carry(self, variable: Str, assignment: Int, reads: [Int]) -> Carry? {
+  claim if result is some(carry) { carry.is_valid(@pass().steps, variable) }
+
+  stale = @next_pass(variable, assignment, at => @pass().overwrites(at, variable))
+  read = try reads.first_where(at => stale.has(at))
+  Carry.checked(@pass().steps, variable, assignment, stale.walks_to(read)[0].steps)
+}
+
+// Only what this returns is ever reported.
 pub fn Tracer.carried(self, variable: Str, assignments: [Int]) -> Carried? {
+  claim if witness.is_always_assigned_first(@pass().steps, variable) { result is none }
+
   reads = @pass().unassigned_reads(variable)
   if reads.is_empty() { return none }
 
-  carries = assignments.filter_map(assignment => {
-    stale = @next_pass(variable, assignment, at => @pass().overwrites(at, variable))
-    Carry.of(assignment, stale.walks_to(try reads.first_where(at => stale.has(at)))[0])
-  })
-
+  carries = assignments.filter_map(assignment => @carry(variable, assignment, reads))
   if carries.is_empty() { none } else { Carried { variable, assignments, carries } }
 }

@@ -1,5 +1,5 @@
 // Finds the variables whose value can survive one pass of a loop, and says what each one is.
-import ./carry { Carried, Carry, Tracer }
+import ./carry { Carried, Tracer }
 import ./flow { Flow, Loop }
 import ./intent { Intent }
 import ./leak { Leak }
@@ -7,6 +7,7 @@ import ./pass { Pass }
 import ./story { Story }
 import ./syntax { Script, Span }
 import ./verdict { Kind, Role }
+import ./witness { Carry }
 
 pub data Finding {
   variable: Text,
@@ -17,7 +18,14 @@ pub data Finding {
   story: Story?,
 }
 
+// A leak has its branch and its two passes, and nothing else does.
+spec fn is_explained(finding: Finding) -> Bool {
+  (finding.kind is :likely_leak) == (finding.story is not none)
+}
+
 pub fn find(script: Script) -> List<Finding> {
+  claim every finding in result { is_explained(finding) }
+
   var found = List<Finding>()
   for scope in script.scopes {
     flow = Flow.of(scope)
@@ -27,19 +35,17 @@ pub fn find(script: Script) -> List<Finding> {
   // A leak is only told for its innermost loop, which comes first. A loop in a `finally` also has
   // several copies.
   var seen = Set<(Text, Span, Int?)>()
-  found.retain(
-    each => seen.add(
-      (
-        each.variable,
-        each.assignment,
-        if each.kind is :likely_leak { none } else { each.loop_line },
-      )
-    )
-  )
+  found.retain(each => {
+    loop_line: Int? = if each.kind is :likely_leak { none } else { each.loop_line }
+    seen.add((each.variable, each.assignment, loop_line))
+  })
+
   found.sorted_by(each => (each.loop_line, each.assignment.start))
 }
 
 fn find_in_loop(flow: Flow, around: Loop) -> List<Finding> {
+  claim every finding in result { is_explained(finding) }
+
   tracer = Tracer.of(Pass.of(flow, around))
   carried =
     tracer.pass().assignments().filter_map((variable, steps) => tracer.carried(variable, steps))
@@ -53,6 +59,8 @@ fn find_in_loop(flow: Flow, around: Loop) -> List<Finding> {
 data Evidence { role: Role, carry: Carry, story: Story? = none }
 
 fn examine(tracer: Tracer, intent: Intent, carried: Carried, assignment: Int) -> Evidence? {
+  claim if result is some(found) { (found.role is :gets_skipped) == (found.story is not none) }
+
   role = intent.role(carried.variable, assignment)
   if role is none and Leak.find(tracer, intent, carried, assignment) is some(found) {
     return Evidence {
@@ -69,6 +77,8 @@ fn examine(tracer: Tracer, intent: Intent, carried: Carried, assignment: Int) ->
 }
 
 fn classify(tracer: Tracer, intent: Intent, carried: Carried, loop_line: Int) -> Finding? {
+  claim if result is some(finding) { is_explained(finding) }
+
   // A leftover 50 makes a clearer example than a leftover 0.
   assignments = carried.assignments.sorted_by(at => tracer.pass().assigns_empty(at))
   evidence = assignments.filter_map(at => examine(tracer, intent, carried, at))

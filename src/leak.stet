@@ -1,11 +1,21 @@
 // Looks for a pass that skips an assignment, and goes on to read an earlier pass's value instead.
-import ./carry { Carried, Carry, Tracer }
+import ./carry { Carried, Tracer }
 import ./intent { Intent }
 import ./pass { Pass }
+import ./witness { Carry }
 
 // In the carry's second pass, `branch` turns away from the assignment `skipped`. That's the carry's
 // own assignment, unless the variable is used again for something else later in the pass.
 pub data Leak { carry: Carry, skipped: Int, branch: Int }
+
+// Whether the second pass takes the branch, where the other side could have led to the assignment.
+fn Leak.takes_skipping_branch(self, pass: Pass, variable: Str) -> Bool {
+  at = @carry.second.find(@branch) else return false
+  if at == 0 or pass.steps[@branch].action is not :decides(_, _) { return false }
+  sides = pass.steps[@carry.second[at - 1]].next
+  witness.assigns(pass.steps[@skipped], variable)
+    and sides.any(side => side != @branch and pass.following(side, _ => false)[@skipped])
+}
 
 pub fn Leak.find(tracer: Tracer, intent: Intent, carried: Carried, skipped: Int) -> Leak? {
   if find_from(tracer, intent, carried, skipped, skipped) is some(leak) { return leak }
@@ -41,7 +51,10 @@ fn find_from(tracer: Tracer, intent: Intent, carried: Carried, source: Int, skip
     if not stale.has(branch) or intent.is_already_set_up(variable, skipped, branch) { continue }
     onward = tracer.search.from(stale.walks_to(branch), at => pass.overwrites(at, variable))
     read = reads.first_where(at => onward.has(at)) else continue
-    return Leak { carry: Carry.of(source, onward.walks_to(read)[0]), skipped, branch }
+    carry = Carry.checked(pass.steps, variable, source, onward.walks_to(read)[0].steps)
+    leak = Leak { carry, skipped, branch }
+    if not leak.takes_skipping_branch(pass, variable) { panic("a leak's branch skips nothing") }
+    return leak
   }
 
   none
