@@ -12,8 +12,8 @@ pub fn Carried.carry_from(self, assignment: Int) -> read Carry? {
 
 pub type Tracer { pub readonly search: Search, first_pass: Reach }
 
-pub fn Tracer.of(take pass: Pass) -> Tracer {
-  search = Search.of(pass)
+pub fn Tracer.of(take pass: Pass, shared_names: Set<Text>) -> Tracer {
+  search = Search.of(pass, shared_names)
   Tracer { first_pass: search.from([Walk {}], _ => false), search }
 }
 

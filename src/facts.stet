@@ -12,14 +12,14 @@ pub data Fact { topic: Int, answer: Bool }
 pub type Tracker {
   effects: List<Effect>,        // for each step
   is_needed: List<List<Bool>>,  // for each topic and step, whether a branch may still ask about it
-  handed_over: Set<Int>,        // the topics about an object that some function is given
+  exposed: Set<Int>,            // the topics about something that a function can get at
 }
 
 data Effect { forgets: List<Int> = [], learns: List<Fact> = [] }
 
 type Topics { keys: Set<Text> = Set(), by_name: Map<Text, List<Int>> = Map() }
 
-pub fn Tracker.of(pass: Pass) -> Tracker {
+pub fn Tracker.of(pass: Pass, shared_names: Set<Text>) -> Tracker {
   var topics = Topics {}, asked_at = Map<Int, List<Int>>()
   var effects = List.filled(pass.steps.size, Effect {})
   for at, step in pass.steps {
@@ -29,10 +29,14 @@ pub fn Tracker.of(pass: Pass) -> Tracker {
     asked_at.get_or_insert(fact.topic, []).push(at)
   }
 
-  var handed_over = Set<Int>()
+  var exposed = Set<Int>()
+  for name, about in topics.by_name {
+    if shared_names.has(name) { exposed.extend(about) }
+  }
+
   for at, step in pass.steps {
     if step.action is :hands_over(name) and topics.by_name.get(name) is some(about) {
-      handed_over.extend(about)
+      exposed.extend(about)
     }
 
     if topics.effect_of_change(step.action) is some(effect) { effects[at] = effect }
@@ -49,7 +53,7 @@ pub fn Tracker.of(pass: Pass) -> Tracker {
     reached(backward, askers, (later, _) => not effects[later].forgets.has(topic))
   })
 
-  Tracker { effects, is_needed, handed_over }
+  Tracker { effects, is_needed, exposed }
 }
 
 // What's known after a step, or none if the step contradicts what was known.
@@ -66,9 +70,9 @@ pub fn Tracker.after(self, at: Int, known: [Fact]) -> List<Fact>? {
 }
 
 // What's still known when the next pass begins. A function such as `read_into(record)` may have put
-// the next record into an object that it was given.
+// the next record into an object that it was given, or into a global.
 pub fn Tracker.lasting(self, known: [Fact]) -> List<Fact> {
-  known.filter(fact => not @handed_over.has(fact.topic))
+  known.filter(fact => not @exposed.has(fact.topic))
 }
 
 table opposite(operator: Str) -> Str? {

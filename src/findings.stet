@@ -26,10 +26,11 @@ spec fn is_explained(finding: Finding) -> Bool {
 pub fn find(script: Script) -> List<Finding> {
   claim every finding in result { is_explained(finding) }
 
+  shared_names = Set.of(script.shared_names)
   var found = List<Finding>()
   for scope in script.scopes {
     flow = Flow.of(scope)
-    for around in flow.loops { found += find_in_loop(flow, around) }
+    for around in flow.loops { found += find_in_loop(flow, around, shared_names) }
   }
 
   // A leak is only told for its innermost loop, which comes first. A loop in a `finally` also has
@@ -43,10 +44,10 @@ pub fn find(script: Script) -> List<Finding> {
   found.sorted_by(each => (each.loop_line, each.assignment.start))
 }
 
-fn find_in_loop(flow: Flow, around: Loop) -> List<Finding> {
+fn find_in_loop(flow: Flow, around: Loop, shared_names: Set<Text>) -> List<Finding> {
   claim every finding in result { is_explained(finding) }
 
-  tracer = Tracer.of(Pass.of(flow, around))
+  tracer = Tracer.of(Pass.of(flow, around), shared_names)
   carried =
     tracer.pass().assignments().filter_map((variable, steps) => tracer.carried(variable, steps))
   if carried.is_empty() { return [] }

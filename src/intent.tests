@@ -14,6 +14,8 @@ test "a value that's replaced when it's beaten is a best-so-far" {
     "if {condition}: top = t.rent",
     "print(top)",
   ]) == "top: best_so_far"
+  expect kinds(["if t.a and t.rent > top and t.b: top = t.rent", "print(top)"])
+    == "top: best_so_far"
   expect kinds(["if t.rent <= top.rent: continue", "top = t"]) == "top: best_so_far"
 }
 

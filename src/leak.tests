@@ -71,3 +71,22 @@ test "a check for duplicates or for order doesn't hide a leak below it" {
     "bill(fee)",
   ]) == "fee: likely_leak, house: previous_item"
 }
+
+test "a helper reads the variables of the scope that calls it" {
+  billing = in_loop(["if t.space: fee = 50", "bill(t)"])
+  expect kinds_in("def bill(t): print(t.rent + fee)\n{billing}") == "fee: likely_leak"
+  own = each(
+    "def bill(fee): print(fee)",
+    "def bill(t): fee = 1; print(fee)",
+    "def bill(t, base=fee): pass",
+  )
+  expect kinds_in("{own}\n{billing}") == ""
+}
+
+test "a condition isn't a fixed setting if a helper can change it" {
+  (load, condition) =
+    each(("global space; space = t.space", "space"), ("current.update(t)", "current['space']"))
+  expect kinds_in(
+    "def load(t): {load}\n" + in_loop(["load(t)", "if {condition}: fee = 50", "bill(fee)"])
+  ) == "fee: likely_leak"
+}

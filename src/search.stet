@@ -11,7 +11,9 @@ pub data Walk { steps: List<Int> = [0], facts: List<Fact> = [] }
 
 pub type Search { pub readonly pass: Pass, tracker: Tracker }
 
-pub fn Search.of(take pass: Pass) -> Search { Search { tracker: Tracker.of(pass), pass } }
+pub fn Search.of(take pass: Pass, shared_names: Set<Text>) -> Search {
+  Search { tracker: Tracker.of(pass, shared_names), pass }
+}
 
 pub fn Search.begin_next_pass(self, walk: Walk) -> Walk {
   Walk { steps: walk.steps + [0], facts: @tracker.lasting(walk.facts) }

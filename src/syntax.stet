@@ -40,8 +40,11 @@ pub data Arm { condition: Expr, body: List<Statement> }
 pub data LoopBlocks { line: Size, body: List<Statement>, otherwise: List<Statement> }
 pub data Handler { caught: Expr, catches_all: Bool, body: List<Statement> }
 
-// The scopes are the bodies of the module and of each function and class in it.
-pub data Script { source: Text, scopes: List<List<Statement>> }
+pub data Script {
+  source: Text,
+  scopes: List<List<Statement>>,  // the bodies of the module, and of each function and class
+  shared_names: List<Text>,       // the names that some function uses from a scope around it
+}
 
 pub data InvalidScript { line: Size?, reason: Text }
 
