@@ -3,7 +3,11 @@
 ## Open questions
 - Is filling a value forward on purpose a leak? `if row.date: date = row.date`, followed by a read
   of `date`, has the same shape as the parking fee. It's called a likely leak, since a false alarm
-  costs less than a wrong bill.
+  costs less than a wrong bill. So is `if rate is None: rate = t.rate`. Spelling the fallback out,
+  as in `date = row.date or date`, makes it a remembered previous item.
+- Is a total that should have been reset a leak, as with `if t.space: fee += 50`, or a building's
+  subtotal that's never zeroed? It looks just like a plain running total, so it's listed as one, for
+  each loop that it spans.
 - Does "variable" include `self.fee` or `invoice["fee"]`? It's taken to mean a plain name.
 
 ## Rules that must always hold
@@ -11,5 +15,23 @@
 2. Every leak names the assignment, the branch that skips it next time, and the read.
 3. Every leak comes with two passes that follow the script's own branches, and show it.
 4. A plain running total is never called a leak.
-5. A fee that's set for only some records, and then read for all, is always called a leak.
+5. A fee that's set for only some records, and then read for all, is called a leak.
 6. A script that couldn't be checked is never passed as clean, and no script is ever run.
+
+## Other rules
+- A variable is reported once for each loop, and only if a later pass can read its value. A leak in
+  nested loops is told for the innermost.
+- A variable that's always put back to its starting value before the next pass isn't reported.
+- A value that its own pass never reads, such as a heading that's kept for the rows below it, is a
+  remembered previous item.
+- Only two passes in a row are traced. A value that no pass could read until a third isn't found.
+- Within a pass, a condition keeps its answer until something in it is assigned or has a method
+  called. One that calls an unknown function may answer differently each time.
+- A condition that neither the loop nor a function can change is a setting, and has the same answer
+  in both passes.
+- `a > b` and `a <= b` may both be false, as they are for a spreadsheet's missing number.
+- Inside a `try` or a `with suppress(...)`, anything but a name or a literal may raise.
+- A folder is searched for .py files, apart from hidden folders, site-packages and links to folders.
+  A folder with none is an error.
+- A script with more than about 120 levels of nesting is an error, since its tree can't be handed
+  over from Python. Chains of `elif` or of arithmetic count as one level.

@@ -18,3 +18,11 @@ grep -q 'no such file or folder' err
 printf '%s\n' 'print("was run", "\d", 1if x else 2)' 'raise SystemExit(9)' > loud.py
 expect_exit 0 loud.py
 if grep -q 'was run' out || [ -s err ]; then echo 'the script was run, or warned about'; exit 1; fi
+
+mkdir office
+printf 'for t in ts:\n  if t.space: fee = 50\n  bill(fee)\n' > office/rent.py
+expect_exit 1 office
+grep -q '^office/rent.py:2: likely leak: .fee.' out
+
+# An unchecked script outranks a leak.
+expect_exit 2 office missing.py
