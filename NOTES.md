@@ -21,6 +21,7 @@
 ## Other rules
 - A variable is reported once for each loop, and only if a later pass can read its value. A leak in
   nested loops is told for the innermost.
+- If a leak's value was made by another assignment than the skipped one, a `value from` line names it.
 - A variable that's always put back to its starting value before the next pass isn't reported.
 - A value that its own pass never reads, such as a heading that's kept for the rows below it, is a
   remembered previous item.

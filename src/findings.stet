@@ -13,7 +13,7 @@ pub data Finding {
   variable: Text,
   kind: Kind,
   loop_line: Int,
-  assignment: Span,
+  assignment: Span,  // For a leak, it's the one that the branch skips.
   read: Span,
   story: Story?,
 }
@@ -57,18 +57,14 @@ fn find_in_loop(flow: Flow, around: Loop, shared_names: Set<Text>) -> List<Findi
 }
 
 // What one assignment does, and the passes that show it.
-data Evidence { role: Role, carry: Carry, story: Story? = none }
+data Evidence { role: Role, carry: Carry, leak: Leak? = none }
 
 fn examine(tracer: Tracer, intent: Intent, carried: Carried, assignment: Int) -> Evidence? {
-  claim if result is some(found) { (found.role is :gets_skipped) == (found.story is not none) }
+  claim if result is some(found) { (found.role is :gets_skipped) == (found.leak is not none) }
 
   role = intent.role(carried.variable, assignment)
   if role is none and Leak.find(tracer, intent, carried, assignment) is some(found) {
-    return Evidence {
-      role: :gets_skipped,
-      carry: found.carry,
-      story: Story.of(tracer.pass(), carried.variable, found),
-    }
+    return Evidence { role: :gets_skipped, carry: found.carry, leak: found }
   }
 
   Evidence {
@@ -91,8 +87,8 @@ fn classify(tracer: Tracer, intent: Intent, carried: Carried, loop_line: Int) ->
     variable: carried.variable,
     kind,
     loop_line,
-    assignment: steps[shown.carry.assignment].span,
+    assignment: steps[shown.leak?.skipped else shown.carry.assignment].span,
     read: steps[shown.carry.read()].span,
-    story: shown.story,
+    story: shown.leak.map(found => Story.of(tracer.pass(), carried.variable, found)),
   }
 }

@@ -21,14 +21,18 @@ fn explain(source: Str, finding: Finding, story: Story) -> Text {
     "  assignment  {whole_line(source, finding.assignment)}",
     "  branch      {whole_line(source, story.branch.span)}",
     "  read        {whole_line(source, finding.read)}",
-    "  first pass",
   ]
 
+  if story.source != finding.assignment {
+    lines.push("  value from  {whole_line(source, story.source)}")
+  }
+
+  lines.push("  first pass")
   lines += story.first_pass.map(step => event(source, step))
   lines.push("  next pass")
   lines += story.before_branch.map(step => event(source, step))
   lines.push(
-    "{event(source, story.branch)}, which skips the assignment on line {story.skipped.line}"
+    "{event(source, story.branch)}, which skips the assignment on line {finding.assignment.line}"
   )
   lines += story.after_branch.map(step => event(source, step))
   lines.push(

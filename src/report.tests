@@ -1,12 +1,16 @@
 import ./samples { in_loop }
 import ./syntax { Syntax }
 
-// The two passes of a loop's only leak, without their first lines, which take an item.
-fn passes(lines: [Str]) -> List<Text> {
+fn only_leak(lines: [Str]) -> Text {
   source = in_loop(lines)
   [leak] = findings.find(Syntax.parse(source)).filter(each => each.kind is :likely_leak)
     else panic("expected one leak")
-  text = describe("a.py", source, leak)
+  describe("a.py", source, leak)
+}
+
+// The two passes of a loop's only leak, without their first lines, which take an item.
+fn passes(lines: [Str]) -> List<Text> {
+  text = only_leak(lines)
   text.lines()[5..].filter(line => not line.contains("`tenants`")).map(line => "{line.trim()}")
 }
 
@@ -68,6 +72,29 @@ test "a search that finds nothing is blamed on its condition" {
 test "a leak in nested loops is told once" {
   expect passes(["for s in t:", "  match s:", "    case [fee]: pass", "  bill(fee)"])
     .has("line 4: `[fee]` doesn't match, which skips the assignment on line 4")
+}
+
+test "the assignment that's named is the skipped one, even if the value came from another" {
+  expect only_leak([
+    "if t.space:",
+    "  fee = t.space.fee",
+    "bill(fee)",
+    "fee = t.pet_fee",
+    "bill(fee)",
+  ]) == """
+    a.py:3: likely leak: `fee` in the loop at line 1
+      assignment  line 3: fee = t.space.fee
+      branch      line 2: if t.space:
+      read        line 4: bill(fee)
+      value from  line 5: fee = t.pet_fee
+      first pass
+        line 1: `tenants` gives an item
+        line 5: `fee` is assigned
+      next pass
+        line 1: `tenants` gives an item
+        line 2: `t.space` is false, which skips the assignment on line 3
+        line 4: {stale}
+    """
 }
 
 expect excerpt("f(a,\n\t  '\x1b')") == "f(a, '\u{fffd}')"

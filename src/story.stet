@@ -5,10 +5,10 @@ import ./pass { Pass }
 import ./syntax { Span }
 
 pub data Story {
+  source: Span,  // the assignment that made the leftover value
   first_pass: List<Step>,
   before_branch: List<Step>,
   branch: Step,
-  skipped: Span,
   after_branch: List<Step>,
 }
 
@@ -22,6 +22,7 @@ pub fn Story.of(pass: Pass, variable: Str, leak: Leak) -> Story {
   gets_to_read = pass.leading_to(leak.carry.read(), at => pass.overwrites(at, variable))
 
   Story {
+    source: pass.steps[assignment].span,
     first_pass: highlights(
       pass,
       first[..=assigned_at],
@@ -35,7 +36,6 @@ pub fn Story.of(pass: Pass, variable: Str, leak: Leak) -> Story {
       _ => false,
     ),
     branch: pass.steps[leak.branch],
-    skipped: pass.steps[leak.skipped].span,
     after_branch: highlights(pass, second[branch_at..], gets_to_read, _ => false),
   }
 }

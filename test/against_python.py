@@ -156,11 +156,13 @@ def check(source, findings):
     assert stale or not outer, "a variable that's always assigned first was reported"
     assert outer or has_leak or not stale, "a carried value was missed"
     for finding in outer:
-        assignment = int(re.search(r"py:(\d+)", finding)[1])
+        assignment = int(re.findall(r"(?:py:|value from +line )(\d+)", finding)[-1])
         read = int(re.search(r"read +(?:on )?line (\d+)", finding)[1])
         first, _, second = finding.partition("next pass")
         assert any(lines == [assignment, read] and follows(before, first) and follows(after, second)
                    for *lines, before, after in stale), "no run goes as the report says"
+        named = re.findall(r"(?:py:|assignment +(?:on )?line )(\d+)", finding)
+        assert len(set(named)) == 1, "the assignment that's named isn't the one that the branch skips"
 
 
 def main():
