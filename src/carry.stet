@@ -1,5 +1,6 @@
 // Traces a value from its assignment in one pass to a read in the next.
 import ./pass { Pass }
+import ./rules
 import ./search { Reach, Search, Walk }
 import ./witness { Carry }
 
@@ -34,7 +35,7 @@ pub fn Tracer.next_pass(
 }
 
 fn Tracer.carry(self, variable: Str, assignment: Int, reads: [Int]) -> Carry? {
-  claim if result is some(carry) { carry.is_valid(@pass().steps, variable) }
+  claim if result is some(carry) { rules.is_carry(@pass().steps, carry, variable) }
 
   stale = @next_pass(variable, assignment, at => @pass().overwrites(at, variable))
   read = try reads.first_where(at => stale.has(at))
@@ -43,7 +44,8 @@ fn Tracer.carry(self, variable: Str, assignment: Int, reads: [Int]) -> Carry? {
 
 // Only what this returns is ever reported.
 pub fn Tracer.carried(self, variable: Str, assignments: [Int]) -> Carried? {
-  claim if witness.is_always_assigned_first(@pass().steps, variable) { result is none }
+  claim if rules.is_always_assigned_first(@pass().steps, variable) { result is none }
+  claim if result is some(carried) { carried.variable == variable }
 
   reads = @pass().unassigned_reads(variable)
   if reads.is_empty() { return none }

@@ -1,9 +1,10 @@
 // Finds the variables whose value can survive one pass of a loop, and says what each one is.
 import ./carry { Carried, Tracer }
-import ./flow { Flow, Loop }
+import ./flow { Flow }
 import ./intent { Intent }
 import ./leak { Leak }
 import ./pass { Pass }
+import ./rules
 import ./story { Story }
 import ./syntax { Script, Span }
 import ./verdict { Kind, Role }
@@ -18,19 +19,23 @@ pub data Finding {
   story: Story?,
 }
 
-// A leak has its branch and its two passes, and nothing else does.
-spec fn is_explained(finding: Finding) -> Bool {
-  (finding.kind is :likely_leak) == (finding.story is not none)
-}
-
 pub fn find(script: Script) -> List<Finding> {
-  claim every finding in result { is_explained(finding) }
+  claim every finding in result {
+    any scope in script.scopes {
+      any around in Flow.of(scope).loops {
+        finding.loop_line == around.line
+          and rules.are_kept(Pass.of(Flow.of(scope), around).steps, finding)
+      }
+    }
+  }
 
   shared_names = Set.of(script.shared_names)
   var found = List<Finding>()
   for scope in script.scopes {
     flow = Flow.of(scope)
-    for around in flow.loops { found += find_in_loop(flow, around, shared_names) }
+    for around in flow.loops {
+      found += find_in_loop(Pass.of(flow, around), around.line, shared_names)
+    }
   }
 
   // A leak is only told for its innermost loop, which comes first. A loop in a `finally` also has
@@ -44,16 +49,18 @@ pub fn find(script: Script) -> List<Finding> {
   found.sorted_by(each => (each.loop_line, each.assignment.start))
 }
 
-fn find_in_loop(flow: Flow, around: Loop, shared_names: Set<Text>) -> List<Finding> {
-  claim every finding in result { is_explained(finding) }
+fn find_in_loop(take pass: Pass, loop_line: Int, shared_names: Set<Text>) -> List<Finding> {
+  claim every finding in result {
+    finding.loop_line == loop_line and rules.are_kept((old pass).steps, finding)
+  }
 
-  tracer = Tracer.of(Pass.of(flow, around), shared_names)
+  tracer = Tracer.of(pass, shared_names)
   carried =
     tracer.pass().assignments().filter_map((variable, steps) => tracer.carried(variable, steps))
   if carried.is_empty() { return [] }
 
   intent = Intent.of(tracer.pass(), carried)
-  carried.filter_map(each => classify(tracer, intent, each, around.line))
+  carried.filter_map(each => classify(tracer, intent, each, loop_line))
 }
 
 // What one assignment does, and the passes that show it.
@@ -61,6 +68,9 @@ data Evidence { role: Role, carry: Carry, leak: Leak? = none }
 
 fn examine(tracer: Tracer, intent: Intent, carried: Carried, assignment: Int) -> Evidence? {
   claim if result is some(found) { (found.role is :gets_skipped) == (found.leak is not none) }
+  claim if result?.leak is some(found) {
+    rules.is_leak(tracer.pass().steps, found, carried.variable)
+  }
 
   role = intent.role(carried.variable, assignment)
   if role is none and Leak.find(tracer, intent, carried, assignment) is some(found) {
@@ -74,7 +84,11 @@ fn examine(tracer: Tracer, intent: Intent, carried: Carried, assignment: Int) ->
 }
 
 fn classify(tracer: Tracer, intent: Intent, carried: Carried, loop_line: Int) -> Finding? {
-  claim if result is some(finding) { is_explained(finding) }
+  claim if result is some(finding) {
+    finding.variable == carried.variable
+      and finding.loop_line == loop_line
+      and rules.is_explained(tracer.pass().steps, finding)
+  }
 
   // A leftover 50 makes a clearer example than a leftover 0.
   assignments = carried.assignments.sorted_by(at => tracer.pass().assigns_empty(at))

@@ -2,6 +2,7 @@
 import ./carry { Carried, Tracer }
 import ./intent { Intent }
 import ./pass { Pass }
+import ./rules
 import ./witness { Carry }
 
 // In the carry's second pass, `branch` turns away from the assignment `skipped`. That's the carry's
@@ -18,6 +19,8 @@ fn Leak.takes_skipping_branch(self, pass: Pass, variable: Str) -> Bool {
 }
 
 pub fn Leak.find(tracer: Tracer, intent: Intent, carried: Carried, skipped: Int) -> Leak? {
+  claim if result is some(leak) { rules.is_leak(tracer.pass().steps, leak, carried.variable) }
+
   if find_from(tracer, intent, carried, skipped, skipped) is some(leak) { return leak }
   if carried.carry_from(skipped) is not none { return none }
 
@@ -30,6 +33,8 @@ pub fn Leak.find(tracer: Tracer, intent: Intent, carried: Carried, skipped: Int)
 }
 
 fn find_from(tracer: Tracer, intent: Intent, carried: Carried, source: Int, skipped: Int) -> Leak? {
+  claim if result is some(leak) { rules.is_leak(tracer.pass().steps, leak, carried.variable) }
+
   pass = tracer.pass()
   variable = carried.variable
 

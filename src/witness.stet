@@ -1,6 +1,7 @@
 // Two passes that show a value being carried. The search that proposes them isn't proved, so
 // they're checked here, one step at a time.
 import ./flow { Step }
+import ./rules
 
 // The first pass makes the assignment, and the second ends at a read.
 pub data Carry { assignment: Int, first: List<Int>, second: List<Int> }
@@ -16,8 +17,10 @@ pub fn is_path(steps: [Step], path: [Int]) -> Bool {
 }
 
 pub fn Carry.is_valid(self, steps: [Step], variable: Str) -> Bool {
+  claim result == rules.is_carry(steps, self, variable)
+
   // Nothing can be shown of a variable that's assigned on every path before it's read.
-  claim if result { not is_always_assigned_first(steps, variable) }
+  claim if result { not rules.is_always_assigned_first(steps, variable) }
 
   is_path(steps, @first)
     and @first.last() == steps.size - 1
@@ -33,21 +36,9 @@ pub fn assigns(step: Step, variable: Str) -> Bool {
   step.action is :assigns(name, _) and name == variable
 }
 
-pub spec fn is_always_assigned_first(steps: [Step], variable: Str) -> Bool {
-  every path: List<Int> {
-    if is_path(steps, path)
-        and steps[path[path.size - 1]].action is :reads(read)
-        and read == variable {
-      any at in path {
-        steps[at].action is :assigns(assigned, _) and assigned == variable
-      }
-    }
-  }
-}
-
 // Splits a path where it runs on into the second pass.
 pub fn Carry.checked(steps: [Step], variable: Str, assignment: Int, path: [Int]) -> Carry {
-  claim result.is_valid(steps, variable)
+  claim rules.is_carry(steps, result, variable)
 
   split = path.find_last_where(step => step == 0) else panic("a path begins at step 0")
   carry = Carry { assignment, first: path[..split], second: path[split..] }

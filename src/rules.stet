@@ -1,0 +1,68 @@
+// The spec's rules, in terms of the graph of one pass. Only claims use these, so that a slip in the
+// code can't change what they mean.
+import ./findings { Finding }
+import ./flow { Step }
+import ./leak { Leak }
+import ./witness { Carry }
+
+pub spec fn are_kept(steps: [Step], finding: Finding) -> Bool {
+  not is_always_assigned_first(steps, finding.variable) and is_explained(steps, finding)
+}
+
+spec fn assigns(step: Step, variable: Str) -> Bool {
+  step.action is :assigns(name, _) and name == variable
+}
+
+spec fn begins_a_pass(steps: [Step], path: [Int]) -> Bool {
+  path.size > 0
+    and path[0] == 0
+    and (every at in path { 0 <= at < steps.size })
+    and (every i in 1..path.size { steps[path[i - 1]].next.has(path[i]) })
+}
+
+// Whether a pass can go this way, and then read a variable that it hasn't assigned.
+spec fn reads_unassigned(steps: [Step], path: [Int], variable: Str) -> Bool {
+  begins_a_pass(steps, path)
+    and steps[path[path.size - 1]].action is :reads(name)
+    and name == variable
+    and (every at in path { not assigns(steps[at], variable) })
+}
+
+pub spec fn is_always_assigned_first(steps: [Step], variable: Str) -> Bool {
+  every path: List<Int> { not reads_unassigned(steps, path, variable) }
+}
+
+pub spec fn is_carry(steps: [Step], carry: Carry, variable: Str) -> Bool {
+  begins_a_pass(steps, carry.first)
+    and carry.first.last() == steps.size - 1
+    and carry.first.has(carry.assignment)
+    and assigns(steps[carry.assignment], variable)
+    and reads_unassigned(steps, carry.second, variable)
+}
+
+// The second pass takes the branch, and gets to the read without making the skipped assignment.
+pub spec fn is_leak(steps: [Step], found: Leak, variable: Str) -> Bool {
+  is_carry(steps, found.carry, variable)
+    and 0 <= found.skipped < steps.size
+    and assigns(steps[found.skipped], variable)
+    and found.carry.second.has(found.branch)
+    and steps[found.branch].action is :decides(_, _)
+}
+
+pub spec fn tells_of(steps: [Step], finding: Finding, found: Leak) -> Bool {
+  is_leak(steps, found, finding.variable)
+    and finding.story is some(story)
+    and finding.assignment == steps[found.skipped].span
+    and story.branch.span == steps[found.branch].span
+    and story.source == steps[found.carry.assignment].span
+    and finding.read == steps[found.carry.second[found.carry.second.size - 1]].span
+}
+
+// A leak's assignment, branch and read all belong to the same two passes. Nothing else has a story.
+pub spec fn is_explained(steps: [Step], finding: Finding) -> Bool {
+  if finding.kind is :likely_leak {
+    any found: Leak { tells_of(steps, finding, found) }
+  } else {
+    finding.story is none
+  }
+}
