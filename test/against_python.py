@@ -110,6 +110,8 @@ class Run:
         return (len(self.events), line)
 
     def use(self, fee, line):
+        if fee[0] == 1 and len(self.events) == 1:
+            self.events[-1].append((line, f"reads line {fee[1]}'s value"))
         if fee[0] == 1 and len(self.events) == 2:
             self.stale.append((fee[1], line, *map(tuple, self.events)))
 
@@ -155,6 +157,12 @@ def check(source, findings):
     has_leak = any("likely leak" in finding for finding in findings)  # It may be told for an inner loop.
     assert stale or not outer, "a variable that's always assigned first was reported"
     assert outer or has_leak or not stale, "a carried value was missed"
+
+    # The harm: a line below an assignment uses one record's fee, and then the same fee for the next.
+    if any(assignment < read and (read, f"reads line {assignment}'s value") in before
+           for assignment, read, before, _ in stale):
+        assert has_leak, "a leak was called deliberate"
+    assert not re.search("running total|best-so-far", "".join(findings)), "nothing here adds or compares"
     for finding in outer:
         assignment = int(re.findall(r"(?:py:|value from +line )(\d+)", finding)[-1])
         read = int(re.search(r"read +(?:on )?line (\d+)", finding)[1])
