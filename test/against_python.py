@@ -4,10 +4,10 @@
 Each loop is run for two passes, with every combination of answers to its conditions. The values
 record where they were assigned, so a read can tell when it sees one from the pass before.
 """
-import os
 import random
 import re
-import subprocess
+
+from harness import check_each, every_combination, reports, source_and_read
 
 SCRIPT_COUNT = 1500
 MAX_QUESTIONS = 5  # in a script, to keep the combinations few
@@ -61,10 +61,8 @@ class Other(Exception):
 
 
 class Run:
-    """Runs a script with these answers, and with False for any more that it asks for."""
-
     def __init__(self, code, answers):
-        self.answers, self.asked = list(answers), 0
+        self.answers = answers
         self.events = []  # for each pass, its (line, outcome) pairs
         self.stale = []  # (assignment's line, read's line, first pass's events, second pass's until the read)
         names = dict(Oops=Oops, ask=self.ask, items=self.items, risky=self.risky, use=self.use,
@@ -81,10 +79,7 @@ class Run:
             yield
 
     def choose(self, line, if_yes, if_no):
-        if self.asked == len(self.answers):
-            self.answers.append(False)
-        answer = self.answers[self.asked]
-        self.asked += 1
+        answer = self.answers.next()
         self.events[-1].append((line, if_yes if answer else if_no))
         return answer
 
@@ -118,30 +113,7 @@ class Run:
 
 def stale_reads(source):
     code = compile(re.sub(r"fee = (\d+)", r"fee = value(\1)", source), "script", "exec")
-    found, answers = set(), []
-    while True:
-        run = Run(code, answers)
-        found.update(run.stale)
-        answers = run.answers
-        while answers and answers[-1]:
-            answers.pop()
-        if not answers:
-            return found
-        answers[-1] = True
-
-
-def reports(folder, sources):
-    """Returns what the program says of each script, as a list of its findings."""
-    os.mkdir(folder)
-    for number, source in enumerate(sources):
-        with open(f"{folder}/{number}.py", "w") as file:
-            file.write(as_checked(source))
-    done = subprocess.run([os.environ["PROGRAM"], folder], capture_output=True, text=True)
-    assert done.returncode == int("likely leak: " in done.stdout) and not done.stderr, done.stderr
-    found = [[] for _ in sources]
-    for finding in re.finditer(rf"^{folder}/(\d+)\.py.*\n(?:  .*\n)*", done.stdout, re.M):
-        found[int(finding[1])].append(finding[0])
-    return found
+    return {read for answers in every_combination() for read in Run(code, answers).stale}
 
 
 def follows(events, story):
@@ -164,8 +136,7 @@ def check(source, findings):
         assert has_leak, "a leak was called deliberate"
     assert not re.search("running total|best-so-far", "".join(findings)), "nothing here adds or compares"
     for finding in outer:
-        assignment = int(re.findall(r"(?:py:|value from +line )(\d+)", finding)[-1])
-        read = int(re.search(r"read +(?:on )?line (\d+)", finding)[1])
+        assignment, read = source_and_read(finding)
         first, _, second = finding.partition("next pass")
         assert any(lines == [assignment, read] and follows(before, first) and follows(after, second)
                    for *lines, before, after in stale), "no run goes as the report says"
@@ -176,18 +147,13 @@ def check(source, findings):
 def main():
     rng = random.Random(1)
     sources = [script(rng, ["fee = @"]) for _ in range(SCRIPT_COUNT)]
-    found = reports("fees", sources)
-    for source, findings in zip(sources, found):
-        try:
-            check(source, findings)
-        except AssertionError:
-            print(source, *findings, sep="\n")
-            raise
+    found = reports("fees", [*map(as_checked, sources)])
+    check_each(check, sources, found)
     leak_count = sum("likely leak" in "".join(findings) for findings in found)
     assert leak_count > 100 and found.count([]) > 100, "the scripts aren't varied enough to show much"
 
     totals = [script(rng, ["fee += t.rent", "fee = fee + 1"]) for _ in range(SCRIPT_COUNT)]
-    for source, findings in zip(totals, reports("totals", totals)):
+    for source, findings in zip(totals, reports("totals", [*map(as_checked, totals)])):
         assert all("running total" in finding for finding in findings), (source, findings)
 
 

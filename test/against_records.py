@@ -1,0 +1,232 @@
+#!/usr/bin/env python3
+"""Checks the built program, $PROGRAM, against Python's runs of random loops over two records.
+
+These loops have several variables, and repeat, combine and change their conditions. A record makes
+up each answer when it's first asked, and keeps it until it's changed. Every combination is run.
+"""
+import ast
+import collections
+import itertools
+import random
+import re
+from functools import partialmethod
+
+from harness import check_each, every_combination, reports, source_and_read
+
+SCRIPT_COUNT = 3000
+MAX_LINES = 12
+AMOUNTS = ["fee", "due"]
+VARIABLES = [*AMOUNTS, "monthly", "found", "spot"]
+
+# The ways to ask about something, and the statements that may change the answer.
+TOPICS = [
+    (["t.pet"], ["t.pet = ask()", "t.reload()", "t = t.partner", "t.billed = True"]),
+    (["t.lease.late"], ["t.lease = ask()", "t.lease.reload()", "del t.lease.late", "t.lease.seen = True"]),
+    (["t['car']", "t['van']"], ["t['car'] = t['van'] = ask()", "log(t)"]),
+    (["t.get('bike')", "t.get('boat')"], ["t.reload()"]),
+    (["t.space is None", "t.space is not None"], ["t.space = ask()"]),
+    (["t.kind == 1", "t.kind != 1", "t.kind == '1'"], ["t.kind += 1"]),
+    (["t.id in vips", "t.id not in vips"], ["vips.reload()"]),
+    (["t.days > 5", "t.days <= 5", "5 > t.days"], ["t.days = ask()"]),
+    (["t.a + t.b > 0", "t.a - t.b > 0"], ["t.b = ask()"]),
+    (["monthly"], ["monthly = ask()", "pass"]),
+    (["config.tax"], ["config.reload()", "pass"]),
+    (["current.pet"], ["pass"]),
+    (["found"], ["found = True", "found = False"]),
+    (["spot is None", "spot is not None"], ["spot = None", "spot = 0"]),
+]
+SETS = ["fee = t.fee", "fee = t.fee", "fee = 50", "due = t.rent", "due = t.rent + fee"]
+USES = ["bill(fee)", "bill(fee)", "bill(due)"]
+
+
+def script(rng, topics, statements):
+    questions = [question for asked, _ in topics for question in asked]
+    changes = [change for _, changed in topics for change in changed]
+
+    def condition(depth):
+        if rng.random() < [0.3, 0.15, 0][depth]:
+            text = f"({condition(depth + 1)} {rng.choice(['and', 'or'])} {condition(depth + 1)})"
+        else:
+            text = rng.choice(questions)
+        return f"not {text}" if rng.random() < 0.25 else text
+
+    def block(depth, usual):
+        def inner(heading):
+            return [heading, *("  " + line for line in block(depth + 1, usual))]
+
+        lines = []
+        for _ in range(rng.randint(1, 2)):
+            if rng.random() < [0.75, 0.15, 0][depth]:
+                lines += inner(f"if {condition(0)}:")
+                lines += inner(f"elif {condition(0)}:") if rng.random() < 0.2 else []
+                lines += inner("else:") if rng.random() < 0.2 else []
+            else:
+                [choices] = rng.choices([usual, statements + USES, changes, ["continue", "break"]], [12, 2, 4, 1])
+                lines.append(rng.choice(choices))
+        return lines
+
+    while True:
+        body = block(0, statements) + block(0, USES)
+        if len(body) <= MAX_LINES:
+            return "for t in tenants:\n" + "".join(f"  {line}\n" for line in ["load(current)", *body])
+
+
+class Watch(ast.NodeTransformer):
+    """Rewrites a script to tell its Run of each read, assignment and decision."""
+
+    @staticmethod
+    def call(method, node, *arguments):
+        arguments = (each if isinstance(each, ast.AST) else ast.Constant(each) for each in (node.lineno, *arguments))
+        return ast.Call(ast.Attribute(ast.Name("run", ast.Load()), method, ast.Load()), list(arguments), [])
+
+    def visit_Name(self, node):
+        return self.call("read", node, node.id) if node.id in VARIABLES else node
+
+    def visit_Assign(self, node):
+        name = ast.unparse(node.targets[0])
+        return ast.Expr(self.call("assign", node, name, self.visit(node.value))) if name in VARIABLES else node
+
+    def visit_If(self, node):
+        return ast.If(self.condition(node.test), [*map(self.visit, node.body)], [*map(self.visit, node.orelse)])
+
+    def condition(self, node):
+        match node:
+            case ast.BoolOp():
+                return ast.BoolOp(node.op, [*map(self.condition, node.values)])
+            case ast.UnaryOp():
+                return ast.UnaryOp(node.op, self.condition(node.operand))
+        return self.call("decide", node, ast.unparse(node), self.visit(node))
+
+
+class Unknown:
+    """A record, or any value in one. Different questions about it have unrelated answers."""
+    serials = itertools.count()
+
+    def __init__(self, answers):
+        vars(self).update(answers=answers, known={}, serial=next(self.serials))
+
+    def __repr__(self):
+        return f"<{self.serial}>"
+
+    def answer(self, *question):
+        if (key := repr(question)) not in self.known:
+            self.known[key] = self.answers.next()
+        return self.known[key]
+
+    def part(self, *name):
+        if (key := repr(name)) not in self.known:
+            self.known[key] = None if name[0] == "space" and self.answers.next() else Unknown(self.answers)
+        return self.known[key]
+
+    def forget(self, name, _value=None):
+        self.known.pop(repr((name,)), None)
+
+    def reload(self, *_):
+        self.known.clear()
+
+    __getattr__ = __getitem__ = get = part
+    __setattr__ = __delattr__ = forget
+    __setitem__ = reload  # An item may be an attribute too, as it is in a spreadsheet's row.
+    __add__, __sub__ = partialmethod(part, "+"), partialmethod(part, "-")
+    __bool__, __contains__ = partialmethod(answer, "is true"), partialmethod(answer, "in")
+    __eq__, __gt__ = partialmethod(answer, "=="), partialmethod(answer, ">")
+    __lt__, __le__ = partialmethod(answer, "<"), partialmethod(answer, "<=")
+
+
+# A read in the second pass of a value from the first. `source` is the line that made the value.
+Stale = collections.namedtuple("Stale", "variable source read first second")
+
+
+class Run:
+    def __init__(self, code, answers):
+        self.answers = answers
+        self.events = []  # for each pass, what happened, in the report's words
+        self.values = {}
+        self.origins = {}  # for each variable, the pass and the line that made its value
+        self.stale = []
+        exec(code, dict(run=self, tenants=self.tenants(), load=Unknown.reload, ask=self.ask, bill=self.ask,
+                        log=self.ask, config=self.ask(), current=self.ask(), vips=self.ask()))
+
+    def ask(self, *_):
+        return Unknown(self.answers)
+
+    def tenants(self):
+        for _ in range(2):
+            self.events.append(["line 1: `tenants` gives an item"])
+            yield self.ask()
+
+    def decide(self, line, condition, value):
+        answer = bool(value)
+        self.events[-1].append(f"line {line}: `{condition}` is {str(answer).lower()}")
+        return answer
+
+    def assign(self, line, variable, value):
+        self.values[variable], self.origins[variable] = value, (len(self.events), line)
+        self.events[-1].append(f"line {line}: `{variable}` is assigned")
+
+    def read(self, line, variable):
+        if variable not in self.values:
+            self.values[variable] = None if variable == "spot" and self.answers.next() else self.ask()
+        made_in, source = self.origins.get(variable, (0, 0))
+        if (made_in, len(self.events)) == (1, 2):
+            self.stale.append(Stale(variable, source, line, *map(tuple, self.events)))
+        self.events[-1].append(f"line {line}: `{variable}` is read from line {source}")
+        return self.values[variable]
+
+
+def follows(events, story):
+    rest = iter(events)
+    return all(event in rest for event in re.findall(r"^    (line \d+: `.*` (?!is read)[^,\n]+)", story, re.M))
+
+
+def is_billed_twice(stale):
+    """The harm: a line uses an amount that was set for one record, and then uses it for the next."""
+    own_use = f"line {stale.read}: `{stale.variable}` is read from line {stale.source}"
+    return stale.variable in AMOUNTS and own_use in stale.first
+
+
+def is_set_up_once(stale):
+    """Whether the first pass flipped a flag that the assignment is under, as in `if first:`."""
+    def flags(events):
+        told = (re.fullmatch(r"line (\d+): `found` is (true|false)", event) for event in events)
+        return {(each[1], each[2] == "true") for each in told if each and int(each[1]) < stale.source}
+
+    return any((line, not answer) in flags(stale.second) for line, answer in flags(stale.first))
+
+
+def check_variable(stale, leaks, findings):
+    assert stale or not findings, "a variable that's always assigned first was reported"
+    assert findings or not stale, "a carried value was missed"
+    assert len(findings) <= 1, "a variable was reported twice"
+    for finding in findings:
+        lines, (first, _, second) = source_and_read(finding), finding.partition("next pass")
+        assert any((each.source, each.read) == lines and follows(each.first, first) and follows(each.second, second)
+                   for each in stale), "no run goes as the report says"
+        assert "likely leak" in finding or not leaks, "a leak was called deliberate"
+
+
+def check(source, findings):
+    code = compile(ast.fix_missing_locations(Watch().visit(ast.parse(source))), "script", "exec")
+    stale = {each for answers in every_combination() for each in Run(code, answers).stale}
+    flag_goes_one_way = len(set(re.findall(r"found = \w+", source))) == 1
+    for variable in VARIABLES:
+        own = [each for each in stale if each.variable == variable]
+        leaks = any(is_billed_twice(each) and not (flag_goes_one_way and is_set_up_once(each)) for each in own)
+        check_variable(own, leaks, [each for each in findings if f"`{variable}` in the loop" in each])
+
+
+def compare(folder, sources, outcomes):
+    found = reports(folder, sources)
+    check_each(check, sources, found)
+    for outcome in outcomes:
+        count = sum(bool(re.search(outcome, "".join(findings))) for findings in found)
+        assert count > 100, f"only {count} reports match {outcome}, so the scripts aren't varied enough"
+
+
+def main():
+    rng = random.Random(1)
+    sources = [script(rng, rng.sample(TOPICS, rng.randint(1, 2)), SETS) for _ in range(SCRIPT_COUNT)]
+    compare("conditions", sources, ["likely leak", "^$"])
+
+
+main()

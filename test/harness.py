@@ -1,0 +1,58 @@
+"""What the comparisons with Python's own runs have in common."""
+import os
+import re
+import subprocess
+
+
+class Answers:
+    """Gives one run its answers to yes-or-no questions, with False for any that weren't planned."""
+
+    def __init__(self, planned):
+        self.planned, self.asked = planned, 0
+
+    def next(self):
+        if self.asked == len(self.planned):
+            self.planned.append(False)
+        self.asked += 1
+        return self.planned[self.asked - 1]
+
+
+def every_combination():
+    """Yields the Answers for each run in turn, until every question has gone both ways."""
+    planned = []
+    while True:
+        yield Answers(planned)
+        while planned and planned[-1]:
+            planned.pop()
+        if not planned:
+            return
+        planned[-1] = True
+
+
+def reports(folder, sources):
+    """Returns what the built program, $PROGRAM, says of each script, as a list of its findings."""
+    os.mkdir(folder)
+    for number, source in enumerate(sources):
+        with open(f"{folder}/{number}.py", "w") as file:
+            file.write(source)
+    done = subprocess.run([os.environ["PROGRAM"], folder], capture_output=True, text=True)
+    assert done.returncode == int("likely leak: " in done.stdout) and not done.stderr, done.stderr
+    found = [[] for _ in sources]
+    for finding in re.finditer(rf"^{folder}/(\d+)\.py.*\n(?:  .*\n)*", done.stdout, re.M):
+        found[int(finding[1])].append(finding[0])
+    return found
+
+
+def check_each(check, sources, found):
+    for source, findings in zip(sources, found):
+        try:
+            check(source, findings)
+        except AssertionError:
+            print(source, *findings, sep="\n")
+            raise
+
+
+def source_and_read(finding):
+    """The lines on which a finding says that the value is made, and is read in the next pass."""
+    source = re.findall(r"(?:py:|value from +line )(\d+)", finding)[-1]
+    return int(source), int(re.search(r"read +(?:on )?line (\d+)", finding)[1])
