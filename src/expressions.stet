@@ -9,7 +9,7 @@ pub fn parts(expr: Expr) -> List<read Expr> {
     :attribute(only, _) | :negation(only) | :walrus(_, only) | :starred(only) => found.push(only)
     :item(owner, key) => found = [owner, key]
     :choice(condition, if_true, if_false) => found = [condition, if_true, if_false]
-    :call(function, arguments) => {
+    :call(function, arguments, _) => {
       found.push(function)
       for argument in arguments { found.push(argument) }
     }
@@ -17,7 +17,7 @@ pub fn parts(expr: Expr) -> List<read Expr> {
       | :operation(_, items)
       | :all_of(items)
       | :any_of(items)
-      | :collection(items)
+      | :collection(_, items)
       | :opaque(items) => for item in items { found.push(item) }
   }
 
@@ -28,7 +28,7 @@ pub fn can_raise(expr: Expr) -> Bool {
   match expr.form {
     :variable(_) | :constant(_, _) => false
     :walrus(_, _) => false  // Its value is asked separately, before the name is assigned.
-    :collection(items) => items.any(can_raise)
+    :collection(_, items) => items.any(can_raise)
     :operation("USub", [operand]) => operand.form is not :constant(_, _)
     else => true
   }
@@ -39,15 +39,15 @@ pub fn fixed_truth(expr: Expr) -> Bool? {
   match expr.form {
     :constant(_, is_true) => is_true
     :pattern(_, true) => true
-    :collection(items) if items.is_empty() => false
-    :collection(items) if items.any(item => item.form is not :starred(_)) => true
+    :collection(_, items) if items.is_empty() => false
+    :collection(_, items) if items.any(item => item.form is not :starred(_)) => true
     else => none
   }
 }
 
 // Whether a loop over it is sure to run, as one over `(a, b)` or `range(3)` is.
 pub fn surely_has_items(expr: Expr) -> Bool {
-  :call(function, arguments) = expr.form else return fixed_truth(expr) == true
+  :call(function, arguments, _) = expr.form else return fixed_truth(expr) == true
   if function.form is not :variable("range") { return false }
   match arguments.map(whole_number) {
     [some(end)] => end > 0
@@ -63,7 +63,7 @@ fn whole_number(expr: Expr) -> Int? {
 const exit_functions: List<Text> = ["exit", "quit", "sys.exit", "os._exit", "os.abort"]
 
 pub fn ends_script(expr: Expr) -> Bool {
-  expr.form is :call(function, _)
+  expr.form is :call(function, _, _)
     and dotted_name(function) is some(name)
     and exit_functions.has(name)
 }
@@ -100,8 +100,12 @@ const pure_functions: List<Text> = [
   "startswith", "str", "strip", "upper",
 ]
 
-pub fn is_pure(function: Expr) -> Bool {
-  function.form is :variable(name) | :attribute(_, name) and pure_functions.has(name)
+pub fn is_pure_call(expr: Expr) -> Bool {
+  :call(function, arguments, keywords) = expr.form else return false
+  :variable(name) | :attribute(_, name) = function.form else return false
+
+  // A `get` with no key takes the next item from a queue.
+  pure_functions.has(name) and (name != "get" or arguments.size > keywords.size)
 }
 
 // Two expressions with the same key have the same value, unless something in them has changed.
@@ -110,9 +114,8 @@ pub fn stable_key(expr: Expr) -> Text? {
     :variable(text) | :constant(text, _) => return text
     :attribute(_, name) => ".{name}"
     :item(_, _) => "item"
-    :collection(_) => "collection"
-    :call(function, _) if is_pure(function) => "call"
-    :comparison(name, _) | :operation(name, _) => name
+    :call(_, _, keywords) if is_pure_call(expr) => "call {keywords.join(" ")}"
+    :collection(name, _) | :comparison(name, _) | :operation(name, _) => name
     else => return none
   }
 

@@ -58,3 +58,17 @@ test "an exception that one handler missed isn't caught by another for the same 
     "except: bill(fee)",
   ]) == "fee"
 }
+
+test "conditions that only look alike may have different answers" {
+  (one, other) = each(
+    ("t.cars == []", `t.cars == {}`),
+    ("t.cars == [1]", "t.cars == (1,)"),
+    ("t.get('space', default=1)", "t.get('space', floor=1)"),
+  )
+  expect carried(["if {one}: fee = 1", "if {other}: bill(fee)"]) == "fee"
+}
+
+test "taking from a queue isn't a setting" {
+  expect carried(["if queue.get({each("", "timeout=1")}): fee = 50", "bill(fee)"]) == "fee"
+  expect carried(["if settings.get('monthly'): fee = 50", "bill(fee)"]) == ""
+}

@@ -119,7 +119,7 @@ fn Builder.evaluate(edit self, expr: Expr) {
     else => for part in expressions.parts(expr) { @evaluate(part) }
   }
 
-  if expr.form is :call(function, arguments) and not expressions.is_pure(function) {
+  if expr.form is :call(function, arguments, _) and not expressions.is_pure_call(expr) {
     if function.form is :attribute(owner, method) {
       @may_change(owner, is_addition: method is "append" | "extend" | "add")
     }
@@ -184,13 +184,13 @@ fn Builder.assign(edit self, target: Expr, value: Expr) {
   match target.form {
     :variable(name) => @add(target.span, :assigns(name, value))
     :starred(rest) => @assign(rest, part_of(value))
-    :collection(targets) => @unpack(targets, value)
+    :collection(_, targets) => @unpack(targets, value)
     else => @change_part(target)
   }
 }
 
 fn Builder.unpack(edit self, targets: [Expr], value: Expr) {
-  if value.form is :collection(values)
+  if value.form is :collection(_, values)
       and values.size == targets.size
       and values.all(item => item.form is not :starred(_)) {
     for at, target in targets { @assign(target, values[at]) }
@@ -203,7 +203,7 @@ fn Builder.unpack(edit self, targets: [Expr], value: Expr) {
 fn Builder.delete(edit self, target: Expr) {
   match target.form {
     :variable(name) => @add(target.span, :deletes(name))
-    :collection(targets) => for each in targets { @delete(each) }
+    :collection(_, targets) => for each in targets { @delete(each) }
     else => @change_part(target)
   }
 }

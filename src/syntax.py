@@ -132,7 +132,8 @@ class Translator:
                 return Form.opaque([value]) if node.target.id in hidden else Form.walrus(node.target.id, value)
             case ast.Call():
                 function, *arguments = (self.call_part(part, hidden) for part in expressions_in(node))
-                return Form.call(function, arguments + self.helper_reads(node, function))
+                keywords = [each.arg or "**" for each in node.keywords]
+                return Form.call(function, arguments + self.helper_reads(node, function), keywords)
             case ast.BinOp():
                 return self.arithmetic(node, hidden)
             case ast.ListComp() | ast.SetComp() | ast.DictComp() | ast.GeneratorExp():
@@ -157,7 +158,7 @@ class Translator:
             case ast.IfExp():
                 return Form.choice(*parts)
             case ast.List() | ast.Tuple() | ast.Dict(keys=[]):
-                return Form.collection(parts)
+                return Form.collection(type(node).__name__, parts)
             case ast.Starred():
                 return Form.starred(*parts)
         return Form.opaque(parts)

@@ -11,7 +11,7 @@ pub type Form =
   | constant(text: Text, is_true: Bool)
   | attribute(owner: Expr, name: Text)
   | item(owner: Expr, key: Expr)
-  | call(function: Expr, arguments: List<Expr>)
+  | call(function: Expr, arguments: List<Expr>, keywords: List<Text>)
   | comparison(operator: Text, operands: List<Expr>)  // The operator is ast's name, such as NotEq.
   | operation(operator: Text, operands: List<Expr>)
   | negation(operand: Expr)
@@ -19,7 +19,7 @@ pub type Form =
   | any_of(operands: List<Expr>)
   | choice(condition: Expr, if_true: Expr, if_false: Expr)
   | walrus(name: Text, value: Expr)
-  | collection(items: List<Expr>)
+  | collection(kind: Text, items: List<Expr>)  // The kind is List, Tuple or Dict.
   | starred(operand: Expr)
   | pattern(captures: List<Text>, always_matches: Bool)
   | opaque(parts: List<Expr>)  // It evaluates its parts, and nothing is known of its value.

@@ -22,8 +22,8 @@ fn only_chooses(expr: Expr, variable: Str) -> Bool {
     :attribute(owner, _) | :item(owner, _) => only_chooses(owner, variable)
     :choice(_, if_true, if_false) => is_an_option([if_true, if_false], variable)
     :any_of(options) | :all_of(options) => is_an_option(options, variable)
-    :call(function, options) if is_extreme(function) => is_an_option(options, variable)
-    :call(function, [_, fallback]) if function.form is :attribute(_, "get") =>
+    :call(function, options, _) if is_extreme(function) => is_an_option(options, variable)
+    :call(function, [_, fallback], _) if function.form is :attribute(_, "get") =>
       is_an_option([fallback], variable)
     else => false
   }
@@ -36,7 +36,7 @@ fn is_an_option(options: [Expr], variable: Str) -> Bool {
 
 fn ranks(expr: Expr, variable: Str) -> Bool {
   is_ranking = match expr.form {
-    :call(function, _) => is_extreme(function)
+    :call(function, _, _) => is_extreme(function)
     :comparison(operator, _) => expressions.is_ordering(operator)
     else => false
   }

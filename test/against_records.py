@@ -10,6 +10,7 @@ import itertools
 import random
 import re
 from functools import partialmethod
+from types import SimpleNamespace
 
 from harness import check_each, every_combination, reports, source_and_read
 
@@ -26,6 +27,8 @@ TOPICS = [
     (["t.get('bike')", "t.get('boat')"], ["t.reload()"]),
     (["t.space is None", "t.space is not None"], ["t.space = ask()"]),
     (["t.kind == 1", "t.kind != 1", "t.kind == '1'"], ["t.kind += 1"]),
+    (["t.cars == []", "t.cars == ()", "t.cars != {}"], ["t.cars = ask()"]),
+    (["queue.get()"], ["pass"]),
     (["t.id in vips", "t.id not in vips"], ["vips.reload()"]),
     (["t.days > 5", "t.days <= 5", "5 > t.days"], ["t.days = ask()"]),
     (["t.a + t.b > 0", "t.a - t.b > 0"], ["t.b = ask()"]),
@@ -145,7 +148,8 @@ class Run:
         self.origins = {}  # for each variable, the pass and the line that made its value
         self.stale = []
         exec(code, dict(run=self, tenants=self.tenants(), load=Unknown.reload, ask=self.ask, bill=self.ask,
-                        log=self.ask, config=self.ask(), current=self.ask(), vips=self.ask()))
+                        log=self.ask, config=self.ask(), current=self.ask(), vips=self.ask(),
+                        queue=SimpleNamespace(get=self.ask)))
 
     def ask(self, *_):
         return Unknown(self.answers)
