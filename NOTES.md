@@ -27,7 +27,9 @@
   remembered previous item.
 - Only two passes in a row are traced. A value that no pass could read until a third isn't found.
 - Within a pass, a condition keeps its answer until something in it is assigned or has a method
-  called. One that calls an unknown function may answer differently each time.
+  called. Passing a record to a function, as in `log(t)`, isn't taken to change it.
+- A call such as `t.has_space()` may answer differently once any part of `t` has changed, and in the
+  next pass.
 - A condition that neither the loop nor a function can change is a setting, and has the same answer
   in both passes.
 - `a > b` and `a <= b` may both be false, as they are for a spreadsheet's missing number.

@@ -42,8 +42,13 @@ move the program, keep the folder main.foreign beside it.
 - It follows plain names, and not `self.fee` or `invoice["fee"]`.
 - It sees what a helper reads if that's defined beside the loop and called from it directly. It
   doesn't see what a helper assigns with `global`, or that a helper never returns.
-- It knows that a repeated condition has the same answer, but not how different conditions relate.
-  So a leak's two passes may need data that you never have.
+- It doesn't know how different conditions relate, so a leak's two passes may need data that you
+  never have.
+- A condition that's repeated in a pass is taken to have the same answer, unless the loop changes
+  something in it. That goes for calls such as `len` and `get`, and for those whose names begin with
+  `is_`, `has_`, `can_`, `needs_` or `should_`. Any other call, such as `t.parked()`, may answer
+  differently each time, and so may a comprehension, an f-string or other elaborate expression.
+  That can give a false alarm, which goes away if you keep the answer in a variable.
 
 ## How it's checked
 **Proved.** Every leak has an assignment, a branch, a read and two passes. A variable whose

@@ -108,13 +108,24 @@ pub fn is_pure_call(expr: Expr) -> Bool {
   pure_functions.has(name) and (name != "get" or arguments.size > keywords.size)
 }
 
+const query_prefixes: List<Text> = ["can_", "has_", "is_", "needs_", "should_"]
+
+// Whether it's a call whose name says that it only asks about something, as `t.has_space()` does.
+pub fn is_query(expr: Expr) -> Bool {
+  :call(function, _, _) = expr.form else return false
+  function.form is :variable(name) | :attribute(_, name)
+    and query_prefixes.any(prefix => name.trim_prefix("_").starts_with(prefix))
+}
+
+pub fn has_query(expr: Expr) -> Bool { is_query(expr) or parts(expr).any(part => has_query(part)) }
+
 // Two expressions with the same key have the same value, unless something in them has changed.
 pub fn stable_key(expr: Expr) -> Text? {
   operator: Text = match expr.form {
     :variable(text) | :constant(text, _) => return text
     :attribute(_, name) => ".{name}"
     :item(_, _) => "item"
-    :call(_, _, keywords) if is_pure_call(expr) => "call {keywords.join(" ")}"
+    :call(_, _, keywords) if is_pure_call(expr) or is_query(expr) => "call {keywords.join(" ")}"
     :collection(name, _) | :comparison(name, _) | :operation(name, _) => name
     else => return none
   }

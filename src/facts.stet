@@ -17,7 +17,12 @@ pub type Tracker {
 
 data Effect { forgets: List<Int> = [], learns: List<Fact> = [] }
 
-type Topics { keys: Set<Text> = Set(), by_name: Map<Text, List<Int>> = Map() }
+type Topics {
+  keys: Set<Text> = Set(),
+  by_name: Map<Text, List<Int>> = Map(),
+  // the topics that may depend on any part of the objects that they name
+  queries: Set<Int> = Set(),
+}
 
 pub fn Tracker.of(pass: Pass, shared_names: Set<Text>) -> Tracker {
   var topics = Topics {}, asked_at = Map<Int, List<Int>>()
@@ -95,13 +100,17 @@ fn Topics.add(edit self, condition: Expr, answer: Bool) -> Fact? {
 
   topic = @keys.size
   @keys.add(key)
+  if expressions.has_query(condition) { @queries.add(topic) }
   for name in expressions.dotted_names(condition) { @by_name.get_or_insert(name, []).push(topic) }
   Fact { topic, answer }
 }
 
+fn Topics.about(self, name: Str) -> List<Int> { @by_name.get(name) else [] }
+
 fn Topics.effect_of_change(self, action: Action) -> Effect? {
   :assigns(name, _) | :deletes(name) | :changes(name, _) = action else return none
-  var effect = Effect { forgets: try @by_name.get(name) }
+  queries = @about(name.cut('.').0).filter(topic => @queries.has(topic))
+  var effect = Effect { forgets: @about(name) + queries }
 
   // After `found = False` or `space = None`, the usual tests of a flag have known answers.
   if action is :assigns(_, value) and value.form is :constant(text, is_true) {

@@ -1,4 +1,4 @@
-import ./samples { carried }
+import ./samples { carried, in_loop, kinds_in }
 
 test "a read under the same condition as its assignment isn't stale" {
   condition = each("t.space", "t['space'] > 0", "t.get('space')", "t.a and t.b", "t.a or not t.b")
@@ -71,4 +71,29 @@ test "conditions that only look alike may have different answers" {
 test "taking from a queue isn't a setting" {
   expect carried(["if queue.get({each("", "timeout=1")}): fee = 50", "bill(fee)"]) == "fee"
   expect carried(["if settings.get('monthly'): fee = 50", "bill(fee)"]) == ""
+}
+
+test "a call that's named as a question keeps its answer within a pass" {
+  condition = each("t.has_space()", "is_parked(t)", "self._can_park(t, day=1)")
+  between = each("log(t)", "if t.has_pet(): log(t)")
+  expect carried(["if {condition}: fee = 50", between, "if {condition}: bill(fee)"]) == ""
+
+  change = each("t.space = 1", "t.lease.renew()", "t = t.partner")
+  expect carried(["if {condition}: fee = 50", change, "if {condition}: bill(fee)"]) == "fee"
+}
+
+test "a script's own question depends on the globals that it reads" {
+  (between, expected) = each(("pass", ""), ("parked.add(1)", "fee: likely_leak"))
+  billing = in_loop(["if has_space(t): fee = 50", between, "if has_space(t): bill(fee)"])
+  expect kinds_in("def has_space(t): return t in parked\n{billing}") == expected
+}
+
+test "a question isn't a setting, and nor is what it's asked of" {
+  expect carried(["if {each("rows.has_next()", "is_weekend()")}: fee = 50", "bill(fee)"]) == "fee"
+  expect carried(["if not rows.has_next(): break", "if rows.space: fee = 50", "bill(fee)"]) == "fee"
+}
+
+test "a condition with a set or a slice in it keeps its answer" {
+  condition = each(`t.kind in {'a', 'b'}`, "t.unit[:1] == 'A'")
+  expect carried(["if {condition}: fee = 50", "if {condition}: bill(fee)"]) == ""
 }

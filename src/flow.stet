@@ -119,7 +119,10 @@ fn Builder.evaluate(edit self, expr: Expr) {
     else => for part in expressions.parts(expr) { @evaluate(part) }
   }
 
-  if expr.form is :call(function, arguments, _) and not expressions.is_pure_call(expr) {
+  // A query is only trusted for one pass, since `rows.has_next()` isn't a setting.
+  if expressions.is_query(expr) {
+    for name in expressions.dotted_names(expr) { @add(expr.span, :hands_over(name)) }
+  } else if expr.form is :call(function, arguments, _) and not expressions.is_pure_call(expr) {
     if function.form is :attribute(owner, method) {
       @may_change(owner, is_addition: method is "append" | "extend" | "add")
     }

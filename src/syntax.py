@@ -159,6 +159,10 @@ class Translator:
                 return Form.choice(*parts)
             case ast.List() | ast.Tuple() | ast.Dict(keys=[]):
                 return Form.collection(type(node).__name__, parts)
+            case ast.Set():
+                return Form.operation("Set", parts)
+            case ast.Slice():
+                return Form.operation(" ".join(name for name, bound in ast.iter_fields(node) if bound), parts)
             case ast.Starred():
                 return Form.starred(*parts)
         return Form.opaque(parts)
@@ -176,7 +180,8 @@ class Translator:
     def helper_reads(self, call, function):
         match function.form:
             case Form.variable(name) if name in self.helpers:
-                return [self.opaque(call, (Expr(self.span(call), Form.variable(read)) for read in self.helpers[name]))]
+                reads = [Expr(self.span(call), Form.variable(read)) for read in self.helpers[name]]
+                return [Expr(self.span(call), Form.operation("reads", reads))]
         return []
 
     def call_part(self, node, hidden):

@@ -16,6 +16,7 @@ from harness import check_each, every_combination, reports, source_and_read
 
 SCRIPT_COUNT = 3000
 MAX_LINES = 12
+MAX_QUESTIONS = 3  # different ones in a script, to keep the combinations few
 AMOUNTS = ["fee", "due"]
 VARIABLES = [*AMOUNTS, "monthly", "found", "spot"]
 
@@ -28,6 +29,9 @@ TOPICS = [
     (["t.space is None", "t.space is not None"], ["t.space = ask()"]),
     (["t.kind == 1", "t.kind != 1", "t.kind == '1'"], ["t.kind += 1"]),
     (["t.cars == []", "t.cars == ()", "t.cars != {}"], ["t.cars = ask()"]),
+    (["t.has_space()", "t.has_space(roof=True)", "t.has_space(heat=True)"], ["t.billed = True", "t.reload()", "log(t)"]),
+    (["is_late(t)"], ["t.lease = ask()", "t = t.partner"]),
+    (["t.unit[:1] == 'A'", "t.unit[1:] == 'A'", "t.unit == {1, 2}"], ["t.unit = ask()"]),
     (["queue.get()"], ["pass"]),
     (["t.id in vips", "t.id not in vips"], ["vips.reload()"]),
     (["t.days > 5", "t.days <= 5", "5 > t.days"], ["t.days = ask()"]),
@@ -44,6 +48,7 @@ USES = ["bill(fee)", "bill(fee)", "bill(due)"]
 
 def script(rng, topics, statements):
     questions = [question for asked, _ in topics for question in asked]
+    questions = rng.sample(questions, min(len(questions), MAX_QUESTIONS))
     changes = [change for _, changed in topics for change in changed]
 
     def condition(depth):
@@ -105,8 +110,9 @@ class Unknown:
     """A record, or any value in one. Different questions about it have unrelated answers."""
     serials = itertools.count()
 
-    def __init__(self, answers):
-        vars(self).update(answers=answers, known={}, serial=next(self.serials))
+    def __init__(self, answers, record=None):
+        record = self if record is None else record
+        vars(self).update(answers=answers, record=record, known={}, serial=next(self.serials), version=0)
 
     def __repr__(self):
         return f"<{self.serial}>"
@@ -118,15 +124,26 @@ class Unknown:
 
     def part(self, *name):
         if (key := repr(name)) not in self.known:
-            self.known[key] = None if name[0] == "space" and self.answers.next() else Unknown(self.answers)
+            is_none = name[0] == "space" and self.answers.next()
+            self.known[key] = None if is_none else Unknown(self.answers, self.record)
         return self.known[key]
 
     def forget(self, name, _value=None):
         self.known.pop(repr((name,)), None)
+        self.note_change()
 
     def reload(self, *_):
         self.known.clear()
+        self.note_change()
 
+    def note_change(self):
+        vars(self.record)["version"] += 1
+
+    def query(self, *question, **options):
+        """A method's answer may depend on anything in the record."""
+        return self.answer(*question, options, self.record.version)
+
+    has_space, is_late = partialmethod(query, "space"), partialmethod(query, "late")
     __getattr__ = __getitem__ = get = part
     __setattr__ = __delattr__ = forget
     __setitem__ = reload  # An item may be an attribute too, as it is in a spreadsheet's row.
@@ -149,7 +166,7 @@ class Run:
         self.stale = []
         exec(code, dict(run=self, tenants=self.tenants(), load=Unknown.reload, ask=self.ask, bill=self.ask,
                         log=self.ask, config=self.ask(), current=self.ask(), vips=self.ask(),
-                        queue=SimpleNamespace(get=self.ask)))
+                        is_late=Unknown.is_late, queue=SimpleNamespace(get=self.ask)))
 
     def ask(self, *_):
         return Unknown(self.answers)
