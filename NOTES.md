@@ -8,6 +8,9 @@
 - Is a total that should have been reset a leak, as with `if t.space: fee += 50`, or a building's
   subtotal that's never zeroed? It looks just like a plain running total, so it's listed as one, for
   each loop that it spans.
+- Is a balance that's opened by one record, changed by some and printed for all a leak?
+  `if t.is_new: balance = t.opening`, `elif t.paid: balance -= t.amount`, `print(balance)` has the
+  same shape as a parking fee with a pet fee added. It isn't a plain total, so it's called a leak.
 - Does "variable" include `self.fee` or `invoice["fee"]`? It's taken to mean a plain name.
 
 ## Rules that must always hold

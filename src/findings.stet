@@ -59,7 +59,7 @@ fn find_in_loop(take pass: Pass, loop_line: Int, shared_names: Set<Text>) -> Lis
     tracer.pass().assignments().filter_map((variable, steps) => tracer.carried(variable, steps))
   if carried.is_empty() { return [] }
 
-  intent = Intent.of(tracer.pass(), carried)
+  intent = Intent.of(tracer.search, carried)
   carried.filter_map(each => classify(tracer, intent, each, loop_line))
 }
 
@@ -93,13 +93,17 @@ fn classify(tracer: Tracer, intent: Intent, carried: Carried, loop_line: Int) ->
   // A leftover 50 makes a clearer example than a leftover 0.
   assignments = carried.assignments.sorted_by(at => tracer.pass().assigns_empty(at))
   evidence = assignments.filter_map(at => examine(tracer, intent, carried, at))
-  kind = try verdict.kind_of(evidence.map(each => each.role))
-  shown = evidence.first_where(each => verdict.kind_of([each.role]) == kind)
+  lasting = try verdict.kind_of(evidence.map(each => each.role))
+  shown = evidence.first_where(each => verdict.kind_of([each.role]) == lasting)
     else panic("a verdict comes from one of its roles")
+
+  // An addition counts even if another assignment, such as `total = max(total, 0)`, always follows.
+  is_total = lasting is not :likely_leak
+    and assignments.any(at => intent.role(carried.variable, at) == :adds)
   steps = tracer.pass().steps
   Finding {
     variable: carried.variable,
-    kind,
+    kind: if is_total { :running_total } else { lasting },
     loop_line,
     assignment: steps[shown.leak?.skipped else shown.carry.assignment].span,
     read: steps[shown.carry.read()].span,

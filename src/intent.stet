@@ -3,12 +3,14 @@ import ./carry { Carried }
 import ./expressions
 import ./inputs { Inputs }
 import ./pass { Pass }
+import ./search { Search, Walk }
 import ./syntax { Expr }
 import ./updates
 import ./verdict { Role }
 
 pub type Intent {
   pass: read Pass,
+  search: read Search,
   inputs: Inputs,
   assigned: Map<Text, List<Int>>,
   carried: Set<Text>,
@@ -20,13 +22,15 @@ pub type Intent {
   builders: Map<Text, List<Int>> = Map(),
 }
 
-pub fn Intent.of(pass: Pass, carried: [Carried]) -> Intent {
+pub fn Intent.of(search: Search, carried: [Carried]) -> Intent {
+  pass = search.pass
   inputs = Inputs.of(pass)
   assigned = pass.assignments()
   behind =
     List.filled_by(pass.steps.size, at => inputs.behind(at).filter(name => assigned.has(name)))
   var intent = Intent {
     pass,
+    search,
     inputs,
     assigned,
     behind,
@@ -57,7 +61,10 @@ pub fn Intent.role(self, variable: Str, assignment: Int) -> Role? {
   if not @is_restart(variable, assignment) { return none }
 
   // A list that's filled in place is a total too, and has no other assignment to say so.
-  if @builders[variable].any(at => @pass.overwrites(at, variable)) { :restarts } else { :adds }
+  if not @builders[variable].any(at => @pass.overwrites(at, variable)) { return :adds }
+
+  // Starting again from a record's amount carries that amount, even if nothing else does.
+  if @varies(assignment) { :remembers } else { :restarts }
 }
 
 fn Intent.building_role(self, variable: Str, assignment: Int) -> Role? {
@@ -77,8 +84,10 @@ fn Intent.building_role(self, variable: Str, assignment: Int) -> Role? {
 
 // Flags the steps at which the variable may still include an earlier pass's value. After
 // `fee = t.fee`, it doesn't, so `fee += tax` is no running total.
-fn Intent.holding_old_value(self, variable: Str) -> List<Bool> {
-  @pass.following(0, at => @pass.overwrites(at, variable) and not @is_update(variable, at))
+fn Intent.holding_old_value(self, variable: Str) -> List<Bool> { @holding_value(variable, 0) }
+
+fn Intent.holding_value(self, variable: Str, from: Int) -> List<Bool> {
+  @pass.following(from, at => @pass.overwrites(at, variable) and not @is_update(variable, at))
 }
 
 fn Intent.update_role(self, variable: Str, assignment: Int) -> Role {
@@ -112,10 +121,21 @@ fn Intent.is_restart(self, variable: Str, assignment: Int) -> Bool {
       and not @pass.reads_after(skip, variable).is_empty()
   })
 
-  // In `if late: streak += 1` with `else: streak = 1`, each pass either adds or starts over.
+  is_fresh_start or @is_first_term(variable, assignment, builders)
+}
+
+// Whether an assignment is made in place of adding, as with `if late: run += 1` and
+// `else: run = 1`.
+fn Intent.is_first_term(self, variable: Str, assignment: Int, builders: [Int]) -> Bool {
   is_later = @pass.following(assignment, _ => false)
-  is_first_term = @varies(assignment) or value.form is :constant("1", _)
-  is_fresh_start or (is_first_term and not builders.any(at => is_later[at]))
+  if builders.any(at => is_later[at]) { return false }
+  if @inputs.resolve(@pass, assignment).form is :constant("1", _) { return true }
+  if not @varies(assignment) { return false }
+
+  // A pass that neither adds nor starts over would use another record's amount just as it was left.
+  untouched = @search.from([Walk {}], at => @pass.overwrites(at, variable) or builders.has(at))
+  has_its_value = @holding_value(variable, assignment)
+  not @pass.unassigned_reads(variable).any(at => has_its_value[at] and untouched.has(at))
 }
 
 // Whether a branch skips an assignment only because that's meant to run once.

@@ -81,3 +81,16 @@ test "a list that's filled over several passes may be started again" {
   expect kinds(["if t.space: fees = []; fees.append(5)", "bill(fees)"]) == "fees: likely_leak"
   expect kinds(["if t.space: fees = [t.fee]", "fees.append(t.rent)"]) == "fees: likely_leak"
 }
+
+test "a total may start from a record's amount, if no other record uses that unchanged" {
+  opening = "if t.is_new: total = t.opening"
+  expect kinds([opening, "elif t.paid: total -= t.amount"]) == "total: running_total"
+  expect kinds([opening, "{each("else", "elif not t.is_new")}: total -= t.amount", "print(total)"])
+    == "total: running_total"
+}
+
+test "a total is still one if it's tidied after each addition" {
+  tidied = each("max(total, 0)", "total or 0", "t.left_over")
+  expect kinds(["total += t.rent", "print(total)", "total = {tidied}"]) == "total: running_total"
+  expect kinds(["total += t.rent", "print(total)", "total = 0"]) == ""
+}

@@ -90,3 +90,13 @@ test "a condition isn't a fixed setting if a helper can change it" {
     "def load(t): {load}\n" + in_loop(["load(t)", "if {condition}: fee = 50", "bill(fee)"])
   ) == "fee: likely_leak"
 }
+
+test "adding to a fee in another branch doesn't make it a total" {
+  park = "t.space: fee = t.space.fee{each("", "; fee += tax")}"
+  pet = "t.pet: fee += 25"
+  (first, second) = each((park, pet), (pet, park))
+  expect kinds(["if {first}", "{each("elif", "if")} {second}", "bill(t, fee)"])
+    == "fee: likely_leak"
+  expect kinds(["if t.space: fees = [t.fee]", "elif t.pet: fees.append(25)", "bill(t, fees)"])
+    == "fees: likely_leak"
+}

@@ -14,11 +14,10 @@ from types import SimpleNamespace
 
 from harness import check_each, every_combination, reports, source_and_read
 
-SCRIPT_COUNT = 3000
 MAX_LINES = 12
 MAX_QUESTIONS = 3  # different ones in a script, to keep the combinations few
-AMOUNTS = ["fee", "due"]
-VARIABLES = [*AMOUNTS, "monthly", "found", "spot"]
+KINDS = {"running total", "remembered previous item", "best-so-far", "likely leak"}
+VARIABLES = ["fee", "due", "monthly", "found", "spot"]
 
 # The ways to ask about something, and the statements that may change the answer.
 TOPICS = [
@@ -43,6 +42,8 @@ TOPICS = [
     (["spot is None", "spot is not None"], ["spot = None", "spot = 0"]),
 ]
 SETS = ["fee = t.fee", "fee = t.fee", "fee = 50", "due = t.rent", "due = t.rent + fee"]
+ADDITIONS = ["fee += 25", "fee += t.fee", "fee = t.fee + fee", "due += fee"]
+ZERO = "fee = 0"
 USES = ["bill(fee)", "bill(fee)", "bill(due)"]
 
 
@@ -92,7 +93,14 @@ class Watch(ast.NodeTransformer):
 
     def visit_Assign(self, node):
         name = ast.unparse(node.targets[0])
-        return ast.Expr(self.call("assign", node, name, self.visit(node.value))) if name in VARIABLES else node
+        if name not in VARIABLES:
+            return node
+        is_update = any(isinstance(each, ast.Name) and each.id == name for each in ast.walk(node.value))
+        return ast.Expr(self.call("assign", node, name, self.visit(node.value), is_update))
+
+    def visit_AugAssign(self, node):
+        old = ast.copy_location(ast.parse(ast.unparse(node.target), mode="eval").body, node)
+        return self.visit(ast.copy_location(ast.Assign([node.target], ast.BinOp(old, node.op, node.value)), node))
 
     def visit_If(self, node):
         return ast.If(self.condition(node.test), [*map(self.visit, node.body)], [*map(self.visit, node.orelse)])
@@ -147,13 +155,14 @@ class Unknown:
     __getattr__ = __getitem__ = get = part
     __setattr__ = __delattr__ = forget
     __setitem__ = reload  # An item may be an attribute too, as it is in a spreadsheet's row.
-    __add__, __sub__ = partialmethod(part, "+"), partialmethod(part, "-")
+    __add__ = __radd__ = partialmethod(part, "+")
+    __sub__ = partialmethod(part, "-")
     __bool__, __contains__ = partialmethod(answer, "is true"), partialmethod(answer, "in")
     __eq__, __gt__ = partialmethod(answer, "=="), partialmethod(answer, ">")
     __lt__, __le__ = partialmethod(answer, "<"), partialmethod(answer, "<=")
 
 
-# A read in the second pass of a value from the first. `source` is the line that made the value.
+# A read in the second pass of a value from the first. `source` is a line that went into the value.
 Stale = collections.namedtuple("Stale", "variable source read first second")
 
 
@@ -162,7 +171,7 @@ class Run:
         self.answers = answers
         self.events = []  # for each pass, what happened, in the report's words
         self.values = {}
-        self.origins = {}  # for each variable, the pass and the line that made its value
+        self.origins = {}  # for each variable, the pass and the line of each assignment that went into its value
         self.stale = []
         exec(code, dict(run=self, tenants=self.tenants(), load=Unknown.reload, ask=self.ask, bill=self.ask,
                         log=self.ask, config=self.ask(), current=self.ask(), vips=self.ask(),
@@ -181,17 +190,18 @@ class Run:
         self.events[-1].append(f"line {line}: `{condition}` is {str(answer).lower()}")
         return answer
 
-    def assign(self, line, variable, value):
-        self.values[variable], self.origins[variable] = value, (len(self.events), line)
+    def assign(self, line, variable, value, is_update):
+        earlier = self.origins.get(variable, []) if is_update else []
+        self.values[variable], self.origins[variable] = value, [*earlier, (len(self.events), line)]
         self.events[-1].append(f"line {line}: `{variable}` is assigned")
 
     def read(self, line, variable):
         if variable not in self.values:
             self.values[variable] = None if variable == "spot" and self.answers.next() else self.ask()
-        made_in, source = self.origins.get(variable, (0, 0))
-        if (made_in, len(self.events)) == (1, 2):
-            self.stale.append(Stale(variable, source, line, *map(tuple, self.events)))
-        self.events[-1].append(f"line {line}: `{variable}` is read from line {source}")
+        origins = self.origins.get(variable, [])
+        if len(self.events) == 2 and all(made_in == 1 for made_in, _ in origins):
+            self.stale += [Stale(variable, source, line, *map(tuple, self.events)) for _, source in origins]
+        self.events[-1] += [f"line {line}: `{variable}` is read from line {source}" for _, source in origins]
         return self.values[variable]
 
 
@@ -202,8 +212,7 @@ def follows(events, story):
 
 def is_billed_twice(stale):
     """The harm: a line uses an amount that was set for one record, and then uses it for the next."""
-    own_use = f"line {stale.read}: `{stale.variable}` is read from line {stale.source}"
-    return stale.variable in AMOUNTS and own_use in stale.first
+    return f"line {stale.read}: `{stale.variable}` is read from line {stale.source}" in stale.first
 
 
 def is_set_up_once(stale):
@@ -215,28 +224,45 @@ def is_set_up_once(stale):
     return any((line, not answer) in flags(stale.second) for line, answer in flags(stale.first))
 
 
-def check_variable(stale, leaks, findings):
-    assert stale or not findings, "a variable that's always assigned first was reported"
-    assert findings or not stale, "a carried value was missed"
+def allowed_kinds(source, variable, stale):
+    """What the rules let a variable be called. None stands for not reporting it."""
+    if not stale:
+        return {None}
+    lines = dict(enumerate((line.strip() for line in source.splitlines()), 1))
+    assignments = {line for line in lines.values() if re.match(rf"{variable} \+?= ", line)}
+    is_always_zeroed = all(lines[each.source] == ZERO for each in stale)
+    if assignments <= {*ADDITIONS, ZERO} and any(lines[each.read] in assignments for each in stale):
+        return {None if is_always_zeroed else "running total"}
+
+    flag_goes_one_way = len(set(re.findall(r"found = \w+", source))) == 1
+    if any(lines[each.source] in SETS and is_billed_twice(each) and not (flag_goes_one_way and is_set_up_once(each))
+           for each in stale):
+        return {"likely leak"}
+    return {None, *KINDS} if is_always_zeroed else KINDS
+
+
+def check_variable(stale, allowed, findings):
+    kind = findings[0].split(": ")[1] if findings else None
+    assert kind in allowed, f"a variable was called {kind}, and not one of {allowed}"
     assert len(findings) <= 1, "a variable was reported twice"
     for finding in findings:
         lines, (first, _, second) = source_and_read(finding), finding.partition("next pass")
         assert any((each.source, each.read) == lines and follows(each.first, first) and follows(each.second, second)
                    for each in stale), "no run goes as the report says"
-        assert "likely leak" in finding or not leaks, "a leak was called deliberate"
 
 
 def check(source, findings):
     code = compile(ast.fix_missing_locations(Watch().visit(ast.parse(source))), "script", "exec")
     stale = {each for answers in every_combination() for each in Run(code, answers).stale}
-    flag_goes_one_way = len(set(re.findall(r"found = \w+", source))) == 1
     for variable in VARIABLES:
         own = [each for each in stale if each.variable == variable]
-        leaks = any(is_billed_twice(each) and not (flag_goes_one_way and is_set_up_once(each)) for each in own)
-        check_variable(own, leaks, [each for each in findings if f"`{variable}` in the loop" in each])
+        said = [each for each in findings if f"`{variable}` in the loop" in each]
+        check_variable(own, allowed_kinds(source, variable, own), said)
 
 
-def compare(folder, sources, outcomes):
+def compare(folder, script_count, statements, outcomes):
+    rng = random.Random(1)
+    sources = [script(rng, rng.sample(TOPICS, rng.randint(1, 2)), statements) for _ in range(script_count)]
     found = reports(folder, sources)
     check_each(check, sources, found)
     for outcome in outcomes:
@@ -244,10 +270,6 @@ def compare(folder, sources, outcomes):
         assert count > 100, f"only {count} reports match {outcome}, so the scripts aren't varied enough"
 
 
-def main():
-    rng = random.Random(1)
-    sources = [script(rng, rng.sample(TOPICS, rng.randint(1, 2)), SETS) for _ in range(SCRIPT_COUNT)]
-    compare("conditions", sources, ["likely leak", "^$"])
-
-
-main()
+compare("conditions", 3000, SETS, ["likely leak", "^$"])
+compare("totals", 500, [*ADDITIONS, ZERO], ["running total"])
+compare("mixed", 1500, SETS + ADDITIONS, ["likely leak", "running total"])
