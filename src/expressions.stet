@@ -34,6 +34,16 @@ pub fn can_raise(expr: Expr) -> Bool {
   }
 }
 
+pub fn only_copies(expr: Expr) -> Bool {
+  match expr.form {
+    :variable(_) | :constant(_, _) => true
+    :attribute(owner, _) => only_copies(owner)
+    :item(owner, key) => key.form is :constant(_, _) and only_copies(owner)
+    :collection(_, items) => items.all(only_copies)
+    else => false
+  }
+}
+
 // Whether it's true, for a literal that's always true or always false.
 pub fn fixed_truth(expr: Expr) -> Bool? {
   match expr.form {

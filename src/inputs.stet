@@ -37,8 +37,25 @@ pub fn Inputs.of(pass: Pass) -> Inputs {
 // Every name that a step's expression is made from.
 pub fn Inputs.behind(self, at: Int) -> Set<Text> {
   var found = Set<Text>()
-  for step in graph.reachable([at], step => @feeders[step]) { found.add_all(@names[step]) }
+  for step in @sources(at) { found.add_all(@names[step]) }
   found
+}
+
+// A step, and the assignments that its expression is made from.
+fn Inputs.sources(self, at: Int) -> Set<Int> { graph.reachable([at], step => @feeders[step]) }
+
+// Whether a step's expression is worked out from what an earlier pass left in a variable, as
+// `t.value - last` is. A plain copy, such as `second = top`, isn't.
+pub fn Inputs.is_measured_from(self, pass: Pass, at: Int, variable: Str) -> Bool {
+  if expressions.only_copies(@resolve(pass, at)) { return false }
+
+  // Spans are compared, since `last, used = new, new - last` reads `last` before it assigns that.
+  old_reads = pass.unassigned_reads(variable).map(read => pass.steps[read].span.start)
+  @sources(at).any(source => {
+    expr = expression_of(pass.steps[source]) else panic("a source is an assignment")
+    not pass.overwrites(source, variable)
+      and old_reads.any(start => expr.span.start <= start < expr.span.end)
+  })
 }
 
 // A step's expression, or if that only names a temporary variable, the temporary's value.

@@ -75,8 +75,8 @@ fn Intent.building_role(self, variable: Str, assignment: Int) -> Role? {
 
   skips = @pass.skips(assignment)
   for skip in reverse skips {
-    if @keepers_of_best(skip).any(at => @moves_with(skips, at)) { return :keeps_best }
-    if @keepers_of_key(skip).any(at => @moves_with(skips, at)) { return :remembers }
+    if @keepers_of_best(skip).any(at => @moves_with(assignment, skips, at)) { return :keeps_best }
+    if @keepers_of_key(skip).any(at => @moves_with(assignment, skips, at)) { return :remembers }
   }
 
   none
@@ -207,9 +207,11 @@ fn Intent.keepers_of_key(self, skip: Int) -> List<Int> {
 }
 
 // Whether an assignment with these skips is made whenever the kept best or key changes. One with a
-// further condition of its own can still leak.
-fn Intent.moves_with(self, skips: [Int], keeper: Int) -> Bool {
+// further condition of its own can still leak, and so can `usage = t.value - last`, which is only
+// true of this record.
+fn Intent.moves_with(self, assignment: Int, skips: [Int], keeper: Int) -> Bool {
   :assigns(kept, _) = @pass.steps[keeper].action else panic("a keeper is an assignment")
   shared = @pass.skips(keeper)
   skips.all(skip => shared.has(skip) or @behind[skip].has(kept))
+    and not @inputs.is_measured_from(@pass, assignment, kept)
 }

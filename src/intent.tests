@@ -94,3 +94,14 @@ test "a total is still one if it's tidied after each addition" {
   expect kinds(["total += t.rent", "print(total)", "total = {tidied}"]) == "total: running_total"
   expect kinds(["total += t.rent", "print(total)", "total = 0"]) == ""
 }
+
+test "a runner-up, and what's made from the new best, are part of the best" {
+  body = each(
+    "other = top; top = t.rent",
+    "top, other = t.rent, (top, 1)",
+    "top = t.rent; other = top * 12",
+    "top = max(top, t.rent); other = top * 12",
+  )
+  expect kinds(["if t.rent > top: {body}", "print(other)"])
+    == "other: best_so_far, top: best_so_far"
+}

@@ -100,3 +100,18 @@ test "adding to a fee in another branch doesn't make it a total" {
   expect kinds(["if t.space: fees = [t.fee]", "elif t.pet: fees.append(25)", "bill(t, fees)"])
     == "fees: likely_leak"
 }
+
+test "a difference from the last reading belongs to its own record" {
+  body = each(
+    "usage = t.value - prev; prev = t.value",
+    "prev, usage = t.value, t.value - prev",
+    "before = prev; prev = t.value; usage = prev - before",
+    "prev = t.value; usage = gap",
+    "prev = t.value; usage = rates[gap]",
+  )
+  expect kinds([
+    "gap = t.value - prev",
+    "if t.value {each(">", "!=")} prev: {body}",
+    "bill(t, usage)",
+  ]).ends_with("usage: likely_leak")
+}
