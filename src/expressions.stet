@@ -55,6 +55,20 @@ pub fn fixed_truth(expr: Expr) -> Bool? {
   }
 }
 
+const total_types: List<Text> = [
+  "Counter", "Decimal", "Fraction", "deque", "dict", "float", "int", "list", "set", "timedelta",
+]
+
+// Whether it's what a total starts from, such as `0`, `[]`, `set()` or `Decimal("0.00")`.
+pub fn is_zero(expr: Expr) -> Bool {
+  :call(function, arguments, _) = expr.form else return fixed_truth(expr) == false
+  function.form is :variable(name) | :attribute(_, name)
+    and total_types.has(name)
+    and arguments.all(
+      argument => argument.form is :constant(text, _) and text.trim_chars("'").to_float() == 0.0
+    )
+}
+
 // Whether a loop over it is sure to run, as one over `(a, b)` or `range(3)` is.
 pub fn surely_has_items(expr: Expr) -> Bool {
   :call(function, arguments, _) = expr.form else return fixed_truth(expr) == true

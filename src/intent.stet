@@ -113,7 +113,7 @@ pub fn Intent.is_reset(self, assignment: Int) -> Bool {
 fn Intent.is_restart(self, variable: Str, assignment: Int) -> Bool {
   builders = @builders.get(variable) else return false
   value = @inputs.resolve(@pass, assignment)
-  if expressions.fixed_truth(value) == false or @is_reset(assignment) { return true }
+  if expressions.is_zero(value) or @is_reset(assignment) { return true }
 
   is_fresh_start = @pass.skips(assignment).any(skip => {
     is_same_group = not @keepers_of_key(skip).is_empty()

@@ -105,3 +105,11 @@ test "a runner-up, and what's made from the new best, are part of the best" {
   expect kinds(["if t.rent > top: {body}", "print(other)"])
     == "other: best_so_far, top: best_so_far"
 }
+
+test "a total may be started again from its type's zero" {
+  zero = each("Decimal('0.00')", "decimal.Decimal(0)", "timedelta()", "Counter()", "list()")
+  expect kinds(["if t.is_first: total = {zero}", "total += t.amount"]) == "total: running_total"
+
+  amount = each("Decimal('0.50')", "Decimal(t.fee)", "ask()")
+  expect kinds(["if t.space: fee = {amount}", "fee += tax"]) == "fee: likely_leak"
+}
