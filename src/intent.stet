@@ -74,12 +74,8 @@ fn Intent.building_role(self, variable: Str, assignment: Int) -> Role? {
   if not @varies(assignment) { return none }
 
   skips = @pass.skips(assignment)
-  for skip in reverse skips {
-    if @keepers_of_best(skip).any(at => @moves_with(assignment, skips, at)) { return :keeps_best }
-    if @keepers_of_key(skip).any(at => @moves_with(assignment, skips, at)) { return :remembers }
-  }
-
-  none
+  keepers = skips.flat_map(skip => @keepers_of_best(skip))
+  if keepers.any(at => @moves_with(assignment, skips, at)) { :keeps_best } else { none }
 }
 
 // Flags the steps at which the variable may still include an earlier pass's value. After
@@ -115,13 +111,26 @@ fn Intent.is_restart(self, variable: Str, assignment: Int) -> Bool {
   value = @inputs.resolve(@pass, assignment)
   if expressions.is_zero(value) or @is_reset(assignment) { return true }
 
-  is_fresh_start = @pass.skips(assignment).any(skip => {
-    is_same_group = not @keepers_of_key(skip).is_empty()
-    (is_same_group or @behind[skip].has(variable) or @is_past_first_pass(skip))
-      and not @pass.reads_after(skip, variable).is_empty()
-  })
+  @is_fresh_start(variable, assignment, builders) or @is_first_term(variable, assignment, builders)
+}
 
-  is_fresh_start or @is_first_term(variable, assignment, builders)
+// Whether an assignment is made for the first record or a new group, or because of the total
+// itself.
+fn Intent.is_fresh_start(self, variable: Str, assignment: Int, builders: [Int]) -> Bool {
+  skips = @pass.skips(assignment)
+  keepers = skips.flat_map(skip => @keepers_of_key(skip))
+  reasons = skips.filter(
+    skip => keepers.any(at => @tests_kept(skip, at))
+      or @behind[skip].has(variable)
+      or @is_past_first_pass(skip)
+  )
+  if reasons.all(skip => @pass.reads_after(skip, variable).is_empty()) { return false }
+
+  // Any other condition has to leave the record out of the total too.
+  builders.all(at => {
+    is_ahead = @pass.approaching(at)
+    skips.all(skip => reasons.has(skip) or not is_ahead[skip])
+  })
 }
 
 // Whether an assignment is made in place of adding, as with `if late: run += 1` and
@@ -138,8 +147,21 @@ fn Intent.is_first_term(self, variable: Str, assignment: Int, builders: [Int]) -
   not @pass.unassigned_reads(variable).any(at => has_its_value[at] and untouched.has(at))
 }
 
+// The branches that skip an assignment for no reason that would make the old value right. A record
+// with the same key as the last can share what was looked up, but one whose key isn't tested can't.
+pub fn Intent.unexplained_skips(self, variable: Str, assignment: Int) -> List<Int> {
+  skips = @pass.skips(assignment)
+  keepers = skips
+    .flat_map(skip => @keepers_of_key(skip))
+    .filter(at => @varies(assignment) and @moves_with(assignment, skips, at))
+  skips.filter(
+    skip => not keepers.any(at => @tests_kept(skip, at))
+      and not @is_already_set_up(variable, assignment, skip)
+  )
+}
+
 // Whether a branch skips an assignment only because that's meant to run once.
-pub fn Intent.is_already_set_up(self, variable: Str, assignment: Int, skip: Int) -> Bool {
+fn Intent.is_already_set_up(self, variable: Str, assignment: Int, skip: Int) -> Bool {
   if @varies(assignment) and @is_past_first_pass(skip) { return true }
 
   // `if db is None: db = connect()` is set up once, but `if rate is None: rate = t.rate` on its own
@@ -210,8 +232,14 @@ fn Intent.keepers_of_key(self, skip: Int) -> List<Int> {
 // further condition of its own can still leak, and so can `usage = t.value - last`, which is only
 // true of this record.
 fn Intent.moves_with(self, assignment: Int, skips: [Int], keeper: Int) -> Bool {
-  :assigns(kept, _) = @pass.steps[keeper].action else panic("a keeper is an assignment")
   shared = @pass.skips(keeper)
-  skips.all(skip => shared.has(skip) or @behind[skip].has(kept))
-    and not @inputs.is_measured_from(@pass, assignment, kept)
+  skips.all(skip => shared.has(skip) or @tests_kept(skip, keeper))
+    and not @inputs.is_measured_from(@pass, assignment, @kept_by(keeper))
+}
+
+fn Intent.tests_kept(self, skip: Int, keeper: Int) -> Bool { @behind[skip].has(@kept_by(keeper)) }
+
+fn Intent.kept_by(self, keeper: Int) -> Str {
+  :assigns(kept, _) = @pass.steps[keeper].action else panic("a keeper is an assignment")
+  kept
 }

@@ -113,3 +113,19 @@ test "a total may be started again from its type's zero" {
   amount = each("Decimal('0.50')", "Decimal(t.fee)", "ask()")
   expect kinds(["if t.space: fee = {amount}", "fee += tax"]) == "fee: likely_leak"
 }
+
+test "records that are left out altogether don't make a lookup or a subtotal leak" {
+  body = [
+    "if t.space:",
+    "  if t.lot != lot: lot = t.lot; fee = rates[lot]; total = 5",
+    "  total += fee",
+    "print(total)",
+  ]
+  expect kinds(body) == "fee: previous_item, lot: previous_item, total: running_total"
+  expect kinds([
+    "for s in t:",
+    "  if s.free: continue",
+    "  if total > 99: total = 5",
+    "  total += s.fee",
+  ]) == "total: running_total, total: running_total"
+}

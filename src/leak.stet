@@ -52,8 +52,8 @@ fn find_from(tracer: Tracer, intent: Intent, carried: Carried, source: Int, skip
   reads = exposed_reads(pass, variable, source, skipped).filter(at => stale.has(at))
   if reads.is_empty() { return none }
 
-  for branch in clearest_first(pass, pass.skips(skipped)) {
-    if not stale.has(branch) or intent.is_already_set_up(variable, skipped, branch) { continue }
+  for branch in clearest_first(pass, intent.unexplained_skips(variable, skipped)) {
+    if not stale.has(branch) { continue }
     onward = tracer.search.from(stale.walks_to(branch), at => pass.overwrites(at, variable))
     read = reads.first_where(at => onward.has(at)) else continue
     carry = Carry.checked(pass.steps, variable, source, onward.walks_to(read)[0].steps)

@@ -115,3 +115,11 @@ test "a difference from the last reading belongs to its own record" {
     "bill(t, usage)",
   ]).ends_with("usage: likely_leak")
 }
+
+test "a lookup that's kept for the next record leaks into one that has no key" {
+  condition = each("t.space and t.lot != lot", "t.lot != lot and t.space")
+  (inside, below) = each(("lot = t.lot", "pass"), ("pass", "lot = t.lot"))
+  later = each("pass", "fee += tax")
+  expect kinds(["if {condition}: fee = rates[t.lot]; {inside}", later, "bill(fee)", below])
+    == "fee: likely_leak, lot: previous_item"
+}

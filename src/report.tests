@@ -69,6 +69,11 @@ test "a search that finds nothing is blamed on its condition" {
   ]
 }
 
+test "a lookup isn't blamed on the key that it's kept for" {
+  expect passes(["if t.space and t.lot != lot: lot = t.lot; fee = rates[lot]", "bill(fee)"])
+    .has("line 2: `t.space` is false, which skips the assignment on line 2")
+}
+
 test "a leak in nested loops is told once" {
   expect passes(["for s in t:", "  match s:", "    case [fee]: pass", "  bill(fee)"])
     .has("line 4: `[fee]` doesn't match, which skips the assignment on line 4")
