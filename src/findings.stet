@@ -98,8 +98,7 @@ fn classify(tracer: Tracer, intent: Intent, carried: Carried, loop_line: Int) ->
     else panic("a verdict comes from one of its roles")
 
   // An addition counts even if another assignment, such as `total = max(total, 0)`, always follows.
-  is_total = lasting is not :likely_leak
-    and assignments.any(at => intent.role(carried.variable, at) == :adds)
+  is_total = lasting is not :likely_leak and intent.accumulates(carried.variable)
   steps = tracer.pass().steps
   Finding {
     variable: carried.variable,

@@ -100,6 +100,13 @@ fn Intent.builds_on(self, variable: Str, at: Int, holds_old_value: Bool) -> Bool
   }
 }
 
+// Whether something that's added to the variable can last to the end of the pass.
+pub fn Intent.accumulates(self, variable: Str) -> Bool {
+  @assigned[variable].any(
+    at => @role(variable, at) == :adds and @holding_value(variable, at)[@pass.end()]
+  )
+}
+
 // Whether an assignment puts back the value that the loop began with.
 pub fn Intent.is_reset(self, assignment: Int) -> Bool {
   not @varies(assignment) and @pass.restores(assignment)

@@ -90,9 +90,10 @@ test "a total may start from a record's amount, if no other record uses that unc
 }
 
 test "a total is still one if it's tidied after each addition" {
-  tidied = each("max(total, 0)", "total or 0", "t.left_over")
+  tidied = each("max(total, 0)", "total or 0")
   expect kinds(["total += t.rent", "print(total)", "total = {tidied}"]) == "total: running_total"
   expect kinds(["total += t.rent", "print(total)", "total = 0"]) == ""
+  expect kinds(["size -= 1", "print(size)", "size = t.size"]) == "size: previous_item"
 }
 
 test "a runner-up, and what's made from the new best, are part of the best" {

@@ -163,7 +163,8 @@ class Unknown:
 
 
 # A read in the second pass of a value from the first. `source` is a line that went into the value.
-Stale = collections.namedtuple("Stale", "variable source read first second")
+# That `is_built_up` if it still includes what the variable had before the loop.
+Stale = collections.namedtuple("Stale", "variable source read is_built_up first second")
 
 
 class Run:
@@ -191,7 +192,7 @@ class Run:
         return answer
 
     def assign(self, line, variable, value, is_update):
-        earlier = self.origins.get(variable, []) if is_update else []
+        earlier = self.origins.get(variable, [(0, 0)]) if is_update else []
         self.values[variable], self.origins[variable] = value, [*earlier, (len(self.events), line)]
         self.events[-1].append(f"line {line}: `{variable}` is assigned")
 
@@ -199,8 +200,9 @@ class Run:
         if variable not in self.values:
             self.values[variable] = None if variable == "spot" and self.answers.next() else self.ask()
         origins = self.origins.get(variable, [])
-        if len(self.events) == 2 and all(made_in == 1 for made_in, _ in origins):
-            self.stale += [Stale(variable, source, line, *map(tuple, self.events)) for _, source in origins]
+        if len(self.events) == 2 and all(made_in < 2 for made_in, _ in origins):
+            self.stale += [Stale(variable, source, line, (0, 0) in origins, *map(tuple, self.events))
+                           for made_in, source in origins if made_in == 1]
         self.events[-1] += [f"line {line}: `{variable}` is read from line {source}" for _, source in origins]
         return self.values[variable]
 
@@ -232,7 +234,9 @@ def allowed_kinds(source, variable, stale):
     assignments = {line for line in lines.values() if re.match(rf"{variable} \+?= ", line)}
     is_always_zeroed = all(lines[each.source] == ZERO for each in stale)
     if assignments <= {*ADDITIONS, ZERO} and any(lines[each.read] in assignments for each in stale):
-        return {None if is_always_zeroed else "running total"}
+        if any(each.is_built_up for each in stale):
+            return {"running total"}
+        return {None} if is_always_zeroed else {"running total", "remembered previous item"}
 
     flag_goes_one_way = len(set(re.findall(r"found = \w+", source))) == 1
     if any(lines[each.source] in SETS and is_billed_twice(each) and not (flag_goes_one_way and is_set_up_once(each))
