@@ -4,7 +4,6 @@ import ./expressions
 import ./inputs { Inputs }
 import ./pass { Pass }
 import ./search { Search, Walk }
-import ./syntax { Expr }
 import ./updates
 import ./verdict { Role }
 
@@ -169,36 +168,58 @@ pub fn Intent.unexplained_skips(self, variable: Str, assignment: Int) -> List<In
 
 // Whether a branch skips an assignment only because that's meant to run once.
 fn Intent.is_already_set_up(self, variable: Str, assignment: Int, skip: Int) -> Bool {
-  if @varies(assignment) and @is_past_first_pass(skip) { return true }
+  is_for_first_record = @varies(assignment) and @is_past_first_pass(skip)
 
   // `if db is None: db = connect()` is set up once, but `if rate is None: rate = t.rate` on its own
   // gives everyone the first tenant's rate.
   tests_only_itself = @behind[skip].size == 1 and @behind[skip].has(variable)
-  tests_only_itself and (not @varies(assignment) or @assigned[variable].size > 1)
+  is_lazy = tests_only_itself and (not @varies(assignment) or @assigned[variable].size > 1)
+  (is_for_first_record or is_lazy) and not @is_also_up_to_record(assignment, skip)
+}
+
+// Whether a record can cause an assignment by itself, as in `if t.space or first`.
+fn Intent.is_also_up_to_record(self, assignment: Int, skip: Int) -> Bool {
+  @pass.following(0, at => {
+    @pass.steps[at].action is :decides(_, _)
+      and @behind[at].any(name => @carried.has(name) or @behind[skip].has(name))
+  })[assignment]
 }
 
 // Whether a branch is the side of `if first` or `if index == 0` that every later pass takes.
 fn Intent.is_past_first_pass(self, skip: Int) -> Bool {
   :decides(:is_true(condition), answer) = @pass.steps[skip].action else return false
   match condition.form {
-    :variable(flag) =>
-      @carried.has(flag) and @is_only_given(flag, value => expressions.fixed_truth(value) == answer)
+    :variable(flag) => @carried.has(flag) and @is_flipped_for_good(flag, answer, skip)
     :comparison(operator, [left, right]) => {
       :variable(index) = left.form else return false
       (operator[..], answer) is ("Eq", false) | ("NotEq" | "Gt", true)
         and right.form is :constant("0" | "1", _)
-        and @is_only_given(
-          index,
-          value => expressions.dotted_names(value).any(name => name is "enumerate" | "range"),
-        )
+        and @assigned.get(index) is some(assignments)
+        and assignments.all(at => @counts_passes(at))
     }
     else => false
   }
 }
 
-fn Intent.is_only_given(self, variable: Str, is_wanted: fn(Expr) -> Bool) -> Bool {
-  assignments = @assigned.get(variable) else return false
-  assignments.all(at => is_wanted(@inputs.resolve(@pass, at)))
+// Whether a flag is only given the answer that takes a branch, and is given it elsewhere than
+// there.
+fn Intent.is_flipped_for_good(self, flag: Str, answer: Bool, branch: Int) -> Bool {
+  assignments = @assigned[flag]
+  if assignments.any(at => expressions.fixed_truth(@inputs.resolve(@pass, at)) != answer) {
+    return false
+  }
+
+  is_elsewhere = @pass.following(0, at => at == branch)
+  assignments.any(at => is_elsewhere[at])
+}
+
+// Whether an assignment is to `i`, and not to `t`, in `for i, t in enumerate(tenants)`.
+fn Intent.counts_passes(self, assignment: Int) -> Bool {
+  fetch = @pass.steps[..assignment].find_last_where(step => step.action is :decides(:has_item, _))
+    else return false
+  @pass.steps[fetch..assignment].all(step => step.action is not :assigns(_, _))
+    and expressions.dotted_names(@inputs.resolve(@pass, assignment))
+      .any(name => name is "enumerate" | "range")
 }
 
 // A comparison between a carried variable and something from this pass, and how it came out.

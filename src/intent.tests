@@ -69,6 +69,11 @@ test "what's set up once is remembered" {
     == "base: previous_item, first: previous_item"
   expect kinds_in("for i, t in enumerate(ts):\n if i == 0: base = t\n print(base)")
     == "base: previous_item"
+  expect kinds([
+    "if t.lot != lot or first: rate = rates[t.lot]",
+    "lot, first = t.lot, False",
+    "bill(rate)",
+  ]) == "first: previous_item, lot: previous_item, rate: previous_item"
 }
 
 test "a default that sticks at the first record's value is a leak" {

@@ -123,3 +123,16 @@ test "a lookup that's kept for the next record leaks into one that has no key" {
   expect kinds(["if {condition}: fee = rates[t.lot]; {inside}", later, "bill(fee)", below])
     == "fee: likely_leak, lot: previous_item"
 }
+
+test "what only looks like setup for the first record is a leak" {
+  expect kinds([
+    "if {each("t.space or first", "first or t.space")}: fee = t.fee",
+    "first = False",
+    "bill(fee)",
+  ]) == "fee: likely_leak, first: previous_item"
+  expect kinds(["if t.space or fee is None: fee = 50", "bill(fee)"]) == "fee: likely_leak"
+  expect kinds_in("for i, cars in enumerate(counts):\n if cars == 1: fee = rates[i]\n bill(fee)")
+    == "fee: likely_leak"
+  expect kinds(["if done: done = True", "elif t.pet: fee += 1; fee = t.fee", "bill(fee)"])
+    == "done: previous_item, fee: likely_leak"
+}

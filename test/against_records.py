@@ -239,10 +239,11 @@ def allowed_kinds(source, variable, stale):
         return {None} if is_always_zeroed else {"running total", "remembered previous item"}
 
     flag_goes_one_way = len(set(re.findall(r"found = \w+", source))) == 1
-    if any(lines[each.source] in SETS and is_billed_twice(each) and not (flag_goes_one_way and is_set_up_once(each))
-           for each in stale):
+    repeated = [each for each in stale if not (flag_goes_one_way and is_set_up_once(each))]
+    if any(lines[each.source] in SETS and is_billed_twice(each) for each in repeated):
         return {"likely leak"}
-    return {None, *KINDS} if is_always_zeroed else KINDS
+    is_only_started = not repeated and assignments & {*ADDITIONS}
+    return {None, *KINDS} if is_always_zeroed or is_only_started else KINDS
 
 
 def check_variable(stale, allowed, findings):
