@@ -45,7 +45,9 @@ fn Tracer.carry(self, variable: Str, assignment: Int, reads: [Int]) -> Carry? {
 // Only what this returns is ever reported.
 pub fn Tracer.carried(self, variable: Str, assignments: [Int]) -> Carried? {
   claim if rules.is_always_assigned_first(@pass().steps, variable) { result is none }
-  claim if result is some(carried) { carried.variable == variable }
+  claim if result is some(carried) {
+    carried.variable == variable and carried.assignments == assignments
+  }
 
   reads = @pass().unassigned_reads(variable)
   if reads.is_empty() { return none }

@@ -93,6 +93,8 @@ pub fn ends_script(expr: Expr) -> Bool {
 }
 
 pub fn dotted_name(expr: Expr) -> Text? {
+  claim if expr.form is :variable(name) { result == name }
+
   match expr.form {
     :variable(name) => name
     :attribute(owner, name) => "{try dotted_name(owner)}.{name}"
@@ -102,6 +104,13 @@ pub fn dotted_name(expr: Expr) -> Text? {
 
 // For `t.space.fee`, that's also `t.space` and `t`.
 pub fn dotted_names(expr: Expr) -> Set<Text> {
+  claim if expr.form is :variable(name) { result.has(name) }
+  claim if expr.form is :operation(_, operands) {
+    every operand in operands {
+      if operand.form is :variable(name) { result.has(name) }
+    }
+  }
+
   var names = Set<Text>()
   if dotted_name(expr) is some(name) { names.add(name) }
   for part in parts(expr) { names.add_all(dotted_names(part)) }

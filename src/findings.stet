@@ -30,23 +30,32 @@ pub fn find(script: Script) -> List<Finding> {
   }
 
   shared_names = Set.of(script.shared_names)
-  var found = List<Finding>()
-  for scope in script.scopes {
-    flow = Flow.of(scope)
-    for around in flow.loops {
-      found += find_in_loop(Pass.of(flow, around), around.line, shared_names)
-    }
-  }
+  found = script.scopes.flat_map(scope => find_in_scope(Flow.of(scope), shared_names))
+  without_repeats(found).sorted_by(each => (each.loop_line, each.assignment.start))
+}
 
-  // A leak is only told for its innermost loop, which comes first. A loop in a `finally` also has
-  // several copies.
+// A leak is only told for its innermost loop, which comes first. A loop in a `finally` also has
+// several copies.
+fn without_repeats(take found: List<Finding>) -> List<Finding> {
+  claim every finding in result { (old found).has(finding) }
+
   var seen = Set<(Text, Span, Int?)>()
   found.retain(each => {
     loop_line: Int? = if each.kind is :likely_leak { none } else { each.loop_line }
     seen.add((each.variable, each.assignment, loop_line))
   })
 
-  found.sorted_by(each => (each.loop_line, each.assignment.start))
+  found
+}
+
+fn find_in_scope(flow: Flow, shared_names: Set<Text>) -> List<Finding> {
+  claim every finding in result {
+    any around in flow.loops {
+      finding.loop_line == around.line and rules.are_kept(Pass.of(flow, around).steps, finding)
+    }
+  }
+
+  flow.loops.flat_map(around => find_in_loop(Pass.of(flow, around), around.line, shared_names))
 }
 
 fn find_in_loop(take pass: Pass, loop_line: Int, shared_names: Set<Text>) -> List<Finding> {
@@ -63,10 +72,22 @@ fn find_in_loop(take pass: Pass, loop_line: Int, shared_names: Set<Text>) -> Lis
   carried.filter_map(each => classify(tracer, intent, each, loop_line))
 }
 
+spec fn is_known_total(intent: Intent, carried: Carried) -> Bool {
+  rules.is_plain_total(intent.pass.steps, carried.variable)
+    and intent.has_builders(carried.variable)
+    and (every at in carried.assignments {
+      intent.pass.steps.get(at) is some(step) and rules.assigns(step, carried.variable)
+    })
+}
+
 // What one assignment does, and the passes that show it.
 data Evidence { role: Role, carry: Carry, leak: Leak? = none }
 
 fn examine(tracer: Tracer, intent: Intent, carried: Carried, assignment: Int) -> Evidence? {
+  claim if is_known_total(intent, carried) and carried.assignments.has(assignment) {
+    result?.role != :gets_skipped
+  }
+
   claim if result is some(found) { (found.role is :gets_skipped) == (found.leak is not none) }
   claim if result?.leak is some(found) {
     rules.is_leak(tracer.pass().steps, found, carried.variable)
@@ -84,6 +105,10 @@ fn examine(tracer: Tracer, intent: Intent, carried: Carried, assignment: Int) ->
 }
 
 fn classify(tracer: Tracer, intent: Intent, carried: Carried, loop_line: Int) -> Finding? {
+  claim if is_known_total(intent, carried) and result is some(finding) {
+    finding.kind is :running_total
+  }
+
   claim if result is some(finding) {
     finding.variable == carried.variable
       and finding.loop_line == loop_line

@@ -4,6 +4,7 @@ import graph
 import ./expressions
 import ./flow { Step }
 import ./pass { Pass }
+import ./rules
 import ./syntax { Expr }
 
 // Both lists have an item for each step, which is empty unless it assigns or tests something.
@@ -16,7 +17,15 @@ fn expression_of(step: Step) -> read Expr? {
   if step.action is :assigns(_, expr) | :decides(:is_true(expr), _) { expr } else { none }
 }
 
+pub spec fn Inputs.mentions(self, at: Int, name: Str) -> Bool {
+  @names.get(at) is some(names) and names.has(name)
+}
+
 pub fn Inputs.of(pass: Pass) -> Inputs {
+  claim every at, step in pass.steps {
+    if step.action is :assigns(name, _) and rules.adds_to(step, name) { result.mentions(at, name) }
+  }
+
   names = pass.steps.map(
     step => expression_of(step).map(expr => expressions.dotted_names(expr)) else Set<Text>()
   )
@@ -36,6 +45,10 @@ pub fn Inputs.of(pass: Pass) -> Inputs {
 
 // Every name that a step's expression is made from.
 pub fn Inputs.behind(self, at: Int) -> Set<Text> {
+  claim every name: Text {
+    if @mentions(at, name) { result.has(name) }
+  }
+
   var found = Set<Text>()
   for step in @sources(at) { found.add_all(@names[step]) }
   found
@@ -60,6 +73,10 @@ pub fn Inputs.is_measured_from(self, pass: Pass, at: Int, variable: Str) -> Bool
 
 // A step's expression, or if that only names a temporary variable, the temporary's value.
 pub fn Inputs.resolve(self, pass: Pass, at: Int) -> read Expr {
+  claim if pass.steps[at].action is :assigns(_, value) and value.form is not :variable(_) {
+    result == value
+  }
+
   expr = expression_of(pass.steps[at]) else panic("only an assignment or a test is resolved")
   if expr.form is :variable(_) and @feeders[at] is [only] and only < at {
     @resolve(pass, only)

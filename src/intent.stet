@@ -3,12 +3,13 @@ import ./carry { Carried }
 import ./expressions
 import ./inputs { Inputs }
 import ./pass { Pass }
+import ./rules
 import ./search { Search, Walk }
 import ./updates
 import ./verdict { Role }
 
 pub type Intent {
-  pass: read Pass,
+  pub readonly pass: read Pass,
   search: read Search,
   inputs: Inputs,
   assigned: Map<Text, List<Int>>,
@@ -20,8 +21,21 @@ pub type Intent {
   // For each total and best-so-far, the steps that build it up.
   builders: Map<Text, List<Int>> = Map(),
 }
+  // No addition is overlooked.
+  claim @behind.size == @pass.steps.size and every at, step in @pass.steps {
+    if step.action is :assigns(name, _) and rules.adds_to(step, name) {
+      @behind[at].has(name) and @assigned.has(name) and @assigned[name].has(at)
+    }
+  }
+
+pub spec fn Intent.has_builders(self, variable: Str) -> Bool { @builders.has(variable) }
 
 pub fn Intent.of(search: Search, carried: [Carried]) -> Intent {
+  claim result.pass.steps == search.pass.steps
+  claim every each in carried {
+    if rules.is_plain_total(search.pass.steps, each.variable) { result.has_builders(each.variable) }
+  }
+
   pass = search.pass
   inputs = Inputs.of(pass)
   assigned = pass.assignments()
@@ -56,6 +70,16 @@ fn Intent.varies(self, at: Int) -> Bool { not @behind[at].is_empty() }
 
 // What an assignment is for, if its value or the conditions around it show that it's meant to last.
 pub fn Intent.role(self, variable: Str, assignment: Int) -> Role? {
+  claim result != :gets_skipped
+
+  // `total += rent` adds, unless every pass that makes it also replaces the total.
+  claim if rules.builds_up(@pass.steps, assignment, variable) { result == :adds }
+  claim if @has_builders(variable)
+      and rules.is_only_added_to_or_zeroed(@pass.steps, variable)
+      and rules.assigns(@pass.steps[assignment], variable) {
+    result is not none
+  }
+
   if @building_role(variable, assignment) is some(role) { return role }
   if not @is_restart(variable, assignment) { return none }
 
@@ -67,6 +91,10 @@ pub fn Intent.role(self, variable: Str, assignment: Int) -> Role? {
 }
 
 fn Intent.building_role(self, variable: Str, assignment: Int) -> Role? {
+  claim result != :gets_skipped
+  claim if rules.adds_to(@pass.steps[assignment], variable) { result is not none }
+  claim if rules.builds_up(@pass.steps, assignment, variable) { result == :adds }
+
   if @is_update(variable, assignment) { return @update_role(variable, assignment) }
 
   // A constant, such as `is_record = True`, says something about this pass, whatever it's under.
@@ -82,7 +110,17 @@ fn Intent.building_role(self, variable: Str, assignment: Int) -> Role? {
 fn Intent.holding_old_value(self, variable: Str) -> List<Bool> { @holding_value(variable, 0) }
 
 fn Intent.holding_value(self, variable: Str, from: Int) -> List<Bool> {
-  @pass.following(from, at => @pass.overwrites(at, variable) and not @is_update(variable, at))
+  claim result.size == @pass.steps.size
+  claim every at, holds in result {
+    if from == 0 and rules.builds_up(@pass.steps, at, variable) { holds }
+  }
+
+  claim if rules.builds_up(@pass.steps, from, variable) { result[@pass.end()] }
+
+  holding =
+    @pass.following(from, at => @pass.overwrites(at, variable) and not @is_update(variable, at))
+  proof rules.holds_along_paths(@pass.steps, variable, holding)
+  holding
 }
 
 fn Intent.update_role(self, variable: Str, assignment: Int) -> Role {
@@ -101,6 +139,8 @@ fn Intent.builds_on(self, variable: Str, at: Int, holds_old_value: Bool) -> Bool
 
 // Whether something that's added to the variable can last to the end of the pass.
 pub fn Intent.accumulates(self, variable: Str) -> Bool {
+  claim if rules.is_plain_total(@pass.steps, variable) { result }
+
   @assigned[variable].any(
     at => @role(variable, at) == :adds and @holding_value(variable, at)[@pass.end()]
   )

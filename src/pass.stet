@@ -3,13 +3,9 @@
 import graph { Graph }
 import ./expressions
 import ./flow { Flow, Loop, Step }
+import ./rules
 
-pub type Pass {
-  pub readonly steps: List<Step>,
-  forward: Graph,
-  backward: Graph,
-  before_loop: [Step],
-}
+pub type Pass { pub readonly steps: List<Step>, backward: Graph, before_loop: [Step] }
 
 pub fn Pass.of(flow: Flow, around: Loop) -> Pass {
   var steps = copy flow.steps[around.start..=around.end]
@@ -18,13 +14,23 @@ pub fn Pass.of(flow: Flow, around: Loop) -> Pass {
   }
 
   forward = Graph.of(steps, (edges, step) => edges.add_all(step.next))
-  Pass { steps, backward: forward.reversed(), forward, before_loop: flow.steps[..around.start] }
+  Pass { steps, backward: forward.reversed(), before_loop: flow.steps[..around.start] }
 }
 
 pub fn Pass.end(self) -> Int { @steps.size - 1 }
 
 // The steps that assign each variable.
 pub fn Pass.assignments(self) -> Map<Text, List<Int>> {
+  claim every variable, found in result {
+    every at in found {
+      0 <= at < @steps.size and rules.assigns(@steps[at], variable)
+    }
+  }
+
+  claim every at, step in @steps {
+    if step.action is :assigns(name, _) { result.has(name) and result[name].has(at) }
+  }
+
   var found = Map<Text, List<Int>>()
   for at, step in @steps {
     if step.action is :assigns(name, _) { found.get_or_insert(name, []).push(at) }
@@ -90,7 +96,39 @@ pub fn reached(edges: Graph, starts: [Int], should_follow: fn(Int, Int) -> Bool)
 
 // Flags `from`, and the steps that can follow it without entering one that's avoided.
 pub fn Pass.following(self, from: Int, is_avoided: fn(Int) -> Bool) -> List<Bool> {
-  reached(@forward, [from], (_, to) => not is_avoided(to))
+  // It misses nothing.
+  claim result.size == @steps.size and result[from]
+  claim every at, step in @steps {
+    if result[at] { are_followed(step.next, result, is_avoided) }
+  }
+
+  var is_reached = List.filled(@steps.size, false), waiting: List<Int> = [from]
+  is_reached[from] = true
+  while waiting.pop() is some(current) {
+    invariant every at, step in @steps {
+      if is_reached[at] and not waiting.has(at) { are_followed(step.next, is_reached, is_avoided) }
+    }
+
+    for index, next in @steps[current].next {
+      invariant every at, step in @steps {
+        if is_reached[at] and not waiting.has(at) and at != current {
+          are_followed(step.next, is_reached, is_avoided)
+        }
+      }
+
+      invariant are_followed(@steps[current].next[..index], is_reached, is_avoided)
+
+      if is_reached[next] or is_avoided(next) { continue }
+      is_reached[next] = true
+      waiting.push(next)
+    }
+  }
+
+  is_reached
+}
+
+spec fn are_followed(next: [Int], is_reached: [Bool], is_avoided: fn(Int) -> Bool) -> Bool {
+  every to in next { is_reached.get(to) == true or is_avoided(to) }
 }
 
 // Flags `goal`, and the steps that can lead to it without entering one that's avoided.

@@ -6,14 +6,17 @@ import ./leak { Leak }
 import ./witness { Carry }
 
 pub spec fn are_kept(steps: [Step], finding: Finding) -> Bool {
-  not is_always_assigned_first(steps, finding.variable) and is_explained(steps, finding)
+  opaque
+  not is_always_assigned_first(steps, finding.variable)
+    and is_explained(steps, finding)
+    and (if is_plain_total(steps, finding.variable) { finding.kind is :running_total })
 }
 
-spec fn assigns(step: Step, variable: Str) -> Bool {
+pub spec fn assigns(step: Step, variable: Str) -> Bool {
   step.action is :assigns(name, _) and name == variable
 }
 
-spec fn begins_a_pass(steps: [Step], path: [Int]) -> Bool {
+pub spec fn begins_a_pass(steps: [Step], path: [Int]) -> Bool {
   path.size > 0
     and path[0] == 0
     and (every at in path { 0 <= at < steps.size })
@@ -65,4 +68,75 @@ pub spec fn is_explained(steps: [Step], finding: Finding) -> Bool {
   } else {
     finding.story is none
   }
+}
+
+// Whether a step is arithmetic on a variable's own value, such as `total += rent`.
+pub spec fn adds_to(step: Step, variable: Str) -> Bool {
+  step.action is :assigns(name, value)
+    and name == variable
+    and value.form is :operation(_, operands)
+    and (any operand in operands { operand.form is :variable(own) and own == variable })
+}
+
+// Whether a step deletes a variable, or assigns it in some other way than adding.
+pub spec fn replaces(step: Step, variable: Str) -> Bool {
+  step.action is :assigns(name, _) | :deletes(name)
+    and name == variable
+    and not adds_to(step, variable)
+}
+
+pub spec fn is_only_added_to_or_zeroed(steps: [Step], variable: Str) -> Bool {
+  every step in steps {
+    if replaces(step, variable) {
+      step.action is :assigns(_, value) and value.form is :constant(_, false)
+    }
+  }
+}
+
+// Whether a whole pass can go this way, and keep what the variable held before it.
+pub spec fn keeps_value(steps: [Step], path: [Int], variable: Str) -> Bool {
+  begins_a_pass(steps, path)
+    and path.last() == steps.size - 1
+    and (every at in path { not replaces(steps[at], variable) })
+}
+
+pub spec fn builds_up(steps: [Step], at: Int, variable: Str) -> Bool {
+  0 <= at < steps.size
+    and adds_to(steps[at], variable)
+    and (any path: List<Int> { keeps_value(steps, path, variable) and path.has(at) })
+}
+
+pub spec fn is_plain_total(steps: [Step], variable: Str) -> Bool {
+  is_only_added_to_or_zeroed(steps, variable)
+    and (any at in 0..steps.size { builds_up(steps, at, variable) })
+}
+
+// Whether the flags spread along every edge, until the variable is replaced.
+pub spec fn spreads(steps: [Step], variable: Str, holding: [Bool]) -> Bool {
+  holding.size == steps.size and every at, step in steps {
+    every to in step.next {
+      if holding[at] and 0 <= to < steps.size { holding[to] or replaces(steps[to], variable) }
+    }
+  }
+}
+
+pub proof fn holds_along_paths(steps: [Step], variable: Str, holding: [Bool]) {
+  require spreads(steps, variable, holding)
+  claim every path: List<Int> {
+    every i in 0..path.size {
+      every j in i..path.size {
+        if keeps_value(steps, path, variable) and holding[path[i]] { holding[path[j]] }
+      }
+    }
+  } by {
+    holds_along(steps, variable, holding, path, i, j)
+  }
+}
+
+proof fn holds_along(steps: [Step], variable: Str, holding: [Bool], path: [Int], i: Int, j: Int) {
+  require spreads(steps, variable, holding), keeps_value(steps, path, variable)
+  require 0 <= i <= j < path.size, holding[path[i]]
+  claim holding[path[j]]
+
+  if j > i { holds_along(steps, variable, holding, path, i, j - 1) }
 }

@@ -4,6 +4,9 @@ import ./syntax { Expr }
 import ./verdict { Role }
 
 pub fn role(value: Expr, variable: Str) -> Role {
+  claim result is not :gets_skipped
+  claim if value.form is :operation(_, _) { result is :adds }
+
   if not only_chooses(value, variable) { return :adds }
   if ranks(value, variable) { :keeps_best } else { :remembers }
 }
@@ -17,6 +20,8 @@ fn is_extreme(function: Expr) -> Bool {
 
 // Whether the old value is either kept as it is or replaced, and never combined with another.
 fn only_chooses(expr: Expr, variable: Str) -> Bool {
+  claim if expr.form is :operation(_, _) { not result }
+
   match expr.form {
     :variable(_) => true
     :attribute(owner, _) | :item(owner, _) => only_chooses(owner, variable)
