@@ -18,12 +18,25 @@ Options is cli.Cli { paths as "PATH" }
 
 type Run { checked: Int = 0, kinds: List<Kind> = [], is_incomplete: Bool = false }
 
+spec fn Run.keeps_bad_news(self, earlier: Run) -> Bool {
+  (@is_incomplete or not earlier.is_incomplete)
+    and (@kinds.has(:likely_leak) or not earlier.kinds.has(:likely_leak))
+}
+
+spec fn Run.notes_any_leak(self, found: [findings.Finding]) -> Bool {
+  @kinds.has(:likely_leak) or every finding in found { finding.kind is not :likely_leak }
+}
+
 fn Run.complain(edit self, message: Str) {
   Log.line("leftover: {system.unquoted_line(message)}")
   @is_incomplete = true
 }
 
 fn Run.check_script(edit self, path: Path, name: Str) {
+  claim @keeps_bad_news(old self)
+  claim @is_incomplete or (io.read never failed and Syntax.parse never failed)
+  claim every findings.find(_) returned found { @notes_any_leak(found) }
+
   contents = io.read(path) catch e { return @complain(e.unquoted()) }
   script = Syntax.parse(contents) catch InvalidScript(e) {
     place = if e.line is some(line) { "{name}:{line}" } else { "{name}" }
@@ -44,6 +57,11 @@ fn is_searched(folder: Str) -> Bool {
 }
 
 fn Run.check_folder(edit self, folder: Path, name: Str) {
+  claim @keeps_bad_news(old self)
+  claim @is_incomplete
+    or (io.read never failed and Syntax.parse never failed and io.walk never failed)
+  claim every findings.find(_) returned found { @notes_any_leak(found) }
+
   entries = io.walk(folder, is_searched, on_failure: (_, e) => @complain(e.unquoted())) catch e {
     return @complain(e.unquoted())
   }
@@ -56,6 +74,11 @@ fn Run.check_folder(edit self, folder: Path, name: Str) {
 }
 
 fn Run.check(edit self, path: Path, name: Str) {
+  claim @keeps_bad_news(old self)
+  claim @is_incomplete
+    or (io.read never failed and Syntax.parse never failed and io.walk never failed)
+  claim every findings.find(_) returned found { @notes_any_leak(found) }
+
   stat = io.stat(path) catch e { return @complain(e.unquoted()) }
   if stat?.kind == :folder { @check_folder(path, name) } else { @check_script(path, name) }
 }
@@ -65,6 +88,12 @@ fn Run.exit_code(self) -> u8 {
 }
 
 fn main() -> u8 {
+  // A script that couldn't be checked is never passed as clean, and nor is one with a leak.
+  claim result == 2 or (io.read never failed and Syntax.parse never failed and io.walk never failed)
+  claim every findings.find(_) returned found {
+    result != 0 or every finding in found { finding.kind is not :likely_leak }
+  }
+
   options = cli.read<Options>("leftover") catch e { return cli.report(e) }
   var run = Run {}
   for file in options.paths { run.check(file.path(), file.text()) }

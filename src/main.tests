@@ -1,5 +1,5 @@
 // These tests run the real main, and the real Python parser, on a simulated machine.
-import server/scenarios { CommandResult, run_command, write_file }
+import server/scenarios { CommandResult, main_host, run_command, write_file }
 
 const billing: [u8] = embed "../examples/billing.py"
 
@@ -70,5 +70,21 @@ test "a folder is searched for the user's own scripts" with scenarios {
 
     write_file("office/rent/clean.py", "for t in ts: n += 1\n")
     expect run_command("office/") == CommandResult { stdout: "office/rent/{clean_report}" }
+  })
+}
+
+// The fake disk won't even describe a denied path, so it's the folder around it that can't be
+// listed.
+test "a folder isn't clean if it, or one inside it, can't be listed" with scenarios {
+  (denied, unlisted, stdout) = each(
+    ("office/old/late.py", "office/old", "office/{clean_report}"),
+    ("office/old", "office", "{report.summary(0, [])}\n"),
+  )
+  with_scripts(() => {
+    write_file("office/clean.py", "for t in ts: n += 1\n")
+    write_file("office/old/late.py", "")
+    main_host().edit_disk(disk => disk.denied.push(denied))
+    stderr = "leftover: {unlisted}: access is denied\n"
+    expect run_command("office") == CommandResult { exit_code: 2, stdout, stderr }
   })
 }
