@@ -101,8 +101,11 @@ fn Intent.building_role(self, variable: Str, assignment: Int) -> Role? {
   if not @varies(assignment) { return none }
 
   skips = @pass.skips(assignment)
-  keepers = skips.flat_map(skip => @keepers_of_best(skip))
-  if keepers.any(at => @moves_with(assignment, skips, at)) { :keeps_best } else { none }
+  for skip in reverse skips {
+    if @keepers_of_best(skip).any(at => @moves_with(assignment, skips, at)) { return :keeps_best }
+  }
+
+  none
 }
 
 // Flags the steps at which the variable may still include an earlier pass's value. After
@@ -164,7 +167,7 @@ fn Intent.is_restart(self, variable: Str, assignment: Int) -> Bool {
 // itself.
 fn Intent.is_fresh_start(self, variable: Str, assignment: Int, builders: [Int]) -> Bool {
   skips = @pass.skips(assignment)
-  keepers = skips.flat_map(skip => @keepers_of_key(skip))
+  keepers = @keepers_of_keys(skips)
   reasons = skips.filter(
     skip => keepers.any(at => @tests_kept(skip, at))
       or @behind[skip].has(variable)
@@ -197,9 +200,8 @@ fn Intent.is_first_term(self, variable: Str, assignment: Int, builders: [Int]) -
 // with the same key as the last can share what was looked up, but one whose key isn't tested can't.
 pub fn Intent.unexplained_skips(self, variable: Str, assignment: Int) -> List<Int> {
   skips = @pass.skips(assignment)
-  keepers = skips
-    .flat_map(skip => @keepers_of_key(skip))
-    .filter(at => @varies(assignment) and @moves_with(assignment, skips, at))
+  keepers =
+    @keepers_of_keys(skips).filter(at => @varies(assignment) and @moves_with(assignment, skips, at))
   skips.filter(
     skip => not keepers.any(at => @tests_kept(skip, at))
       and not @is_already_set_up(variable, assignment, skip)
@@ -286,14 +288,17 @@ fn Intent.keepers_of_best(self, skip: Int) -> List<Int> {
   })
 }
 
-// The same for a branch on which a record has the same key as the one before it.
-fn Intent.keepers_of_key(self, skip: Int) -> List<Int> {
+// The same for the branches on which a record has the same key as the one before it.
+fn Intent.keepers_of_keys(self, skips: [Int]) -> List<Int> {
+  keys = Set.of(skips.flat_map(skip => @unchanged_keys(skip))).into_list()
+  keys.flat_map(key => @assigned[key].filter(at => @varies(at) and not @is_update(key, at)))
+}
+
+fn Intent.unchanged_keys(self, skip: Int) -> List<Text> {
   comparison = @comparison(skip) else return []
   ("Eq" | "Is", true) | ("NotEq" | "IsNot", false) =
     (comparison.operator[..], comparison.answer) else return []
-  comparison.carried.flat_map(
-    key => @assigned[key].filter(at => @varies(at) and not @is_update(key, at))
-  )
+  comparison.carried
 }
 
 // Whether an assignment with these skips is made whenever the kept best or key changes. One with a

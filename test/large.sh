@@ -34,3 +34,10 @@ expect_summary long_chain.py '1 likely leak, 1 value'
   echo ' bill(fee7)'
 } > many_conditions.py
 expect_summary many_conditions.py '1 likely leak, 1 value'
+
+{
+  printf 'for t in ts:\n if t.free: continue\n'
+  repeat 200 ' elif t.rent& > top: top = t.rent&; who = t.name&.title()'
+  printf ' if t.space: fee = 50\n bill(who, fee)\n'
+} > many_bests.py
+expect_summary many_bests.py '1 likely leak, 2 values'
