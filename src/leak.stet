@@ -9,10 +9,18 @@ import ./witness { Carry }
 // own assignment, unless the variable is used again for something else later in the pass.
 pub data Leak { carry: Carry, skipped: Int, branch: Int }
 
-// Whether the second pass takes the branch, where the other side could have led to the assignment.
+// Whether the second pass takes the branch, where only the other side could have led to the
+// assignment.
 fn Leak.takes_skipping_branch(self, pass: Pass, variable: Str) -> Bool {
+  claim if result { rules.skips(pass.steps, @branch, @skipped) }
+
   at = @carry.second.find(@branch) else return false
   if at == 0 or pass.steps[@branch].action is not :decides(_, _) { return false }
+
+  is_ahead = pass.following(@branch, step => step < @branch)
+  proof rules.skips_unreached(pass.steps, @branch, is_ahead)
+  if @skipped <= @branch or is_ahead[@skipped] { return false }
+
   sides = pass.steps[@carry.second[at - 1]].next
   witness.assigns(pass.steps[@skipped], variable)
     and sides.any(side => side != @branch and pass.following(side, _ => false)[@skipped])

@@ -50,6 +50,20 @@ pub spec fn is_leak(steps: [Step], found: Leak, variable: Str) -> Bool {
     and assigns(steps[found.skipped], variable)
     and found.carry.second.has(found.branch)
     and steps[found.branch].action is :decides(_, _)
+    and skips(steps, found.branch, found.skipped)
+}
+
+// Whether a path goes on from a step, without an inner loop taking it back above that step.
+spec fn goes_on_from(steps: [Step], path: [Int], from: Int) -> Bool {
+  path.first() == from
+    and (every at in path { 0 <= from <= at < steps.size })
+    and (every i in 1..path.size { steps[path[i - 1]].next.has(path[i]) })
+}
+
+pub spec fn skips(steps: [Step], branch: Int, assignment: Int) -> Bool {
+  branch < assignment and every path: List<Int> {
+    if goes_on_from(steps, path, branch) { path.last() != assignment }
+  }
 }
 
 pub spec fn tells_of(steps: [Step], finding: Finding, found: Leak) -> Bool {
@@ -129,14 +143,34 @@ pub proof fn holds_along_paths(steps: [Step], variable: Str, holding: [Bool]) {
       }
     }
   } by {
-    holds_along(steps, variable, holding, path, i, j)
+    holds_along(holding, path, i, j)
   }
 }
 
-proof fn holds_along(steps: [Step], variable: Str, holding: [Bool], path: [Int], i: Int, j: Int) {
-  require spreads(steps, variable, holding), keeps_value(steps, path, variable)
+proof fn holds_along(holding: [Bool], path: [Int], i: Int, j: Int) {
+  require every at in path { 0 <= at < holding.size }
+  require every k in 1..path.size { holding[path[k]] or not holding[path[k - 1]] }
   require 0 <= i <= j < path.size, holding[path[i]]
   claim holding[path[j]]
 
-  if j > i { holds_along(steps, variable, holding, path, i, j - 1) }
+  if j > i { holds_along(holding, path, i, j - 1) }
+}
+
+pub proof fn skips_unreached(steps: [Step], branch: Int, is_reached: [Bool]) {
+  require is_reached.size == steps.size, is_reached.get(branch) == true
+  require every at, step in steps {
+    every to in step.next {
+      if is_reached[at] { is_reached.get(to) == true or to < branch }
+    }
+  }
+
+  claim every at, reached in is_reached {
+    if branch < at and not reached { skips(steps, branch, at) }
+  }
+
+  prove every path: List<Int> {
+    if goes_on_from(steps, path, branch) { is_reached[path[path.size - 1]] }
+  } by {
+    holds_along(is_reached, path, 0, path.size - 1)
+  }
 }

@@ -10,6 +10,8 @@ pub fn Carry.read(self) -> Int { @second[@second.size - 1] }
 
 // Whether a pass can begin with these steps.
 pub fn is_path(steps: [Step], path: [Int]) -> Bool {
+  claim result == rules.begins_a_pass(steps, path)
+
   path.size > 0
     and path[0] == 0
     and (path.all(at => 0 <= at < steps.size))

@@ -21,7 +21,7 @@ VARIABLES = ["fee", "due", "monthly", "found", "spot"]
 
 # The ways to ask about something, and the statements that may change the answer.
 TOPICS = [
-    (["t.pet"], ["t.pet = ask()", "t.reload()", "t = t.partner", "t.billed = True"]),
+    (["t.pet", "t.late"], ["t.pet = ask()", "t.reload()", "t = t.partner", "t.billed = True"]),
     (["t.lease.late"], ["t.lease = ask()", "t.lease.reload()", "del t.lease.late", "t.lease.seen = True"]),
     (["t['car']", "t['van']"], ["t['car'] = t['van'] = ask()", "log(t)"]),
     (["t.get('bike')", "t.get('boat')"], ["t.reload()"]),
