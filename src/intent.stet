@@ -173,7 +173,12 @@ fn Intent.is_fresh_start(self, variable: Str, assignment: Int, builders: [Int]) 
       or @behind[skip].has(variable)
       or @is_past_first_pass(skip)
   )
-  if reasons.all(skip => @pass.reads_after(skip, variable).is_empty()) { return false }
+  if reasons.is_empty() { return false }
+
+  possible = @search.from([Walk {}], _ => false)
+  if reasons.all(skip => not possible.has(skip) or @pass.reads_after(skip, variable).is_empty()) {
+    return false
+  }
 
   // Any other condition has to leave the record out of the total too.
   builders.all(at => {

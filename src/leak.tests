@@ -136,3 +136,13 @@ test "what only looks like setup for the first record is a leak" {
   expect kinds(["if done: done = True", "elif t.pet: fee += 1; fee = t.fee", "bill(fee)"])
     == "done: previous_item, fee: likely_leak"
 }
+
+test "a branch that can't be taken doesn't make a fee a total's starting value" {
+  expect kinds([
+    "if t.space:",
+    "  if not new or new: fee = t.fee",
+    "  fee += 25",
+    "bill(fee)",
+    "new = False",
+  ]) == "fee: likely_leak, new: previous_item"
+}

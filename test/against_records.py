@@ -221,9 +221,9 @@ def is_set_up_once(stale):
     """Whether the first pass flipped a flag that the assignment is under, as in `if first:`."""
     def flags(events):
         told = (re.fullmatch(r"line (\d+): `found` is (true|false)", event) for event in events)
-        return {(each[1], each[2] == "true") for each in told if each and int(each[1]) < stale.source}
+        return {(int(each[1]), each[2] == "true") for each in told if each and int(each[1]) < stale.source}
 
-    return any((line, not answer) in flags(stale.second) for line, answer in flags(stale.first))
+    return any(stale.read < line or (line, not answer) in flags(stale.second) for line, answer in flags(stale.first))
 
 
 def allowed_kinds(source, variable, stale):
