@@ -11,6 +11,8 @@
 - Is a balance that's opened by one record, changed by some and printed for all a leak?
   `if t.is_new: balance = t.opening`, `elif t.paid: balance -= t.amount`, `print(balance)` has the
   same shape as a parking fee with a pet fee added. It isn't a plain total, so it's called a leak.
+- Can a call such as `t.has_space()` be trusted to answer the same twice in a pass? It's trusted if
+  its name reads as a question, so one that prompts the user each time could hide a leak.
 - Does "variable" include `self.fee` or `invoice["fee"]`? It's taken to mean a plain name.
 
 ## Rules that must always hold
@@ -18,7 +20,8 @@
 2. Every leak names the assignment, the branch that skips it next time, and the read.
 3. Every leak comes with two passes that follow the script's own branches, and show it.
 4. A plain running total is never called a leak.
-5. A fee that's set for only some records, and then read for all, is called a leak.
+5. A fee that's set for only some records, and then read for all, is called a leak. README.md lists
+   the shapes where the script can't settle that.
 6. A script that couldn't be checked is never passed as clean, and no script is ever run.
 
 ## Other rules
@@ -28,6 +31,10 @@
 - A variable that's always put back to its starting value before the next pass isn't reported.
 - A value that its own pass never reads, such as a heading that's kept for the rows below it, is a
   remembered previous item.
+- A value that's worked out from the old best or key, as `usage = r.value - prev` is, belongs to its
+  own record, and can leak. A plain copy, such as `second = top`, is part of the best-so-far.
+- A lookup that's kept while its key is the same is a leak if another condition can skip it too, and
+  it's then read.
 - Only two passes in a row are traced. A value that no pass could read until a third isn't found.
 - Within a pass, a condition keeps its answer until something in it is assigned or has a method
   called. Passing a record to a function, as in `log(t)`, isn't taken to change it.

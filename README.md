@@ -49,17 +49,55 @@ move the program, keep the folder main.foreign beside it.
   `is_`, `has_`, `can_`, `needs_` or `should_`. Any other call, such as `t.parked()`, may answer
   differently each time, and so may a comprehension, an f-string or other elaborate expression.
   That can give a false alarm, which goes away if you keep the answer in a variable.
+- It doesn't see a condition change through another name for the same object, or within a pass by a
+  function such as `reload(t)`. That can hide a leak.
+
+## Leaks that look deliberate
+Some leaks have just the same shape as a value that's carried on purpose, so the script can't settle
+which is meant. These don't fail the run. Look through the values that are listed as carried on
+purpose for any that should belong to one record.
+
+| This, followed by `bill(fee)` | Is called a | Since it looks like |
+|-|-|-|
+| `if t.space: fee += 50` | running total | a plain total |
+| `if t.space: fee = t.fee`, `else: fee += 25` | running total | a streak, where each pass adds or starts over |
+| `if t.space: fee = 1`, `elif t.pet: fee += 25` | running total | a count that starts over at 1 |
+| `if t.space: fee = 50`, `fee += tax`, with `fee = 50` above the loop | running total | a budget that's refilled |
+| `if not fee: fee = t.fee`, `fee += tax` | running total | an opening balance |
+| `if t.rent > top: top = t.rent; fee = t.fee` | best-so-far | the top tenant's fee |
+| `if t.lot != lot: lot = t.lot; fee = t.fee` | remembered previous item | one fee for each lot |
+| `if first: fee = t.fee; first = False` | remembered previous item | setup for the first record |
+| `if t.space: fee = t.fee; continue` | remembered previous item | a heading, which only later rows read |
 
 ## How it's checked
-**Proved.** Every leak has an assignment, a branch, a read and two passes. A variable whose
-assignments were all found to add to it, restart it or reset it isn't called a leak, and one with an
-assignment that was found to leak always is. Finding what each assignment does is only tested.
+Each loop is turned into a graph of its reads, assignments and branches. The proofs about variables
+begin at that graph and end at the findings, before those are put into words.
 
-**Checked on every run.** Before a variable is reported, a path to its read that doesn't assign it is
-checked step by step against the loop's graph. So are the first pass's path, and a leak's branch.
-It's proved that a variable that's assigned on every path of that graph before it's read can't pass
-this check.
+**Proved.**
+- Take a variable that's only added to, as by `total += rent`, or set to a literal such as 0. If some
+  pass can add to it without zeroing it, it's never called anything but a running total.
+- A run doesn't exit with 0 if it found a leak. It exits with 2 if reading or parsing a script failed,
+  or listing a folder that you named.
 
-**Only tested.** Turning Python into that graph, finding every leak, the wording and the exit codes.
-test/against_python.py runs random loops in Python itself, with every combination of conditions. It
-checks that just the carried values are reported, and that each leak's two passes really happen.
+**Checked on every run.** The search isn't proved, so its paths are checked step by step against the
+graph, and the program stops if one is wrong. It's proved that no finding gets around these checks,
+and that they guarantee this:
+- A variable that's assigned on every path before it's read isn't reported.
+- A leak has two passes. The first assigns the variable. The second takes the branch that's named,
+  which can't lead on to the assignment that's named, and gets to the read without assigning it.
+
+**Only tested.**
+- Turning Python into the graph, and never running a script.
+- That every carried value is found, and that a leak is called one. A program that reported nothing
+  would satisfy the proofs.
+- That the two passes don't contradict themselves, and that the first one's value lasts to its end.
+- Recognizing a best-so-far, a previous item, and a total that's spelled or restarted another way.
+- Finding every script in a folder, a subfolder that can't be listed, the wording, and the other exit
+  codes.
+
+Two scripts run random loops in Python itself, with every combination of answers. They check that
+carried values are reported and no others, that each leak's two passes really happen, and that a fee
+that's used for two records is called a leak. test/against_python.py has inner loops, jumps and
+exceptions. test/against_records.py has several variables, totals, flags, and conditions that are
+repeated, combined and changed. Neither has a best-so-far or a lookup, so src/findings.tests mixes
+those with other everyday patterns whose names are known.
