@@ -18,7 +18,6 @@ fn Leak.takes_skipping_branch(self, pass: Pass, variable: Str) -> Bool {
   if at == 0 or pass.steps[@branch].action is not :decides(_, _) { return false }
 
   is_ahead = pass.following(@branch, step => step < @branch)
-  proof rules.skips_unreached(pass.steps, @branch, is_ahead)
   if @skipped <= @branch or is_ahead[@skipped] { return false }
 
   sides = pass.steps[@carry.second[at - 1]].next

@@ -155,22 +155,3 @@ proof fn holds_along(holding: [Bool], path: [Int], i: Int, j: Int) {
 
   if j > i { holds_along(holding, path, i, j - 1) }
 }
-
-pub proof fn skips_unreached(steps: [Step], branch: Int, is_reached: [Bool]) {
-  require is_reached.size == steps.size, is_reached.get(branch) == true
-  require every at, step in steps {
-    every to in step.next {
-      if is_reached[at] { is_reached.get(to) == true or to < branch }
-    }
-  }
-
-  claim every at, reached in is_reached {
-    if branch < at and not reached { skips(steps, branch, at) }
-  }
-
-  prove every path: List<Int> {
-    if goes_on_from(steps, path, branch) { is_reached[path[path.size - 1]] }
-  } by {
-    holds_along(is_reached, path, 0, path.size - 1)
-  }
-}
