@@ -146,3 +146,13 @@ test "a branch that can't be taken doesn't make a fee a total's starting value" 
     "new = False",
   ]) == "fee: likely_leak, new: previous_item"
 }
+
+test "a helper's read counts however the helper is written" {
+  helper = each(
+    "if __name__ == '__main__':\n def bill(t): print(t.rent + fee)",
+    "def bill(t): print(fee + sum(fee for fee in t.fees))",
+    "def amount(t): return t.rent + fee\ndef bill(t): print(amount(t))",
+    "bill = lambda t: print(t.rent + fee)",
+  )
+  expect kinds_in("{helper}\n" + in_loop(["if t.space: fee = 50", "bill(t)"])) == "fee: likely_leak"
+}
