@@ -1,0 +1,84 @@
+#!/usr/bin/env python3
+"""Checks the built program, $PROGRAM, against the bills that random billing scripts really send.
+
+None of these scripts carries its fee on purpose. So the fee has to be called a leak if one tenant's
+bill depends on who came before, and otherwise mustn't be reported.
+"""
+import random
+import re
+import textwrap
+from types import SimpleNamespace
+
+from harness import check_each, reports
+
+SCRIPT_COUNT = 3000
+
+# A line that's just a name in capitals stands for any one of that part's choices.
+PARTS = dict(
+    SCRIPT=[
+        "HELPERS\nLOOP",
+        "if __name__ == '__main__':\n  HELPERS\n  LOOP",
+        "def main():\n  HELPERS\n  LOOP\nmain()",
+        "HELPERS\ndef main():\n  global fee\n  LOOP\nmain()",
+        "fee = 0\nHELPERS\ndef main():\n  LOOP\nmain()",  # The helpers see another `fee`.
+    ],
+    HELPERS=[
+        "def amount(t): return t.rent + fee",
+        "def amount(t): return fee + sum(fee for fee in t.spaces)",
+        "def amount(t): return sum(fee for fee in t.spaces)",
+        "def amount(t): return sum(fee for fee in [fee])",
+        "def amount(t): return fee + sum(map(lambda fee: fee, t.spaces))",
+        "def amount(t, fee=0): return t.rent + fee",
+        "def amount(t): fee = 5; return t.rent + fee",
+        "def amount(t): return [fee := 5 for _ in 'a'] and fee",
+        "def parking(): return fee\ndef amount(t): return t.rent + parking()",
+        "def parking(): return fee\ndef amount(t, parking=int): return t.rent + parking()",
+        "def amount(t):\n  def parking(): return fee\n  return t.rent + parking()",
+        "def amount(t, months=2): return months and fee + amount(t, months - 1)",
+        "amount = lambda t: t.rent + fee",
+    ],
+    LOOP=["fee = 0\nfor t in tenants:\n  DEFAULT\n  CHARGE\n  BILL"],
+    DEFAULT=["pass", "pass", "fee = 0"],
+    CHARGE=["if t.spaces:\n  FEE"],
+    FEE=["fee = 50", "fee = t.spaces[0]"],
+    BILL=["send(t.rent + fee)", "send(amount(t))", "send(*map(amount, [t]))"],
+)
+
+TENANTS = [SimpleNamespace(rent=900, spaces=spaces) for spaces in ([], [40], [30, 60])]
+
+
+def draw(rng, part):
+    def fill(line):
+        return textwrap.indent(draw(rng, line[2]), line[1])
+
+    return re.sub(r"^( *)([A-Z]+)$", fill, rng.choice(PARTS[part]), flags=re.M)
+
+
+def last_bill(code, tenants):
+    bills = []
+    exec(code, dict(__name__="__main__", tenants=tenants, send=bills.append))
+    return bills[-1]
+
+
+def has_leak(source):
+    code = compile(source, "script", "exec")
+    return any(len({last_bill(code, [before, tenant]) for before in TENANTS}) > 1 for tenant in TENANTS)
+
+
+def check(source, findings):
+    line = source.partition(" in tenants:")[0].count("\n") + 1
+    kinds = re.findall(rf"py:\d+: (.*): `fee` in the loop at line {line}\b", "".join(findings))
+    if has_leak(source):
+        assert kinds == ["likely leak"], "a tenant is billed for another's fee, and it isn't called a leak"
+    else:
+        assert not kinds, "every bill is right, but the fee was reported"
+
+
+def main():
+    rng = random.Random(1)
+    sources = [draw(rng, "SCRIPT") + "\n" for _ in range(SCRIPT_COUNT)]
+    check_each(check, sources, reports("bills", sources))
+    assert 0.2 < sum(map(has_leak, sources)) / SCRIPT_COUNT < 0.8, "the scripts aren't varied enough to show much"
+
+
+main()
