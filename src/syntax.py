@@ -1,13 +1,12 @@
 """Translates Python's ast into the smaller tree of syntax.stet. The script is never run."""
 import ast
+import functools
 import importlib.util
 import itertools
 import warnings
 
+from scopes import Scope
 from stet import Arm, Expr, Form, Handler, InvalidScript, Jump, LoopBlocks, Script, Span, Statement
-
-FUNCTIONS = (ast.FunctionDef, ast.AsyncFunctionDef)
-SCOPES = (ast.Module, ast.ClassDef, *FUNCTIONS)
 
 # A result with records and cases nested much deeper than this can't be returned to Stet.
 MAX_DEPTH = 250
@@ -19,11 +18,11 @@ warnings.simplefilter("ignore")
 def parse(contents):
     try:
         source = importlib.util.decode_source(contents)
-        tree = ast.parse(source)
+        module = Scope(ast.parse(source))
         translator = Translator(source)
-        scopes = [translator.scope(node) for node in ast.walk(tree) if isinstance(node, SCOPES)]
+        scopes = [translator.body(scope) for scope in module.walk() if not isinstance(scope.node, ast.expr)]
         check_depth(scopes, MAX_DEPTH)
-        return Script(source, scopes, sorted(shared_names(tree)))
+        return Script(source, scopes, module.shared_names())
     except SyntaxError as error:
         raise InvalidScript(error.lineno or None, error.msg)
     except (ValueError, LookupError) as error:  # The bytes don't fit the encoding, or it isn't one for text.
@@ -60,22 +59,6 @@ def captures(pattern):
     return [name for name in names if name]
 
 
-def outer_reads(function):
-    """The names that a function reads and never binds, which therefore belong to a scope around it."""
-    read, bound = set(), {each.arg for each in ast.walk(function) if isinstance(each, ast.arg)}
-    for node in (each for statement in function.body for each in ast.walk(statement)):
-        if isinstance(node, ast.Name):
-            (read if isinstance(node.ctx, ast.Load) else bound).add(node.id)
-        else:
-            bound.update(getattr(node, field, None) for field in ("name", "asname", "rest"))
-    return read - bound
-
-
-def shared_names(tree):
-    names = {name for node in ast.walk(tree) if isinstance(node, (ast.Global, ast.Nonlocal)) for name in node.names}
-    return names.union(*(outer_reads(node) for node in ast.walk(tree) if isinstance(node, FUNCTIONS)))
-
-
 def always_matches(pattern):
     match pattern:
         case ast.MatchAs():
@@ -96,11 +79,10 @@ class Translator:
     def __init__(self, source):
         lines = source.encode().split(b"\n")
         self.line_starts = list(itertools.accumulate((len(line) + 1 for line in lines), initial=0))
-        self.helpers = {}  # for each function of the current scope, the variables that a call to it reads
 
-    def scope(self, node):
-        self.helpers = {each.name: sorted(outer_reads(each)) for each in node.body if isinstance(each, FUNCTIONS)}
-        return self.block(node.body)
+    def body(self, scope):
+        self.read_by = functools.cache(scope.read_by)
+        return self.block(scope.node.body)
 
     def span(self, node):
         start = self.line_starts[node.lineno - 1] + node.col_offset
@@ -133,7 +115,7 @@ class Translator:
             case ast.Call():
                 function, *arguments = (self.call_part(part, hidden) for part in expressions_in(node))
                 keywords = [each.arg or "**" for each in node.keywords]
-                return Form.call(function, arguments + self.helper_reads(node, function), keywords)
+                return Form.call(function, arguments + self.helper_reads(node, hidden), keywords)
             case ast.BinOp():
                 return self.arithmetic(node, hidden)
             case ast.ListComp() | ast.SetComp() | ast.DictComp() | ast.GeneratorExp():
@@ -177,12 +159,11 @@ class Translator:
         operands = self.exprs([node, *(link.right for link in links)], hidden)
         return Form.operation(operator_name(*(link.op for link in links)), operands)
 
-    def helper_reads(self, call, function):
-        match function.form:
-            case Form.variable(name) if name in self.helpers:
-                reads = [Expr(self.span(call), Form.variable(read)) for read in self.helpers[name]]
-                return [Expr(self.span(call), Form.operation("reads", reads))]
-        return []
+    def helper_reads(self, call, hidden):
+        """A helper that's passed to a call, as in `rows.apply(amount)`, is taken to run during that call."""
+        named = (each.id for each in expressions_in(call) if isinstance(each, ast.Name) and each.id not in hidden)
+        reads = [Expr(self.span(call), Form.variable(read)) for name in named for read in self.read_by(name)]
+        return [Expr(self.span(call), Form.operation("reads", reads))] if reads else []
 
     def call_part(self, node, hidden):
         """A lambda that's passed to a call, as a sort's key is, is taken to run during that call."""
