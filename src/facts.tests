@@ -97,3 +97,9 @@ test "a condition with a set or a slice in it keeps its answer" {
   condition = each(`t.kind in {'a', 'b'}`, "t.unit[:1] == 'A'")
   expect carried(["if {condition}: fee = 50", "if {condition}: bill(fee)"]) == ""
 }
+
+test "a condition isn't a setting if the loop changes another part of its object" {
+  expect carried(["self.reader.advance()", "if self.row.space: fee = 50", "bill(fee)"]) == "fee"
+  expect carried(["load(t, state['row'])", "if state['row'].space: fee = 50", "bill(fee)"]) == "fee"
+  expect carried(["if tenants.current.space: fee = 50", "bill(fee)"]) == "fee"
+}
