@@ -37,14 +37,48 @@ PARTS = dict(
         "def amount(t, months=2): return months and fee + amount(t, months - 1)",
         "amount = lambda t: t.rent + fee",
     ],
-    LOOP=["fee = 0\nfor t in tenants:\n  DEFAULT\n  CHARGE\n  BILL"],
+    LOOP=[
+        *["fee = 0\nfor t in tenants:\n  DEFAULT\n  CHARGE\n  BILL"] * 9,
+        "fee = 0\nfor i, t in enumerate(office.visit(tenants)):\n  DEFAULT\n  if office.parked:\n    FEE\n  BILL",
+    ],
     DEFAULT=["pass", "pass", "fee = 0"],
-    CHARGE=["if t.spaces:\n  FEE"],
-    FEE=["fee = 50", "fee = t.spaces[0]"],
+    CHARGE=[
+        "if t.spaces:\n  FEE",
+        "if office.is_open:\n  FEE",  # a setting
+        "LOAD\nif office.parked:\n  FEE",
+        "LOAD\nif office.desks[0].tenant.spaces:\n  FEE",
+        "HANDOVER\nif office.desks[0].tenant.spaces:\n  FEE",
+        "HANDOVER\nif office.is_open:\n  FEE",
+    ],
+    LOAD=["office.desk.tenant = t", "office.desk.load(t)", "office.desks[0].load(t)"],
+    HANDOVER=["Desk.load(office.desks[0], t)", "Desk.load(*office.desks, t)", "Desk.load(*[office.desks[0], t])"],
+    FEE=["fee = 50", "fee = sum(t.spaces)"],
     BILL=["send(t.rent + fee)", "send(amount(t))", "send(*map(amount, [t]))"],
 )
 
 TENANTS = [SimpleNamespace(rent=900, spaces=spaces) for spaces in ([], [40], [30, 60])]
+
+
+class Desk:
+    def load(self, tenant):
+        self.tenant = tenant
+
+
+class Office:
+    """Holds the current tenant, who can be reached by several names."""
+    is_open = True
+
+    def __init__(self):
+        self.desk = Desk()
+        self.desks = [self.desk]
+
+    @property
+    def parked(self):
+        return self.desk.tenant.spaces
+
+    def visit(self, tenants):
+        for self.desk.tenant in tenants:
+            yield self.desk.tenant
 
 
 def draw(rng, part):
@@ -56,7 +90,7 @@ def draw(rng, part):
 
 def last_bill(code, tenants):
     bills = []
-    exec(code, dict(__name__="__main__", tenants=tenants, send=bills.append))
+    exec(code, dict(__name__="__main__", tenants=tenants, send=bills.append, office=Office(), Desk=Desk))
     return bills[-1]
 
 
@@ -66,7 +100,7 @@ def has_leak(source):
 
 
 def check(source, findings):
-    line = source.partition(" in tenants:")[0].count("\n") + 1
+    line = source.partition("tenants")[0].count("\n") + 1
     kinds = re.findall(rf"py:\d+: (.*): `fee` in the loop at line {line}\b", "".join(findings))
     if has_leak(source):
         assert kinds == ["likely leak"], "a tenant is billed for another's fee, and it isn't called a leak"
