@@ -41,7 +41,9 @@
 - A call such as `t.has_space()` may answer differently once any part of `t` has changed, and in the
   next pass.
 - A condition that neither the loop nor a function can change is a setting, and has the same answer
-  in both passes.
+  in both passes. It isn't one if the loop passes on or takes items from something in it, or changes
+  any part of an object that it names, since `self.reader.advance()` may change `self.row`. Nor is
+  it one if it names something that's imported, or that another function uses.
 - `a > b` and `a <= b` may both be false, as they are for a spreadsheet's missing number.
 - Inside a `try` or a `with suppress(...)`, anything but a name or a literal may raise.
 - A folder is searched for .py files, apart from hidden folders, site-packages and links to folders.

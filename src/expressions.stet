@@ -127,6 +127,19 @@ pub fn enclosing_name(expr: Expr) -> Text? {
     }
 }
 
+// The named objects that a value may be, hold or come out of. For `enumerate(db.rows())`, it's
+// `db`.
+pub fn objects_in(expr: Expr) -> List<Text> {
+  if enclosing_name(expr) is some(name) { return [name] }
+  match expr.form {
+    :call(function, arguments, _) if function.form is :attribute(owner, _) =>
+      objects_in(owner) + arguments.flat_map(objects_in)
+    :call(_, items, _) | :collection(_, items) => items.flat_map(objects_in)
+    :starred(items) => objects_in(items)
+    else => []
+  }
+}
+
 // Functions and methods that change nothing, and give the same answer each time.
 const pure_functions: List<Text> = [
   "abs", "bool", "endswith", "float", "get", "int", "isdigit", "isinstance", "len", "lower",

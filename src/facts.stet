@@ -40,10 +40,7 @@ pub fn Tracker.of(pass: Pass, shared_names: Set<Text>) -> Tracker {
   }
 
   for at, step in pass.steps {
-    if step.action is :hands_over(name) and topics.by_name.get(name) is some(about) {
-      exposed.extend(about)
-    }
-
+    exposed.extend(topics.exposed_by(step.action))
     if topics.effect_of_change(step.action) is some(effect) { effects[at] = effect }
   }
 
@@ -107,9 +104,25 @@ fn Topics.add(edit self, condition: Expr, answer: Bool) -> Fact? {
 
 fn Topics.about(self, name: Str) -> List<Int> { @by_name.get(name) else [] }
 
+// For `t.lease`, these are the topics about any part of `t`.
+fn Topics.about_object(self, name: Str) -> List<Int> { @about(name.cut('.').0) }
+
+// The topics that a step doesn't plainly change, but might. `self.reader.advance()` may change
+// `self.row`.
+fn Topics.exposed_by(self, action: Action) -> List<Int> {
+  match action {
+    :hands_over(name) => @about(name)
+    :changes(name, _) => {
+      forgotten = Set.of(@about(name))
+      @about_object(name).filter(topic => not forgotten.has(topic))
+    }
+    else => []
+  }
+}
+
 fn Topics.effect_of_change(self, action: Action) -> Effect? {
   :assigns(name, _) | :deletes(name) | :changes(name, _) = action else return none
-  queries = @about(name.cut('.').0).filter(topic => @queries.has(topic))
+  queries = @about_object(name).filter(topic => @queries.has(topic))
   var effect = Effect { forgets: @about(name) + queries }
 
   // After `found = False` or `space = None`, the usual tests of a flag have known answers.

@@ -103,3 +103,13 @@ test "a condition isn't a setting if the loop changes another part of its object
   expect carried(["load(t, state['row'])", "if state['row'].space: fee = 50", "bill(fee)"]) == "fee"
   expect carried(["if tenants.current.space: fee = 50", "bill(fee)"]) == "fee"
 }
+
+test "a setting is still one in a function, or if another part of its object is passed on" {
+  billing = "for t in load(args.file):\n  if args.monthly: fee = t.fee\n  bill(fee)"
+  expect kinds_in("args = parse()\n{each("if True", "def main()")}:\n {billing}") == ""
+}
+
+test "what's imported isn't a setting" {
+  billing = in_loop(["if requests.get(url).ok: fee = 50", "bill(fee)"])
+  expect kinds_in("import requests\n{billing}") == "fee: likely_leak"
+}

@@ -127,8 +127,12 @@ fn Builder.evaluate(edit self, expr: Expr) {
       @may_change(owner, is_addition: method is "append" | "extend" | "add")
     }
 
-    for name in arguments.filter_map(expressions.dotted_name) { @add(expr.span, :hands_over(name)) }
+    for argument in arguments { @hand_over(argument) }
   }
+}
+
+fn Builder.hand_over(edit self, value: Expr) {
+  for name in expressions.objects_in(value) { @add(value.span, :hands_over(name)) }
 }
 
 fn Builder.may_change(edit self, object: Expr, is_addition: Bool) {
@@ -258,6 +262,7 @@ fn Builder.for_loop(edit self, target: Expr, items: Expr, blocks: LoopBlocks) {
   if not has_items { @may_raise(items.span) }
   finished = @branch(items.span, :has_item)
   @open += first_item
+  @hand_over(items)  // Taking an item moves a reader or a cursor on.
   @assign(target, part_of(items))
   @loop_blocks(start, finished, blocks)
 }

@@ -23,6 +23,7 @@ class Scope:
     def __init__(self, node, parent=None):
         self.node, self.parent = node, parent
         self.read, self.bound, self.globals, self.nonlocals = set(), set(), set(), set()
+        self.imported = set()
         self.children = {}  # the scopes directly inside this one, by their nodes
         self.functions = {}  # for each name, the nodes of the functions that it's given
 
@@ -48,7 +49,9 @@ class Scope:
             case ast.Assign(targets=[ast.Name(id=name)], value=ast.Lambda()):
                 self.functions.setdefault(name, []).append(node.value)
             case ast.alias():
-                self.bound.add(node.asname or node.name.partition(".")[0])
+                name = node.asname or node.name.partition(".")[0]
+                self.bound.add(name)
+                self.imported.add(name)
             case ast.Global():
                 self.globals.update(node.names)
             case ast.Nonlocal():
@@ -99,12 +102,18 @@ class Scope:
         return sorted(name for owner, name in read - assigned
                       if (name in self.read or name in self.bound) and self.owner(name) is owner)
 
+    def body(self):
+        """The module, class or function that this is, or that it's an expression in."""
+        is_inline = isinstance(self.node, ast.expr) and not any(
+            self.node in nodes for nodes in self.parent.functions.values())
+        return self.parent.body() if is_inline else self
+
     def shared_names(self):
-        """The names that some function here uses from a scope around it."""
-        names = set()
+        """The names of what other code may change behind a loop's back, since that can get at it too."""
+        imported, users = set(), {}
         for scope in self.walk():
-            for node in (node for nodes in scope.functions.values() for node in nodes):
-                inside = set(scope.children[node].walk())
-                names.update(name for each in inside for name in each.read | each.bound
-                             if each.owner(name) not in inside)
-        return sorted(names)
+            imported |= scope.imported
+            body = scope.body()
+            for name in scope.read | scope.globals | scope.nonlocals:
+                users.setdefault((scope.owner(name), name), set()).add(body)
+        return sorted(imported | {name for (_, name), bodies in users.items() if len(bodies) > 1})

@@ -43,7 +43,7 @@ pub data Handler { caught: Expr, catches_all: Bool, body: List<Statement> }
 pub data Script {
   source: Text,
   scopes: List<List<Statement>>,  // the bodies of the module, and of each function and class
-  shared_names: List<Text>,       // the names that some function uses from a scope around it
+  shared_names: List<Text>,       // what's imported, or is used in more than one of those
 }
 
 pub data InvalidScript { line: Size?, reason: Text }
