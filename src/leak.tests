@@ -156,3 +156,13 @@ test "a helper's read counts however the helper is written" {
   )
   expect kinds_in("{helper}\n" + in_loop(["if t.space: fee = 50", "bill(t)"])) == "fee: likely_leak"
 }
+
+test "rounding or capping a fee doesn't make it a total" {
+  expect kinds([
+    "if t.space:",
+    "  fee = 0",
+    "  fee += t.space.fee",
+    each("fee = round(fee, 2)", "fee = min(fee, cap)"),
+    "bill(fee)",
+  ]) == "fee: likely_leak"
+}
