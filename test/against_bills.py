@@ -38,21 +38,35 @@ PARTS = dict(
         "amount = lambda t: t.rent + fee",
     ],
     LOOP=[
-        *["fee = 0\nfor t in tenants:\n  DEFAULT\n  CHARGE\n  BILL"] * 9,
-        "fee = 0\nfor i, t in enumerate(office.visit(tenants)):\n  DEFAULT\n  if office.parked:\n    FEE\n  BILL",
+        *["fee = 0\nfor t in tenants:\n  DEFAULT\n  CHARGE\n  ENDING"] * 8,
+        "fee = 0\nfor i, t in enumerate(office.visit(tenants)):\n  DEFAULT\n  if office.parked:\n    FEE\n  ENDING",
+        "fee = 0\nfor t in tenants:\n  HANDOVER\n  if office.is_open:\n    FEE\n  BILL",  # a setting
     ],
     DEFAULT=["pass", "pass", "fee = 0"],
     CHARGE=[
         "if t.spaces:\n  FEE",
-        "if office.is_open:\n  FEE",  # a setting
         "LOAD\nif office.parked:\n  FEE",
         "LOAD\nif office.desks[0].tenant.spaces:\n  FEE",
         "HANDOVER\nif office.desks[0].tenant.spaces:\n  FEE",
-        "HANDOVER\nif office.is_open:\n  FEE",
     ],
     LOAD=["office.desk.tenant = t", "office.desk.load(t)", "office.desks[0].load(t)"],
     HANDOVER=["Desk.load(office.desks[0], t)", "Desk.load(*office.desks, t)", "Desk.load(*[office.desks[0], t])"],
-    FEE=["fee = 50", "fee = sum(t.spaces)"],
+    FEE=[
+        "fee = 50",
+        "fee = sum(t.spaces)",
+        "fee = 0\nfee += sum(t.spaces)",
+        "fee = 0\nfor space in t.spaces: fee += space",
+        "fee = 0\nfor space in t.spaces: fee = max(fee, space)",
+    ],
+    ENDING=["BILL", "TIDY\nsend(fee)"],
+    TIDY=[
+        "fee = round(fee, 2)",
+        "fee = float(fee)",
+        "fee = min(fee, 75)",
+        "fee = max(0, round(abs(fee)))",
+        "if t.rent: fee = int(fee)",
+        "capped = min(75, fee)\nfee = capped",
+    ],
     BILL=["send(t.rent + fee)", "send(amount(t))", "send(*map(amount, [t]))"],
 )
 
