@@ -33,6 +33,7 @@
   remembered previous item.
 - A value that's worked out from the old best or key, as `usage = r.value - prev` is, belongs to its
   own record, and can leak. A plain copy, such as `second = top`, is part of the best-so-far.
+- Rounding, converting or capping a variable doesn't make it a total or a best-so-far.
 - A lookup that's kept while its key is the same is a leak if another condition can skip it too, and
   it's then read.
 - Only two passes in a row are traced. A value that no pass could read until a third isn't found.

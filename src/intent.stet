@@ -128,7 +128,13 @@ fn Intent.holding_value(self, variable: Str, from: Int) -> List<Bool> {
 
 fn Intent.update_role(self, variable: Str, assignment: Int) -> Role {
   if not @holding_old_value(variable)[assignment] { return :remembers }
-  updates.role(@inputs.resolve(@pass, assignment), variable)
+
+  // `min(fee, cap)` builds nothing up, but `min(low, rent)` does if each pass has its own rent.
+  value = @inputs.resolve(@pass, assignment)
+  is_alone =
+    expressions.dotted_names(value).all(name => name == variable or not @assigned.has(name))
+  if is_alone and updates.only_tidies(value, variable) { return :remembers }
+  updates.role(value, variable)
 }
 
 fn Intent.builds_on(self, variable: Str, at: Int, holds_old_value: Bool) -> Bool {

@@ -18,6 +18,26 @@ fn is_extreme(function: Expr) -> Bool {
     and name is "max" | "min" | "maximum" | "minimum"
 }
 
+const conversions: List<Text> = [
+  "Decimal", "abs", "ceil", "float", "floor", "int", "quantize", "round", "str", "strip",
+]
+
+// Whether the old value is only rounded, converted or kept within a limit.
+pub fn only_tidies(expr: Expr, variable: Str) -> Bool {
+  claim if expr.form is :operation(_, _) { not result }
+
+  :call(function, arguments, _) = expr.form else return expr.form is :variable(_)
+  :variable(name) | :attribute(_, name) = function.form else return false
+  if not mentions(expr, variable) { return false }
+  if function.form is :attribute(owner, _) and not only_tidies(owner, variable) { return false }
+  if is_extreme(function) {
+    return arguments.all(each => each.form is :constant(_, _) or only_tidies(each, variable))
+  }
+
+  conversions.has(name)
+    and arguments.all(each => not mentions(each, variable) or only_tidies(each, variable))
+}
+
 // Whether the old value is either kept as it is or replaced, and never combined with another.
 fn only_chooses(expr: Expr, variable: Str) -> Bool {
   claim if expr.form is :operation(_, _) { not result }

@@ -25,6 +25,7 @@ test "choosing the larger or smaller is a best-so-far" {
     "top = min(t, top, key=rent)",
     "top = t if t.rent > top.rent else top",
     "new = max(top, t); top = new",
+    "top = max(top, float(input()))",
   )
   expect kinds(["if t.active: {update}", "print(top)"]) == "top: best_so_far"
 }
