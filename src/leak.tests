@@ -166,3 +166,19 @@ test "rounding or capping a fee doesn't make it a total" {
     "bill(fee)",
   ]) == "fee: likely_leak"
 }
+
+test "a comparison with what its own pass worked out excuses nothing" {
+  expect kinds([
+    "if t.spaces:",
+    "  fee = 0",
+    "  for s in t.spaces:",
+    "    if s.fee > fee: fee = s.fee",
+    "bill(fee)",
+  ]) == "fee: best_so_far, fee: likely_leak"
+  expect kinds([
+    "if t.lot != lot: lot = t.lot; rate = rates[lot]",
+    "due = t.area * rate",
+    "if t.paid != due: penalty = t.rent / 20",
+    "bill(due, penalty)",
+  ]) == "lot: previous_item, penalty: likely_leak, rate: previous_item"
+}
