@@ -38,7 +38,7 @@ PARTS = dict(
         "amount = lambda t: t.rent + fee",
     ],
     LOOP=[
-        *["fee = 0\nfor t in tenants:\n  DEFAULT\n  CHARGE\n  ENDING"] * 8,
+        *["fee, lot, rate = 0, None, 900\nfor t in tenants:\n  DEFAULT\n  CHARGE\n  ENDING"] * 8,
         "fee = 0\nfor i, t in enumerate(office.visit(tenants)):\n  DEFAULT\n  if office.parked:\n    FEE\n  ENDING",
         "fee = 0\nfor t in tenants:\n  HANDOVER\n  if office.is_open:\n    FEE\n  BILL",  # a setting
     ],
@@ -48,7 +48,10 @@ PARTS = dict(
         "LOAD\nif office.parked:\n  FEE",
         "LOAD\nif office.desks[0].tenant.spaces:\n  FEE",
         "HANDOVER\nif office.desks[0].tenant.spaces:\n  FEE",
+        "RATE\nif t.rent != rate:\n  FEE",
+        "RATE\nextra = t.rent - rate\nif extra != 0:\n  FEE",
     ],
+    RATE=["if t.lot != lot: lot = t.lot; rate = 900 * lot", "if not t.spaces: rate = t.rent"],
     LOAD=["office.desk.tenant = t", "office.desk.load(t)", "office.desks[0].load(t)"],
     HANDOVER=["Desk.load(office.desks[0], t)", "Desk.load(*office.desks, t)", "Desk.load(*[office.desks[0], t])"],
     FEE=[
@@ -57,6 +60,9 @@ PARTS = dict(
         "fee = 0\nfee += sum(t.spaces)",
         "fee = 0\nfor space in t.spaces: fee += space",
         "fee = 0\nfor space in t.spaces: fee = max(fee, space)",
+        "fee = 0\nfor space in t.spaces:\n  if space > fee: fee = space",
+        "fee = 99\nfor space in t.spaces:\n  is_cheaper = space < fee\n  if is_cheaper: fee = space",
+        "fee = 0\nif sum(t.spaces) - fee > 0: fee = sum(t.spaces)",
     ],
     ENDING=["BILL", "TIDY\nsend(fee)"],
     TIDY=[
@@ -70,7 +76,7 @@ PARTS = dict(
     BILL=["send(t.rent + fee)", "send(amount(t))", "send(*map(amount, [t]))"],
 )
 
-TENANTS = [SimpleNamespace(rent=900, spaces=spaces) for spaces in ([], [40], [30, 60])]
+TENANTS = [SimpleNamespace(lot=1, rent=900 + len(spaces), spaces=spaces) for spaces in ([], [40], [30, 60])]
 
 
 class Desk:
