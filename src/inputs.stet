@@ -11,6 +11,9 @@ import ./syntax { Expr }
 pub type Inputs {
   names: List<Set<Text>>,    // the names in its expression
   feeders: List<List<Int>>,  // the assignments that may have given them their values
+
+  // For each carried variable, the reads that can see an earlier pass's value.
+  old_reads: Map<Text, List<Int>>,
 }
 
 fn expression_of(step: Step) -> read Expr? {
@@ -21,7 +24,7 @@ pub spec fn Inputs.mentions(self, at: Int, name: Str) -> Bool {
   @names.get(at) is some(names) and names.has(name)
 }
 
-pub fn Inputs.of(pass: Pass) -> Inputs {
+pub fn Inputs.of(pass: Pass, carried: [Text]) -> Inputs {
   claim every at, step in pass.steps {
     if step.action is :assigns(name, _) and rules.adds_to(step, name) { result.mentions(at, name) }
   }
@@ -40,7 +43,7 @@ pub fn Inputs.of(pass: Pass) -> Inputs {
     }
   }
 
-  Inputs { names, feeders }
+  Inputs { names, feeders, old_reads: Map.of(carried, name => (name, pass.unassigned_reads(name))) }
 }
 
 // Every name that a step's expression is made from.
@@ -60,15 +63,22 @@ fn Inputs.sources(self, at: Int) -> Set<Int> { graph.reachable([at], step => @fe
 // Whether a step's expression is worked out from what an earlier pass left in a variable, as
 // `t.value - last` is. A plain copy, such as `second = top`, isn't.
 pub fn Inputs.is_measured_from(self, pass: Pass, at: Int, variable: Str) -> Bool {
-  if expressions.only_copies(@resolve(pass, at)) { return false }
-
-  // Spans are compared, since `last, used = new, new - last` reads `last` before it assigns that.
-  old_reads = pass.unassigned_reads(variable).map(read => pass.steps[read].span.start)
-  @sources(at).any(source => {
-    expr = expression_of(pass.steps[source]) else panic("a source is an assignment")
-    not pass.overwrites(source, variable)
-      and old_reads.any(start => expr.span.start <= start < expr.span.end)
+  not expressions.only_copies(@resolve(pass, at)) and @sources(at).any(source => {
+    not pass.overwrites(source, variable) and @first_old_read(pass, source, variable) is not none
   })
+}
+
+// The first read of what an earlier pass left in a variable that goes into a step's expression.
+pub fn Inputs.old_read_behind(self, pass: Pass, at: Int, variable: Str) -> Int? {
+  @sources(at).filter_map(source => @first_old_read(pass, source, variable)).min()
+}
+
+// Spans are compared, since `last, used = new, new - last` reads `last` before it assigns that.
+fn Inputs.first_old_read(self, pass: Pass, source: Int, variable: Str) -> Int? {
+  expr = expression_of(pass.steps[source]) else panic("a source is an assignment or a test")
+  @old_reads[variable].first_where(
+    read => expr.span.start <= pass.steps[read].span.start < expr.span.end
+  )
 }
 
 // A step's expression, or if that only names a temporary variable, the temporary's value.

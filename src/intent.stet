@@ -37,18 +37,12 @@ pub fn Intent.of(search: Search, carried: [Carried]) -> Intent {
   }
 
   pass = search.pass
-  inputs = Inputs.of(pass)
+  variables = carried.map(each => each.variable)
+  inputs = Inputs.of(pass, variables)
   assigned = pass.assignments()
   behind =
     List.filled_by(pass.steps.size, at => inputs.behind(at).filter(name => assigned.has(name)))
-  var intent = Intent {
-    pass,
-    search,
-    inputs,
-    assigned,
-    behind,
-    carried: Set.of(carried.map(each => each.variable)),
-  }
+  var intent = Intent { pass, search, inputs, assigned, behind, carried: Set.of(variables) }
 
   for each in carried {
     for at, holds_old_value in intent.holding_old_value(each.variable) {
@@ -275,14 +269,16 @@ fn Intent.counts_passes(self, assignment: Int) -> Bool {
       .any(name => name is "enumerate" | "range")
 }
 
-// A comparison between a carried variable and something from this pass, and how it came out.
+// A comparison between an earlier pass's value and something from this pass, and how it came out.
 data Comparison { operator: Text, answer: Bool, carried: List<Text> }
 
 fn Intent.comparison(self, at: Int) -> Comparison? {
   :decides(:is_true(_), answer) = @pass.steps[at].action else return none
   :comparison(operator, _) = @inputs.resolve(@pass, at).form else return none
   if @behind[at].size < 2 { return none }
-  Comparison { operator, answer, carried: @behind[at].keys().filter(name => @carried.has(name)) }
+  carried = @behind[at].keys()
+    .filter(name => @carried.has(name) and @inputs.old_read_behind(@pass, at, name) is not none)
+  Comparison { operator, answer, carried }
 }
 
 // Given a branch on which a record fails to beat the best so far, returns the assignments that keep
@@ -309,7 +305,11 @@ fn Intent.unchanged_keys(self, skip: Int) -> List<Text> {
   comparison = @comparison(skip) else return []
   ("Eq" | "Is", true) | ("NotEq" | "IsNot", false) =
     (comparison.operator[..], comparison.answer) else return []
-  comparison.carried
+
+  // A key is compared and then replaced. A rate that's looked up and then compared is no key.
+  comparison.carried.filter(key => {
+    @inputs.old_read_behind(@pass, skip, key) is some(read) and @assigned[key].any(at => at > read)
+  })
 }
 
 // Whether an assignment with these skips is made whenever the kept best or key changes. One with a
