@@ -182,3 +182,9 @@ test "a comparison with what its own pass worked out excuses nothing" {
     "bill(due, penalty)",
   ]) == "lot: previous_item, penalty: likely_leak, rate: previous_item"
 }
+
+test "a fee in an earlier loop isn't a total's starting value" {
+  earlier = in_loop(["fee = 0", "if t.space: fee = 50", "print(fee)"])
+  expect kinds_in(earlier + in_loop(["if t.space: fee = 50", "fee += tax", "bill(fee)"]))
+    == "fee: likely_leak"
+}
