@@ -41,6 +41,15 @@ PARTS = dict(
         *["fee, lot, rate = 0, None, 900\nfor t in tenants:\n  DEFAULT\n  CHARGE\n  ENDING"] * 8,
         "fee = 0\nfor i, t in enumerate(office.visit(tenants)):\n  DEFAULT\n  if office.parked:\n    FEE\n  ENDING",
         "fee = 0\nfor t in tenants:\n  HANDOVER\n  if office.is_open:\n    FEE\n  BILL",  # a setting
+        "fee = 0\nEARLIER\nfor t in tenants:\n  DEFAULT\n  if t.spaces: fee = 50\n  fee += 5\n  send(fee)",
+    ],
+    EARLIER=[
+        "if not office.is_open: fee = 50",
+        "if office.is_open: fee = 0\nelse: fee = 50",
+        "for space in []: fee = 50",
+        "for space in [1, 0]:\n  fee = 0\n  if space: fee = 50",
+        "try: fee = int('0')\nexcept ValueError: fee = 50",
+        "if not office.is_open:\n  fee = 50\n  raise SystemExit",
     ],
     DEFAULT=["pass", "pass", "fee = 0"],
     CHARGE=[
