@@ -29,6 +29,7 @@
   nested loops is told for the innermost.
 - If a leak's value was made by another assignment than the skipped one, a `value from` line names it.
 - A variable that's always put back to its starting value before the next pass isn't reported.
+  That's its last assignment above the loop, if every path to the loop makes it.
 - A value that its own pass never reads, such as a heading that's kept for the rows below it, is a
   remembered previous item.
 - A value that's worked out from the old best or key, as `usage = r.value - prev` is, belongs to its

@@ -63,17 +63,25 @@ pub fn Pass.finds_empty(self, at: Int, variable: Str) -> Bool {
   }
 }
 
-// Whether an assignment repeats the variable's last one above the loop.
+// Whether an assignment repeats the value that the variable is sure to have as the loop begins.
 pub fn Pass.restores(self, assignment: Int) -> Bool {
   :assigns(variable, value) = @steps[assignment].action else return false
   key = expressions.stable_key(value) else return false
-  for step in reverse @before_loop {
+  for at, step in reverse @before_loop {
     if step.action is :assigns(name, first) and name == variable {
-      return expressions.stable_key(first) == key
+      return expressions.stable_key(first) == key and not @can_begin_without(at)
     }
   }
 
   false
+}
+
+// Whether the script can get to the loop without taking one of the steps above it.
+fn Pass.can_begin_without(self, avoided: Int) -> Bool {
+  start = @before_loop.size
+  graph
+    .reachable([0], at => if at < start and at != avoided { @before_loop[at].next } else { [] })
+    .any(at => start <= at < start + @steps.size)
 }
 
 // The reads that some path gets to without assigning the variable.
