@@ -150,3 +150,9 @@ test "the leaks that README.md says look deliberate are still listed" {
   )
   expect kinds_in("fee = 50\n" + in_loop([body, "bill(fee)"])).starts_with("fee: {kind}")
 }
+
+test "a total of money, or one for each key, may be started again" {
+  expect kinds(["if t.is_first: total = Money(0)", "total += t.rent"]) == "total: running_total"
+  expect kinds(["if t.is_first: sums = defaultdict(float)", "sums[t.month] += t.rent"])
+    == "sums: running_total"
+}
