@@ -156,3 +156,22 @@ test "a total of money, or one for each key, may be started again" {
   expect kinds(["if t.is_first: sums = defaultdict(float)", "sums[t.month] += t.rent"])
     == "sums: running_total"
 }
+
+type Initial = Char where it is 'A'..='Z'
+
+test "any class's zero starts a total again, and no other amount does" (initial: Initial) {
+  class = "{each("", "money.")}{initial}{each("", "cash")}"
+  currency = each("", ", 'USD'", ", currency=t.currency")
+  (amount, kind) = each(
+    ("0", "running_total"),
+    ("'0.00'", "running_total"),
+    ("'0.50'", "likely_leak"),
+    ("t.fee", "likely_leak"),
+  )
+  expect kinds(["if t.new: due = {class}({amount}{currency})", "due += tax"]) == "due: {kind}"
+}
+
+test "a call with a zero in it isn't always a zero" {
+  amount = each("t.fees.pop(0)", "Money(0, 50)", "Fee()", "Money(0, t.cents)", "dict(a=0, b=t.fee)")
+  expect kinds(["if t.space: fee = {amount}", "fee += tax"]) == "fee: likely_leak"
+}
