@@ -34,6 +34,7 @@
   remembered previous item.
 - A value that's worked out from the old best or key, as `usage = r.value - prev` is, belongs to its
   own record, and can leak. A plain copy, such as `second = top`, is part of the best-so-far.
+- A call whose name has a capital and whose amount is 0, such as `Money(0, "USD")`, counts as a zero.
 - Rounding, converting or capping a variable doesn't make it a total or a best-so-far.
 - A lookup that's kept while its key is the same is a leak if another condition can skip it too, and
   it's then read.

@@ -56,17 +56,29 @@ pub fn fixed_truth(expr: Expr) -> Bool? {
 }
 
 const total_types: List<Text> = [
-  "Counter", "Decimal", "Fraction", "deque", "dict", "float", "int", "list", "set", "timedelta",
+  "Counter", "DataFrame", "Decimal", "Fraction", "OrderedDict", "deque", "dict", "float", "int",
+  "list", "set", "timedelta",
 ]
 
-// Whether it's what a total starts from, such as `0`, `[]`, `set()` or `Decimal("0.00")`.
+// Whether it's what a total starts from, such as `0`, `[]`, `set()` or `Money("0.00", "USD")`.
 pub fn is_zero(expr: Expr) -> Bool {
-  :call(function, arguments, _) = expr.form else return fixed_truth(expr) == false
-  function.form is :variable(name) | :attribute(_, name)
-    and total_types.has(name)
-    and arguments.all(
-      argument => argument.form is :constant(text, _) and text.trim_chars("'").to_float() == 0.0
-    )
+  :call(function, arguments, keywords) = expr.form else return fixed_truth(expr) == false
+  :variable(name) | :attribute(_, name) = function.form else return false
+  if name is "defaultdict" | "zeros" { return arguments.size - keywords.size <= 1 }
+  if total_types.has(name) { return arguments.all(each => literal_amount(each) == 0.0) }
+
+  // A capital marks a class. With any other call, such as `fees.pop(0)`, the 0 may be an index.
+  name[0] is 'A'..='Z' and match arguments {
+    [amount] => literal_amount(amount) == 0.0
+    [amount, unit] => literal_amount(amount) == 0.0
+      and (keywords is ["currency"]
+        or (unit.form is :constant(_, _) and literal_amount(unit) is none))
+    else => false
+  }
+}
+
+fn literal_amount(expr: Expr) -> F64? {
+  if expr.form is :constant(text, _) { text.trim_chars("'").to_float() } else { none }
 }
 
 // Whether a loop over it is sure to run, as one over `(a, b)` or `range(3)` is.
