@@ -1,4 +1,4 @@
-import ./samples { carried }
+import ./samples { carried, in_loop, kinds_in }
 
 test "a branch that doesn't assign lets the old value through" {
   expect carried(["if t.space: fee = 50", "bill(fee)"]) == "fee"
@@ -103,4 +103,16 @@ test "a finally runs on each way out, and keeps them apart" {
 
 test "an exception's name doesn't outlive its handler" {
   expect carried(["try: bill(t)", "except Oops as error: pass", "log(error)"]) == ""
+}
+
+test "a path that Python never takes skips nothing" {
+  billing = in_loop(["if t.space: fee = 50", "else: die('no space')", "bill(fee)"])
+  expect kinds_in("def die(why): sys.exit(why)\n{billing}") == ""
+  expect carried(["for month in range(1, 13, 3): fee = t.fees[month]", "bill(fee)"]) == ""
+  expect carried(["try: fee = t.fee", "except BaseException: fee = 0", "finally: bill(fee)"]) == ""
+}
+
+test "a script's own exit needn't end it" {
+  billing = in_loop(["if t.stays: fee = 50", "else: exit(t)", "bill(fee)"])
+  expect kinds_in("def exit(t): t.move_out()\n{billing}") == "fee: likely_leak"
 }
