@@ -4,6 +4,7 @@
 None of these scripts carries its fee on purpose. So the fee has to be called a leak if one tenant's
 bill depends on who came before, and otherwise mustn't be reported.
 """
+import contextlib
 import random
 import re
 import textwrap
@@ -59,6 +60,31 @@ PARTS = dict(
         "HANDOVER\nif office.desks[0].tenant.spaces:\n  FEE",
         "RATE\nif t.rent != rate:\n  FEE",
         "RATE\nextra = t.rent - rate\nif extra != 0:\n  FEE",
+        "STOP\nif t.spaces:\n  FEE\nelse:\n  quit('no space')",
+        "MONTHS\n  fee = t.rent",
+        "try: fee = t.spaces[0]\nexcept BaseException: fee = 0\nfinally: send(fee)",
+    ],
+    STOP=[
+        "from sys import exit as quit",
+        "def quit(why): pass",
+        "def quit(why): raise SystemExit(why)",
+        "def quit(why):\n  import sys\n  sys.exit(why)",
+        "def stop(): raise SystemExit\ndef quit(why): stop()",
+        "def quit(why):\n  if why: return\n  raise SystemExit",
+        "def quit(why):\n  if not why: raise SystemExit",
+        "def quit(why):\n  yield\n  raise SystemExit",
+        "def quit(why):\n  if not why: return\n  quit('')",
+        "@(lambda _: len)\ndef quit(why): raise SystemExit",
+    ],
+    MONTHS=[
+        "for month in range(1, 13, 3):",
+        "for month in range(12, -1, -1):",
+        "for month in range(0, len(t.spaces), 1):",
+        "for month in {1, 7}:",
+        "for month in {*t.spaces}:",
+        "for n, month in enumerate(['May', 'June'], start=1):",
+        "for n, month in enumerate(t.spaces, 1):",
+        "for month in reversed(range(12)):",
     ],
     RATE=["if t.lot != lot: lot = t.lot; rate = 900 * lot", "if not t.spaces: rate = t.rent"],
     LOAD=["office.desk.tenant = t", "office.desk.load(t)", "office.desks[0].load(t)"],
@@ -118,14 +144,16 @@ def draw(rng, part):
 
 
 def last_bill(code, tenants):
+    """Returns None if the script stops early."""
     bills = []
-    exec(code, dict(__name__="__main__", tenants=tenants, send=bills.append, office=Office(), Desk=Desk))
-    return bills[-1]
+    with contextlib.suppress(SystemExit):
+        exec(code, dict(__name__="__main__", tenants=tenants, send=bills.append, office=Office(), Desk=Desk))
+        return bills[-1]
 
 
 def has_leak(source):
     code = compile(source, "script", "exec")
-    return any(len({last_bill(code, [before, tenant]) for before in TENANTS}) > 1 for tenant in TENANTS)
+    return any(len({last_bill(code, [before, tenant]) for before in TENANTS} - {None}) > 1 for tenant in TENANTS)
 
 
 def check(source, findings):
