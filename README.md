@@ -41,7 +41,7 @@ move the program, keep the folder main.foreign beside it.
 ## What it can't see
 - It follows plain names, and not `self.fee` or `invoice["fee"]`.
 - It sees what the script's own functions read, but not what its methods do. It doesn't see what a
-  helper assigns with `global`, or that a helper never returns.
+  helper assigns with `global`.
 - It doesn't know how different conditions relate, so a leak's two passes may need data that you
   never have.
 - A condition that's repeated in a pass is taken to have the same answer, unless the loop changes

@@ -83,25 +83,30 @@ fn literal_amount(expr: Expr) -> F64? {
 
 // Whether a loop over it is sure to run, as one over `(a, b)` or `range(3)` is.
 pub fn surely_has_items(expr: Expr) -> Bool {
+  if expr.form is :operation("Set", items) {
+    return items.any(item => item.form is not :starred(_))
+  }
+
   :call(function, arguments, _) = expr.form else return fixed_truth(expr) == true
+  if function.form is :variable("enumerate" | "list" | "reversed" | "sorted") {
+    return arguments is [items, ..] and surely_has_items(items)
+  }
+
   if function.form is not :variable("range") { return false }
   match arguments.map(whole_number) {
     [some(end)] => end > 0
     [some(start), some(end)] => start < end
+    [some(start), some(end), some(step)] => if step > 0 { start < end } else { start > end }
     else => false
   }
 }
 
 fn whole_number(expr: Expr) -> Int? {
-  if expr.form is :constant(text, _) { text.to_int() } else { none }
-}
-
-const exit_functions: List<Text> = ["exit", "quit", "sys.exit", "os._exit", "os.abort"]
-
-pub fn ends_script(expr: Expr) -> Bool {
-  expr.form is :call(function, _, _)
-    and dotted_name(function) is some(name)
-    and exit_functions.has(name)
+  match expr.form {
+    :constant(text, _) => text.to_int()
+    :operation("USub", [operand]) => whole_number(operand).map(number => -number)
+    else => none
+  }
 }
 
 pub fn dotted_name(expr: Expr) -> Text? {

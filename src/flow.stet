@@ -218,10 +218,7 @@ fn Builder.delete(edit self, target: Expr) {
 fn Builder.block(edit self, statements: [Statement]) {
   for statement in statements {
     match statement {
-      :evaluate(value) => {
-        @compute(value)
-        if expressions.ends_script(value) { @jump(:returns) }
-      }
+      :evaluate(value) => @compute(value)
       :assign(targets, value) => {
         @compute(value)
         for target in targets { @assign(target, value) }

@@ -1,9 +1,10 @@
-"""Works out which scope each name belongs to, and so which variables a script's own functions read."""
+"""Works out which scope each name belongs to, and so what a call to one of the script's own functions does."""
 import ast
 
 FUNCTIONS = (ast.FunctionDef, ast.AsyncFunctionDef)
 COMPREHENSIONS = (ast.ListComp, ast.SetComp, ast.DictComp, ast.GeneratorExp)
 INNER_SCOPES = (*FUNCTIONS, *COMPREHENSIONS, ast.Lambda, ast.ClassDef)
+EXITS = {("sys", "exit"), ("os", "_exit"), ("os", "abort")}
 
 
 def split(node):
@@ -24,6 +25,7 @@ class Scope:
         self.node, self.parent = node, parent
         self.read, self.bound, self.globals, self.nonlocals = set(), set(), set(), set()
         self.imported = set()
+        self.may_return = False  # whether it has a `return` or a `yield`
         self.children = {}  # the scopes directly inside this one, by their nodes
         self.functions = {}  # for each name, the nodes of the functions that it's given
 
@@ -52,6 +54,8 @@ class Scope:
                 name = node.asname or node.name.partition(".")[0]
                 self.bound.add(name)
                 self.imported.add(name)
+            case ast.Return() | ast.Yield() | ast.YieldFrom():
+                self.may_return = True
             case ast.Global():
                 self.globals.update(node.names)
             case ast.Nonlocal():
@@ -101,6 +105,25 @@ class Scope:
         # What a helper assigns as well may be read only after that.
         return sorted(name for owner, name in read - assigned
                       if (name in self.read or name in self.bound) and self.owner(name) is owner)
+
+    def never_returns(self, call, callers=()):
+        match call:
+            case ast.Call(func=ast.Attribute(value=ast.Name(id=module), attr=name)):
+                return (module, name) in EXITS
+            case ast.Call(func=ast.Name(id=name)):
+                if not self.helpers(name) or name in self.owner(name).imported:
+                    return name in ("exit", "quit")
+                return all(helper not in callers and helper.always_stops(callers) for helper in self.helpers(name))
+        return False
+
+    def always_stops(self, callers):
+        """Whether this function can only end by raising, or by ending the script."""
+        match self.node:
+            case ast.FunctionDef(decorator_list=[], body=[*_, ast.Raise()]):
+                return not self.may_return
+            case ast.FunctionDef(decorator_list=[], body=[*_, ast.Expr(value=last)]):
+                return not self.may_return and self.never_returns(last, (*callers, self))
+        return False
 
     def body(self):
         """The module, class or function that this is, or that it's an expression in."""

@@ -19,8 +19,9 @@ def parse(contents):
     try:
         source = importlib.util.decode_source(contents)
         module = Scope(ast.parse(source))
-        translator = Translator(source)
-        scopes = [translator.body(scope) for scope in module.walk() if not isinstance(scope.node, ast.expr)]
+        starts = line_starts(source)
+        scopes = [Translator(scope, starts).block(scope.node.body)
+                  for scope in module.walk() if not isinstance(scope.node, ast.expr)]
         check_depth(scopes, MAX_DEPTH)
         return Script(source, scopes, module.shared_names())
     except SyntaxError as error:
@@ -75,14 +76,21 @@ def suppresses_exceptions(manager):
     return False
 
 
-class Translator:
-    def __init__(self, source):
-        lines = source.encode().split(b"\n")
-        self.line_starts = list(itertools.accumulate((len(line) + 1 for line in lines), initial=0))
+def catches_all(handler):
+    match handler.type:
+        case None | ast.Name(id="BaseException"):
+            return True
+    return False
 
-    def body(self, scope):
+
+def line_starts(source):
+    return list(itertools.accumulate((len(line) + 1 for line in source.encode().split(b"\n")), initial=0))
+
+
+class Translator:
+    def __init__(self, scope, line_starts):
+        self.scope, self.line_starts = scope, line_starts
         self.read_by = functools.cache(scope.read_by)
-        return self.block(scope.node.body)
 
     def span(self, node):
         start = self.line_starts[node.lineno - 1] + node.col_offset
@@ -216,6 +224,8 @@ class Translator:
                 return self.attempt(node)
             case ast.With() | ast.AsyncWith():
                 return self.managed(node)
+            case ast.Expr() if self.scope.never_returns(node.value):
+                return [Statement.evaluate(self.expr(node.value)), Statement.jump(Jump.returns)]
             case ast.Assert():
                 message = [Statement.evaluate(self.expr(node.msg))] if node.msg else []
                 return [Statement.conditional([Arm(self.expr(node.test), [])], [*message, Statement.jump(Jump.raises)])]
@@ -253,7 +263,7 @@ class Translator:
         if node.name:  # Python deletes the name, however the handler ends.
             binding = self.binding(node, node.name)
             body = [binding, Statement.try_finally(body, [Statement.delete(binding.targets)])]
-        return Handler(self.expr(node.type) if node.type else self.opaque(node), node.type is None, body)
+        return Handler(self.expr(node.type) if node.type else self.opaque(node), catches_all(node), body)
 
     def managed(self, node):
         body = self.block(node.body)
