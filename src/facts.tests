@@ -113,3 +113,9 @@ test "what's imported isn't a setting" {
   billing = in_loop(["if requests.get(url).ok: fee = 50", "bill(fee)"])
   expect kinds_in("import requests\n{billing}") == "fee: likely_leak"
 }
+
+test "a test for a missing value keeps its answer" {
+  condition = each("pd.notna(t.space)", "not math.isnan(t.fee)", "hasattr(t, 'space')")
+  (between, expected) = each(("log(t)", ""), ("t.space = t.fee = 1", "fee"))
+  expect carried(["if {condition}: fee = t.fee", between, "if {condition}: bill(fee)"]) == expected
+}
