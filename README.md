@@ -45,9 +45,9 @@ move the program, keep the folder main.foreign beside it.
 - It doesn't know how different conditions relate, so a leak's two passes may need data that you
   never have.
 - A condition that's repeated in a pass is taken to have the same answer, unless the loop changes
-  something in it. That goes for calls such as `len` and `get`, and for those whose names begin with
-  `is_`, `has_`, `can_`, `needs_` or `should_`. Any other call, such as `t.parked()`, may answer
-  differently each time, and so may a comprehension, an f-string or other elaborate expression.
+  something in it. That goes for calls such as `len`, `get`, `hasattr` and `pd.notna`, and for those
+  whose names begin with `is_`, `has_`, `can_`, `needs_` or `should_`. Any other call, such as
+  `t.parked()`, may answer differently each time, and so may a `match`, a comprehension or an f-string.
   That can give a false alarm, which goes away if you keep the answer in a variable.
 - It doesn't see a condition change through another name for the same object, or within a pass by a
   function such as `reload(t)`. That can hide a leak.

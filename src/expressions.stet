@@ -172,12 +172,14 @@ pub fn is_pure_call(expr: Expr) -> Bool {
 }
 
 const query_prefixes: List<Text> = ["can_", "has_", "is_", "needs_", "should_"]
+const query_names: List<Text> = ["hasattr", "isna", "isnan", "isnull", "notna", "notnull"]
 
 // Whether it's a call whose name says that it only asks about something, as `t.has_space()` does.
 pub fn is_query(expr: Expr) -> Bool {
   :call(function, _, _) = expr.form else return false
   function.form is :variable(name) | :attribute(_, name)
-    and query_prefixes.any(prefix => name.trim_prefix("_").starts_with(prefix))
+    and (query_names.has(name)
+      or query_prefixes.any(prefix => name.trim_prefix("_").starts_with(prefix)))
 }
 
 pub fn has_query(expr: Expr) -> Bool { is_query(expr) or parts(expr).any(part => has_query(part)) }
