@@ -79,6 +79,12 @@ test "a leak in nested loops is told once" {
     .has("line 4: `[fee]` doesn't match, which skips the assignment on line 4")
 }
 
+test "a leak between tenants isn't told as one between a tenant's months" {
+  use = each("bill(t, m, fee)", "print(t['name'], m, fee)")
+  expect only_leak(["for m in months:", "  if t['space']: fee = 50", "  {use}"])
+    .starts_with("a.py:3: likely leak: `fee` in the loop at line 1\n")
+}
+
 test "the assignment that's named is the skipped one, even if the value came from another" {
   expect only_leak([
     "if t.space:",
