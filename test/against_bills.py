@@ -43,7 +43,9 @@ PARTS = dict(
         "fee = 0\nfor i, t in enumerate(office.visit(tenants)):\n  DEFAULT\n  if office.parked:\n    FEE\n  ENDING",
         "fee = 0\nfor t in tenants:\n  HANDOVER\n  if office.is_open:\n    FEE\n  BILL",  # a setting
         "fee = 0\nEARLIER\nfor t in tenants:\n  DEFAULT\n  if t.spaces: fee = 50\n  fee += 5\n  send(fee)",
+        "fee = 0\nfor t in tenants:\n  for month in range(2):\n    DEFAULT\n    NOTE\n    if t.spaces: fee = 50\n    BILL",
     ],
+    NOTE=["pass", "repr(t)", "repr(t.spaces[:1])", "t.spaces.sort()", "t.seen = True"],
     EARLIER=[
         "if not office.is_open: fee = 50",
         "if office.is_open: fee = 0\nelse: fee = 50",
