@@ -26,7 +26,8 @@
 
 ## Other rules
 - A variable is reported once for each loop, and only if a later pass can read its value. A leak in
-  nested loops is told for the innermost.
+  nested loops is told for the innermost that assigns something in its condition, or else the
+  innermost of all.
 - If a leak's value was made by another assignment than the skipped one, a `value from` line names it.
 - A variable that's always put back to its starting value before the next pass isn't reported.
   That's its last assignment above the loop, if every path to the loop makes it.

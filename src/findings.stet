@@ -17,6 +17,9 @@ pub data Finding {
   assignment: Span,  // For a leak, it's the one that the branch skips.
   read: Span,
   story: Story?,
+
+  // A leak is doubtful if its branch tests nothing that this loop assigns.
+  is_doubtful: Bool,
 }
 
 pub fn find(script: Script) -> List<Finding> {
@@ -31,11 +34,11 @@ pub fn find(script: Script) -> List<Finding> {
 
   shared_names = Set.of(script.shared_names)
   found = script.scopes.flat_map(scope => find_in_scope(Flow.of(scope), shared_names))
-  without_repeats(found).sorted_by(each => (each.loop_line, each.assignment.start))
+  without_repeats(found.sorted_by(each => each.is_doubtful))
+    .sorted_by(each => (each.loop_line, each.assignment.start))
 }
 
-// A leak is only told for its innermost loop, which comes first. A loop in a `finally` also has
-// several copies.
+// A leak is only told for the first of its loops. A loop in a `finally` also has several copies.
 fn without_repeats(take found: List<Finding>) -> List<Finding> {
   claim every finding in result { (old found).has(finding) }
 
@@ -132,5 +135,6 @@ fn classify(tracer: Tracer, intent: Intent, carried: Carried, loop_line: Int) ->
     assignment: steps[shown.leak?.skipped else shown.carry.assignment].span,
     read: steps[shown.carry.read()].span,
     story: shown.leak.map(found => Story.of(tracer.pass(), carried.variable, found)),
+    is_doubtful: shown.leak is some(found) and intent.is_steady_test(found.branch),
   }
 }

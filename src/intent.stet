@@ -62,6 +62,11 @@ pub fn Intent.is_update(self, variable: Str, assignment: Int) -> Bool {
 
 fn Intent.varies(self, at: Int) -> Bool { not @behind[at].is_empty() }
 
+// Whether a branch tests nothing that the loop assigns.
+pub fn Intent.is_steady_test(self, branch: Int) -> Bool {
+  @pass.steps[branch].action is :decides(:is_true(_), _) and not @varies(branch)
+}
+
 // What an assignment is for, if its value or the conditions around it show that it's meant to last.
 pub fn Intent.role(self, variable: Str, assignment: Int) -> Role? {
   claim result != :gets_skipped
