@@ -77,6 +77,7 @@ fn Run.check(edit self, path: Path, name: Str) {
   claim @keeps_bad_news(old self)
   claim @is_incomplete
     or (io.read never failed and Syntax.parse never failed and io.walk never failed)
+  claim @is_incomplete or io.stat never failed
   claim every findings.find(_) returned found { @notes_any_leak(found) }
 
   stat = io.stat(path) catch e { return @complain(e.unquoted()) }
@@ -90,6 +91,7 @@ fn Run.exit_code(self) -> u8 {
 fn main() -> u8 {
   // A script that couldn't be checked is never passed as clean, and nor is one with a leak.
   claim result == 2 or (io.read never failed and Syntax.parse never failed and io.walk never failed)
+  claim result == 2 or io.stat never failed
   claim every findings.find(_) returned found {
     result != 0 or every finding in found { finding.kind is not :likely_leak }
   }
