@@ -45,7 +45,6 @@ PARTS = dict(
         "fee = 0\nEARLIER\nfor t in tenants:\n  DEFAULT\n  if t.spaces: fee = 50\n  fee += 5\n  send(fee)",
         "fee = 0\nfor t in tenants:\n  for month in range(2):\n    DEFAULT\n    NOTE\n    if t.spaces: fee = 50\n    BILL",
     ],
-    NOTE=["pass", "repr(t)", "repr(t.spaces[:1])", "t.spaces.sort()", "t.seen = True"],
     EARLIER=[
         "if not office.is_open: fee = 50",
         "if office.is_open: fee = 0\nelse: fee = 50",
@@ -55,6 +54,7 @@ PARTS = dict(
         "if not office.is_open:\n  fee = 50\n  raise SystemExit",
     ],
     DEFAULT=["pass", "pass", "fee = 0"],
+    NOTE=["pass", "repr(t)", "repr(t.spaces[:1])", "t.spaces.sort()", "t.seen = True"],
     CHARGE=[
         "if t.spaces:\n  FEE",
         "LOAD\nif office.parked:\n  FEE",
@@ -66,6 +66,9 @@ PARTS = dict(
         "MONTHS\n  fee = t.rent",
         "try: fee = t.spaces[0]\nexcept BaseException: fee = 0\nfinally: send(fee)",
     ],
+    LOAD=["office.desk.tenant = t", "office.desk.load(t)", "office.desks[0].load(t)"],
+    HANDOVER=["Desk.load(office.desks[0], t)", "Desk.load(*office.desks, t)", "Desk.load(*[office.desks[0], t])"],
+    RATE=["if t.lot != lot: lot = t.lot; rate = 900 * lot", "if not t.spaces: rate = t.rent"],
     STOP=[
         "from sys import exit as quit",
         "def quit(why): pass",
@@ -88,9 +91,6 @@ PARTS = dict(
         "for n, month in enumerate(t.spaces, 1):",
         "for month in reversed(range(12)):",
     ],
-    RATE=["if t.lot != lot: lot = t.lot; rate = 900 * lot", "if not t.spaces: rate = t.rent"],
-    LOAD=["office.desk.tenant = t", "office.desk.load(t)", "office.desks[0].load(t)"],
-    HANDOVER=["Desk.load(office.desks[0], t)", "Desk.load(*office.desks, t)", "Desk.load(*[office.desks[0], t])"],
     FEE=[
         "fee = 50",
         "fee = sum(t.spaces)",
