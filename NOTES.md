@@ -8,12 +8,20 @@
 - Is a total that should have been reset a leak, as with `if t.space: fee += 50`, or a building's
   subtotal that's never zeroed? It looks just like a plain running total, so it's listed as one, for
   each loop that it spans.
+- Is `if t.discount: rent *= 0.9` a plain running total? It's taken for one, like compound interest,
+  so a discount that sticks to every later tenant doesn't fail the run. Calling it a leak would fail
+  scripts that add interest on some rows.
 - Is a balance that's opened by one record, changed by some and printed for all a leak?
   `if t.is_new: balance = t.opening`, `elif t.paid: balance -= t.amount`, `print(balance)` has the
   same shape as a parking fee with a pet fee added. It isn't a plain total, so it's called a leak.
 - Can a call such as `t.has_space()` be trusted to answer the same twice in a pass? It's trusted if
   its name reads as a question, so one that prompts the user each time could hide a leak.
 - Does "variable" include `self.fee` or `invoice["fee"]`? It's taken to mean a plain name.
+- Should a helper's own steps be traced? They aren't, so a fee that a helper sets with `global` can
+  leak unseen, and one that it resets, or reads only for tenants with a space, gives a false alarm.
+  Tracing them would mean analyzing each helper again at each call.
+- Should a loop that uses `locals()` count as reading every variable? It counts as reading none, so a
+  leak into `letter.format(**locals())` is missed. The other choice would give false alarms.
 
 ## Rules that must always hold
 1. A variable that's assigned on every path before it's read is never reported.
@@ -36,7 +44,8 @@
 - A value that's worked out from the old best or key, as `usage = r.value - prev` is, belongs to its
   own record, and can leak. A plain copy, such as `second = top`, is part of the best-so-far.
 - A call whose name has a capital and whose amount is 0, such as `Money(0, "USD")`, counts as a zero.
-- Rounding, converting or capping a variable doesn't make it a total or a best-so-far.
+- Rounding or converting a variable, or capping it at a fixed limit, doesn't make it a total or a
+  best-so-far.
 - A lookup that's kept while its key is the same is a leak if another condition can skip it too, and
   it's then read.
 - Only two passes in a row are traced. A value that no pass could read until a third isn't found.
@@ -49,6 +58,7 @@
   any part of an object that it names, since `self.reader.advance()` may change `self.row`. Nor is
   it one if it names something that's imported, or that another function uses.
 - `a > b` and `a <= b` may both be false, as they are for a spreadsheet's missing number.
+- A helper or a lambda that's passed to a call, as in `rows.apply(amount)`, is taken to run during it.
 - Inside a `try` or a `with suppress(...)`, anything but a name or a literal may raise.
 - A folder is searched for .py files, apart from hidden folders, site-packages and links to folders.
   A folder with none is an error.

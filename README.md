@@ -40,10 +40,13 @@ move the program, keep the folder main.foreign beside it.
 
 ## What it can't see
 - It follows plain names, and not `self.fee` or `invoice["fee"]`.
-- It sees what the script's own functions read, but not what its methods do. It doesn't see what a
-  helper assigns with `global`.
-- It doesn't know how different conditions relate, so a leak's two passes may need data that you
-  never have.
+- It sees what the script's own functions read, but not what its methods or `locals()` do. That can
+  hide a leak.
+- It doesn't follow the steps inside a helper. A call is taken to read all that the helper might, and
+  to make its answer from that. What a helper assigns with `global` or `nonlocal` isn't seen. Both
+  can hide a leak, or give a false alarm.
+- It doesn't know how different conditions relate, or that `if t.spaces` means that a loop over them
+  runs. So a leak's two passes may need data that you never have.
 - A condition that's repeated in a pass is taken to have the same answer, unless the loop changes
   something in it. That goes for calls such as `len`, `get`, `hasattr` and `pd.notna`, and for those
   whose names begin with `is_`, `has_`, `can_`, `needs_` or `should_`. Any other call, such as
@@ -60,24 +63,30 @@ purpose for any that should belong to one record.
 | This, followed by `bill(fee)` | Is called a | Since it looks like |
 |-|-|-|
 | `if t.space: fee += 50` | running total | a plain total |
+| `if t.discount: fee *= 0.9` | running total | compound interest |
+| `if t.space: fee = 0; fee += t.fee`, `fee += tax` | running total | a subtotal that's started again |
 | `if t.space: fee = t.fee`, `else: fee += 25` | running total | a streak, where each pass adds or starts over |
 | `if t.space: fee = 1`, `elif t.pet: fee += 25` | running total | a count that starts over at 1 |
 | `if t.space: fee = 50`, `fee += tax`, with `fee = 50` above the loop | running total | a budget that's refilled |
 | `if not fee: fee = t.fee`, `fee += tax` | running total | an opening balance |
 | `if t.rent > top: top = t.rent; fee = t.fee` | best-so-far | the top tenant's fee |
+| `if t.free: fee = 0`, `fee = max(fee, t.minimum)` | best-so-far | a highest that's started again |
 | `if t.lot != lot: lot = t.lot; fee = t.fee` | remembered previous item | one fee for each lot |
 | `if first: fee = t.fee; first = False` | remembered previous item | setup for the first record |
 | `if t.space: fee = t.fee; continue` | remembered previous item | a heading, which only later rows read |
+
+A fee that's billed above the line that sets it is also called a remembered previous item.
 
 ## How it's checked
 Each loop is turned into a graph of its reads, assignments and branches. The proofs about variables
 begin at that graph and end at the findings, before those are put into words.
 
 **Proved.**
-- Take a variable that's only added to, as by `total += rent`, or set to a literal such as 0. If some
-  pass can add to it without zeroing it, it's never called anything but a running total.
+- Take a variable that's only changed by arithmetic on itself, such as `total += rent`, or set to 0,
+  `""` or `None`. If some pass can add to it without zeroing it, it's never called anything but a
+  running total.
 - A run doesn't exit with 0 if it found a leak. It exits with 2 if reading or parsing a script failed,
-  or listing a folder that you named.
+  or looking at a file or folder that you named.
 
 **Checked on every run.** The search isn't proved, so its paths are checked step by step against the
 graph, and the program stops if one is wrong. It's proved that no finding gets around these checks,
@@ -91,6 +100,7 @@ and that they guarantee this:
 - That every carried value is found, and that a leak is called one. A program that reported nothing
   would satisfy the proofs.
 - That the two passes don't contradict themselves, and that the first one's value lasts to its end.
+- Which steps of those passes are printed, and which of several nested loops they're told for.
 - Recognizing a best-so-far, a previous item, and a total that's spelled or restarted another way.
 - Finding every script in a folder, a subfolder that can't be listed, the wording, and the other exit
   codes.
@@ -101,3 +111,6 @@ that's used for two records is called a leak. test/against_python.py has inner l
 exceptions. test/against_records.py has several variables, totals, flags, and conditions that are
 repeated, combined and changed. Neither has a best-so-far or a lookup, so src/findings.tests mixes
 those with other everyday patterns whose names are known.
+
+test/against_bills.py runs random billing scripts with helpers, objects and earlier loops. It checks
+that the fee is called a leak exactly when one tenant's bill depends on who came before.

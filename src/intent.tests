@@ -139,11 +139,14 @@ test "records that are left out altogether don't make a lookup or a subtotal lea
 test "the leaks that README.md says look deliberate are still listed" {
   (body, kind) = each(
     ("if t.space: fee += 50", "running_total"),
+    ("if t.discount: fee *= 0.9", "running_total"),
+    ("if t.space: fee = 0; fee += t.fee\n  fee += tax", "running_total"),
     ("if t.space: fee = t.fee\n  else: fee += 25", "running_total"),
     ("if t.space: fee = 1\n  elif t.pet: fee += 25", "running_total"),
     ("if t.space: fee = 50\n  fee += tax", "running_total"),
     ("if not fee: fee = t.fee\n  fee += tax", "running_total"),
     ("if t.rent > top: top = t.rent; fee = t.fee", "best_so_far"),
+    ("if t.free: fee = 0\n  fee = max(fee, t.minimum)", "best_so_far"),
     ("if t.lot != lot: lot = t.lot; fee = t.fee", "previous_item"),
     ("if first: fee = t.fee; first = False", "previous_item"),
     ("if t.space: fee = t.fee; continue", "previous_item"),
