@@ -1,28 +1,5 @@
 # Notes
 
-## Open questions
-- Is filling a value forward on purpose a leak? `if row.date: date = row.date`, followed by a read
-  of `date`, has the same shape as the parking fee. It's called a likely leak, since a false alarm
-  costs less than a wrong bill. So is `if rate is None: rate = t.rate`. Spelling the fallback out,
-  as in `date = row.date or date`, makes it a remembered previous item.
-- Is a total that should have been reset a leak, as with `if t.space: fee += 50`, or a building's
-  subtotal that's never zeroed? It looks just like a plain running total, so it's listed as one, for
-  each loop that it spans.
-- Is `if t.discount: rent *= 0.9` a plain running total? It's taken for one, like compound interest,
-  so a discount that sticks to every later tenant doesn't fail the run. Calling it a leak would fail
-  scripts that add interest on some rows.
-- Is a balance that's opened by one record, changed by some and printed for all a leak?
-  `if t.is_new: balance = t.opening`, `elif t.paid: balance -= t.amount`, `print(balance)` has the
-  same shape as a parking fee with a pet fee added. It isn't a plain total, so it's called a leak.
-- Can a call such as `t.has_space()` be trusted to answer the same twice in a pass? It's trusted if
-  its name reads as a question, so one that prompts the user each time could hide a leak.
-- Does "variable" include `self.fee` or `invoice["fee"]`? It's taken to mean a plain name.
-- Should a helper's own steps be traced? They aren't, so a fee that a helper sets with `global` can
-  leak unseen, and one that it resets, or reads only for tenants with a space, gives a false alarm.
-  Tracing them would mean analyzing each helper again at each call.
-- Should a loop that uses `locals()` count as reading every variable? It counts as reading none, so a
-  leak into `letter.format(**locals())` is missed. The other choice would give false alarms.
-
 ## Rules that must always hold
 1. A variable that's assigned on every path before it's read is never reported.
 2. Every leak names the assignment, the branch that skips it next time, and the read.
@@ -33,6 +10,13 @@
 6. A script that couldn't be checked is never passed as clean, and no script is ever run.
 
 ## Other rules
+- A variable is a plain name, and not `self.fee` or `invoice["fee"]`. `locals()` reads none.
+- Filling a value forward is a leak: `if row.date: date = row.date`, followed by a read of `date`.
+  So is `if rate is None: rate = t.rate`. Spelling the fallback out, as in `date = row.date or date`,
+  makes it a remembered previous item.
+- A balance that one record opens, some change and all print is a leak.
+- A total that's never reset is a running total, for each loop that it spans. So is `rent *= 0.9`.
+- A call that reads as a question, such as `t.has_space()`, is trusted to repeat its answer in a pass.
 - A variable is reported once for each loop, and only if a later pass can read its value. A leak in
   nested loops is told for the innermost that assigns something in its condition, or else the
   innermost of all.
