@@ -88,3 +88,57 @@ test "a folder isn't clean if it, or one inside it, can't be listed" with scenar
     expect run_command("office") == CommandResult { exit_code: 2, stdout, stderr }
   })
 }
+
+test "a folder's scripts may be named in capitals, or end in .pyw" with scenarios {
+  with_scripts(() => {
+    write_file(
+      "office/RENT.PY",
+      """
+        for t in tenants:
+            if t.space:
+                fee = t.space.fee
+            bill(t, fee)
+        """,
+    )
+    write_file(
+      "office/late.pyw",
+      """
+        for t in tenants:
+            if t.space:
+                fee = t.space.fee
+            bill(t, fee)
+        """,
+    )
+    write_file("office/ok.py", "print(1)")
+    write_file("office/old.pyc", "for")
+    stdout = """
+      office/RENT.PY:3: likely leak: `fee` in the loop at line 1
+        assignment  line 3: fee = t.space.fee
+        branch      line 2: if t.space:
+        read        line 4: bill(t, fee)
+        first pass
+          line 1: `tenants` gives an item
+          line 2: `t.space` is true
+          line 3: `fee` is assigned
+        next pass
+          line 1: `tenants` gives an item
+          line 2: `t.space` is false, which skips the assignment on line 3
+          line 4: `fee` is read, and still has the first pass's value
+      office/late.pyw:3: likely leak: `fee` in the loop at line 1
+        assignment  line 3: fee = t.space.fee
+        branch      line 2: if t.space:
+        read        line 4: bill(t, fee)
+        first pass
+          line 1: `tenants` gives an item
+          line 2: `t.space` is true
+          line 3: `fee` is assigned
+        next pass
+          line 1: `tenants` gives an item
+          line 2: `t.space` is false, which skips the assignment on line 3
+          line 4: `fee` is read, and still has the first pass's value
+      Checked 3 scripts: 2 likely leaks, 0 values carried on purpose.
+
+      """
+    expect run_command("office") == CommandResult { exit_code: 1, stdout }
+  })
+}
