@@ -142,3 +142,15 @@ test "a folder's scripts may be named in capitals, or end in .pyw" with scenario
     expect run_command("office") == CommandResult { exit_code: 1, stdout }
   })
 }
+
+test "a folder's file is checked exactly if its name has a script's ending" with scenarios {
+  (ending, is_script) = each(
+    (".{each("p", "P")}{each("y", "Y")}{each("", "w", "W")}", true),
+    (each(".pyc", ".PYI", ".pyww", ".py.bak", "py", "pyw"), false),
+  )
+  with_scripts(() => {
+    write_file("office/ok.py", "")
+    write_file("office/rent{ending}", billing)
+    expect run_command("office").exit_code == if is_script { 1 } else { 0 }
+  })
+}
