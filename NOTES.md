@@ -44,7 +44,7 @@
 - `a > b` and `a <= b` may both be false, as they are for a spreadsheet's missing number.
 - A helper or a lambda that's passed to a call, as in `rows.apply(amount)`, is taken to run during it.
 - Inside a `try` or a `with suppress(...)`, anything but a name or a literal may raise.
-- A folder is searched for .py files, apart from hidden folders, site-packages and links to folders.
-  A folder with none is an error.
+- A folder is searched for names that end in .py or .pyw, in capitals or not, apart from hidden
+  folders, site-packages and links to folders. A folder with none is an error.
 - A script with more than about 120 levels of nesting is an error, since its tree can't be handed
   over from Python. Chains of `elif` or of arithmetic count as one level.

@@ -56,6 +56,11 @@ fn is_searched(folder: Str) -> Bool {
   not folder.split('/').any(name => name.starts_with(".") or name == "site-packages")
 }
 
+fn is_script(name: Str) -> Bool {
+  lower = name.lower_ascii()
+  lower.ends_with(".py") or lower.ends_with(".pyw")
+}
+
 fn Run.check_folder(edit self, folder: Path, name: Str) {
   claim @keeps_bad_news(old self)
   claim @is_incomplete
@@ -66,7 +71,7 @@ fn Run.check_folder(edit self, folder: Path, name: Str) {
     return @complain(e.unquoted())
   }
 
-  scripts = entries.filter(entry => entry.name.ends_with(".py") and entry.stat.kind is not :folder)
+  scripts = entries.filter(entry => is_script(entry.name) and entry.stat.kind is not :folder)
   if scripts.is_empty() { @complain("{name}: there are no .py files in this folder") }
   for script in scripts {
     @check_script(script.path, "{name.trim_suffix("/")}/{script.name}")
