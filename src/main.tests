@@ -154,3 +154,39 @@ test "a folder's file is checked exactly if its name has a script's ending" with
     expect run_command("office").exit_code == if is_script { 1 } else { 0 }
   })
 }
+
+test "a tenant with no spaces doesn't start an inner loop's total again" with scenarios {
+  with_scripts(() => {
+    write_file(
+      "a.py",
+      """
+        for t in tenants:
+            for i, s in enumerate(t.spaces):
+                if i == 0:
+                    fee = s.fee
+                else:
+                    fee += s.fee
+            bill(t, fee)
+        """,
+    )
+    stdout = """
+      a.py:4: likely leak: `fee` in the loop at line 1
+        assignment  line 4: fee = s.fee
+        branch      line 2: for i, s in enumerate(t.spaces):
+        read        line 7: bill(t, fee)
+        first pass
+          line 1: `tenants` gives an item
+          line 2: `enumerate(t.spaces)` gives an item
+          line 3: `i == 0` is true
+          line 4: `fee` is assigned
+        next pass
+          line 1: `tenants` gives an item
+          line 2: `enumerate(t.spaces)` has no items left, which skips the assignment on line 4
+          line 7: `fee` is read, and still has the first pass's value
+      a.py:6: running total: `fee` in the loop at line 2, read on line 6
+      Checked 1 script: 1 likely leak, 1 value carried on purpose.
+
+      """
+    expect run_command("a.py") == CommandResult { exit_code: 1, stdout }
+  })
+}
