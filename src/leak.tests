@@ -188,3 +188,29 @@ test "a fee in an earlier loop isn't a total's starting value" {
   expect kinds_in(earlier + in_loop(["if t.space: fee = 50", "fee += tax", "bill(fee)"]))
     == "fee: likely_leak"
 }
+
+test "an inner loop's first pass starts a sum, which leaks only if a read can come before that" {
+  (first, later) = each(("s.fee", "else: fee += s.fee"), ("50", "elif s.paid: fee += 25"))
+  (items, before, after, leaks) = each(
+    ("t.spaces", "pass", "bill(fee)", true),
+    ("t.spaces", "if s.free: continue", "pass", true),
+    ("t.spaces", "pass", "pass", false),
+    ("[t.car, t.van]", "pass", "bill(fee)", false),
+    ("[t.car, t.van]", "if s.free: break", "bill(fee)", true),
+  )
+  found = kinds([
+    each("if True:", "if t.active:", "for t in t.roommates:"),
+    "  for i, s in enumerate({items}):",
+    "    {before}",
+    "    if i == 0: fee = {first}",
+    "    {later}",
+    "    print(fee)",
+    "  {after}",
+  ])
+  expect found.contains("likely_leak") == leaks
+}
+
+test "a counter marks nothing once its loop has ended" {
+  expect kinds(["for i, s in enumerate(t.spaces): log(s)", "if i == 0: fee = t.fee", "bill(fee)"])
+    .starts_with("fee: likely_leak")
+}

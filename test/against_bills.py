@@ -44,6 +44,7 @@ PARTS = dict(
         "fee = 0\nfor t in tenants:\n  HANDOVER\n  if office.is_open:\n    FEE\n  BILL",  # a setting
         "fee = 0\nEARLIER\nfor t in tenants:\n  DEFAULT\n  if t.spaces: fee = 50\n  fee += 5\n  send(fee)",
         "fee = 0\nfor t in tenants:\n  for month in range(2):\n    DEFAULT\n    NOTE\n    if t.spaces: fee = 50\n    BILL",
+        "fee = 0\nfor t in tenants:\n  DEFAULT\n  COUNTED\n    TERMS\n  send(fee)",
     ],
     EARLIER=[
         "if not office.is_open: fee = 50",
@@ -90,6 +91,19 @@ PARTS = dict(
         "for n, month in enumerate(['May', 'June'], start=1):",
         "for n, month in enumerate(t.spaces, 1):",
         "for month in reversed(range(12)):",
+    ],
+    COUNTED=[
+        "for n, space in enumerate(t.spaces):",
+        "for n, space in list(enumerate(t.spaces)):",
+        "for n in range(len(t.spaces)):\n  space = t.spaces[n]",
+    ],
+    TERMS=[
+        "if n == 0: fee = space\nelse: fee += space",
+        "if n == 0: fee = 50\nelse: fee += 25",
+        "if n > 0: fee += space\nelse: fee = space",
+        "if n == 0: fee = t.rent\nfee += space",
+        "if n == 0: fee = space\nelif space > fee: fee = space",
+        "if n != 0: fee = max(fee, space)\nelse: fee = space",
     ],
     FEE=[
         "fee = 50",
