@@ -65,6 +65,7 @@ purpose for any that should belong to one record.
 | `if t.space: fee += 50` | running total | a plain total |
 | `if t.discount: fee *= 0.9` | running total | compound interest |
 | `if t.space: fee = 0; fee += t.fee`, `fee += tax` | running total | a subtotal that's started again |
+| `if i == 0: fee = 0`, `fee += s.fee`, in an inner loop with no items | running total | a subtotal that's started again |
 | `if t.space: fee = t.fee`, `else: fee += 25` | running total | a streak, where each pass adds or starts over |
 | `if t.space: fee = 1`, `elif t.pet: fee += 25` | running total | a count that starts over at 1 |
 | `if t.space: fee = 50`, `fee += tax`, with `fee = 50` above the loop | running total | a budget that's refilled |

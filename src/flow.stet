@@ -24,6 +24,8 @@ pub data Step { span: Span, action: Action, next: List<Int> = [] }
 // A loop's steps are `start..=end`. Its only edge that leads backward is from `end` to `start`.
 pub data Loop { line: Int, start: Int, end: Int }
 
+pub fn Loop.has(self, step: Int) -> Bool { @start <= step <= @end }
+
 // An inner loop is listed before the loop around it.
 pub data Flow { steps: List<Step>, loops: List<Loop> }
 

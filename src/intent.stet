@@ -1,6 +1,7 @@
 // Recognizes the ways in which people carry a value on purpose.
 import ./carry { Carried }
 import ./expressions
+import ./flow { Loop }
 import ./inputs { Inputs }
 import ./pass { Pass }
 import ./rules
@@ -214,8 +215,19 @@ pub fn Intent.unexplained_skips(self, variable: Str, assignment: Int) -> List<In
     @keepers_of_keys(skips).filter(at => @varies(assignment) and @moves_with(assignment, skips, at))
   skips.filter(
     skip => not keepers.any(at => @tests_kept(skip, at))
+      and @inner_loop_past_first(skip) is none
       and not @is_already_set_up(variable, assignment, skip)
   )
+}
+
+// The steps that a pass can't take after a branch, as long as it skips an assignment that's under
+// an inner loop's `if i == 0`. Unless the branch is in that loop, the loop begins with its first
+// pass.
+pub fn Intent.ruled_out_by(self, branch: Int, assignment: Int) -> List<Int> {
+  @pass.skips(assignment).filter(skip => {
+    @inner_loop_past_first(skip) is some(inner)
+      and not @pass.following(branch, at => at <= inner.start)[inner.end]
+  })
 }
 
 // Whether a branch skips an assignment only because that's meant to run once.
@@ -240,17 +252,33 @@ fn Intent.is_also_up_to_record(self, assignment: Int, skip: Int) -> Bool {
 // Whether a branch is the side of `if first` or `if index == 0` that every later pass takes.
 fn Intent.is_past_first_pass(self, skip: Int) -> Bool {
   :decides(:is_true(condition), answer) = @pass.steps[skip].action else return false
-  match condition.form {
-    :variable(flag) => @carried.has(flag) and @is_flipped_for_good(flag, answer, skip)
-    :comparison(operator, [left, right]) => {
-      :variable(index) = left.form else return false
-      (operator[..], answer) is ("Eq", false) | ("NotEq" | "Gt", true)
-        and right.form is :constant("0" | "1", _)
-        and @assigned.get(index) is some(assignments)
-        and assignments.all(at => @counts_passes(at))
-    }
-    else => false
+  if condition.form is :variable(flag) {
+    return @carried.has(flag) and @is_flipped_for_good(flag, answer, skip)
   }
+
+  @loop_past_first(skip)?.start == 0
+}
+
+fn Intent.inner_loop_past_first(self, skip: Int) -> Loop? {
+  counted = try @loop_past_first(skip)
+  if counted.start > 0 { counted } else { none }
+}
+
+// Given the side of `if index == 0` that later passes take, returns the loop whose passes those
+// are.
+fn Intent.loop_past_first(self, skip: Int) -> Loop? {
+  :decides(:is_true(condition), answer) = @pass.steps[skip].action else return none
+  :comparison(operator, [left, right]) = condition.form else return none
+  (:variable(index), :constant("0" | "1", _)) = (left.form, right.form) else return none
+  ("Eq", false) | ("NotEq" | "Gt", true) = (operator[..], answer) else return none
+
+  assignments = try @assigned.get(index)
+  counted = try @pass.loops_around(skip).first_where(each => assignments.any(at => each.has(at)))
+  if @counts_passes(counted, assignments.filter(at => counted.has(at))) { counted } else { none }
+}
+
+fn Intent.counts_passes(self, counted: Loop, assignments: [Int]) -> Bool {
+  assignments.all(at => @takes_index(at)) and @pass.loops_around(assignments[0])[0] == counted
 }
 
 // Whether a flag is only given the answer that takes a branch, and is given it elsewhere than
@@ -266,7 +294,7 @@ fn Intent.is_flipped_for_good(self, flag: Str, answer: Bool, branch: Int) -> Boo
 }
 
 // Whether an assignment is to `i`, and not to `t`, in `for i, t in enumerate(tenants)`.
-fn Intent.counts_passes(self, assignment: Int) -> Bool {
+fn Intent.takes_index(self, assignment: Int) -> Bool {
   fetch = @pass.steps[..assignment].find_last_where(step => step.action is :decides(:has_item, _))
     else return false
   @pass.steps[fetch..assignment].all(step => step.action is not :assigns(_, _))

@@ -141,6 +141,7 @@ test "the leaks that README.md says look deliberate are still listed" {
     ("if t.space: fee += 50", "running_total"),
     ("if t.discount: fee *= 0.9", "running_total"),
     ("if t.space: fee = 0; fee += t.fee\n  fee += tax", "running_total"),
+    ("for i, s in enumerate(t.spaces):\n   if i == 0: fee = 0\n   fee += s.fee", "running_total"),
     ("if t.space: fee = t.fee\n  else: fee += 25", "running_total"),
     ("if t.space: fee = 1\n  elif t.pet: fee += 25", "running_total"),
     ("if t.space: fee = 50\n  fee += tax", "running_total"),

@@ -61,7 +61,19 @@ fn find_from(tracer: Tracer, intent: Intent, carried: Carried, source: Int, skip
 
   for branch in clearest_first(pass, intent.unexplained_skips(variable, skipped)) {
     if not stale.has(branch) { continue }
-    onward = tracer.search.from(stale.walks_to(branch), at => pass.overwrites(at, variable))
+    ruled_out = intent.ruled_out_by(branch, skipped)
+    if not ruled_out.is_empty()
+        and not pass.following(
+          0,
+          at => pass.overwrites(at, variable) or ruled_out.has(at),
+        )[branch] {
+      continue
+    }
+
+    onward = tracer.search.from(
+      stale.walks_to(branch),
+      at => pass.overwrites(at, variable) or ruled_out.has(at),
+    )
     read = reads.first_where(at => onward.has(at)) else continue
     carry = Carry.checked(pass.steps, variable, source, onward.walks_to(read)[0].steps)
     leak = Leak { carry, skipped, branch }

@@ -5,7 +5,12 @@ import ./expressions
 import ./flow { Flow, Loop, Step }
 import ./rules
 
-pub type Pass { pub readonly steps: List<Step>, backward: Graph, before_loop: [Step] }
+pub type Pass {
+  pub readonly steps: List<Step>,
+  loops: List<Loop>,  // the inner loops, and then the pass's own
+  backward: Graph,
+  before_loop: [Step],
+}
 
 pub fn Pass.of(flow: Flow, around: Loop) -> Pass {
   var steps = copy flow.steps[around.start..=around.end]
@@ -13,11 +18,22 @@ pub fn Pass.of(flow: Flow, around: Loop) -> Pass {
     step.next = step.next.filter(to => around.start < to <= around.end).map(to => to - around.start)
   }
 
+  ended_before = flow.loops.partition_point(each => each.end < around.start)
+  ended_within = flow.loops.partition_point(each => each.end <= around.end)
+  loops = flow.loops[ended_before..ended_within].map(each => Loop {
+    ..each,
+    start: each.start - around.start,
+    end: each.end - around.start,
+  })
+
   forward = Graph.of(steps, (edges, step) => edges.add_all(step.next))
-  Pass { steps, backward: forward.reversed(), before_loop: flow.steps[..around.start] }
+  Pass { steps, loops, backward: forward.reversed(), before_loop: flow.steps[..around.start] }
 }
 
 pub fn Pass.end(self) -> Int { @steps.size - 1 }
+
+// The innermost comes first, and the pass's own comes last.
+pub fn Pass.loops_around(self, at: Int) -> List<Loop> { @loops.filter(each => each.has(at)) }
 
 // The steps that assign each variable.
 pub fn Pass.assignments(self) -> Map<Text, List<Int>> {
