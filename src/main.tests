@@ -190,3 +190,36 @@ test "a tenant with no spaces doesn't start an inner loop's total again" with sc
     expect run_command("a.py") == CommandResult { exit_code: 1, stdout }
   })
 }
+
+test "a best may be chosen by a saved condition, or by a call" with scenarios {
+  with_scripts(() => {
+    write_file(
+      "saved.py",
+      """
+        best = None
+        for t in tenants:
+            owes_more = best is None or t.owed > best.owed
+            if owes_more:
+                best = t
+            print(best.name)
+        """,
+    )
+    write_file(
+      "call.py",
+      """
+        best = None
+        for t in tenants:
+            if better(t, best):
+                best = t
+            print(best.name)
+        """,
+    )
+    stdout = """
+      saved.py:5: best-so-far: `best` in the loop at line 2, read on line 3
+      call.py:4: best-so-far: `best` in the loop at line 2, read on line 3
+      Checked 2 scripts: 0 likely leaks, 2 values carried on purpose.
+
+      """
+    expect run_command("saved.py call.py") == CommandResult { stdout }
+  })
+}
