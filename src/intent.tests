@@ -179,3 +179,58 @@ test "a call with a zero in it isn't always a zero" {
   amount = each("t.fees.pop(0)", "Money(0, 50)", "Fee()", "Money(0, t.cents)", "dict(a=0, b=t.fee)")
   expect kinds(["if t.space: fee = {amount}", "fee += tax"]) == "fee: likely_leak"
 }
+
+table Clause | code: Str {
+  unset      | "top is None"
+  beats      | "t.rent > top"
+  loses      | "not t.rent <= top"
+  ties       | "t.rent == top"
+  positive   | "top > 0"
+  parked     | "t.space"
+  called     | "better(t.rent, top)"
+  either     | "(t.space or t.rent > top)"
+  neither    | "not (t.away or t.rent < top)"
+}
+
+table Joiner | code: Str {
+  any_of     | "or"
+  all_of     | "and"
+}
+
+type Clauses = List<(Joiner, Clause)> where it.size <= 3
+
+test "a condition chooses a best just the same if it's saved" (first: Clause, rest: Clauses) {
+  condition = first.code + rest.map(((joiner, clause)) => " {joiner.code} {clause.code}").join("")
+  (test_with, body, below) = each(
+    ("", "top = t.rent; who = t", "pass"),
+    ("not ", "continue", "top = t.rent; who = t"),
+    ("", "who = t", "top = max(top, t.rent)"),
+  )
+  written = kinds(["if {test_with}({condition}): {body}", below, "print(top, who)"])
+  saved = kinds(["wins = {condition}", "if {test_with}wins: {body}", below, "print(top, who)"])
+  for best in ["top: best_so_far", "who: best_so_far"] {
+    expect saved.contains(best) == written.contains(best)
+  }
+}
+
+test "a call chooses a best only if it's given the variable and the value that replaces it" {
+  given = each("t", "t.fee", "t['fee']", "t.rent")
+  stored = each("t", "t.fee", "t['fee']", "t.fee * 2")
+  kept = each("fee", "fee.amount", "limit")
+  condition = each(
+    "better({given}, {kept})",
+    "not rules.worse({kept}, new={given})",
+    "fee is None or better({given}, {kept}, 'rent')",
+  )
+  kind = if given == stored and kept == "fee" { "best_so_far" } else { "likely_leak" }
+  expect kinds(["if {condition}: fee = {stored}", "bill(fee)"]) == "fee: {kind}"
+}
+
+test "a value that changes after the call isn't the one that the call chose" {
+  (change, kind) = each(
+    ("t = t.partner", "likely_leak"),
+    ("t.fee = 50", "likely_leak"),
+    ("t.seen = True", "best_so_far"),
+  )
+  expect kinds(["if better(t.fee, fee): {change}; fee = t.fee", "bill(fee)"]) == "fee: {kind}"
+}
