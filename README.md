@@ -34,9 +34,13 @@ move the program, keep the folder main.foreign beside it.
 | It's called a | When it looks like |
 |-|-|
 | running total | `total += rent`, even if it's sometimes started again |
-| best-so-far | `top = max(top, rent)`, or `if rent > top: top = rent` and what's saved with that |
+| best-so-far | `top = max(top, rent)`, or `if rent > top: top = rent` and what's saved with that. The condition may be kept in a variable first |
 | remembered previous item | `previous = tenant` after the read, or a value that's looked up when a key changes, or set up once |
 | likely leak | a value that its own pass uses, where another pass can skip the assignment and still read it |
+
+A call in the condition chooses a best-so-far by one rule: its arguments include both the variable
+and the very value that then replaces it. So `if better(t, best): best = t` is a best-so-far, and
+`if changed(t, fee): fee = t.fee` is a leak. The object in front of a method's dot isn't an argument.
 
 ## What it can't see
 - It follows plain names, and not `self.fee` or `invoice["fee"]`.
@@ -71,6 +75,7 @@ purpose for any that should belong to one record.
 | `if t.space: fee = 50`, `fee += tax`, with `fee = 50` above the loop | running total | a budget that's refilled |
 | `if not fee: fee = t.fee`, `fee += tax` | running total | an opening balance |
 | `if t.rent > top: top = t.rent; fee = t.fee` | best-so-far | the top tenant's fee |
+| `if differs(t.fee, fee): fee = t.fee` | best-so-far | a call that picks the better of two |
 | `if t.free: fee = 0`, `fee = max(fee, t.minimum)` | best-so-far | a highest that's started again |
 | `if t.lot != lot: lot = t.lot; fee = t.fee` | remembered previous item | one fee for each lot |
 | `if first: fee = t.fee; first = False` | remembered previous item | setup for the first record |

@@ -1,5 +1,5 @@
 // What can be told about an expression just by looking at it.
-import ./syntax { Expr }
+import ./syntax { Expr, Span }
 
 // The expressions directly inside this one.
 pub fn parts(expr: Expr) -> List<read Expr> {
@@ -206,4 +206,20 @@ pub fn operation_key(operator: Str, operands: [Text]) -> Text {
 
 pub fn is_ordering(operator: Str) -> Bool {
   operator.starts_with("Lt") or operator.starts_with("Gt")
+}
+
+pub fn without_negation(expr: Expr) -> read Expr {
+  if expr.form is :negation(operand) { without_negation(operand) } else { expr }
+}
+
+// The simple tests that can be a condition's last when it has this answer, and their own answers.
+// `a or b` can be true after either, but is only false after `b`.
+pub fn last_tests(condition: Expr, answer: Bool) -> List<(Span, Bool)> {
+  match (condition.form, answer) {
+    (:negation(operand), _) => last_tests(operand, not answer)
+    (:any_of(operands), true) | (:all_of(operands), false) =>
+      operands.flat_map(operand => last_tests(operand, answer))
+    (:any_of([.., last]), false) | (:all_of([.., last]), true) => last_tests(last, answer)
+    else => [(condition.span, answer)]
+  }
 }

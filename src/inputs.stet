@@ -87,10 +87,31 @@ pub fn Inputs.resolve(self, pass: Pass, at: Int) -> read Expr {
     result == value
   }
 
-  expr = expression_of(pass.steps[at]) else panic("only an assignment or a test is resolved")
-  if expr.form is :variable(_) and @feeders[at] is [only] and only < at {
-    @resolve(pass, only)
-  } else {
-    expr
+  expression_of(pass.steps[@origin(pass, at)])
+    else panic("only an assignment or a test is resolved")
+}
+
+// The step that has that expression.
+pub fn Inputs.origin(self, pass: Pass, at: Int) -> Int {
+  claim if pass.steps[at].action is :assigns(_, value) and value.form is not :variable(_) {
+    result == at
   }
+
+  is_name = expression_of(pass.steps[at]) is some(expr) and expr.form is :variable(_)
+  if is_name and @feeders[at] is [only] and only < at { @origin(pass, only) } else { at }
+}
+
+// A branch, or if it tests a saved `and` or `or`, the branches in that which give it its answer.
+pub fn Inputs.deciders(self, pass: Pass, branch: Int) -> List<Int> {
+  :decides(:is_true(_), answer) = pass.steps[branch].action else return [branch]
+  saved = @resolve(pass, branch)
+  if expressions.without_negation(saved).form is not :all_of(_) | :any_of(_) { return [branch] }
+
+  found = expressions.last_tests(saved, answer).filter_map(((span, side)) => {
+    pass.steps[..branch].find_last_where(
+      step => step.span == span and step.action is :decides(:is_true(_), taken) and taken == side
+    )
+  })
+
+  if found.is_empty() { [branch] } else { found.flat_map(at => @deciders(pass, at)) }
 }

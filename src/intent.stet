@@ -6,6 +6,7 @@ import ./inputs { Inputs }
 import ./pass { Pass }
 import ./rules
 import ./search { Search, Walk }
+import ./syntax { Expr }
 import ./updates
 import ./verdict { Role }
 
@@ -100,12 +101,17 @@ fn Intent.building_role(self, variable: Str, assignment: Int) -> Role? {
   // A constant, such as `is_record = True`, says something about this pass, whatever it's under.
   if not @varies(assignment) { return none }
 
-  skips = @pass.skips(assignment)
+  skips = @deciding_skips(assignment)
   for skip in reverse skips {
     if @keepers_of_best(skip).any(at => @moves_with(assignment, skips, at)) { return :keeps_best }
   }
 
   none
+}
+
+// The branches that would skip an assignment if each saved condition were written in its `if`.
+fn Intent.deciding_skips(self, assignment: Int) -> List<Int> {
+  @pass.skips(assignment).flat_map(skip => @inputs.deciders(@pass, skip))
 }
 
 // Flags the steps at which the variable may still include an earlier pass's value. After
@@ -302,29 +308,52 @@ fn Intent.takes_index(self, assignment: Int) -> Bool {
       .any(name => name is "enumerate" | "range")
 }
 
-// A comparison between an earlier pass's value and something from this pass, and how it came out.
-data Comparison { operator: Text, answer: Bool, carried: List<Text> }
-
-fn Intent.comparison(self, at: Int) -> Comparison? {
-  :decides(:is_true(_), answer) = @pass.steps[at].action else return none
-  :comparison(operator, _) = @inputs.resolve(@pass, at).form else return none
-  if @behind[at].size < 2 { return none }
-  carried = @behind[at].keys()
-    .filter(name => @carried.has(name) and @inputs.old_read_behind(@pass, at, name) is not none)
-  Comparison { operator, answer, carried }
+// The variables whose value from an earlier pass a test weighs against something from this pass.
+fn Intent.weighed_by(self, branch: Int) -> List<Text> {
+  if @behind[@inputs.origin(@pass, branch)].size < 2 { return [] }
+  @behind[branch].keys()
+    .filter(name => @carried.has(name) and @inputs.old_read_behind(@pass, branch, name) is not none)
 }
 
 // Given a branch on which a record fails to beat the best so far, returns the assignments that keep
 // that best. For any other branch, there are none.
 fn Intent.keepers_of_best(self, skip: Int) -> List<Int> {
-  comparison = @comparison(skip) else return []
-  if not expressions.is_ordering(comparison.operator) { return [] }
-  comparison.carried.flat_map(best => {
-    @assigned[best].filter(at => if @is_update(best, at) {
-      @update_role(best, at) == :keeps_best
-    } else {
-      @varies(at) and @pass.skips(at).has(skip)
-    })
+  if @pass.steps[skip].action is not :decides(:is_true(_), _) { return [] }
+  match expressions.without_negation(@inputs.resolve(@pass, skip)).form {
+    :comparison(operator, _) if expressions.is_ordering(operator) => @weighed_by(skip)
+      .flat_map(best => {
+        @assigned[best].filter(at => if @is_update(best, at) {
+          @update_role(best, at) == :keeps_best
+        } else {
+          @is_chosen_at(skip, at)
+        })
+      })
+    :call(_, arguments, _) => @weighed_by(skip)
+      .flat_map(best => @assigned[best].filter(at => @stores_rival(arguments, at)))
+      .filter(at => @is_chosen_at(skip, at))
+    else => []
+  }
+}
+
+fn Intent.is_chosen_at(self, skip: Int, assignment: Int) -> Bool {
+  @varies(assignment) and @deciding_skips(assignment).has(skip)
+}
+
+// Whether a call such as `better(t, best)` is given both an assignment's variable and its value.
+fn Intent.stores_rival(self, arguments: [Expr], assignment: Int) -> Bool {
+  :assigns(best, value) = @pass.steps[assignment].action else return false
+  key = expressions.stable_key(value) else return false
+  given =
+    arguments.first_where(each => each.form is :variable(name) and name == best) else return false
+  if not arguments.any(each => expressions.stable_key(each) == key) { return false }
+
+  called =
+    @pass.steps[..assignment].find_last_where(step => step.span == given.span) else return false
+  names = expressions.dotted_names(value)
+  not @pass.steps[called..assignment].any(step => match step.action {
+    :assigns(name, _) => names.has(name)
+    :changes(name, _) => names.has(name) and value.form is not :variable(_)
+    else => false
   })
 }
 
@@ -335,12 +364,12 @@ fn Intent.keepers_of_keys(self, skips: [Int]) -> List<Int> {
 }
 
 fn Intent.unchanged_keys(self, skip: Int) -> List<Text> {
-  comparison = @comparison(skip) else return []
-  ("Eq" | "Is", true) | ("NotEq" | "IsNot", false) =
-    (comparison.operator[..], comparison.answer) else return []
+  :decides(:is_true(_), answer) = @pass.steps[skip].action else return []
+  :comparison(operator, _) = @inputs.resolve(@pass, skip).form else return []
+  ("Eq" | "Is", true) | ("NotEq" | "IsNot", false) = (operator[..], answer) else return []
 
   // A key is compared and then replaced. A rate that's looked up and then compared is no key.
-  comparison.carried.filter(key => {
+  @weighed_by(skip).filter(key => {
     @inputs.old_read_behind(@pass, skip, key) is some(read) and @assigned[key].any(at => at > read)
   })
 }
@@ -349,7 +378,7 @@ fn Intent.unchanged_keys(self, skip: Int) -> List<Text> {
 // further condition of its own can still leak, and so can `usage = t.value - last`, which is only
 // true of this record.
 fn Intent.moves_with(self, assignment: Int, skips: [Int], keeper: Int) -> Bool {
-  shared = @pass.skips(keeper)
+  shared = @pass.skips(keeper).flat_map(skip => [skip] + @inputs.deciders(@pass, skip))
   skips.all(skip => shared.has(skip) or @tests_kept(skip, keeper))
     and not @inputs.is_measured_from(@pass, assignment, @kept_by(keeper))
 }

@@ -147,6 +147,7 @@ test "the leaks that README.md says look deliberate are still listed" {
     ("if t.space: fee = 50\n  fee += tax", "running_total"),
     ("if not fee: fee = t.fee\n  fee += tax", "running_total"),
     ("if t.rent > top: top = t.rent; fee = t.fee", "best_so_far"),
+    ("if differs(t.fee, fee): fee = t.fee", "best_so_far"),
     ("if t.free: fee = 0\n  fee = max(fee, t.minimum)", "best_so_far"),
     ("if t.lot != lot: lot = t.lot; fee = t.fee", "previous_item"),
     ("if first: fee = t.fee; first = False", "previous_item"),

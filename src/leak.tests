@@ -214,3 +214,7 @@ test "a counter marks nothing once its loop has ended" {
   expect kinds(["for i, s in enumerate(t.spaces): log(s)", "if i == 0: fee = t.fee", "bill(fee)"])
     .starts_with("fee: likely_leak")
 }
+
+test "a saved comparison with a fixed limit chooses no best" {
+  expect kinds(["is_low = fee < 5", "if is_low: fee = t.fee", "bill(fee)"]) == "fee: likely_leak"
+}
