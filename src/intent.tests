@@ -235,3 +235,9 @@ test "a value that changes after the call isn't the one that the call chose" {
   )
   expect kinds(["if better(t.fee, fee): {change}; fee = t.fee", "bill(fee)"]) == "fee: {kind}"
 }
+
+test "a while loop's counter marks its first pass" {
+  expect kinds_in(
+    "while i < len(rows):\n if i == 0: header = rows[i]\n save(header, rows[i])\n i += 1"
+  ) == "header: previous_item, i: running_total"
+}
