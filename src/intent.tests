@@ -241,3 +241,48 @@ test "a while loop's counter marks its first pass" {
     "while i < len(rows):\n if i == 0: header = rows[i]\n save(header, rows[i])\n i += 1"
   ) == "header: previous_item, i: running_total"
 }
+
+// What `fee` is called by each loop of a script.
+fn fee_kinds(source: Str) -> List<Text> {
+  kinds_in(source).split_text(", ").filter(each => each.starts_with("fee")).map(each => "{each}")
+}
+
+test "a while loop that counts its passes is judged as one over a range is" {
+  body = each(
+    "if i == 0: fee = t.fee",
+    "if i == 0: fee = 50",
+    "if i != 0: fee += t.fee\n  else: fee = t.fee",
+    "if i == 0 and t.space: fee = t.fee",
+    "if t.space or i == 0: fee = t.fee",
+    "if t.lot != lot or i == 0: lot = t.lot; fee = t.fee",
+    "if fee is None or i == 0: fee = t.fee",
+    "if i == 2: fee = t.fee",
+  )
+  (above, below) = each(("if True:", "pass"), ("for b in buildings:", "bill(fee)"))
+  pass = "  t = read()\n  {body}\n  print(fee)\n"
+  count = each("i += 1", "i = 1 + i", "i += 2", "if t.late: i += 1\n  else: i += 2")
+  expect fee_kinds("{above}\n i = 0\n while i < n:\n{pass}  {count}\n {below}")
+    == fee_kinds("{above}\n for i in range(n):\n{pass} {below}")
+}
+
+test "a counter marks no first pass unless it goes up on every one" {
+  count = each(
+    "if t.late: i += 1",
+    "if t.away: continue\n i += 1",
+    "for s in t.spaces: i += 1",
+    "i += t.cars",
+    "i += 0",
+    "i -= 1",
+    "i = (i + 1) % 2",
+    "i += 1\n if t.is_last: i = 0",
+  )
+  expect fee_kinds("while t := read():\n if i == 0: fee = t.fee\n bill(fee)\n {count}")
+    == ["fee: likely_leak"]
+}
+
+test "a counter doesn't excuse what a record that's fetched with it sets too" {
+  (above, below) = each(("t = rows[i]", "pass"), ("pass", "t = read()"))
+  expect fee_kinds(
+    "while t:\n {above}\n if t.space or i == 0: fee = t.fee\n bill(fee)\n i += 1\n {below}"
+  ) == ["fee: likely_leak"]
+}
