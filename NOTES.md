@@ -23,8 +23,10 @@
 - If a leak's value was made by another assignment than the skipped one, a `value from` line names it.
 - A variable that's always put back to its starting value before the next pass isn't reported.
   That's its last assignment above the loop, if every path to the loop makes it.
-- `if i == 0` marks the first pass only of the loop that counts `i`. A sum that an inner loop starts
-  there is a leak in the outer loop, if it's read after the inner one had no items.
+- `if i == 0` marks the first pass of the loop that counts `i`: by `range`, by `enumerate`, or by
+  adding a fixed number to it on every pass and changing it in no other way.
+- A sum that an inner loop starts on its first pass is a leak in the outer loop, if it's read after
+  the inner one had no items.
 - A value that its own pass never reads, such as a heading that's kept for the rows below it, is a
   remembered previous item.
 - A value that's worked out from the old best or key, as `usage = r.value - prev` is, belongs to its

@@ -244,15 +244,28 @@ fn Intent.is_already_set_up(self, variable: Str, assignment: Int, skip: Int) -> 
   // gives everyone the first tenant's rate.
   tests_only_itself = @behind[skip].size == 1 and @behind[skip].has(variable)
   is_lazy = tests_only_itself and (not @varies(assignment) or @assigned[variable].size > 1)
-  (is_for_first_record or is_lazy) and not @is_also_up_to_record(assignment, skip)
+  (is_for_first_record or is_lazy) and not @is_also_up_to_record(variable, assignment, skip)
 }
 
 // Whether a record can cause an assignment by itself, as in `if t.space or first`.
-fn Intent.is_also_up_to_record(self, assignment: Int, skip: Int) -> Bool {
+fn Intent.is_also_up_to_record(self, variable: Str, assignment: Int, skip: Int) -> Bool {
+  // A while loop's own counter can be behind any test, as it is behind `rows[i].space`.
+  if @loop_past_first(skip) is not none and @behind[skip].any(name => @carried.has(name)) {
+    return @pass.following(0, at => @is_due(variable, at, @behind[skip]))[assignment]
+  }
+
   @pass.following(0, at => {
     @pass.steps[at].action is :decides(_, _)
       and @behind[at].any(name => @carried.has(name) or @behind[skip].has(name))
   })[assignment]
+}
+
+// Whether a branch is the side that's taken on the first pass, for a new key or for no value yet.
+fn Intent.is_due(self, variable: Str, branch: Int, counters: Set<Text>) -> Bool {
+  other = @pass.other_side(branch) else return false
+  @is_past_first_pass(other)
+    or @unchanged_keys(other).any(key => not counters.has(key))
+    or @pass.finds_empty(branch, variable)
 }
 
 // Whether a branch is the side of `if first` or `if index == 0` that every later pass takes.
@@ -284,7 +297,16 @@ fn Intent.loop_past_first(self, skip: Int) -> Loop? {
 }
 
 fn Intent.counts_passes(self, counted: Loop, assignments: [Int]) -> Bool {
-  assignments.all(at => @takes_index(at)) and @pass.loops_around(assignments[0])[0] == counted
+  if assignments.all(at => @takes_index(at)) {
+    return @pass.loops_around(assignments[0])[0] == counted
+  }
+
+  is_uncounted = @pass.following(counted.start, at => assignments.has(at) or not counted.has(at))
+  assignments.all(at => @counts_up(at)) and not is_uncounted[counted.end]
+}
+
+fn Intent.counts_up(self, assignment: Int) -> Bool {
+  @pass.steps[assignment].action is :assigns(counter, value) and updates.goes_up(value, counter)
 }
 
 // Whether a flag is only given the answer that takes a branch, and is given it elsewhere than

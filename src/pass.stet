@@ -63,6 +63,12 @@ pub fn Pass.overwrites(self, at: Int, variable: Str) -> Bool {
   @steps[at].action is :assigns(name, _) | :deletes(name) and name == variable
 }
 
+// The builder adds a branch's two sides one after the other.
+pub fn Pass.other_side(self, branch: Int) -> Int? {
+  :decides(_, answer) = @steps[branch].action else return none
+  if answer { branch - 1 } else { branch + 1 }
+}
+
 // Whether a step assigns a literal such as 0, None or [].
 pub fn Pass.assigns_empty(self, at: Int) -> Bool {
   @steps[at].action is :assigns(_, value) and expressions.fixed_truth(value) == false

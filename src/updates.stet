@@ -13,6 +13,14 @@ pub fn role(value: Expr, variable: Str) -> Role {
 
 fn mentions(expr: Expr, variable: Str) -> Bool { expressions.dotted_names(expr).has(variable) }
 
+// Whether it adds a fixed number above zero, as `i + 1` does.
+pub fn goes_up(value: Expr, variable: Str) -> Bool {
+  :operation("Add", [one, other]) = value.form else return false
+  (:variable(name), :constant(step, _)) | (:constant(step, _), :variable(name)) =
+    (one.form, other.form) else return false
+  name == variable and step.to_int() is some(amount) and amount > 0
+}
+
 fn is_extreme(function: Expr) -> Bool {
   function.form is :variable(name) | :attribute(_, name)
     and name is "max" | "min" | "maximum" | "minimum"
