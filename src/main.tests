@@ -223,3 +223,39 @@ test "a best may be chosen by a saved condition, or by a call" with scenarios {
     expect run_command("saved.py call.py") == CommandResult { stdout }
   })
 }
+
+test "a while loop's counter and a flag that's compared with True aren't leaks" with scenarios {
+  with_scripts(() => {
+    write_file(
+      "header.py",
+      """
+        i = 0
+        while i < len(rows):
+            if i == 0:
+                header = rows[i]
+            save(header, rows[i])
+            i += 1
+        """,
+    )
+    write_file(
+      "found.py",
+      """
+        for t in tenants:
+            found = False
+            for s in spaces:
+                if s.tenant == t.id:
+                    fee = s.fee
+                    found = True
+            if found == True:
+                bill(t, fee)
+        """,
+    )
+    stdout = """
+      header.py:4: remembered previous item: `header` in the loop at line 2, read on line 5
+      header.py:6: running total: `i` in the loop at line 2, read on line 2
+      Checked 2 scripts: 0 likely leaks, 2 values carried on purpose.
+
+      """
+    expect run_command("header.py found.py") == CommandResult { stdout }
+  })
+}
