@@ -119,3 +119,39 @@ test "a test for a missing value keeps its answer" {
   (between, expected) = each(("log(t)", ""), ("t.space = t.fee = 1", "fee"))
   expect carried(["if {condition}: fee = t.fee", between, "if {condition}: bill(fee)"]) == expected
 }
+
+table FlagTest | code: Str            | meaning: Str {
+  equals       | "found == True"      | "found"
+  same         | "found is True"      | "found"
+  reversed     | "True == found"      | "found"
+  differs      | "found != False"     | "found"
+  is_other     | "found is not False" | "found"
+  not_equals   | "found != True"      | "not found"
+  not_same     | "found is not True"  | "not found"
+  equals_false | "found == False"     | "not found"
+  same_false   | "found is False"     | "not found"
+}
+
+test "a flag that's compared with True or False means what the bare flag does" {
+  flag = each(FlagTest.all)
+  body = each(
+    "found = False\n if t.space: fee = t.fee; found = True\n if #: bill(fee)",
+    "found = True\n if t.space: found, fee = False, t.fee\n if #: bill(fee)",
+    "if found: fee = t.fee\n if #: bill(fee)\n if t.late: found = False",
+    "if #: fee = t.fee; found = False\n bill(fee)",
+    "if #: fee = t.fee; found = True\n bill(fee)",
+    "if t.late: found = True\n if #: break",
+  )
+  script = "found = True\nfor t in tenants:\n {body}"
+  expect kinds_in(script.replace("#", flag.code)) == kinds_in(script.replace("#", flag.meaning))
+}
+
+test "a variable that's given anything else is no flag" {
+  other = each("2", "'yes'", "t.cars")
+  expect carried([
+    "found = True",
+    "if t.car: found = {other}",
+    "if found == True: fee = t.fee",
+    "if found: bill(fee)",
+  ]) == "fee"
+}

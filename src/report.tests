@@ -110,3 +110,14 @@ test "the assignment that's named is the skipped one, even if the value came fro
 
 expect excerpt("f(a,\n\t  '\x1b')") == "f(a, '\u{fffd}')"
 expect excerpt("a" + "é".repeat(60)) == "a" + "é".repeat(49) + "..."
+
+test "a flag's comparison is told as it's written" {
+  expect passes(["free = False", "if t.a: free = True", "if free == False: fee = 1", "bill(fee)"])
+    == [
+      "line 4: `free == False` is true",
+      "line 4: `fee` is assigned",
+      "next pass",
+      "line 4: `free == False` is false, which skips the assignment on line 4",
+      "line 5: {stale}",
+    ]
+}
