@@ -45,6 +45,9 @@
   in both passes. It isn't one if the loop passes on or takes items from something in it, or changes
   any part of an object that it names, since `self.reader.advance()` may change `self.row`. Nor is
   it one if it names something that's imported, or that another function uses.
+- For a flag that's only given True or False, `found == True`, `found is True` and `found != False`
+  mean `found`, and their opposites mean `not found`. That goes by what the loop's own function, or
+  the script's top level, assigns.
 - `a > b` and `a <= b` may both be false, as they are for a spreadsheet's missing number.
 - A helper or a lambda that's passed to a call, as in `rows.apply(amount)`, is taken to run during it.
 - Inside a `try` or a `with suppress(...)`, anything but a name or a literal may raise.

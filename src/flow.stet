@@ -1,5 +1,6 @@
 // Turns a scope into a graph of its reads, assignments and branches, in the order that they run.
 import ./expressions
+import ./flags
 import ./syntax { Arm, Expr, Handler, Jump, LoopBlocks, Span, Statement }
 
 pub type Action =
@@ -19,7 +20,12 @@ pub type Question =
   | raises
   | is_caught(condition: Expr)
 
-pub data Step { span: Span, action: Action, next: List<Int> = [] }
+pub data Step {
+  span: Span,
+  action: Action,
+  next: List<Int> = [],
+  is_negated: Bool = false,  // The span asks the opposite of the action, as `found == False` does.
+}
 
 // A loop's steps are `start..=end`. Its only edge that leads backward is from `end` to `start`.
 pub data Loop { line: Int, start: Int, end: Int }
@@ -32,6 +38,7 @@ pub data Flow { steps: List<Step>, loops: List<Loop> }
 pub fn Flow.of(scope: [Statement]) -> Flow {
   var builder = Builder {}
   builder.block(scope)
+  flags.simplify_tests(edit builder.steps)
   Flow { steps: builder.steps, loops: builder.loops }
 }
 

@@ -66,7 +66,7 @@ pub fn Pass.overwrites(self, at: Int, variable: Str) -> Bool {
 // The builder adds a branch's two sides one after the other.
 pub fn Pass.other_side(self, branch: Int) -> Int? {
   :decides(_, answer) = @steps[branch].action else return none
-  if answer { branch - 1 } else { branch + 1 }
+  if answer != @steps[branch].is_negated { branch - 1 } else { branch + 1 }
 }
 
 // Whether a step assigns a literal such as 0, None or [].

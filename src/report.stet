@@ -44,8 +44,7 @@ fn explain(source: Str, finding: Finding, story: Story) -> Text {
 fn event(source: Str, step: Step) -> Text {
   happening: Text = match step.action {
     :assigns(name, _) => "`{name}` is assigned"
-    :decides(question, answer) =>
-      "`{excerpt(source[step.span.start..step.span.end])}` {outcome(question, answer)}"
+    :decides(question, answer) => "`{excerpt(source[step.span.start..step.span.end])}` {outcome(question, answer != step.is_negated)}"
     else => panic("a story has only assignments and branches")
   }
 
