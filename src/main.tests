@@ -259,3 +259,26 @@ test "a while loop's counter and a flag that's compared with True aren't leaks" 
     expect run_command("header.py found.py") == CommandResult { stdout }
   })
 }
+
+test "a balance that's handed from closing to opening is a total under both names" with scenarios {
+  with_scripts(() => {
+    write_file(
+      "a.py",
+      """
+        opening = closing = 0
+        for m in months:
+            if m.entries:
+                closing = opening + m.charges - m.payments
+            print(m, opening, closing)
+            opening = closing
+        """,
+    )
+    stdout = """
+      a.py:4: running total: `closing` in the loop at line 2, read on line 5
+      a.py:6: running total: `opening` in the loop at line 2, read on line 4
+      Checked 1 script: 0 likely leaks, 2 values carried on purpose.
+
+      """
+    expect run_command("a.py") == CommandResult { stdout }
+  })
+}
