@@ -34,3 +34,39 @@ test "a fallback to the old value that's spelled out is deliberate" {
   update = each("t.date or date", "t.date if t.date else date", "t.get('date', date)")
   expect kinds(["date = {update}", "print(date)"]) == "date: previous_item"
 }
+
+test "a balance that's handed on by a plain copy is a total, however it's built on" {
+  sum = each(
+    "closing = opening + t.due",
+    "closing = round(opening * 1.01, 2)",
+    "owed = opening + t.due; closing = owed - t.paid",
+    "closing = opening + t.due; closing -= t.paid",
+    "closing = opening; closing += t.due",
+  )
+  other = each("", "\n  elif t.paid: closing = opening - t.paid")
+  restart = each("pass", "if t.is_first: opening = closing = 0")
+  handing = each("opening = closing", "last, opening = None, closing")
+  expect kinds([restart, "if t.entries: {sum}{other}", "print(opening, closing)", handing])
+    == "closing: running_total, opening: running_total"
+  expect kinds([
+    restart,
+    "if t.entries: {sum}; {handing}{other}",
+    "print(opening, closing)",
+    handing,
+  ]) == "closing: running_total, opening: running_total"
+}
+
+test "an amount still leaks unless it's built on, and always handed on as it is" {
+  (sum, handing) = each(
+    ("closing = t.due", "opening = closing"),
+    ("closing = rates[opening]", "opening = closing"),
+    ("opening = t.opening; closing = opening + t.due", "opening = closing"),
+    ("closing = opening + t.due\n  elif t.space: closing = t.fee", "opening = closing"),
+    ("closing = opening + t.due", "opening = closing / 2"),
+    ("closing = opening + t.due", "opening = t.balance"),
+    ("closing = opening + t.due", "if t.is_checked: opening = closing"),
+    ("closing = opening + t.due", "opening = closing\n  if t.is_last: opening = 0"),
+  )
+  expect kinds(["if t.entries: {sum}", "print(opening, closing)", handing])
+    .starts_with("closing: likely_leak")
+}
