@@ -16,6 +16,9 @@
   makes it a remembered previous item.
 - A balance that one record opens, some change and all print is a leak.
 - A total that's never reset is a running total, for each loop that it spans. So is `rent *= 0.9`.
+- A balance that's handed from `closing` to `opening` by a plain copy, and built on again, is a running
+  total under both names, even if a pass skips the sum. Each sum has to be handed on in its own pass,
+  and whatever else sets `opening` has to set `closing` too.
 - A call that reads as a question, such as `t.has_space()`, is trusted to repeat its answer in a pass.
 - A variable is reported once for each loop, and only if a later pass can read its value. A leak in
   nested loops is told for the innermost that assigns something in its condition, or else the

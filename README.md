@@ -33,7 +33,7 @@ move the program, keep the folder main.foreign beside it.
 
 | It's called a | When it looks like |
 |-|-|
-| running total | `total += rent`, even if it's sometimes started again |
+| running total | `total += rent`, even if it's sometimes started again, or `closing = opening + rent` with `opening = closing` |
 | best-so-far | `top = max(top, rent)`, or `if rent > top: top = rent` and what's saved with that. The condition may be kept in a variable first |
 | remembered previous item | `previous = tenant` after the read, or a value that's looked up when a key changes, or set up once |
 | likely leak | a value that its own pass uses, where another pass can skip the assignment and still read it |

@@ -20,6 +20,9 @@ pub type Intent {
   // For each step, the loop's own variables that its expression is made from.
   behind: List<Set<Text>>,
 
+  // The sums and copies of each balance that's kept under two names.
+  balances: Set<Int> = Set(),
+
   // For each total and best-so-far, the steps that build it up.
   builders: Map<Text, List<Int>> = Map(),
 }
@@ -45,6 +48,7 @@ pub fn Intent.of(search: Search, carried: [Carried]) -> Intent {
   behind =
     List.filled_by(pass.steps.size, at => inputs.behind(at).filter(name => assigned.has(name)))
   var intent = Intent { pass, search, inputs, assigned, behind, carried: Set.of(variables) }
+  intent.balances = Set.of(variables.flat_map(opening => intent.balance_handed_to(opening)))
 
   for each in carried {
     for at, holds_old_value in intent.holding_old_value(each.variable) {
@@ -96,6 +100,7 @@ fn Intent.building_role(self, variable: Str, assignment: Int) -> Role? {
   claim if rules.adds_to(@pass.steps[assignment], variable) { result is not none }
   claim if rules.builds_up(@pass.steps, assignment, variable) { result == :adds }
 
+  if @balances.has(assignment) { return :adds }
   if @is_update(variable, assignment) { return @update_role(variable, assignment) }
 
   // A constant, such as `is_record = True`, says something about this pass, whatever it's under.
@@ -150,6 +155,34 @@ fn Intent.builds_on(self, variable: Str, at: Int, holds_old_value: Bool) -> Bool
     :changes(name, is_addition) => name == variable and is_addition and holds_old_value
     else => false
   }
+}
+
+// If a variable carries a balance, returns steps such as `closing = opening + rent` and
+// `opening = closing`.
+fn Intent.balance_handed_to(self, opening: Str) -> List<Int> {
+  [closing, ..] = @assigned[opening].filter_map(at => @copied_by(at)) else return []
+  closings = @assigned.get(closing) else return []
+  copies = @assigned[opening].filter(at => @copied_by(at) == closing)
+  sums = closings.filter(sum => {
+    @inputs.old_read_behind(@pass, sum, opening) is not none
+      and copies.any(at => @holding_value(closing, sum)[at])
+  })
+
+  is_built_on = sums.any(at => updates.adds_onto(@inputs.resolve(@pass, at), opening))
+
+  // A pass that skips the sum is only right if both names have the same amount as it begins.
+  stay_in_step = is_built_on
+    and sums.all(sum => not @pass.following(sum, at => copies.has(at))[@pass.end()])
+    and @assigned[opening].all(
+      at => copies.has(at)
+        or closings.any(other => not sums.has(other) and @pass.skips(other) == @pass.skips(at))
+    )
+  if stay_in_step { sums + copies } else { [] }
+}
+
+fn Intent.copied_by(self, assignment: Int) -> Text? {
+  :assigns(copy_name, value) = @pass.steps[assignment].action else return none
+  if value.form is :variable(name) and name != copy_name { name } else { none }
 }
 
 // Whether something that's added to the variable can last to the end of the pass.

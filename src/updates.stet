@@ -13,6 +13,10 @@ pub fn role(value: Expr, variable: Str) -> Role {
 
 fn mentions(expr: Expr, variable: Str) -> Bool { expressions.dotted_names(expr).has(variable) }
 
+pub fn adds_onto(value: Expr, variable: Str) -> Bool {
+  role(value, variable) is :adds and not only_tidies(value, variable)
+}
+
 // Whether it adds a fixed number above zero, as `i + 1` does.
 pub fn goes_up(value: Expr, variable: Str) -> Bool {
   :operation("Add", [one, other]) = value.form else return false

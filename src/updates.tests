@@ -70,3 +70,8 @@ test "an amount still leaks unless it's built on, and always handed on as it is"
   expect kinds(["if t.entries: {sum}", "print(opening, closing)", handing])
     .starts_with("closing: likely_leak")
 }
+
+test "a sum that's replaced before the copy builds no balance" {
+  expect kinds(["now = t.meter - last", "print(now)", "now = t.meter", "last = now"])
+    == "last: previous_item"
+}
