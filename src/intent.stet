@@ -400,7 +400,10 @@ fn Intent.stores_rival(self, arguments: [Expr], assignment: Int) -> Bool {
   key = expressions.stable_key(value) else return false
   given =
     arguments.first_where(each => each.form is :variable(name) and name == best) else return false
-  if not arguments.any(each => expressions.stable_key(each) == key) { return false }
+  if @is_update(best, assignment)
+      or not arguments.any(each => expressions.stable_key(each) == key) {
+    return false
+  }
 
   called =
     @pass.steps[..assignment].find_last_where(step => step.span == given.span) else return false

@@ -218,3 +218,8 @@ test "a counter marks nothing once its loop has ended" {
 test "a saved comparison with a fixed limit chooses no best" {
   expect kinds(["is_low = fee < 5", "if is_low: fee = t.fee", "bill(fee)"]) == "fee: likely_leak"
 }
+
+test "a call that checks a total's next amount chooses no best" {
+  expect kinds(["if fits(total, total + t.rent): total += t.rent; fee = t.fee", "bill(fee)"])
+    == "fee: likely_leak, total: running_total"
+}
