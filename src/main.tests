@@ -282,3 +282,115 @@ test "a balance that's handed from closing to opening is a total under both name
     expect run_command("a.py") == CommandResult { stdout }
   })
 }
+
+test "a fee that a helper sets with global can leak" with scenarios {
+  with_scripts(() => {
+    write_file(
+      "a.py",
+      """
+        fee = 0
+        def look(t):
+            global fee
+            if t.space:
+                fee = t.space.fee
+        for t in tenants:
+            look(t)
+            bill(t, fee)
+        """,
+    )
+    stdout = """
+      a.py:5: likely leak: `fee` in the loop at line 6
+        assignment  line 5: fee = t.space.fee
+        branch      line 4: if t.space:
+        read        line 8: bill(t, fee)
+        first pass
+          line 6: `tenants` gives an item
+          line 4: `t.space` is true
+          line 5: `fee` is assigned
+        next pass
+          line 6: `tenants` gives an item
+          line 4: `t.space` is false, which skips the assignment on line 5
+          line 8: `fee` is read, and still has the first pass's value
+      Checked 1 script: 1 likely leak, 0 values carried on purpose.
+
+      """
+    expect run_command("a.py") == CommandResult { exit_code: 1, stdout }
+  })
+}
+
+test "a leak and a total may be wholly in a helper, with nonlocal" with scenarios {
+  with_scripts(() => {
+    write_file(
+      "a.py",
+      """
+        def run(tenants):
+            fee = total = 0
+            def process(tenant):
+                nonlocal fee, total
+                if tenant.space:
+                    fee = tenant.space.fee
+                total += tenant.rent
+                bill(tenant, fee)
+            for t in tenants:
+                process(t)
+        """,
+    )
+    stdout = """
+      a.py:6: likely leak: `fee` in the loop at line 9
+        assignment  line 6: fee = tenant.space.fee
+        branch      line 5: if tenant.space:
+        read        line 8: bill(tenant, fee)
+        first pass
+          line 9: `tenants` gives an item
+          line 5: `tenant.space` is true
+          line 6: `fee` is assigned
+        next pass
+          line 9: `tenants` gives an item
+          line 5: `tenant.space` is false, which skips the assignment on line 6
+          line 8: `fee` is read, and still has the first pass's value
+      a.py:7: running total: `total` in the loop at line 9, read on line 7
+      Checked 1 script: 1 likely leak, 1 value carried on purpose.
+
+      """
+    expect run_command("a.py") == CommandResult { exit_code: 1, stdout }
+  })
+}
+
+test "a fee that a helper resets, or sets for all who are billed, is no leak" with scenarios {
+  with_scripts(() => {
+    write_file(
+      "reset.py",
+      """
+        def clear():
+            global fee
+            fee = 0
+        def start():
+            clear()
+        for t in tenants:
+            start()
+            if t.space:
+                fee = t.space.fee
+            bill(t, fee)
+        """,
+    )
+    write_file(
+      "guarded.py",
+      """
+        def look(tenant):
+            global fee
+            if not tenant.space:
+                return
+            fee = tenant.space.fee
+        for t in tenants:
+            look(t)
+            if t.space:
+                bill(t, fee)
+        """,
+    )
+    stdout = """
+      Checked 2 scripts: 0 likely leaks, 0 values carried on purpose.
+
+      """
+    expect run_command("reset.py guarded.py") == CommandResult { stdout }
+  })
+}
