@@ -22,6 +22,8 @@ PARTS = dict(
         "def main():\n  HELPERS\n  LOOP\nmain()",
         "HELPERS\ndef main():\n  global fee\n  LOOP\nmain()",
         "fee = 0\nHELPERS\ndef main():\n  LOOP\nmain()",  # The helpers see another `fee`.
+        "SETTER\nfee = 0\nfor t in tenants:\n  DEFAULT\n  CALL\n  send(fee)",
+        "SETTER\nfee = 0\ndef bill(): send(fee)\ndef main():\n  OWN\n  for t in tenants:\n    CALL\n    bill()\nmain()",
     ],
     HELPERS=[
         "def amount(t): return t.rent + fee",
@@ -38,6 +40,28 @@ PARTS = dict(
         "def amount(t, months=2): return months and fee + amount(t, months - 1)",
         "amount = lambda t: t.rent + fee",
     ],
+    SETTER=[
+        "def look(t):\n  global fee\n  SETTING",
+        "def look(t):\n  global fee\n  SETTING",
+        "def park(t):\n  global fee\n  SETTING\nlook = lambda t: park(t)",
+        "def park(n, *, t, months=1):\n  global fee\n  SETTING\ndef look(t):\n  fee = 5\n  return park(fee, t=t)",
+        "def look(t):\n  def park():\n    global fee\n    SETTING\n  return park()",
+    ],
+    SETTING=[
+        "if t.spaces:\n  FEE",
+        "fee = 0\nif t.spaces:\n  FEE",
+        "if not t.spaces: return\nFEE",
+        "if not t.spaces: raise SystemExit\nFEE",
+        "if not t.spaces:\n  import sys\n  sys.exit()\nFEE",
+        "for fee in t.spaces: return\nfee = 0",
+        "for fee in t.spaces: return",
+        "try: fee = t.spaces[0]\nexcept IndexError: return",
+        "try:\n  if not t.spaces: return\nfinally: fee = t.rent",
+        "if t.spaces: fee = 50\nelse: look(parked)",
+        "if t.spaces: fee = 50\nelif t.lot > 1: look(parked)",
+    ],
+    OWN=["pass", "fee = 7"],
+    CALL=["look(t)", "look(t=t)", "look(*[t])", "repr(look(t))", "_ = look(t)", "if look(t): pass", "look(t), look(t)"],
     LOOP=[
         *["fee, lot, rate = 0, None, 900\nfor t in tenants:\n  DEFAULT\n  CHARGE\n  ENDING"] * 8,
         "fee = 0\nfor i, t in enumerate(office.visit(tenants)):\n  DEFAULT\n  if office.parked:\n    FEE\n  ENDING",
@@ -163,7 +187,8 @@ def last_bill(code, tenants):
     """Returns None if the script stops early."""
     bills = []
     with contextlib.suppress(SystemExit):
-        exec(code, dict(__name__="__main__", tenants=tenants, send=bills.append, office=Office(), Desk=Desk))
+        exec(code, dict(__name__="__main__", tenants=tenants, send=bills.append, office=Office(), Desk=Desk,
+                        parked=TENANTS[1]))
         return bills[-1]
 
 
