@@ -5,7 +5,7 @@ import ./syntax { Expr, Span }
 pub fn parts(expr: Expr) -> List<read Expr> {
   var found = List<read Expr>()
   match expr.form {
-    :variable(_) | :constant(_, _) | :pattern(_, _) => {}
+    :variable(_) | :constant(_, _) | :pattern(_, _) | :followed(_, _) => {}
     :attribute(only, _) | :negation(only) | :walrus(_, only) | :starred(only) => found.push(only)
     :item(owner, key) => found = [owner, key]
     :choice(condition, if_true, if_false) => found = [condition, if_true, if_false]
@@ -27,7 +27,8 @@ pub fn parts(expr: Expr) -> List<read Expr> {
 pub fn can_raise(expr: Expr) -> Bool {
   match expr.form {
     :variable(_) | :constant(_, _) => false
-    :walrus(_, _) => false  // Its value is asked separately, before the name is assigned.
+    :walrus(_, _) => false    // Its value is asked separately, before the name is assigned.
+    :followed(_, _) => false  // The helper's lines are asked instead.
     :collection(_, items) => items.any(can_raise)
     :operation("USub", [operand]) => operand.form is not :constant(_, _)
     else => true
@@ -109,11 +110,15 @@ fn whole_number(expr: Expr) -> Int? {
   }
 }
 
+// A name that no script can use, for what a followed call returns.
+pub fn result_name(call: Int) -> Text { "<result> {call}" }
+
 pub fn dotted_name(expr: Expr) -> Text? {
   claim if expr.form is :variable(name) { result == name }
 
   match expr.form {
     :variable(name) => name
+    :followed(call, _) => result_name(call)
     :attribute(owner, name) => "{try dotted_name(owner)}.{name}"
     else => none
   }
@@ -147,6 +152,7 @@ pub fn enclosing_name(expr: Expr) -> Text? {
 // The named objects that a value may be, hold or come out of. For `enumerate(db.rows())`, it's
 // `db`.
 pub fn objects_in(expr: Expr) -> List<Text> {
+  if expr.form is :followed(_, written) { return objects_in(written) }
   if enclosing_name(expr) is some(name) { return [name] }
   match expr.form {
     :call(function, arguments, _) if function.form is :attribute(owner, _) =>
@@ -188,6 +194,7 @@ pub fn has_query(expr: Expr) -> Bool { is_query(expr) or parts(expr).any(part =>
 pub fn stable_key(expr: Expr) -> Text? {
   operator: Text = match expr.form {
     :variable(text) | :constant(text, _) => return text
+    :followed(call, _) => return result_name(call)
     :attribute(_, name) => ".{name}"
     :item(_, _) => "item"
     :call(_, _, keywords) if is_pure_call(expr) or is_query(expr) => "call {keywords.join(" ")}"

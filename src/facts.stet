@@ -4,7 +4,7 @@ import graph { Graph }
 import ./expressions
 import ./flow { Action }
 import ./pass { Pass, reached }
-import ./syntax { Expr }
+import ./syntax { Expr, written_name }
 
 // A topic is a condition whose answer stays the same until something in it changes.
 pub data Fact { topic: Int, answer: Bool }
@@ -36,7 +36,7 @@ pub fn Tracker.of(pass: Pass, shared_names: Set<Text>) -> Tracker {
 
   var exposed = Set<Int>()
   for name, about in topics.by_name {
-    if shared_names.has(name) { exposed.extend(about) }
+    if shared_names.has(written_name(name)) { exposed.extend(about) }
   }
 
   for at, step in pass.steps {

@@ -25,15 +25,15 @@ pub data Finding {
 pub fn find(script: Script) -> List<Finding> {
   claim every finding in result {
     any scope in script.scopes {
-      any around in Flow.of(scope).loops {
+      any around in Flow.of(scope, script.calls).loops {
         finding.loop_line == around.line
-          and rules.are_kept(Pass.of(Flow.of(scope), around).steps, finding)
+          and rules.are_kept(Pass.of(Flow.of(scope, script.calls), around).steps, finding)
       }
     }
   }
 
   shared_names = Set.of(script.shared_names)
-  found = script.scopes.flat_map(scope => find_in_scope(Flow.of(scope), shared_names))
+  found = script.scopes.flat_map(scope => find_in_scope(Flow.of(scope, script.calls), shared_names))
   without_repeats(found.sorted_by(each => each.is_doubtful))
     .sorted_by(each => (each.loop_line, each.assignment.start))
 }
@@ -58,7 +58,10 @@ fn find_in_scope(flow: Flow, shared_names: Set<Text>) -> List<Finding> {
     }
   }
 
-  flow.loops.flat_map(around => find_in_loop(Pass.of(flow, around), around.line, shared_names))
+  // A helper's loops are checked in its own scope.
+  flow.loops
+    .filter(around => not around.is_in_helper)
+    .flat_map(around => find_in_loop(Pass.of(flow, around), around.line, shared_names))
 }
 
 fn find_in_loop(take pass: Pass, loop_line: Int, shared_names: Set<Text>) -> List<Finding> {

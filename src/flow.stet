@@ -1,7 +1,7 @@
 // Turns a scope into a graph of its reads, assignments and branches, in the order that they run.
 import ./expressions
 import ./flags
-import ./syntax { Arm, Expr, Handler, Jump, LoopBlocks, Span, Statement }
+import ./syntax { Arm, Call, Expr, Handler, Jump, LoopBlocks, Span, Statement }
 
 pub type Action =
   | reads(name: Text)
@@ -28,26 +28,28 @@ pub data Step {
 }
 
 // A loop's steps are `start..=end`. Its only edge that leads backward is from `end` to `start`.
-pub data Loop { line: Int, start: Int, end: Int }
+pub data Loop { line: Int, start: Int, end: Int, is_in_helper: Bool }
 
 pub fn Loop.has(self, step: Int) -> Bool { @start <= step <= @end }
 
 // An inner loop is listed before the loop around it.
 pub data Flow { steps: List<Step>, loops: List<Loop> }
 
-pub fn Flow.of(scope: [Statement]) -> Flow {
-  var builder = Builder {}
+pub fn Flow.of(scope: [Statement], calls: [Call]) -> Flow {
+  var builder = Builder { calls }
   builder.block(scope)
   flags.simplify_tests(edit builder.steps)
   Flow { steps: builder.steps, loops: builder.loops }
 }
 
 type Builder {
+  calls: [Call],
   steps: List<Step> = [],
   loops: List<Loop> = [],
   open: List<Int> = [],  // the steps that lead to whichever is added next
   jumps: List<PendingJump> = [],
   try_depth: Int = 0,
+  call: Int? = none,  // the call whose lines are being added
 }
 
 // A jump that's waiting for the statement around it to say where it lands.
@@ -114,6 +116,7 @@ fn Builder.evaluate(edit self, expr: Expr) {
       @compute(value)
       @add(expr.span, :assigns(name, value))
     }
+    :followed(call, _) => @follow(call, expr.span)
     :all_of(_) | :any_of(_) => {
       when_false = @test(expr)
       @open += when_false
@@ -138,6 +141,25 @@ fn Builder.evaluate(edit self, expr: Expr) {
 
     for argument in arguments { @hand_over(argument) }
   }
+}
+
+fn Builder.follow(edit self, call: Int, span: Span) {
+  lines = @calls[call - 1]
+  @add(span, :joins)
+  for argument in lines.handed { @hand_over(argument) }
+
+  since = @jumps.size
+  caller = replace(edit @call, call)
+  @block(lines.body)
+  @call = caller
+  @open = @land(:returns, since)
+}
+
+fn Builder.give(edit self, value: Expr) {
+  call = @call else panic("only a followed helper gives a value")
+  @compute(value)
+  @add(value.span, :assigns(expressions.result_name(call), value))
+  @jump(:returns)
 }
 
 fn Builder.hand_over(edit self, value: Expr) {
@@ -226,6 +248,8 @@ fn Builder.delete(edit self, target: Expr) {
 
 fn Builder.block(edit self, statements: [Statement]) {
   for statement in statements {
+    // A helper's lines are left out where this call can't get to them.
+    if @call is not none and @open.is_empty() { return }
     match statement {
       :evaluate(value) => @compute(value)
       :assign(targets, value) => {
@@ -244,6 +268,7 @@ fn Builder.block(edit self, statements: [Statement]) {
       :try_finally(body, cleanup) => @try_finally(body, cleanup)
       :jump(:raises) => @raise()
       :jump(kind) => @jump(kind)
+      :gives(value) => @give(value)
     }
   }
 }
@@ -281,7 +306,7 @@ fn Builder.loop_blocks(edit self, start: Int, take finished: List<Int>, blocks: 
   @open += continued
   end = @add(@steps[start].span, :joins)
   @steps[end].next.push(start)
-  @loops.push(Loop { line: blocks.line, start, end })
+  @loops.push(Loop { line: blocks.line, start, end, is_in_helper: @call is not none })
 
   @open = finished
   @block(blocks.otherwise)

@@ -116,3 +116,77 @@ test "a script's own exit needn't end it" {
   billing = in_loop(["if t.stays: fee = 50", "else: exit(t)", "bill(fee)"])
   expect kinds_in("def exit(t): t.move_out()\n{billing}") == "fee: likely_leak"
 }
+
+// A helper that assigns `fee` with global, and has this body.
+fn helper(signature: Str, lines: [Str]) -> Text {
+  "def {signature}:\n  global fee\n" + lines.map(line => "  {line}\n").join("")
+}
+
+test "a parameter is the argument that it's given, however that's passed" {
+  (signature, condition, call) = each(
+    ("look(tenant)", "tenant.space", "look(t)"),
+    ("look(n, *, tenant)", "tenant.space", "look(tenant=t, n=log(t))"),
+    ("look(space)", "space", "look(t.space)"),
+    ("look(t, always=False)", "always or t.space", "look(t)"),
+  )
+  look = helper(signature, ["if {condition}: fee = 50"])
+  expect kinds_in(look + in_loop([call, "if t.space: bill(fee)"])) == ""
+  expect kinds_in(look + in_loop([call, "if t.pet: bill(fee)"])) == "fee: likely_leak"
+}
+
+test "a parameter isn't its argument once either may have changed" {
+  (signature, change, call) = each(
+    ("look(t)", "t = t.partner", "look(t)"),
+    ("look(t)", "pass", "look(t.partner)"),
+    ("look(tenant)", "global t; t = tenant.partner", "look(t)"),
+  )
+  record = if signature == "look(t)" { "t" } else { "tenant" }
+  look = helper(signature, [change, "if {record}.space: fee = 50"])
+  expect kinds_in(look + in_loop([call, "if t.space: bill(fee)"])) == "fee: likely_leak"
+
+  moving = helper("look(t, space)", ["t.space = ask()", "if space: fee = 50"])
+  expect kinds_in(moving + in_loop(["look(t, t.space)", "if t.space: bill(fee)"]))
+    == "fee: likely_leak"
+}
+
+test "a helper's locals are new at each call, and aren't the loop's" {
+  look = helper("look(t)", ["if t.space: due = 50", "fee = due"])
+  expect kinds_in(look + in_loop(["look(t)", "bill(fee)"])) == ""
+
+  resetting = helper("look(t)", ["due = fee = 0"])
+  expect kinds_in(resetting + in_loop(["look(t)", "if t.space: due = 50", "bill(due)"]))
+    == "due: likely_leak"
+}
+
+test "a helper's return ends only the call, and its exit ends the script" {
+  (ending, expected) = each(("return", "fee: likely_leak"), ("sys.exit(1)", ""), ("raise Oops", ""))
+  look = helper("look(t)", ["for s in t.spaces: fee = s.fee; return", ending])
+  expect kinds_in(look + in_loop(["look(t)", "bill(fee)"])) == expected
+}
+
+test "a helper above the loop may give a variable its starting value" {
+  billing = in_loop(["if t.space: fee = 50", "bill(fee)", "clear()"])
+  expect kinds_in(helper("clear()", ["fee = 0"]) + "clear()\n{billing}") == ""
+}
+
+test "a call is followed only if it's sure to run the helper's lines" {
+  clear = helper("clear()", ["fee = 0"])
+  (definition, call, expected) = each(
+    ("async {clear}", "await clear()", ""),
+    ("async {clear}", "clear()", "fee: likely_leak"),
+    ("{clear}  yield\n", "clear()", "fee: likely_leak"),
+    ("@cache\n{clear}", "clear()", "fee: likely_leak"),
+    ("{clear}clear = log\n", "clear()", "fee: likely_leak"),
+    (clear, "later(lambda: clear())", "fee: likely_leak"),
+    (clear, "[clear() for s in t.spaces]", "fee: likely_leak"),
+    (clear, "t.clear()", "fee: likely_leak"),
+  )
+  expect kinds_in(definition + in_loop([call, "if t.space: fee = 50", "bill(fee)"])) == expected
+}
+
+test "a helper that calls itself is followed once" {
+  again = each("look(t)", "if t.parent: look(t.parent)", "other(t)")
+  look = helper("look(t)", ["if t.space: fee = 50", again])
+  expect kinds_in("{look}def other(t): look(t); other(t)\n" + in_loop(["look(t)", "bill(fee)"]))
+    == "fee: likely_leak"
+}

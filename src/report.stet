@@ -3,15 +3,14 @@ import printf
 import ./findings { Finding }
 import ./flow { Question, Step }
 import ./story { Story }
-import ./syntax { Span }
+import ./syntax { Span, written_name }
 import ./verdict { Kind }
 
 const max_quoted_bytes = 100
 
 pub fn describe(script_name: Str, source: Str, finding: Finding) -> Text {
   place = "{printf.replace_control_chars(script_name)}:{finding.assignment.line}"
-  heading =
-    "{place}: {finding.kind.label}: `{finding.variable}` in the loop at line {finding.loop_line}"
+  heading = "{place}: {finding.kind.label}: `{written_name(finding.variable)}` in the loop at line {finding.loop_line}"
   story = finding.story else return "{heading}, read on line {finding.read.line}"
   "{heading}\n{explain(source, finding, story)}"
 }
@@ -36,14 +35,14 @@ fn explain(source: Str, finding: Finding, story: Story) -> Text {
   )
   lines += story.after_branch.map(step => event(source, step))
   lines.push(
-    "    line {finding.read.line}: `{finding.variable}` is read, and still has the first pass's value"
+    "    line {finding.read.line}: `{written_name(finding.variable)}` is read, and still has the first pass's value"
   )
   lines.join("\n")
 }
 
 fn event(source: Str, step: Step) -> Text {
   happening: Text = match step.action {
-    :assigns(name, _) => "`{name}` is assigned"
+    :assigns(name, _) => "`{written_name(name)}` is assigned"
     :decides(question, answer) => "`{excerpt(source[step.span.start..step.span.end])}` {outcome(question, answer != step.is_negated)}"
     else => panic("a story has only assignments and branches")
   }

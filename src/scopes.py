@@ -1,5 +1,7 @@
 """Works out which scope each name belongs to, and so what a call to one of the script's own functions does."""
 import ast
+from collections import Counter
+from functools import cached_property
 
 FUNCTIONS = (ast.FunctionDef, ast.AsyncFunctionDef)
 COMPREHENSIONS = (ast.ListComp, ast.SetComp, ast.DictComp, ast.GeneratorExp)
@@ -23,14 +25,19 @@ class Scope:
 
     def __init__(self, node, parent=None):
         self.node, self.parent = node, parent
-        self.read, self.bound, self.globals, self.nonlocals = set(), set(), set(), set()
-        self.imported = set()
+        self.module = parent.module if parent else self
+        self.read, self.bound = Counter(), Counter()
+        self.globals, self.nonlocals, self.imported = set(), set(), set()
         self.may_return = False  # whether it has a `return` or a `yield`
+        self.is_generator = False
+        self.calls, self.awaited = set(), set()  # by a plain name, and including those in its comprehensions
+        self.last_loop_line = 0
         self.children = {}  # the scopes directly inside this one, by their nodes
         self.functions = {}  # for each name, the nodes of the functions that it's given
 
         if isinstance(node, (*FUNCTIONS, ast.Lambda)):
-            self.bound = {each.arg for each in ast.iter_child_nodes(node.args) if isinstance(each, ast.arg)}
+            self.parameters = [each.arg for each in ast.iter_child_nodes(node.args) if isinstance(each, ast.arg)]
+            self.bound.update(self.parameters)
         _, waiting = split(node)
         while waiting:
             inner = waiting.pop()
@@ -44,18 +51,28 @@ class Scope:
     def note(self, node):
         match node:
             case ast.Name(id=name):
-                (self.read if isinstance(node.ctx, ast.Load) else self.bound).add(name)
+                (self.read if isinstance(node.ctx, ast.Load) else self.bound)[name] += 1
             case ast.FunctionDef(name=name) | ast.AsyncFunctionDef(name=name):
-                self.bound.add(name)
+                self.bound[name] += 1
                 self.functions.setdefault(name, []).append(node)
             case ast.Assign(targets=[ast.Name(id=name)], value=ast.Lambda()):
                 self.functions.setdefault(name, []).append(node.value)
             case ast.alias():
                 name = node.asname or node.name.partition(".")[0]
-                self.bound.add(name)
+                self.bound[name] += 1
                 self.imported.add(name)
-            case ast.Return() | ast.Yield() | ast.YieldFrom():
+            case ast.Return():
                 self.may_return = True
+            case ast.Yield() | ast.YieldFrom():
+                self.may_return = self.is_generator = True
+            case ast.Call() | ast.Await() if isinstance(self.node, COMPREHENSIONS):
+                self.parent.note(node)
+            case ast.Call(func=ast.Name()):
+                self.calls.add(node)
+            case ast.Await():
+                self.awaited.add(node.value)
+            case ast.For() | ast.AsyncFor() | ast.While():
+                self.last_loop_line = max(self.last_loop_line, node.end_lineno)
             case ast.Global():
                 self.globals.update(node.names)
             case ast.Nonlocal():
@@ -65,7 +82,7 @@ class Scope:
                 self.parent.note(node)
                 self.parent.note(node.target)
             case ast.AST(name=str(name)) | ast.MatchMapping(rest=str(name)):  # a class, a handler or a capture
-                self.bound.add(name)
+                self.bound[name] += 1
 
     def walk(self):
         yield self
@@ -79,32 +96,89 @@ class Scope:
             if is_visible and name in scope.bound and name not in scope.nonlocals:
                 return scope
             scope = scope.parent
-        while scope.parent:
-            scope = scope.parent
-        return scope
+        return self.module
 
     def helpers(self, name):
         """The script's own functions that a name may stand for here."""
         owner = self.owner(name)
         return [owner.children[node] for node in owner.functions.get(name, [])]
 
+    def variables(self, names):
+        return {(self.owner(name), name) for name in names}
+
+    @cached_property
+    def declared_assignments(self):
+        """The variables that this scope assigns with `global` or `nonlocal`."""
+        if not self.parent or isinstance(self.node, COMPREHENSIONS):
+            return set()
+        return self.variables(self.bound.keys() & (self.globals | self.nonlocals))
+
+    @cached_property
+    def assigned_from_inside(self):
+        return {variable for scope in self.walk() for variable in scope.declared_assignments}
+
+    def is_bound_once(self, name):
+        return self.bound[name] == 1 and (self, name) not in self.module.assigned_from_inside
+
+    def callee(self, call):
+        """The function whose lines a call is sure to run, there and then."""
+        if call not in self.calls:
+            return None
+        match self.helpers(call.func.id):
+            case [helper] if helper.parent.is_bound_once(call.func.id):
+                is_deferred = helper.is_generator or (
+                    isinstance(helper.node, ast.AsyncFunctionDef) and call not in self.awaited)
+                return None if is_deferred or getattr(helper.node, "decorator_list", []) else helper
+        return None
+
+    @cached_property
+    def callees(self):
+        return {helper for helper in map(self.callee, self.calls) if helper}
+
+    def with_callees(self):
+        """This scope, and the functions that it calls, either itself or through further helpers."""
+        found, waiting = {self}, [self]
+        while waiting:
+            new = waiting.pop().callees - found
+            found |= new
+            waiting += new
+        return found
+
+    @cached_property
+    def assigned_outside(self):
+        return {variable for scope in self.with_callees() for variable in scope.declared_assignments}
+
+    def followed_helper(self, call):
+        helper = self.callee(call) if self.module.assigned_from_inside else None
+        return helper if helper and helper.assigned_outside else None
+
+    @cached_property
+    def used(self):
+        """The variables that this scope names, or that the helpers do which it's followed into."""
+        callees = self.with_callees() if self.module.assigned_from_inside else []
+        scopes = [self, *(callee for callee in callees if callee.assigned_outside)]
+        return {variable for scope in scopes for variable in scope.variables(scope.read + scope.bound)}
+
+    @cached_property
+    def size(self):
+        return 1 + sum(isinstance(node, ast.stmt) for node in ast.walk(self.node))
+
     def read_by(self, function_name):
-        """This scope's names that a function reads, either itself or through the helpers that it names."""
-        read, assigned = set(), set()
+        """The variables that a function reads, either itself or through the helpers that it names."""
+        read, assigned = {}, set()
         waiting = self.helpers(function_name)
         while waiting:
-            inside = set(waiting.pop().walk())
+            inside = dict.fromkeys(waiting.pop().walk())
             for scope in inside:
-                assigned.update((scope.owner(name), name) for name in scope.bound & (scope.globals | scope.nonlocals))
+                assigned |= scope.declared_assignments
                 for name in scope.read:
                     owner = scope.owner(name)
                     if owner not in inside and (owner, name) not in read:
-                        read.add((owner, name))
+                        read[owner, name] = True
                         waiting += owner.helpers(name)
 
         # What a helper assigns as well may be read only after that.
-        return sorted(name for owner, name in read - assigned
-                      if (name in self.read or name in self.bound) and self.owner(name) is owner)
+        return sorted((each for each in read if each not in assigned), key=lambda variable: variable[1])
 
     def never_returns(self, call, callers=()):
         match call:
@@ -137,6 +211,6 @@ class Scope:
         for scope in self.walk():
             imported |= scope.imported
             body = scope.body()
-            for name in scope.read | scope.globals | scope.nonlocals:
+            for name in scope.read.keys() | scope.globals | scope.nonlocals:
                 users.setdefault((scope.owner(name), name), set()).add(body)
         return sorted(imported | {name for (_, name), bodies in users.items() if len(bodies) > 1})

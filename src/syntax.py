@@ -5,8 +5,9 @@ import importlib.util
 import itertools
 import warnings
 
+from calls import Allowance, Frame, arguments_of, match_arguments
 from scopes import Scope
-from stet import Arm, Expr, Form, Handler, InvalidScript, Jump, LoopBlocks, Script, Span, Statement
+from stet import Arm, Call, Expr, Form, Handler, InvalidScript, Jump, LoopBlocks, Script, Span, Statement
 
 # A result with records and cases nested much deeper than this can't be returned to Stet.
 MAX_DEPTH = 250
@@ -19,11 +20,12 @@ def parse(contents):
     try:
         source = importlib.util.decode_source(contents)
         module = Scope(ast.parse(source))
-        starts = line_starts(source)
-        scopes = [Translator(scope, starts).block(scope.node.body)
+        starts, waiting = line_starts(source), []
+        scopes = [Translator(Frame(scope), starts, waiting).block(scope.node.body)
                   for scope in module.walk() if not isinstance(scope.node, ast.expr)]
-        check_depth(scopes, MAX_DEPTH)
-        return Script(source, scopes, module.shared_names())
+        calls = [translate() for translate in waiting]  # Each may add more to the list.
+        check_depth([scopes, calls], MAX_DEPTH)
+        return Script(source, scopes, calls, module.shared_names())
     except SyntaxError as error:
         raise InvalidScript(error.lineno or None, error.msg)
     except (ValueError, LookupError) as error:  # The bytes don't fit the encoding, or it isn't one for text.
@@ -40,6 +42,15 @@ def check_depth(values, room):
             if room == 0:
                 raise RecursionError
             check_depth([getattr(value, field) for field in value.__match_args__], room - 1)
+
+
+def moved(value, span):
+    """Copies an Expr, with all of its parts at another place in the script."""
+    if isinstance(value, list):
+        return [moved(each, span) for each in value]
+    if isinstance(value, (Span, str, int)):
+        return span if isinstance(value, Span) else value
+    return type(value)(*(moved(getattr(value, field), span) for field in value.__match_args__))
 
 
 def expressions_in(node):
@@ -88,9 +99,11 @@ def line_starts(source):
 
 
 class Translator:
-    def __init__(self, scope, line_starts):
-        self.scope, self.line_starts = scope, line_starts
-        self.read_by = functools.cache(scope.read_by)
+    def __init__(self, frame, line_starts, calls):
+        """`calls` has a function for each followed call in the script, which translates the helper for it."""
+        self.frame, self.scope, self.line_starts, self.calls = frame, frame.scope, line_starts, calls
+        self.read_by = functools.cache(self.scope.read_by)
+        self.is_in_loop = False
 
     def span(self, node):
         start = self.line_starts[node.lineno - 1] + node.col_offset
@@ -99,8 +112,20 @@ class Translator:
     def opaque(self, node, parts=()):
         return Expr(self.span(node), Form.opaque(list(parts)))
 
+    def name(self, name):
+        return self.frame.name_of(self.scope.owner(name), name)
+
+    def variable(self, node, owner, name):
+        call = self.frame.call_of(owner)
+        if call and name in call.stand_ins:
+            return moved(call.stand_ins[name], self.span(node))
+        return Expr(self.span(node), Form.variable(self.frame.name_of(owner, name)))
+
+    def target(self, node, name):
+        return Expr(self.span(node), Form.variable(self.name(name)))
+
     def binding(self, node, name, parts=()):
-        return Statement.assign([Expr(self.span(node), Form.variable(name))], self.opaque(node, parts))
+        return Statement.assign([self.target(node, name)], self.opaque(node, parts))
 
     def expr(self, node, hidden=frozenset()):
         """`hidden` has the names that belong to an enclosing lambda or comprehension, and not to the scope."""
@@ -112,18 +137,20 @@ class Translator:
     def form(self, node, hidden):
         match node:
             case ast.Name():
-                return Form.opaque([]) if node.id in hidden else Form.variable(node.id)
+                if node.id in hidden:
+                    return Form.opaque([])
+                return self.variable(node, self.scope.owner(node.id), node.id).form
             case ast.Constant():
                 # Python refuses to write a very long number in decimal.
                 is_huge = isinstance(node.value, int) and node.value.bit_length() > 64
                 return Form.constant(hex(node.value) if is_huge else ascii(node.value), bool(node.value))
             case ast.NamedExpr():
-                value = self.expr(node.value, hidden)
-                return Form.opaque([value]) if node.target.id in hidden else Form.walrus(node.target.id, value)
+                name, value = node.target.id, self.expr(node.value, hidden)
+                return Form.opaque([value]) if name in hidden else Form.walrus(self.name(name), value)
             case ast.Call():
-                function, *arguments = (self.call_part(part, hidden) for part in expressions_in(node))
-                keywords = [each.arg or "**" for each in node.keywords]
-                return Form.call(function, arguments + self.helper_reads(node, hidden), keywords)
+                return self.call(node, hidden)
+            case ast.Await() if self.scope.followed_helper(node.value):
+                return self.call(node.value, hidden)
             case ast.BinOp():
                 return self.arithmetic(node, hidden)
             case ast.ListComp() | ast.SetComp() | ast.DictComp() | ast.GeneratorExp():
@@ -167,10 +194,61 @@ class Translator:
         operands = self.exprs([node, *(link.right for link in links)], hidden)
         return Form.operation(operator_name(*(link.op for link in links)), operands)
 
+    def call(self, node, hidden):
+        function, *arguments = (self.call_part(part, hidden) for part in expressions_in(node))
+        keywords = [each.arg or "**" for each in node.keywords]
+        written = Form.call(function, arguments + self.helper_reads(node, hidden), keywords)
+        helper = self.frame.helper_for(node)
+        if not helper or node.func.id in hidden or self.frame.call_of(helper) or not self.frame.allowance.admits(helper):
+            return written
+
+        callee = Translator(Frame(helper, self.frame, len(self.calls) + 1), self.line_starts, self.calls)
+        passing, handed = self.pass_arguments(node, dict(zip(arguments_of(node), arguments)), hidden, callee)
+        self.calls.append(lambda: Call(passing + callee.helper_lines(), handed))
+        return Form.followed(callee.frame.number, Expr(self.span(node), written))
+
+    def pass_arguments(self, call, values, hidden, callee):
+        """Returns the statements that give a helper its parameters, and the values that it has by another name.
+
+        Where it can, it writes the argument in the parameter's place, so that `tenant.space` in the helper is
+        known to be `t.space` in the loop.
+        """
+        given, defaults = match_arguments(callee.scope.node.args, call)
+        values = values | {default: self.expr(default) for default in defaults}
+        statements, handed = [], []
+        for argument, parameter in (given | defaults).items():
+            value = values[argument]
+            is_hidden = any(isinstance(part, ast.Name) and part.id in hidden for part in ast.walk(argument))
+            if callee.scope.is_bound_once(parameter) and not is_hidden and self.frame.can_stand_in(argument, call):
+                callee.frame.stand_ins[parameter] = value
+                if not isinstance(value.form, (Form.variable, Form.constant)):
+                    callee.frame.compound.add(parameter)
+                statements.append(Statement.evaluate(value))
+            else:
+                statements.append(Statement.assign([callee.target(argument, parameter)], value))
+                handed.append(value)
+
+        # Any other parameter may get any of the other arguments.
+        if rest := [values[each] for each in arguments_of(call) if each not in given]:
+            others = [name for name in callee.scope.parameters if name not in (given | defaults).values()]
+            statements.append(Statement.assign([callee.target(call, name) for name in others], self.opaque(call, rest)))
+        return statements, handed + rest
+
+    def helper_lines(self):
+        """Its locals begin with no value, and it returns None if it gets to its end."""
+        scope, node = self.scope, self.scope.node
+        if isinstance(node, ast.Lambda):
+            return [Statement.gives(self.expr(node.body))]
+        own = [name for name in scope.bound if scope.owner(name) is scope and name not in scope.parameters]
+        return [Statement.delete([self.target(node, name) for name in own]), *self.block(node.body), self.gives(node)]
+
+    def gives(self, node, value=None):
+        return Statement.gives(self.expr(value) if value else Expr(self.span(node), Form.constant("None", False)))
+
     def helper_reads(self, call, hidden):
         """A helper that's passed to a call, as in `rows.apply(amount)`, is taken to run during that call."""
         named = (each.id for each in expressions_in(call) if isinstance(each, ast.Name) and each.id not in hidden)
-        reads = [Expr(self.span(call), Form.variable(read)) for name in named for read in self.read_by(name)]
+        reads = [self.variable(call, *read) for name in named for read in self.read_by(name) if read in self.frame.home.used]
         return [Expr(self.span(call), Form.operation("reads", reads))] if reads else []
 
     def call_part(self, node, hidden):
@@ -216,6 +294,8 @@ class Translator:
             case ast.Match():
                 arms = [self.case(case) for case in node.cases]
                 return [Statement.evaluate(self.expr(node.subject)), Statement.conditional(arms, [])]
+            case ast.For() | ast.AsyncFor() | ast.While() if not self.is_in_loop and not self.frame.caller:
+                return self.outermost_loop(node)
             case ast.For() | ast.AsyncFor():
                 return [Statement.for_loop(self.expr(node.target), self.expr(node.iter), self.loop_blocks(node))]
             case ast.While():
@@ -225,7 +305,9 @@ class Translator:
             case ast.With() | ast.AsyncWith():
                 return self.managed(node)
             case ast.Expr() if self.scope.never_returns(node.value):
-                return [Statement.evaluate(self.expr(node.value)), Statement.jump(Jump.returns)]
+                return [Statement.evaluate(self.expr(node.value)), Statement.jump(Jump.exits)]
+            case ast.Return() if self.frame.caller:
+                return [self.gives(node, node.value)]
             case ast.Assert():
                 message = [Statement.evaluate(self.expr(node.msg))] if node.msg else []
                 return [Statement.conditional([Arm(self.expr(node.test), [])], [*message, Statement.jump(Jump.raises)])]
@@ -233,6 +315,13 @@ class Translator:
         evaluated = [Statement.evaluate(part) for part in self.exprs(expressions_in(node))]
         jumps = {ast.Break: Jump.breaks, ast.Continue: Jump.continues, ast.Return: Jump.returns, ast.Raise: Jump.raises}
         return [*evaluated, Statement.jump(jumps[type(node)])] if type(node) in jumps else evaluated
+
+    def outermost_loop(self, node):
+        outside = self.frame.allowance
+        self.frame.allowance, self.is_in_loop = Allowance(), True
+        statements = self.statements(node)
+        self.frame.allowance, self.is_in_loop = outside, False
+        return statements
 
     def conditional(self, node):
         """Flattens a chain of elifs, which ast nests one level for each."""
@@ -244,7 +333,7 @@ class Translator:
 
     def case(self, case):
         span = self.span(case.pattern)
-        condition = Expr(span, Form.pattern(captures(case.pattern), always_matches(case.pattern)))
+        condition = Expr(span, Form.pattern([*map(self.name, captures(case.pattern))], always_matches(case.pattern)))
         if case.guard:
             condition = Expr(span, Form.all_of([condition, self.expr(case.guard)]))
         return Arm(condition, self.block(case.body))

@@ -12,6 +12,7 @@ pub type Form =
   | attribute(owner: Expr, name: Text)
   | item(owner: Expr, key: Expr)
   | call(function: Expr, arguments: List<Expr>, keywords: List<Text>)
+  | followed(call: Size, written: Expr)  // It runs the lines of one of the Script's calls.
   | comparison(operator: Text, operands: List<Expr>)  // The operator is ast's name, such as NotEq.
   | operation(operator: Text, operands: List<Expr>)
   | negation(operand: Expr)
@@ -34,15 +35,26 @@ pub type Statement =
   | try_except(body: List<Statement>, handlers: List<Handler>, otherwise: List<Statement>)
   | try_finally(body: List<Statement>, cleanup: List<Statement>)
   | jump(kind: Jump)
+  | gives(value: Expr)  // a followed helper's `return`
 
-pub type Jump = breaks | continues | returns | raises
+pub type Jump = breaks | continues | returns | raises | exits
 pub data Arm { condition: Expr, body: List<Statement> }
 pub data LoopBlocks { line: Size, body: List<Statement>, otherwise: List<Statement> }
 pub data Handler { caught: Expr, catches_all: Bool, body: List<Statement> }
 
+// A helper's lines as they'd stand at one call, after those that pass its arguments.
+pub data Call {
+  body: List<Statement>,
+  handed: List<Expr>,  // the arguments that those lines know by another name
+}
+
+// In a Call, a variable that isn't the loop's own of that name has a space and a tag after it.
+pub fn written_name(variable: Str) -> Str { variable.cut(' ').0 }
+
 pub data Script {
   source: Text,
   scopes: List<List<Statement>>,  // the bodies of the module, and of each function and class
+  calls: List<Call>,              // They're numbered from 1.
   shared_names: List<Text>,       // what's imported, or is used in more than one of those
 }
 

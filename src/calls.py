@@ -1,0 +1,96 @@
+"""Decides which calls are followed into a helper's lines, and what the names in those lines stand for."""
+import ast
+import itertools
+
+# Helpers that each call the next twice double the lines at every level. So once a loop has been given
+# this many of their statements, it only follows a helper that it hasn't yet.
+MAX_STATEMENTS = 2000
+
+# What an argument can be made of, if it's to be written out in place of its parameter.
+SIMPLE = (ast.Name, ast.Constant, ast.Attribute, ast.Subscript, ast.Compare, ast.cmpop, ast.Load)
+
+
+class Allowance:
+    """What has been followed for one outermost loop, or for the lines outside a scope's loops."""
+
+    def __init__(self):
+        self.statements, self.helpers = 0, set()
+
+    def admits(self, helper):
+        if helper in self.helpers and self.statements > MAX_STATEMENTS:
+            return False
+        self.helpers.add(helper)
+        self.statements += helper.size
+        return True
+
+
+class Frame:
+    """A scope's own lines, or a helper's lines at one call. Calls are numbered from 1."""
+
+    def __init__(self, scope, caller=None, number=0):
+        self.scope, self.caller, self.number = scope, caller, number
+        self.home = caller.home if caller else scope  # the scope whose loops are being checked
+        self.allowance = caller.allowance if caller else Allowance()
+        self.stand_ins = {}  # for a parameter, the Expr that's written in its place
+        self.compound = set()  # the parameters for which that has parts
+
+    def call_of(self, scope):
+        """The innermost call of a helper that these lines are in."""
+        frame = self
+        while frame.caller and frame.scope is not scope:
+            frame = frame.caller
+        return frame if frame.caller else None
+
+    def name_of(self, owner, name):
+        """Tags a call's local, and a variable that the home scope hides, to tell them from its own."""
+        if call := self.call_of(owner):
+            return f"{name} {call.number}"
+        return name if self.home.owner(name) is owner else f"{name} @{getattr(owner.node, 'lineno', 0)}"
+
+    def helper_for(self, call):
+        """The helper to follow, if any. A call below the last loop can't matter to it."""
+        if not self.caller and call.lineno > self.scope.last_loop_line:
+            return None
+        return self.scope.followed_helper(call)
+
+    def can_stand_in(self, argument, call):
+        """Whether an argument is sure to mean the same all through a call as it did at the start."""
+        parts = list(ast.walk(argument))
+        if not all(isinstance(part, SIMPLE) for part in parts):
+            return False
+        names = {part.id for part in parts if isinstance(part, ast.Name)}
+        variables = {(self.scope.owner(name), name) for name in names}
+        helpers = [helper for helper in map(self.scope.followed_helper, ast.walk(call)) if helper]
+        if any(variables & helper.assigned_outside for helper in helpers):
+            return False
+        if isinstance(argument, (ast.Name, ast.Constant)):
+            return True
+
+        # A helper that can get at `t` may change `t.space`. And parts of parts could grow without end.
+        given = {each.id for each in arguments_of(call) if isinstance(each, ast.Name)}
+        return not (names & given or any(variables & helper.used for helper in helpers)
+                    or any(map(self.is_compound, variables)))
+
+    def is_compound(self, variable):
+        owner, name = variable
+        call = self.call_of(owner)
+        return bool(call) and name in call.compound
+
+
+def arguments_of(call):
+    return [*call.args, *(keyword.value for keyword in call.keywords)]
+
+
+def match_arguments(signature, call):
+    """Returns the parameter for each argument that plainly has one, and the literal defaults that are used."""
+    positional = [*signature.posonlyargs, *signature.args]
+    plain = list(itertools.takewhile(lambda each: not isinstance(each, ast.Starred), call.args))
+    given = {argument: parameter.arg for argument, parameter in zip(plain, positional)}
+    labels = {parameter.arg for parameter in [*signature.args, *signature.kwonlyargs]}
+    given |= {keyword.value: keyword.arg for keyword in call.keywords if keyword.arg in labels}
+    if len(plain) < len(call.args) or any(keyword.arg is None for keyword in call.keywords):
+        return given, {}
+
+    defaults = [*zip(reversed(positional), reversed(signature.defaults)), *zip(signature.kwonlyargs, signature.kw_defaults)]
+    return given, {default: parameter.arg for parameter, default in defaults
+                   if isinstance(default, ast.Constant) and parameter.arg not in given.values()}
