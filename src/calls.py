@@ -47,11 +47,12 @@ class Frame:
             return f"{name} {call.number}"
         return name if self.home.owner(name) is owner else f"{name} @{getattr(owner.node, 'lineno', 0)}"
 
-    def helper_for(self, call):
+    def helper_for(self, call, hidden):
         """The helper to follow, if any. A call below the last loop can't matter to it."""
         if not self.caller and call.lineno > self.scope.last_loop_line:
             return None
-        return self.scope.followed_helper(call)
+        helper = self.scope.followed_helper(call)
+        return helper if helper and call.func.id not in hidden else None
 
     def can_stand_in(self, argument, call):
         """Whether an argument is sure to mean the same all through a call as it did at the start."""

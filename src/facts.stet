@@ -44,6 +44,17 @@ pub fn Tracker.of(pass: Pass, shared_names: Set<Text>) -> Tracker {
     if topics.effect_of_change(step.action) is some(effect) { effects[at] = effect }
   }
 
+  // The methods that a followed question calls, such as `db.find(t)`, don't change its own answer.
+  for topic in topics.queries {
+    for asker in asked_at[topic] {
+      for at in pass.call_ending_at(asker) {
+        if pass.steps[at].action is :changes(_, _) {
+          effects[at].forgets.retain(each => each != topic)
+        }
+      }
+    }
+  }
+
   // A fact may be needed in the next pass too.
   backward = Graph
     .filled_by(pass.steps.size, (edges, at) => {

@@ -49,8 +49,12 @@ type Builder {
   open: List<Int> = [],  // the steps that lead to whichever is added next
   jumps: List<PendingJump> = [],
   try_depth: Int = 0,
-  call: Int? = none,  // the call whose lines are being added
+  receiver: Receiver? = none,  // for the call whose lines are being added
 }
+
+// What becomes of a followed call's value. Each `return` does that itself, so that the path which
+// returns False isn't taken to be one that finds the call true.
+type Receiver = assigned(targets: List<Expr>) | tested(result: Expr)
 
 // A jump that's waiting for the statement around it to say where it lands.
 data PendingJump { kind: Jump, from: List<Int> }
@@ -116,7 +120,7 @@ fn Builder.evaluate(edit self, expr: Expr) {
       @compute(value)
       @add(expr.span, :assigns(name, value))
     }
-    :followed(call, _) => @follow(call, expr.span)
+    :followed(call, _) => @compute_into([result_of(call, expr.span)], expr)
     :all_of(_) | :any_of(_) => {
       when_false = @test(expr)
       @open += when_false
@@ -143,23 +147,58 @@ fn Builder.evaluate(edit self, expr: Expr) {
   }
 }
 
-fn Builder.follow(edit self, call: Int, span: Span) {
+// Adds a helper's lines at a call. If that's tested, it returns the steps after which it's false.
+fn Builder.follow(
+  edit self,
+  call: Int,
+  span: Span,
+  take receiver: Receiver,
+) -> ignorable List<Int> {
   lines = @calls[call - 1]
   @add(span, :joins)
   for argument in lines.handed { @hand_over(argument) }
 
   since = @jumps.size
-  caller = replace(edit @call, call)
+  outer = replace(edit @receiver, receiver)
   @block(lines.body)
-  @call = caller
+  @receiver = outer
   @open = @land(:returns, since)
+  @land(:returns_false, since)
+}
+
+fn result_of(call: Int, span: Span) -> Expr {
+  Expr { span, form: :variable(expressions.result_name(call)) }
 }
 
 fn Builder.give(edit self, value: Expr) {
-  call = @call else panic("only a followed helper gives a value")
-  @compute(value)
-  @add(value.span, :assigns(expressions.result_name(call), value))
+  match copy @receiver else panic("only a followed helper gives a value") {
+    :assigned(targets) => @compute_into(targets, value)
+    :tested(result) => {
+      when_false = @test(value, result.span)
+      when_true = replace(edit @open, when_false)
+      @give_answer(result, value, :returns_false)
+      @open = when_true
+      @give_answer(result, value, :returns)
+    }
+  }
+
   @jump(:returns)
+}
+
+// The value is kept as well, for `fee = lookup(t) or 0`.
+fn Builder.give_answer(edit self, result: Expr, value: Expr, way_back: Jump) {
+  if @open.is_empty() { return }
+  @assign(result, value)
+  @jump(way_back)
+}
+
+fn Builder.compute_into(edit self, targets: [Expr], value: Expr) {
+  if value.form is :followed(call, _) {
+    @follow(call, value.span, :assigned(copy targets))
+  } else {
+    @compute(value)
+    for target in targets { @assign(target, value) }
+  }
 }
 
 fn Builder.hand_over(edit self, value: Expr) {
@@ -178,8 +217,9 @@ fn Builder.change_part(edit self, target: Expr) {
   @may_change(target, is_addition: target.form is :item(_, _))
 }
 
-// Goes on as if the condition were true, and returns the steps after which it's false.
-fn Builder.test(edit self, condition: Expr) -> List<Int> {
+// Goes on as if the condition were true, and returns the steps after which it's false. If it's what
+// a helper returns, and is a single test, then the branch is the one at the call.
+fn Builder.test(edit self, condition: Expr, call_span: Span? = none) -> List<Int> {
   match condition.form {
     :negation(operand) => {
       when_true = @test(operand)
@@ -195,17 +235,34 @@ fn Builder.test(edit self, condition: Expr) -> List<Int> {
 
       replace(edit @open, when_true)
     }
-    else => @test_simple(condition)
+    :followed(call, written) => @test_call(call, written)
+    else => @test_simple(condition, call_span else condition.span)
   }
 }
 
-fn Builder.test_simple(edit self, condition: Expr) -> List<Int> {
+fn Builder.test_call(edit self, call: Int, written: Expr) -> List<Int> {
+  span = written.span
+  if not expressions.is_query(written) {
+    return @follow(call, span, :tested(result_of(call, span)))
+  }
+
+  // A question is still trusted to repeat its answer, though only for this pass.
+  if written.form is :call(function, _, _) { @hand_over(function) }
+  when_false = @follow(call, span, :tested(result_of(call, span)))
+  when_true = replace(edit @open, when_false)
+  no = @add(span, :decides(:is_true(written), false))
+  @open = when_true
+  @add(span, :decides(:is_true(written), true))
+  [no]
+}
+
+fn Builder.test_simple(edit self, condition: Expr, span: Span) -> List<Int> {
   @compute(condition)
   when_false: List<Int> = match expressions.fixed_truth(condition) {
     some(true) => []
     some(false) => replace(edit @open, [])
     none if condition.form is :pattern(_, _) => @branch(condition.span, :matches)
-    none => @branch(condition.span, :is_true(condition))
+    none => @branch(span, :is_true(condition))
   }
 
   if condition.form is :pattern(captures, _) {
@@ -249,13 +306,10 @@ fn Builder.delete(edit self, target: Expr) {
 fn Builder.block(edit self, statements: [Statement]) {
   for statement in statements {
     // A helper's lines are left out where this call can't get to them.
-    if @call is not none and @open.is_empty() { return }
+    if @receiver is not none and @open.is_empty() { return }
     match statement {
-      :evaluate(value) => @compute(value)
-      :assign(targets, value) => {
-        @compute(value)
-        for target in targets { @assign(target, value) }
-      }
+      :evaluate(value) => @compute_into([], value)
+      :assign(targets, value) => @compute_into(targets, value)
       :delete(targets) => for target in targets { @delete(target) }
       :conditional(arms, otherwise) => @conditional(arms, otherwise)
       :for_loop(target, items, blocks) => @for_loop(target, items, blocks)
@@ -306,7 +360,7 @@ fn Builder.loop_blocks(edit self, start: Int, take finished: List<Int>, blocks: 
   @open += continued
   end = @add(@steps[start].span, :joins)
   @steps[end].next.push(start)
-  @loops.push(Loop { line: blocks.line, start, end, is_in_helper: @call is not none })
+  @loops.push(Loop { line: blocks.line, start, end, is_in_helper: @receiver is not none })
 
   @open = finished
   @block(blocks.otherwise)

@@ -190,3 +190,54 @@ test "a helper that calls itself is followed once" {
   expect kinds_in("{look}def other(t): look(t); other(t)\n" + in_loop(["look(t)", "bill(fee)"]))
     == "fee: likely_leak"
 }
+
+test "a helper's answer goes with the path that returns it" {
+  ending = each("  return True\n  return False", "  return 'yes'", "return t.space")
+  look = helper("look(t)", ["if t.space:", "  fee = t.fee", ending])
+  (asking, expected) = each(
+    ("if look(t): bill(fee)", ""),
+    ("if not look(t): continue\n  bill(fee)", ""),
+    ("if t.active and look(t): bill(fee)", ""),
+    ("if look(t) or t.pet: bill(fee)", "fee: likely_leak"),
+  )
+  expect kinds_in(look + in_loop([asking])) == expected
+}
+
+test "what a helper returns is assigned as if it were written at the call" {
+  flagging = helper("look(t)", ["if t.space: fee = t.fee; return True, t", "return False, t"])
+  expect kinds_in(flagging + in_loop(["found, _ = look(t)", "if found == True: bill(fee)"])) == ""
+
+  adding = helper("add(old, t)", ["fee = 0", "if t.free: return old", "return old + t.rent"])
+  sum = each("add(total, t)", "round(add(total, t))", "add(total, t) or 0")
+  expect kinds_in(adding + in_loop(["if t.is_first: total = 0", "total = {sum}", "print(total)"]))
+    == "total: running_total"
+
+  rating = helper("rate_for(t)", ["fee = 0", "if t.free: return t.base", "return t.rate"])
+  expect kinds_in(rating + in_loop(["if rate is None: rate = rate_for(t)", "bill(rate)"]))
+    == "rate: likely_leak"
+}
+
+test "a helper that's followed chooses a best by its own lines" {
+  (lines, kind) = each(
+    ("return old is None or new.owed > old.owed", "best_so_far"),
+    ("if old is None: return True\n  return new.owed > old.owed", "best_so_far"),
+    ("if new.owed > old.owed: return True", "best_so_far"),
+    ("return beats(new, old)", "best_so_far"),
+    ("return new.space", "likely_leak"),
+  )
+  billing = in_loop(["if better(t, best): best = t", "print(best)"])
+  expect kinds_in(helper("better(new, old)", ["fee = 0", lines]) + billing) == "best: {kind}"
+}
+
+test "a question that's followed repeats its answer, unless it changes what it reads" {
+  (lines, expected) = each(
+    ("fee = 0; return db.find(t)", ""),
+    ("fee = 0; return any(s.is_held() for s in t.spaces)", ""),
+    ("fee += 1; return db.find(fee)", "due: likely_leak, fee: running_total"),
+  )
+  billing = in_loop(["if has_space(t): due = 50", "if has_space(t): bill(due)"])
+  expect kinds_in(helper("has_space(t)", [lines]) + billing) == expected
+
+  once = in_loop(["if is_weekend(): due = 50", "bill(due)"])
+  expect kinds_in(helper("is_weekend()", ["fee = 0", "return ask()"]) + once) == "due: likely_leak"
+}

@@ -276,7 +276,9 @@ fn Intent.is_already_set_up(self, variable: Str, assignment: Int, skip: Int) -> 
   // `if db is None: db = connect()` is set up once, but `if rate is None: rate = t.rate` on its own
   // gives everyone the first tenant's rate.
   tests_only_itself = @behind[skip].size == 1 and @behind[skip].has(variable)
-  is_lazy = tests_only_itself and (not @varies(assignment) or @assigned[variable].size > 1)
+  span = @pass.steps[assignment].span
+  has_another_source = @assigned[variable].any(at => @pass.steps[at].span != span)
+  is_lazy = tests_only_itself and (not @varies(assignment) or has_another_source)
   (is_for_first_record or is_lazy) and not @is_also_up_to_record(variable, assignment, skip)
 }
 

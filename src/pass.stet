@@ -63,6 +63,14 @@ pub fn Pass.overwrites(self, at: Int, variable: Str) -> Bool {
   @steps[at].action is :assigns(name, _) | :deletes(name) and name == variable
 }
 
+// The steps of a followed call, given the branch on its answer. They begin with a join at the call.
+pub fn Pass.call_ending_at(self, branch: Int) -> List<Int> {
+  span = @steps[branch].span
+  start = @steps[..branch].find_last_where(step => step.action is :joins and step.span == span)
+    else return []
+  List.filled_by(branch - start, offset => start + offset)
+}
+
 // The builder adds a branch's two sides one after the other.
 pub fn Pass.other_side(self, branch: Int) -> Int? {
   :decides(_, answer) = @steps[branch].action else return none

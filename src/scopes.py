@@ -163,7 +163,7 @@ class Scope:
     def size(self):
         return 1 + sum(isinstance(node, ast.stmt) for node in ast.walk(self.node))
 
-    def read_by(self, function_name):
+    def read_by(self, function_name, is_followed):
         """The variables that a function reads, either itself or through the helpers that it names."""
         read, assigned = {}, set()
         waiting = self.helpers(function_name)
@@ -177,8 +177,8 @@ class Scope:
                         read[owner, name] = True
                         waiting += owner.helpers(name)
 
-        # What a helper assigns as well may be read only after that.
-        return sorted((each for each in read if each not in assigned), key=lambda variable: variable[1])
+        # What a helper assigns as well may be read only after that. If it's followed, the graph will show.
+        return sorted((each for each in read if is_followed or each not in assigned), key=lambda variable: variable[1])
 
     def never_returns(self, call, callers=()):
         match call:

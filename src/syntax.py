@@ -197,9 +197,10 @@ class Translator:
     def call(self, node, hidden):
         function, *arguments = (self.call_part(part, hidden) for part in expressions_in(node))
         keywords = [each.arg or "**" for each in node.keywords]
-        written = Form.call(function, arguments + self.helper_reads(node, hidden), keywords)
-        helper = self.frame.helper_for(node)
-        if not helper or node.func.id in hidden or self.frame.call_of(helper) or not self.frame.allowance.admits(helper):
+        helper = self.frame.helper_for(node, hidden)
+        is_followed = bool(helper) and not self.frame.call_of(helper) and self.frame.allowance.admits(helper)
+        written = Form.call(function, arguments + self.helper_reads(node, hidden, is_followed), keywords)
+        if not is_followed:
             return written
 
         callee = Translator(Frame(helper, self.frame, len(self.calls) + 1), self.line_starts, self.calls)
@@ -245,10 +246,11 @@ class Translator:
     def gives(self, node, value=None):
         return Statement.gives(self.expr(value) if value else Expr(self.span(node), Form.constant("None", False)))
 
-    def helper_reads(self, call, hidden):
+    def helper_reads(self, call, hidden, is_followed):
         """A helper that's passed to a call, as in `rows.apply(amount)`, is taken to run during that call."""
         named = (each.id for each in expressions_in(call) if isinstance(each, ast.Name) and each.id not in hidden)
-        reads = [self.variable(call, *read) for name in named for read in self.read_by(name) if read in self.frame.home.used]
+        reads = [self.variable(call, *read) for name in named for read in self.read_by(name, is_followed)
+                 if read in self.frame.home.used]
         return [Expr(self.span(call), Form.operation("reads", reads))] if reads else []
 
     def call_part(self, node, hidden):

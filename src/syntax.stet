@@ -37,7 +37,8 @@ pub type Statement =
   | jump(kind: Jump)
   | gives(value: Expr)  // a followed helper's `return`
 
-pub type Jump = breaks | continues | returns | raises | exits
+// A followed call that's a condition has one way back for each answer.
+pub type Jump = breaks | continues | returns | returns_false | raises | exits
 pub data Arm { condition: Expr, body: List<Statement> }
 pub data LoopBlocks { line: Size, body: List<Statement>, otherwise: List<Statement> }
 pub data Handler { caught: Expr, catches_all: Bool, body: List<Statement> }
