@@ -6,7 +6,7 @@ import ./leak { Leak }
 import ./pass { Pass }
 import ./rules
 import ./story { Story }
-import ./syntax { Script, Span }
+import ./syntax { Script, Span, written_name }
 import ./verdict { Kind, Role }
 import ./witness { Carry }
 
@@ -14,6 +14,7 @@ pub data Finding {
   variable: Text,
   kind: Kind,
   loop_line: Int,
+  nest: List<Int>,   // the lines of that loop, and of its inner ones that hold the assignment
   assignment: Span,  // For a leak, it's the one that the branch skips.
   read: Span,
   story: Story?,
@@ -34,22 +35,41 @@ pub fn find(script: Script) -> List<Finding> {
 
   shared_names = Set.of(script.shared_names)
   found = script.scopes.flat_map(scope => find_in_scope(Flow.of(scope, script.calls), shared_names))
-  without_repeats(found.sorted_by(each => each.is_doubtful))
+  without_repeats(found.sorted_by(each => (each.is_doubtful, each.nest.size)))
     .sorted_by(each => (each.loop_line, each.assignment.start))
 }
 
-// A leak is only told for the first of its loops. A loop in a `finally` also has several copies.
+// A leak is only told for the first of its nested loops, even if one of those is in a helper. A
+// loop in a `finally` also has several copies.
 fn without_repeats(take found: List<Finding>) -> List<Finding> {
   claim every finding in result { (old found).has(finding) }
 
-  var seen = Set<(Text, Span, Int?)>()
+  var told = Set<Place>(), inside_told = Set<Place>()
   found.retain(each => {
-    loop_line: Int? = if each.kind is :likely_leak { none } else { each.loop_line }
-    seen.add((each.variable, each.assignment, loop_line))
+    is_leak = each.kind is :likely_leak
+    own = Place {
+      variable: written_name(each.variable),
+      start: each.assignment.start,
+      is_leak,
+      loop_line: each.loop_line,
+    }
+
+    places: List<Place> = if is_leak {
+      each.nest.map(loop_line => Place { ..own, loop_line })
+    } else {
+      [own]
+    }
+
+    if inside_told.has(own) or places.any(place => told.has(place)) { return false }
+    inside_told.extend(places)
+    told.add(own)
   })
 
   found
 }
+
+// An assignment in the script, as one loop sees it.
+data Place { variable: Text, start: Size, is_leak: Bool, loop_line: Int }
 
 fn find_in_scope(flow: Flow, shared_names: Set<Text>) -> List<Finding> {
   claim every finding in result {
@@ -131,11 +151,13 @@ fn classify(tracer: Tracer, intent: Intent, carried: Carried, loop_line: Int) ->
   // An addition counts even if another assignment, such as `total = max(total, 0)`, always follows.
   is_total = lasting is not :likely_leak and intent.accumulates(carried.variable)
   steps = tracer.pass().steps
+  assignment = shown.leak?.skipped else shown.carry.assignment
   Finding {
     variable: carried.variable,
     kind: if is_total { :running_total } else { lasting },
     loop_line,
-    assignment: steps[shown.leak?.skipped else shown.carry.assignment].span,
+    nest: tracer.pass().loops_around(assignment).map(around => around.line),
+    assignment: steps[assignment].span,
     read: steps[shown.carry.read()].span,
     story: shown.leak.map(found => Story.of(tracer.pass(), carried.variable, found)),
     is_doubtful: shown.leak is some(found) and intent.is_steady_test(found.branch),

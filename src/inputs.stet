@@ -76,9 +76,7 @@ pub fn Inputs.old_read_behind(self, pass: Pass, at: Int, variable: Str) -> Int? 
 // Spans are compared, since `last, used = new, new - last` reads `last` before it assigns that.
 fn Inputs.first_old_read(self, pass: Pass, source: Int, variable: Str) -> Int? {
   expr = expression_of(pass.steps[source]) else panic("a source is an assignment or a test")
-  @old_reads[variable].first_where(
-    read => expr.span.start <= pass.steps[read].span.start < expr.span.end
-  )
+  @old_reads[variable].first_where(read => expr.span.holds(pass.steps[read].span))
 }
 
 // A step's expression, or if that only names a temporary variable, the temporary's value.

@@ -22,7 +22,7 @@ fn explain(source: Str, finding: Finding, story: Story) -> Text {
     "  read        {whole_line(source, finding.read)}",
   ]
 
-  if story.source != finding.assignment {
+  if story.source.start != finding.assignment.start {
     lines.push("  value from  {whole_line(source, story.source)}")
   }
 

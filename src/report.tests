@@ -121,3 +121,35 @@ test "a flag's comparison is told as it's written" {
       "line 5: {stale}",
     ]
 }
+
+// The lines of the loops that a script's leaks are told for.
+fn leaking_loops(source: Str) -> List<Int> {
+  findings.find(Syntax.parse(source))
+    .filter(each => each.kind is :likely_leak)
+    .map(each => each.loop_line)
+}
+
+test "a helper's leak is told for each loop that calls it" {
+  billing = in_loop(["look(t)", "bill(fee)"])
+  expect leaking_loops("def look(t):\n global fee\n if t.space: fee = 50\n{billing}{billing}")
+    == [4, 7]
+}
+
+test "a leak is told once, though one of its nested loops is in a helper" {
+  (condition, line) = each(("m.is_winter", 3), ("t['space']", 6))
+  look =
+    "def look(t):\n global fee\n for m in months:\n  if {condition}: fee = 50\n  bill(t, fee)\n"
+  expect leaking_loops(look + in_loop(["look(t)"])) == [line]
+}
+
+test "a helper's read above the assignment doesn't excuse the same line's read below it" {
+  show = "def show():\n global count\n count = print(fee)\n"
+  expect leaking_loops(show + in_loop(["show()", "if t.space: fee = 50", "show()"])) == [4]
+}
+
+test "a global is named as it's written, even if the loop has a local of that name" {
+  source = "def look(t):\n global fee\n if t.space: fee = 50\n bill(fee)\n"
+    + "def main(fee):\n for t in ts: look(t)"
+  [leak] = findings.find(Syntax.parse(source)) else panic("expected one finding")
+  expect describe("a.py", source, leak).count("`fee`") == 3
+}

@@ -107,7 +107,8 @@ class Translator:
 
     def span(self, node):
         start = self.line_starts[node.lineno - 1] + node.col_offset
-        return Span(node.lineno, start, self.line_starts[node.end_lineno - 1] + node.end_col_offset)
+        end = self.line_starts[node.end_lineno - 1] + node.end_col_offset
+        return Span(node.lineno, start, end, self.frame.number)
 
     def opaque(self, node, parts=()):
         return Expr(self.span(node), Form.opaque(list(parts)))

@@ -1,8 +1,11 @@
 // A Python script, reduced to what decides where its values go. syntax.py answers the port, using
 // Python's own ast module.
 
-// A piece of a Script's `source`, in bytes, and the line on which it starts.
-pub data Span { line: Size, start: Size, end: Size }
+// A piece of a Script's `source`, in bytes, and the line on which it starts. A helper's lines are
+// in another place for each call that's followed, so `call` has that one's number.
+pub data Span { line: Size, start: Size, end: Size, call: Size = 0 }
+
+pub fn Span.holds(self, part: Span) -> Bool { @call == part.call and @start <= part.start < @end }
 
 pub data Expr { span: Span, form: Form }
 
