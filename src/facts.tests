@@ -155,3 +155,13 @@ test "a variable that's given anything else is no flag" {
     "if found: bill(fee)",
   ]) == "fee"
 }
+
+test "a setting is still one in a helper that's followed, unless other code may change it" {
+  (other, call, expected) = each(
+    ("", "look(t)", ""),
+    ("def load(): args.read()\n", "load(); look(t)", "fee: likely_leak"),
+    ("def load(): global n; n = args.read()\n", "run(load); look(t)", "fee: likely_leak"),
+  )
+  look = "def look(t):\n global fee\n if args.monthly: fee = t.fee\n"
+  expect kinds_in("{look}{other}print(args)\n" + in_loop([call, "bill(fee)"])) == expected
+}

@@ -135,11 +135,11 @@ class Scope:
     def callees(self):
         return {helper for helper in map(self.callee, self.calls) if helper}
 
-    def with_callees(self):
+    def with_callees(self, among=None):
         """This scope, and the functions that it calls, either itself or through further helpers."""
         found, waiting = {self}, [self]
         while waiting:
-            new = waiting.pop().callees - found
+            new = {callee for callee in waiting.pop().callees - found if among is None or callee in among}
             found |= new
             waiting += new
         return found
@@ -205,12 +205,29 @@ class Scope:
             self.node in nodes for nodes in self.parent.functions.values())
         return self.parent.body() if is_inline else self
 
+    def hosts(self):
+        """For each helper that has no loop, and only runs as a part of one other body's lines, that body."""
+        uses, callers = Counter(), {}
+        for scope in self.walk():
+            uses.update({(scope.owner(name), name): count for name, count in scope.read.items()})
+            for call in scope.calls:
+                if (helper := scope.followed_helper(call)) and scope.body() is scope:
+                    callers.setdefault((helper, call.func.id), []).append(scope)
+        guests = {helper for (helper, name), scopes in callers.items()
+                  if len(scopes) == uses[helper.parent, name] and not helper.last_loop_line}
+
+        hosts = {}
+        for host in {scope for scopes in callers.values() for scope in scopes} - guests:
+            for guest in host.with_callees(among=guests) - {host}:
+                hosts[guest] = guest if guest in hosts else host
+        return hosts
+
     def shared_names(self):
         """The names of what other code may change behind a loop's back, since that can get at it too."""
-        imported, users = set(), {}
+        imported, users, hosts = set(), {}, self.hosts()
         for scope in self.walk():
             imported |= scope.imported
-            body = scope.body()
+            body = hosts.get(scope.body(), scope.body())
             for name in scope.read.keys() | scope.globals | scope.nonlocals:
                 users.setdefault((scope.owner(name), name), set()).add(body)
         return sorted(imported | {name for (_, name), bodies in users.items() if len(bodies) > 1})
