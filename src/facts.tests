@@ -162,6 +162,7 @@ test "a setting is still one in a helper that's followed, unless other code may 
     ("def load(): args.read()\n", "load(); look(t)", "fee: likely_leak"),
     ("def load(): global n; n = args.read()\n", "run(load); look(t)", "fee: likely_leak"),
   )
-  look = "def look(t):\n global fee\n if args.monthly: fee = t.fee\n"
+  ending = each("pass", "for s in t.spaces: log(s)")
+  look = "def look(t):\n global fee\n if args.monthly: fee = t.fee\n {ending}\n"
   expect kinds_in("{look}{other}print(args)\n" + in_loop([call, "bill(fee)"])) == expected
 }

@@ -206,15 +206,17 @@ class Scope:
         return self.parent.body() if is_inline else self
 
     def hosts(self):
-        """For each helper that has no loop, and only runs as a part of one other body's lines, that body."""
-        uses, callers = Counter(), {}
+        """For each helper that's followed, and only ever runs as a part of one other body's lines, that body."""
+        uses, callers, followed = Counter(), {}, set()
         for scope in self.walk():
             uses.update({(scope.owner(name), name): count for name, count in scope.read.items()})
             for call in scope.calls:
                 if (helper := scope.followed_helper(call)) and scope.body() is scope:
                     callers.setdefault((helper, call.func.id), []).append(scope)
+                    if call.lineno <= scope.last_loop_line and helper not in followed:
+                        followed |= helper.with_callees()
         guests = {helper for (helper, name), scopes in callers.items()
-                  if len(scopes) == uses[helper.parent, name] and not helper.last_loop_line}
+                  if helper in followed and len(scopes) == uses[helper.parent, name]}
 
         hosts = {}
         for host in {scope for scopes in callers.values() for scope in scopes} - guests:
