@@ -83,8 +83,9 @@ def script(body, helpers, keyword):
 def pair(rng):
     keyword, helpers = rng.choice(["global", "nonlocal"]), []
     body = draw(rng, itertools.count(1))
-    moved = move(rng, body, helpers, keyword)
-    if rng.random() < 0.2:  # The same helper is called twice.
+    if rng.random() < 0.8 or any("for" in line.split() for line in lines(body[:1])):
+        moved = move(rng, body, helpers, keyword)
+    else:  # The same helper is called twice. A loop in it would only be told of once.
         again = call(rng, body[:1], helpers, keyword)
         body, moved = [*body, body[0]], [again, *move(rng, body[1:], helpers, keyword), again]
     return script(body, [], keyword), script(moved, helpers, keyword)
@@ -96,7 +97,14 @@ def in_numbers(source, findings):
     for finding in findings:
         text = re.sub(r"(^\S+py:|line )(\d+)", lambda found: f"line {numbers[int(found[2])]}", finding)
         text = re.sub(r"\b(tenant|renter)\b", "t", text)
-        yield re.sub(rf"  value from  {text.partition(':')[0]}:.*\n", "", text)
+        text = re.sub(rf"  value from  {text.partition(':')[0]}:.*\n", "", text)
+
+        # Once the first pass has its value, any way to its end will do.
+        text = re.sub(r"(?<=is assigned\n)(    .*\n)+(?=  next pass)", "", text)
+
+        # A helper's own loop can't see what its caller starts a variable from, and so whether it's put back.
+        if not re.search(r"previous item: .* at line [1-9]", text):
+            yield text
 
 
 def check(source, findings, written):
