@@ -14,14 +14,8 @@ class Allowance:
     """What has been followed for one outermost loop, or for the lines outside a scope's loops."""
 
     def __init__(self):
-        self.statements, self.helpers = 0, set()
-
-    def admits(self, helper):
-        if helper in self.helpers and self.statements > MAX_STATEMENTS:
-            return False
-        self.helpers.add(helper)
-        self.statements += helper.size
-        return True
+        self.statements = 0
+        self.first_calls = {}  # for each helper, that call's number
 
 
 class Frame:
@@ -53,6 +47,17 @@ class Frame:
             return None
         helper = self.scope.followed_helper(call)
         return helper if helper and call.func.id not in hidden else None
+
+    def repeated_call(self, helper):
+        """If a helper isn't to be followed yet again, the number of a call at which it was."""
+        if call := self.call_of(helper):
+            return call.number
+        return self.allowance.first_calls.get(helper) if self.allowance.statements > MAX_STATEMENTS else None
+
+    def enter(self, helper, number):
+        self.allowance.statements += helper.size
+        self.allowance.first_calls.setdefault(helper, number)
+        return Frame(helper, self, number)
 
     def can_stand_in(self, argument, call):
         """Whether an argument is sure to mean the same all through a call as it did at the start."""

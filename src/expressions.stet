@@ -6,7 +6,11 @@ pub fn parts(expr: Expr) -> List<read Expr> {
   var found = List<read Expr>()
   match expr.form {
     :variable(_) | :constant(_, _) | :pattern(_, _) | :followed(_, _) => {}
-    :attribute(only, _) | :negation(only) | :walrus(_, only) | :starred(only) => found.push(only)
+    :attribute(only, _)
+      | :repeated(_, only)
+      | :negation(only)
+      | :walrus(_, only)
+      | :starred(only) => found.push(only)
     :item(owner, key) => found = [owner, key]
     :choice(condition, if_true, if_false) => found = [condition, if_true, if_false]
     :call(function, arguments, _) => {
@@ -29,6 +33,7 @@ pub fn can_raise(expr: Expr) -> Bool {
     :variable(_) | :constant(_, _) => false
     :walrus(_, _) => false    // Its value is asked separately, before the name is assigned.
     :followed(_, _) => false  // The helper's lines are asked instead.
+    :repeated(_, _) => false  // The call that's written is asked separately.
     :collection(_, items) => items.any(can_raise)
     :operation("USub", [operand]) => operand.form is not :constant(_, _)
     else => true
@@ -152,7 +157,7 @@ pub fn enclosing_name(expr: Expr) -> Text? {
 // The named objects that a value may be, hold or come out of. For `enumerate(db.rows())`, it's
 // `db`.
 pub fn objects_in(expr: Expr) -> List<Text> {
-  if expr.form is :followed(_, written) { return objects_in(written) }
+  if expr.form is :followed(_, written) | :repeated(_, written) { return objects_in(written) }
   if enclosing_name(expr) is some(name) { return [name] }
   match expr.form {
     :call(function, arguments, _) if function.form is :attribute(owner, _) =>

@@ -1,4 +1,5 @@
 // Turns a scope into a graph of its reads, assignments and branches, in the order that they run.
+import graph
 import ./expressions
 import ./flags
 import ./syntax { Arm, Call, Expr, Handler, Jump, LoopBlocks, Span, Statement }
@@ -50,6 +51,9 @@ type Builder {
   jumps: List<PendingJump> = [],
   try_depth: Int = 0,
   receiver: Receiver? = none,  // for the call whose lines are being added
+
+  surely_assigned: Map<Int, List<Text>> = Map(),  // for each call that's been repeated
+  examined: Int? = none,  // If this builder is only working that out, it's for this call.
 }
 
 // What becomes of a followed call's value. Each `return` does that itself, so that the path which
@@ -121,6 +125,7 @@ fn Builder.evaluate(edit self, expr: Expr) {
       @add(expr.span, :assigns(name, value))
     }
     :followed(call, _) => @compute_into([result_of(call, expr.span)], expr)
+    :repeated(like, written) => @repeat(like, written)
     :all_of(_) | :any_of(_) => {
       when_false = @test(expr)
       @open += when_false
@@ -164,6 +169,39 @@ fn Builder.follow(
   @receiver = outer
   @open = @land(:returns, since)
   @land(:returns_false, since)
+}
+
+// A call that isn't followed, such as a recursive one, still ends the old value of whatever its
+// helper is sure to assign.
+fn Builder.repeat(edit self, like: Int, written: Expr) {
+  @compute(written)
+  if @examined is some(call) {
+    if call == like { @open = [] }
+    return
+  }
+
+  if not @surely_assigned.has(like) {
+    @surely_assigned[like] = find_surely_assigned(@calls, like, written.span)
+  }
+
+  for name in copy @surely_assigned[like] { @add(written.span, :deletes(name)) }
+}
+
+// Every recursion ends with a call that doesn't recurse, so only such paths need to be looked at.
+fn find_surely_assigned(calls: [Call], call: Int, span: Span) -> List<Text> {
+  var builder = Builder { calls, examined: call }
+  builder.follow(call, span, :assigned([]))
+  if builder.open.is_empty() { return [] }
+
+  calls[call - 1].assigned.filter(variable => {
+    unassigned = graph.reachable([0], at => builder.steps[at].next.filter(to => {
+      not (builder.steps[to].action is :assigns(name, value)
+        and name == variable
+        and not expressions.dotted_names(value).has(variable))
+    }))
+
+    not builder.open.any(at => unassigned.has(at))
+  })
 }
 
 fn result_of(call: Int, span: Span) -> Expr {

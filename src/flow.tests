@@ -241,3 +241,20 @@ test "a question that's followed repeats its answer, unless it changes what it r
   once = in_loop(["if is_weekend(): due = 50", "bill(due)"])
   expect kinds_in(helper("is_weekend()", ["fee = 0", "return ask()"]) + once) == "due: likely_leak"
 }
+
+test "a helper that calls itself until it has assigned the fee leaks nothing" {
+  retry = each(
+    "if t.parent: look(t.parent)\n  else: fee = t.fee",
+    "try: fee = float(input())\n  except ValueError: look(t)",
+    "if t.space: fee = t.fee; return\n  other(t)",
+  )
+  look = helper("look(t)", [retry]) + "def other(t): look(t.parent)\n"
+  expect kinds_in(look + in_loop(["look(t)", "bill(fee)"])) == ""
+}
+
+test "a total is still one in a helper that calls itself" {
+  (above, below) = each(("fee += t.rent", "pass"), ("pass", "fee += t.rent"))
+  look = helper("look(t)", [above, "for each in t.subtenants: look(each)", below])
+  expect kinds_in(look + in_loop(["if t.is_first: fee = 0", "look(t)"]))
+    == "fee: running_total, fee: running_total"
+}

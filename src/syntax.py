@@ -199,15 +199,19 @@ class Translator:
         function, *arguments = (self.call_part(part, hidden) for part in expressions_in(node))
         keywords = [each.arg or "**" for each in node.keywords]
         helper = self.frame.helper_for(node, hidden)
-        is_followed = bool(helper) and not self.frame.call_of(helper) and self.frame.allowance.admits(helper)
-        written = Form.call(function, arguments + self.helper_reads(node, hidden, is_followed), keywords)
-        if not is_followed:
-            return written
+        like = helper and self.frame.repeated_call(helper)
+        reads = self.helper_reads(node, hidden, is_followed=bool(helper and not like))
+        written = Expr(self.span(node), Form.call(function, arguments + reads, keywords))
+        if not helper:
+            return written.form
+        if like:
+            return Form.repeated(like, written)
 
-        callee = Translator(Frame(helper, self.frame, len(self.calls) + 1), self.line_starts, self.calls)
+        callee = Translator(self.frame.enter(helper, len(self.calls) + 1), self.line_starts, self.calls)
         passing, handed = self.pass_arguments(node, dict(zip(arguments_of(node), arguments)), hidden, callee)
-        self.calls.append(lambda: Call(passing + callee.helper_lines(), handed))
-        return Form.followed(callee.frame.number, Expr(self.span(node), written))
+        assigned = sorted(self.frame.name_of(*variable) for variable in helper.assigned_outside)
+        self.calls.append(lambda: Call(passing + callee.helper_lines(), handed, assigned))
+        return Form.followed(callee.frame.number, written)
 
     def pass_arguments(self, call, values, hidden, callee):
         """Returns the statements that give a helper its parameters, and the values that it has by another name.

@@ -16,6 +16,7 @@ pub type Form =
   | item(owner: Expr, key: Expr)
   | call(function: Expr, arguments: List<Expr>, keywords: List<Text>)
   | followed(call: Size, written: Expr)  // It runs the lines of one of the Script's calls.
+  | repeated(like: Size, written: Expr)  // It isn't followed, but that call of its helper was.
   | comparison(operator: Text, operands: List<Expr>)  // The operator is ast's name, such as NotEq.
   | operation(operator: Text, operands: List<Expr>)
   | negation(operand: Expr)
@@ -49,7 +50,8 @@ pub data Handler { caught: Expr, catches_all: Bool, body: List<Statement> }
 // A helper's lines as they'd stand at one call, after those that pass its arguments.
 pub data Call {
   body: List<Statement>,
-  handed: List<Expr>,  // the arguments that those lines know by another name
+  handed: List<Expr>,    // the arguments that those lines know by another name
+  assigned: List<Text>,  // what they may assign with `global` or `nonlocal`
 }
 
 // In a Call, a variable that isn't the loop's own of that name has a space and a tag after it.

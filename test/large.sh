@@ -41,3 +41,22 @@ expect_summary many_conditions.py '1 likely leak, 1 value'
   printf ' if t.space: fee = 50\n bill(who, fee)\n'
 } > many_bests.py
 expect_summary many_bests.py '1 likely leak, 2 values'
+
+# Prints a helper for each number up to a count, whose body is a pattern with the next one's name
+# in place of each @, and then one that has the leak, and a loop that calls the first.
+helpers() {
+  for n in $(seq "$1"); do
+    printf 'def f%s(t):\n %s\n return t\n' "$n" "$(echo "$2" | sed "s/@/f$((n + 1))/g")"
+  done
+  printf 'def f%s(t):\n global fee, total\n if t.space: fee = t.fee\n total += t.rent\n' $(($1 + 1))
+  printf 'for t in ts:\n f1(t)\n bill(fee)\n'
+}
+
+helpers 500 '@(t.next)' > deep_helpers.py
+expect_summary deep_helpers.py '1 likely leak, 1 value'
+
+helpers 40 '@(t); @(t)' > doubling_helpers.py
+expect_summary doubling_helpers.py '1 likely leak, 1 value'
+
+helpers 40 '@(t); t.more and f1(t); t.again and @(t)' > recursive_helpers.py
+expect_summary recursive_helpers.py '1 likely leak, 1 value'
