@@ -191,17 +191,21 @@ fn Builder.repeat(edit self, like: Int, written: Expr) {
 fn find_surely_assigned(calls: [Call], call: Int, span: Span) -> List<Text> {
   var builder = Builder { calls, examined: call }
   builder.follow(call, span, :assigned([]))
-  if builder.open.is_empty() { return [] }
+  if not builder.can_get_here(_ => false) { return [] }
 
   calls[call - 1].assigned.filter(variable => {
-    unassigned = graph.reachable([0], at => builder.steps[at].next.filter(to => {
-      not (builder.steps[to].action is :assigns(name, value)
+    not builder.can_get_here(
+      action => action is :assigns(name, value)
         and name == variable
-        and not expressions.dotted_names(value).has(variable))
-    }))
-
-    not builder.open.any(at => unassigned.has(at))
+        and not expressions.dotted_names(value).has(variable)
+    )
   })
+}
+
+fn Builder.can_get_here(self, is_avoided: fn(Action) -> Bool) -> Bool {
+  found =
+    graph.reachable([0], at => @steps[at].next.filter(to => not is_avoided(@steps[to].action)))
+  @open.any(at => found.has(at))
 }
 
 fn result_of(call: Int, span: Span) -> Expr {
@@ -209,6 +213,9 @@ fn result_of(call: Int, span: Span) -> Expr {
 }
 
 fn Builder.give(edit self, value: Expr) {
+  // A helper that always returns something else doesn't also give its caller None.
+  if @open.is_empty() { return }
+
   match copy @receiver else panic("only a followed helper gives a value") {
     :assigned(targets) => @compute_into(targets, value)
     :tested(result) => {
@@ -343,8 +350,6 @@ fn Builder.delete(edit self, target: Expr) {
 
 fn Builder.block(edit self, statements: [Statement]) {
   for statement in statements {
-    // A helper's lines are left out where this call can't get to them.
-    if @receiver is not none and @open.is_empty() { return }
     match statement {
       :evaluate(value) => @compute_into([], value)
       :assign(targets, value) => @compute_into(targets, value)

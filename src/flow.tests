@@ -258,3 +258,15 @@ test "a total is still one in a helper that calls itself" {
   expect kinds_in(look + in_loop(["if t.is_first: fee = 0", "look(t)"]))
     == "fee: running_total, fee: running_total"
 }
+
+test "a helper's dead lines count just as the loop's would" {
+  look = helper("look(t)", ["global first", "first = False", "return", "first = True"])
+  expect kinds_in(look + in_loop(["if first: fee = t.fee", "bill(fee)", "look(t)"]))
+    == kinds_in(in_loop([
+      "if first: fee = t.fee",
+      "bill(fee)",
+      "first = False",
+      "continue",
+      "first = True",
+    ]))
+}
