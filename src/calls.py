@@ -6,6 +6,9 @@ import itertools
 # this many of their statements, it only follows a helper that it hasn't yet.
 MAX_STATEMENTS = 2000
 
+# The graph has a copy of a `finally` for each way out of its `try`, which is usually no more than this.
+FINALLY_COPIES = 4
+
 # What an argument can be made of, if it's to be written out in place of its parameter.
 SIMPLE = (ast.Name, ast.Constant, ast.Attribute, ast.Subscript, ast.Compare, ast.cmpop, ast.Load)
 
@@ -25,6 +28,7 @@ class Frame:
         self.scope, self.caller, self.number = scope, caller, number
         self.home = caller.home if caller else scope  # the scope whose loops are being checked
         self.allowance = caller.allowance if caller else Allowance()
+        self.copies = caller.copies if caller else 1  # of the line that's being translated
         self.stand_ins = {}  # for a parameter, the Expr that's written in its place
         self.compound = set()  # the parameters for which that has parts
 
@@ -43,7 +47,7 @@ class Frame:
 
     def helper_for(self, call, hidden):
         """The helper to follow, if any. A call below the last loop can't matter to it."""
-        if not self.caller and call.lineno > self.scope.last_loop_line:
+        if (not self.caller and call.lineno > self.scope.last_loop_line) or self.copies > MAX_STATEMENTS:
             return None
         helper = self.scope.followed_helper(call)
         return helper if helper and call.func.id not in hidden else None
@@ -55,7 +59,7 @@ class Frame:
         return self.allowance.first_calls.get(helper) if self.allowance.statements > MAX_STATEMENTS else None
 
     def enter(self, helper, number):
-        self.allowance.statements += helper.size
+        self.allowance.statements += helper.size * self.copies
         self.allowance.first_calls.setdefault(helper, number)
         return Frame(helper, self, number)
 

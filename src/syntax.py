@@ -5,7 +5,7 @@ import importlib.util
 import itertools
 import warnings
 
-from calls import Allowance, Frame, arguments_of, match_arguments
+from calls import FINALLY_COPIES, Allowance, Frame, arguments_of, match_arguments
 from scopes import Scope
 from stet import Arm, Call, Expr, Form, Handler, InvalidScript, Jump, LoopBlocks, Script, Span, Statement
 
@@ -352,7 +352,12 @@ class Translator:
         body = self.block(node.body)
         if node.handlers:
             body = [Statement.try_except(body, [self.handler(each) for each in node.handlers], self.block(node.orelse))]
-        return [Statement.try_finally(body, self.block(node.finalbody))] if node.finalbody else body
+        if not node.finalbody:
+            return body
+        self.frame.copies *= FINALLY_COPIES
+        cleanup = self.block(node.finalbody)
+        self.frame.copies //= FINALLY_COPIES
+        return [Statement.try_finally(body, cleanup)]
 
     def handler(self, node):
         body = self.block(node.body)

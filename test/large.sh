@@ -60,3 +60,10 @@ expect_summary doubling_helpers.py '1 likely leak, 1 value'
 
 helpers 40 '@(t); t.more and f1(t); t.again and @(t)' > recursive_helpers.py
 expect_summary recursive_helpers.py '1 likely leak, 1 value'
+
+# The helpers are too deep in `finally` blocks to be followed, so the loop has a leak of its own.
+{
+  helpers 40 'try: log(t)| finally: @(t)' | tr '|' '\n'
+  printf ' if t.pet: due = 25\n bill(due)\n'
+} > cleanup_helpers.py
+expect_summary cleanup_helpers.py '1 likely leak, 0 values'
