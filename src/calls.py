@@ -31,6 +31,7 @@ class Frame:
         self.copies = caller.copies if caller else 1  # of the line that's being translated
         self.stand_ins = {}  # for a parameter, the Expr that's written in its place
         self.compound = set()  # the parameters for which that has parts
+        self.callbacks = {}  # for a parameter that's given a function, the Exprs that calling it evaluates
 
     def call_of(self, scope):
         """The innermost call of a helper that these lines are in."""

@@ -270,3 +270,11 @@ test "a helper's dead lines count just as the loop's would" {
       "first = True",
     ]))
 }
+
+test "a function that's passed to a helper reads where the helper calls it" {
+  (default, expected) = each(("pass", "fee: likely_leak"), ("fee = 0", ""))
+  use = each("then(t)", "apply(then, t)")
+  look = helper("look(t, then)", [default, "if t.space: fee = 50", use])
+  passed = each("show", "lambda t: bill(t, fee)")
+  expect kinds_in("def show(t): bill(t, fee)\n{look}" + in_loop(["look(t, {passed})"])) == expected
+}

@@ -224,6 +224,11 @@ class Translator:
         statements, handed = [], []
         for argument, parameter in (given | defaults).items():
             value = values[argument]
+            if isinstance(argument, ast.Lambda):
+                callee.frame.callbacks[parameter], value = [value], self.expr(argument, hidden)
+            elif reads := self.run_as(argument, call, hidden):
+                callee.frame.callbacks[parameter] = reads
+
             is_hidden = any(isinstance(part, ast.Name) and part.id in hidden for part in ast.walk(argument))
             if callee.scope.is_bound_once(parameter) and not is_hidden and self.frame.can_stand_in(argument, call):
                 callee.frame.stand_ins[parameter] = value
@@ -235,7 +240,8 @@ class Translator:
                 handed.append(value)
 
         # Any other parameter may get any of the other arguments.
-        if rest := [values[each] for each in arguments_of(call) if each not in given]:
+        if rest := [part for each in arguments_of(call) if each not in given
+                    for part in [values[each], *self.run_as(each, call, hidden)]]:
             others = [name for name in callee.scope.parameters if name not in (given | defaults).values()]
             statements.append(Statement.assign([callee.target(call, name) for name in others], self.opaque(call, rest)))
         return statements, handed + rest
@@ -253,10 +259,18 @@ class Translator:
 
     def helper_reads(self, call, hidden, is_followed):
         """A helper that's passed to a call, as in `rows.apply(amount)`, is taken to run during that call."""
-        named = (each.id for each in expressions_in(call) if isinstance(each, ast.Name) and each.id not in hidden)
-        reads = [self.variable(call, *read) for name in named for read in self.read_by(name, is_followed)
-                 if read in self.frame.home.used]
+        reads = [read for part in expressions_in(call) for read in self.run_as(part, call, hidden, is_followed)]
         return [Expr(self.span(call), Form.operation("reads", reads))] if reads else []
+
+    def run_as(self, name, call, hidden, is_followed=False):
+        """What's read if a part of a call is a function's name, and that function runs."""
+        if not isinstance(name, ast.Name) or name.id in hidden:
+            return []
+        frame = self.frame.call_of(self.scope.owner(name.id))
+        if frame and name.id in frame.callbacks:
+            return [moved(each, self.span(call)) if isinstance(each.form, Form.variable) else each
+                    for each in frame.callbacks[name.id]]
+        return [self.variable(call, *read) for read in self.read_by(name.id, is_followed) if read in self.frame.home.used]
 
     def call_part(self, node, hidden):
         """A lambda that's passed to a call, as a sort's key is, is taken to run during that call."""
