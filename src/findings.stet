@@ -78,10 +78,7 @@ fn find_in_scope(flow: Flow, shared_names: Set<Text>) -> List<Finding> {
     }
   }
 
-  // A helper's loops are checked in its own scope.
-  flow.loops
-    .filter(around => not around.is_in_helper)
-    .flat_map(around => find_in_loop(Pass.of(flow, around), around.line, shared_names))
+  flow.loops.flat_map(around => find_in_loop(Pass.of(flow, around), around.line, shared_names))
 }
 
 fn find_in_loop(take pass: Pass, loop_line: Int, shared_names: Set<Text>) -> List<Finding> {

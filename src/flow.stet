@@ -29,24 +29,29 @@ pub data Step {
 }
 
 // A loop's steps are `start..=end`. Its only edge that leads backward is from `end` to `start`.
-pub data Loop { line: Int, start: Int, end: Int, is_in_helper: Bool }
+pub data Loop { line: Int, start: Int, end: Int }
 
 pub fn Loop.has(self, step: Int) -> Bool { @start <= step <= @end }
 
 // An inner loop is listed before the loop around it.
-pub data Flow { steps: List<Step>, loops: List<Loop> }
+pub data Flow {
+  steps: List<Step>,
+  loops: List<Loop>,
+  all_loops: List<Loop>,  // with those of followed helpers, which are checked in their own scopes
+}
 
 pub fn Flow.of(scope: [Statement], calls: [Call]) -> Flow {
   var builder = Builder { calls }
   builder.block(scope)
   flags.simplify_tests(edit builder.steps)
-  Flow { steps: builder.steps, loops: builder.loops }
+  Flow { steps: builder.steps, loops: builder.loops, all_loops: builder.all_loops }
 }
 
 type Builder {
   calls: [Call],
   steps: List<Step> = [],
   loops: List<Loop> = [],
+  all_loops: List<Loop> = [],
   open: List<Int> = [],  // the steps that lead to whichever is added next
   jumps: List<PendingJump> = [],
   try_depth: Int = 0,
@@ -403,7 +408,9 @@ fn Builder.loop_blocks(edit self, start: Int, take finished: List<Int>, blocks: 
   @open += continued
   end = @add(@steps[start].span, :joins)
   @steps[end].next.push(start)
-  @loops.push(Loop { line: blocks.line, start, end, is_in_helper: @receiver is not none })
+  added = Loop { line: blocks.line, start, end }
+  @all_loops.push(added)
+  if @receiver is none { @loops.push(added) }
 
   @open = finished
   @block(blocks.otherwise)

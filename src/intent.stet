@@ -100,7 +100,7 @@ fn Intent.building_role(self, variable: Str, assignment: Int) -> Role? {
   claim if rules.adds_to(@pass.steps[assignment], variable) { result is not none }
   claim if rules.builds_up(@pass.steps, assignment, variable) { result == :adds }
 
-  if @balances.has(assignment) { return :adds }
+  if @pass.overwrites(assignment, variable) and @balances.has(assignment) { return :adds }
   if @is_update(variable, assignment) { return @update_role(variable, assignment) }
 
   // A constant, such as `is_record = True`, says something about this pass, whatever it's under.

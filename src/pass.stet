@@ -18,9 +18,9 @@ pub fn Pass.of(flow: Flow, around: Loop) -> Pass {
     step.next = step.next.filter(to => around.start < to <= around.end).map(to => to - around.start)
   }
 
-  ended_before = flow.loops.partition_point(each => each.end < around.start)
-  ended_within = flow.loops.partition_point(each => each.end <= around.end)
-  loops = flow.loops[ended_before..ended_within].map(each => Loop {
+  ended_before = flow.all_loops.partition_point(each => each.end < around.start)
+  ended_within = flow.all_loops.partition_point(each => each.end <= around.end)
+  loops = flow.all_loops[ended_before..ended_within].map(each => Loop {
     ..each,
     start: each.start - around.start,
     end: each.end - around.start,
