@@ -35,6 +35,8 @@ class Frame:
 
     def call_of(self, scope):
         """The innermost call of a helper that these lines are in."""
+        if not scope.parent:
+            return None
         frame = self
         while frame.caller and frame.scope is not scope:
             frame = frame.caller

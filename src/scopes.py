@@ -52,6 +52,8 @@ class Scope:
         match node:
             case ast.Name(id=name):
                 (self.read if isinstance(node.ctx, ast.Load) else self.bound)[name] += 1
+            case ast.Load() | ast.Attribute() | ast.Constant():  # Most nodes are these, so they skip the other cases.
+                pass
             case ast.FunctionDef(name=name) | ast.AsyncFunctionDef(name=name):
                 self.bound[name] += 1
                 self.functions.setdefault(name, []).append(node)
@@ -207,6 +209,8 @@ class Scope:
 
     def hosts(self):
         """For each helper that's followed, and only ever runs as a part of one other body's lines, that body."""
+        if not self.assigned_from_inside:
+            return {}
         uses, callers, followed = Counter(), {}, set()
         for scope in self.walk():
             uses.update({(scope.owner(name), name): count for name, count in scope.read.items()})

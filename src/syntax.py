@@ -140,6 +140,8 @@ class Translator:
             case ast.Name():
                 if node.id in hidden:
                     return Form.opaque([])
+                if not self.frame.caller:
+                    return Form.variable(node.id)
                 return self.variable(node, self.scope.owner(node.id), node.id).form
             case ast.Constant():
                 # Python refuses to write a very long number in decimal.
