@@ -81,8 +81,8 @@ class Frame:
 
         # A helper that can get at `t` may change `t.space`. And parts of parts could grow without end.
         given = {each.id for each in arguments_of(call) if isinstance(each, ast.Name)}
-        return not (names & given or any(variables & helper.used for helper in helpers)
-                    or any(map(self.is_compound, variables)))
+        return not (any(map(self.is_compound, variables)) or any(
+            (names & given or variables & helper.used) and helper.may_change_objects for helper in helpers))
 
     def is_compound(self, variable):
         owner, name = variable

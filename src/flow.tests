@@ -127,6 +127,7 @@ test "a parameter is the argument that it's given, however that's passed" {
     ("look(tenant)", "tenant.space", "look(t)"),
     ("look(n, *, tenant)", "tenant.space", "look(tenant=t, n=log(t))"),
     ("look(space)", "space", "look(t.space)"),
+    ("look(t, space)", "space", "look(t, t.space)"),
     ("look(t, always=False)", "always or t.space", "look(t)"),
   )
   look = helper(signature, ["if {condition}: fee = 50"])

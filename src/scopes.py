@@ -162,6 +162,16 @@ class Scope:
         return {variable for scope in scopes for variable in scope.variables(scope.read + scope.bound)}
 
     @cached_property
+    def may_change_objects(self):
+        """Whether it assigns an attribute or an item, or calls a method, either itself or through its helpers."""
+        def changes(node):
+            if isinstance(node, ast.Call):
+                return isinstance(node.func, ast.Attribute)
+            return isinstance(node, (ast.Attribute, ast.Subscript)) and not isinstance(node.ctx, ast.Load)
+
+        return any(changes(node) for scope in self.with_callees() for node in ast.walk(scope.node))
+
+    @cached_property
     def size(self):
         return 1 + sum(isinstance(node, ast.stmt) for node in ast.walk(self.node))
 
