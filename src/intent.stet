@@ -328,7 +328,10 @@ fn Intent.loop_past_first(self, skip: Int) -> Loop? {
 
   assignments = try @assigned.get(index)
   counted = try @pass.loops_around(skip).first_where(each => assignments.any(at => each.has(at)))
-  if @counts_passes(counted, assignments.filter(at => counted.has(at))) { counted } else { none }
+  if not @counts_passes(counted, assignments.filter(at => counted.has(at))) { return none }
+
+  // An inner loop's count that's never started again marks the first record of all.
+  if assignments.all(at => @counts_up(at)) { @pass.loops_around(skip).last() } else { counted }
 }
 
 fn Intent.counts_passes(self, counted: Loop, assignments: [Int]) -> Bool {

@@ -286,3 +286,13 @@ test "a counter doesn't excuse what a record that's fetched with it sets too" {
     "while t:\n {above}\n if t.space or i == 0: fee = t.fee\n bill(fee)\n i += 1\n {below}"
   ) == ["fee: likely_leak"]
 }
+
+test "an inner loop's count that's never started again begins one total for all" {
+  expect fee_kinds(in_loop([
+    "for s in t:",
+    " if n == 0: fee = s.fee",
+    " else: fee += s.fee",
+    " n += 1",
+    "log(fee)",
+  ])) == ["fee: running_total", "fee: running_total"]
+}
