@@ -1,13 +1,20 @@
 # Notes
 
+## Open questions
+- Is an inner loop's `if i == 0: fee = 0`, `fee += s.fee` a leak in the outer loop? A tenant with no
+  spaces does pay for the last one's, as with `if i == 0: fee = s.fee`. But it's only ever added to or
+  zeroed, so it's a plain total by rule 4, and is listed as one.
+
 ## Rules that must always hold
-1. A variable that's assigned on every path before it's read is never reported.
+1. A variable that's assigned on every path before it's read is never reported, whether the loop or a
+   helper that's followed assigns it.
 2. Every leak names the assignment, the branch that skips it next time, and the read.
 3. Every leak comes with two passes that follow the script's own branches, and show it.
-4. A plain running total is never called a leak.
+4. A plain running total is never called a leak, in a helper or out of one.
 5. A fee that's set for only some records, and then read for all, is called a leak. README.md lists
    the shapes where the script can't settle that.
 6. A script that couldn't be checked is never passed as clean, and no script is ever run.
+7. Moving a loop's lines into a helper that's followed never hides a leak.
 
 ## Other rules
 - A variable is a plain name, and not `self.fee` or `invoice["fee"]`. `locals()` reads none.
@@ -20,12 +27,18 @@
   total under both names, even if a pass skips the sum. Each sum has to be handed on in its own pass,
   and whatever else sets `opening` has to set `closing` too.
 - A call that reads as a question, such as `t.has_space()`, is trusted to repeat its answer in a pass.
+  A followed one isn't if it assigns a variable that it also reads.
 - A variable is reported once for each loop, and only if a later pass can read its value. A leak in
   nested loops is told for the innermost that assigns something in its condition, or else the
-  innermost of all.
+  innermost of all. That includes a followed helper's loops. Separate loops that call the same helper
+  each have their own report.
+- A variable that's passed to a followed helper is read at the call. If that call is a condition, a
+  report shows it as a branch, unless the helper returns a literal, a `not`, an `and` or an `or`.
+- A followed helper chooses a best by its own lines, and not by README.md's rule for calls.
 - If a leak's value was made by another assignment than the skipped one, a `value from` line names it.
 - A variable that's always put back to its starting value before the next pass isn't reported.
-  That's its last assignment above the loop, if every path to the loop makes it.
+  That's its last assignment above the loop, or in a helper that's followed there, if every path to the
+  loop makes it.
 - `if i == 0` marks the first pass of the loop that counts `i`: by `range`, by `enumerate`, or by
   adding a fixed number to it on every pass and changing it in no other way.
 - A sum that an inner loop starts on its first pass is a leak in the outer loop, if it's read after
@@ -39,7 +52,6 @@
   best-so-far.
 - A lookup that's kept while its key is the same is a leak if another condition can skip it too, and
   it's then read.
-- Only two passes in a row are traced. A value that no pass could read until a third isn't found.
 - Within a pass, a condition keeps its answer until something in it is assigned or has a method
   called. Passing a record to a function, as in `log(t)`, isn't taken to change it.
 - A call such as `t.has_space()` may answer differently once any part of `t` has changed, and in the
@@ -47,7 +59,8 @@
 - A condition that neither the loop nor a function can change is a setting, and has the same answer
   in both passes. It isn't one if the loop passes on or takes items from something in it, or changes
   any part of an object that it names, since `self.reader.advance()` may change `self.row`. Nor is
-  it one if it names something that's imported, or that another function uses.
+  it one if it names something that's imported, or that another function uses, apart from a helper
+  that only this loop's function calls and follows.
 - For a flag that's only given True or False, `found == True`, `found is True` and `found != False`
   mean `found`, and their opposites mean `not found`. That goes by what the loop's own function, or
   the script's top level, assigns.

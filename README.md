@@ -42,15 +42,37 @@ A call in the condition chooses a best-so-far by one rule: its arguments include
 and the very value that then replaces it. So `if better(t, best): best = t` is a best-so-far, and
 `if changed(t, fee): fee = t.fee` is a leak. The object in front of a method's dot isn't an argument.
 
+## Helpers
+A call is followed if it's to one of the script's own functions, by its plain name, and that assigns
+with `global` or `nonlocal`, either itself or through further helpers. The loop is judged as if the
+helper's lines stood at the call, and the report quotes them. Its parameters and locals are new at
+each call, and its `return` ends only the call.
+
+These calls aren't followed:
+- A call to a helper that only reads, to a method, or to a function from another file.
+- A call by another name, such as a parameter's, or one that's made inside a lambda that has no name.
+  Nor is a helper that's only passed on, as in `rows.apply(look)`.
+- A call to a generator, a decorated function, an `async` function that isn't awaited there, or a
+  function whose name is defined or assigned twice.
+- A helper's call to itself, directly or through others.
+- Further calls to a helper that a loop has followed already, once it has followed 2,000 statements.
+  A call that's more than five `finally` blocks deep isn't followed at all.
+
+Such a call is taken to read all that the script's function might, and to make its answer from that.
+What it assigns isn't seen, except that a recursive or a further call ends the old value of whatever
+its helper always assigns. Either can hide a leak, or give a false alarm.
+
 ## What it can't see
 - It follows plain names, and not `self.fee` or `invoice["fee"]`.
 - It sees what the script's own functions read, but not what its methods or `locals()` do. That can
   hide a leak.
-- It doesn't follow the steps inside a helper. A call is taken to read all that the helper might, and
-  to make its answer from that. What a helper assigns with `global` or `nonlocal` isn't seen. Both
-  can hide a leak, or give a false alarm.
+- It traces two passes in a row, so it misses a value that no pass could read until a third.
+- A helper's own loop is judged alone, without the values that its caller starts it from.
+- A value that's loaded once through another variable, as in `if rates is None: f = open(path);
+  rates = load(f)`, looks like the first record's, and is called a leak.
 - It doesn't know how different conditions relate, or that `if t.spaces` means that a loop over them
-  runs. So a leak's two passes may need data that you never have.
+  runs. So a leak's two passes may need data that you never have. And a sum that an inner loop starts
+  under `if i == 0` may be listed as a total of the outer loop, even where it's always started again.
 - A condition that's repeated in a pass is taken to have the same answer, unless the loop changes
   something in it. That goes for calls such as `len`, `get`, `hasattr` and `pd.notna`, and for those
   whose names begin with `is_`, `has_`, `can_`, `needs_` or `should_`. Any other call, such as
@@ -84,8 +106,9 @@ purpose for any that should belong to one record.
 A fee that's billed above the line that sets it is also called a remembered previous item.
 
 ## How it's checked
-Each loop is turned into a graph of its reads, assignments and branches. The proofs about variables
-begin at that graph and end at the findings, before those are put into words.
+Each loop is turned into a graph of its reads, assignments and branches, with those of the helpers
+that it follows. The proofs about variables begin at that graph and end at the findings, before those
+are put into words.
 
 **Proved.**
 - Take a variable that's only changed by arithmetic on itself, such as `total += rent`, or set to 0,
@@ -102,12 +125,13 @@ and that they guarantee this:
   which can't lead on to the assignment that's named, and gets to the read without assigning it.
 
 **Only tested.**
-- Turning Python into the graph, and never running a script.
+- Turning Python into the graph, which includes following helpers, and never running a script.
 - That every carried value is found, and that a leak is called one. A program that reported nothing
   would satisfy the proofs.
 - That the two passes don't contradict themselves, and that the first one's value lasts to its end.
 - Which steps of those passes are printed, and which of several nested loops they're told for.
-- Recognizing a best-so-far, a previous item, and a total that's spelled or restarted another way.
+- Recognizing a best-so-far, a previous item, a first pass, and a total that's spelled or restarted
+  another way, or kept under two names.
 - Finding every script in a folder, a subfolder that can't be listed, the wording, and the other exit
   codes.
 
@@ -120,3 +144,6 @@ those with other everyday patterns whose names are known.
 
 test/against_bills.py runs random billing scripts with helpers, objects and earlier loops. It checks
 that the fee is called a leak exactly when one tenant's bill depends on who came before.
+
+test/against_helpers.py moves the lines of random loops into helpers, and checks that the same leaks,
+totals and bests are reported, with the same assignment, branch and read.
