@@ -104,6 +104,7 @@ def match_arguments(signature, call):
     if len(plain) < len(call.args) or any(keyword.arg is None for keyword in call.keywords):
         return given, {}
 
-    defaults = [*zip(reversed(positional), reversed(signature.defaults)), *zip(signature.kwonlyargs, signature.kw_defaults)]
+    defaults = [*zip(reversed(positional), reversed(signature.defaults)),
+                *zip(signature.kwonlyargs, signature.kw_defaults)]
     return given, {default: parameter.arg for parameter, default in defaults
                    if isinstance(default, ast.Constant) and parameter.arg not in given.values()}

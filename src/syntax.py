@@ -272,7 +272,8 @@ class Translator:
         if frame and name.id in frame.callbacks:
             return [moved(each, self.span(call)) if isinstance(each.form, Form.variable) else each
                     for each in frame.callbacks[name.id]]
-        return [self.variable(call, *read) for read in self.read_by(name.id, is_followed) if read in self.frame.home.used]
+        reads = self.read_by(name.id, is_followed)
+        return [self.variable(call, *read) for read in reads if read in self.frame.home.used]
 
     def call_part(self, node, hidden):
         """A lambda that's passed to a call, as a sort's key is, is taken to run during that call."""

@@ -76,7 +76,8 @@ def call(rng, body, helpers, keyword):
 
 def script(body, helpers, keyword):
     start = VARIABLES.replace(",", " =") + " = False"
-    text = [start, *itertools.chain(*helpers), "for i, t in enumerate(tenants): #0", *("  " + each for each in lines(body))]
+    loop = ["for i, t in enumerate(tenants): #0", *("  " + each for each in lines(body))]
+    text = [start, *itertools.chain(*helpers), *loop]
     return "\n".join(text if keyword == "global" else ["def main():", *("  " + each for each in text)]) + "\n"
 
 
