@@ -1,9 +1,7 @@
 # Notes
 
 ## Open questions
-- Is an inner loop's `if i == 0: fee = 0`, `fee += s.fee` a leak in the outer loop? A tenant with no
-  spaces does pay for the last one's, as with `if i == 0: fee = s.fee`. But it's only ever added to or
-  zeroed, so it's a plain total by rule 4, and is listed as one.
+None.
 
 ## Rules that must always hold
 1. A variable that's assigned on every path before it's read is never reported, whether the loop or a
@@ -15,9 +13,22 @@
    the shapes where the script can't settle that.
 6. A script that couldn't be checked is never passed as clean, and no script is ever run.
 7. Moving a loop's lines into a helper that's followed never hides a leak.
+8. A field or key of something that every pass makes new before using it, such as the loop's own record,
+   is never reported.
+9. Moving a variable into a field or key, of a holder that's used for nothing else, never changes what
+   it's called.
+10. A script that a limit cut short is never passed as clean.
 
 ## Other rules
-- A variable is a plain name, and not `self.fee` or `invoice["fee"]`. `locals()` reads none.
+- A variable is a plain name, or a part such as `self.row["fee"]`. `locals()` reads none.
+- A part is spelled as its reported assignment spells it. It isn't listed for a loop in which one of its
+  holders is called a leak.
+- Assigning or clearing a holder ends the old value of all that's in it, but `row = template` makes
+  nothing new if `template` lasts from pass to pass.
+- Any use of a holder as a whole reads its parts, but the script's own functions and methods read only
+  those that they might use.
+- A call is followed if it assigns a part of a holder that's global, enclosing or passed to it.
+- If a limit leaves a call unfollowed, the script's findings are printed, and the run exits with 2.
 - Filling a value forward is a leak: `if row.date: date = row.date`, followed by a read of `date`.
   So is `if rate is None: rate = t.rate`. Spelling the fallback out, as in `date = row.date or date`,
   makes it a remembered previous item.
@@ -42,7 +53,8 @@
 - `if i == 0` marks the first pass of the loop that counts `i`: by `range`, by `enumerate`, or by
   adding a fixed number to it on every pass and changing it in no other way.
 - A sum that an inner loop starts on its first pass is a leak in the outer loop, if it's read after
-  the inner one had no items.
+  the inner one had no items. But one that starts from zero, as with `if i == 0: fee = 0` and
+  `fee += s.fee`, is a running total.
 - A value that its own pass never reads, such as a heading that's kept for the rows below it, is a
   remembered previous item.
 - A value that's worked out from the old best or key, as `usage = r.value - prev` is, belongs to its
