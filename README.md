@@ -56,7 +56,9 @@ These calls aren't followed:
   function whose name is defined or assigned twice.
 - A helper's call to itself, directly or through others.
 - Further calls to a helper that a loop has followed already, once it has followed 2,000 statements.
-  A call that's more than five `finally` blocks deep isn't followed at all.
+  A call that's more than five `finally` blocks deep isn't followed at all. If either limit leaves
+  a call unfollowed, the script's findings are still printed, but the run says `too many calls to
+  follow` and exits with 2.
 
 Such a call is taken to read all that the script's function might, and to make its answer from that.
 What it assigns isn't seen, except that a recursive or a further call ends the old value of whatever

@@ -28,6 +28,8 @@ class Frame:
         self.scope, self.caller, self.number = scope, caller, number
         self.home = caller.home if caller else scope  # the scope whose loops are being checked
         self.allowance = caller.allowance if caller else Allowance()
+        self.top = caller.top if caller else self
+        self.is_cut_short = False  # for the top frame, whether a limit has left a call unfollowed
         self.copies = caller.copies if caller else 1  # of the line that's being translated
         self.stand_ins = {}  # for a parameter, the Expr that's written in its place
         self.compound = set()  # the parameters for which that has parts
@@ -50,16 +52,24 @@ class Frame:
 
     def helper_for(self, call, hidden):
         """The helper to follow, if any. A call below the last loop can't matter to it."""
-        if (not self.caller and call.lineno > self.scope.last_loop_line) or self.copies > MAX_STATEMENTS:
+        if not self.caller and call.lineno > self.scope.last_loop_line:
             return None
         helper = self.scope.followed_helper(call)
-        return helper if helper and call.func.id not in hidden else None
+        if not helper or call.func.id in hidden:
+            return None
+        if self.copies > MAX_STATEMENTS:
+            self.top.is_cut_short = True
+            return None
+        return helper
 
     def repeated_call(self, helper):
         """If a helper isn't to be followed yet again, the number of a call at which it was."""
         if call := self.call_of(helper):
             return call.number
-        return self.allowance.first_calls.get(helper) if self.allowance.statements > MAX_STATEMENTS else None
+        if self.allowance.statements <= MAX_STATEMENTS or helper not in self.allowance.first_calls:
+            return None
+        self.top.is_cut_short = True
+        return self.allowance.first_calls[helper]
 
     def enter(self, helper, number):
         self.allowance.statements += helper.size * self.copies

@@ -36,6 +36,7 @@ fn Run.check_script(edit self, path: Path, name: Str) {
   claim @keeps_bad_news(old self)
   claim @is_incomplete or (io.read never failed and Syntax.parse never failed)
   claim every findings.find(_) returned found { @notes_any_leak(found) }
+  claim every Syntax.parse(_) returned script { @is_incomplete or not script.is_cut_short }
 
   contents = io.read(path) catch e { return @complain(e.unquoted()) }
   script = Syntax.parse(contents) catch InvalidScript(e) {
@@ -49,6 +50,7 @@ fn Run.check_script(edit self, path: Path, name: Str) {
   }
 
   @checked += 1
+  if script.is_cut_short { @complain("{name}: too many calls to follow") }
 }
 
 // Hidden folders and installed packages aren't the user's own scripts.
@@ -66,6 +68,7 @@ fn Run.check_folder(edit self, folder: Path, name: Str) {
   claim @is_incomplete
     or (io.read never failed and Syntax.parse never failed and io.walk never failed)
   claim every findings.find(_) returned found { @notes_any_leak(found) }
+  claim every Syntax.parse(_) returned script { @is_incomplete or not script.is_cut_short }
 
   entries = io.walk(folder, is_searched, on_failure: (_, e) => @complain(e.unquoted())) catch e {
     return @complain(e.unquoted())
@@ -84,6 +87,7 @@ fn Run.check(edit self, path: Path, name: Str) {
     or (io.read never failed and Syntax.parse never failed and io.walk never failed)
   claim @is_incomplete or io.stat never failed
   claim every findings.find(_) returned found { @notes_any_leak(found) }
+  claim every Syntax.parse(_) returned script { @is_incomplete or not script.is_cut_short }
 
   stat = io.stat(path) catch e { return @complain(e.unquoted()) }
   if stat?.kind == :folder { @check_folder(path, name) } else { @check_script(path, name) }
@@ -97,6 +101,7 @@ fn main() -> u8 {
   // A script that couldn't be checked is never passed as clean, and nor is one with a leak.
   claim result == 2 or (io.read never failed and Syntax.parse never failed and io.walk never failed)
   claim result == 2 or io.stat never failed
+  claim every Syntax.parse(_) returned script { result == 2 or not script.is_cut_short }
   claim every findings.find(_) returned found {
     result != 0 or every finding in found { finding.kind is not :likely_leak }
   }

@@ -394,3 +394,59 @@ test "a fee that a helper resets, or sets for all who are billed, is no leak" wi
     expect run_command("reset.py guarded.py") == CommandResult { stdout }
   })
 }
+
+test "a call that's too many finally blocks deep to follow fails the run" with scenarios {
+  with_scripts(() => {
+    write_file(
+      "a.py",
+      """
+        fee = 0
+        def look(t):
+            global fee
+            if t.space:
+                fee = t.space.fee
+        for t in tenants:
+            try:
+                log(t)
+            finally:
+                try:
+                    log(t)
+                finally:
+                    try:
+                        log(t)
+                    finally:
+                        try:
+                            log(t)
+                        finally:
+                            try:
+                                log(t)
+                            finally:
+                                try:
+                                    log(t)
+                                finally:
+                                    look(t)
+            bill(t, fee)
+        """,
+    )
+    stdout = """
+      Checked 1 script: 0 likely leaks, 0 values carried on purpose.
+
+      """
+    stderr = "leftover: a.py: too many calls to follow\n"
+    expect run_command("a.py") == CommandResult { exit_code: 2, stdout, stderr }
+  })
+}
+
+test "a script that's cut short says so once, and still has its findings" with scenarios {
+  (calls, exit_code, stderr) =
+    each((21, 1, ""), (each(22, 30), 2, "leftover: a.py: too many calls to follow\n"))
+  with_scripts(() => {
+    // That's 100 statements, so the 21st call takes a loop past 2,000.
+    look = "def look(t):\n global fee\n if t.space: fee = 50\n" + " pass\n".repeat(95)
+    calling = "for t in ts:\n" + " look(t)\n".repeat(calls) + " bill(fee)\n"
+    write_file("a.py", look + calling + calling)
+    ran = run_command("a.py clean.py")
+    expect ran.exit_code == exit_code and ran.stderr == stderr
+    expect ran.stdout.ends_with("Checked 2 scripts: 2 likely leaks, 1 value carried on purpose.\n")
+  })
+}

@@ -21,11 +21,11 @@ def parse(contents):
         source = importlib.util.decode_source(contents)
         module = Scope(ast.parse(source))
         starts, waiting = line_starts(source), []
-        scopes = [Translator(Frame(scope), starts, waiting).block(scope.node.body)
-                  for scope in module.walk() if not isinstance(scope.node, ast.expr)]
+        frames = [Frame(scope) for scope in module.walk() if not isinstance(scope.node, ast.expr)]
+        scopes = [Translator(frame, starts, waiting).block(frame.scope.node.body) for frame in frames]
         calls = [translate() for translate in waiting]  # Each may add more to the list.
         check_depth([scopes, calls], MAX_DEPTH)
-        return Script(source, scopes, calls, module.shared_names())
+        return Script(source, scopes, calls, module.shared_names(), any(frame.is_cut_short for frame in frames))
     except SyntaxError as error:
         raise InvalidScript(error.lineno or None, error.msg)
     except (ValueError, LookupError) as error:  # The bytes don't fit the encoding, or it isn't one for text.

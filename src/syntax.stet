@@ -62,6 +62,7 @@ pub data Script {
   scopes: List<List<Statement>>,  // the bodies of the module, and of each function and class
   calls: List<Call>,              // They're numbered from 1.
   shared_names: List<Text>,       // what's imported, or is used in more than one of those
+  is_cut_short: Bool,             // whether a limit left a call unfollowed
 }
 
 pub data InvalidScript { line: Size?, reason: Text }

@@ -2,13 +2,14 @@
 # Runs the built program, $PROGRAM, on scripts far larger than anyone writes by hand.
 set -eu
 
-# Checks one script, which has leaks, and compares the summary.
+# Checks one script, which has leaks, and compares the summary. A third argument is its complaint.
 expect_summary() {
   code=0
-  "$PROGRAM" "$1" > out || code=$?
+  "$PROGRAM" "$1" > out 2> err || code=$?
   summary=$(tail -n 1 out)
-  [ "$code" = 1 ] && [ "$summary" = "Checked 1 script: $2 carried on purpose." ] \
-    || { echo "$1: exit code $code: $summary"; exit 1; }
+  if [ $# = 3 ]; then expected="2 leftover: $1: $3"; else expected='1 '; fi
+  [ "$code $(cat err)" = "$expected" ] && [ "$summary" = "Checked 1 script: $2 carried on purpose." ] \
+    || { echo "$1: exit code $code: $summary"; cat err; exit 1; }
 }
 
 # Prints a pattern for each number up to a count, with the number in place of each &.
@@ -56,14 +57,14 @@ helpers 500 '@(t.next)' > deep_helpers.py
 expect_summary deep_helpers.py '1 likely leak, 1 value'
 
 helpers 40 '@(t); @(t)' > doubling_helpers.py
-expect_summary doubling_helpers.py '1 likely leak, 1 value'
+expect_summary doubling_helpers.py '1 likely leak, 1 value' 'too many calls to follow'
 
 helpers 40 '@(t); t.more and f1(t); t.again and @(t)' > recursive_helpers.py
-expect_summary recursive_helpers.py '1 likely leak, 1 value'
+expect_summary recursive_helpers.py '1 likely leak, 1 value' 'too many calls to follow'
 
 # The helpers are too deep in `finally` blocks to be followed, so the loop has a leak of its own.
 {
   helpers 40 'try: log(t)| finally: @(t)' | tr '|' '\n'
   printf ' if t.pet: due = 25\n bill(due)\n'
 } > cleanup_helpers.py
-expect_summary cleanup_helpers.py '1 likely leak, 0 values'
+expect_summary cleanup_helpers.py '1 likely leak, 0 values' 'too many calls to follow'
