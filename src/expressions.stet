@@ -28,6 +28,37 @@ pub fn parts(expr: Expr) -> List<read Expr> {
   found
 }
 
+// Changes each of those in place.
+pub fn edit_parts(edit expr: Expr, change: fn(edit Expr)) {
+  match edit expr.form {
+    :variable(_) | :constant(_, _) | :pattern(_, _) | :followed(_, _) => {}
+    :attribute(only, _)
+      | :repeated(_, only)
+      | :negation(only)
+      | :walrus(_, only)
+      | :starred(only) => change(edit only)
+    :item(owner, key) => {
+      change(edit owner)
+      change(edit key)
+    }
+    :choice(condition, if_true, if_false) => {
+      change(edit condition)
+      change(edit if_true)
+      change(edit if_false)
+    }
+    :call(function, arguments, _) => {
+      change(edit function)
+      for edit argument in arguments { change(edit argument) }
+    }
+    :comparison(_, items)
+      | :operation(_, items)
+      | :all_of(items)
+      | :any_of(items)
+      | :collection(_, items)
+      | :opaque(items) => for edit item in items { change(edit item) }
+  }
+}
+
 pub fn can_raise(expr: Expr) -> Bool {
   match expr.form {
     :variable(_) | :constant(_, _) => false

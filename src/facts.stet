@@ -4,6 +4,7 @@ import graph { Graph }
 import ./expressions
 import ./flow { Action }
 import ./pass { Pass, reached }
+import ./places
 import ./syntax { Expr, written_name }
 
 // A topic is a condition whose answer stays the same until something in it changes.
@@ -19,7 +20,7 @@ data Effect { forgets: List<Int> = [], learns: List<Fact> = [] }
 
 type Topics {
   keys: Set<Text> = Set(),
-  by_name: Map<Text, List<Int>> = Map(),
+  by_name: Map<Text, List<Int>> = Map(),  // and by the prefix of each holder
   // the topics that may depend on any part of the objects that they name
   queries: Set<Int> = Set(),
 }
@@ -36,7 +37,7 @@ pub fn Tracker.of(pass: Pass, shared_names: Set<Text>) -> Tracker {
 
   var exposed = Set<Int>()
   for name, about in topics.by_name {
-    if shared_names.has(written_name(name)) { exposed.extend(about) }
+    if shared_names.has(written_name(places.root(name))) { exposed.extend(about) }
   }
 
   for at, step in pass.steps {
@@ -109,20 +110,31 @@ fn Topics.add(edit self, condition: Expr, answer: Bool) -> Fact? {
   topic = @keys.size
   @keys.add(key)
   if expressions.has_query(condition) { @queries.add(topic) }
-  for name in expressions.dotted_names(condition) { @by_name.get_or_insert(name, []).push(topic) }
+  for name in expressions.dotted_names(condition) {
+    for each in places.holders(name).map(places.inside) + [name] {
+      edit about = @by_name.get_or_insert(each, [])
+      if about.last() != topic { about.push(topic) }
+    }
+  }
+
   Fact { topic, answer }
 }
 
 fn Topics.about(self, name: Str) -> List<Int> { @by_name.get(name) else [] }
 
 // For `t.lease`, these are the topics about any part of `t`.
-fn Topics.about_object(self, name: Str) -> List<Int> { @about(name.cut('.').0) }
+fn Topics.about_object(self, name: Str) -> List<Int> {
+  places.with_holders(name).flat_map(each => @about(each))
+}
+
+fn Topics.about_all_of(self, name: Str) -> List<Int> { @about(name) + @about(places.inside(name)) }
 
 // The topics that a step doesn't plainly change, but might. `self.reader.advance()` may change
 // `self.row`.
 fn Topics.exposed_by(self, action: Action) -> List<Int> {
   match action {
-    :hands_over(name) => @about(name)
+    :hands_over(name) => @about_all_of(name)
+    :uses(prefix) => @about(prefix)
     :changes(name, _) => {
       forgotten = Set.of(@about(name))
       @about_object(name).filter(topic => not forgotten.has(topic))
@@ -134,7 +146,10 @@ fn Topics.exposed_by(self, action: Action) -> List<Int> {
 fn Topics.effect_of_change(self, action: Action) -> Effect? {
   :assigns(name, _) | :deletes(name) | :changes(name, _) = action else return none
   queries = @about_object(name).filter(topic => @queries.has(topic))
-  var effect = Effect { forgets: @about(name) + queries }
+
+  // Assigning one key changes its holder too, but none of the other keys that are variables.
+  changed = if action is :changes(..) { @about(name) } else { @about_all_of(name) }
+  var effect = Effect { forgets: changed + queries }
 
   // After `found = False` or `space = None`, the usual tests of a flag have known answers.
   if action is :assigns(_, value) and value.form is :constant(text, is_true) {

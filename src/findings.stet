@@ -1,9 +1,10 @@
 // Finds the variables whose value can survive one pass of a loop, and says what each one is.
 import ./carry { Carried, Tracer }
-import ./flow { Flow }
+import ./flow { Flow, Spelling }
 import ./intent { Intent }
 import ./leak { Leak }
 import ./pass { Pass }
+import ./places
 import ./rules
 import ./story { Story }
 import ./syntax { Script, Span, written_name }
@@ -12,6 +13,7 @@ import ./witness { Carry }
 
 pub data Finding {
   variable: Text,
+  spelling: Spelling?,  // for a part
   kind: Kind,
   loop_line: Int,
   nest: List<Int>,   // the lines of that loop, and of its inner ones that hold the assignment
@@ -48,27 +50,28 @@ fn without_repeats(take found: List<Finding>) -> List<Finding> {
   found.retain(each => {
     is_leak = each.kind is :likely_leak
     own = Place {
-      variable: written_name(each.variable),
+      variable: if each.spelling is none { written_name(each.variable) } else { "" },
       start: each.assignment.start,
       is_leak,
       loop_line: each.loop_line,
     }
 
-    places: List<Place> = if is_leak {
+    seen_from: List<Place> = if is_leak {
       each.nest.map(loop_line => Place { ..own, loop_line })
     } else {
       [own]
     }
 
-    if inside_told.has(own) or places.any(place => told.has(place)) { return false }
-    inside_told.extend(places)
+    if inside_told.has(own) or seen_from.any(place => told.has(place)) { return false }
+    inside_told.extend(seen_from)
     told.add(own)
   })
 
   found
 }
 
-// An assignment in the script, as one loop sees it.
+// An assignment in the script, as one loop sees it. A part is told by its start alone, since a
+// helper has its own name for the holder.
 data Place { variable: Text, start: Size, is_leak: Bool, loop_line: Int }
 
 fn find_in_scope(flow: Flow, shared_names: Set<Text>) -> List<Finding> {
@@ -92,7 +95,15 @@ fn find_in_loop(take pass: Pass, loop_line: Int, shared_names: Set<Text>) -> Lis
   if carried.is_empty() { return [] }
 
   intent = Intent.of(tracer.search, carried)
-  carried.filter_map(each => classify(tracer, intent, each, loop_line))
+  without_parts_of_leaks(carried.filter_map(each => classify(tracer, intent, each, loop_line)))
+}
+
+fn without_parts_of_leaks(take found: List<Finding>) -> List<Finding> {
+  claim every finding in result { (old found).has(finding) }
+
+  leaks = Set.of(found.filter(each => each.kind is :likely_leak).map(each => each.variable))
+  found.retain(each => not places.holders(each.variable).any(holder => leaks.has(holder)))
+  found
 }
 
 spec fn is_known_total(intent: Intent, carried: Carried) -> Bool {
@@ -151,6 +162,7 @@ fn classify(tracer: Tracer, intent: Intent, carried: Carried, loop_line: Int) ->
   assignment = shown.leak?.skipped else shown.carry.assignment
   Finding {
     variable: carried.variable,
+    spelling: steps[assignment].spelling,
     kind: if is_total { :running_total } else { lasting },
     loop_line,
     nest: tracer.pass().loops_around(assignment).map(around => around.line),

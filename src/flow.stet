@@ -2,13 +2,17 @@
 import graph
 import ./expressions
 import ./flags
+import ./parts { Mention, Touch }
+import ./places
 import ./syntax { Arm, Call, Expr, Handler, Jump, LoopBlocks, Span, Statement }
 
 pub type Action =
   | reads(name: Text)
   | assigns(name: Text, value: Expr)
   | deletes(name: Text)
-  // It may change an object in place. The name can be dotted, as `t.fees` is.
+  | uses(prefix: Text)  // It reads each part whose name begins so.
+  | ends(prefix: Text)  // Each such part loses its old value.
+  // It may change an object in place. The name can be dotted, as `t.fees` is, or a prefix.
   | changes(name: Text, is_addition: Bool)
   | hands_over(name: Text)                     // It passes an object to a function.
   | decides(question: Question, answer: Bool)  // Each side of a branch begins with one of these.
@@ -26,7 +30,27 @@ pub data Step {
   action: Action,
   next: List<Int> = [],
   is_negated: Bool = false,  // The span asks the opposite of the action, as `found == False` does.
+  spelling: Spelling? = none,  // for an assignment to a part
 }
+
+pub fn Step.reads(self, variable: Str) -> Bool {
+  match @action {
+    :reads(name) => name == variable
+    :uses(prefix) => variable.starts_with(prefix)
+    else => false
+  }
+}
+
+pub fn Step.overwrites(self, variable: Str) -> Bool {
+  match @action {
+    :assigns(name, _) | :deletes(name) => name == variable
+    :ends(prefix) => variable.starts_with(prefix)
+    else => false
+  }
+}
+
+// How the script writes a part.
+pub data Spelling { span: Span }
 
 // A loop's steps are `start..=end`. Its only edge that leads backward is from `end` to `start`.
 pub data Loop { line: Int, start: Int, end: Int }
@@ -43,8 +67,10 @@ pub data Flow {
 pub fn Flow.of(scope: [Statement], calls: [Call]) -> Flow {
   var builder = Builder { calls }
   builder.block(scope)
-  flags.simplify_tests(edit builder.steps)
-  Flow { steps: builder.steps, loops: builder.loops, all_loops: builder.all_loops }
+  var flow = Flow { steps: builder.steps, loops: builder.loops, all_loops: builder.all_loops }
+  parts.add_steps(edit flow, builder.mentions)
+  flags.simplify_tests(edit flow.steps)
+  flow
 }
 
 type Builder {
@@ -52,6 +78,7 @@ type Builder {
   steps: List<Step> = [],
   loops: List<Loop> = [],
   all_loops: List<Loop> = [],
+  mentions: List<Mention> = [],
   open: List<Int> = [],  // the steps that lead to whichever is added next
   jumps: List<PendingJump> = [],
   try_depth: Int = 0,
@@ -73,6 +100,15 @@ fn Builder.add(edit self, span: Span, take action: Action) -> ignorable Int {
   @steps.push(Step { span, action })
   for from in replace(edit @open, [added]) { @steps[from].next.push(added) }
   added
+}
+
+// Nothing may be put between the two sides of a branch.
+fn Builder.mention(edit self, span: Span, place: Str, take touch: Touch) {
+  if @open != [@steps.size - 1] or @steps[@steps.size - 1].action is :decides(..) {
+    @add(span, :joins)
+  }
+
+  @mentions.push(Mention { after: @steps.size - 1, span, place, touch })
 }
 
 // Goes on along the side whose answer is yes, and returns the other.
@@ -122,13 +158,29 @@ fn Builder.compute(edit self, expr: Expr) {
   if expressions.can_raise(expr) { @may_raise(expr.span) }
 }
 
+// Evaluates an expression, but if that's a place, reads nothing that's in it.
+fn Builder.reach(edit self, expr: Expr) {
+  place = places.name_of(expr) else return @evaluate(expr)
+  @add(root_span(expr), :reads(places.root(place)))
+  if places.is_part(place) { @mention(expr.span, place, :reaches) }
+}
+
+fn root_span(place: Expr) -> Span {
+  if place.form is :attribute(owner, _) | :item(owner, _) { root_span(owner) } else { place.span }
+}
+
 fn Builder.evaluate(edit self, expr: Expr) {
+  if places.name_of(expr) is some(place) {
+    @reach(expr)
+    return @mention(expr.span, place, :uses)
+  }
+
   match expr.form {
-    :variable(name) => @add(expr.span, :reads(name))
     :walrus(name, value) => {
       @compute(value)
-      @add(expr.span, :assigns(name, value))
+      @assign(Expr { span: expr.span, form: :variable(name) }, value)
     }
+    :call(function, arguments, _) => @call(function, arguments)
     :followed(call, _) => @compute_into([result_of(call, expr.span)], expr)
     :repeated(like, written) => @repeat(like, written)
     :all_of(_) | :any_of(_) => {
@@ -151,10 +203,21 @@ fn Builder.evaluate(edit self, expr: Expr) {
   } else if expr.form is :call(function, arguments, _) and not expressions.is_pure_call(expr) {
     if function.form is :attribute(owner, method) {
       @may_change(owner, is_addition: method is "append" | "extend" | "add")
+      if places.name_of(owner) is some(place) { @mention(owner.span, place, :changes_inside) }
     }
 
     for argument in arguments { @hand_over(argument) }
   }
+}
+
+// A method is given the whole of its object.
+fn Builder.call(edit self, function: Expr, arguments: [Expr]) {
+  @evaluate(function)
+  if function.form is :attribute(owner, _) and places.name_of(owner) is some(place) {
+    @mention(owner.span, place, :uses)
+  }
+
+  for argument in arguments { @evaluate(argument) }
 }
 
 // Adds a helper's lines at a call. If that's tested, it returns the steps after which it's false.
@@ -189,7 +252,7 @@ fn Builder.repeat(edit self, like: Int, written: Expr) {
     @surely_assigned[like] = find_surely_assigned(@calls, like, written.span)
   }
 
-  for name in copy @surely_assigned[like] { @add(written.span, :deletes(name)) }
+  for name in copy @surely_assigned[like] { @end_variable(written.span, name) }
 }
 
 // Every recursion ends with a call that doesn't recurse, so only such paths need to be looked at.
@@ -259,12 +322,30 @@ fn Builder.may_change(edit self, object: Expr, is_addition: Bool) {
   if expressions.enclosing_name(object) is some(name) {
     @add(object.span, :changes(name, is_addition))
   }
+
+  if places.enclosing(object) is some(place) { @mention(object.span, place, :changes(is_addition)) }
 }
 
 // Assigns or deletes an attribute or an item.
-fn Builder.change_part(edit self, target: Expr) {
-  @compute(target)
-  @may_change(target, is_addition: target.form is :item(_, _))
+fn Builder.change_part(edit self, target: Expr, take touch: Touch) {
+  :attribute(owner, _) | :item(owner, _) = target.form else panic("any other target is a name")
+  @reach(owner)
+  if target.form is :item(_, key) { @evaluate(key) }
+  @may_raise(target.span)
+  if target.form is :item(_, _) { @may_change(owner, true) } else { @may_change(target, false) }
+
+  if places.name_of(target) is some(part) {
+    @mention(target.span, part, touch)
+    @mention(target.span, part, :ends(places.every_part))
+  } else if places.name_of(owner) is some(holder) {
+    @end_keys(target.span, holder)
+  }
+}
+
+// What doesn't show which keys it changes is taken to end the old value of every one.
+fn Builder.end_keys(edit self, span: Span, holder: Str) {
+  @mention(span, holder, :changes_inside)
+  @mention(span, holder, :ends(places.every_key))
 }
 
 // Goes on as if the condition were true, and returns the steps after which it's false. If it's what
@@ -316,7 +397,9 @@ fn Builder.test_simple(edit self, condition: Expr, span: Span) -> List<Int> {
   }
 
   if condition.form is :pattern(captures, _) {
-    for name in captures { @add(condition.span, :assigns(name, part_of(condition))) }
+    for name in captures {
+      @assign(Expr { span: condition.span, form: :variable(name) }, part_of(condition))
+    }
   }
 
   when_false
@@ -327,10 +410,13 @@ fn part_of(whole: Expr) -> Expr { Expr { span: whole.span, form: :opaque([whole]
 
 fn Builder.assign(edit self, target: Expr, value: Expr) {
   match target.form {
-    :variable(name) => @add(target.span, :assigns(name, value))
+    :variable(name) => {
+      @add(target.span, :assigns(name, value))
+      @mention(target.span, name, :ends(places.every_part))
+    }
     :starred(rest) => @assign(rest, part_of(value))
     :collection(_, targets) => @unpack(targets, value)
-    else => @change_part(target)
+    else => @change_part(target, :assigns(value, Spelling { span: target.span }))
   }
 }
 
@@ -347,10 +433,15 @@ fn Builder.unpack(edit self, targets: [Expr], value: Expr) {
 
 fn Builder.delete(edit self, target: Expr) {
   match target.form {
-    :variable(name) => @add(target.span, :deletes(name))
+    :variable(name) => @end_variable(target.span, name)
     :collection(_, targets) => for each in targets { @delete(each) }
-    else => @change_part(target)
+    else => @change_part(target, :deletes)
   }
+}
+
+fn Builder.end_variable(edit self, span: Span, name: Str) {
+  @add(span, :deletes(name))
+  @mention(span, name, :ends(places.every_part))
 }
 
 fn Builder.block(edit self, statements: [Statement]) {

@@ -4,6 +4,7 @@ import graph
 import ./expressions
 import ./flow { Step }
 import ./pass { Pass }
+import ./places
 import ./rules
 import ./syntax { Expr }
 
@@ -20,6 +21,15 @@ fn expression_of(step: Step) -> read Expr? {
   if step.action is :assigns(_, expr) | :decides(:is_true(expr), _) { expr } else { none }
 }
 
+// A part that's written as a variable still comes out of its holders.
+fn names_in(expr: Expr) -> Set<Text> {
+  claim every name in expressions.dotted_names(expr) { result.has(name) }
+
+  var names = expressions.dotted_names(expr)
+  names.extend(names.keys().flat_map(name => places.holders(name)))
+  names
+}
+
 pub spec fn Inputs.mentions(self, at: Int, name: Str) -> Bool {
   @names.get(at) is some(names) and names.has(name)
 }
@@ -29,9 +39,7 @@ pub fn Inputs.of(pass: Pass, carried: [Text]) -> Inputs {
     if step.action is :assigns(name, _) and rules.adds_to(step, name) { result.mentions(at, name) }
   }
 
-  names = pass.steps.map(
-    step => expression_of(step).map(expr => expressions.dotted_names(expr)) else Set<Text>()
-  )
+  names = pass.steps.map(step => expression_of(step).map(expr => names_in(expr)) else Set<Text>())
   var feeders = List.filled(pass.steps.size, List<Int>())
   for assignment, step in pass.steps {
     :assigns(variable, _) = step.action else continue
@@ -95,8 +103,9 @@ pub fn Inputs.origin(self, pass: Pass, at: Int) -> Int {
     result == at
   }
 
-  is_name = expression_of(pass.steps[at]) is some(expr) and expr.form is :variable(_)
-  if is_name and @feeders[at] is [only] and only < at { @origin(pass, only) } else { at }
+  some(:variable(name)) = expression_of(pass.steps[at])?.form else return at
+  sources = @feeders[at].filter(feeder => pass.overwrites(feeder, name))
+  if sources is [only] and only < at { @origin(pass, only) } else { at }
 }
 
 // A branch, or if it tests a saved `and` or `or`, the branches in that which give it its answer.

@@ -4,6 +4,7 @@ import ./expressions
 import ./flow { Loop }
 import ./inputs { Inputs }
 import ./pass { Pass }
+import ./places
 import ./rules
 import ./search { Search, Walk }
 import ./syntax { Expr }
@@ -67,6 +68,12 @@ pub fn Intent.is_update(self, variable: Str, assignment: Int) -> Bool {
 }
 
 fn Intent.varies(self, at: Int) -> Bool { not @behind[at].is_empty() }
+
+// How many of the loop's own variables are behind a step. A part and its holders count as one.
+fn Intent.count_behind(self, at: Int) -> Int {
+  holders = Set.of(@behind[at].keys().flat_map(name => places.holders(name)))
+  @behind[at].count(name => not holders.has(name))
+}
 
 // Whether a branch tests nothing that the loop assigns.
 pub fn Intent.is_steady_test(self, branch: Int) -> Bool {
@@ -275,7 +282,7 @@ fn Intent.is_already_set_up(self, variable: Str, assignment: Int, skip: Int) -> 
 
   // `if db is None: db = connect()` is set up once, but `if rate is None: rate = t.rate` on its own
   // gives everyone the first tenant's rate.
-  tests_only_itself = @behind[skip].size == 1 and @behind[skip].has(variable)
+  tests_only_itself = @count_behind(skip) == 1 and @behind[skip].has(variable)
   span = @pass.steps[assignment].span
   has_another_source = @assigned[variable].any(at => @pass.steps[at].span != span)
   is_lazy = tests_only_itself and (not @varies(assignment) or has_another_source)
@@ -370,7 +377,7 @@ fn Intent.takes_index(self, assignment: Int) -> Bool {
 
 // The variables whose value from an earlier pass a test weighs against something from this pass.
 fn Intent.weighed_by(self, branch: Int) -> List<Text> {
-  if @behind[@inputs.origin(@pass, branch)].size < 2 { return [] }
+  if @count_behind(@inputs.origin(@pass, branch)) < 2 { return [] }
   @behind[branch].keys()
     .filter(name => @carried.has(name) and @inputs.old_read_behind(@pass, branch, name) is not none)
 }

@@ -450,3 +450,30 @@ test "a script that's cut short says so once, and still has its findings" with s
     expect ran.stdout.ends_with("Checked 2 scripts: 2 likely leaks, 1 value carried on purpose.\n")
   })
 }
+
+test "a field or a key may be carried on purpose" with scenarios {
+  with_scripts(() => {
+    write_file(
+      "a.py",
+      """
+        def run(self, tenants):
+            for t in tenants:
+                self.totals["rent"] += t.rent
+                if t.rent > self.top:
+                    self.top = t.rent
+                if last[0] != t.building:
+                    heading(t)
+                last[0] = t.building
+                by_building[t.building] += t.rent
+        """,
+    )
+    stdout = """
+      a.py:3: running total: `self.totals["rent"]` in the loop at line 2, read on line 3
+      a.py:5: best-so-far: `self.top` in the loop at line 2, read on line 4
+      a.py:8: remembered previous item: `last[0]` in the loop at line 2, read on line 6
+      Checked 1 script: 0 likely leaks, 3 values carried on purpose.
+
+      """
+    expect run_command("a.py") == CommandResult { stdout }
+  })
+}

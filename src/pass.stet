@@ -55,13 +55,9 @@ pub fn Pass.assignments(self) -> Map<Text, List<Int>> {
   found
 }
 
-pub fn Pass.reads(self, at: Int, variable: Str) -> Bool {
-  @steps[at].action is :reads(name) and name == variable
-}
+pub fn Pass.reads(self, at: Int, variable: Str) -> Bool { @steps[at].reads(variable) }
 
-pub fn Pass.overwrites(self, at: Int, variable: Str) -> Bool {
-  @steps[at].action is :assigns(name, _) | :deletes(name) and name == variable
-}
+pub fn Pass.overwrites(self, at: Int, variable: Str) -> Bool { @steps[at].overwrites(variable) }
 
 // The steps of a followed call, given the branch on its answer. They begin with a join at the call.
 pub fn Pass.call_ending_at(self, branch: Int) -> List<Int> {

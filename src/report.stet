@@ -10,9 +10,15 @@ const max_quoted_bytes = 100
 
 pub fn describe(script_name: Str, source: Str, finding: Finding) -> Text {
   place = "{printf.replace_control_chars(script_name)}:{finding.assignment.line}"
-  heading = "{place}: {finding.kind.label}: `{written_name(finding.variable)}` in the loop at line {finding.loop_line}"
+  heading = "{place}: {finding.kind.label}: `{name_of(source, finding)}` in the loop at line {finding.loop_line}"
   story = finding.story else return "{heading}, read on line {finding.read.line}"
   "{heading}\n{explain(source, finding, story)}"
+}
+
+// A part is spelled as its assignment spells it.
+pub fn name_of(source: Str, finding: Finding) -> Text {
+  spelling = finding.spelling else return written_name(finding.variable)
+  one_line(source[spelling.span.start..spelling.span.end])
 }
 
 fn explain(source: Str, finding: Finding, story: Story) -> Text {
@@ -27,22 +33,22 @@ fn explain(source: Str, finding: Finding, story: Story) -> Text {
   }
 
   lines.push("  first pass")
-  lines += story.first_pass.map(step => event(source, step))
+  lines += story.first_pass.map(step => event(source, finding, step))
   lines.push("  next pass")
-  lines += story.before_branch.map(step => event(source, step))
+  lines += story.before_branch.map(step => event(source, finding, step))
   lines.push(
-    "{event(source, story.branch)}, which skips the assignment on line {finding.assignment.line}"
+    "{event(source, finding, story.branch)}, which skips the assignment on line {finding.assignment.line}"
   )
-  lines += story.after_branch.map(step => event(source, step))
+  lines += story.after_branch.map(step => event(source, finding, step))
   lines.push(
-    "    line {finding.read.line}: `{written_name(finding.variable)}` is read, and still has the first pass's value"
+    "    line {finding.read.line}: `{name_of(source, finding)}` is read, and still has the first pass's value"
   )
   lines.join("\n")
 }
 
-fn event(source: Str, step: Step) -> Text {
+fn event(source: Str, finding: Finding, step: Step) -> Text {
   happening: Text = match step.action {
-    :assigns(name, _) => "`{written_name(name)}` is assigned"
+    :assigns(..) => "`{name_of(source, finding)}` is assigned"
     :decides(question, answer) => "`{excerpt(source[step.span.start..step.span.end])}` {outcome(question, answer != step.is_negated)}"
     else => panic("a story has only assignments and branches")
   }
@@ -69,9 +75,12 @@ fn whole_line(source: Str, span: Span) -> Text {
 }
 
 // Makes a piece of the script fit on one line, and safe to show in a terminal.
+fn one_line(code: Str) -> Text {
+  printf.replace_control_chars(code.replace("\t", " ").lines().map(line => line.trim()).join(" "))
+}
+
 fn excerpt(code: Str) -> Text {
-  text =
-    printf.replace_control_chars(code.replace("\t", " ").lines().map(line => line.trim()).join(" "))
+  text = one_line(code)
   if text.size > max_quoted_bytes { "{text.first_bytes(max_quoted_bytes)}..." } else { text }
 }
 

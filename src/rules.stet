@@ -16,6 +16,17 @@ pub spec fn assigns(step: Step, variable: Str) -> Bool {
   step.action is :assigns(name, _) and name == variable
 }
 
+spec fn reads(step: Step, variable: Str) -> Bool {
+  (step.action is :reads(name) and name == variable)
+    or (step.action is :uses(prefix) and variable.starts_with(prefix))
+}
+
+// Whether a step assigns or deletes a variable, or makes its holder new or empty.
+spec fn ends_value(step: Step, variable: Str) -> Bool {
+  (step.action is :assigns(name, _) | :deletes(name) and name == variable)
+    or (step.action is :ends(prefix) and variable.starts_with(prefix))
+}
+
 pub spec fn begins_a_pass(steps: [Step], path: [Int]) -> Bool {
   path.size > 0
     and path[0] == 0
@@ -23,12 +34,11 @@ pub spec fn begins_a_pass(steps: [Step], path: [Int]) -> Bool {
     and (every i in 1..path.size { steps[path[i - 1]].next.has(path[i]) })
 }
 
-// Whether a pass can go this way, and then read a variable that it hasn't assigned.
+// Whether a pass can go this way, and then read a variable whose old value it hasn't ended.
 spec fn reads_unassigned(steps: [Step], path: [Int], variable: Str) -> Bool {
   begins_a_pass(steps, path)
-    and steps[path[path.size - 1]].action is :reads(name)
-    and name == variable
-    and (every at in path { not assigns(steps[at], variable) })
+    and reads(steps[path[path.size - 1]], variable)
+    and (every at in path { not ends_value(steps[at], variable) })
 }
 
 pub spec fn is_always_assigned_first(steps: [Step], variable: Str) -> Bool {
@@ -92,11 +102,9 @@ pub spec fn adds_to(step: Step, variable: Str) -> Bool {
     and (any operand in operands { operand.form is :variable(own) and own == variable })
 }
 
-// Whether a step deletes a variable, or assigns it in some other way than adding.
+// Whether a step ends a variable's value in some other way than adding to it.
 pub spec fn replaces(step: Step, variable: Str) -> Bool {
-  step.action is :assigns(name, _) | :deletes(name)
-    and name == variable
-    and not adds_to(step, variable)
+  ends_value(step, variable) and not adds_to(step, variable)
 }
 
 pub spec fn is_only_added_to_or_zeroed(steps: [Step], variable: Str) -> Bool {

@@ -1,6 +1,7 @@
 // Helpers for tests that check a few lines of Python.
 import ./findings
-import ./syntax { Syntax, written_name }
+import ./report
+import ./syntax { Syntax }
 
 // Puts the lines in a loop, so that the first of them is line 2.
 pub fn in_loop(lines: [Str]) -> Text {
@@ -16,7 +17,7 @@ pub fn carried(lines: [Str]) -> Text {
 // What each variable is called, in a whole script.
 pub fn kinds_in(source: Str) -> Text {
   findings.find(Syntax.parse(source))
-    .map(each => "{written_name(each.variable)}: {each.kind.name}")
+    .map(each => "{report.name_of(source, each)}: {each.kind.name}")
     .sorted()
     .join(", ")
 }

@@ -1,5 +1,6 @@
 // Tells apart the assignments whose value is made from the variable's own old value.
 import ./expressions
+import ./places
 import ./syntax { Expr }
 import ./verdict { Role }
 
@@ -11,7 +12,9 @@ pub fn role(value: Expr, variable: Str) -> Role {
   if ranks(value, variable) { :keeps_best } else { :remembers }
 }
 
-fn mentions(expr: Expr, variable: Str) -> Bool { expressions.dotted_names(expr).has(variable) }
+fn mentions(expr: Expr, variable: Str) -> Bool {
+  expressions.dotted_names(expr).any(name => name == variable or places.is_inside(name, variable))
+}
 
 pub fn adds_onto(value: Expr, variable: Str) -> Bool {
   role(value, variable) is :adds and not only_tidies(value, variable)

@@ -29,9 +29,8 @@ pub fn Carry.is_valid(self, steps: [Step], variable: Str) -> Bool {
     and @first.has(@assignment)
     and assigns(steps[@assignment], variable)
     and is_path(steps, @second)
-    and steps[@read()].action is :reads(name)
-    and name == variable
-    and (@second.all(at => not assigns(steps[at], variable)))
+    and steps[@read()].reads(variable)
+    and (@second.all(at => not steps[at].overwrites(variable)))
 }
 
 pub fn assigns(step: Step, variable: Str) -> Bool {

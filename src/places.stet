@@ -1,0 +1,58 @@
+// Names for places. A place is a plain name or a part, and each link of a part begins with a dot,
+// as in `self.row.['fee']`. So the names of all that's in a holder have the same prefix.
+import ./syntax { Expr }
+
+pub fn name_of(expr: Expr) -> Text? {
+  match expr.form {
+    :variable(name) => name
+    :attribute(owner, field) => "{try name_of(owner)}.{field}"
+    :item(owner, key) => try keyed(owner, key)
+    else => none
+  }
+}
+
+// The name of `holder[key]`, if that's a part.
+pub fn keyed(holder: Expr, key: Expr) -> Text? {
+  :constant(text, _) = key.form else return none
+  is_key =
+    text[0] is '\'' | '"' or text.bytes.all(byte => byte.is_digit()) or text.starts_with("0x")
+  if is_key { "{try name_of(holder)}{key_link(text)}" } else { none }
+}
+
+pub fn key_link(literal: Str) -> Text { ".[{literal.replace(".", `\x2e`)}]" }
+
+// These follow a holder's name, to make the prefix of all its parts, or of its keys.
+pub const every_part = "."
+pub const every_key = ".["
+
+pub fn inside(holder: Str) -> Text { holder + every_part }
+
+pub fn is_inside(place: Str, holder: Str) -> Bool {
+  place.starts_with(holder) and place.get(holder.size) == '.'
+}
+
+pub fn is_part(place: Str) -> Bool { place.has('.') }
+
+pub fn root(place: Str) -> Str { place.cut('.').0 }
+
+// The plain name comes first.
+pub fn holders(place: Str) -> List<Text> {
+  var found = List<Text>()
+  for at, byte in place.bytes {
+    if byte == '.' { found.push(place[..at]) }
+  }
+
+  found
+}
+
+pub fn with_holders(place: Str) -> List<Text> {
+  var found = holders(place)
+  found.push(place)
+  found
+}
+
+// The place that this is, or is inside of. For `t.fees[0][i].paid`, that's `t.fees[0]`.
+pub fn enclosing(expr: Expr) -> Text? {
+  name_of(expr)
+    else if expr.form is :attribute(owner, _) | :item(owner, _) { enclosing(owner) } else { none }
+}
