@@ -8,6 +8,7 @@ pub fn parts(expr: Expr) -> List<read Expr> {
     :variable(_) | :constant(_, _) | :pattern(_, _) | :followed(_, _) => {}
     :attribute(only, _)
       | :repeated(_, only)
+      | :update(only, _)
       | :negation(only)
       | :walrus(_, only)
       | :starred(only) => found.push(only)
@@ -34,6 +35,7 @@ pub fn edit_parts(edit expr: Expr, change: fn(edit Expr)) {
     :variable(_) | :constant(_, _) | :pattern(_, _) | :followed(_, _) => {}
     :attribute(only, _)
       | :repeated(_, only)
+      | :update(only, _)
       | :negation(only)
       | :walrus(_, only)
       | :starred(only) => change(edit only)
@@ -62,9 +64,9 @@ pub fn edit_parts(edit expr: Expr, change: fn(edit Expr)) {
 pub fn can_raise(expr: Expr) -> Bool {
   match expr.form {
     :variable(_) | :constant(_, _) => false
-    :walrus(_, _) => false    // Its value is asked separately, before the name is assigned.
+    :walrus(_, _) => false  // Its value is asked separately, before the name is assigned.
     :followed(_, _) => false  // The helper's lines are asked instead.
-    :repeated(_, _) => false  // The call that's written is asked separately.
+    :repeated(_, _) | :update(_, _) => false  // The call that's written is asked separately.
     :collection(_, items) => items.any(can_raise)
     :operation("USub", [operand]) => operand.form is not :constant(_, _)
     else => true
@@ -188,7 +190,10 @@ pub fn enclosing_name(expr: Expr) -> Text? {
 // The named objects that a value may be, hold or come out of. For `enumerate(db.rows())`, it's
 // `db`.
 pub fn objects_in(expr: Expr) -> List<Text> {
-  if expr.form is :followed(_, written) | :repeated(_, written) { return objects_in(written) }
+  if expr.form is :followed(_, written) | :repeated(_, written) | :update(written, _) {
+    return objects_in(written)
+  }
+
   if enclosing_name(expr) is some(name) { return [name] }
   match expr.form {
     :call(function, arguments, _) if function.form is :attribute(owner, _) =>

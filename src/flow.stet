@@ -3,8 +3,8 @@ import graph
 import ./expressions
 import ./flags
 import ./parts { Mention, Touch }
-import ./places
-import ./syntax { Arm, Call, Expr, Handler, Jump, LoopBlocks, Span, Statement }
+import ./places { MethodCall }
+import ./syntax { Arm, Call, Entry, Expr, Handler, Jump, LoopBlocks, Span, Statement }
 
 pub type Action =
   | reads(name: Text)
@@ -49,8 +49,8 @@ pub fn Step.overwrites(self, variable: Str) -> Bool {
   }
 }
 
-// How the script writes a part.
-pub data Spelling { span: Span }
+// How the script writes a part. For one that `update` assigns, the key follows the span.
+pub data Spelling { span: Span, key: Text = "" }
 
 // A loop's steps are `start..=end`. Its only edge that leads backward is from `end` to `start`.
 pub data Loop { line: Int, start: Int, end: Int }
@@ -153,8 +153,8 @@ fn Builder.may_raise(edit self, span: Span) {
   @open = completed
 }
 
-fn Builder.compute(edit self, expr: Expr) {
-  @evaluate(expr)
+fn Builder.compute(edit self, expr: Expr, is_used: Bool = true) {
+  @evaluate(expr, is_used)
   if expressions.can_raise(expr) { @may_raise(expr.span) }
 }
 
@@ -169,7 +169,7 @@ fn root_span(place: Expr) -> Span {
   if place.form is :attribute(owner, _) | :item(owner, _) { root_span(owner) } else { place.span }
 }
 
-fn Builder.evaluate(edit self, expr: Expr) {
+fn Builder.evaluate(edit self, expr: Expr, is_used: Bool = true) {
   if places.name_of(expr) is some(place) {
     @reach(expr)
     return @mention(expr.span, place, :uses)
@@ -180,7 +180,9 @@ fn Builder.evaluate(edit self, expr: Expr) {
       @compute(value)
       @assign(Expr { span: expr.span, form: :variable(name) }, value)
     }
-    :call(function, arguments, _) => @call(function, arguments)
+    :call(..) => @call(expr, is_used)
+    :update(written, entries) => @update(written, entries)
+    :comparison(..) if places.key_test(expr) is some(asked) => @reach(asked.holder)
     :followed(call, _) => @compute_into([result_of(call, expr.span)], expr)
     :repeated(like, written) => @repeat(like, written)
     :all_of(_) | :any_of(_) => {
@@ -196,28 +198,73 @@ fn Builder.evaluate(edit self, expr: Expr) {
     }
     else => for part in expressions.parts(expr) { @evaluate(part) }
   }
+}
 
+fn Builder.call(edit self, call: Expr, is_used: Bool) {
+  method = places.method_call(call) else {
+    for part in expressions.parts(call) { @evaluate(part) }
+    return @after_call(call)
+  }
+
+  (span, holder) = (call.span, method.holder)
+  is_clear = method.method == "clear" and method.arguments.is_empty()
+  is_pop = method.method == "pop" and method.has_key
+  @reach(method.owner)
+  if not is_clear and (is_used or not is_pop) { @read_through(method, span) }
+  for argument in method.arguments { @evaluate(argument) }
+  @after_call(call)
+
+  if is_clear {
+    @end_parts(span, holder, places.every_part)
+  } else if is_pop and method.part is some(part) {
+    @remove(span, part)
+  } else if is_pop {
+    @end_parts(span, holder, places.every_key)
+  } else if not expressions.is_query(call) and not expressions.is_pure_call(call) {
+    @mention(span, holder, :changes_inside)
+    if method.method == "popleft" { @remove(span, holder + places.key_link("0")) }
+  }
+}
+
+// `get` and `pop` read one key, and any other method is given the whole of its object.
+fn Builder.read_through(edit self, call: MethodCall, span: Span) {
+  part = if call.method is "get" | "pop" { call.part } else { none }
+  place = part else call.holder
+  @mention(span, place, :reaches)
+  @mention(span, place, :uses)
+}
+
+fn Builder.after_call(edit self, call: Expr) {
   // A query is only trusted for one pass, since `rows.has_next()` isn't a setting.
-  if expressions.is_query(expr) {
-    for name in expressions.dotted_names(expr) { @add(expr.span, :hands_over(name)) }
-  } else if expr.form is :call(function, arguments, _) and not expressions.is_pure_call(expr) {
+  if expressions.is_query(call) {
+    for name in expressions.dotted_names(call) { @add(call.span, :hands_over(name)) }
+  } else if call.form is :call(function, arguments, _) and not expressions.is_pure_call(call) {
     if function.form is :attribute(owner, method) {
       @may_change(owner, is_addition: method is "append" | "extend" | "add")
-      if places.name_of(owner) is some(place) { @mention(owner.span, place, :changes_inside) }
     }
 
     for argument in arguments { @hand_over(argument) }
   }
 }
 
-// A method is given the whole of its object.
-fn Builder.call(edit self, function: Expr, arguments: [Expr]) {
-  @evaluate(function)
-  if function.form is :attribute(owner, _) and places.name_of(owner) is some(place) {
-    @mention(owner.span, place, :uses)
-  }
+fn Builder.update(edit self, written: Expr, entries: [Entry]) {
+  method = places.method_call(written) else return @compute(written)
+  @reach(method.owner)
+  for argument in method.arguments { @evaluate(argument) }
+  @after_call(written)
+  @may_raise(written.span)
 
-  for argument in arguments { @evaluate(argument) }
+  for entry in entries {
+    :shown(key, key_spelling, value) = entry else {
+      @end_parts(written.span, method.holder, places.every_key)
+      continue
+    }
+
+    part = places.keyed(method.owner, key) else panic("a key that's shown is a literal")
+    spelling = Spelling { span: method.owner.span, key: key_spelling }
+    @mention(key.span, part, :assigns(value, spelling))
+    @mention(key.span, part, :ends(places.every_part))
+  }
 }
 
 // Adds a helper's lines at a call. If that's tested, it returns the steps after which it's false.
@@ -309,7 +356,7 @@ fn Builder.compute_into(edit self, targets: [Expr], value: Expr) {
   if value.form is :followed(call, _) {
     @follow(call, value.span, :assigned(copy targets))
   } else {
-    @compute(value)
+    @compute(value, is_used: not targets.is_empty())
     for target in targets { @assign(target, value) }
   }
 }
@@ -338,14 +385,19 @@ fn Builder.change_part(edit self, target: Expr, take touch: Touch) {
     @mention(target.span, part, touch)
     @mention(target.span, part, :ends(places.every_part))
   } else if places.name_of(owner) is some(holder) {
-    @end_keys(target.span, holder)
+    // What doesn't show which key it changes is taken to end the old value of every one.
+    @end_parts(target.span, holder, places.every_key)
   }
 }
 
-// What doesn't show which keys it changes is taken to end the old value of every one.
-fn Builder.end_keys(edit self, span: Span, holder: Str) {
+fn Builder.end_parts(edit self, span: Span, holder: Str, links: Str) {
   @mention(span, holder, :changes_inside)
-  @mention(span, holder, :ends(places.every_key))
+  @mention(span, holder, :ends(links))
+}
+
+fn Builder.remove(edit self, span: Span, part: Str) {
+  @mention(span, part, :deletes)
+  @mention(span, part, :ends(places.every_part))
 }
 
 // Goes on as if the condition were true, and returns the steps after which it's false. If it's what
@@ -389,7 +441,7 @@ fn Builder.test_call(edit self, call: Int, written: Expr) -> List<Int> {
 
 fn Builder.test_simple(edit self, condition: Expr, span: Span) -> List<Int> {
   @compute(condition)
-  when_false: List<Int> = match expressions.fixed_truth(condition) {
+  var when_false: List<Int> = match expressions.fixed_truth(condition) {
     some(true) => []
     some(false) => replace(edit @open, [])
     none if condition.form is :pattern(_, _) => @branch(condition.span, :matches)
@@ -400,6 +452,14 @@ fn Builder.test_simple(edit self, condition: Expr, span: Span) -> List<Int> {
     for name in captures {
       @assign(Expr { span: condition.span, form: :variable(name) }, part_of(condition))
     }
+  }
+
+  // Where a key is missing, it has no old value.
+  if places.key_test(condition) is some(asked) {
+    holder = places.name_of(asked.holder) else panic("a key is in a place")
+    if not asked.answer_if_missing { swap(edit @open, edit when_false) }
+    @mention(condition.span, holder, :ends(asked.part[holder.size..]))
+    if not asked.answer_if_missing { swap(edit @open, edit when_false) }
   }
 
   when_false

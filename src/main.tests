@@ -477,3 +477,131 @@ test "a field or a key may be carried on purpose" with scenarios {
     expect run_command("a.py") == CommandResult { stdout }
   })
 }
+
+test "a fee in a key can leak" with scenarios {
+  with_scripts(() => {
+    write_file(
+      "a.py",
+      """
+        invoice = \{"parking": 0}
+        for t in tenants:
+            invoice["name"] = t.name
+            if t.space:
+                invoice['parking'] = t.space.fee
+            print(invoice["name"])
+            bill(t, t.rent + invoice.get("parking", 0))
+        """,
+    )
+    stdout = """
+      a.py:5: likely leak: `invoice['parking']` in the loop at line 2
+        assignment  line 5: invoice['parking'] = t.space.fee
+        branch      line 4: if t.space:
+        read        line 7: bill(t, t.rent + invoice.get("parking", 0))
+        first pass
+          line 2: `tenants` gives an item
+          line 4: `t.space` is true
+          line 5: `invoice['parking']` is assigned
+        next pass
+          line 2: `tenants` gives an item
+          line 4: `t.space` is false, which skips the assignment on line 5
+          line 7: `invoice['parking']` is read, and still has the first pass's value
+      Checked 1 script: 1 likely leak, 0 values carried on purpose.
+
+      """
+    expect run_command("a.py") == CommandResult { exit_code: 1, stdout }
+  })
+}
+
+test "a row that's filled in for each tenant can leak each of its keys" with scenarios {
+  with_scripts(() => {
+    write_file(
+      "a.py",
+      """
+        out = \{}
+        for t in tenants:
+            out.update(name=t.name)
+            if t.space:
+                out.update(\{"parking": t.space.fee})
+            if t.pet:
+                out["pet"] = 25
+            writer.writerow(out)
+        """,
+    )
+    stdout = """
+      a.py:5: likely leak: `out["parking"]` in the loop at line 2
+        assignment  line 5: out.update(\{"parking": t.space.fee})
+        branch      line 4: if t.space:
+        read        line 8: writer.writerow(out)
+        first pass
+          line 2: `tenants` gives an item
+          line 4: `t.space` is true
+          line 5: `out["parking"]` is assigned
+        next pass
+          line 2: `tenants` gives an item
+          line 4: `t.space` is false, which skips the assignment on line 5
+          line 8: `out["parking"]` is read, and still has the first pass's value
+      a.py:7: likely leak: `out["pet"]` in the loop at line 2
+        assignment  line 7: out["pet"] = 25
+        branch      line 6: if t.pet:
+        read        line 8: writer.writerow(out)
+        first pass
+          line 2: `tenants` gives an item
+          line 6: `t.pet` is true
+          line 7: `out["pet"]` is assigned
+        next pass
+          line 2: `tenants` gives an item
+          line 6: `t.pet` is false, which skips the assignment on line 7
+          line 8: `out["pet"]` is read, and still has the first pass's value
+      Checked 1 script: 2 likely leaks, 0 values carried on purpose.
+
+      """
+    expect run_command("a.py") == CommandResult { exit_code: 1, stdout }
+  })
+}
+
+test "a key that's made new, emptied or never read is no leak" with scenarios {
+  with_scripts(() => {
+    write_file(
+      "a.py",
+      """
+        for t in tenants:
+            row = \{"extras": \{}}
+            if t.space:
+                row["extras"]["parking"] = t.space.fee
+                t.billed = True
+            write(row, t)
+        out = \{}
+        for t in tenants:
+            out.clear()
+            if t.space:
+                out["parking"] = t.space.fee
+            write(out)
+        for t in tenants:
+            out.pop("parking", None)
+            if "pet" in out:
+                del out["pet"]
+            if t.space:
+                out["parking"] = t.space.fee
+            if t.pet:
+                out["pet"] = 25
+            write(out)
+        for t in tenants:
+            out.update(defaults)
+            if t.space:
+                out["parking"] = t.space.fee
+            write(out)
+        for t in tenants:
+            out["name"] = t.name
+            if t.late:
+                out["last_late"] = t.name
+            print(out["name"])
+        print(out["last_late"])
+        """,
+    )
+    stdout = """
+      Checked 1 script: 0 likely leaks, 0 values carried on purpose.
+
+      """
+    expect run_command("a.py") == CommandResult { stdout }
+  })
+}

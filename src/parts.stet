@@ -4,7 +4,7 @@ import graph
 import ./expressions
 import ./flow { Action, Flow, Loop, Spelling, Step }
 import ./places
-import ./syntax { Expr, Span }
+import ./syntax { Expr, Form, Span }
 
 // Something that's done with a place, just after one of the graph's steps.
 pub data Mention { after: Int, span: Span, place: Text, touch: Touch }
@@ -95,11 +95,30 @@ fn Nest.rename_in(self, edit action: Action) {
 
 // Writes each of the parts in an expression as a variable.
 fn Nest.rename(self, edit expr: Expr) {
-  if places.name_of(expr) is some(place) and @parts.has(place) {
-    expr.form = :variable(place)
-  } else {
-    expressions.edit_parts(edit expr, (edit part) => @rename(edit part))
+  if @as_variable(expr) is some(form) { expr.form = form }
+  expressions.edit_parts(edit expr, (edit part) => @rename(edit part))
+}
+
+fn Nest.as_variable(self, expr: Expr) -> Form? {
+  if places.name_of(expr) is some(place) { return (try @variable(place, expr.span)).form }
+
+  // This reads nothing, but it's a test of the part, as `fee is None` would be.
+  if places.key_test(expr) is some(asked) and expr.form is :comparison(operator, _) {
+    return :comparison(operator, [asked.key, try @variable(asked.part, expr.span)])
   }
+
+  call = try places.method_call(expr)
+  variable = try @variable(try call.part, expr.span)
+  fallback = call.arguments[1..]
+  match call.method {
+    "get" if fallback.all(each => expressions.dotted_names(each).is_empty()) => variable.form
+    "get" | "pop" => :any_of([variable] + fallback)
+    else => none
+  }
+}
+
+fn Nest.variable(self, place: Str, span: Span) -> Expr? {
+  if @parts.has(place) { Expr { span, form: :variable(place) } } else { none }
 }
 
 fn Nest.steps_for(self, mention: Mention) -> List<Step> {

@@ -81,3 +81,66 @@ test "a flag in a key protects a value, until its holder may have changed" {
     "if s['found']: bill(fee)",
   ]) == expected
 }
+
+test "update assigns each key that it shows" {
+  (update, spelled) = each(
+    (each("fee=5", `{'fee': 5}`, `**{"fee": 5}`, "rates, fee=5", `{**rates, 'fee': 5}`), `"fee"`),
+    (`{7: 5}`, "7"),
+    ("café=5", `"café"`),
+    (`{'a "b"': 5}`, `"a \"b\""`),
+  )
+  expect kinds(["if t.space: row.update({update})", "bill(row[{spelled}])"])
+    == "row[{spelled}]: likely_leak"
+  expect kinds(["row.update({update})", "if t.pet: row[{spelled}] = 1", "write(row)"]) == ""
+}
+
+test "a key's old value is ended by what removes it, or may assign it" {
+  (first, expected) = each(
+    (each("row.clear()", "row.pop('fee')", "row.pop(k, None)", "del row[k]", "row.update(d)"), ""),
+    (each("if 'fee' in row: del row['fee']", "if not 'fee' not in row: row['fee'] = 0"), ""),
+    (
+      each(
+        "row.pop('pet')",
+        "row.update(pet=0)",
+        "row.update(\{})",
+        "if 'pet' in row: row.clear()",
+      ),
+      "row['fee']: likely_leak",
+    ),
+  )
+  expect kinds([first, "if t.space: row['fee'] = 50", "write(row)"]) == expected
+}
+
+test "what hides its keys ends no field" {
+  (first, expected) = each(("row.clear()", ""), ("row.update(d)", "row.fee: likely_leak"))
+  expect kinds([first, "if t.space: row.fee = 50", "write(row)"]) == expected
+}
+
+test "get reads a key, and so does a pop whose answer is used" {
+  (use, expected) = each(
+    (
+      each("bill(row.get('fee'))", "bill(row.get(k))", "if t.due: bill(row.pop('fee', 0))"),
+      "row['fee']: likely_leak",
+    ),
+    (each("bill(row.get('pet'))", "if t.due: row.pop('fee')", "bill(row.pop('fee', 0))"), ""),
+    (each("bill('fee' in row)", "if t.due: row.clear()", "row.update(a=1)"), ""),
+  )
+  expect kinds(["if t.space: row['fee'] = 50", use]) == expected
+}
+
+test "a key that may be missing is judged as a variable that may be None" {
+  (line, kind) = each(
+    ("s['a'] = s.get('a', 0) + t.rent", "running_total"),
+    ("if 'a' not in s: s['a'] = 0\n  s['a'] += t.rent", "running_total"),
+    ("s['a'] = max(s.get('a', floor), t.rent)", "best_so_far"),
+    ("if 'a' not in s or t.rent > s['a']: s['a'] = t.rent", "best_so_far"),
+    ("if 'a' not in s: s['a'] = connect()", "previous_item"),
+    ("if 'a' not in s: s['a'] = t.rate", "likely_leak"),
+  )
+  expect kinds([line, "print(s['a'])"]) == "s['a']: {kind}"
+}
+
+test "a test for a key keeps its answer" {
+  expect kinds(["if 'a' in s: fee = 50", "if 'a' not in s: continue", "bill(fee)", "s['a'] = t"])
+    == ""
+}

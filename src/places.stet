@@ -19,6 +19,33 @@ pub fn keyed(holder: Expr, key: Expr) -> Text? {
   if is_key { "{try name_of(holder)}{key_link(text)}" } else { none }
 }
 
+// `"fee" in row`, or `"fee" not in row`
+pub data KeyTest { holder: read Expr, key: read Expr, part: Text, answer_if_missing: Bool }
+
+pub fn key_test(expr: Expr) -> KeyTest? {
+  :comparison(operator, [key, holder]) = expr.form else return none
+  if operator is not "In" | "NotIn" { return none }
+  KeyTest { holder, key, part: try keyed(holder, key), answer_if_missing: operator == "NotIn" }
+}
+
+// A method that's called on a place. `part` is what its first argument would pick out as a key.
+pub data MethodCall {
+  owner: read Expr,
+  holder: Text,
+  method: Str,
+  arguments: [Expr],
+  has_key: Bool,
+  part: Text?,
+}
+
+pub fn method_call(expr: Expr) -> MethodCall? {
+  :call(function, arguments, keywords) = expr.form else return none
+  :attribute(owner, method) = function.form else return none
+  has_key = arguments.size > keywords.size
+  part = if has_key { keyed(owner, arguments[0]) } else { none }
+  MethodCall { owner, holder: try name_of(owner), method, arguments, has_key, part }
+}
+
 pub fn key_link(literal: Str) -> Text { ".[{literal.replace(".", `\x2e`)}]" }
 
 // These follow a holder's name, to make the prefix of all its parts, or of its keys.

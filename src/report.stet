@@ -18,7 +18,7 @@ pub fn describe(script_name: Str, source: Str, finding: Finding) -> Text {
 // A part is spelled as its assignment spells it.
 pub fn name_of(source: Str, finding: Finding) -> Text {
   spelling = finding.spelling else return written_name(finding.variable)
-  one_line(source[spelling.span.start..spelling.span.end])
+  one_line(source[spelling.span.start..spelling.span.end] + spelling.key)
 }
 
 fn explain(source: Str, finding: Finding, story: Story) -> Text {

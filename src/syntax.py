@@ -6,8 +6,9 @@ import itertools
 import warnings
 
 from calls import FINALLY_COPIES, Allowance, Frame, arguments_of, match_arguments
+from holders import key_spelling, literal, shown_keys
 from scopes import Scope
-from stet import Arm, Call, Expr, Form, Handler, InvalidScript, Jump, LoopBlocks, Script, Span, Statement
+from stet import Arm, Call, Entry, Expr, Form, Handler, InvalidScript, Jump, LoopBlocks, Script, Span, Statement
 
 # A result with records and cases nested much deeper than this can't be returned to Stet.
 MAX_DEPTH = 250
@@ -144,9 +145,7 @@ class Translator:
                     return Form.variable(node.id)
                 return self.variable(node, self.scope.owner(node.id), node.id).form
             case ast.Constant():
-                # Python refuses to write a very long number in decimal.
-                is_huge = isinstance(node.value, int) and node.value.bit_length() > 64
-                return Form.constant(hex(node.value) if is_huge else ascii(node.value), bool(node.value))
+                return Form.constant(literal(node.value), bool(node.value))
             case ast.NamedExpr():
                 name, value = node.target.id, self.expr(node.value, hidden)
                 return Form.opaque([value]) if name in hidden else Form.walrus(self.name(name), value)
@@ -205,7 +204,8 @@ class Translator:
         reads = self.helper_reads(node, hidden, is_followed=bool(helper and not like))
         written = Expr(self.span(node), Form.call(function, arguments + reads, keywords))
         if not helper:
-            return written.form
+            is_update = isinstance(node.func, ast.Attribute) and node.func.attr == "update"
+            return Form.update(written, list(self.entries(node, arguments))) if is_update else written.form
         if like:
             return Form.repeated(like, written)
 
@@ -214,6 +214,22 @@ class Translator:
         assigned = sorted(self.frame.name_of(*variable) for variable in helper.assigned_outside)
         self.calls.append(lambda: Call(passing + callee.helper_lines(), handed, assigned))
         return Form.followed(callee.frame.number, written)
+
+    def entries(self, call, arguments):
+        """What a call to `update` assigns, in order."""
+        for node, argument in zip([*call.args, *call.keywords], arguments):
+            display = node.value if isinstance(node, ast.keyword) else node
+            if isinstance(node, ast.keyword) and node.arg:
+                pairs = [(node.arg, argument)]
+            elif isinstance(display, ast.Dict):  # Its parts are its keys, and then its values.
+                pairs = zip(shown_keys(display), argument.form.parts[-len(display.values):]) if display.keys else []
+            else:
+                pairs = [(None, argument)]
+            for key, value in pairs:
+                if key is None:
+                    yield Entry.hidden
+                else:
+                    yield Entry.shown(Expr(value.span, Form.constant(literal(key), bool(key))), key_spelling(key), value)
 
     def pass_arguments(self, call, values, hidden, callee):
         """Returns the statements that give a helper its parameters, and the values that it has by another name.

@@ -17,6 +17,7 @@ pub type Form =
   | call(function: Expr, arguments: List<Expr>, keywords: List<Text>)
   | followed(call: Size, written: Expr)  // It runs the lines of one of the Script's calls.
   | repeated(like: Size, written: Expr)  // It isn't followed, but that call of its helper was.
+  | update(written: Expr, entries: List<Entry>)  // a call such as `row.update(fee=5)`
   | comparison(operator: Text, operands: List<Expr>)  // The operator is ast's name, such as NotEq.
   | operation(operator: Text, operands: List<Expr>)
   | negation(operand: Expr)
@@ -28,6 +29,9 @@ pub type Form =
   | starred(operand: Expr)
   | pattern(captures: List<Text>, always_matches: Bool)
   | opaque(parts: List<Expr>)  // It evaluates its parts, and nothing is known of its value.
+
+// What `update` assigns. The spelling follows the holder's, as `["fee"]` does.
+pub type Entry = shown(key: Expr, spelling: Text, value: Expr) | hidden
 
 pub type Statement =
   | evaluate(value: Expr)
