@@ -50,9 +50,13 @@ class Frame:
             return f"{name} {call.number}"
         return name if self.home.owner(name) is owner else f"{name} @{getattr(owner.node, 'lineno', 0)}"
 
+    def is_above_a_loop(self, node):
+        """What's below the end of the last loop can't matter to it."""
+        return self.caller or node.lineno <= self.scope.last_loop_line
+
     def helper_for(self, call, hidden):
-        """The helper to follow, if any. A call below the last loop can't matter to it."""
-        if not self.caller and call.lineno > self.scope.last_loop_line:
+        """The helper to follow, if any."""
+        if not self.is_above_a_loop(call):
             return None
         helper = self.scope.followed_helper(call)
         if not helper or call.func.id in hidden:

@@ -189,12 +189,12 @@ pub fn enclosing_name(expr: Expr) -> Text? {
 
 // The named objects that a value may be, hold or come out of. For `enumerate(db.rows())`, it's
 // `db`.
-pub fn objects_in(expr: Expr) -> List<Text> {
+pub fn objects_in(expr: Expr) -> List<read Expr> {
   if expr.form is :followed(_, written) | :repeated(_, written) | :update(written, _) {
     return objects_in(written)
   }
 
-  if enclosing_name(expr) is some(name) { return [name] }
+  if enclosing_name(expr) is not none { return [expr] }
   match expr.form {
     :call(function, arguments, _) if function.form is :attribute(owner, _) =>
       objects_in(owner) + arguments.flat_map(objects_in)

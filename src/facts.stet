@@ -8,7 +8,13 @@ import ./places
 import ./syntax { Expr, written_name }
 
 // A topic is a condition whose answer stays the same until something in it changes.
-pub data Fact { topic: Int, answer: Bool }
+pub data Fact {
+  topic: Int,
+  answer: Bool,
+
+  // It comes from assigning a part, which any code that gets the holder might do again.
+  is_presumed: Bool = false,
+}
 
 pub type Tracker {
   effects: List<Effect>,        // for each step
@@ -16,7 +22,11 @@ pub type Tracker {
   exposed: Set<Int>,            // the topics about something that a function can get at
 }
 
-data Effect { forgets: List<Int> = [], learns: List<Fact> = [] }
+data Effect {
+  forgets: List<Int> = [],
+  doubts: List<Int> = [],  // It forgets these if they were only presumed.
+  learns: List<Fact> = [],
+}
 
 type Topics {
   keys: Set<Text> = Set(),
@@ -70,13 +80,16 @@ pub fn Tracker.of(pass: Pass, shared_names: Set<Text>) -> Tracker {
   Tracker { effects, is_needed, exposed }
 }
 
+fn Effect.ends(self, fact: Fact) -> Bool {
+  @forgets.has(fact.topic) or (fact.is_presumed and @doubts.has(fact.topic))
+}
+
 // What's known after a step, or none if the step contradicts what was known.
 pub fn Tracker.after(self, at: Int, known: [Fact]) -> List<Fact>? {
   effect = @effects[at]
-  var facts =
-    known.filter(fact => @is_needed[fact.topic][at] and not effect.forgets.has(fact.topic))
+  var facts = known.filter(fact => @is_needed[fact.topic][at] and not effect.ends(fact))
   for fact in effect.learns {
-    if facts.has(Fact { ..fact, answer: not fact.answer }) { return none }
+    if facts.any(other => other.topic == fact.topic and other.answer != fact.answer) { return none }
     facts.push_unique(fact)
   }
 
@@ -127,14 +140,11 @@ fn Topics.about_object(self, name: Str) -> List<Int> {
   places.with_holders(name).flat_map(each => @about(each))
 }
 
-fn Topics.about_all_of(self, name: Str) -> List<Int> { @about(name) + @about(places.inside(name)) }
-
 // The topics that a step doesn't plainly change, but might. `self.reader.advance()` may change
 // `self.row`.
 fn Topics.exposed_by(self, action: Action) -> List<Int> {
   match action {
-    :hands_over(name) => @about_all_of(name)
-    :uses(prefix) => @about(prefix)
+    :hands_over(name) | :uses(name) => @about(name)
     :changes(name, _) => {
       forgotten = Set.of(@about(name))
       @about_object(name).filter(topic => not forgotten.has(topic))
@@ -144,18 +154,23 @@ fn Topics.exposed_by(self, action: Action) -> List<Int> {
 }
 
 fn Topics.effect_of_change(self, action: Action) -> Effect? {
+  if action is :uses(prefix) { return Effect { doubts: @about(prefix) } }
   :assigns(name, _) | :deletes(name) | :changes(name, _) = action else return none
   queries = @about_object(name).filter(topic => @queries.has(topic))
 
   // Assigning one key changes its holder too, but none of the other keys that are variables.
-  changed = if action is :changes(..) { @about(name) } else { @about_all_of(name) }
-  var effect = Effect { forgets: changed + queries }
+  var effect = Effect { forgets: @about(name) + queries }
+  if action is not :changes(..) { effect.forgets += @about(places.inside(name)) }
 
   // After `found = False` or `space = None`, the usual tests of a flag have known answers.
   if action is :assigns(_, value) and value.form is :constant(text, is_true) {
-    if @keys.position(name) is some(topic) { effect.learns.push(Fact { topic, answer: is_true }) }
+    is_presumed = places.is_part(name)
+    if @keys.position(name) is some(topic) {
+      effect.learns.push(Fact { topic, answer: is_true, is_presumed })
+    }
+
     if @keys.position(expressions.operation_key("Is", [name, "None"])) is some(topic) {
-      effect.learns.push(Fact { topic, answer: text == "None" })
+      effect.learns.push(Fact { topic, answer: text == "None", is_presumed })
     }
   }
 

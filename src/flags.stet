@@ -6,7 +6,7 @@ import ./syntax { Expr }
 pub fn simplify_tests(edit steps: [Step]) {
   var is_flag = Map<Text, Bool>()
   for step in steps {
-    :assigns(name, value) = step.action else continue
+    :assigns(name, value) | :starts(name, value) = step.action else continue
     is_flag[name] = is_flag.get(name) != false and value.form is :constant("True" | "False", _)
   }
 

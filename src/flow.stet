@@ -2,7 +2,7 @@
 import graph
 import ./expressions
 import ./flags
-import ./parts { Mention, Touch }
+import ./parts { Lookup, Mention, Touch }
 import ./places { MethodCall }
 import ./syntax { Arm, Call, Entry, Expr, Handler, Jump, LoopBlocks, Span, Statement }
 
@@ -10,8 +10,9 @@ pub type Action =
   | reads(name: Text)
   | assigns(name: Text, value: Expr)
   | deletes(name: Text)
-  | uses(prefix: Text)  // It reads each part whose name begins so.
-  | ends(prefix: Text)  // Each such part loses its old value.
+  | starts(name: Text, value: Expr)  // A part gets a value for a later loop to begin with.
+  | uses(prefix: Text)               // It reads each part whose name begins so.
+  | ends(prefix: Text)               // Each such part loses its old value.
   // It may change an object in place. The name can be dotted, as `t.fees` is, or a prefix.
   | changes(name: Text, is_addition: Bool)
   | hands_over(name: Text)                     // It passes an object to a function.
@@ -64,13 +65,18 @@ pub data Flow {
   all_loops: List<Loop>,  // with those of followed helpers, which are checked in their own scopes
 }
 
+// Which lookups can't raise is only known once there's a graph, so it may be built twice.
 pub fn Flow.of(scope: [Statement], calls: [Call]) -> Flow {
-  var builder = Builder { calls }
+  (flow, safe_lookups) = build(scope, Builder { calls })
+  if safe_lookups.is_empty() { flow } else { build(scope, Builder { calls, safe_lookups }).0 }
+}
+
+fn build(scope: [Statement], take builder: Builder) -> (Flow, Set<Span>) {
   builder.block(scope)
   var flow = Flow { steps: builder.steps, loops: builder.loops, all_loops: builder.all_loops }
-  parts.add_steps(edit flow, builder.mentions)
+  safe_lookups = parts.add_steps(edit flow, builder.mentions, builder.lookups)
   flags.simplify_tests(edit flow.steps)
-  flow
+  (flow, safe_lookups)
 }
 
 type Builder {
@@ -79,6 +85,8 @@ type Builder {
   loops: List<Loop> = [],
   all_loops: List<Loop> = [],
   mentions: List<Mention> = [],
+  lookups: List<Lookup> = [],
+  safe_lookups: Set<Span> = Set(),
   open: List<Int> = [],  // the steps that lead to whichever is added next
   jumps: List<PendingJump> = [],
   try_depth: Int = 0,
@@ -104,11 +112,10 @@ fn Builder.add(edit self, span: Span, take action: Action) -> ignorable Int {
 
 // Nothing may be put between the two sides of a branch.
 fn Builder.mention(edit self, span: Span, place: Str, take touch: Touch) {
-  if @open != [@steps.size - 1] or @steps[@steps.size - 1].action is :decides(..) {
-    @add(span, :joins)
-  }
-
-  @mentions.push(Mention { after: @steps.size - 1, span, place, touch })
+  last = @steps.size - 1
+  is_alone = @open is [only] and only == last and @steps[last].action is not :decides(..)
+  after = if is_alone { last } else { @add(span, :joins) }
+  @mentions.push(Mention { after, span, place, touch })
 }
 
 // Goes on along the side whose answer is yes, and returns the other.
@@ -153,9 +160,21 @@ fn Builder.may_raise(edit self, span: Span) {
   @open = completed
 }
 
+// The same, for what may be known to raise only if one of some parts is missing.
+fn Builder.may_miss(edit self, span: Span, take needed: List<Text>?, is_read: Bool) {
+  if @try_depth == 0 or @safe_lookups.has(span) { return }
+  if needed is some(names) {
+    @lookups.push(Lookup { at: @steps.size, span, parts: names, is_read })
+  }
+
+  @may_raise(span)
+}
+
 fn Builder.compute(edit self, expr: Expr, is_used: Bool = true) {
   @evaluate(expr, is_used)
-  if expressions.can_raise(expr) { @may_raise(expr.span) }
+  if @try_depth > 0 and expressions.can_raise(expr) {
+    @may_miss(expr.span, places.looked_up([expr]), is_read: true)
+  }
 }
 
 // Evaluates an expression, but if that's a place, reads nothing that's in it.
@@ -238,6 +257,7 @@ fn Builder.after_call(edit self, call: Expr) {
   // A query is only trusted for one pass, since `rows.has_next()` isn't a setting.
   if expressions.is_query(call) {
     for name in expressions.dotted_names(call) { @add(call.span, :hands_over(name)) }
+    @hand_over(call)
   } else if call.form is :call(function, arguments, _) and not expressions.is_pure_call(call) {
     if function.form is :attribute(owner, method) {
       @may_change(owner, is_addition: method is "append" | "extend" | "add")
@@ -252,7 +272,7 @@ fn Builder.update(edit self, written: Expr, entries: [Entry]) {
   @reach(method.owner)
   for argument in method.arguments { @evaluate(argument) }
   @after_call(written)
-  @may_raise(written.span)
+  @may_miss(written.span, looked_up_by_update(method.owner, entries), is_read: false)
 
   for entry in entries {
     :shown(key, key_spelling, value) = entry else {
@@ -265,6 +285,17 @@ fn Builder.update(edit self, written: Expr, entries: [Entry]) {
     @mention(key.span, part, :assigns(value, spelling))
     @mention(key.span, part, :ends(places.every_part))
   }
+}
+
+fn looked_up_by_update(owner: Expr, entries: [Entry]) -> List<Text>? {
+  var found = List<Text>()
+  for entry in entries {
+    :shown(key, _, value) = entry else return none
+    found.push(try places.keyed(owner, key))
+    found += try places.looked_up([value])
+  }
+
+  found
 }
 
 // Adds a helper's lines at a call. If that's tested, it returns the steps after which it's false.
@@ -362,7 +393,10 @@ fn Builder.compute_into(edit self, targets: [Expr], value: Expr) {
 }
 
 fn Builder.hand_over(edit self, value: Expr) {
-  for name in expressions.objects_in(value) { @add(value.span, :hands_over(name)) }
+  for object in expressions.objects_in(value) {
+    if expressions.enclosing_name(object) is some(name) { @add(value.span, :hands_over(name)) }
+    if places.enclosing(object) is some(place) { @mention(value.span, place, :hands_over) }
+  }
 }
 
 fn Builder.may_change(edit self, object: Expr, is_addition: Bool) {
@@ -378,7 +412,7 @@ fn Builder.change_part(edit self, target: Expr, take touch: Touch) {
   :attribute(owner, _) | :item(owner, _) = target.form else panic("any other target is a name")
   @reach(owner)
   if target.form is :item(_, key) { @evaluate(key) }
-  @may_raise(target.span)
+  @may_miss(target.span, places.looked_up([target]), is_read: false)
   if target.form is :item(_, _) { @may_change(owner, true) } else { @may_change(target, false) }
 
   if places.name_of(target) is some(part) {
@@ -509,6 +543,9 @@ fn Builder.block(edit self, statements: [Statement]) {
     match statement {
       :evaluate(value) => @compute_into([], value)
       :assign(targets, value) => @compute_into(targets, value)
+      :starts(part, value) => if places.name_of(part) is some(place) {
+        @mention(part.span, place, :starts(value))
+      }
       :delete(targets) => for target in targets { @delete(target) }
       :conditional(arms, otherwise) => @conditional(arms, otherwise)
       :for_loop(target, items, blocks) => @for_loop(target, items, blocks)

@@ -13,30 +13,58 @@ pub type Touch =
   | reaches  // It's read, along with its holders, but what's in it isn't.
   | uses     // What's in it is read.
   | assigns(value: Expr, spelling: Spelling)
+  | starts(value: Expr)
   | deletes
   | ends(links: Text)  // The parts whose names go on with these links lose their values.
   | changes(is_addition: Bool)
   | changes_inside
+  | hands_over
+
+// A branch that raises an exception only if one of these parts is missing.
+pub data Lookup { at: Int, span: Span, parts: List<Text>, is_read: Bool }
 
 // The parts that are variables in an outermost loop, and the ways in which their names begin.
 type Nest { parts: Set<Text> = Set(), prefixes: Set<Text> = Set() }
 
-// The mentions are in the order of their steps.
-pub fn add_steps(edit flow: Flow, mentions: [Mention]) {
-  var added = Map<Int, List<Step>>()
+// The mentions and the lookups are in the order of their steps. It returns the lookups that can't
+// raise.
+pub fn add_steps(edit flow: Flow, mentions: [Mention], lookups: [Lookup]) -> Set<Span> {
+  var added = Map<Int, List<Step>>(), of_any_loop = Nest {}
+  var nests = List<(Loop, Nest)>()
   for around in outermost(flow.loops) {
-    first = mentions.partition_point(each => each.after < around.start)
-    within = mentions[first..mentions.partition_point(each => each.after <= around.end)]
-    nest = Nest.of(flow, around, within)
-    if nest.parts.is_empty() { continue }
-
-    for edit step in flow.steps[around.start..=around.end] { nest.rename_in(edit step.action) }
-    for mention in within {
-      added.get_or_insert(mention.after, []).append(nest.steps_for(mention))
-    }
+    nest = Nest.of(flow, around, mentions_in(mentions, around))
+    for part in nest.parts { of_any_loop.add(part) }
+    if not nest.parts.is_empty() { nests.push((around, nest)) }
   }
 
-  if not added.is_empty() { insert(edit flow, added) }
+  var safe = Set<Span>()
+  if nests.is_empty() { return safe }
+  for (around, nest) in nests {
+    for edit step in flow.steps[around.start..=around.end] { nest.rename_in(edit step.action) }
+    first = lookups.partition_point(each => each.at < around.start)
+    within = lookups[first..lookups.partition_point(each => each.at <= around.end)]
+    safe.extend(nest.safe_among(within, mentions_in(mentions, around)))
+  }
+
+  for mention in mentions {
+    steps = if nests.get(nests.partition_point(((around, _)) => around.end < mention.after))
+          is some((around, nest))
+        and around.has(mention.after) {
+      nest.steps_for(mention)
+    } else {
+      of_any_loop.starting_steps(mention)
+    }
+
+    if not steps.is_empty() { added.get_or_insert(mention.after, []).append(steps) }
+  }
+
+  insert(edit flow, added)
+  safe
+}
+
+fn mentions_in(mentions: [Mention], around: Loop) -> [Mention] {
+  first = mentions.partition_point(each => each.after < around.start)
+  mentions[first..mentions.partition_point(each => each.after <= around.end)]
 }
 
 fn outermost(loops: [Loop]) -> List<Loop> {
@@ -133,22 +161,55 @@ fn Nest.steps_for(self, mention: Mention) -> List<Step> {
       @rename_in(edit step.action)
       return [step]
     }
+    :starts(_) => return @starting_steps(mention)
     :deletes => if @prefixes.has(place) { actions.push(:deletes(place)) }
     :ends(links) => if @prefixes.has(place + links) { actions.push(:ends(place + links)) }
-    :changes(is_addition) => for part in @parts_along(place) {
-      // As with a plain name, a change to an item is one to the object that has it.
-      fields = place[part.size..].cut_text(places.every_key).0
-      actions.push(:changes(part + fields, is_addition))
-    }
+    :changes(is_addition) => actions = @objects_at(place).map(name => :changes(name, is_addition))
+    :hands_over => actions = @objects_at(place).map(name => :hands_over(name))
     :changes_inside => if @prefixes.has(inside) { actions.push(:changes(inside, false)) }
   }
 
   actions.map(action => Step { span, action })
 }
 
+// Outside a part's loops, all that matters is the value that they begin with.
+fn Nest.starting_steps(self, mention: Mention) -> List<Step> {
+  Mention { span, place, .. } = mention
+  match mention.touch {
+    :assigns(value, _) | :starts(value) if @parts.has(place) => [
+      Step { span, action: :starts(place, value) },
+    ]
+    :ends(links) if @prefixes.has(place + links) => [Step { span, action: :ends(place + links) }]
+    else => []
+  }
+}
+
+// A part that's a variable raises no more than a plain name does, unless the loop may remove it.
+fn Nest.safe_among(self, lookups: [Lookup], mentions: [Mention]) -> List<Span> {
+  if lookups.is_empty() { return [] }
+  removed = Set.of(mentions.filter_map(each => match each.touch {
+    :deletes => each.place
+    :ends(links) if @prefixes.has(each.place + links) => each.place + links
+    else => none
+  }))
+
+  lookups.filter_map(lookup => {
+    may_be_missing = lookup.parts.any(part => {
+      not @parts.has(part) or (lookup.is_read and removed.any(prefix => part.starts_with(prefix)))
+    })
+
+    if may_be_missing { none } else { lookup.span }
+  })
+}
+
 // The variables among a part and its holders.
 fn Nest.parts_along(self, place: Str) -> List<Text> {
   places.with_holders(place).filter(each => @parts.has(each))
+}
+
+// As with a plain name, what's done to a variable's item is done to the object that has the item.
+fn Nest.objects_at(self, place: Str) -> List<Text> {
+  @parts_along(place).map(part => part + place[part.size..].cut_text(places.every_key).0)
 }
 
 // Puts each list of steps after the step that has its number.

@@ -1,4 +1,4 @@
-import ./samples { kinds, kinds_in }
+import ./samples { in_loop, kinds, kinds_in }
 
 test "a part that's set for some and billed to all is a leak" {
   part = each("self.fee", `row["fee"]`, "row[0]", `self.rows[2]["a.b"].fee`)
@@ -143,4 +143,39 @@ test "a key that may be missing is judged as a variable that may be None" {
 test "a test for a key keeps its answer" {
   expect kinds(["if 'a' in s: fee = 50", "if 'a' not in s: continue", "bill(fee)", "s['a'] = t"])
     == ""
+}
+
+test "a flag that's in a holder may be set by any code that gets the holder" {
+  expect kinds(["s.ok = False", "check(s, t)", "if s.ok: fee = 50", "bill(fee)"])
+    == "fee: likely_leak"
+  expect kinds(["s.ok = t.ok", "if s.ok: fee = 50", "log(s)", "if s.ok: bill(fee)"]) == ""
+}
+
+test "a part that's put back to its starting value isn't reported" {
+  (above, part, is_put_back) = each(
+    (each("a.fee = 0", "a = types.SimpleNamespace(fee=0)"), "a.fee", true),
+    (each(`a = {"fee": 0}`, "a = dict(fee=0)", "a.update(fee=0)"), "a['fee']", true),
+    (`a.b = [1, {"fee": 0}]`, "a.b[1]['fee']", true),
+    (
+      each("a.fee = 1", "a.fee = 0; a = load()", "if b: a.fee = 0", "a = load(fee=0)"),
+      "a.fee",
+      false,
+    ),
+  )
+  billing = in_loop(["if t.space: {part} = 50", "bill({part})", "{part} = 0"])
+  expect kinds_in("{above}\n{billing}").is_empty() == is_put_back
+}
+
+test "a part that the loop assigns can't raise, unless the loop also removes it" {
+  default = each("s['fee'] = 0", "s.update(fee=0)", "del s['fee']")
+  expect kinds(["try: {default}; s['fee'] = fees[t]", "except KeyError: pass", "write(s)"]) == ""
+
+  looking = [
+    "if t.space: s['fee'] = 50",
+    "try: due = s['fee']",
+    "except KeyError: pass",
+    "bill(due)",
+  ]
+  expect kinds(looking) == "s['fee']: likely_leak"
+  expect kinds(["s.clear()"] + looking) == "due: likely_leak"
 }

@@ -94,9 +94,11 @@ pub fn Pass.restores(self, assignment: Int) -> Bool {
   :assigns(variable, value) = @steps[assignment].action else return false
   key = expressions.stable_key(value) else return false
   for at, step in reverse @before_loop {
-    if step.action is :assigns(name, first) and name == variable {
+    if step.action is :assigns(name, first) | :starts(name, first) and name == variable {
       return expressions.stable_key(first) == key and not @can_begin_without(at)
     }
+
+    if step.action is :ends(_) and step.overwrites(variable) { break }
   }
 
   false

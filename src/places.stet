@@ -1,5 +1,6 @@
 // Names for places. A place is a plain name or a part, and each link of a part begins with a dot,
 // as in `self.row.['fee']`. So the names of all that's in a holder have the same prefix.
+import ./expressions
 import ./syntax { Expr }
 
 pub fn name_of(expr: Expr) -> Text? {
@@ -82,4 +83,21 @@ pub fn with_holders(place: Str) -> List<Text> {
 pub fn enclosing(expr: Expr) -> Text? {
   name_of(expr)
     else if expr.form is :attribute(owner, _) | :item(owner, _) { enclosing(owner) } else { none }
+}
+
+// The parts in some values, unless there's something else in them that may raise.
+pub fn looked_up(values: [Expr]) -> List<Text>? {
+  var found = List<Text>()
+  for value in values {
+    if value.form is :collection(_, items) {
+      found += try looked_up(items)
+    } else if method_call(value) is some(call) and call.method == "get" {
+      found.push(try call.part)
+      found += try looked_up(call.arguments)
+    } else if expressions.can_raise(value) {
+      found.push(try name_of(value))
+    }
+  }
+
+  found
 }

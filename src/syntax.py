@@ -54,6 +54,10 @@ def moved(value, span):
     return type(value)(*(moved(getattr(value, field), span) for field in value.__match_args__))
 
 
+def constant(span, value):
+    return Expr(span, Form.constant(literal(value), bool(value)))
+
+
 def expressions_in(node):
     """Yields the outermost expressions below a node, apart from those in its statements."""
     for child in ast.iter_child_nodes(node):
@@ -229,7 +233,7 @@ class Translator:
                 if key is None:
                     yield Entry.hidden
                 else:
-                    yield Entry.shown(Expr(value.span, Form.constant(literal(key), bool(key))), key_spelling(key), value)
+                    yield Entry.shown(constant(value.span, key), key_spelling(key), value)
 
     def pass_arguments(self, call, values, hidden, callee):
         """Returns the statements that give a helper its parameters, and the values that it has by another name.
@@ -273,7 +277,7 @@ class Translator:
         return [Statement.delete([self.target(node, name) for name in own]), *self.block(node.body), self.gives(node)]
 
     def gives(self, node, value=None):
-        return Statement.gives(self.expr(value) if value else Expr(self.span(node), Form.constant("None", False)))
+        return Statement.gives(self.expr(value) if value else constant(self.span(node), None))
 
     def helper_reads(self, call, hidden, is_followed):
         """A helper that's passed to a call, as in `rows.apply(amount)`, is taken to run during that call."""
@@ -317,9 +321,9 @@ class Translator:
     def statements(self, node):
         match node:
             case ast.Assign():
-                return [Statement.assign(self.exprs(node.targets), self.expr(node.value))]
+                return self.assignment(node.targets, node.value)
             case ast.AnnAssign():
-                return [Statement.assign([self.expr(node.target)], self.expr(node.value))] if node.value else []
+                return self.assignment([node.target], node.value) if node.value else []
             case ast.AugAssign():
                 update = Form.operation(operator_name(node.op), self.exprs([node.target, node.value]))
                 return [Statement.assign([self.expr(node.target)], Expr(self.span(node), update))]
@@ -355,6 +359,32 @@ class Translator:
         evaluated = [Statement.evaluate(part) for part in self.exprs(expressions_in(node))]
         jumps = {ast.Break: Jump.breaks, ast.Continue: Jump.continues, ast.Return: Jump.returns, ast.Raise: Jump.raises}
         return [*evaluated, Statement.jump(jumps[type(node)])] if type(node) in jumps else evaluated
+
+    def assignment(self, target_nodes, node):
+        targets, value = self.exprs(target_nodes), self.expr(node)
+        statements = [Statement.assign(targets, value)]
+        if self.frame.is_above_a_loop(node):
+            statements += (each for target in targets for each in self.starting_values(target, node, value))
+        return statements
+
+    def starting_values(self, holder, node, value):
+        """Gives a new holder the parts that it's written with, as in `{"fee": 0}` or `Namespace(fee=0)`."""
+        fields, keys = [], []
+        match node, value.form:
+            case ast.Dict(), Form.opaque(parts):
+                keys = zip(shown_keys(node), node.values, parts[-len(node.values):])
+            case ast.List(), Form.collection(_, items) if not any(isinstance(each, ast.Starred) for each in node.elts):
+                keys = zip(itertools.count(), node.elts, items)
+            case ast.Call(func=ast.Name(id=name) | ast.Attribute(attr=name)), Form.call(_, arguments, _):
+                named = [(each.arg, each.value, given) for each, given in zip(node.keywords, arguments[len(node.args):])]
+                fields, keys = named if name[0].isupper() else [], named if name == "dict" else []
+
+        parts = [*((Form.attribute(holder, field), *rest) for field, *rest in fields if field),
+                 *((Form.item(holder, constant(holder.span, key)), *rest) for key, *rest in keys if key is not None)]
+        for form, inner_node, inner in parts:
+            part = Expr(holder.span, form)
+            yield Statement.starts(part, inner)
+            yield from self.starting_values(part, inner_node, inner)
 
     def outermost_loop(self, node):
         outside = self.frame.allowance

@@ -36,6 +36,7 @@ pub type Entry = shown(key: Expr, spelling: Text, value: Expr) | hidden
 pub type Statement =
   | evaluate(value: Expr)
   | assign(targets: List<Expr>, value: Expr)
+  | starts(part: Expr, value: Expr)  // The holder that's just been made has this part.
   | delete(targets: List<Expr>)
   | conditional(arms: List<Arm>, otherwise: List<Statement>)
   | for_loop(target: Expr, items: Expr, blocks: LoopBlocks)
