@@ -2,7 +2,7 @@
 // at one `if` and true at the next.
 import graph { Graph }
 import ./expressions
-import ./flow { Action }
+import ./flow { Action, Sharing }
 import ./pass { Pass, reached }
 import ./places
 import ./syntax { Expr, written_name }
@@ -26,6 +26,10 @@ data Effect {
   forgets: List<Int> = [],
   doubts: List<Int> = [],  // It forgets these if they were only presumed.
   learns: List<Fact> = [],
+
+  // These topics are sharings. All that's ever known of one is that it doesn't hold.
+  needs: List<Int> = [],
+  shares: Int? = none,
 }
 
 type Topics {
@@ -55,6 +59,8 @@ pub fn Tracker.of(pass: Pass, shared_names: Set<Text>) -> Tracker {
     if topics.effect_of_change(step.action) is some(effect) { effects[at] = effect }
   }
 
+  note_sharings(pass, edit effects, edit asked_at)
+
   // The methods that a followed question calls, such as `db.find(t)`, don't change its own answer.
   for topic in topics.queries {
     for asker in asked_at[topic] {
@@ -80,6 +86,31 @@ pub fn Tracker.of(pass: Pass, shared_names: Set<Text>) -> Tracker {
   Tracker { effects, is_needed, exposed }
 }
 
+// Adds a topic for each sharing that only some paths have. Assigning its name ends it.
+fn note_sharings(pass: Pass, edit effects: [Effect], edit asked_at: Map<Int, List<Int>>) {
+  var topics = Map<Sharing, Int>(), by_name = Map<Text, List<Int>>()
+  for at, step in pass.steps {
+    for sharing in step.through {
+      topic = copy topics.get_or_insert(sharing, asked_at.size)
+      by_name.get_or_insert(sharing.name, []).push_unique(topic)
+      asked_at.get_or_insert(topic, []).push(at)
+      effects[at].needs.push(topic)
+    }
+  }
+
+  for at, step in pass.steps {
+    if step.action is :shares(sharing) { effects[at].shares = topics.get(sharing) }
+    if step.action is :assigns(name, _) and by_name.get(name) is some(ended) {
+      effects[at].learns += ended.map(topic => Fact { topic, answer: false })
+    }
+  }
+}
+
+// Whether a step may do what it says, on a path that knows these facts.
+pub fn Tracker.allows(self, at: Int, known: [Fact]) -> Bool {
+  @effects[at].needs.all(topic => not known.any(fact => fact.topic == topic))
+}
+
 fn Effect.ends(self, fact: Fact) -> Bool {
   @forgets.has(fact.topic) or (fact.is_presumed and @doubts.has(fact.topic))
 }
@@ -88,6 +119,8 @@ fn Effect.ends(self, fact: Fact) -> Bool {
 pub fn Tracker.after(self, at: Int, known: [Fact]) -> List<Fact>? {
   effect = @effects[at]
   var facts = known.filter(fact => @is_needed[fact.topic][at] and not effect.ends(fact))
+  if not @allows(at, known) { return facts }
+  if effect.shares is some(topic) { facts.retain(fact => fact.topic != topic) }
   for fact in effect.learns {
     if facts.any(other => other.topic == fact.topic and other.answer != fact.answer) { return none }
     facts.push_unique(fact)

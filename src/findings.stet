@@ -102,7 +102,13 @@ fn without_parts_of_leaks(take found: List<Finding>) -> List<Finding> {
   claim every finding in result { (old found).has(finding) }
 
   leaks = Set.of(found.filter(each => each.kind is :likely_leak).map(each => each.variable))
-  found.retain(each => not places.holders(each.variable).any(holder => leaks.has(holder)))
+  found.retain(each => {
+    spelling = each.spelling else return true
+    not (places.holders(each.variable) + places.holders(spelling.place)).any(
+      name => leaks.has(name)
+    )
+  })
+
   found
 }
 

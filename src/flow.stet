@@ -13,6 +13,7 @@ pub type Action =
   | starts(name: Text, value: Expr)  // A part gets a value for a later loop to begin with.
   | uses(prefix: Text)               // It reads each part whose name begins so.
   | ends(prefix: Text)               // Each such part loses its old value.
+  | shares(Sharing)
   // It may change an object in place. The name can be dotted, as `t.fees` is, or a prefix.
   | changes(name: Text, is_addition: Bool)
   | hands_over(name: Text)                     // It passes an object to a function.
@@ -31,6 +32,7 @@ pub data Step {
   action: Action,
   next: List<Int> = [],
   is_negated: Bool = false,  // The span asks the opposite of the action, as `found == False` does.
+  through: List<Sharing> = [],  // It's only taken to read or assign on paths that have these.
   spelling: Spelling? = none,  // for an assignment to a part
 }
 
@@ -50,8 +52,15 @@ pub fn Step.overwrites(self, variable: Str) -> Bool {
   }
 }
 
-// How the script writes a part. For one that `update` assigns, the key follows the span.
-pub data Spelling { span: Span, key: Text = "" }
+// What `name = holder` brings about.
+pub data Sharing { name: Text, holder: Text }
+
+// How the script writes a part.
+pub data Spelling {
+  place: Text,
+  span: Span,
+  key: Text = "",  // It follows the span, if `update` assigns the part.
+}
 
 // A loop's steps are `start..=end`. Its only edge that leads backward is from `end` to `start`.
 pub data Loop { line: Int, start: Int, end: Int }
@@ -170,8 +179,11 @@ fn Builder.may_miss(edit self, span: Span, take needed: List<Text>?, is_read: Bo
   @may_raise(span)
 }
 
-fn Builder.compute(edit self, expr: Expr, is_used: Bool = true) {
-  @evaluate(expr, is_used)
+// What's done with a value. If a holder is only shared, nothing in it is read.
+type Fate = used | shared | discarded
+
+fn Builder.compute(edit self, expr: Expr, fate: Fate = :used) {
+  @evaluate(expr, fate)
   if @try_depth > 0 and expressions.can_raise(expr) {
     @may_miss(expr.span, places.looked_up([expr]), is_read: true)
   }
@@ -188,10 +200,11 @@ fn root_span(place: Expr) -> Span {
   if place.form is :attribute(owner, _) | :item(owner, _) { root_span(owner) } else { place.span }
 }
 
-fn Builder.evaluate(edit self, expr: Expr, is_used: Bool = true) {
+fn Builder.evaluate(edit self, expr: Expr, fate: Fate = :used) {
   if places.name_of(expr) is some(place) {
     @reach(expr)
-    return @mention(expr.span, place, :uses)
+    if fate is :used { @mention(expr.span, place, :uses) }
+    return
   }
 
   match expr.form {
@@ -199,10 +212,14 @@ fn Builder.evaluate(edit self, expr: Expr, is_used: Bool = true) {
       @compute(value)
       @assign(Expr { span: expr.span, form: :variable(name) }, value)
     }
-    :call(..) => @call(expr, is_used)
+    :call(..) => @call(expr, is_used: fate is not :discarded)
+    :collection(_, items) if fate is :shared => for item in items { @evaluate(item, fate) }
     :update(written, entries) => @update(written, entries)
     :comparison(..) if places.key_test(expr) is some(asked) => @reach(asked.holder)
-    :followed(call, _) => @compute_into([result_of(call, expr.span)], expr)
+    :followed(call, _) => {
+      @compute_into([result_of(call, expr.span)], expr)
+      @mention(expr.span, expressions.result_name(call), :uses)
+    }
     :repeated(like, written) => @repeat(like, written)
     :all_of(_) | :any_of(_) => {
       when_false = @test(expr)
@@ -281,9 +298,9 @@ fn Builder.update(edit self, written: Expr, entries: [Entry]) {
     }
 
     part = places.keyed(method.owner, key) else panic("a key that's shown is a literal")
-    spelling = Spelling { span: method.owner.span, key: key_spelling }
+    spelling = Spelling { place: part, span: method.owner.span, key: key_spelling }
     @mention(key.span, part, :assigns(value, spelling))
-    @mention(key.span, part, :ends(places.every_part))
+    @mention(key.span, part, :binds(places.name_of(value)))
   }
 }
 
@@ -387,7 +404,11 @@ fn Builder.compute_into(edit self, targets: [Expr], value: Expr) {
   if value.form is :followed(call, _) {
     @follow(call, value.span, :assigned(copy targets))
   } else {
-    @compute(value, is_used: not targets.is_empty())
+    is_shared = targets.all(target => places.can_share(target, value))
+    @compute(
+      value,
+      if targets.is_empty() { :discarded } else if is_shared { :shared } else { :used },
+    )
     for target in targets { @assign(target, value) }
   }
 }
@@ -407,19 +428,16 @@ fn Builder.may_change(edit self, object: Expr, is_addition: Bool) {
   if places.enclosing(object) is some(place) { @mention(object.span, place, :changes(is_addition)) }
 }
 
-// Assigns or deletes an attribute or an item.
-fn Builder.change_part(edit self, target: Expr, take touch: Touch) {
+// Does what it takes to get at an attribute or an item that's being assigned or deleted.
+fn Builder.change_part(edit self, target: Expr) {
   :attribute(owner, _) | :item(owner, _) = target.form else panic("any other target is a name")
   @reach(owner)
   if target.form is :item(_, key) { @evaluate(key) }
   @may_miss(target.span, places.looked_up([target]), is_read: false)
   if target.form is :item(_, _) { @may_change(owner, true) } else { @may_change(target, false) }
 
-  if places.name_of(target) is some(part) {
-    @mention(target.span, part, touch)
-    @mention(target.span, part, :ends(places.every_part))
-  } else if places.name_of(owner) is some(holder) {
-    // What doesn't show which key it changes is taken to end the old value of every one.
+  // What doesn't show which key it changes is taken to end the old value of every one.
+  if places.name_of(target) is none and places.name_of(owner) is some(holder) {
     @end_parts(target.span, holder, places.every_key)
   }
 }
@@ -431,7 +449,7 @@ fn Builder.end_parts(edit self, span: Span, holder: Str, links: Str) {
 
 fn Builder.remove(edit self, span: Span, part: Str) {
   @mention(span, part, :deletes)
-  @mention(span, part, :ends(places.every_part))
+  @mention(span, part, :binds(none))
 }
 
 // Goes on as if the condition were true, and returns the steps after which it's false. If it's what
@@ -502,15 +520,21 @@ fn Builder.test_simple(edit self, condition: Expr, span: Span) -> List<Int> {
 // Stands for some value that's taken out of another, as a loop's item is.
 fn part_of(whole: Expr) -> Expr { Expr { span: whole.span, form: :opaque([whole]) } }
 
-fn Builder.assign(edit self, target: Expr, value: Expr) {
+fn Builder.assign(edit self, target: Expr, value: Expr, is_stale: Bool = false) {
+  source = if is_stale { none } else { places.name_of(value) }
   match target.form {
     :variable(name) => {
       @add(target.span, :assigns(name, value))
-      @mention(target.span, name, :ends(places.every_part))
+      @mention(target.span, name, :binds(source))
     }
     :starred(rest) => @assign(rest, part_of(value))
     :collection(_, targets) => @unpack(targets, value)
-    else => @change_part(target, :assigns(value, Spelling { span: target.span }))
+    else => {
+      @change_part(target)
+      place = places.name_of(target) else return
+      @mention(target.span, place, :assigns(value, Spelling { place, span: target.span }))
+      @mention(target.span, place, :binds(source))
+    }
   }
 }
 
@@ -518,7 +542,11 @@ fn Builder.unpack(edit self, targets: [Expr], value: Expr) {
   if value.form is :collection(_, values)
       and values.size == targets.size
       and values.all(item => item.form is not :starred(_)) {
-    for at, target in targets { @assign(target, values[at]) }
+    // By the time that `a, b = b, a` assigns `b`, `a` names another holder.
+    for at, target in targets {
+      is_stale = targets[..at].any(earlier => places.is_within(values[at], earlier))
+      @assign(target, values[at], is_stale)
+    }
   } else {
     @may_raise(value.span)
     for target in targets { @assign(target, part_of(value)) }
@@ -529,19 +557,23 @@ fn Builder.delete(edit self, target: Expr) {
   match target.form {
     :variable(name) => @end_variable(target.span, name)
     :collection(_, targets) => for each in targets { @delete(each) }
-    else => @change_part(target, :deletes)
+    else => {
+      @change_part(target)
+      if places.name_of(target) is some(part) { @remove(target.span, part) }
+    }
   }
 }
 
 fn Builder.end_variable(edit self, span: Span, name: Str) {
   @add(span, :deletes(name))
-  @mention(span, name, :ends(places.every_part))
+  @mention(span, name, :binds(none))
 }
 
 fn Builder.block(edit self, statements: [Statement]) {
   for statement in statements {
     match statement {
-      :evaluate(value) => @compute_into([], value)
+      :evaluate(value) => @compute(value)
+      :discard(value) => @compute_into([], value)
       :assign(targets, value) => @compute_into(targets, value)
       :starts(part, value) => if places.name_of(part) is some(place) {
         @mention(part.span, place, :starts(value))

@@ -605,3 +605,69 @@ test "a key that's made new, emptied or never read is no leak" with scenarios {
     expect run_command("a.py") == CommandResult { stdout }
   })
 }
+
+test "a template is shared unless it's copied, and a row that leaks is told alone" with scenarios {
+  with_scripts(() => {
+    write_file(
+      "a.py",
+      """
+        template = \{"parking": 0}
+        for t in tenants:
+            invoice = template
+            if t.space:
+                invoice["parking"] = t.space.fee
+            send(t, letter.format(**invoice))
+        """,
+    )
+    write_file(
+      "b.py",
+      """
+        template = \{"parking": 0}
+        for t in tenants:
+            invoice = template.copy()
+            if t.space:
+                invoice["parking"] = t.space.fee
+            send(t, letter.format(**invoice))
+        """,
+    )
+    write_file(
+      "c.py",
+      """
+        for t in tenants:
+            if t.space:
+                row = \{}
+                row["parking"] = t.space.fee
+            write(row)
+        """,
+    )
+    stdout = """
+      a.py:5: likely leak: `invoice["parking"]` in the loop at line 2
+        assignment  line 5: invoice["parking"] = t.space.fee
+        branch      line 4: if t.space:
+        read        line 6: send(t, letter.format(**invoice))
+        first pass
+          line 2: `tenants` gives an item
+          line 4: `t.space` is true
+          line 5: `invoice["parking"]` is assigned
+        next pass
+          line 2: `tenants` gives an item
+          line 4: `t.space` is false, which skips the assignment on line 5
+          line 6: `invoice["parking"]` is read, and still has the first pass's value
+      c.py:3: likely leak: `row` in the loop at line 1
+        assignment  line 3: row = \{}
+        branch      line 2: if t.space:
+        read        line 5: write(row)
+        first pass
+          line 1: `tenants` gives an item
+          line 2: `t.space` is true
+          line 3: `row` is assigned
+        next pass
+          line 1: `tenants` gives an item
+          line 2: `t.space` is false, which skips the assignment on line 3
+          line 5: `row` is read, and still has the first pass's value
+      Checked 3 scripts: 2 likely leaks, 0 values carried on purpose.
+
+      """
+    expect run_command("a.py b.py c.py") == CommandResult { exit_code: 1, stdout }
+  })
+}

@@ -1,8 +1,9 @@
 // Makes a variable of each part that a loop assigns, so that it's judged just as a plain name is.
 // Which parts those are isn't known until the graph is built, so their steps are put in afterward.
 import graph
+import ./aliases { Aliases, History, Target }
 import ./expressions
-import ./flow { Action, Flow, Loop, Spelling, Step }
+import ./flow { Action, Flow, Loop, Sharing, Spelling, Step }
 import ./places
 import ./syntax { Expr, Form, Span }
 
@@ -15,7 +16,8 @@ pub type Touch =
   | assigns(value: Expr, spelling: Spelling)
   | starts(value: Expr)
   | deletes
-  | ends(links: Text)  // The parts whose names go on with these links lose their values.
+  | binds(source: Text?)  // It gets another holder, which may be the one in this place.
+  | ends(links: Text)     // The parts whose names go on with these links lose their values.
   | changes(is_addition: Bool)
   | changes_inside
   | hands_over
@@ -23,36 +25,43 @@ pub type Touch =
 // A branch that raises an exception only if one of these parts is missing.
 pub data Lookup { at: Int, span: Span, parts: List<Text>, is_read: Bool }
 
-// The parts that are variables in an outermost loop, and the ways in which their names begin.
-type Nest { parts: Set<Text> = Set(), prefixes: Set<Text> = Set() }
+// Some parts that are variables, and the ways in which their names begin.
+type Variables { parts: Set<Text> = Set(), prefixes: Set<Text> = Set() }
+
+// An outermost loop.
+type Nest { around: Loop, variables: Variables = Variables {} }
 
 // The mentions and the lookups are in the order of their steps. It returns the lookups that can't
 // raise.
 pub fn add_steps(edit flow: Flow, mentions: [Mention], lookups: [Lookup]) -> Set<Span> {
-  var added = Map<Int, List<Step>>(), of_any_loop = Nest {}
-  var nests = List<(Loop, Nest)>()
-  for around in outermost(flow.loops) {
-    nest = Nest.of(flow, around, mentions_in(mentions, around))
-    for part in nest.parts { of_any_loop.add(part) }
-    if not nest.parts.is_empty() { nests.push((around, nest)) }
-  }
-
   var safe = Set<Span>()
-  if nests.is_empty() { return safe }
-  for (around, nest) in nests {
-    for edit step in flow.steps[around.start..=around.end] { nest.rename_in(edit step.action) }
-    first = lookups.partition_point(each => each.at < around.start)
-    within = lookups[first..lookups.partition_point(each => each.at <= around.end)]
-    safe.extend(nest.safe_among(within, mentions_in(mentions, around)))
+  loops = outermost(flow.loops)
+  if not loops.any(
+    around => mentions_in(mentions, around).any(each => each.touch is :assigns(..))
+  ) {
+    return safe
   }
 
-  for mention in mentions {
-    steps = if nests.get(nests.partition_point(((around, _)) => around.end < mention.after))
-          is some((around, nest))
-        and around.has(mention.after) {
-      nest.steps_for(mention)
+  history = History.of(flow, mentions)
+  nests = loops
+    .map(around => Nest.of(flow, around, mentions, history))
+    .filter(nest => not nest.variables.parts.is_empty())
+  var of_any_loop = Variables {}
+  for nest in nests {
+    for part in nest.variables.parts { of_any_loop.add(part) }
+    safe.extend(nest.safe_among(lookups, mentions, history))
+    for at in nest.around.start..=nest.around.end {
+      nest.variables.rename_in(edit flow.steps[at].action, history.at_step(at))
+    }
+  }
+
+  var added = Map<Int, List<Step>>()
+  for index, mention in mentions {
+    nest = nests.get(nests.partition_point(each => each.around.end < mention.after))
+    steps = if nest is some(next) and next.around.has(mention.after) {
+      next.variables.steps_for(mention, history.at_mention(index))
     } else {
-      of_any_loop.starting_steps(mention)
+      of_any_loop.starting_steps(mention, history.at_mention(index))
     }
 
     if not steps.is_empty() { added.get_or_insert(mention.after, []).append(steps) }
@@ -62,12 +71,15 @@ pub fn add_steps(edit flow: Flow, mentions: [Mention], lookups: [Lookup]) -> Set
   safe
 }
 
-fn mentions_in(mentions: [Mention], around: Loop) -> [Mention] {
-  first = mentions.partition_point(each => each.after < around.start)
-  mentions[first..mentions.partition_point(each => each.after <= around.end)]
+fn first_mention(mentions: [Mention], step: Int) -> Int {
+  mentions.partition_point(each => each.after < step)
 }
 
-fn outermost(loops: [Loop]) -> List<Loop> {
+pub fn mentions_in(mentions: [Mention], around: Loop) -> [Mention] {
+  mentions[first_mention(mentions, around.start)..first_mention(mentions, around.end)]
+}
+
+pub fn outermost(loops: [Loop]) -> List<Loop> {
   var found = List<Loop>()
   for each in reverse loops {
     if found.last()?.has(each.start) != true { found.push(each) }
@@ -77,35 +89,65 @@ fn outermost(loops: [Loop]) -> List<Loop> {
 }
 
 // The parts of what's new in every pass, such as the loop's own record, aren't made variables.
-fn Nest.of(flow: Flow, around: Loop, mentions: [Mention]) -> Nest {
-  first = flow.loops.partition_point(each => each.end < around.start)
-  loops = flow.loops[first..flow.loops.partition_point(each => each.end <= around.end)]
-  var nest = Nest {}, assigned = Map<Text, List<(Int, Text)>>()
-  for mention in mentions {
+fn Nest.of(flow: Flow, around: Loop, mentions: [Mention], history: History) -> Nest {
+  var assigned = Map<Text, List<(Int, Text)>>()
+  for index in first_mention(mentions, around.start)..first_mention(mentions, around.end) {
+    mention = mentions[index]
     if mention.touch is not :assigns(..) { continue }
-    assigned.get_or_insert(places.root(mention.place), []).push((mention.after, mention.place))
+    for slot in history.at_mention(index).slots(mention.place) {
+      assigned.get_or_insert(places.root(slot.name), []).push((mention.after, slot.name))
+    }
   }
 
-  for root, assignments in assigned {
-    for each in loops {
+  first = flow.loops.partition_point(each => each.end < around.start)
+  var nest = Nest { around }
+  for each in flow.loops[first..flow.loops.partition_point(each => each.end <= around.end)] {
+    for root, assignments in assigned {
       inside = assignments.filter(((at, _)) => each.has(at))
-      if inside.is_empty() or is_new_in_every_pass(flow.steps, each, root) { continue }
-      for (_, part) in inside { nest.add(part) }
+      if inside.is_empty() { continue }
+      is_old = before_renewal(flow.steps, each, root)
+      if is_old.any(at => flow.steps[at].reads(root)) or inside.any(((at, _)) => is_old.has(at)) {
+        for (_, part) in inside { nest.variables.add(part) }
+      }
     }
   }
 
   nest
 }
 
-fn is_new_in_every_pass(steps: [Step], around: Loop, variable: Str) -> Bool {
-  graph
-    .reachable([around.start], at => steps[at].next.filter(to => {
-      around.has(to) and not steps[to].overwrites(variable)
-    }))
-    .all(at => not steps[at].reads(variable))
+// The steps that a pass can get to without making a variable new.
+fn before_renewal(steps: [Step], around: Loop, variable: Str) -> Set<Int> {
+  graph.reachable(
+    [around.start],
+    at => steps[at].next.filter(to => around.has(to) and not steps[to].overwrites(variable)),
+  )
 }
 
-fn Nest.add(edit self, part: Str) {
+// A part that's a variable raises no more than a plain name does, unless the loop may remove it.
+fn Nest.safe_among(self, lookups: [Lookup], mentions: [Mention], history: History) -> List<Span> {
+  first = lookups.partition_point(each => each.at < @around.start)
+  within = lookups[first..lookups.partition_point(each => each.at <= @around.end)]
+  if within.is_empty() { return [] }
+
+  var removals = List<Step>()
+  for index in first_mention(mentions, @around.start)..first_mention(mentions, @around.end) {
+    if mentions[index].touch is :deletes | :binds(_) | :ends(_) {
+      removals += @variables.steps_for(mentions[index], history.at_mention(index))
+    }
+  }
+
+  within.filter_map(lookup => {
+    slots = lookup.parts.flat_map(part => history.at_step(lookup.at).slots(part))
+    may_be_missing = slots.any(slot => {
+      not @variables.parts.has(slot.name)
+        or (lookup.is_read and removals.any(step => step.overwrites(slot.name)))
+    })
+
+    if may_be_missing { none } else { lookup.span }
+  })
+}
+
+fn Variables.add(edit self, part: Str) {
   @parts.add(part)
   @prefixes.add(part)
   for holder in places.holders(part) {
@@ -114,29 +156,40 @@ fn Nest.add(edit self, part: Str) {
   }
 }
 
-fn Nest.rename_in(self, edit action: Action) {
+fn Variables.rename_in(self, edit action: Action, aliases: Aliases) {
   match edit action {
-    :assigns(_, expr) | :decides(:is_true(expr), _) => @rename(edit expr)
+    :assigns(name, expr) => @rename(edit expr, aliases, name)
+    :decides(:is_true(expr), _) => @rename(edit expr, aliases, "")
     else => {}
   }
 }
 
-// Writes each of the parts in an expression as a variable.
-fn Nest.rename(self, edit expr: Expr) {
-  if @as_variable(expr) is some(form) { expr.form = form }
-  expressions.edit_parts(edit expr, (edit part) => @rename(edit part))
+// Writes each of the parts in an expression as a variable. One that may be any of several is taken
+// to be the one that's being assigned, if it can be.
+fn Variables.rename(self, edit expr: Expr, aliases: Aliases, assigned: Str) {
+  renamed = as_variable(expr, place => {
+    names = @slots_of(place, aliases).map(slot => slot.name)
+    if names.has(assigned) { "{assigned}" } else { names.first() }
+  })
+
+  if renamed is some(form) { expr.form = form }
+  if expr.form is not :variable(_) {
+    expressions.edit_parts(edit expr, (edit part) => @rename(edit part, aliases, assigned))
+  }
 }
 
-fn Nest.as_variable(self, expr: Expr) -> Form? {
-  if places.name_of(expr) is some(place) { return (try @variable(place, expr.span)).form }
+fn as_variable(expr: Expr, name_for: fn(Str) -> Text?) -> Form? {
+  if expr.form is :variable(_) { return none }
+  if places.name_of(expr) is some(place) { return :variable(try name_for(place)) }
 
   // This reads nothing, but it's a test of the part, as `fee is None` would be.
   if places.key_test(expr) is some(asked) and expr.form is :comparison(operator, _) {
-    return :comparison(operator, [asked.key, try @variable(asked.part, expr.span)])
+    tested = Expr { span: expr.span, form: :variable(try name_for(asked.part)) }
+    return :comparison(operator, [asked.key, tested])
   }
 
   call = try places.method_call(expr)
-  variable = try @variable(try call.part, expr.span)
+  variable = Expr { span: expr.span, form: :variable(try name_for(try call.part)) }
   fallback = call.arguments[1..]
   match call.method {
     "get" if fallback.all(each => expressions.dotted_names(each).is_empty()) => variable.form
@@ -145,71 +198,79 @@ fn Nest.as_variable(self, expr: Expr) -> Form? {
   }
 }
 
-fn Nest.variable(self, place: Str, span: Span) -> Expr? {
-  if @parts.has(place) { Expr { span, form: :variable(place) } } else { none }
+// The variables that a place may be.
+fn Variables.slots_of(self, place: Str, aliases: Aliases) -> List<Target> {
+  aliases.slots(place).filter(slot => @parts.has(slot.name))
 }
 
-fn Nest.steps_for(self, mention: Mention) -> List<Step> {
-  Mention { span, place, .. } = mention
-  inside = places.inside(place)
-  var actions = List<Action>()
-  match mention.touch {
-    :reaches => actions = @parts_along(place).map(part => :reads(part))
-    :uses => if @prefixes.has(inside) { actions.push(:uses(inside)) }
-    :assigns(value, spelling) => if @parts.has(place) {
-      var step = Step { span, action: :assigns(place, value), spelling }
-      @rename_in(edit step.action)
-      return [step]
-    }
-    :starts(_) => return @starting_steps(mention)
-    :deletes => if @prefixes.has(place) { actions.push(:deletes(place)) }
-    :ends(links) => if @prefixes.has(place + links) { actions.push(:ends(place + links)) }
-    :changes(is_addition) => actions = @objects_at(place).map(name => :changes(name, is_addition))
-    :hands_over => actions = @objects_at(place).map(name => :hands_over(name))
-    :changes_inside => if @prefixes.has(inside) { actions.push(:changes(inside, false)) }
-  }
+// The prefixes of variables that some holders and the links after them make.
+fn Variables.prefixes_of(self, holders: [Target], links: Str) -> List<Target> {
+  holders
+    .map(holder => Target { ..holder, name: holder.name + links })
+    .filter(prefix => @prefixes.has(prefix.name))
+}
 
-  actions.map(action => Step { span, action })
+fn steps_at(span: Span, targets: [Target], action_for: fn(Text) -> Action) -> List<Step> {
+  targets.map(each => Step { span, action: action_for(each.name), through: each.through })
+}
+
+fn Variables.steps_for(self, mention: Mention, aliases: Aliases) -> List<Step> {
+  Mention { span, place, .. } = mention
+  match mention.touch {
+    :reaches => places.with_holders(place)
+      .flat_map(each => steps_at(span, @slots_of(each, aliases), name => :reads(name)))
+    :uses => {
+      used = @prefixes_of(aliases.holders_within(place), places.every_part)
+      steps_at(span, used, prefix => :uses(prefix))
+    }
+    :assigns(value, spelling) => @slots_of(place, aliases).map(slot => {
+      var step = Step { span, action: :assigns(slot.name, value), through: slot.through, spelling }
+      @rename_in(edit step.action, aliases)
+      step
+    })
+    :deletes => steps_at(span, @prefixes_of(aliases.slots(place), ""), name => :deletes(name))
+    :binds(source) => @starting_steps(mention, aliases) + @sharings(mention, source, aliases)
+    :starts(_) | :ends(_) => @starting_steps(mention, aliases)
+    :changes(is_addition) =>
+      steps_at(span, @objects_at(place, aliases), name => :changes(name, is_addition))
+    :changes_inside => {
+      changed = @prefixes_of(aliases.holders_within(place), places.every_part)
+      steps_at(span, changed, prefix => :changes(prefix, false))
+    }
+    :hands_over => steps_at(span, @objects_at(place, aliases), name => :hands_over(name))
+  }
 }
 
 // Outside a part's loops, all that matters is the value that they begin with.
-fn Nest.starting_steps(self, mention: Mention) -> List<Step> {
+fn Variables.starting_steps(self, mention: Mention, aliases: Aliases) -> List<Step> {
   Mention { span, place, .. } = mention
-  match mention.touch {
-    :assigns(value, _) | :starts(value) if @parts.has(place) => [
-      Step { span, action: :starts(place, value) },
-    ]
-    :ends(links) if @prefixes.has(place + links) => [Step { span, action: :ends(place + links) }]
+  ended: List<Target> = match mention.touch {
+    :assigns(value, _) | :starts(value) =>
+      return steps_at(span, @slots_of(place, aliases), name => :starts(name, value))
+    :binds(source) => {
+      replaced = aliases.slots(place).filter(slot => not aliases.is_kept(slot.name, source))
+      @prefixes_of(replaced, places.every_part)
+    }
+    :ends(links) => @prefixes_of(aliases.holders(place), links)
     else => []
   }
+
+  steps_at(span, ended, prefix => :ends(prefix))
 }
 
-// A part that's a variable raises no more than a plain name does, unless the loop may remove it.
-fn Nest.safe_among(self, lookups: [Lookup], mentions: [Mention]) -> List<Span> {
-  if lookups.is_empty() { return [] }
-  removed = Set.of(mentions.filter_map(each => match each.touch {
-    :deletes => each.place
-    :ends(links) if @prefixes.has(each.place + links) => each.place + links
-    else => none
-  }))
-
-  lookups.filter_map(lookup => {
-    may_be_missing = lookup.parts.any(part => {
-      not @parts.has(part) or (lookup.is_read and removed.any(prefix => part.starts_with(prefix)))
-    })
-
-    if may_be_missing { none } else { lookup.span }
+fn Variables.sharings(self, mention: Mention, source: Str?, aliases: Aliases) -> List<Step> {
+  holders = @prefixes_of(aliases.holders(source else return []), "")
+  aliases.slots(mention.place).flat_map(slot => {
+    steps_at(mention.span, holders, holder => :shares(Sharing { name: slot.name, holder }))
   })
 }
 
-// The variables among a part and its holders.
-fn Nest.parts_along(self, place: Str) -> List<Text> {
-  places.with_holders(place).filter(each => @parts.has(each))
-}
-
 // As with a plain name, what's done to a variable's item is done to the object that has the item.
-fn Nest.objects_at(self, place: Str) -> List<Text> {
-  @parts_along(place).map(part => part + place[part.size..].cut_text(places.every_key).0)
+fn Variables.objects_at(self, place: Str, aliases: Aliases) -> List<Target> {
+  places.with_holders(place).flat_map(part => {
+    fields = place[part.size..].cut_text(places.every_key).0
+    @slots_of(part, aliases).map(slot => Target { ..slot, name: slot.name + fields })
+  })
 }
 
 // Puts each list of steps after the step that has its number.

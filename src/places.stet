@@ -101,3 +101,20 @@ pub fn looked_up(values: [Expr]) -> List<Text>? {
 
   found
 }
+
+// Whether a value is a place, which is another one or is inside of it.
+pub fn is_within(value: Expr, other: Expr) -> Bool {
+  name_of(value) is some(place)
+    and name_of(other) is some(holder)
+    and (place == holder or is_inside(place, holder))
+}
+
+// Whether an assignment gives the holders in its value other names, and doesn't take them apart.
+pub fn can_share(target: Expr, value: Expr) -> Bool {
+  match (target.form, value.form) {
+    (:collection(_, targets), :collection(_, values)) => targets.size == values.size
+      and (every at in 0..targets.size { can_share(targets[at], values[at]) })
+    (_, :collection(..)) => false
+    else => name_of(target) is not none
+  }
+}

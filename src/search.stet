@@ -52,6 +52,12 @@ pub fn Search.from(self, starts: [Walk], is_avoided: fn(Int) -> Bool) -> Reach {
     }
   }
 
+  // A path that lacks a step's sharings goes past it, and isn't said to get there.
+  for at, step in @pass.steps {
+    if step.through.is_empty() { continue }
+    reach.current[at].retain(visit => @tracker.allows(at, reach.visits[visit].facts))
+  }
+
   reach
 }
 

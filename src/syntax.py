@@ -256,7 +256,7 @@ class Translator:
                 callee.frame.stand_ins[parameter] = value
                 if not isinstance(value.form, (Form.variable, Form.constant)):
                     callee.frame.compound.add(parameter)
-                statements.append(Statement.evaluate(value))
+                statements.append(Statement.discard(value))
             else:
                 statements.append(Statement.assign([callee.target(argument, parameter)], value))
                 handed.append(value)
@@ -350,6 +350,8 @@ class Translator:
                 return self.managed(node)
             case ast.Expr() if self.scope.never_returns(node.value):
                 return [Statement.evaluate(self.expr(node.value)), Statement.jump(Jump.exits)]
+            case ast.Expr():
+                return [Statement.discard(self.expr(node.value))]
             case ast.Return() if self.frame.caller:
                 return [self.gives(node, node.value)]
             case ast.Assert():

@@ -35,6 +35,7 @@ pub type Entry = shown(key: Expr, spelling: Text, value: Expr) | hidden
 
 pub type Statement =
   | evaluate(value: Expr)
+  | discard(value: Expr)  // Nothing is done with its value.
   | assign(targets: List<Expr>, value: Expr)
   | starts(part: Expr, value: Expr)  // The holder that's just been made has this part.
   | delete(targets: List<Expr>)

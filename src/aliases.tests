@@ -1,0 +1,87 @@
+import ./samples { in_loop, kinds, kinds_in }
+
+const charge = "if t.space: row.fee = 50"
+
+test "a name for what lasts makes nothing new" {
+  sharing = each(
+    "row = template",
+    "row = self.templates['rent']",
+    "other = template; row = other",
+    "row, n = template, 0",
+    "row = other = template",
+    "if t.vip: row = vip\n  else: row = plain",
+    "row = new()\n  if t.vip: row = vip",
+    "row = template\n  for n in range(3): log(n)",
+  )
+  expect kinds([sharing, charge, "write(row)"]) == "row.fee: likely_leak"
+}
+
+test "a name for what's new in every pass shares no old value" {
+  making = each(
+    "row = template.copy()",
+    "row = t",
+    "row = t.rows['rent']",
+    "other = new(); row = other",
+    "self.row = new(); row = self.row",
+    "row = template; row = dict(row)",
+    "if t.vip: row = t.vip\n  else: row = t.plain",
+    "row = queue[0]; queue.popleft()",
+  )
+  expect kinds([making, charge, "write(row)"]) == ""
+}
+
+test "both names mean the same holder, wherever they're joined" {
+  (above, first) = each(("row = template", "pass"), ("pass", "row = template"))
+  (default, expected) =
+    each(("pass", "row.fee: likely_leak"), (each("template.fee = 0", "template.clear()"), ""))
+  use = each("write(template)", "bill(template.fee)", "bill(row.fee)", "a.b = row; write(a)")
+  expect kinds_in("{above}\n" + in_loop([first, default, charge, use])) == expected
+}
+
+test "sharing a holder reads no part" {
+  expect kinds([charge, each("other = row", "self.row = row", "a, b = row, 1")]) == ""
+  expect kinds([charge, each("rows[i] = row", "a, b = row", "a = [row]", "if t.last: return row")])
+    == "row.fee: likely_leak"
+}
+
+test "going back to a template at the end of the pass resets nothing" {
+  expect kinds_in("row = template\n" + in_loop([charge, "write(row)", "row = template"]))
+    == "row.fee: likely_leak"
+  expect kinds(["row = self.row", charge, "write(row)", "self.row = row"])
+    == "row.fee: likely_leak, self.row: previous_item"
+}
+
+test "a copy of a part's value isn't the part" {
+  expect kinds(["self.fee = 0", "fee = self.fee", "if t.space: self.fee = 50", "bill(fee)"]) == ""
+}
+
+test "a holder is only shared on the paths that share it" {
+  choice = each(
+    "if t.vip: row = vip; row.fee = 0\n  else: row = plain; row.fee = 0",
+    "if t.vip: row = vip; row.clear()\n  else: row = new()",
+    "if t.space: row = new()\n  else: row = template",
+    "if t.vip: other = vip; other.fee = 0\n  else: other = new()\n  row = other",
+  )
+  expect kinds([choice, charge, "write(row)"]) == ""
+}
+
+test "a total is one in whichever holder is chosen" {
+  expect kinds(["if t.vip: row = vip", "else: row = plain", "row.total += t.rent"])
+    == "row.total: running_total"
+}
+
+test "a walk along a list has a new holder in every pass" {
+  (first, last) = each(
+    ("row = node", "node = node.next"),
+    ("row = node.tenant", "node = node.next"),
+    ("row = node; after = node.next", "node = after"),
+    ("row = node", "node, before = node.next, node"),
+  )
+  heading = each("while node:", "for n in range(9):")
+  found = kinds_in("node = head\n{heading}\n {first}\n {charge}\n write(row)\n {last}")
+  expect not found.contains("fee")
+}
+
+test "a name that leaks is listed without the parts that it shares" {
+  expect kinds(["if t.space: row = template; row.fee = 50", "write(row)"]) == "row: likely_leak"
+}
