@@ -9,6 +9,7 @@ pub fn parts(expr: Expr) -> List<read Expr> {
     :attribute(only, _)
       | :repeated(_, only)
       | :update(only, _)
+      | :lent(only, _, _)
       | :negation(only)
       | :walrus(_, only)
       | :starred(only) => found.push(only)
@@ -36,6 +37,7 @@ pub fn edit_parts(edit expr: Expr, change: fn(edit Expr)) {
     :attribute(only, _)
       | :repeated(_, only)
       | :update(only, _)
+      | :lent(only, _, _)
       | :negation(only)
       | :walrus(_, only)
       | :starred(only) => change(edit only)
@@ -59,6 +61,17 @@ pub fn edit_parts(edit expr: Expr, change: fn(edit Expr)) {
       | :collection(_, items)
       | :opaque(items) => for edit item in items { change(edit item) }
   }
+}
+
+// A call's last argument may stand for what the script's own functions read during it.
+pub fn reads_during(call: Expr) -> [Expr] {
+  :call(_, [.., last], _) = call.form else return []
+  if last.form is :operation("reads", reads) { reads } else { [] }
+}
+
+// Whether a call gives one of its own parts to the script's own function.
+pub fn is_lent(part: Expr, call: Expr) -> Bool {
+  reads_during(call).any(each => each.form is :lent(holder, _, _) and holder.span == part.span)
 }
 
 pub fn can_raise(expr: Expr) -> Bool {
@@ -238,6 +251,7 @@ pub fn stable_key(expr: Expr) -> Text? {
     :followed(call, _) => return result_name(call)
     :attribute(_, name) => ".{name}"
     :item(_, _) => "item"
+    :lent(..) => "lent"
     :call(_, _, keywords) if is_pure_call(expr) or is_query(expr) => "call {keywords.join(" ")}"
     :collection(name, _) | :comparison(name, _) | :operation(name, _) => name
     else => return none

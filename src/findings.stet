@@ -28,15 +28,15 @@ pub data Finding {
 pub fn find(script: Script) -> List<Finding> {
   claim every finding in result {
     any scope in script.scopes {
-      any around in Flow.of(scope, script.calls).loops {
+      any around in Flow.of(scope, script).loops {
         finding.loop_line == around.line
-          and rules.are_kept(Pass.of(Flow.of(scope, script.calls), around).steps, finding)
+          and rules.are_kept(Pass.of(Flow.of(scope, script), around).steps, finding)
       }
     }
   }
 
   shared_names = Set.of(script.shared_names)
-  found = script.scopes.flat_map(scope => find_in_scope(Flow.of(scope, script.calls), shared_names))
+  found = script.scopes.flat_map(scope => find_in_scope(Flow.of(scope, script), shared_names))
   without_repeats(found.sorted_by(each => (each.is_doubtful, each.nest.size)))
     .sorted_by(each => (each.loop_line, each.assignment.start))
 }

@@ -4,7 +4,7 @@ import ./expressions
 import ./flags
 import ./parts { Lookup, Mention, Touch }
 import ./places { MethodCall }
-import ./syntax { Arm, Call, Entry, Expr, Handler, Jump, LoopBlocks, Span, Statement }
+import ./syntax { Arm, Call, Entry, Expr, Handler, Jump, LoopBlocks, Script, Span, Statement }
 
 pub type Action =
   | reads(name: Text)
@@ -75,17 +75,18 @@ pub data Flow {
 }
 
 // Which lookups can't raise is only known once there's a graph, so it may be built twice.
-pub fn Flow.of(scope: [Statement], calls: [Call]) -> Flow {
-  (flow, safe_lookups) = build(scope, Builder { calls })
-  if safe_lookups.is_empty() { flow } else { build(scope, Builder { calls, safe_lookups }).0 }
+pub fn Flow.of(scope: [Statement], script: Script) -> Flow {
+  (flow, safe_lookups) = build(scope, script, Set())
+  if safe_lookups.is_empty() { flow } else { build(scope, script, safe_lookups).0 }
 }
 
-fn build(scope: [Statement], take builder: Builder) -> (Flow, Set<Span>) {
+fn build(scope: [Statement], script: Script, take safe_lookups: Set<Span>) -> (Flow, Set<Span>) {
+  var builder = Builder { calls: script.calls, safe_lookups }
   builder.block(scope)
   var flow = Flow { steps: builder.steps, loops: builder.loops, all_loops: builder.all_loops }
-  safe_lookups = parts.add_steps(edit flow, builder.mentions, builder.lookups)
+  found_safe = parts.add_steps(edit flow, builder.mentions, builder.lookups, script.usages)
   flags.simplify_tests(edit flow.steps)
-  (flow, safe_lookups)
+  (flow, found_safe)
 }
 
 type Builder {
@@ -214,6 +215,12 @@ fn Builder.evaluate(edit self, expr: Expr, fate: Fate = :used) {
     }
     :call(..) => @call(expr, is_used: fate is not :discarded)
     :collection(_, items) if fate is :shared => for item in items { @evaluate(item, fate) }
+    :lent(holder, usage, borrower) => {
+      @reach(holder)
+      if places.name_of(holder) is some(place) {
+        @mention(expr.span, place, :lends(usage, borrower))
+      }
+    }
     :update(written, entries) => @update(written, entries)
     :comparison(..) if places.key_test(expr) is some(asked) => @reach(asked.holder)
     :followed(call, _) => {
@@ -238,7 +245,10 @@ fn Builder.evaluate(edit self, expr: Expr, fate: Fate = :used) {
 
 fn Builder.call(edit self, call: Expr, is_used: Bool) {
   method = places.method_call(call) else {
-    for part in expressions.parts(call) { @evaluate(part) }
+    for part in expressions.parts(call) {
+      @evaluate(part, if expressions.is_lent(part, call) { :shared } else { :used })
+    }
+
     return @after_call(call)
   }
 

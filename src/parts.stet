@@ -4,8 +4,9 @@ import graph
 import ./aliases { Aliases, History, Target }
 import ./expressions
 import ./flow { Action, Flow, Loop, Sharing, Spelling, Step }
+import ./loans
 import ./places
-import ./syntax { Expr, Form, Span }
+import ./syntax { Borrower, Expr, Form, Span, Usage }
 
 // Something that's done with a place, just after one of the graph's steps.
 pub data Mention { after: Int, span: Span, place: Text, touch: Touch }
@@ -21,19 +22,25 @@ pub type Touch =
   | changes(is_addition: Bool)
   | changes_inside
   | hands_over
+  | lends(usage: Int, borrower: Borrower)
 
 // A branch that raises an exception only if one of these parts is missing.
 pub data Lookup { at: Int, span: Span, parts: List<Text>, is_read: Bool }
 
 // Some parts that are variables, and the ways in which their names begin.
-type Variables { parts: Set<Text> = Set(), prefixes: Set<Text> = Set() }
+type Variables { usages: [List<Usage>], parts: Set<Text> = Set(), prefixes: Set<Text> = Set() }
 
 // An outermost loop.
-type Nest { around: Loop, variables: Variables = Variables {} }
+type Nest { around: Loop, variables: Variables }
 
 // The mentions and the lookups are in the order of their steps. It returns the lookups that can't
 // raise.
-pub fn add_steps(edit flow: Flow, mentions: [Mention], lookups: [Lookup]) -> Set<Span> {
+pub fn add_steps(
+  edit flow: Flow,
+  mentions: [Mention],
+  lookups: [Lookup],
+  usages: [List<Usage>],
+) -> Set<Span> {
   var safe = Set<Span>()
   loops = outermost(flow.loops)
   if not loops.any(
@@ -44,9 +51,9 @@ pub fn add_steps(edit flow: Flow, mentions: [Mention], lookups: [Lookup]) -> Set
 
   history = History.of(flow, mentions)
   nests = loops
-    .map(around => Nest.of(flow, around, mentions, history))
+    .map(around => Nest.of(flow, around, mentions, history, usages))
     .filter(nest => not nest.variables.parts.is_empty())
-  var of_any_loop = Variables {}
+  var of_any_loop = Variables { usages }
   for nest in nests {
     for part in nest.variables.parts { of_any_loop.add(part) }
     safe.extend(nest.safe_among(lookups, mentions, history))
@@ -89,7 +96,15 @@ pub fn outermost(loops: [Loop]) -> List<Loop> {
 }
 
 // The parts of what's new in every pass, such as the loop's own record, aren't made variables.
-fn Nest.of(flow: Flow, around: Loop, mentions: [Mention], history: History) -> Nest {
+fn Nest.of(
+  flow: Flow,
+  around: Loop,
+  mentions: [Mention],
+  history: History,
+  usages: [List<Usage>],
+) -> Nest {
+  from usages
+
   var assigned = Map<Text, List<(Int, Text)>>()
   for index in first_mention(mentions, around.start)..first_mention(mentions, around.end) {
     mention = mentions[index]
@@ -100,7 +115,7 @@ fn Nest.of(flow: Flow, around: Loop, mentions: [Mention], history: History) -> N
   }
 
   first = flow.loops.partition_point(each => each.end < around.start)
-  var nest = Nest { around }
+  var nest = Nest { around, variables: Variables { usages } }
   for each in flow.loops[first..flow.loops.partition_point(each => each.end <= around.end)] {
     for root, assignments in assigned {
       inside = assignments.filter(((at, _)) => each.has(at))
@@ -167,6 +182,18 @@ fn Variables.rename_in(self, edit action: Action, aliases: Aliases) {
 // Writes each of the parts in an expression as a variable. One that may be any of several is taken
 // to be the one that's being assigned, if it can be.
 fn Variables.rename(self, edit expr: Expr, aliases: Aliases, assigned: Str) {
+  if expr.form is :lent(holder, usage, borrower) and places.name_of(holder) is some(place) {
+    read = @lent_steps(expr.span, place, usage, borrower, aliases).filter_map(step => {
+      if step.action is :reads(name) {
+        Expr { span: expr.span, form: :variable(name) }
+      } else {
+        none
+      }
+    })
+
+    expr.form = :operation("reads", [holder] + read)
+  }
+
   renamed = as_variable(expr, place => {
     names = @slots_of(place, aliases).map(slot => slot.name)
     if names.has(assigned) { "{assigned}" } else { names.first() }
@@ -237,8 +264,38 @@ fn Variables.steps_for(self, mention: Mention, aliases: Aliases) -> List<Step> {
       changed = @prefixes_of(aliases.holders_within(place), places.every_part)
       steps_at(span, changed, prefix => :changes(prefix, false))
     }
+    :lends(usage, borrower) => @lent_steps(span, place, usage, borrower, aliases)
     :hands_over => steps_at(span, @objects_at(place, aliases), name => :hands_over(name))
   }
+}
+
+// What a function assigns as well may be read only after that, so it's left out unless the
+// function's lines are followed.
+fn Variables.lent_steps(
+  self,
+  span: Span,
+  holder: Str,
+  usage: Int,
+  borrower: Borrower,
+  aliases: Aliases,
+) -> List<Step> {
+  deeds = loans.deeds(@usages, usage, holder, place => {
+    @prefixes_of(aliases.holders_within(place), places.every_part).map(each => each.name)
+  })
+
+  var steps = List<Step>(), assigned = Set<Text>()
+  for deed in Set.of(deeds) {
+    if deed.how is :assigns and borrower is not :followed {
+      assigned.extend(aliases.slots(deed.place).map(slot => slot.name))
+    }
+
+    for touch in loans.touches(deed.how) {
+      steps += @steps_for(Mention { after: 0, span, place: deed.place, touch }, aliases)
+    }
+  }
+
+  steps.retain(step => not (step.action is :reads(name) and assigned.has(name)))
+  steps
 }
 
 // Outside a part's loops, all that matters is the value that they begin with.

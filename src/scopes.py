@@ -3,6 +3,9 @@ import ast
 from collections import Counter
 from functools import cached_property
 
+from calls import match_arguments
+from holders import Touches, place_of
+
 FUNCTIONS = (ast.FunctionDef, ast.AsyncFunctionDef)
 COMPREHENSIONS = (ast.ListComp, ast.SetComp, ast.DictComp, ast.GeneratorExp)
 INNER_SCOPES = (*FUNCTIONS, *COMPREHENSIONS, ast.Lambda, ast.ClassDef)
@@ -38,15 +41,21 @@ class Scope:
         if isinstance(node, (*FUNCTIONS, ast.Lambda)):
             self.parameters = [each.arg for each in ast.iter_child_nodes(node.args) if isinstance(each, ast.arg)]
             self.bound.update(self.parameters)
-        _, waiting = split(node)
+        waiting = self.own_nodes()
         while waiting:
             inner = waiting.pop()
             self.note(inner)
             if isinstance(inner, INNER_SCOPES):
                 self.children[inner] = Scope(inner, self)
-                waiting += split(inner)[0]
-            else:
-                waiting += ast.iter_child_nodes(inner)
+            waiting += self.nodes_in(inner)
+
+    def own_nodes(self):
+        return split(self.node)[1]
+
+    @staticmethod
+    def nodes_in(node):
+        """Those that are directly inside a node, and run in the same scope."""
+        return split(node)[0] if isinstance(node, INNER_SCOPES) else ast.iter_child_nodes(node)
 
     def note(self, node):
         match node:
@@ -104,6 +113,24 @@ class Scope:
         """The script's own functions that a name may stand for here."""
         owner = self.owner(name)
         return [owner.children[node] for node in owner.functions.get(name, [])]
+
+    def borrowers(self, call):
+        """The script's own functions that a call may run, if it can run nothing else."""
+        if not isinstance(call.func, ast.Name):
+            return []
+        helpers = self.helpers(call.func.id)
+        return helpers if helpers and len(helpers) == helpers[0].parent.bound[call.func.id] else []
+
+    def loans(self, call):
+        """For each place that a call plainly passes to the script's own functions, the parameters that get it."""
+        matches = [(helper, match_arguments(helper.node.args, call)[0]) for helper in self.borrowers(call)]
+        return {argument: [(helper, given[argument]) for helper, given in matches]
+                for _, first in matches[:1] for argument in first
+                if place_of(argument) and all(argument in given for _, given in matches)}
+
+    @cached_property
+    def touches(self):
+        return Touches(self).by_variable
 
     def variables(self, names):
         return {(self.owner(name), name) for name in names}
@@ -176,7 +203,7 @@ class Scope:
         return 1 + sum(isinstance(node, ast.stmt) for node in ast.walk(self.node))
 
     def read_by(self, function_name, is_followed):
-        """The variables that a function reads, either itself or through the helpers that it names."""
+        """The variables that a function reads, either itself or through the helpers that it names, and where."""
         read, assigned = {}, set()
         waiting = self.helpers(function_name)
         while waiting:
@@ -185,12 +212,14 @@ class Scope:
                 assigned |= scope.declared_assignments
                 for name in scope.read:
                     owner = scope.owner(name)
-                    if owner not in inside and (owner, name) not in read:
-                        read[owner, name] = True
-                        waiting += owner.helpers(name)
+                    if owner not in inside:
+                        if (owner, name) not in read:
+                            waiting += owner.helpers(name)
+                        read.setdefault((owner, name), []).append(scope)
 
         # What a helper assigns as well may be read only after that. If it's followed, the graph will show.
-        return sorted((each for each in read if is_followed or each not in assigned), key=lambda variable: variable[1])
+        return {each: read[each] for each in sorted(read, key=lambda variable: variable[1])
+                if is_followed or each not in assigned}
 
     def never_returns(self, call, callers=()):
         match call:

@@ -6,9 +6,10 @@ import itertools
 import warnings
 
 from calls import FINALLY_COPIES, Allowance, Frame, arguments_of, match_arguments
-from holders import key_spelling, literal, shown_keys
+from holders import Usages, key_spelling, keys_given_by, literal, shown_keys
 from scopes import Scope
-from stet import Arm, Call, Entry, Expr, Form, Handler, InvalidScript, Jump, LoopBlocks, Script, Span, Statement
+from stet import (Arm, Borrower, Call, Entry, Expr, Form, Handler, InvalidScript, Jump, LoopBlocks, Script, Span,
+                  Statement)
 
 # A result with records and cases nested much deeper than this can't be returned to Stet.
 MAX_DEPTH = 250
@@ -21,12 +22,13 @@ def parse(contents):
     try:
         source = importlib.util.decode_source(contents)
         module = Scope(ast.parse(source))
-        starts, waiting = line_starts(source), []
+        starts, waiting, usages = line_starts(source), [], Usages()
         frames = [Frame(scope) for scope in module.walk() if not isinstance(scope.node, ast.expr)]
-        scopes = [Translator(frame, starts, waiting).block(frame.scope.node.body) for frame in frames]
+        scopes = [Translator(frame, starts, waiting, usages).block(frame.scope.node.body) for frame in frames]
         calls = [translate() for translate in waiting]  # Each may add more to the list.
         check_depth([scopes, calls], MAX_DEPTH)
-        return Script(source, scopes, calls, module.shared_names(), any(frame.is_cut_short for frame in frames))
+        return Script(source, scopes, calls, usages.table(), module.shared_names(),
+                      any(frame.is_cut_short for frame in frames))
     except SyntaxError as error:
         raise InvalidScript(error.lineno or None, error.msg)
     except (ValueError, LookupError) as error:  # The bytes don't fit the encoding, or it isn't one for text.
@@ -104,9 +106,10 @@ def line_starts(source):
 
 
 class Translator:
-    def __init__(self, frame, line_starts, calls):
+    def __init__(self, frame, line_starts, calls, usages):
         """`calls` has a function for each followed call in the script, which translates the helper for it."""
         self.frame, self.scope, self.line_starts, self.calls = frame, frame.scope, line_starts, calls
+        self.usages = usages
         self.read_by = functools.cache(self.scope.read_by)
         self.is_in_loop = False
 
@@ -205,7 +208,8 @@ class Translator:
         keywords = [each.arg or "**" for each in node.keywords]
         helper = self.frame.helper_for(node, hidden)
         like = helper and self.frame.repeated_call(helper)
-        reads = self.helper_reads(node, hidden, is_followed=bool(helper and not like))
+        values = dict(zip(arguments_of(node), arguments))
+        reads = self.helper_reads(node, values, hidden, is_followed=bool(helper and not like))
         written = Expr(self.span(node), Form.call(function, arguments + reads, keywords))
         if not helper:
             is_update = isinstance(node.func, ast.Attribute) and node.func.attr == "update"
@@ -213,8 +217,8 @@ class Translator:
         if like:
             return Form.repeated(like, written)
 
-        callee = Translator(self.frame.enter(helper, len(self.calls) + 1), self.line_starts, self.calls)
-        passing, handed = self.pass_arguments(node, dict(zip(arguments_of(node), arguments)), hidden, callee)
+        callee = Translator(self.frame.enter(helper, len(self.calls) + 1), self.line_starts, self.calls, self.usages)
+        passing, handed = self.pass_arguments(node, values, hidden, callee)
         assigned = sorted(self.frame.name_of(*variable) for variable in helper.assigned_outside)
         self.calls.append(lambda: Call(passing + callee.helper_lines(), handed, assigned))
         return Form.followed(callee.frame.number, written)
@@ -223,13 +227,9 @@ class Translator:
         """What a call to `update` assigns, in order."""
         for node, argument in zip([*call.args, *call.keywords], arguments):
             display = node.value if isinstance(node, ast.keyword) else node
-            if isinstance(node, ast.keyword) and node.arg:
-                pairs = [(node.arg, argument)]
-            elif isinstance(display, ast.Dict):  # Its parts are its keys, and then its values.
-                pairs = zip(shown_keys(display), argument.form.parts[-len(display.values):]) if display.keys else []
-            else:
-                pairs = [(None, argument)]
-            for key, value in pairs:
+            is_display = isinstance(display, ast.Dict) and display.keys and not getattr(node, "arg", None)
+            values = argument.form.parts[-len(display.keys):] if is_display else [argument]  # The keys come first.
+            for key, value in zip(keys_given_by(node), values):
                 if key is None:
                     yield Entry.hidden
                 else:
@@ -279,10 +279,16 @@ class Translator:
     def gives(self, node, value=None):
         return Statement.gives(self.expr(value) if value else constant(self.span(node), None))
 
-    def helper_reads(self, call, hidden, is_followed):
+    def helper_reads(self, call, values, hidden, is_followed):
         """A helper that's passed to a call, as in `rows.apply(amount)`, is taken to run during that call."""
         reads = [read for part in expressions_in(call) for read in self.run_as(part, call, hidden, is_followed)]
+        if self.frame.is_above_a_loop(call) and getattr(call.func, "id", None) not in hidden:
+            reads += (self.lent(call, values[argument], self.usages.of_locals(parameters), is_followed)
+                      for argument, parameters in self.scope.loans(call).items())
         return [Expr(self.span(call), Form.operation("reads", reads))] if reads else []
+
+    def lent(self, call, holder, usage, is_followed):
+        return Expr(self.span(call), Form.lent(holder, usage, Borrower.followed if is_followed else Borrower.function))
 
     def run_as(self, name, call, hidden, is_followed=False):
         """What's read if a part of a call is a function's name, and that function runs."""
@@ -290,10 +296,12 @@ class Translator:
             return []
         frame = self.frame.call_of(self.scope.owner(name.id))
         if frame and name.id in frame.callbacks:
-            return [moved(each, self.span(call)) if isinstance(each.form, Form.variable) else each
+            return [moved(each, self.span(call)) if isinstance(each.form, Form.lent) else each
                     for each in frame.callbacks[name.id]]
-        reads = self.read_by(name.id, is_followed)
-        return [self.variable(call, *read) for read in reads if read in self.frame.home.used]
+        if not self.frame.is_above_a_loop(call):
+            return []
+        return [self.lent(call, self.variable(call, *read), self.usages.number((each, read) for each in readers), is_followed)
+                for read, readers in self.read_by(name.id, is_followed).items() if read in self.frame.home.used]
 
     def call_part(self, node, hidden):
         """A lambda that's passed to a call, as a sort's key is, is taken to run during that call."""

@@ -18,6 +18,8 @@ pub type Form =
   | followed(call: Size, written: Expr)  // It runs the lines of one of the Script's calls.
   | repeated(like: Size, written: Expr)  // It isn't followed, but that call of its helper was.
   | update(written: Expr, entries: List<Entry>)  // a call such as `row.update(fee=5)`
+  // One of the Script's usages is made of it.
+  | lent(holder: Expr, usage: Size, borrower: Borrower)
   | comparison(operator: Text, operands: List<Expr>)  // The operator is ast's name, such as NotEq.
   | operation(operator: Text, operands: List<Expr>)
   | negation(operand: Expr)
@@ -29,6 +31,20 @@ pub type Form =
   | starred(operand: Expr)
   | pattern(captures: List<Text>, always_matches: Bool)
   | opaque(parts: List<Expr>)  // It evaluates its parts, and nothing is known of its value.
+
+pub type Borrower = function | followed
+
+// One thing that a function may do with a holder that it can get at, or with a part of that.
+pub data Usage { path: List<Link>, how: How }
+pub type Link = field(name: Text) | key(literal: Text)
+
+pub type How =
+  | reaches  // It reads nothing that's in it.
+  | uses
+  | changes  // It calls one of its methods.
+  | assigns
+  | empties
+  | passes(usage: Size)  // It gives it to another function, or another name.
 
 // What `update` assigns. The spelling follows the holder's, as `["fee"]` does.
 pub type Entry = shown(key: Expr, spelling: Text, value: Expr) | hidden
@@ -67,8 +83,9 @@ pub data Script {
   source: Text,
   scopes: List<List<Statement>>,  // the bodies of the module, and of each function and class
   calls: List<Call>,              // They're numbered from 1.
-  shared_names: List<Text>,       // what's imported, or is used in more than one of those
-  is_cut_short: Bool,             // whether a limit left a call unfollowed
+  usages: List<List<Usage>>,
+  shared_names: List<Text>,  // what's imported, or is used in more than one of those
+  is_cut_short: Bool,        // whether a limit left a call unfollowed
 }
 
 pub data InvalidScript { line: Size?, reason: Text }
