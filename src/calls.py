@@ -94,9 +94,22 @@ class Frame:
             return True
 
         # A helper that can get at `t` may change `t.space`. And parts of parts could grow without end.
+        if variables & self.holders_changed_beside(argument, call):
+            return False
         given = {each.id for each in arguments_of(call) if isinstance(each, ast.Name)}
         return not (any(map(self.is_compound, variables)) or any(
             (names & given or variables & helper.used) and helper.may_change_objects for helper in helpers))
+
+    def holders_changed_beside(self, argument, call):
+        """The variables that a call may assign a part of, other than through one of its arguments."""
+        found = set()
+        for inner in ast.walk(call):
+            if helper := self.scope.followed_helper(inner):
+                found |= helper.assigned_holders()
+                for other, parameter in match_arguments(helper.node.args, inner)[0].items():
+                    if other is not argument and (helper, parameter) in helper.assigned_holders():
+                        found |= self.scope.variables(each.id for each in ast.walk(other) if isinstance(each, ast.Name))
+        return found
 
     def is_compound(self, variable):
         owner, name = variable

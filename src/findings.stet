@@ -46,7 +46,7 @@ pub fn find(script: Script) -> List<Finding> {
 fn without_repeats(take found: List<Finding>) -> List<Finding> {
   claim every finding in result { (old found).has(finding) }
 
-  var told = Set<Place>(), inside_told = Set<Place>()
+  var told = Set<Place>(), inside_told = Set<Place>(), calls_told = Set<(Place, Size)>()
   found.retain(each => {
     is_leak = each.kind is :likely_leak
     own = Place {
@@ -61,6 +61,10 @@ fn without_repeats(take found: List<Finding>) -> List<Finding> {
     } else {
       [own]
     }
+
+    // A helper that's given two holders assigns two parts with the one line.
+    is_new_call = calls_told.add((own, each.assignment.call))
+    if each.spelling is not none and is_new_call and told.has(own) { return true }
 
     if inside_told.has(own) or seen_from.any(place => told.has(place)) { return false }
     inside_told.extend(seen_from)

@@ -102,7 +102,7 @@ type Builder {
   try_depth: Int = 0,
   receiver: Receiver? = none,  // for the call whose lines are being added
 
-  surely_assigned: Map<Int, List<Text>> = Map(),  // for each call that's been repeated
+  surely_assigned: Map<Int, Assigned> = Map(),  // for each call that's been repeated
   examined: Int? = none,  // If this builder is only working that out, it's for this call.
 }
 
@@ -357,27 +357,59 @@ fn Builder.repeat(edit self, like: Int, written: Expr) {
     @surely_assigned[like] = find_surely_assigned(@calls, like, written.span)
   }
 
-  for name in copy @surely_assigned[like] { @end_variable(written.span, name) }
+  assigned = copy @surely_assigned[like]
+  for name in assigned.names { @end_variable(written.span, name) }
+
+  // This call may have been given other holders than that one was.
+  lent = expressions.reads_during(written).filter_map(each => {
+    if each.form is :lent(holder, _, _) { places.name_of(holder) } else { none }
+  })
+
+  for (place, links) in assigned.parts {
+    if not lent.any(holder => (place + links).starts_with(places.inside(holder))) { continue }
+    if links.is_empty() {
+      @remove(written.span, place)
+    } else {
+      @end_parts(written.span, place, links)
+    }
+  }
 }
 
+// Each part is a place and no links, or a holder and the links that its ended parts begin with.
+data Assigned { names: List<Text> = [], parts: List<(Text, Text)> = [] }
+
 // Every recursion ends with a call that doesn't recurse, so only such paths need to be looked at.
-fn find_surely_assigned(calls: [Call], call: Int, span: Span) -> List<Text> {
+fn find_surely_assigned(calls: [Call], call: Int, span: Span) -> Assigned {
   var builder = Builder { calls, examined: call }
   builder.follow(call, span, :assigned([]))
-  if not builder.can_get_here(_ => false) { return [] }
+  if not builder.can_get_here(_ => false) { return Assigned {} }
 
-  calls[call - 1].assigned.filter(variable => {
+  names = calls[call - 1].assigned.filter(variable => {
     not builder.can_get_here(
-      action => action is :assigns(name, value)
+      at => builder.steps[at].action is :assigns(name, value)
         and name == variable
         and not expressions.dotted_names(value).has(variable)
     )
   })
+
+  var endings = Map<(Text, Text), Set<Int>>()
+  for mention in builder.mentions {
+    links: Str = match mention.touch {
+      :assigns(value, _) if not places.is_read_by(value, mention.place) => ""
+      :deletes => ""
+      :ends(ended) => ended
+      else => continue
+    }
+
+    endings.get_or_insert((mention.place, links), Set()).add(mention.after)
+  }
+
+  endings.retain((_, steps) => not builder.can_get_here(at => steps.has(at)))
+  Assigned { names, parts: endings.keys() }
 }
 
-fn Builder.can_get_here(self, is_avoided: fn(Action) -> Bool) -> Bool {
-  found =
-    graph.reachable([0], at => @steps[at].next.filter(to => not is_avoided(@steps[to].action)))
+fn Builder.can_get_here(self, is_avoided: fn(Int) -> Bool) -> Bool {
+  found = graph.reachable([0], at => @steps[at].next.filter(to => not is_avoided(to)))
   @open.any(at => found.has(at))
 }
 

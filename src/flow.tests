@@ -1,4 +1,5 @@
 import ./samples { carried, in_loop, kinds_in }
+import ./syntax { Syntax }
 
 test "a branch that doesn't assign lets the old value through" {
   expect carried(["if t.space: fee = 50", "bill(fee)"]) == "fee"
@@ -278,4 +279,64 @@ test "a function that's passed to a helper reads where the helper calls it" {
   look = helper("look(t, then)", [default, "if t.space: fee = 50", use])
   passed = each("show", "lambda t: bill(t, fee)")
   expect kinds_in("def show(t): bill(t, fee)\n{look}" + in_loop(["look(t, {passed})"])) == expected
+}
+
+test "a call is followed if it assigns a part of a holder that it didn't make" {
+  (line, expected) = each(
+    ("if t.space: #['fee'] = 50", "#['fee']: likely_leak"),
+    ("#['fee'] += 1", "#['fee']: running_total"),
+  )
+  (definition, holder, call) = each(
+    ("def fill(row, t):", "row", each("fill(a.b, t)", "fill(t=t, row=a.b)", "a = fill2(a, t)")),
+    ("def fill(t):", "a.b", "fill(t)"),
+    ("def fill(c, t):\n row = c.b", "row", "fill(a, t)"),
+  )
+  helpers = "{definition}\n {line}\ndef fill2(c, t): fill(c.b, t); return c\n".replace("#", holder)
+  found = kinds_in(helpers + in_loop([call, "bill(a.b['fee'])"]))
+  expect found.trim_prefix("a: previous_item, ") == expected.replace("#", holder)
+}
+
+test "a helper may end a part's old value in any of the ways that the loop may" {
+  ending = each("row['fee'] = 0", "row.clear()", "row.pop('fee', 0)", "row.update(d)", "del row[k]")
+  billing = in_loop(["start(invoice)", "if t.space: invoice['fee'] = 50", "write(invoice)"])
+  expect kinds_in("def start(row): {ending}\n{billing}") == ""
+}
+
+test "a helper's own holder, and the loop's record, are new each time" {
+  (first, call) = each(
+    ("pass", each("fill(t, t)", "fill(t.row, t)", "fill(\{}, t)", "fill(rows[i], t)")),
+    (each("row = dict(row)", "row = \{}"), "fill(invoice, t)"),
+  )
+  fill = "def fill(row, t):\n {first}\n if t.space: row['fee'] = 50\n write(row)\n"
+  expect kinds_in(fill + in_loop([call])) == ""
+}
+
+test "a function that only assigns parts of its own holders isn't followed" {
+  body = each("row = dict(row); row['a'] = 1", "own = \{}; fill(own)", "rest.pop('a')")
+  helpers = "def fill(row): row['a'] = 1\ndef show(row, **rest): {body}\n"
+  expect Syntax.parse(helpers + in_loop(["show(invoice)"])).calls.is_empty()
+}
+
+test "a holder that a helper returns is read where the answer is used" {
+  (call, expected) = each(("fill(a, t)", ""), ("write(fill(a, t))", "row.fee: likely_leak"))
+  fill = "def fill(row, t):\n if t.space: row.fee = 50\n return row\n"
+  expect kinds_in(fill + in_loop([call])) == expected
+}
+
+test "a helper that's given two holders may leak a part of each" {
+  fill = "def fill(row, t):\n if t.space: row.fee = 50\n"
+  (other, expected) =
+    each(("a", "row.fee: likely_leak"), ("b", "row.fee: likely_leak, row.fee: likely_leak"))
+  expect kinds_in(fill + in_loop(["fill(a, t)", "fill({other}, t)", "write(a, b)"])) == expected
+}
+
+test "a helper that calls itself until it has assigned a part leaks nothing" {
+  (given, expected) = each(("row", ""), ("row.extras", "row.fee: likely_leak"))
+  fill = "def fill(row, t):\n if t.parent: fill({given}, t.parent)\n else: row.fee = t.fee\n"
+  expect kinds_in(fill + in_loop(["fill(a, t)", "bill(a.fee)"])) == expected
+}
+
+test "a record's part is still known by its parameter if the helper fills in another holder" {
+  fill = "def fill(row, t, space):\n if space: row.fee = 50\n"
+  expect kinds_in(fill + in_loop(["fill(a, t, t.space)", "if t.space: bill(a.fee)"])) == ""
 }

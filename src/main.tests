@@ -671,3 +671,43 @@ test "a template is shared unless it's copied, and a row that leaks is told alon
     expect run_command("a.py b.py c.py") == CommandResult { exit_code: 1, stdout }
   })
 }
+
+test "a helper may fill in the row that it's given" with scenarios {
+  with_scripts(() => {
+    write_file(
+      "a.py",
+      """
+        def fill(row, t):
+            row["name"] = t.name
+            if t.space:
+                row["parking"] = t.space.fee
+        def heading(row):
+            print(row["name"])
+        def amount(row, t):
+            return t.rent + row["parking"]
+        invoice = \{"parking": 0}
+        for t in tenants:
+            fill(invoice, t)
+            heading(invoice)
+            bill(t, amount(invoice, t))
+        """,
+    )
+    stdout = """
+      a.py:4: likely leak: `row["parking"]` in the loop at line 10
+        assignment  line 4: row["parking"] = t.space.fee
+        branch      line 3: if t.space:
+        read        line 13: bill(t, amount(invoice, t))
+        first pass
+          line 10: `tenants` gives an item
+          line 3: `t.space` is true
+          line 4: `row["parking"]` is assigned
+        next pass
+          line 10: `tenants` gives an item
+          line 3: `t.space` is false, which skips the assignment on line 4
+          line 13: `row["parking"]` is read, and still has the first pass's value
+      Checked 1 script: 1 likely leak, 0 values carried on purpose.
+
+      """
+    expect run_command("a.py") == CommandResult { exit_code: 1, stdout }
+  })
+}

@@ -118,3 +118,9 @@ pub fn can_share(target: Expr, value: Expr) -> Bool {
     else => name_of(target) is not none
   }
 }
+
+pub fn is_read_by(value: Expr, part: Str) -> Bool {
+  name_of(value) == part
+    or method_call(value)?.part == part
+    or expressions.parts(value).any(inner => is_read_by(inner, part))
+}

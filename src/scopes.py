@@ -5,6 +5,7 @@ from functools import cached_property
 
 from calls import match_arguments
 from holders import Touches, place_of
+from stet import How
 
 FUNCTIONS = (ast.FunctionDef, ast.AsyncFunctionDef)
 COMPREHENSIONS = (ast.ListComp, ast.SetComp, ast.DictComp, ast.GeneratorExp)
@@ -36,6 +37,7 @@ class Scope:
         self.calls, self.awaited = set(), set()  # by a plain name, and including those in its comprehensions
         self.last_loop_line = 0
         self.children = {}  # the scopes directly inside this one, by their nodes
+        self.solved_holders = None  # what `assigned_holders` has worked out
         self.functions = {}  # for each name, the nodes of the functions that it's given
 
         if isinstance(node, (*FUNCTIONS, ast.Lambda)):
@@ -166,37 +168,88 @@ class Scope:
 
     def with_callees(self, among=None):
         """This scope, and the functions that it calls, either itself or through further helpers."""
-        found, waiting = {self}, [self]
+        found, waiting = {self: None}, [self]
         while waiting:
-            new = {callee for callee in waiting.pop().callees - found if among is None or callee in among}
-            found |= new
+            new = [callee for callee in waiting.pop().callees if callee not in found and (among is None or callee in among)]
+            found |= dict.fromkeys(new)
             waiting += new
-        return found
+        return found.keys()
 
     @cached_property
     def assigned_outside(self):
         return {variable for scope in self.with_callees() for variable in scope.declared_assignments}
 
+    def is_inside(self, other):
+        return bool(self.parent) and (self.parent is other or self.parent.is_inside(other))
+
+    def inline_scopes(self):
+        """This scope, and the comprehensions that run as a part of its lines."""
+        yield self
+        for child in self.children.values():
+            if isinstance(child.node, COMPREHENSIONS):
+                yield from child.inline_scopes()
+
+    def assigned_holders(self):
+        """The variables that a function assigns a part of, either itself or through further helpers."""
+        if self.solved_holders is None:
+            waiting = dict.fromkeys(scope for scope in self.with_callees() if scope.solved_holders is None)
+            callers = {scope: [scope] for scope in waiting}
+            for scope in waiting:
+                scope.solved_holders = set()
+                for callee in scope.callees & waiting.keys():
+                    callers[callee].append(scope)
+            while waiting:
+                scope, _ = waiting.popitem()
+                if (found := scope.holders_found_so_far()) != scope.solved_holders:
+                    scope.solved_holders = found
+                    waiting |= dict.fromkeys(callers[scope])
+        return self.solved_holders
+
+    def holders_found_so_far(self):
+        def assigns(touch):
+            if not touch.to:
+                return touch.how in (How.assigns, How.empties)
+            receiver = self.callee(touch.call) if touch.call else self
+            return bool(receiver) and touch.to in receiver.solved_holders
+
+        found = {each for callee in self.callees for each in callee.solved_holders if callee.is_inside(each[0])}
+        return found | {variable for scope in self.inline_scopes()
+                        for variable, touches in scope.touches.items() if any(map(assigns, touches))}
+
+    @cached_property
+    def is_followed(self):
+        """Whether it assigns an outer variable, or a part of a holder that's an outer one or is passed to it."""
+        signature = self.node.args
+        passed = self.variables(each.arg for each in [*signature.posonlyargs, *signature.args, *signature.kwonlyargs])
+        return (any(each in passed or self.is_inside(each[0]) for each in self.assigned_holders())
+                or bool(self.module.assigned_from_inside and self.assigned_outside))
+
     def followed_helper(self, call):
-        helper = self.callee(call) if self.module.assigned_from_inside else None
-        return helper if helper and helper.assigned_outside else None
+        helper = self.callee(call)
+        return helper if helper and helper.is_followed else None
 
     @cached_property
     def used(self):
         """The variables that this scope names, or that the helpers do which it's followed into."""
-        callees = self.with_callees() if self.module.assigned_from_inside else []
-        scopes = [self, *(callee for callee in callees if callee.assigned_outside)]
+        scopes = [scope for scope in self.with_callees() if scope is self or scope.is_followed]
         return {variable for scope in scopes for variable in scope.variables(scope.read + scope.bound)}
 
     @cached_property
     def may_change_objects(self):
-        """Whether it assigns an attribute or an item, or calls a method, either itself or through its helpers."""
+        """Whether it or its helpers may change an object in a way that `assigned_holders` doesn't tell."""
+        return any(scope.changes_objects_itself for scope in self.with_callees())
+
+    @cached_property
+    def changes_objects_itself(self):
         def changes(node):
             if isinstance(node, ast.Call):
                 return isinstance(node.func, ast.Attribute)
-            return isinstance(node, (ast.Attribute, ast.Subscript)) and not isinstance(node.ctx, ast.Load)
+            if not isinstance(node, (ast.Attribute, ast.Subscript)) or isinstance(node.ctx, ast.Load):
+                return False
+            name, _ = place_of(node) or (None, None)
+            return not name or (self.owner(name.id) is self and name.id not in self.parameters)
 
-        return any(changes(node) for scope in self.with_callees() for node in ast.walk(scope.node))
+        return any(map(changes, ast.walk(self.node)))
 
     @cached_property
     def size(self):
@@ -248,18 +301,21 @@ class Scope:
 
     def hosts(self):
         """For each helper that's followed, and only ever runs as a part of one other body's lines, that body."""
-        if not self.assigned_from_inside:
+        calls = [(scope, call) for scope in self.walk() if scope.calls and scope.body() is scope for call in scope.calls]
+        followed = set()
+        for scope, call in calls:
+            if call.lineno <= scope.last_loop_line and (helper := scope.followed_helper(call)) and helper not in followed:
+                followed.update(helper.with_callees())
+        if not followed:
             return {}
-        uses, callers, followed = Counter(), {}, set()
+
+        uses, callers = Counter(), {}
         for scope in self.walk():
             uses.update({(scope.owner(name), name): count for name, count in scope.read.items()})
-            for call in scope.calls:
-                if (helper := scope.followed_helper(call)) and scope.body() is scope:
-                    callers.setdefault((helper, call.func.id), []).append(scope)
-                    if call.lineno <= scope.last_loop_line and helper not in followed:
-                        followed |= helper.with_callees()
-        guests = {helper for (helper, name), scopes in callers.items()
-                  if helper in followed and len(scopes) == uses[helper.parent, name]}
+        for scope, call in calls:
+            if (helper := scope.callee(call)) in followed and helper.is_followed:
+                callers.setdefault((helper, call.func.id), []).append(scope)
+        guests = {helper for (helper, name), scopes in callers.items() if len(scopes) == uses[helper.parent, name]}
 
         hosts = {}
         for host in {scope for scopes in callers.values() for scope in scopes} - guests:
