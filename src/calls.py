@@ -2,6 +2,8 @@
 import ast
 import itertools
 
+from classes import has_decorator
+
 # Helpers that each call the next twice double the lines at every level. So once a loop has been given
 # this many of their statements, it only follows a helper that it hasn't yet.
 MAX_STATEMENTS = 2000
@@ -59,7 +61,7 @@ class Frame:
         if not self.is_above_a_loop(call):
             return None
         helper = self.scope.followed_helper(call)
-        if not helper or call.func.id in hidden:
+        if not helper or (receiver_of(call) or call.func).id in hidden:
             return None
         if self.copies > MAX_STATEMENTS:
             self.top.is_cut_short = True
@@ -96,7 +98,7 @@ class Frame:
         # A helper that can get at `t` may change `t.space`. And parts of parts could grow without end.
         if variables & self.holders_changed_beside(argument, call):
             return False
-        given = {each.id for each in arguments_of(call) if isinstance(each, ast.Name)}
+        given = {each.id for each in [receiver_of(call), *arguments_of(call)] if isinstance(each, ast.Name)}
         return not (any(map(self.is_compound, variables)) or any(
             (names & given or variables & helper.used) and helper.may_change_objects for helper in helpers))
 
@@ -106,7 +108,7 @@ class Frame:
         for inner in ast.walk(call):
             if helper := self.scope.followed_helper(inner):
                 found |= helper.assigned_holders()
-                for other, parameter in match_arguments(helper.node.args, inner)[0].items():
+                for other, parameter in match_arguments(helper.node, inner)[0].items():
                     if other is not argument and (helper, parameter) in helper.assigned_holders():
                         found |= self.scope.variables(each.id for each in ast.walk(other) if isinstance(each, ast.Name))
         return found
@@ -121,11 +123,21 @@ def arguments_of(call):
     return [*call.args, *(keyword.value for keyword in call.keywords)]
 
 
-def match_arguments(signature, call):
+def receiver_of(call):
+    return call.func.value if isinstance(call.func, ast.Attribute) else None
+
+
+def name_in(function):
+    return function.attr if isinstance(function, ast.Attribute) else function.id
+
+
+def match_arguments(function, call):
     """Returns the parameter for each argument that plainly has one, and the literal defaults that are used."""
+    signature = function.args
+    bound = [receiver_of(call)] if receiver_of(call) and not has_decorator(function, "staticmethod") else []
     positional = [*signature.posonlyargs, *signature.args]
     plain = list(itertools.takewhile(lambda each: not isinstance(each, ast.Starred), call.args))
-    given = {argument: parameter.arg for argument, parameter in zip(plain, positional)}
+    given = {argument: parameter.arg for argument, parameter in zip(bound + plain, positional)}
     labels = {parameter.arg for parameter in [*signature.args, *signature.kwonlyargs]}
     given |= {keyword.value: keyword.arg for keyword in call.keywords if keyword.arg in labels}
     if len(plain) < len(call.args) or any(keyword.arg is None for keyword in call.keywords):

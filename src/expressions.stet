@@ -69,6 +69,11 @@ pub fn reads_during(call: Expr) -> [Expr] {
   if last.form is :operation("reads", reads) { reads } else { [] }
 }
 
+pub fn written_arguments(call: Expr) -> [Expr] {
+  :call(_, arguments, _) = call.form else return []
+  if reads_during(call).is_empty() { arguments } else { arguments[..arguments.size - 1] }
+}
+
 // Whether a call gives one of its own parts to the script's own function.
 pub fn is_lent(part: Expr, call: Expr) -> Bool {
   reads_during(call).any(each => each.form is :lent(holder, _, _) and holder.span == part.span)
@@ -224,11 +229,11 @@ const pure_functions: List<Text> = [
 ]
 
 pub fn is_pure_call(expr: Expr) -> Bool {
-  :call(function, arguments, keywords) = expr.form else return false
+  :call(function, _, keywords) = expr.form else return false
   :variable(name) | :attribute(_, name) = function.form else return false
 
   // A `get` with no key takes the next item from a queue.
-  pure_functions.has(name) and (name != "get" or arguments.size > keywords.size)
+  pure_functions.has(name) and (name != "get" or written_arguments(expr).size > keywords.size)
 }
 
 const query_prefixes: List<Text> = ["can_", "has_", "is_", "needs_", "should_"]

@@ -62,12 +62,17 @@ pub fn Tracker.of(pass: Pass, shared_names: Set<Text>) -> Tracker {
   note_sharings(pass, edit effects, edit asked_at)
 
   // The methods that a followed question calls, such as `db.find(t)`, don't change its own answer.
+  // Nor do the parts that it assigns, unless it also reads them.
   for topic in topics.queries {
     for asker in asked_at[topic] {
       for at in pass.call_ending_at(asker) {
-        if pass.steps[at].action is :changes(_, _) {
-          effects[at].forgets.retain(each => each != topic)
+        is_harmless = match pass.steps[at].action {
+          :changes(_, _) => true
+          :assigns(name, _) => places.is_part(name) and not topics.about(name).has(topic)
+          else => false
         }
+
+        if is_harmless { effects[at].forgets.retain(each => each != topic) }
       }
     }
   }

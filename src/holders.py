@@ -3,7 +3,8 @@ import ast
 import math
 from collections import namedtuple
 
-from calls import arguments_of
+from calls import arguments_of, receiver_of
+from classes import FUNCTIONS
 from stet import How, Link, Usage
 
 # Something that's done with a variable's part. If that's handed `to` another variable, there's no `how`.
@@ -95,7 +96,9 @@ class Touches:
             for parameter in parameters:
                 self.add(argument, None, to=parameter, call=call)
         rest = [each for each in arguments_of(call) if each not in lent]
-        if not isinstance(call.func, ast.Attribute) or not place_of(call.func):
+        if receiver_of(call) in lent:
+            return rest
+        if not receiver_of(call) or not place_of(call.func):
             return [call.func, *rest]
 
         holder = call.func.value
@@ -126,7 +129,7 @@ def keys_given_by(argument):
 
 def renewals(scope):
     """Where a line such as `row = dict(row)` ends a parameter's hold on its argument, last of all first."""
-    for node in reversed(scope.node.body) if isinstance(scope.node, (ast.FunctionDef, ast.AsyncFunctionDef)) else []:
+    for node in reversed(scope.node.body) if isinstance(scope.node, FUNCTIONS) else []:
         match node:
             case ast.Assign(targets=[ast.Name(id=name)]) if name in scope.parameters and not place_of(node.value):
                 yield name, (node.end_lineno, node.end_col_offset)

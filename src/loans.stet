@@ -1,7 +1,7 @@
 // Works out what one of the script's own functions may do with a holder that it's lent.
 import ./parts { Touch }
 import ./places
-import ./syntax { How, Link, Usage }
+import ./syntax { Borrower, How, Link, Usage }
 
 pub data Deed { place: Text, how: How }
 
@@ -32,9 +32,10 @@ pub fn deeds(
 }
 
 // What a deed comes to at the call. No assignment is sure to be made.
-pub fn touches(how: How) -> List<Touch> {
+pub fn touches(how: How, borrower: Borrower) -> List<Touch> {
   match how {
     :reaches | :passes(_) => [:reaches]
+    :changes if borrower is :method => [:reaches, :uses, :changes(false), :changes_inside]
     :uses | :changes => [:reaches, :uses]
     :assigns => [:changes(false), :changes_inside]
     :empties => [:reaches, :changes_inside]

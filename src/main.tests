@@ -711,3 +711,58 @@ test "a helper may fill in the row that it's given" with scenarios {
     expect run_command("a.py") == CommandResult { exit_code: 1, stdout }
   })
 }
+
+test "a method is followed on self, and on an instance of its class" with scenarios {
+  with_scripts(() => {
+    write_file(
+      "a.py",
+      """
+        class Biller:
+            def __init__(self):
+                self.fee = self.total = 0
+            def look(self, t):
+                if t.space:
+                    self.fee = t.space.fee
+            def bill(self, t):
+                self.look(t)
+                send(t, t.rent + self.fee)
+                self.total += t.rent
+        biller = Biller()
+        for t in tenants:
+            biller.bill(t)
+        """,
+    )
+    write_file(
+      "b.py",
+      """
+        class Biller:
+            def start(self):
+                self.fee = 0
+            def run(self, tenants):
+                for t in tenants:
+                    self.start()
+                    if t.space:
+                        self.fee = t.space.fee
+                    send(t, t.rent + self.fee)
+        """,
+    )
+    stdout = """
+      a.py:6: likely leak: `self.fee` in the loop at line 12
+        assignment  line 6: self.fee = t.space.fee
+        branch      line 5: if t.space:
+        read        line 9: send(t, t.rent + self.fee)
+        first pass
+          line 12: `tenants` gives an item
+          line 5: `t.space` is true
+          line 6: `self.fee` is assigned
+        next pass
+          line 12: `tenants` gives an item
+          line 5: `t.space` is false, which skips the assignment on line 6
+          line 9: `self.fee` is read, and still has the first pass's value
+      a.py:10: running total: `self.total` in the loop at line 12, read on line 10
+      Checked 2 scripts: 1 likely leak, 1 value carried on purpose.
+
+      """
+    expect run_command("a.py b.py") == CommandResult { exit_code: 1, stdout }
+  })
+}

@@ -289,7 +289,7 @@ fn Variables.lent_steps(
       assigned.extend(aliases.slots(deed.place).map(slot => slot.name))
     }
 
-    for touch in loans.touches(deed.how) {
+    for touch in loans.touches(deed.how, borrower) {
       steps += @steps_for(Mention { after: 0, span, place: deed.place, touch }, aliases)
     }
   }

@@ -29,7 +29,8 @@ pub fn key_test(expr: Expr) -> KeyTest? {
   KeyTest { holder, key, part: try keyed(holder, key), answer_if_missing: operator == "NotIn" }
 }
 
-// A method that's called on a place. `part` is what its first argument would pick out as a key.
+// A method that's called on a place, and isn't one of the script's own. `part` is what its first
+// argument would pick out as a key.
 pub data MethodCall {
   owner: read Expr,
   holder: Text,
@@ -42,6 +43,7 @@ pub data MethodCall {
 pub fn method_call(expr: Expr) -> MethodCall? {
   :call(function, arguments, keywords) = expr.form else return none
   :attribute(owner, method) = function.form else return none
+  if expressions.is_lent(owner, expr) { return none }
   has_key = arguments.size > keywords.size
   part = if has_key { keyed(owner, arguments[0]) } else { none }
   MethodCall { owner, holder: try name_of(owner), method, arguments, has_key, part }

@@ -3,11 +3,11 @@ import ast
 from collections import Counter
 from functools import cached_property
 
-from calls import match_arguments
+from calls import arguments_of, match_arguments, name_in, receiver_of
+from classes import FUNCTIONS, Classes, has_decorator, self_of
 from holders import Touches, place_of
 from stet import How
 
-FUNCTIONS = (ast.FunctionDef, ast.AsyncFunctionDef)
 COMPREHENSIONS = (ast.ListComp, ast.SetComp, ast.DictComp, ast.GeneratorExp)
 INNER_SCOPES = (*FUNCTIONS, *COMPREHENSIONS, ast.Lambda, ast.ClassDef)
 EXITS = {("sys", "exit"), ("os", "_exit"), ("os", "abort")}
@@ -34,11 +34,15 @@ class Scope:
         self.globals, self.nonlocals, self.imported = set(), set(), set()
         self.may_return = False  # whether it has a `return` or a `yield`
         self.is_generator = False
-        self.calls, self.awaited = set(), set()  # by a plain name, and including those in its comprehensions
+        self.calls, self.awaited = set(), set()  # of `f` or `name.f`, including those in its comprehensions
+        self.attributes = []  # those of a plain name
         self.last_loop_line = 0
         self.children = {}  # the scopes directly inside this one, by their nodes
         self.solved_holders = None  # what `assigned_holders` has worked out
         self.functions = {}  # for each name, the nodes of the functions that it's given
+        self.classes = {}  # for each name, the node of a class that it's given
+        self.makers = {}  # for each name, the name that's called by each assignment such as `biller = Biller()`
+        self.own_classes = parent.own_classes if parent else Classes(self)
 
         if isinstance(node, (*FUNCTIONS, ast.Lambda)):
             self.parameters = [each.arg for each in ast.iter_child_nodes(node.args) if isinstance(each, ast.arg)]
@@ -63,6 +67,8 @@ class Scope:
         match node:
             case ast.Name(id=name):
                 (self.read if isinstance(node.ctx, ast.Load) else self.bound)[name] += 1
+            case ast.Attribute(value=ast.Name()):
+                self.attributes.append(node)
             case ast.Load() | ast.Attribute() | ast.Constant():  # Most nodes are these, so they skip the other cases.
                 pass
             case ast.FunctionDef(name=name) | ast.AsyncFunctionDef(name=name):
@@ -70,6 +76,13 @@ class Scope:
                 self.functions.setdefault(name, []).append(node)
             case ast.Assign(targets=[ast.Name(id=name)], value=ast.Lambda()):
                 self.functions.setdefault(name, []).append(node.value)
+            case ast.Assign(value=ast.Call(func=ast.Name())) | ast.AnnAssign(value=ast.Call(func=ast.Name())):
+                for target in node.targets if isinstance(node, ast.Assign) else [node.target]:
+                    if isinstance(target, ast.Name):
+                        self.makers.setdefault(target.id, []).append(node.value.func.id)
+            case ast.ClassDef(name=name):
+                self.bound[name] += 1
+                self.classes[name] = node
             case ast.alias():
                 name = node.asname or node.name.partition(".")[0]
                 self.bound[name] += 1
@@ -80,7 +93,7 @@ class Scope:
                 self.may_return = self.is_generator = True
             case ast.Call() | ast.Await() if isinstance(self.node, COMPREHENSIONS):
                 self.parent.note(node)
-            case ast.Call(func=ast.Name()):
+            case ast.Call(func=ast.Name() | ast.Attribute(value=ast.Name())):
                 self.calls.add(node)
             case ast.Await():
                 self.awaited.add(node.value)
@@ -94,7 +107,7 @@ class Scope:
                 self.nonlocals.add(node.target.id)
                 self.parent.note(node)
                 self.parent.note(node.target)
-            case ast.AST(name=str(name)) | ast.MatchMapping(rest=str(name)):  # a class, a handler or a capture
+            case ast.AST(name=str(name)) | ast.MatchMapping(rest=str(name)):  # a handler or a capture
                 self.bound[name] += 1
 
     def walk(self):
@@ -116,19 +129,39 @@ class Scope:
         owner = self.owner(name)
         return [owner.children[node] for node in owner.functions.get(name, [])]
 
+    def named_by(self, node):
+        """The script's own functions or methods that an expression may stand for."""
+        match node:
+            case ast.Name():
+                return self.helpers(node.id)
+            case ast.Attribute(value=ast.Name()):
+                return self.own_classes.methods(self, node)
+        return []
+
     def borrowers(self, call):
         """The script's own functions that a call may run, if it can run nothing else."""
-        if not isinstance(call.func, ast.Name):
-            return []
-        helpers = self.helpers(call.func.id)
-        return helpers if helpers and len(helpers) == helpers[0].parent.bound[call.func.id] else []
+        helpers = self.named_by(call.func)
+        return helpers if helpers and len(helpers) == helpers[0].parent.bound[name_in(call.func)] else []
 
     def loans(self, call):
         """For each place that a call plainly passes to the script's own functions, the parameters that get it."""
-        matches = [(helper, match_arguments(helper.node.args, call)[0]) for helper in self.borrowers(call)]
-        return {argument: [(helper, given[argument]) for helper, given in matches]
+        matches = [(helper, match_arguments(helper.node, call)[0]) for helper in self.borrowers(call)]
+        lent = {argument: [(helper, given[argument]) for helper, given in matches]
                 for _, first in matches[:1] for argument in first
                 if place_of(argument) and all(argument in given for _, given in matches)}
+        if matches and receiver_of(call) and all(has_decorator(helper.node, "staticmethod") for helper, _ in matches):
+            lent[receiver_of(call)] = []
+
+        # A method that's passed on, as in `rows.apply(self.amount)`, takes its object along.
+        for argument in arguments_of(call):
+            if isinstance(argument, ast.Attribute) and (methods := self.passed_by(argument)):
+                lent[argument.value] = [(method, self_of(method)) for method in methods if self_of(method)]
+        return lent
+
+    def passed_by(self, node):
+        """The same as `named_by`, apart from a property, which is used as a field is."""
+        return [each for each in self.named_by(node) if isinstance(node, ast.Name) or not has_decorator(
+            each.node, "property", "cached_property")]
 
     @cached_property
     def touches(self):
@@ -155,8 +188,8 @@ class Scope:
         """The function whose lines a call is sure to run, there and then."""
         if call not in self.calls:
             return None
-        match self.helpers(call.func.id):
-            case [helper] if helper.parent.is_bound_once(call.func.id):
+        match self.named_by(call.func):
+            case [helper] if helper.parent.is_bound_once(name_in(call.func)):
                 is_deferred = helper.is_generator or (
                     isinstance(helper.node, ast.AsyncFunctionDef) and call not in self.awaited)
                 return None if is_deferred or getattr(helper.node, "decorator_list", []) else helper
@@ -255,14 +288,22 @@ class Scope:
     def size(self):
         return 1 + sum(isinstance(node, ast.stmt) for node in ast.walk(self.node))
 
-    def read_by(self, function_name, is_followed):
+    @cached_property
+    def named_methods(self):
+        return [method for attribute in self.attributes for method in self.passed_by(attribute)]
+
+    def read_by(self, helpers, is_followed):
         """The variables that a function reads, either itself or through the helpers that it names, and where."""
         read, assigned = {}, set()
-        waiting = self.helpers(function_name)
+        waiting, seen = list(helpers), set()
         while waiting:
-            inside = dict.fromkeys(waiting.pop().walk())
+            if (helper := waiting.pop()) in seen:
+                continue
+            seen.add(helper)
+            inside = dict.fromkeys(helper.walk())
             for scope in inside:
                 assigned |= scope.declared_assignments
+                waiting += scope.named_methods
                 for name in scope.read:
                     owner = scope.owner(name)
                     if owner not in inside:
@@ -277,12 +318,17 @@ class Scope:
     def never_returns(self, call, callers=()):
         match call:
             case ast.Call(func=ast.Attribute(value=ast.Name(id=module), attr=name)):
-                return (module, name) in EXITS
+                methods = self.named_by(call.func)
+                return (module, name) in EXITS or (bool(methods) and all(
+                    each not in callers and not each.is_abstract() and each.always_stops(callers) for each in methods))
             case ast.Call(func=ast.Name(id=name)):
                 if not self.helpers(name) or name in self.owner(name).imported:
                     return name in ("exit", "quit")
                 return all(helper not in callers and helper.always_stops(callers) for helper in self.helpers(name))
         return False
+
+    def is_abstract(self):
+        return "NotImplementedError" in self.read
 
     def always_stops(self, callers):
         """Whether this function can only end by raising, or by ending the script."""
@@ -312,10 +358,12 @@ class Scope:
         uses, callers = Counter(), {}
         for scope in self.walk():
             uses.update({(scope.owner(name), name): count for name, count in scope.read.items()})
+            uses.update((None, each.attr) for each in scope.attributes)
         for scope, call in calls:
             if (helper := scope.callee(call)) in followed and helper.is_followed:
-                callers.setdefault((helper, call.func.id), []).append(scope)
-        guests = {helper for (helper, name), scopes in callers.items() if len(scopes) == uses[helper.parent, name]}
+                name = (None if receiver_of(call) else helper.parent, name_in(call.func))
+                callers.setdefault((helper, name), []).append(scope)
+        guests = {helper for (helper, name), scopes in callers.items() if len(scopes) == uses[name]}
 
         hosts = {}
         for host in {scope for scopes in callers.values() for scope in scopes} - guests:

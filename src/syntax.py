@@ -5,7 +5,8 @@ import importlib.util
 import itertools
 import warnings
 
-from calls import FINALLY_COPIES, Allowance, Frame, arguments_of, match_arguments
+from calls import FINALLY_COPIES, Allowance, Frame, arguments_of, match_arguments, receiver_of
+from classes import class_fields, instance_fields
 from holders import Usages, key_spelling, keys_given_by, literal, shown_keys
 from scopes import Scope
 from stet import (Arm, Borrower, Call, Entry, Expr, Form, Handler, InvalidScript, Jump, LoopBlocks, Script, Span,
@@ -208,11 +209,12 @@ class Translator:
         keywords = [each.arg or "**" for each in node.keywords]
         helper = self.frame.helper_for(node, hidden)
         like = helper and self.frame.repeated_call(helper)
-        values = dict(zip(arguments_of(node), arguments))
+        values = dict(zip([node.func, *arguments_of(node)], [function, *arguments]))
+        values |= {each.value: value.form.owner for each, value in values.items() if isinstance(each, ast.Attribute)}
         reads = self.helper_reads(node, values, hidden, is_followed=bool(helper and not like))
         written = Expr(self.span(node), Form.call(function, arguments + reads, keywords))
         if not helper:
-            is_update = isinstance(node.func, ast.Attribute) and node.func.attr == "update"
+            is_update = receiver_of(node) and node.func.attr == "update" and not self.scope.named_by(node.func)
             return Form.update(written, list(self.entries(node, arguments))) if is_update else written.form
         if like:
             return Form.repeated(like, written)
@@ -241,7 +243,7 @@ class Translator:
         Where it can, it writes the argument in the parameter's place, so that `tenant.space` in the helper is
         known to be `t.space` in the loop.
         """
-        given, defaults = match_arguments(callee.scope.node.args, call)
+        given, defaults = match_arguments(callee.scope.node, call)
         values = values | {default: self.expr(default) for default in defaults}
         statements, handed = [], []
         for argument, parameter in (given | defaults).items():
@@ -282,26 +284,27 @@ class Translator:
     def helper_reads(self, call, values, hidden, is_followed):
         """A helper that's passed to a call, as in `rows.apply(amount)`, is taken to run during that call."""
         reads = [read for part in expressions_in(call) for read in self.run_as(part, call, hidden, is_followed)]
-        if self.frame.is_above_a_loop(call) and getattr(call.func, "id", None) not in hidden:
-            reads += (self.lent(call, values[argument], self.usages.of_locals(parameters), is_followed)
-                      for argument, parameters in self.scope.loans(call).items())
+        if self.frame.is_above_a_loop(call) and getattr(receiver_of(call) or call.func, "id", None) not in hidden:
+            reads += (self.lent(call, values[each], self.usages.of_locals(parameters), is_followed, each is receiver_of(call))
+                      for each, parameters in self.scope.loans(call).items())
         return [Expr(self.span(call), Form.operation("reads", reads))] if reads else []
 
-    def lent(self, call, holder, usage, is_followed):
-        return Expr(self.span(call), Form.lent(holder, usage, Borrower.followed if is_followed else Borrower.function))
+    def lent(self, call, holder, usage, is_followed, is_receiver=False):
+        borrower = Borrower.followed if is_followed else Borrower.method if is_receiver else Borrower.function
+        return Expr(self.span(call), Form.lent(holder, usage, borrower))
 
-    def run_as(self, name, call, hidden, is_followed=False):
-        """What's read if a part of a call is a function's name, and that function runs."""
-        if not isinstance(name, ast.Name) or name.id in hidden:
+    def run_as(self, node, call, hidden, is_followed=False):
+        """What's read if a part of a call names a function or a method, and that runs."""
+        name = node.value if isinstance(node, ast.Attribute) else node
+        if not isinstance(name, ast.Name) or name.id in hidden or not self.frame.is_above_a_loop(call):
             return []
         frame = self.frame.call_of(self.scope.owner(name.id))
-        if frame and name.id in frame.callbacks:
+        if frame and name is node and name.id in frame.callbacks:
             return [moved(each, self.span(call)) if isinstance(each.form, Form.lent) else each
                     for each in frame.callbacks[name.id]]
-        if not self.frame.is_above_a_loop(call):
-            return []
+        helpers = tuple(self.scope.passed_by(node))
         return [self.lent(call, self.variable(call, *read), self.usages.number((each, read) for each in readers), is_followed)
-                for read, readers in self.read_by(name.id, is_followed).items() if read in self.frame.home.used]
+                for read, readers in self.read_by(helpers, is_followed).items() if read in self.frame.home.used]
 
     def call_part(self, node, hidden):
         """A lambda that's passed to a call, as a sort's key is, is taken to run during that call."""
@@ -337,8 +340,12 @@ class Translator:
                 return [Statement.assign([self.expr(node.target)], Expr(self.span(node), update))]
             case ast.Delete():
                 return [Statement.delete(self.exprs(node.targets))]
-            case ast.FunctionDef() | ast.AsyncFunctionDef() | ast.ClassDef():
+            case ast.FunctionDef() | ast.AsyncFunctionDef():
                 return [self.binding(node, node.name, self.exprs(expressions_in(node)))]
+            case ast.ClassDef():
+                binding = self.binding(node, node.name, self.exprs(expressions_in(node)))
+                fields = self.literal_fields(class_fields(node)) if self.frame.is_above_a_loop(node) else []
+                return [binding, *self.starting_parts(binding.targets[0], fields, [])]
             case ast.Import() | ast.ImportFrom():
                 return [self.binding(node, alias.asname or alias.name.partition(".")[0]) for alias in node.names]
             case ast.If():
@@ -388,7 +395,19 @@ class Translator:
             case ast.Call(func=ast.Name(id=name) | ast.Attribute(attr=name)), Form.call(_, arguments, _):
                 named = [(each.arg, each.value, given) for each, given in zip(node.keywords, arguments[len(node.args):])]
                 fields, keys = named if name[0].isupper() else [], named if name == "dict" else []
+                if isinstance(node.func, ast.Name) and (made := self.scope.own_classes.named(self.scope, name)):
+                    fields = self.literal_fields(instance_fields(made, node)) + named
+        return self.starting_parts(holder, fields, keys)
 
+    def literal_fields(self, fields):
+        """A name in a class would mean something else here, so only a literal's value is kept."""
+        def is_literal(node):
+            return not any(isinstance(each, ast.Name) for each in ast.walk(node))
+
+        return [(field, node, self.expr(node) if is_literal(node) else self.opaque(node)) for field, node in fields]
+
+    def starting_parts(self, holder, fields, keys):
+        """Each field or key comes with its value's node, and that value."""
         parts = [*((Form.attribute(holder, field), *rest) for field, *rest in fields if field),
                  *((Form.item(holder, constant(holder.span, key)), *rest) for key, *rest in keys if key is not None)]
         for form, inner_node, inner in parts:

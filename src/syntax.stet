@@ -32,7 +32,7 @@ pub type Form =
   | pattern(captures: List<Text>, always_matches: Bool)
   | opaque(parts: List<Expr>)  // It evaluates its parts, and nothing is known of its value.
 
-pub type Borrower = function | followed
+pub type Borrower = function | method | followed
 
 // One thing that a function may do with a holder that it can get at, or with a part of that.
 pub data Usage { path: List<Link>, how: How }

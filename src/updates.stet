@@ -63,8 +63,8 @@ fn only_chooses(expr: Expr, variable: Str) -> Bool {
     :choice(_, if_true, if_false) => is_an_option([if_true, if_false], variable)
     :any_of(options) | :all_of(options) => is_an_option(options, variable)
     :call(function, options, _) if is_extreme(function) => is_an_option(options, variable)
-    :call(function, [_, fallback], _) if function.form is :attribute(_, "get") =>
-      is_an_option([fallback], variable)
+    :call(function, _, _) if function.form is :attribute(_, "get") =>
+      expressions.written_arguments(expr) is [_, fallback] and is_an_option([fallback], variable)
     else => false
   }
 }
