@@ -425,3 +425,9 @@ test "a method that's a question repeats its answer, unless it changes what it r
   billing = in_loop(["if b.has_space(t): due = 50", "if b.has_space(t): bill(due)"])
   expect kinds_in("class B:\n def has_space(self, t): {lines}\nb = B()\n{billing}") == expected
 }
+
+test "a parameter that's given no argument is new at each call too" {
+  (parameter, line) = each(("n=-1", "if t.space: n = 50"), ("**n", "if t.space: n['fee'] = 50"))
+  look = helper("look(t, {parameter})", ["fee = 0", line, "bill(n)"])
+  expect kinds_in(look + in_loop(["look(t)"])) == ""
+}

@@ -263,11 +263,13 @@ class Translator:
                 statements.append(Statement.assign([callee.target(argument, parameter)], value))
                 handed.append(value)
 
-        # Any other parameter may get any of the other arguments.
+        # Any other parameter may get any of the other arguments, and never keeps its value from the last call.
+        others = [callee.target(call, name) for name in callee.scope.parameters if name not in (given | defaults).values()]
         if rest := [part for each in arguments_of(call) if each not in given
                     for part in [values[each], *self.run_as(each, call, hidden)]]:
-            others = [name for name in callee.scope.parameters if name not in (given | defaults).values()]
-            statements.append(Statement.assign([callee.target(call, name) for name in others], self.opaque(call, rest)))
+            statements.append(Statement.assign(others, self.opaque(call, rest)))
+        else:
+            statements.append(Statement.delete(others))
         return statements, handed + rest
 
     def helper_lines(self):
