@@ -106,6 +106,11 @@ fn Aliases.renew(edit self, slot: Str) {
   @drop(name => name == slot or places.is_inside(name, slot))
 }
 
+// A long script would otherwise carry every name that it has finished with.
+fn Aliases.prune(edit self, last_needed: Map<Text, Int>, at: Int) {
+  @meanings.retain((name, _) => places.is_part(name) or last_needed[name] >= at)
+}
+
 fn Aliases.merged(self, other: Aliases) -> Aliases {
   var both = Aliases {}
   for name in @meanings.keys() + other.meanings.keys() {
@@ -183,7 +188,8 @@ fn trace(flow: Flow, mentions: [Mention], at_ends: Map<Int, Aliases>) -> History
     var version = history.merge(arriving[at])
     if loops.get(at) is some(around) {
       at_end = at_ends.get(at) else Aliases {}
-      entered = history.versions[version].entering(parts.mentions_in(mentions, around), at_end)
+      var entered = history.versions[version].entering(parts.mentions_in(mentions, around), at_end)
+      entered.prune(last_needed, at)
       version = history.add(entered, version)
     }
 
@@ -193,7 +199,7 @@ fn trace(flow: Flow, mentions: [Mention], at_ends: Map<Int, Aliases>) -> History
       if mention.touch is not :binds(_) | :ends(_) { continue }
       var aliases = copy history.versions[version]
       aliases.apply(mention, source_limit)
-      aliases.meanings.retain((name, _) => places.is_part(name) or last_needed[name] >= at)
+      aliases.prune(last_needed, at)
       version = history.add(aliases, version)
     }
 

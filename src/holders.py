@@ -113,11 +113,15 @@ class Touches:
             case "clear", []:
                 self.add(holder, How.empties)
             case "update", _:
-                for key in (key for each in [*call.args, *call.keywords] for key in keys_given_by(each)):
+                for key in updated_keys(call):
                     self.add(holder, *[How.empties] if key is None else [How.assigns, key_link(key)])
             case _:
                 self.add(holder, How.changes)
         return rest
+
+
+def updated_keys(call):
+    return [key for argument in [*call.args, *call.keywords] for key in keys_given_by(argument)]
 
 
 def keys_given_by(argument):

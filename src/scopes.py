@@ -5,7 +5,7 @@ from functools import cached_property
 
 from calls import arguments_of, match_arguments, name_in, receiver_of
 from classes import FUNCTIONS, Classes, has_decorator, self_of
-from holders import Touches, place_of
+from holders import Touches, place_of, updated_keys
 from stet import How
 
 COMPREHENSIONS = (ast.ListComp, ast.SetComp, ast.DictComp, ast.GeneratorExp)
@@ -43,6 +43,7 @@ class Scope:
         self.classes = {}  # for each name, the node of a class that it's given
         self.makers = {}  # for each name, the name that's called by each assignment such as `biller = Biller()`
         self.own_classes = parent.own_classes if parent else Classes(self)
+        self.assigned_links = parent.assigned_links if parent else set()  # each field and key, in the whole script
 
         if isinstance(node, (*FUNCTIONS, ast.Lambda)):
             self.parameters = [each.arg for each in ast.iter_child_nodes(node.args) if isinstance(each, ast.arg)]
@@ -67,10 +68,15 @@ class Scope:
         match node:
             case ast.Name(id=name):
                 (self.read if isinstance(node.ctx, ast.Load) else self.bound)[name] += 1
-            case ast.Attribute(value=ast.Name()):
-                self.attributes.append(node)
-            case ast.Load() | ast.Attribute() | ast.Constant():  # Most nodes are these, so they skip the other cases.
+            case ast.Load() | ast.Constant():  # Most nodes are these, so they skip the other cases.
                 pass
+            case ast.Attribute():
+                if isinstance(node.value, ast.Name):
+                    self.attributes.append(node)
+                if isinstance(node.ctx, ast.Store):
+                    self.assigned_links.add(node.attr)
+            case ast.Subscript(ctx=ast.Store(), slice=ast.Constant(value=key)):
+                self.assigned_links.add(key)
             case ast.FunctionDef(name=name) | ast.AsyncFunctionDef(name=name):
                 self.bound[name] += 1
                 self.functions.setdefault(name, []).append(node)
@@ -93,8 +99,11 @@ class Scope:
                 self.may_return = self.is_generator = True
             case ast.Call() | ast.Await() if isinstance(self.node, COMPREHENSIONS):
                 self.parent.note(node)
-            case ast.Call(func=ast.Name() | ast.Attribute(value=ast.Name())):
-                self.calls.add(node)
+            case ast.Call():
+                if isinstance(receiver_of(node) or node.func, ast.Name):
+                    self.calls.add(node)
+                if receiver_of(node) and node.func.attr == "update":
+                    self.assigned_links.update(updated_keys(node))
             case ast.Await():
                 self.awaited.add(node.value)
             case ast.For() | ast.AsyncFor() | ast.While():

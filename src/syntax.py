@@ -1,6 +1,7 @@
 """Translates Python's ast into the smaller tree of syntax.stet. The script is never run."""
 import ast
 import functools
+import gc
 import importlib.util
 import itertools
 import warnings
@@ -17,6 +18,9 @@ MAX_DEPTH = 250
 
 # Python's warnings about a script's style would end up in our own standard error.
 warnings.simplefilter("ignore")
+
+# Nearly all that's made for a script is needed until it's translated, so frequent collections only waste time.
+gc.set_threshold(100_000, 2, 2)
 
 
 def parse(contents):
@@ -112,7 +116,6 @@ class Translator:
         self.frame, self.scope, self.line_starts, self.calls = frame, frame.scope, line_starts, calls
         self.usages = usages
         self.read_by = functools.cache(self.scope.read_by)
-        self.is_in_loop = False
 
     def span(self, node):
         start = self.line_starts[node.lineno - 1] + node.col_offset
@@ -286,7 +289,7 @@ class Translator:
     def helper_reads(self, call, values, hidden, is_followed):
         """A helper that's passed to a call, as in `rows.apply(amount)`, is taken to run during that call."""
         reads = [read for part in expressions_in(call) for read in self.run_as(part, call, hidden, is_followed)]
-        if self.frame.is_above_a_loop(call) and getattr(receiver_of(call) or call.func, "id", None) not in hidden:
+        if self.frame.is_in_loop and getattr(receiver_of(call) or call.func, "id", None) not in hidden:
             reads += (self.lent(call, values[each], self.usages.of_locals(parameters), is_followed, each is receiver_of(call))
                       for each, parameters in self.scope.loans(call).items())
         return [Expr(self.span(call), Form.operation("reads", reads))] if reads else []
@@ -298,7 +301,7 @@ class Translator:
     def run_as(self, node, call, hidden, is_followed=False):
         """What's read if a part of a call names a function or a method, and that runs."""
         name = node.value if isinstance(node, ast.Attribute) else node
-        if not isinstance(name, ast.Name) or name.id in hidden or not self.frame.is_above_a_loop(call):
+        if not isinstance(name, ast.Name) or name.id in hidden or not self.frame.is_in_loop:
             return []
         frame = self.frame.call_of(self.scope.owner(name.id))
         if frame and name is node and name.id in frame.callbacks:
@@ -355,7 +358,7 @@ class Translator:
             case ast.Match():
                 arms = [self.case(case) for case in node.cases]
                 return [Statement.evaluate(self.expr(node.subject)), Statement.conditional(arms, [])]
-            case ast.For() | ast.AsyncFor() | ast.While() if not self.is_in_loop and not self.frame.caller:
+            case ast.For() | ast.AsyncFor() | ast.While() if not self.frame.is_in_loop and not self.frame.caller:
                 return self.outermost_loop(node)
             case ast.For() | ast.AsyncFor():
                 return [Statement.for_loop(self.expr(node.target), self.expr(node.iter), self.loop_blocks(node))]
@@ -410,18 +413,20 @@ class Translator:
 
     def starting_parts(self, holder, fields, keys):
         """Each field or key comes with its value's node, and that value."""
-        parts = [*((Form.attribute(holder, field), *rest) for field, *rest in fields if field),
-                 *((Form.item(holder, constant(holder.span, key)), *rest) for key, *rest in keys if key is not None)]
-        for form, inner_node, inner in parts:
-            part = Expr(holder.span, form)
-            yield Statement.starts(part, inner)
-            yield from self.starting_values(part, inner_node, inner)
+        for is_field, (link, node, value) in [*((True, each) for each in fields), *((False, each) for each in keys)]:
+            is_assigned = link in self.scope.assigned_links
+            if link is None or not (is_assigned or isinstance(node, (ast.Dict, ast.List, ast.Call))):
+                continue
+            part = Expr(holder.span, Form.attribute(holder, link) if is_field else Form.item(holder, constant(holder.span, link)))
+            if is_assigned:
+                yield Statement.starts(part, value)
+            yield from self.starting_values(part, node, value)
 
     def outermost_loop(self, node):
         outside = self.frame.allowance
-        self.frame.allowance, self.is_in_loop = Allowance(), True
+        self.frame.allowance, self.frame.is_in_loop = Allowance(), True
         statements = self.statements(node)
-        self.frame.allowance, self.is_in_loop = outside, False
+        self.frame.allowance, self.frame.is_in_loop = outside, False
         return statements
 
     def conditional(self, node):

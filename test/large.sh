@@ -68,3 +68,31 @@ expect_summary recursive_helpers.py '1 likely leak, 1 value' 'too many calls to 
   printf ' if t.pet: due = 25\n bill(due)\n'
 } > cleanup_helpers.py
 expect_summary cleanup_helpers.py '1 likely leak, 0 values' 'too many calls to follow'
+
+repeat 10000 'for t in ts:| row& = blank&| if t.space: row&.fee = 50| sums[0] += row&.fee' > many_rows.py
+expect_summary many_rows.py '10,000 likely leaks, 10,000 values'
+
+{ echo 'for t in ts:'; repeat 500 ' if t.has&: row["fee&"] = t.fee| write(row)'; } > wide_row.py
+expect_summary wide_row.py '500 likely leaks, 0 values'
+
+{
+  printf 'for t in ts:\n if t.free: row = free\n'
+  repeat 100 ' elif t.kind == &: row = blank&'
+  printf ' else: row = plain\n if t.space: row.fee = 50\n write(row)\n'
+} > many_templates.py
+expect_summary many_templates.py '1 likely leak, 0 values'
+
+{
+  echo 'class Biller:'
+  repeat 400 ' def look&(self, t):|  if t.has&: self.fee& = 1| def show&(self): print(self.fee&)'
+  printf ' def run(self):\n  for t in ts:\n'
+  repeat 400 '   self.look&(t); self.show&()'
+} > many_methods.py
+expect_summary many_methods.py '400 likely leaks, 0 values'
+
+# Each function doubles the parts that the first might read.
+{
+  for n in $(seq 400); do printf 'def f%s(r): return f%s(r.a), f%s(r.b), r.fee\n' "$n" $((n + 1)) $((n + 1)); done
+  printf 'for t in ts:\n if t.space: row.a.b.fee = 50\n f1(row)\n'
+} > doubling_readers.py
+expect_summary doubling_readers.py '1 likely leak, 0 values'
