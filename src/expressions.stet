@@ -254,6 +254,7 @@ pub fn stable_key(expr: Expr) -> Text? {
   operator: Text = match expr.form {
     :variable(text) | :constant(text, _) => return text
     :followed(call, _) => return result_name(call)
+    :operation("parameter", [literal]) => return stable_key(literal)
     :attribute(_, name) => ".{name}"
     :item(_, _) => "item"
     :lent(..) => "lent"

@@ -431,3 +431,10 @@ test "a parameter that's given no argument is new at each call too" {
   look = helper("look(t, {parameter})", ["fee = 0", line, "bill(n)"])
   expect kinds_in(look + in_loop(["look(t)"])) == ""
 }
+
+test "a key that's a helper's parameter isn't shown, even if it's given a literal" {
+  put = "def put(row, k, value): row[k] = value\n"
+  expect kinds_in(put + in_loop(["if t.space: put(a, 'fee', 50)", "write(a)"])) == ""
+  expect kinds_in(put + in_loop(["put(a, 'name', t)", "if t.space: a['fee'] = 50", "write(a)"]))
+    == ""
+}

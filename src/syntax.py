@@ -65,6 +65,12 @@ def constant(span, value):
     return Expr(span, Form.constant(literal(value), bool(value)))
 
 
+def as_key(node, key):
+    """A helper's `row[k]` doesn't show its key, even if a literal is written in the place of `k`."""
+    is_hidden = isinstance(node, ast.Name) and isinstance(key.form, Form.constant)
+    return Expr(key.span, Form.operation("parameter", [key])) if is_hidden else key
+
+
 def expressions_in(node):
     """Yields the outermost expressions below a node, apart from those in its statements."""
     for child in ast.iter_child_nodes(node):
@@ -176,9 +182,10 @@ class Translator:
             case ast.Attribute():
                 return Form.attribute(*parts, node.attr)
             case ast.Subscript():
-                return Form.item(*parts)
+                return Form.item(parts[0], as_key(node.slice, parts[1]))
             case ast.Compare():
-                return Form.comparison(operator_name(*node.ops), parts)
+                return Form.comparison(operator_name(*node.ops), [
+                    as_key(node.left, parts[0]) if isinstance(node.ops[0], (ast.In, ast.NotIn)) else parts[0], *parts[1:]])
             case ast.UnaryOp(op=ast.Not()):
                 return Form.negation(*parts)
             case ast.UnaryOp():
@@ -209,6 +216,8 @@ class Translator:
 
     def call(self, node, hidden):
         function, *arguments = (self.call_part(part, hidden) for part in expressions_in(node))
+        if node.args and getattr(node.func, "attr", None) in ("get", "pop") and not self.scope.named_by(node.func):
+            arguments[0] = as_key(node.args[0], arguments[0])
         keywords = [each.arg or "**" for each in node.keywords]
         helper = self.frame.helper_for(node, hidden)
         like = helper and self.frame.repeated_call(helper)
