@@ -85,3 +85,9 @@ test "a walk along a list has a new holder in every pass" {
 test "a name that leaks is listed without the parts that it shares" {
   expect kinds(["if t.space: row = template; row.fee = 50", "write(row)"]) == "row: likely_leak"
 }
+
+test "deleting a part ends it in a try, though only some paths share its holder" {
+  choice = "if t.vip: row = vip\n  else: row = new()"
+  expect kinds([choice, "try: del row.fee", "except AttributeError: pass", charge, "write(row)"])
+    == ""
+}

@@ -152,10 +152,10 @@ fn Nest.safe_among(self, lookups: [Lookup], mentions: [Mention], history: Histor
   }
 
   within.filter_map(lookup => {
-    slots = lookup.parts.flat_map(part => history.at_step(lookup.at).slots(part))
-    may_be_missing = slots.any(slot => {
-      not @variables.parts.has(slot.name)
-        or (lookup.is_read and removals.any(step => step.overwrites(slot.name)))
+    may_be_missing = lookup.parts.any(part => {
+      slots = @variables.slots_of(part, history.at_step(lookup.at))
+      slots.is_empty()
+        or (lookup.is_read and slots.any(slot => removals.any(step => step.overwrites(slot.name))))
     })
 
     if may_be_missing { none } else { lookup.span }

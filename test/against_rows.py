@@ -1,0 +1,127 @@
+#!/usr/bin/env python3
+"""Checks the built program, $PROGRAM, against the rows that random billing scripts really write.
+
+Each keeps its fee in a field or a key, and none carries it on purpose. So the fee has to be called a leak
+if one tenant's bill depends on who came before, and otherwise mustn't be reported.
+"""
+import random
+import re
+import textwrap
+from types import SimpleNamespace
+
+from harness import check_each, reports
+
+SCRIPT_COUNT = 3000
+
+# A line that's just a name in capitals stands for any one of that part's choices. @ is the row, as the lines
+# around it know it.
+PARTS = dict(
+    SCRIPT=["SETUP\nLOOP", "SETUP\nLOOP", "def main():\n  SETUP\n  LOOP\nmain()"],
+    SETUP=["blank, spare, office = {'fee': 0}, {'fee': 0}, Office()\nrow = blank\nHELPERS"],
+    HELPERS=[
+        "def start(r):\n  RESET r\n"
+        "def look(r, t):\n  CHARGE r\n"
+        "def show(r):\n  BILL r\n"
+        "def both(t, r):\n  look(r, t)\n  show(r)\n  return r\n"
+        "class Biller:\n"
+        "  def __init__(self): self.row = {'fee': 0}\n"
+        "  def start(self):\n    RESET self.row\n"
+        "  def look(self, t):\n    CHARGE self.row\n"
+        "  def show(self):\n    BILL self.row\n"
+        "  def both(self, t):\n    own = self.row\n    look(own, t)\n    self.show()\n"
+        "biller = Biller()",
+    ],
+    LOOP=[
+        *["for t in tenants:\n  PICK\n  WORK row\n  ENDING"] * 4,
+        "for t in tenants:\n  row = blank\n  START blank\n  LOOK row\n  SHOW blank",
+        "for t in tenants:\n  START row\n  LOOK blank\n  SHOW row",
+        "for t in tenants:\n  WORK office.row",
+        "for t in tenants:\n  WORK t.row",
+        "for t in tenants:\n  biller.start()\n  biller.look(t)\n  biller.show()",
+        "for t in tenants:\n  START biller.row\n  biller.both(t)",
+        "for t in tenants:\n  biller.look(t)\n  SHOW biller.row",
+    ],
+    PICK=[
+        "pass", "row = blank", "row = office.row", "row = t.row", "row = blank.copy()", "row = {**blank}",
+        "other = blank\nrow = other", "office.row = {'fee': 0}\nrow = office.row", "row, n = spare, 0",
+        "row = blank\nrow = dict(row)", "office.last = blank\nrow = office.last",
+        "if t.is_vip: row = blank\nelse: row = spare",
+        "if t.is_vip: row = blank\nelse: row = {'fee': 0}",
+        "if t.space: row = {'fee': 0}\nelse: row = blank",
+        "row = t.row\nif t.is_vip: row = spare",
+        "if t.is_vip: row = blank; row['fee'] = 0\nelse: row = spare; spare['fee'] = 0",
+    ],
+    ENDING=["pass", "pass", "row = blank", "repr(t)"],
+    WORK=["START @\nLOOK @\nSHOW @", "START @\nLOOK @\nSHOW @", "START @\nboth(t, @)"],
+    START=["pass", "RESET @", "start(@)", "start(r=@)"],
+    LOOK=["CHARGE @", "look(@, t)"],
+    SHOW=["BILL @", "show(@)"],
+    RESET=[
+        *["pass", "@['name'] = 1", "@.update(name=1)", "@.pop('name', None)", "if 'name' in @: del @['name']"] * 2,
+        "@['fee'] = 0", "@.clear()", "@.update(fee=0)", "@.update({'fee': 0})", "@.update(DEFAULTS)",
+        "@.pop('fee', None)", "if 'fee' in @: del @['fee']", "for k in ['fee']: @[k] = 0",
+        "try: del @['fee']\nexcept KeyError: pass",
+    ],
+    CHARGE=[
+        "if t.space: @['fee'] = t.space",
+        'if t.space: @.update({"fee": t.space})',
+        "if t.space: @.update(name=2, fee=t.space)",
+        "if t.space: @['fee'] = t.space\nelse: @['fee'] = 0",
+        "if t.space: @['fee'] = t.space\nelse: @.pop('fee', 0)",
+    ],
+    BILL=[
+        "send(@.get('fee', 0))", "write(@)", "write({**@})", "write(dict(@.items()))", "send(@.pop('fee', 0))",
+        "send(@['fee'] if 'fee' in @ else 0)", "repr(@.get('name'))",
+    ],
+)
+
+
+class Office:
+    def __init__(self):
+        self.row = {"fee": 0}
+
+
+def draw(rng, part, row=""):
+    def fill(line):
+        return textwrap.indent(draw(rng, line[2], line[3]), line[1])
+
+    return re.sub(r"^( *)([A-Z]+) ?(\S*)$", fill, rng.choice(PARTS[part]).replace("@", row), flags=re.M)
+
+
+def last_bills(code, records):
+    bills = []
+
+    def tenants():
+        for space, is_vip in records:
+            bills.clear()
+            yield SimpleNamespace(space=space, is_vip=is_vip, row={"fee": 0})
+
+    exec(code, dict(tenants=tenants(), send=bills.append, write=lambda row: bills.append(row.get("fee", 0)),
+                    Office=Office, DEFAULTS={"fee": 0}))
+    return bills
+
+
+def has_leak(source):
+    """The first tenant only sets the scene, since a pass may leave `row` naming another holder."""
+    code = compile(source, "script", "exec")
+    return any(40 in last_bills(code, [(0, False), (40, was_vip), (0, is_vip)])
+               for was_vip in (False, True) for is_vip in (False, True))
+
+
+def check(source, findings):
+    line = source.partition("tenants")[0].count("\n") + 1
+    kinds = set(re.findall(rf"py:\d+: (.*): `.*fee.*` in the loop at line {line}\b", "".join(findings)))
+    if has_leak(source):
+        assert kinds == {"likely leak"}, "a tenant is billed for another's fee, and it isn't called a leak"
+    else:
+        assert not kinds, "every bill is right, but the fee was reported"
+
+
+def main():
+    rng = random.Random(1)
+    sources = [draw(rng, "SCRIPT") + "\n" for _ in range(SCRIPT_COUNT)]
+    check_each(check, sources, reports("rows", sources))
+    assert 0.15 < sum(map(has_leak, sources)) / SCRIPT_COUNT < 0.85, "the scripts aren't varied enough to show much"
+
+
+main()
