@@ -153,3 +153,14 @@ test "a global is named as it's written, even if the loop has a local of that na
   [leak] = findings.find(Syntax.parse(source)) else panic("expected one finding")
   expect describe("a.py", source, leak).count("`fee`") == 3
 }
+
+test "a leak through a holder that only some paths share shows the branch that shares it" {
+  text =
+    only_leak(["if t.new: row = \{}", "else: row = blank", "if t.space: row.fee = 1", "write(row)"])
+  expect text.count("    line 2: `t.new` is false\n") == 2
+}
+
+test "a part has one spelling all through its report" {
+  text = only_leak(["if t.space: row.update(fee=1)", "row['fee'] += 2", "write(row)"])
+  expect text.count("`row[\"fee\"]`") == 4
+}

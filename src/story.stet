@@ -21,23 +21,39 @@ pub fn Story.of(pass: Pass, variable: Str, leak: Leak) -> Story {
     pass.leading_to(pass.end(), at => pass.overwrites(at, variable) and not rest.has(at))
   gets_to_read = pass.leading_to(leak.carry.read(), at => pass.overwrites(at, variable))
 
+  choices = choices_of_holder(pass, assignment)
+  later_choices = choices_of_holder(pass, leak.carry.read())
+
   Story {
     source: pass.steps[assignment].span,
     first_pass: highlights(
       pass,
       first[..=assigned_at],
       pass.approaching(assignment),
-      at => at == assignment,
+      at => at == assignment or choices.has(at),
     ) + highlights(pass, rest, keeps_value, at => pass.overwrites(at, variable)),
     before_branch: highlights(
       pass,
       second[..branch_at],
       pass.leading_to(leak.branch, at => pass.overwrites(at, variable)),
-      _ => false,
+      at => later_choices.has(at),
     ),
     branch: pass.steps[leak.branch],
-    after_branch: highlights(pass, second[branch_at..], gets_to_read, _ => false),
+    after_branch: highlights(pass, second[branch_at..], gets_to_read, at => later_choices.has(at)),
   }
+}
+
+// The sides of branches that lead to the holder which a step needs, if only some paths share that.
+fn choices_of_holder(pass: Pass, goal: Int) -> Set<Int> {
+  var found = Set<Int>()
+  for at, step in pass.steps[..goal] {
+    if step.action is :shares(sharing) and pass.steps[goal].through.has(sharing) {
+      found.extend(pass.skips(at).filter_map(skip => pass.other_side(skip)))
+    }
+  }
+
+  found.retain(at => pass.steps[at].action is not :decides(:raises, false))
+  found
 }
 
 // The steps after a path's first that are wanted, or that had to go this way to stay on course.
