@@ -209,10 +209,17 @@ fn as_variable(expr: Expr, name_for: fn(Str) -> Text?) -> Form? {
   if expr.form is :variable(_) { return none }
   if places.name_of(expr) is some(place) { return :variable(try name_for(place)) }
 
-  // This reads nothing, but it's a test of the part, as `fee is None` would be.
+  // Asking whether a part is there is a test of it, as `fee is None` would be.
   if places.key_test(expr) is some(asked) and expr.form is :comparison(operator, _) {
     tested = Expr { span: expr.span, form: :variable(try name_for(asked.part)) }
     return :comparison(operator, [asked.key, tested])
+  }
+
+  if expr.form is :call(function, [owner, field], _)
+      and function.form is :variable("hasattr")
+      and field.form is :constant(quoted, _) {
+    part = "{try places.name_of(owner)}.{quoted.trim_chars("'")}"
+    return :call(function, [Expr { span: expr.span, form: :variable(try name_for(part)) }], [])
   }
 
   call = try places.method_call(expr)

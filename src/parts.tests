@@ -179,3 +179,8 @@ test "a part that the loop assigns can't raise, unless the loop also removes it"
   expect kinds(looking) == "s['fee']: likely_leak"
   expect kinds(["s.clear()"] + looking) == "due: likely_leak"
 }
+
+test "a field that's set up when it's missing is remembered, unless it's a record's own value" {
+  (value, kind) = each(("connect()", "previous_item"), ("t.rate", "likely_leak"))
+  expect kinds(["if not hasattr(s, 'a'): s.a = {value}", "print(s.a)"]) == "s.a: {kind}"
+}
