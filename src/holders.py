@@ -79,7 +79,8 @@ class Touches:
             case ast.Assign(targets=[ast.Name() as target]) | ast.AnnAssign(target=ast.Name() as target) if (
                     place_of(node.value) and self.scope.owner(target.id) is self.scope):
                 self.add(node.value, None, to=(self.scope, target.id))
-            case ast.Compare(ops=[ast.In() | ast.NotIn()], comparators=[holder]) if is_key(node.left) and place_of(holder):
+            case ast.Compare(ops=[ast.In() | ast.NotIn()], comparators=[holder]) if (
+                    is_key(node.left) and place_of(holder)):
                 self.add(holder, How.reaches)
             case ast.Expr(value=ast.Call()):
                 return self.call(node.value, is_used=False)
@@ -155,6 +156,9 @@ class Usages:
 
     def of_locals(self, variables):
         return self.number((scope, variable) for variable in variables for scope in variable[0].walk())
+
+    def of_outer(self, variable, readers):
+        return self.number((scope, variable) for scope in readers)
 
     def table(self):
         return [[Usage(touch.path, How.passes(self.of_locals([touch.to])) if touch.to else touch.how)

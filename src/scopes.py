@@ -212,7 +212,8 @@ class Scope:
         """This scope, and the functions that it calls, either itself or through further helpers."""
         found, waiting = {self: None}, [self]
         while waiting:
-            new = [callee for callee in waiting.pop().callees if callee not in found and (among is None or callee in among)]
+            new = [callee for callee in waiting.pop().callees
+                   if callee not in found and (among is None or callee in among)]
             found |= dict.fromkeys(new)
             waiting += new
         return found.keys()
@@ -356,10 +357,12 @@ class Scope:
 
     def hosts(self):
         """For each helper that's followed, and only ever runs as a part of one other body's lines, that body."""
-        calls = [(scope, call) for scope in self.walk() if scope.calls and scope.body() is scope for call in scope.calls]
+        calls = [(scope, call) for scope in self.walk() if scope.calls and scope.body() is scope
+                 for call in scope.calls]
         followed = set()
         for scope, call in calls:
-            if call.lineno <= scope.last_loop_line and (helper := scope.followed_helper(call)) and helper not in followed:
+            helper = call.lineno <= scope.last_loop_line and scope.followed_helper(call)
+            if helper and helper not in followed:
                 followed.update(helper.with_callees())
         if not followed:
             return {}

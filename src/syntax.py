@@ -184,8 +184,9 @@ class Translator:
             case ast.Subscript():
                 return Form.item(parts[0], as_key(node.slice, parts[1]))
             case ast.Compare():
-                return Form.comparison(operator_name(*node.ops), [
-                    as_key(node.left, parts[0]) if isinstance(node.ops[0], (ast.In, ast.NotIn)) else parts[0], *parts[1:]])
+                if isinstance(node.ops[0], (ast.In, ast.NotIn)):
+                    parts[0] = as_key(node.left, parts[0])
+                return Form.comparison(operator_name(*node.ops), parts)
             case ast.UnaryOp(op=ast.Not()):
                 return Form.negation(*parts)
             case ast.UnaryOp():
@@ -276,7 +277,8 @@ class Translator:
                 handed.append(value)
 
         # Any other parameter may get any of the other arguments, and never keeps its value from the last call.
-        others = [callee.target(call, name) for name in callee.scope.parameters if name not in (given | defaults).values()]
+        others = [callee.target(call, name) for name in callee.scope.parameters
+                  if name not in (given | defaults).values()]
         if rest := [part for each in arguments_of(call) if each not in given
                     for part in [values[each], *self.run_as(each, call, hidden)]]:
             statements.append(Statement.assign(others, self.opaque(call, rest)))
@@ -299,8 +301,9 @@ class Translator:
         """A helper that's passed to a call, as in `rows.apply(amount)`, is taken to run during that call."""
         reads = [read for part in expressions_in(call) for read in self.run_as(part, call, hidden, is_followed)]
         if self.frame.is_in_loop and getattr(receiver_of(call) or call.func, "id", None) not in hidden:
-            reads += (self.lent(call, values[each], self.usages.of_locals(parameters), is_followed, each is receiver_of(call))
-                      for each, parameters in self.scope.loans(call).items())
+            for each, parameters in self.scope.loans(call).items():
+                usage = self.usages.of_locals(parameters)
+                reads.append(self.lent(call, values[each], usage, is_followed, each is receiver_of(call)))
         return [Expr(self.span(call), Form.operation("reads", reads))] if reads else []
 
     def lent(self, call, holder, usage, is_followed, is_receiver=False):
@@ -317,7 +320,7 @@ class Translator:
             return [moved(each, self.span(call)) if isinstance(each.form, Form.lent) else each
                     for each in frame.callbacks[name.id]]
         helpers = tuple(self.scope.passed_by(node))
-        return [self.lent(call, self.variable(call, *read), self.usages.number((each, read) for each in readers), is_followed)
+        return [self.lent(call, self.variable(call, *read), self.usages.of_outer(read, readers), is_followed)
                 for read, readers in self.read_by(helpers, is_followed).items() if read in self.frame.home.used]
 
     def call_part(self, node, hidden):
@@ -407,7 +410,8 @@ class Translator:
             case ast.List(), Form.collection(_, items) if not any(isinstance(each, ast.Starred) for each in node.elts):
                 keys = zip(itertools.count(), node.elts, items)
             case ast.Call(func=ast.Name(id=name) | ast.Attribute(attr=name)), Form.call(_, arguments, _):
-                named = [(each.arg, each.value, given) for each, given in zip(node.keywords, arguments[len(node.args):])]
+                named = [(each.arg, each.value, given)
+                         for each, given in zip(node.keywords, arguments[len(node.args):])]
                 fields, keys = named if name[0].isupper() else [], named if name == "dict" else []
                 if isinstance(node.func, ast.Name) and (made := self.scope.own_classes.named(self.scope, name)):
                     fields = self.literal_fields(instance_fields(made, node)) + named
@@ -426,7 +430,8 @@ class Translator:
             is_assigned = link in self.scope.assigned_links
             if link is None or not (is_assigned or isinstance(node, (ast.Dict, ast.List, ast.Call))):
                 continue
-            part = Expr(holder.span, Form.attribute(holder, link) if is_field else Form.item(holder, constant(holder.span, link)))
+            form = Form.attribute(holder, link) if is_field else Form.item(holder, constant(holder.span, link))
+            part = Expr(holder.span, form)
             if is_assigned:
                 yield Statement.starts(part, value)
             yield from self.starting_values(part, node, value)

@@ -65,7 +65,8 @@ def verdicts(source, findings):
     """The heading of each finding, with the variable's first name and the numbers that its lines end with."""
     numbers = dict(enumerate((line.partition("#")[2] or "?" for line in source.splitlines()), 1))
     for finding in findings:
-        heading = re.sub(r"(^\S+py:|line )(\d+)", lambda found: f"line {numbers[int(found[2])]}", finding.split("\n")[0])
+        heading = re.sub(r"(^\S+py:|line )(\d+)", lambda found: f"line {numbers[int(found[2])]}",
+                         finding.partition("\n")[0])
         yield re.sub(r"`.*?(\w+)\W*`", r"`\1`", heading)
 
 

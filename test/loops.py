@@ -20,7 +20,8 @@ Clause = namedtuple("Clause", "text body", defaults=[()])
 
 def draw(rng, numbers, statements=STATEMENTS, depth=0):
     def clause(text):
-        return Clause(f"{text} #{next(numbers)}", draw(rng, numbers, statements, depth + 1) if text.endswith(":") else ())
+        numbered = f"{text} #{next(numbers)}"
+        return Clause(numbered, draw(rng, numbers, statements, depth + 1) if text.endswith(":") else ())
 
     def headings():
         if rng.random() >= [0.6, 0.2, 0][depth]:
