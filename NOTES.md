@@ -1,7 +1,11 @@
 # Notes
 
 ## Open questions
-None.
+- Is a followed helper's answer new? The ticket says that a call's answer is, but then
+  `row = fill(row, t)` would hide a leak that the same lines have in the loop, against rule 7. So a holder
+  that a followed helper returns is still the same one.
+- Should `for k in row: row[k] = 0` count as a reset? By the rules it reads the whole row and may run no
+  times, so a key that's set below it is called a leak.
 
 ## Rules that must always hold
 1. A variable that's assigned on every path before it's read is never reported, whether the loop or a
@@ -21,14 +25,18 @@ None.
 
 ## Other rules
 - A variable is a plain name, or a part such as `self.row["fee"]`. `locals()` reads none.
-- A part is spelled as its reported assignment spells it. It isn't listed for a loop in which one of its
-  holders is called a leak.
-- Assigning or clearing a holder ends the old value of all that's in it, but `row = template` makes
-  nothing new if `template` lasts from pass to pass.
-- Any use of a holder as a whole reads its parts, but the script's own functions and methods read only
-  those that they might use.
-- A call is followed if it assigns a part of a holder that's global, enclosing or passed to it.
-- If a limit leaves a call unfollowed, the script's findings are printed, and the run exits with 2.
+- `-1`, `True` and a helper's parameter aren't keys, even if that parameter is given a literal.
+- What hides its keys, such as `row.update(defaults)`, ends no field. `popleft()` ends key 0.
+- A key that `update` assigns is reported on the line where its value begins.
+- A helper that's given two holders has a report for each. One line that may assign either of two shared
+  holders has one report.
+- A holder's display, as in `row = {"fee": 0}`, doesn't assign its parts in a loop. But above one it
+  gives them their starting values, as do `dict(fee=0)`, the keywords of a class's call, and the
+  literals in the body and the `__init__` of the script's own class.
+- `"db" not in cache` and `not hasattr(self, "db")` test that part, as `db is None` tests a name.
+- A constant that's assigned to a part is no longer known once its holder is used as a whole.
+- Outside its loops, a function has its own 2,000 statements to follow, and passing those above a loop
+  cuts the script short too.
 - Filling a value forward is a leak: `if row.date: date = row.date`, followed by a read of `date`.
   So is `if rate is None: rate = t.rate`. Spelling the fallback out, as in `date = row.date or date`,
   makes it a remembered previous item.
@@ -37,6 +45,8 @@ None.
 - A balance that's handed from `closing` to `opening` by a plain copy, and built on again, is a running
   total under both names, even if a pass skips the sum. Each sum has to be handed on in its own pass,
   and whatever else sets `opening` has to set `closing` too.
+- A call to the script's own function or method that can only raise or exit ends its path, unless it's a
+  method that raises `NotImplementedError`.
 - A call that reads as a question, such as `t.has_space()`, is trusted to repeat its answer in a pass.
   A followed one isn't if it assigns a variable that it also reads.
 - A variable is reported once for each loop, and only if a later pass can read its value. A leak in
@@ -78,7 +88,8 @@ None.
   the script's top level, assigns.
 - `a > b` and `a <= b` may both be false, as they are for a spreadsheet's missing number.
 - A helper or a lambda that's passed to a call, as in `rows.apply(amount)`, is taken to run during it.
-- Inside a `try` or a `with suppress(...)`, anything but a name or a literal may raise.
+- Inside a `try` or a `with suppress(...)`, anything but a name or a literal may raise. A part that the
+  loop assigns counts as a name, except that reading it may raise if the loop can remove it.
 - A folder is searched for names that end in .py or .pyw, in capitals or not, apart from hidden
   folders, site-packages and links to folders. A folder with none is an error.
 - A script with more than about 120 levels of nesting is an error, since its tree can't be handed

@@ -28,8 +28,8 @@ Checked 1 script: 1 likely leak, 3 values carried on purpose.
 
 To mend a leak, give the variable its default at the top of the loop's body.
 
-The exit code is 0 for no leaks, 1 for a likely leak, and 2 if anything couldn't be checked. If you
-move the program, keep the folder main.foreign beside it.
+The exit code is 0 for no leaks, 1 for a likely leak, and 2 if anything couldn't be checked in full. If
+you move the program, keep the folder main.foreign beside it.
 
 | It's called a | When it looks like |
 |-|-|
@@ -42,14 +42,38 @@ A call in the condition chooses a best-so-far by one rule: its arguments include
 and the very value that then replaces it. So `if better(t, best): best = t` is a best-so-far, and
 `if changed(t, fee): fee = t.fee` is a leak. The object in front of a method's dot isn't an argument.
 
+## Fields and keys
+A *part* is a plain name followed by fields and keys, such as `self.row["fee"]`. A key is a literal
+string or whole number. Each shorter chain, down to the name, is one of its *holders*. Each part that a
+loop assigns is judged as a variable, and is spelled as the reported assignment spells it. If a holder is
+itself called a leak, its parts aren't listed for that loop.
+
+| This | Does this to `row["fee"]` |
+|-|-|
+| `row["fee"] = 5`, `row.update(fee=5)`, `row.update({"fee": 5})` | assigns it |
+| `row = {}`, `row = template.copy()`, `row.clear()`, `del row["fee"]`, `row.pop("fee")` | ends its old value |
+| `"fee" in row` | reads nothing. Where it's false, there's no old value |
+| `row[k] = 0`, `row.update(defaults)`, `del row[k]`, `row.pop(k)` | ends every key's old value, and isn't reported |
+| `row["fee"]`, `row.get("fee")`, a `pop` whose answer is used | reads it |
+| `write(row)`, `**row`, `row[k]`, `row.items()`, or any other use of `row` as a whole | reads it |
+| `row = template`, where that name or part lasts from pass to pass | makes it the same part as `template["fee"]`, and reads nothing |
+
+Giving a holder to one of the script's own functions or methods reads only the parts that it might use.
+
 ## Helpers
-A call is followed if it's to one of the script's own functions, by its plain name, and that assigns
-with `global` or `nonlocal`, either itself or through further helpers. The loop is judged as if the
-helper's lines stood at the call, and the report quotes them. Its parameters and locals are new at
-each call, and its `return` ends only the call.
+A helper is one of the script's own functions, called by its plain name. So is a method of one of its
+own classes, called on `self` or on a name that's only ever assigned a call of that class, as in
+`biller = Biller()`.
+
+A call is followed if its helper assigns with `global` or `nonlocal`, or assigns a part of a holder
+that's global, enclosing or passed to it, either itself or through further helpers. The loop is judged
+as if the helper's lines stood at the call, and the report quotes them. Its parameters and locals are new
+at each call, though a holder that it's given or returns is still the same one. Its `return` ends only
+the call.
 
 These calls aren't followed:
-- A call to a helper that only reads, to a method, or to a function from another file.
+- A call to a helper that only reads, to an inherited method, to a method of any other object, or to a
+  function from another file.
 - A call by another name, such as a parameter's, or one that's made inside a lambda that has no name.
   Nor is a helper that's only passed on, as in `rows.apply(look)`.
 - A call to a generator, a decorated function, an `async` function that isn't awaited there, or a
@@ -65,9 +89,18 @@ What it assigns isn't seen, except that a recursive or a further call ends the o
 its helper always assigns. Either can hide a leak, or give a false alarm.
 
 ## What it can't see
-- It follows plain names, and not `self.fee` or `invoice["fee"]`.
-- It sees what the script's own functions read, but not what its methods or `locals()` do. That can
-  hide a leak.
+- `row[k] = 0` and `row.update(defaults)` don't show their keys, so they're taken to end the old value
+  of every key, and aren't reported themselves. That can hide a leak.
+- A loop that resets a row, such as `for k in FIELDS: row[k] = 0`, is taken to be able to run no times,
+  which gives a false alarm. `row.clear()` or `row.update(defaults)` is clean.
+- It sees a holder shared by `row = template`, in the loop's own function or a helper that's followed,
+  and by passing it to a helper. Other ways to share one aren't seen, such as `row = rows[i]`,
+  `row = a if vip else b`, the answer of a call that isn't followed, or the inner rows of a shallow copy.
+  Nor is a holder that's picked out of a tree by a long series of `if`s. That can hide a leak.
+- A part that the loop doesn't assign or remove is taken to stay where it is. So the fields of
+  `t = heap[0]` are taken to last, even if a function reorders the heap.
+- It sees what the script's own helpers read, but not what a property or `locals()` does, or which
+  globals any other method reads. That can hide a leak.
 - It traces two passes in a row, so it misses a value that no pass could read until a third.
 - A helper's own loop is judged alone, without the values that its caller starts it from.
 - A value that's loaded once through another variable, as in `if rates is None: f = open(path);
@@ -109,25 +142,30 @@ A fee that's billed above the line that sets it is also called a remembered prev
 
 ## How it's checked
 Each loop is turned into a graph of its reads, assignments and branches, with those of the helpers
-that it follows. The proofs about variables begin at that graph and end at the findings, before those
-are put into words.
+that it follows. A part is a variable in that graph, as a plain name is. The proofs about variables
+begin at the graph and end at the findings, before those are put into words.
 
 **Proved.**
 - Take a variable that's only changed by arithmetic on itself, such as `total += rent`, or set to 0,
-  `""` or `None`. If some pass can add to it without zeroing it, it's never called anything but a
-  running total.
+  `""` or `None`, and whose holder the loop doesn't replace or empty. If some pass can add to it without
+  zeroing it, it's never called anything but a running total.
 - A run doesn't exit with 0 if it found a leak. It exits with 2 if reading or parsing a script failed,
-  or looking at a file or folder that you named.
+  or looking at a file or folder that you named, or if a script was marked as cut short by a limit.
+  Marking it is only tested.
 
 **Checked on every run.** The search isn't proved, so its paths are checked step by step against the
 graph, and the program stops if one is wrong. It's proved that no finding gets around these checks,
 and that they guarantee this:
-- A variable that's assigned on every path before it's read isn't reported.
+- A variable isn't reported if, on every path before it's read, it's assigned or deleted, or its holder is
+  made new or emptied.
 - A leak has two passes. The first assigns the variable. The second takes the branch that's named,
   which can't lead on to the assignment that's named, and gets to the read without assigning it.
 
 **Only tested.**
-- Turning Python into the graph, which includes following helpers, and never running a script.
+- Turning Python into the graph, and never running a script. That includes following helpers, and
+  working out which lines read, assign or end a part, and which names share a holder.
+- That a variable is called the same when it moves into a field or key, and that a leaking holder's
+  parts are left out.
 - That every carried value is found, and that a leak is called one. A program that reported nothing
   would satisfy the proofs.
 - That the two passes don't contradict themselves, and that the first one's value lasts to its end.
@@ -149,3 +187,7 @@ that the fee is called a leak exactly when one tenant's bill depends on who came
 
 test/against_helpers.py moves the lines of random loops into helpers, and checks that the same leaks,
 totals and bests are reported, with the same assignment, branch and read.
+
+test/against_parts.py moves the variables of random loops into fields and keys, with and without helpers
+and methods, and checks that each is called the same. test/against_rows.py runs random billing scripts
+that share, copy, empty and pass on a row, and checks its fee as test/against_bills.py does.
