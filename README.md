@@ -147,7 +147,7 @@ begin at the graph and end at the findings, before those are put into words.
 
 **Proved.**
 - Take a variable that's only changed by arithmetic on itself, such as `total += rent`, or set to 0,
-  `""` or `None`, and whose holder the loop doesn't replace or empty. If some pass can add to it without
+  `""` or `None`, and whose old value the loop ends in no other way. If some pass can add to it without
   zeroing it, it's never called anything but a running total.
 - A run doesn't exit with 0 if it found a leak. It exits with 2 if reading or parsing a script failed,
   or looking at a file or folder that you named, or if a script was marked as cut short by a limit.
