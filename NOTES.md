@@ -1,11 +1,9 @@
 # Notes
 
 ## Open questions
-- Is a followed helper's answer new? The ticket says that a call's answer is, but then
-  `row = fill(row, t)` would hide a leak that the same lines have in the loop, against rule 7. So a holder
-  that a followed helper returns is still the same one.
-- Should `for k in row: row[k] = 0` count as a reset? By the rules it reads the whole row and may run no
-  times, so a key that's set below it is called a leak.
+- Does accepting a holder accept all that's left in it? The ticket doesn't say. It would let a mark on
+  `if t.new: row = {}` pass `if t.space: row["fee"] = 50` unseen, against rule 5. So a part that leaks by
+  a branch of its own is listed, and needs its own mark.
 
 ## Rules that must always hold
 1. A variable that's assigned on every path before it's read is never reported, whether the loop or a
@@ -13,17 +11,25 @@
 2. Every leak names the assignment, the branch that skips it next time, and the read.
 3. Every leak comes with two passes that follow the script's own branches, and show it.
 4. A plain running total is never called a leak, in a helper or out of one.
-5. A fee that's set for only some records, and then read for all, is called a leak. README.md lists
-   the shapes where the script can't settle that.
+5. A fee that's set for only some records, and then read for all, is called a leak, unless a mark
+   accepts it. README.md lists the shapes where the script can't settle that.
 6. A script that couldn't be checked is never passed as clean, and no script is ever run.
 7. Moving a loop's lines into a helper that's followed never hides a leak.
 8. A field or key of something that every pass makes new before using it, such as the loop's own record,
    is never reported.
 9. Moving a variable into a field or key, of a holder that's used for nothing else, never changes what
    it's called.
-10. A script that a limit cut short is never passed as clean.
+10. A script that a limit cut short is never passed as clean. That includes the limit on shared
+    holders, wherever it could hide a leak. An ordinary walk down a tree or a linked list doesn't fail.
+11. Only a comment can be a mark.
+12. Adding a mark never makes a clean script fail.
 
 ## Other rules
+- Only a space or the line's end may follow `# leftover: ok`, and not a tab or a comma.
+- An accepted leak is listed just where the leak would have been, so once for nested loops.
+- A mark doesn't excuse a script that a limit cut short.
+- A holder that a followed helper returns is still the same one, so `row = fill(row, t)` resets nothing.
+- `for k in row: row[k] = 0` isn't a reset. It reads the whole row, and may run no times.
 - A variable is a plain name, or a part such as `self.row["fee"]`. `locals()` reads none.
 - `-1`, `True` and a helper's parameter aren't keys, even if that parameter is given a literal.
 - What hides its keys, such as `row.update(defaults)`, ends no field. `popleft()` ends key 0.
