@@ -9,6 +9,7 @@ import warnings
 from calls import FINALLY_COPIES, Allowance, Frame, arguments_of, match_arguments, receiver_of
 from classes import class_fields, instance_fields
 from holders import Usages, key_spelling, keys_given_by, literal, shown_keys
+from marks import marked_lines
 from scopes import Scope
 from stet import (Arm, Borrower, Call, Entry, Expr, Form, Handler, InvalidScript, Jump, LoopBlocks, Script, Span,
                   Statement)
@@ -32,7 +33,7 @@ def parse(contents):
         scopes = [Translator(frame, starts, waiting, usages).block(frame.scope.node.body) for frame in frames]
         calls = [translate() for translate in waiting]  # Each may add more to the list.
         check_depth([scopes, calls], MAX_DEPTH)
-        return Script(source, scopes, calls, usages.table(), module.shared_names(),
+        return Script(source, scopes, calls, usages.table(), module.shared_names(), marked_lines(source),
                       any(frame.is_cut_short for frame in frames))
     except SyntaxError as error:
         raise InvalidScript(error.lineno or None, error.msg)

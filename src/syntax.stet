@@ -85,6 +85,7 @@ pub data Script {
   calls: List<Call>,              // They're numbered from 1.
   usages: List<List<Usage>>,
   shared_names: List<Text>,  // what's imported, or is used in more than one of those
+  marked_lines: List<Size>,  // those whose comment accepts a leak
   is_cut_short: Bool,        // whether a limit left a call unfollowed
 }
 
