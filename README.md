@@ -28,8 +28,8 @@ Checked 1 script: 1 likely leak, 3 values carried on purpose.
 
 To mend a leak, give the variable its default at the top of the loop's body.
 
-The exit code is 0 for no leaks, 1 for a likely leak, and 2 if anything couldn't be checked in full. If
-you move the program, keep the folder main.foreign beside it.
+The exit code is 0 for no likely leaks, 1 for a likely leak, and 2 if anything couldn't be checked in full.
+If you move the program, keep the folder main.foreign beside it.
 
 | It's called a | When it looks like |
 |-|-|
@@ -41,6 +41,28 @@ you move the program, keep the folder main.foreign beside it.
 A call in the condition chooses a best-so-far by one rule: its arguments include both the variable
 and the very value that then replaces it. So `if better(t, best): best = t` is a best-so-far, and
 `if changed(t, fee): fee = t.fee` is a leak. The object in front of a method's dot isn't an argument.
+
+## Accepting a carry that you meant
+Put a *mark* on the line that the leak names as its assignment, in a helper or out of one:
+
+```python
+for row in rows:
+    if row.building:
+        building = row.building  # leftover: ok blank cells repeat the one above
+    bill(building, row.unit)
+```
+```
+a.py:3: accepted: `building` in the loop at line 1, read on line 4
+Checked 1 script: 0 likely leaks, 1 value carried on purpose.
+```
+
+An accepted leak doesn't fail the run. A mark is a comment that contains `# leftover: ok`, spelled so, and
+then a space or the line's end. A reason may follow it, and another comment may come before it. Text in a
+string isn't a mark.
+
+A mark on any other line does nothing, even a later line of the same statement. Totals, bests and previous
+items keep their names. A variable is reported once for each loop, so accepting it covers that loop's other
+assignments to it too.
 
 ## Fields and keys
 A *part* is a plain name followed by fields and keys, such as `self.row["fee"]`. A key is a literal

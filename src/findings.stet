@@ -25,18 +25,26 @@ pub data Finding {
   is_doubtful: Bool,
 }
 
+fn Finding.is_leak(self) -> Bool { @kind is :likely_leak | :accepted }
+
 pub fn find(script: Script) -> List<Finding> {
   claim every finding in result {
     any scope in script.scopes {
       any around in Flow.of(scope, script).loops {
         finding.loop_line == around.line
-          and rules.are_kept(Pass.of(Flow.of(scope, script), around).steps, finding)
+          and rules.are_kept(
+            Pass.of(Flow.of(scope, script), around).steps,
+            script.marked_lines,
+            finding,
+          )
       }
     }
   }
 
   shared_names = Set.of(script.shared_names)
-  found = script.scopes.flat_map(scope => find_in_scope(Flow.of(scope, script), shared_names))
+  found = script.scopes.flat_map(
+    scope => find_in_scope(Flow.of(scope, script), shared_names, script.marked_lines)
+  )
   without_repeats(found.sorted_by(each => (each.is_doubtful, each.nest.size)))
     .sorted_by(each => (each.loop_line, each.assignment.start))
 }
@@ -48,7 +56,7 @@ fn without_repeats(take found: List<Finding>) -> List<Finding> {
 
   var told = Set<Place>(), inside_told = Set<Place>(), calls_told = Set<(Place, Size)>()
   found.retain(each => {
-    is_leak = each.kind is :likely_leak
+    is_leak = each.is_leak()
     own = Place {
       variable: if each.spelling is none { written_name(each.variable) } else { "" },
       start: each.assignment.start,
@@ -78,19 +86,27 @@ fn without_repeats(take found: List<Finding>) -> List<Finding> {
 // helper has its own name for the holder.
 data Place { variable: Text, start: Size, is_leak: Bool, loop_line: Int }
 
-fn find_in_scope(flow: Flow, shared_names: Set<Text>) -> List<Finding> {
+fn find_in_scope(flow: Flow, shared_names: Set<Text>, marked_lines: [Size]) -> List<Finding> {
   claim every finding in result {
     any around in flow.loops {
-      finding.loop_line == around.line and rules.are_kept(Pass.of(flow, around).steps, finding)
+      finding.loop_line == around.line
+        and rules.are_kept(Pass.of(flow, around).steps, marked_lines, finding)
     }
   }
 
-  flow.loops.flat_map(around => find_in_loop(Pass.of(flow, around), around.line, shared_names))
+  flow.loops.flat_map(
+    around => find_in_loop(Pass.of(flow, around), around.line, shared_names, marked_lines)
+  )
 }
 
-fn find_in_loop(take pass: Pass, loop_line: Int, shared_names: Set<Text>) -> List<Finding> {
+fn find_in_loop(
+  take pass: Pass,
+  loop_line: Int,
+  shared_names: Set<Text>,
+  marked_lines: [Size],
+) -> List<Finding> {
   claim every finding in result {
-    finding.loop_line == loop_line and rules.are_kept((old pass).steps, finding)
+    finding.loop_line == loop_line and rules.are_kept((old pass).steps, marked_lines, finding)
   }
 
   tracer = Tracer.of(pass, shared_names)
@@ -99,13 +115,15 @@ fn find_in_loop(take pass: Pass, loop_line: Int, shared_names: Set<Text>) -> Lis
   if carried.is_empty() { return [] }
 
   intent = Intent.of(tracer.search, carried)
-  without_parts_of_leaks(carried.filter_map(each => classify(tracer, intent, each, loop_line)))
+  without_parts_of_leaks(
+    carried.filter_map(each => classify(tracer, intent, each, loop_line, marked_lines))
+  )
 }
 
 fn without_parts_of_leaks(take found: List<Finding>) -> List<Finding> {
   claim every finding in result { (old found).has(finding) }
 
-  leaks = Set.of(found.filter(each => each.kind is :likely_leak).map(each => each.variable))
+  leaks = Set.of(found.filter(each => each.is_leak()).map(each => each.variable))
   found.retain(each => {
     spelling = each.spelling else return true
     not (places.holders(each.variable) + places.holders(spelling.place)).any(
@@ -148,7 +166,13 @@ fn examine(tracer: Tracer, intent: Intent, carried: Carried, assignment: Int) ->
   }
 }
 
-fn classify(tracer: Tracer, intent: Intent, carried: Carried, loop_line: Int) -> Finding? {
+fn classify(
+  tracer: Tracer,
+  intent: Intent,
+  carried: Carried,
+  loop_line: Int,
+  marked_lines: [Size],
+) -> Finding? {
   claim if is_known_total(intent, carried) and result is some(finding) {
     finding.kind is :running_total
   }
@@ -157,6 +181,7 @@ fn classify(tracer: Tracer, intent: Intent, carried: Carried, loop_line: Int) ->
     finding.variable == carried.variable
       and finding.loop_line == loop_line
       and rules.is_explained(tracer.pass().steps, finding)
+      and rules.heeds_marks(marked_lines, finding)
   }
 
   // A leftover 50 makes a clearer example than a leftover 0.
@@ -170,10 +195,11 @@ fn classify(tracer: Tracer, intent: Intent, carried: Carried, loop_line: Int) ->
   is_total = lasting is not :likely_leak and intent.accumulates(carried.variable)
   steps = tracer.pass().steps
   assignment = shown.leak?.skipped else shown.carry.assignment
+  is_accepted = lasting is :likely_leak and marked_lines.has(steps[assignment].span.line)
   Finding {
     variable: carried.variable,
     spelling: steps[assignment].spelling,
-    kind: if is_total { :running_total } else { lasting },
+    kind: if is_total { :running_total } else if is_accepted { :accepted } else { lasting },
     loop_line,
     nest: tracer.pass().loops_around(assignment).map(around => around.line),
     assignment: steps[assignment].span,

@@ -1,5 +1,5 @@
 // Puts everyday patterns together in one loop, where each has to keep the name that it has alone.
-import ./samples { kinds_in }
+import ./samples { kinds, kinds_in }
 
 type Pattern =
   | total
@@ -116,4 +116,27 @@ test "patterns keep their names however they're mixed" (
   turns: [u8],
 ) {
   expect kinds_in(interleave(heading, patterns, turns)) == verdicts(patterns)
+}
+
+const mark = "  # leftover: ok"
+
+test "marks on every line accept the leaks, and change nothing else" (
+  heading: Heading,
+  patterns: Patterns,
+  turns: [u8],
+) {
+  source = interleave(heading, patterns, turns).replace("\n", "{mark}\n")
+  expect kinds_in(source) == verdicts(patterns).replace("likely_leak", "accepted")
+}
+
+test "only the line that a leak names as its assignment accepts it" {
+  var lines: List<Text> = each(
+    ["if t.space: fee = 50", "elif t.pet: fee = 25", "bill(fee)"],
+    ["if t.space: fee = 50", "bill(fee)", "fee = t.pet_fee", "bill(fee)"],
+    ["if t.space: fee = (", "  50)", "bill(fee)"],
+  )
+  at = each(0..lines.size)
+  lines[at].add(mark)
+  expect kinds(lines.map(line => line[..]))
+    == if at == 0 { "fee: accepted" } else { "fee: likely_leak" }
 }

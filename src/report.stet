@@ -11,7 +11,8 @@ const max_quoted_bytes = 100
 pub fn describe(script_name: Str, source: Str, finding: Finding) -> Text {
   place = "{printf.replace_control_chars(script_name)}:{finding.assignment.line}"
   heading = "{place}: {finding.kind.label}: `{name_of(source, finding)}` in the loop at line {finding.loop_line}"
-  story = finding.story else return "{heading}, read on line {finding.read.line}"
+  (:likely_leak, some(story)) =
+    (finding.kind, finding.story) else return "{heading}, read on line {finding.read.line}"
   "{heading}\n{explain(source, finding, story)}"
 }
 

@@ -164,3 +164,11 @@ test "a part has one spelling all through its report" {
   text = only_leak(["if t.space: row.update(fee=1)", "row['fee'] += 2", "write(row)"])
   expect text.count("`row[\"fee\"]`") == 4
 }
+
+test "an accepted leak is told once, for the loop that the leak would be" {
+  (condition, line) = each(("m.is_winter", 2), ("t['space']", 1))
+  source =
+    in_loop(["for m in months:", "  if {condition}: fee = 50  # leftover: ok", "  bill(fee)"])
+  expect findings.find(Syntax.parse(source)).map(each => describe("a.py", source, each))
+    == ["a.py:3: accepted: `fee` in the loop at line {line}, read on line 4"]
+}

@@ -5,10 +5,11 @@ import ./flow { Step }
 import ./leak { Leak }
 import ./witness { Carry }
 
-pub spec fn are_kept(steps: [Step], finding: Finding) -> Bool {
+pub spec fn are_kept(steps: [Step], marked_lines: [Size], finding: Finding) -> Bool {
   opaque
   not is_always_assigned_first(steps, finding.variable)
     and is_explained(steps, finding)
+    and heeds_marks(marked_lines, finding)
     and (if is_plain_total(steps, finding.variable) { finding.kind is :running_total })
 }
 
@@ -87,10 +88,19 @@ pub spec fn tells_of(steps: [Step], finding: Finding, found: Leak) -> Bool {
 
 // A leak's assignment, branch and read all belong to the same two passes. Nothing else has a story.
 pub spec fn is_explained(steps: [Step], finding: Finding) -> Bool {
-  if finding.kind is :likely_leak {
+  if finding.kind is :likely_leak | :accepted {
     any found: Leak { tells_of(steps, finding, found) }
   } else {
     finding.story is none
+  }
+}
+
+// A leak is accepted if the line that it names as its assignment has a mark, and only then.
+pub spec fn heeds_marks(marked_lines: [Size], finding: Finding) -> Bool {
+  match finding.kind {
+    :accepted => marked_lines.has(finding.assignment.line)
+    :likely_leak => not marked_lines.has(finding.assignment.line)
+    else => true
   }
 }
 

@@ -13,6 +13,7 @@ pub table Kind  | label: Str {
   previous_item | "remembered previous item"
   best_so_far   | "best-so-far"
   likely_leak   | "likely leak"
+  accepted      | "accepted"  // a leak whose assignment has a mark
 }
 
 // Returns none for a variable that's only ever put back as it was, since that carries no record's
@@ -25,6 +26,7 @@ pub fn kind_of(roles: [Role]) -> Kind? {
 
   // Nothing else that's done with a variable, such as adding tax to it, can hide a leak.
   claim (result == :likely_leak) == roles.has(:gets_skipped)
+  claim result != :accepted
 
   if roles.has(:gets_skipped) { return :likely_leak }
   if roles.has(:adds) { return :running_total }
