@@ -68,7 +68,8 @@ assignments to it too.
 A *part* is a plain name followed by fields and keys, such as `self.row["fee"]`. A key is a literal
 string or whole number. Each shorter chain, down to the name, is one of its *holders*. Each part that a
 loop assigns is judged as a variable, and is spelled as the reported assignment spells it. If a holder is
-itself called a leak, its parts aren't listed for that loop.
+itself called a leak, its parts aren't listed for that loop. If it's accepted, the only ones listed are those
+that leak by another branch, and each of them needs its own mark.
 
 | This | Does this to `row["fee"]` |
 |-|-|

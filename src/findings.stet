@@ -27,6 +27,14 @@ pub data Finding {
 
 fn Finding.is_leak(self) -> Bool { @kind is :likely_leak | :accepted }
 
+fn Finding.branch(self) -> Span? { @story.map(story => story.branch.span) }
+
+// A part's holders, by the names that they go by and as they're written.
+fn Finding.holders(self) -> List<Text> {
+  spelling = @spelling else return []
+  places.holders(@variable) + places.holders(spelling.place)
+}
+
 pub fn find(script: Script) -> List<Finding> {
   claim every finding in result {
     any scope in script.scopes {
@@ -123,14 +131,15 @@ fn find_in_loop(
 fn without_parts_of_leaks(take found: List<Finding>) -> List<Finding> {
   claim every finding in result { (old found).has(finding) }
 
-  leaks = Set.of(found.filter(each => each.is_leak()).map(each => each.variable))
-  found.retain(each => {
-    spelling = each.spelling else return true
-    not (places.holders(each.variable) + places.holders(spelling.place)).any(
-      name => leaks.has(name)
-    )
-  })
+  // Accepting a holder doesn't accept a part that some other branch skips.
+  accepted =
+    Map.of(found.filter(each => each.kind is :accepted), each => (each.variable, each.branch()))
+  found.retain(each => not each.holders().any(name => {
+    accepted.has(name) and (not each.is_leak() or accepted[name] == each.branch())
+  }))
 
+  leaks = Set.of(found.filter(each => each.kind is :likely_leak).map(each => each.variable))
+  found.retain(each => not each.holders().any(name => leaks.has(name)))
   found
 }
 

@@ -63,6 +63,41 @@ test "a holder that leaks is listed without its parts" {
   ]) == "lot: previous_item, row.fee: likely_leak, row: previous_item"
 }
 
+test "accepting a holder accepts the parts that are skipped along with it" {
+  filling = each("row.fee = 50", "row.a = new(); row.a.fee = 50", "if t.pet: row.fee = 25")
+  expect kinds([
+    "if t.space:",
+    "  row = new()  # leftover: ok",
+    "  {filling}{each("", "  # leftover: ok")}",
+    "row.total += t.rent",
+    "write(row)",
+  ]) == "row: accepted"
+}
+
+test "a part that leaks by a branch of its own needs its own mark" {
+  mark = "  # leftover: ok"
+  (on_holder, on_part, expected) = each(
+    (mark, "", "row.fee: likely_leak, row: accepted"),
+    (mark, mark, "row.fee: accepted, row: accepted"),
+    ("", mark, "row: likely_leak"),
+  )
+  expect kinds([
+    "if t.lot: row = new(){on_holder}",
+    "if t.space: row.fee = 50{on_part}",
+    "write(row)",
+  ]) == expected
+}
+
+test "a holder that's accepted along with its own holder hides no leak" {
+  expect kinds([
+    "if t.lot:",
+    "  row = new()  # leftover: ok",
+    "  row.a = new(){each("", "  # leftover: ok")}",
+    "if t.space: row.a.fee = 50",
+    "write(row)",
+  ]) == "row.a.fee: likely_leak, row: accepted"
+}
+
 test "a test of a part alone chooses no best, though its holder is assigned too" {
   expect kinds(["if row is None: row = new()", "if row.fee < 5: row.fee = t.fee", "bill(row.fee)"])
     == "row.fee: likely_leak, row: previous_item"
