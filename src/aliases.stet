@@ -3,6 +3,10 @@ import ./flow { Flow, Loop, Sharing }
 import ./parts { Mention }
 import ./places
 
+// Each `if t.a: row = row.a` doubles the holders that `row` may mean, and the paths that have to be
+// told apart. Past this many, it isn't followed any further.
+const max_choices = 16
+
 // For each place that may share another's holder, all that it may mean. That includes its own name
 // if it may also have a holder of its own.
 pub type Aliases { meanings: Map<Text, List<Text>> = Map() }
@@ -90,7 +94,9 @@ fn Aliases.apply(edit self, mention: Mention, source_limit: Int) {
   match mention.touch {
     :binds(source) => {
       given = source.map(place => @holders(place).map(holder => holder.name)) else []
-      is_known = 0 < given.size <= source_limit
+      is_moving_on = source is some(place) and places.is_inside(place, mention.place)
+      limit = if is_moving_on { min(source_limit, max_choices) } else { source_limit }
+      is_known = 0 < given.size <= limit
       for slot in @slots(mention.place) {
         if is_known { @bind(slot.name, given) } else { @renew(slot.name) }
       }
@@ -175,7 +181,7 @@ fn trace(flow: Flow, mentions: [Mention], at_ends: Map<Int, Aliases>) -> History
   last_needed = find_last_needed(flow.loops, mentions)
 
   // A place can only have more meanings than this if each choice of a part multiplies them.
-  source_limit = mentions.count(each => each.touch is :binds(some(_)))
+  source_limit = max(mentions.count(each => each.touch is :binds(some(_))), max_choices)
 
   var history = History {}, arriving = List.filled(flow.steps.size, List<Int>())
   arriving[0].push(0)

@@ -65,6 +65,40 @@ test "a holder is only shared on the paths that share it" {
   expect kinds([choice, charge, "write(row)"]) == ""
 }
 
+test "a name may move on into whichever holder it has" {
+  moving = each(
+    "row = forms\n  if t.vip: row = row.vip\n  row = row.blank",
+    "if t.vip: row = vip\n  else: row = plain\n  row = row.blank",
+    "if t.vip: row = vip\n  else: row = plain\n  row = row",
+    "a.row = forms\n  if t.vip: a.row = a.row.vip\n  a.row = a.row.blank\n  row = a.row",
+  )
+  expect kinds([moving, charge, "write(row)"]) == "row.fee: likely_leak"
+}
+
+// Picks `row` out of a tree, by a number of `if`s.
+fn picking(root: Str, depth: Int) -> Text {
+  choices = List.filled_by(depth, level => "  if t.has{level}: row = row.kind{level}\n")
+  "row = {root}\n{choices.join("")}  row = row.blank"
+}
+
+test "a holder that four ifs pick out of a tree is followed" {
+  (root, expected) = each(("forms", "row.fee: likely_leak"), ("t.forms", ""))
+  expect kinds([picking(root, each(0..=4)), charge, "write(row)"]) == expected
+}
+
+test "moving on into a holder shares it only on the paths that had it" {
+  expect kinds([
+    "if t.space: row = new()",
+    "else: row = forms",
+    "row = row.blank",
+    charge,
+    "write(row)",
+  ]) == ""
+  (use, expected) = each(("forms.a", ""), ("forms.a.a", "row.fee: likely_leak"))
+  expect kinds(["row = forms", "if t.space: row = row.a", "row = row.a", charge, "bill({use}.fee)"])
+    == expected
+}
+
 test "a total is one in whichever holder is chosen" {
   expect kinds(["if t.vip: row = vip", "else: row = plain", "row.total += t.rent"])
     == "row.total: running_total"

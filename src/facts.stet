@@ -29,8 +29,11 @@ data Effect {
 
   // These topics are sharings. All that's ever known of one is that it doesn't hold.
   needs: List<Int> = [],
-  shares: Int? = none,
+  shares: List<Share> = [],
 }
+
+// An assignment brings a sharing about, if the ones that it needs may hold just before it.
+data Share { topic: Int, needs: List<Int> }
 
 type Topics {
   keys: Set<Text> = Set(),
@@ -103,18 +106,29 @@ fn note_sharings(pass: Pass, edit effects: [Effect], edit asked_at: Map<Int, Lis
     }
   }
 
+  // A name's new sharings are settled at its assignment, since `row = row.blank` needs its old
+  // ones.
+  var assigned_at = Map<Text, Int>()
   for at, step in pass.steps {
-    if step.action is :shares(sharing) { effects[at].shares = topics.get(sharing) }
     if step.action is :assigns(name, _) and by_name.get(name) is some(ended) {
       effects[at].learns += ended.map(topic => Fact { topic, answer: false })
+      assigned_at[name] = at
+    }
+
+    :shares(sharing) = step.action else continue
+    if topics.get(sharing) is some(topic) and assigned_at.get(sharing.name) is some(assignment) {
+      share = Share { topic, needs: effects[at].needs }
+      effects[assignment].shares.push(share)
     }
   }
 }
 
-// Whether a step may do what it says, on a path that knows these facts.
-pub fn Tracker.allows(self, at: Int, known: [Fact]) -> Bool {
-  @effects[at].needs.all(topic => not known.any(fact => fact.topic == topic))
+fn may_hold(sharings: [Int], known: [Fact]) -> Bool {
+  sharings.all(topic => not known.any(fact => fact.topic == topic))
 }
+
+// Whether a step may do what it says, on a path that knows these facts.
+pub fn Tracker.allows(self, at: Int, known: [Fact]) -> Bool { may_hold(@effects[at].needs, known) }
 
 fn Effect.ends(self, fact: Fact) -> Bool {
   @forgets.has(fact.topic) or (fact.is_presumed and @doubts.has(fact.topic))
@@ -125,10 +139,13 @@ pub fn Tracker.after(self, at: Int, known: [Fact]) -> List<Fact>? {
   effect = @effects[at]
   var facts = known.filter(fact => @is_needed[fact.topic][at] and not effect.ends(fact))
   if not @allows(at, known) { return facts }
-  if effect.shares is some(topic) { facts.retain(fact => fact.topic != topic) }
   for fact in effect.learns {
     if facts.any(other => other.topic == fact.topic and other.answer != fact.answer) { return none }
     facts.push_unique(fact)
+  }
+
+  for share in effect.shares {
+    if may_hold(share.needs, known) { facts.retain(fact => fact.topic != share.topic) }
   }
 
   facts

@@ -26,7 +26,7 @@ pub type Reach {
   current: List<List<Int>>,  // for each step, its visits that no other has made redundant
 }
 
-data Visit { step: Int, facts: List<Fact>, origin: Origin }
+data Visit { step: Int, facts: List<Fact>, origin: Origin, bits: u64 = 0 }
 type Origin = start(Int) | visit(Int)
 
 pub fn Search.from(self, starts: [Walk], is_avoided: fn(Int) -> Bool) -> Reach {
@@ -62,14 +62,28 @@ pub fn Search.from(self, starts: [Walk], is_avoided: fn(Int) -> Bool) -> Reach {
 }
 
 // A visit that knows less can go wherever one that knows more can.
-fn Visit.covers(self, other: Visit) -> Bool { @facts.all(fact => other.facts.has(fact)) }
+fn Visit.covers(self, other: Visit) -> Bool {
+  @bits & ~other.bits == 0 and @facts.all(fact => other.facts.has(fact))
+}
+
+// A bit for each fact, which tells most visits apart at once.
+fn bits_of(known: [Fact]) -> u64 {
+  var bits: u64 = 0
+  for fact in known {
+    bits |= u64(1) << ((fact.topic + if fact.answer { 32 } else { 0 }) % 64)
+  }
+
+  bits
+}
 
 // Returns the visit's number, or none if it's redundant.
 fn Reach.add(edit self, take visit: Visit) -> Int? {
+  visit.bits = bits_of(visit.facts)
   edit rivals = @current[visit.step]
   if rivals.any(rival => @visits[rival].covers(visit)) { return none }
   if rivals.size == max_visits_per_step {
     visit.facts.retain(fact => rivals.all(rival => @visits[rival].facts.has(fact)))
+    visit.bits = bits_of(visit.facts)
   }
 
   rivals.retain(rival => not visit.covers(@visits[rival]))
