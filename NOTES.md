@@ -27,6 +27,9 @@
 ## Other rules
 - Only a space or the line's end may follow `# leftover: ok`, and not a tab or a comma.
 - An accepted leak is listed just where the leak would have been, so once for nested loops.
+- `too many shared holders to follow` errs toward failing. It's said if a loop can skip an assignment to a
+  part of anything that the unfollowed holder may be, and then read that. So past the limit, even a
+  best-so-far that's kept there, or a leak that's reported anyway, can give exit 2.
 - A mark doesn't excuse a script that a limit cut short.
 - A holder that a followed helper returns is still the same one, so `row = fill(row, t)` resets nothing.
 - `for k in row: row[k] = 0` isn't a reset. It reads the whole row, and may run no times.

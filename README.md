@@ -83,6 +83,13 @@ that leak by another branch, and each of them needs its own mark.
 
 Giving a holder to one of the script's own functions or methods reads only the parts that it might use.
 
+Each line such as `if t.a: row = row["a"]` doubles the holders that `row` may mean. A name that moves on
+like that is followed from up to 16 of them, and after that its holder is taken to be new. Any other
+assignment is followed from at least as many. If that may hide a leak, the script's findings are still
+printed, but the run says `too many shared holders to follow` and exits with 2. It doesn't if the tree is
+new in every pass, or if the loop only reads the holder, adds to its parts, or gives them their defaults
+first.
+
 ## Helpers
 A helper is one of the script's own functions, called by its plain name. So is a method of one of its
 own classes, called on `self` or on a name that's only ever assigned a call of that class, as in
@@ -119,7 +126,8 @@ its helper always assigns. Either can hide a leak, or give a false alarm.
 - It sees a holder shared by `row = template`, in the loop's own function or a helper that's followed,
   and by passing it to a helper. Other ways to share one aren't seen, such as `row = rows[i]`,
   `row = a if vip else b`, the answer of a call that isn't followed, or the inner rows of a shallow copy.
-  Nor is a holder that's picked out of a tree by a long series of `if`s. That can hide a leak.
+  Nor is the holder that an inner loop walks to, as in `while node.next: node = node.next`. That can hide
+  a leak.
 - A part that the loop doesn't assign or remove is taken to stay where it is. So the fields of
   `t = heap[0]` are taken to last, even if a function reorders the heap.
 - It sees what the script's own helpers read, but not what a property or `locals()` does, or which

@@ -90,7 +90,8 @@ fn Aliases.bind(edit self, slot: Str, given: [Text]) {
   @set(slot, given.map(holder => if places.is_inside(holder, slot) { "{slot}" } else { holder }))
 }
 
-fn Aliases.apply(edit self, mention: Mention, source_limit: Int) {
+// Returns false if the place may get too many holders to follow, and so is taken to get a new one.
+fn Aliases.apply(edit self, mention: Mention, source_limit: Int) -> ignorable Bool {
   match mention.touch {
     :binds(source) => {
       given = source.map(place => @holders(place).map(holder => holder.name)) else []
@@ -100,12 +101,16 @@ fn Aliases.apply(edit self, mention: Mention, source_limit: Int) {
       for slot in @slots(mention.place) {
         if is_known { @bind(slot.name, given) } else { @renew(slot.name) }
       }
+
+      return given.size <= limit
     }
     :ends(links) => for holder in @holders(mention.place) {
       @drop(name => name.starts_with(holder.name + links))
     }
     else => {}
   }
+
+  true
 }
 
 fn Aliases.renew(edit self, slot: Str) {
@@ -148,6 +153,7 @@ pub type History {
   versions: List<Aliases> = [Aliases {}],
   before_step: List<Int> = [],
   before_mention: List<Int> = [],
+  pub readonly strays: Set<Text> = Set(),  // the places that had too many holders to follow
 }
 
 pub fn History.at_step(self, at: Int) -> read Aliases { @versions[@before_step[at]] }
@@ -159,7 +165,9 @@ pub fn History.of(flow: Flow, mentions: [Mention]) -> History {
   first = trace(flow, mentions, Map())
   at_ends = Map.of(flow.all_loops, around => (around.start, copy first.at_step(around.end)))
   if at_ends.all((_, each) => each.meanings.is_empty()) { return first }
-  trace(flow, mentions, at_ends)
+  var second = trace(flow, mentions, at_ends)
+  second.strays.add_all(first.strays)
+  second
 }
 
 fn History.add(edit self, take aliases: Aliases, like: Int) -> Int {
@@ -204,7 +212,7 @@ fn trace(flow: Flow, mentions: [Mention], at_ends: Map<Int, Aliases>) -> History
       history.before_mention.push(version)
       if mention.touch is not :binds(_) | :ends(_) { continue }
       var aliases = copy history.versions[version]
-      aliases.apply(mention, source_limit)
+      if not aliases.apply(mention, source_limit) { history.strays.add(mention.place) }
       aliases.prune(last_needed, at)
       version = history.add(aliases, version)
     }

@@ -1,4 +1,4 @@
-import ./samples { in_loop, kinds, kinds_in }
+import ./samples { in_loop, kinds, kinds_in, picking }
 
 const charge = "if t.space: row.fee = 50"
 
@@ -73,12 +73,6 @@ test "a name may move on into whichever holder it has" {
     "a.row = forms\n  if t.vip: a.row = a.row.vip\n  a.row = a.row.blank\n  row = a.row",
   )
   expect kinds([moving, charge, "write(row)"]) == "row.fee: likely_leak"
-}
-
-// Picks `row` out of a tree, by a number of `if`s.
-fn picking(root: Str, depth: Int) -> Text {
-  choices = List.filled_by(depth, level => "  if t.has{level}: row = row.kind{level}\n")
-  "row = {root}\n{choices.join("")}  row = row.blank"
 }
 
 test "a holder that four ifs pick out of a tree is followed" {

@@ -35,8 +35,12 @@ fn Finding.holders(self) -> List<Text> {
   places.holders(@variable) + places.holders(spelling.place)
 }
 
-pub fn find(script: Script) -> List<Finding> {
-  claim every finding in result {
+// It's cut short if the limit on shared holders may hide a leak.
+pub data Outcome { findings: List<Finding>, is_cut_short: Bool }
+
+pub fn find(script: Script) -> Outcome {
+  claim result.is_cut_short == (any scope in script.scopes { Flow.of(scope, script).is_cut_short })
+  claim every finding in result.findings {
     any scope in script.scopes {
       any around in Flow.of(scope, script).loops {
         finding.loop_line == around.line
@@ -50,11 +54,15 @@ pub fn find(script: Script) -> List<Finding> {
   }
 
   shared_names = Set.of(script.shared_names)
-  found = script.scopes.flat_map(
+  outcomes = script.scopes.map(
     scope => find_in_scope(Flow.of(scope, script), shared_names, script.marked_lines)
   )
-  without_repeats(found.sorted_by(each => (each.is_doubtful, each.nest.size)))
-    .sorted_by(each => (each.loop_line, each.assignment.start))
+  found = outcomes.flat_map(each => each.findings)
+  Outcome {
+    findings: without_repeats(found.sorted_by(each => (each.is_doubtful, each.nest.size)))
+      .sorted_by(each => (each.loop_line, each.assignment.start)),
+    is_cut_short: outcomes.any(each => each.is_cut_short),
+  }
 }
 
 // A leak is only told for the first of its nested loops, even if one of those is in a helper. A
@@ -94,17 +102,19 @@ fn without_repeats(take found: List<Finding>) -> List<Finding> {
 // helper has its own name for the holder.
 data Place { variable: Text, start: Size, is_leak: Bool, loop_line: Int }
 
-fn find_in_scope(flow: Flow, shared_names: Set<Text>, marked_lines: [Size]) -> List<Finding> {
-  claim every finding in result {
+fn find_in_scope(flow: Flow, shared_names: Set<Text>, marked_lines: [Size]) -> Outcome {
+  claim result.is_cut_short == flow.is_cut_short
+  claim every finding in result.findings {
     any around in flow.loops {
       finding.loop_line == around.line
         and rules.are_kept(Pass.of(flow, around).steps, marked_lines, finding)
     }
   }
 
-  flow.loops.flat_map(
+  findings = flow.loops.flat_map(
     around => find_in_loop(Pass.of(flow, around), around.line, shared_names, marked_lines)
   )
+  Outcome { findings, is_cut_short: flow.is_cut_short }
 }
 
 fn find_in_loop(

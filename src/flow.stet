@@ -72,6 +72,7 @@ pub data Flow {
   steps: List<Step>,
   loops: List<Loop>,
   all_loops: List<Loop>,  // with those of followed helpers, which are checked in their own scopes
+  is_cut_short: Bool = false,  // whether the limit on shared holders may hide a leak
 }
 
 // Which lookups can't raise is only known once there's a graph, so it may be built twice.

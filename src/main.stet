@@ -23,8 +23,10 @@ spec fn Run.keeps_bad_news(self, earlier: Run) -> Bool {
     and (@kinds.has(:likely_leak) or not earlier.kinds.has(:likely_leak))
 }
 
-spec fn Run.notes_any_leak(self, found: [findings.Finding]) -> Bool {
-  @kinds.has(:likely_leak) or every finding in found { finding.kind is not :likely_leak }
+spec fn Run.notes_bad_news(self, found: findings.Outcome) -> Bool {
+  (@is_incomplete or not found.is_cut_short)
+    and (@kinds.has(:likely_leak)
+      or every finding in found.findings { finding.kind is not :likely_leak })
 }
 
 fn Run.complain(edit self, message: Str) {
@@ -35,7 +37,7 @@ fn Run.complain(edit self, message: Str) {
 fn Run.check_script(edit self, path: Path, name: Str) {
   claim @keeps_bad_news(old self)
   claim @is_incomplete or (io.read never failed and Syntax.parse never failed)
-  claim every findings.find(_) returned found { @notes_any_leak(found) }
+  claim every findings.find(_) returned found { @notes_bad_news(found) }
   claim every Syntax.parse(_) returned script { @is_incomplete or not script.is_cut_short }
 
   contents = io.read(path) catch e { return @complain(e.unquoted()) }
@@ -44,13 +46,15 @@ fn Run.check_script(edit self, path: Path, name: Str) {
     return @complain("{place}: can't be read as Python: {e.reason}")
   }
 
-  for finding in findings.find(script) {
+  outcome = findings.find(script)
+  for finding in outcome.findings {
     Console.print(report.describe(name, script.source, finding))
     @kinds.push(finding.kind)
   }
 
   @checked += 1
   if script.is_cut_short { @complain("{name}: too many calls to follow") }
+  if outcome.is_cut_short { @complain("{name}: too many shared holders to follow") }
 }
 
 // Hidden folders and installed packages aren't the user's own scripts.
@@ -67,7 +71,7 @@ fn Run.check_folder(edit self, folder: Path, name: Str) {
   claim @keeps_bad_news(old self)
   claim @is_incomplete
     or (io.read never failed and Syntax.parse never failed and io.walk never failed)
-  claim every findings.find(_) returned found { @notes_any_leak(found) }
+  claim every findings.find(_) returned found { @notes_bad_news(found) }
   claim every Syntax.parse(_) returned script { @is_incomplete or not script.is_cut_short }
 
   entries = io.walk(folder, is_searched, on_failure: (_, e) => @complain(e.unquoted())) catch e {
@@ -86,7 +90,7 @@ fn Run.check(edit self, path: Path, name: Str) {
   claim @is_incomplete
     or (io.read never failed and Syntax.parse never failed and io.walk never failed)
   claim @is_incomplete or io.stat never failed
-  claim every findings.find(_) returned found { @notes_any_leak(found) }
+  claim every findings.find(_) returned found { @notes_bad_news(found) }
   claim every Syntax.parse(_) returned script { @is_incomplete or not script.is_cut_short }
 
   stat = io.stat(path) catch e { return @complain(e.unquoted()) }
@@ -102,8 +106,9 @@ fn main() -> u8 {
   claim result == 2 or (io.read never failed and Syntax.parse never failed and io.walk never failed)
   claim result == 2 or io.stat never failed
   claim every Syntax.parse(_) returned script { result == 2 or not script.is_cut_short }
+  claim every findings.find(_) returned found { result == 2 or not found.is_cut_short }
   claim every findings.find(_) returned found {
-    result != 0 or every finding in found { finding.kind is not :likely_leak }
+    result != 0 or every finding in found.findings { finding.kind is not :likely_leak }
   }
 
   options = cli.read<Options>("leftover") catch e { return cli.report(e) }

@@ -999,3 +999,22 @@ test "a mark accepts all that its line assigns, in its own script alone" with sc
     expect run_command("a.py b.py") == CommandResult { exit_code: 1, stdout }
   })
 }
+
+test "a fee that's left in a holder from a tree is never passed as clean" with scenarios {
+  (depth, mark, exit_code, counts) = each(
+    (4, "", 1, "1 likely leak, 1 value"),
+    (4, "  # leftover: ok", 0, "0 likely leaks, 2 values"),
+    (5, each("", "  # leftover: ok"), 2, "0 likely leaks, 1 value"),
+  )
+  with_scripts(() => {
+    choices = List.filled_by(depth, at => "  if t.a{at}: row = row[\"a{at}\"]\n").join("")
+    billing_loop = "for t in ts:\n  row = forms\n{choices}  row = row[\"blank\"]\n"
+      + "  if t.space: row[\"fee\"] = 50{mark}\n  write(row)\n"
+    write_file("a.py", billing_loop)
+    ran = run_command("a.py clean.py")
+    expect ran.exit_code == exit_code
+    expect ran.stderr
+      == if exit_code == 2 { "leftover: a.py: too many shared holders to follow\n" } else { "" }
+    expect ran.stdout.ends_with("Checked 2 scripts: {counts} carried on purpose.\n")
+  })
+}

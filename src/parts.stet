@@ -6,6 +6,7 @@ import ./expressions
 import ./flow { Action, Flow, Loop, Sharing, Spelling, Step }
 import ./loans
 import ./places
+import ./strays
 import ./syntax { Borrower, Expr, Form, Span, Usage }
 
 // Something that's done with a place, just after one of the graph's steps.
@@ -50,6 +51,7 @@ pub fn add_steps(
   }
 
   history = History.of(flow, mentions)
+  flow.is_cut_short = strays.may_hide_leak(flow, mentions, history.strays)
   nests = loops
     .map(around => Nest.of(flow, around, mentions, history, usages))
     .filter(nest => not nest.variables.parts.is_empty())

@@ -3,7 +3,7 @@ import ./syntax { Syntax }
 
 fn only_leak(lines: [Str]) -> Text {
   source = in_loop(lines)
-  [leak] = findings.find(Syntax.parse(source)).filter(each => each.kind is :likely_leak)
+  [leak] = findings.find(Syntax.parse(source)).findings.filter(each => each.kind is :likely_leak)
     else panic("expected one leak")
   describe("a.py", source, leak)
 }
@@ -124,7 +124,7 @@ test "a flag's comparison is told as it's written" {
 
 // The lines of the loops that a script's leaks are told for.
 fn leaking_loops(source: Str) -> List<Int> {
-  findings.find(Syntax.parse(source))
+  findings.find(Syntax.parse(source)).findings
     .filter(each => each.kind is :likely_leak)
     .map(each => each.loop_line)
 }
@@ -150,7 +150,7 @@ test "a helper's read above the assignment doesn't excuse the same line's read b
 test "a global is named as it's written, even if the loop has a local of that name" {
   source = "def look(t):\n global fee\n if t.space: fee = 50\n bill(fee)\n"
     + "def main(fee):\n for t in ts: look(t)"
-  [leak] = findings.find(Syntax.parse(source)) else panic("expected one finding")
+  [leak] = findings.find(Syntax.parse(source)).findings else panic("expected one finding")
   expect describe("a.py", source, leak).count("`fee`") == 3
 }
 
@@ -169,6 +169,6 @@ test "an accepted leak is told once, for the loop that the leak would be" {
   (condition, line) = each(("m.is_winter", 2), ("t['space']", 1))
   source =
     in_loop(["for m in months:", "  if {condition}: fee = 50  # leftover: ok", "  bill(fee)"])
-  expect findings.find(Syntax.parse(source)).map(each => describe("a.py", source, each))
+  expect findings.find(Syntax.parse(source)).findings.map(each => describe("a.py", source, each))
     == ["a.py:3: accepted: `fee` in the loop at line {line}, read on line 4"]
 }
