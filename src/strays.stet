@@ -84,20 +84,24 @@ fn in_force(pass: Pass, bindings: Map<Int, Bool>, goal: Int) -> List<Int> {
 // Where holders come from, anywhere in a scope. All fields or keys that are spelled alike count as
 // one.
 type Sources {
-  // for each name or link, the pieces of what's assigned to it
-  given: Map<Text, List<Text>> = Map(),
-  stored: Set<Text> = Set(),  // the origins of all that's assigned to a part
+  given: Map<Text, List<Text>> = Map(),  // for each name or link, the pieces of what it's assigned
+  stored: Set<Text> = Set(),             // the origins of all that's put in a part
+  stored_in: Set<Text> = Set(),          // the origins of those parts' holders
 }
 
 fn Sources.of(mentions: [Mention]) -> Sources {
-  var sources = Sources {}
+  var sources = Sources {}, stored = List<Text>(), stored_in = List<Text>()
   for each in mentions {
-    if each.touch is :binds(some(source)) {
-      sources.given.get_or_insert(last_piece(each.place), []).append(pieces(source))
+    :binds(some(source)) = each.touch else continue
+    sources.given.get_or_insert(last_piece(each.place), []).append(pieces(source))
+    if places.is_part(each.place) {
+      stored += pieces(source)
+      stored_in += pieces(each.place.cut_last('.').0)
     }
   }
 
-  sources.stored = sources.names_behind(sources.given.keys().filter(piece => places.is_part(piece)))
+  sources.stored = sources.names_behind(stored)
+  sources.stored_in = sources.names_behind(stored_in)
   sources
 }
 
@@ -110,10 +114,10 @@ fn Sources.names_behind(self, starts: [Text]) -> Set<Text> {
   found
 }
 
-// Whether a place may be or contain a holder that has these origins. One that's been put in a part
-// might be in anything.
+// Whether a place may be or contain a holder that has these origins.
 fn Sources.may_lead_to(self, place: Str, origins: Set<Text>) -> Bool {
-  @stored.has_any(origins) or @origins(place).has_any(origins)
+  own = @origins(place)
+  own.has_any(origins) or (own.has_any(@stored_in) and origins.has_any(@stored))
 }
 
 // For `self.row.fee`, these are `self`, `.row` and `.fee`.

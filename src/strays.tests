@@ -64,7 +64,7 @@ test "a stray in which nothing can be left doesn't cut the script short" {
     ["if t.space: t.fee = row.fee", "if t.lot: other.lot = t.lot"],
   )
   expect not is_cut_short(in_loop([deep(), lines[0], lines[1], "write(t, row, other)"]))
-  expect not is_cut_short(in_loop([deep(), charge, "log(t)"]))
+  expect not is_cut_short(in_loop([deep(), each("pass", "a.row = row"), charge, "log(t)"]))
 }
 
 test "nor does one that's picked out of the loop's own record" {

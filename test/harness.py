@@ -31,16 +31,27 @@ def every_combination():
 
 def reports(folder, sources):
     """Returns what the built program, $PROGRAM, says of each script, as a list of its findings."""
+    found, errors = reports_and_errors(folder, sources)
+    assert not any(errors), [(number, each) for number, each in enumerate(errors) if each]
+    return found
+
+
+def reports_and_errors(folder, sources):
+    """The same, and then a list of each script's errors."""
     os.mkdir(folder)
     for number, source in enumerate(sources):
         with open(f"{folder}/{number}.py", "w") as file:
             file.write(source)
     done = subprocess.run([os.environ["PROGRAM"], folder], capture_output=True, text=True)
-    assert done.returncode == int("likely leak: " in done.stdout) and not done.stderr, done.stderr
-    found = [[] for _ in sources]
+    assert done.returncode == (2 if done.stderr else int("likely leak: " in done.stdout)), done.stderr
+    found, errors = [[] for _ in sources], [[] for _ in sources]
     for finding in re.finditer(rf"^{folder}/(\d+)\.py.*\n(?:  .*\n)*", done.stdout, re.M):
         found[int(finding[1])].append(finding[0])
-    return found
+    for line in done.stderr.splitlines():
+        error = re.fullmatch(rf"leftover: {folder}/(\d+)\.py: (.*)", line)
+        assert error, line
+        errors[int(error[1])].append(error[2])
+    return found, errors
 
 
 def check_each(check, sources, found):
