@@ -17,7 +17,7 @@ pub fn may_hide_leak(flow: Flow, mentions: [Mention], strays: Set<Text>) -> Bool
       .map(each => Mention { ..each, after: each.after - around.start })
     assigned = Set.of(within.filter(each => is_replacement(each)).map(each => each.place))
     assigned.any(part => {
-      origins = sources.origins(part.cut_last('.').0)
+      origins = sources.origins(holder_of(part))
       may_last = origins.any(name => not pass.unassigned_reads(name).is_empty())
       if not may_last or not strays.any(place => sources.may_lead_to(place, origins)) {
         return false
@@ -54,11 +54,12 @@ fn ends_value(mention: Mention, part: Str) -> Bool {
 // Whether a pass can turn away from one of a part's assignments, and get to a read of its old
 // value.
 fn may_be_skipped(pass: Pass, within: [Mention], part: Str, reads: [Mention]) -> Bool {
-  // For each step that gives the part another holder, whether that's a new one.
+  // For each step that may give the part another holder, whether that's sure to be a new one.
+  holder_pieces = pieces(holder_of(part))
   var bindings = Map.of_pairs([(0, false)])
   for each in within {
-    if each.touch is :binds(source) and places.is_inside(part, each.place) {
-      bindings[each.after] = source is none
+    if each.touch is :binds(source) and holder_pieces.has(last_piece(each.place)) {
+      bindings[each.after] = source is none and places.is_inside(part, each.place)
     }
   }
 
@@ -96,7 +97,7 @@ fn Sources.of(mentions: [Mention]) -> Sources {
     sources.given.get_or_insert(last_piece(each.place), []).append(pieces(source))
     if places.is_part(each.place) {
       stored += pieces(source)
-      stored_in += pieces(each.place.cut_last('.').0)
+      stored_in += pieces(holder_of(each.place))
     }
   }
 
@@ -119,6 +120,8 @@ fn Sources.may_lead_to(self, place: Str, origins: Set<Text>) -> Bool {
   own = @origins(place)
   own.has_any(origins) or (own.has_any(@stored_in) and origins.has_any(@stored))
 }
+
+fn holder_of(part: Str) -> Str { part.cut_last('.').0 }
 
 // For `self.row.fee`, these are `self`, `.row` and `.fee`.
 fn pieces(place: Str) -> List<Text> { places.with_holders(place).map(each => last_piece(each)) }

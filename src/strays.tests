@@ -36,6 +36,15 @@ test "a stray may be an old holder that's been put in a new tree" {
   expect is_cut_short(in_loop([storing, picking("t", 5), charge, "write(row)"]))
 }
 
+test "an old holder may be put in a new tree through a stray" {
+  expect is_cut_short(in_loop([
+    picking("t", 5),
+    "row.inner = spare",
+    "if t.space: t.blank.inner.fee = 50",
+    "write(t)",
+  ]))
+}
+
 test "a stray may be picked above the loop, or in a helper" {
   expect is_cut_short("if ready:\n  {deep()}\n" + in_loop([charge, "write(forms)"]))
   expect is_cut_short(
