@@ -96,3 +96,25 @@ expect_summary many_methods.py '400 likely leaks, 0 values'
   printf 'for t in ts:\n if t.space: row.a.b.fee = 50\n f1(row)\n'
 } > doubling_readers.py
 expect_summary doubling_readers.py '1 likely leak, 0 values'
+
+# Prints a loop that picks its row out of a tree by a number of ifs.
+picking() {
+  printf 'for t in ts:\n row = forms\n'
+  repeat "$1" ' if t.has&: row = row["kind&"]'
+  printf ' row = row["blank"]\n'
+}
+
+{ picking 1000; printf ' if t.space: row.fee = 50\n write(row)\n'; } > deep_tree.py
+{ picking 4; printf ' if t.space: row.fee = 50\n write(row)\n'; } >> deep_tree.py
+expect_summary deep_tree.py '1 likely leak, 0 values' 'too many shared holders to follow'
+
+# Nothing can be left in these rows, so every field has to be looked at.
+{
+  picking 12
+  repeat 500 ' row.fee& = 0| if t.has&: row.fee& = t.fee'
+  printf ' if t.space: due = 50\n write(row, due)\n'
+} > wide_tree.py
+expect_summary wide_tree.py '1 likely leak, 0 values'
+
+repeat 2000 'for t in ts:| if t.a: lot& = t.a  # leftover: ok| if t.b: fee& = 50| bill(lot&, fee&)' > many_marks.py
+expect_summary many_marks.py '2,000 likely leaks, 2,000 values'
