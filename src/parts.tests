@@ -54,6 +54,11 @@ test "a record's part lasts through an inner loop" {
     == "t.fee: likely_leak, t.total: running_total"
 }
 
+test "a loop that zeroes every key isn't a reset" {
+  expect kinds(["for k in row: row[k] = 0", "if t.space: row['fee'] = 50", "write(row)"])
+    == "row['fee']: likely_leak"
+}
+
 test "a holder that leaks is listed without its parts" {
   expect kinds(["if t.space: a.row = new(); a.row.fee = 50", "write(a)"]) == "a.row: likely_leak"
   expect kinds([
