@@ -54,14 +54,12 @@ pub fn find(script: Script) -> Outcome {
   }
 
   shared_names = Set.of(script.shared_names)
-  outcomes = script.scopes.map(
-    scope => find_in_scope(Flow.of(scope, script), shared_names, script.marked_lines)
-  )
-  found = outcomes.flat_map(each => each.findings)
+  flows = script.scopes.map(scope => Flow.of(scope, script))
+  found = flows.flat_map(flow => find_in_scope(flow, shared_names, script.marked_lines))
   Outcome {
     findings: without_repeats(found.sorted_by(each => (each.is_doubtful, each.nest.size)))
       .sorted_by(each => (each.loop_line, each.assignment.start)),
-    is_cut_short: outcomes.any(each => each.is_cut_short),
+    is_cut_short: flows.any(flow => flow.is_cut_short),
   }
 }
 
@@ -102,19 +100,17 @@ fn without_repeats(take found: List<Finding>) -> List<Finding> {
 // helper has its own name for the holder.
 data Place { variable: Text, start: Size, is_leak: Bool, loop_line: Int }
 
-fn find_in_scope(flow: Flow, shared_names: Set<Text>, marked_lines: [Size]) -> Outcome {
-  claim result.is_cut_short == flow.is_cut_short
-  claim every finding in result.findings {
+fn find_in_scope(flow: Flow, shared_names: Set<Text>, marked_lines: [Size]) -> List<Finding> {
+  claim every finding in result {
     any around in flow.loops {
       finding.loop_line == around.line
         and rules.are_kept(Pass.of(flow, around).steps, marked_lines, finding)
     }
   }
 
-  findings = flow.loops.flat_map(
+  flow.loops.flat_map(
     around => find_in_loop(Pass.of(flow, around), around.line, shared_names, marked_lines)
   )
-  Outcome { findings, is_cut_short: flow.is_cut_short }
 }
 
 fn find_in_loop(
