@@ -4,6 +4,9 @@
 - Does accepting a holder accept all that's left in it? The ticket doesn't say. It would let a mark on
   `if t.new: row = {}` pass `if t.space: row["fee"] = 50` unseen, against rule 5. So a part that leaks by
   a branch of its own is listed, and needs its own mark.
+- Should a fee that's left at the end of a walk be found? After `row = forms` and
+  `while row.next: row = row.next`, the row is taken to be new, so that fee passes with exit 0. The ticket
+  says that an ordinary walk mustn't start to fail, so such a script isn't cut short.
 
 ## Rules that must always hold
 1. A variable that's assigned on every path before it's read is never reported, whether the loop or a

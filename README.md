@@ -86,9 +86,9 @@ Giving a holder to one of the script's own functions or methods reads only the p
 Each line such as `if t.a: row = row["a"]` doubles the holders that `row` may mean. A name that moves on
 like that is followed from up to 16 of them, and after that its holder is taken to be new. Any other
 assignment is followed from at least as many. If that may hide a leak, the script's findings are still
-printed, but the run says `too many shared holders to follow` and exits with 2. It doesn't if the tree is
-new in every pass, or if the loop only reads the holder, adds to its parts, or gives them their defaults
-first.
+printed, but the run says `too many shared holders to follow` and exits with 2. It doesn't if the loop only
+reads the holder, adds to its parts, or gives them their defaults once it's picked. Nor does it if a plain
+name picks from a tree that's all new in every pass.
 
 ## Helpers
 A helper is one of the script's own functions, called by its plain name. So is a method of one of its
@@ -180,23 +180,28 @@ begin at the graph and end at the findings, before those are put into words.
 - Take a variable that's only changed by arithmetic on itself, such as `total += rent`, or set to 0,
   `""` or `None`, and whose old value the loop ends in no other way. If some pass can add to it without
   zeroing it, it's never called anything but a running total.
-- A run doesn't exit with 0 if it found a leak. It exits with 2 if reading or parsing a script failed,
-  or looking at a file or folder that you named, or if a script was marked as cut short by a limit.
-  Marking it is only tested.
+- A leak that's reported is called accepted if the line that it names as its assignment is one of those
+  found to have a mark, and only then. Finding those lines is only tested.
+- A run doesn't exit with 0 if it found a leak that isn't accepted. It exits with 2 if reading or parsing
+  a script failed, or looking at a file or folder that you named, or if a script was found to be cut
+  short by a limit. Finding that out is only tested, including whether too many shared holders may hide
+  a leak.
 
 **Checked on every run.** The search isn't proved, so its paths are checked step by step against the
 graph, and the program stops if one is wrong. It's proved that no finding gets around these checks,
 and that they guarantee this:
 - A variable isn't reported if, on every path before it's read, it's assigned or deleted, or its holder is
   made new or emptied.
-- A leak has two passes. The first assigns the variable. The second takes the branch that's named,
-  which can't lead on to the assignment that's named, and gets to the read without assigning it.
+- A leak has two passes, even if it's accepted. The first assigns the variable. The second takes the
+  branch that's named, which can't lead on to the assignment that's named, and gets to the read without
+  assigning it.
 
 **Only tested.**
 - Turning Python into the graph, and never running a script. That includes following helpers, and
   working out which lines read, assign or end a part, and which names share a holder.
 - That a variable is called the same when it moves into a field or key, and that a leaking holder's
   parts are left out.
+- That only a comment is a mark, and that adding one never makes a clean script fail.
 - That every carried value is found, and that a leak is called one. A program that reported nothing
   would satisfy the proofs.
 - That the two passes don't contradict themselves, and that the first one's value lasts to its end.
@@ -222,3 +227,5 @@ totals and bests are reported, with the same assignment, branch and read.
 test/against_parts.py moves the variables of random loops into fields and keys, with and without helpers
 and methods, and checks that each is called the same. test/against_rows.py runs random billing scripts
 that share, copy, empty and pass on a row, and checks its fee as test/against_bills.py does.
+test/against_trees.py runs ones that pick their row out of a tree, and checks that none with a wrong bill
+passes.
