@@ -177,15 +177,14 @@ that it follows. A part is a variable in that graph, as a plain name is. The pro
 begin at the graph and end at the findings, before those are put into words.
 
 **Proved.**
-- Take a variable that's only changed by arithmetic on itself, such as `total += rent`, or set to 0,
-  `""` or `None`, and whose old value the loop ends in no other way. If some pass can add to it without
-  zeroing it, it's never called anything but a running total.
-- A leak that's reported is called accepted if the line that it names as its assignment is one of those
-  found to have a mark, and only then. Finding those lines is only tested.
-- A run doesn't exit with 0 if it found a leak that isn't accepted. It exits with 2 if reading or parsing
-  a script failed, or looking at a file or folder that you named, or if a script was found to be cut
-  short by a limit. Finding that out is only tested, including whether too many shared holders may hide
-  a leak.
+- A plain total is never called anything but a running total. That's a variable that the loop only changes
+  by lines such as `total += rent` or `total = total + rent`, or sets to 0, `""` or `None`. Some pass has
+  to be able to add to it without zeroing it.
+- A reported leak is called accepted if a mark was found on the line that it names as its assignment, and
+  only then.
+- A run that reports a likely leak doesn't exit with 0.
+- A run exits with 2 if it fails to read or parse a script, or to look at a file or folder that you named.
+  It does the same if it finds that a limit cut a script short.
 
 **Checked on every run.** The search isn't proved, so its paths are checked step by step against the
 graph, and the program stops if one is wrong. It's proved that no finding gets around these checks,
@@ -199,15 +198,17 @@ and that they guarantee this:
 **Only tested.**
 - Turning Python into the graph, and never running a script. That includes following helpers, and
   working out which lines read, assign or end a part, and which names share a holder.
-- That a variable is called the same when it moves into a field or key, and that a leaking holder's
-  parts are left out.
-- That only a comment is a mark, and that adding one never makes a clean script fail.
+- That a variable is called the same when it moves into a field or key.
+- Which parts are left out when their holder leaks or is accepted. So it isn't proved that a mark hides
+  no other leak.
+- Finding the marks, that only a comment is one, and that adding one never makes a clean script fail.
+- Noticing that a limit cut a script short, including whether too many shared holders may hide a leak.
 - That every carried value is found, and that a leak is called one. A program that reported nothing
   would satisfy the proofs.
 - That the two passes don't contradict themselves, and that the first one's value lasts to its end.
 - Which steps of those passes are printed, and which of several nested loops they're told for.
-- Recognizing a best-so-far, a previous item, a first pass, and a total that's spelled or restarted
-  another way, or kept under two names.
+- Recognizing a best-so-far, a previous item, a first pass, and any total that isn't plain. That includes
+  `total = round(total + rent, 2)`, and one that's restarted another way or kept under two names.
 - Finding every script in a folder, a subfolder that can't be listed, the wording, and the other exit
   codes.
 
