@@ -1018,3 +1018,90 @@ test "a fee that's left in a holder from a tree is never passed as clean" with s
     expect ran.stdout.ends_with("Checked 2 scripts: {counts} carried on purpose.\n")
   })
 }
+
+test "each assignment that leaks needs its own mark" with scenarios {
+  with_scripts(() => {
+    write_file(
+      "a.py",
+      """
+        for row in rows:
+            if row.building:
+                rate = row.building.rate  # leftover: ok
+            elif row.discount:
+                rate = row.discount_rate
+            bill(row, rate)
+
+        """,
+    )
+    write_file(
+      "b.py",
+      """
+        for row in rows:
+            if row.building:
+                rate = row.building.rate  # leftover: ok
+            elif row.discount:
+                rate = row.discount_rate  # leftover: ok
+            bill(row, rate)
+
+        """,
+    )
+    stdout = """
+      a.py:5: likely leak: `rate` in the loop at line 1
+        assignment  line 5: rate = row.discount_rate
+        branch      line 4: elif row.discount:
+        read        line 6: bill(row, rate)
+        first pass
+          line 1: `rows` gives an item
+          line 2: `row.building` is false
+          line 4: `row.discount` is true
+          line 5: `rate` is assigned
+        next pass
+          line 1: `rows` gives an item
+          line 2: `row.building` is false
+          line 4: `row.discount` is false, which skips the assignment on line 5
+          line 6: `rate` is read, and still has the first pass's value
+      b.py:3: accepted: `rate` in the loop at line 1, read on line 6
+      Checked 2 scripts: 1 likely leak, 1 value carried on purpose.
+
+      """
+    expect run_command("a.py b.py") == CommandResult { exit_code: 1, stdout }
+  })
+}
+
+test "a marked holder doesn't accept a fee that another branch sets" with scenarios {
+  with_scripts(() => {
+    write_file(
+      "a.py",
+      """
+        for t in tenants:
+            if t.building:
+                row = load(t.building)  # leftover: ok
+                row["fee"] = t.base_fee
+            elif t.space:
+                row["fee"] = 50
+            bill(t, row)
+
+        """,
+    )
+    stdout = """
+      a.py:3: accepted: `row` in the loop at line 1, read on line 7
+      a.py:6: likely leak: `row["fee"]` in the loop at line 1
+        assignment  line 6: row["fee"] = 50
+        branch      line 5: elif t.space:
+        read        line 7: bill(t, row)
+        first pass
+          line 1: `tenants` gives an item
+          line 2: `t.building` is false
+          line 5: `t.space` is true
+          line 6: `row["fee"]` is assigned
+        next pass
+          line 1: `tenants` gives an item
+          line 2: `t.building` is false
+          line 5: `t.space` is false, which skips the assignment on line 6
+          line 7: `row["fee"]` is read, and still has the first pass's value
+      Checked 1 script: 1 likely leak, 1 value carried on purpose.
+
+      """
+    expect run_command("a.py") == CommandResult { exit_code: 1, stdout }
+  })
+}
