@@ -26,9 +26,12 @@
     holders, wherever it could hide a leak. An ordinary walk down a tree or a linked list doesn't fail.
 11. Only a comment can be a mark.
 12. Adding a mark never makes a clean script fail.
+13. A mark never hides a leak from an unmarked branch.
 
 ## Other rules
 - Only a space or the line's end may follow `# leftover: ok`, and not a tab or a comma.
+- A part that's assigned in its holder's marked branch needs no mark for being skipped along with that.
+  The marked branch is the one that the holder's leak would name.
 - An accepted leak is listed just where the leak would have been, so once for nested loops.
 - `too many shared holders to follow` errs toward failing. It's said if a loop can skip an assignment to a
   part of anything that the unfollowed holder may be, and then read that. So past the limit, even a

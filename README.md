@@ -61,15 +61,15 @@ then a space or the line's end. A reason may follow it, and another comment may 
 string isn't a mark.
 
 A mark on any other line does nothing, even a later line of the same statement. Totals, bests and previous
-items keep their names. A variable is reported once for each loop, so accepting it covers that loop's other
-assignments to it too.
+items keep their names. Each assignment that leaks needs its own mark. A variable is reported once for each
+loop: as a leak at an unmarked assignment if one leaks, and otherwise as accepted.
 
 ## Fields and keys
 A *part* is a plain name followed by fields and keys, such as `self.row["fee"]`. A key is a literal
 string or whole number. Each shorter chain, down to the name, is one of its *holders*. Each part that a
 loop assigns is judged as a variable, and is spelled as the reported assignment spells it. If a holder is
 itself called a leak, its parts aren't listed for that loop. If it's accepted, the only ones listed are those
-that leak by another branch, and each of them needs its own mark.
+that leak by another branch than the marked one, and each of those assignments needs its own mark.
 
 | This | Does this to `row["fee"]` |
 |-|-|
@@ -199,8 +199,8 @@ and that they guarantee this:
 - Turning Python into the graph, and never running a script. That includes following helpers, and
   working out which lines read, assign or end a part, and which names share a holder.
 - That a variable is called the same when it moves into a field or key.
-- Which parts are left out when their holder leaks or is accepted. So it isn't proved that a mark hides
-  no other leak.
+- That a mark hides no other leak. That includes choosing an unmarked assignment to name, and which parts
+  are left out when their holder leaks or is accepted.
 - Finding the marks, that only a comment is one, and that adding one never makes a clean script fail.
 - Noticing that a limit cut a script short, including whether too many shared holders may hide a leak.
 - That every carried value is found, and that a leak is called one. A program that reported nothing
@@ -230,3 +230,6 @@ and methods, and checks that each is called the same. test/against_rows.py runs 
 that share, copy, empty and pass on a row, and checks its fee as test/against_bills.py does.
 test/against_trees.py runs ones that pick their row out of a tree, and checks that none with a wrong bill
 passes.
+
+test/against_marks.py runs random loops with marks on some lines, and checks that one passes only if each
+value that's billed to the next tenant was meant.

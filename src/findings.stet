@@ -27,12 +27,10 @@ pub data Finding {
 
 fn Finding.is_leak(self) -> Bool { @kind is :likely_leak | :accepted }
 
-fn Finding.branch(self) -> Span? { @story.map(story => story.branch.span) }
-
 // A part's holders, by the names that they go by and as they're written.
-fn Finding.holders(self) -> List<Text> {
-  spelling = @spelling else return []
-  places.holders(@variable) + places.holders(spelling.place)
+fn holders_of(variable: Str, spelling: Spelling?) -> List<Text> {
+  written = spelling else return []
+  places.holders(variable) + places.holders(written.place)
 }
 
 // It's cut short if the limit on shared holders may hide a leak.
@@ -129,24 +127,51 @@ fn find_in_loop(
   if carried.is_empty() { return [] }
 
   intent = Intent.of(tracer.search, carried)
+  marked = MarkedLeaks.of(tracer, intent, carried, marked_lines)
   without_parts_of_leaks(
-    carried.filter_map(each => classify(tracer, intent, each, loop_line, marked_lines))
+    carried.filter_map(each => classify(tracer, intent, each, loop_line, marked_lines, marked))
   )
 }
 
 fn without_parts_of_leaks(take found: List<Finding>) -> List<Finding> {
   claim every finding in result { (old found).has(finding) }
 
-  // Accepting a holder doesn't accept a part that some other branch skips.
-  accepted =
-    Map.of(found.filter(each => each.kind is :accepted), each => (each.variable, each.branch()))
-  found.retain(each => not each.holders().any(name => {
-    accepted.has(name) and (not each.is_leak() or accepted[name] == each.branch())
+  // A part of an accepted holder has only been called a leak if some other branch skips it.
+  kinds = Map.of(found, each => (each.variable, each.kind))
+  found.retain(each => not holders_of(each.variable, each.spelling).any(name => {
+    kinds.get(name) == :likely_leak or (kinds.get(name) == :accepted and not each.is_leak())
   }))
 
-  leaks = Set.of(found.filter(each => each.kind is :likely_leak).map(each => each.variable))
-  found.retain(each => not each.holders().any(name => leaks.has(name)))
   found
+}
+
+// For each variable, the leaks whose assignments have marks.
+data MarkedLeaks { by_variable: Map<Text, List<Leak>> }
+
+fn MarkedLeaks.of(
+  tracer: Tracer,
+  intent: Intent,
+  carried: [Carried],
+  marked_lines: [Size],
+) -> MarkedLeaks {
+  by_variable = Map.of(carried, each => {
+    marked = each.assignments.filter(at => is_marked(tracer.pass(), at, marked_lines))
+    (each.variable, marked.filter_map(at => examine(tracer, intent, each, at, [])?.leak))
+  })
+
+  MarkedLeaks { by_variable }
+}
+
+// A part that's assigned in its holder's marked branch is meant to be skipped whenever that is.
+fn MarkedLeaks.excused_skips(self, pass: Pass, variable: Str, assignment: Int) -> List<Int> {
+  holders_of(variable, pass.steps[assignment].spelling)
+    .flat_map(holder => @by_variable.get(holder) else [])
+    .filter(found => pass.skips(assignment).has(found.branch))
+    .flat_map(found => pass.skips(found.skipped))
+}
+
+fn is_marked(pass: Pass, assignment: Int, marked_lines: [Size]) -> Bool {
+  marked_lines.has(pass.steps[assignment].span.line)
 }
 
 spec fn is_known_total(intent: Intent, carried: Carried) -> Bool {
@@ -160,7 +185,13 @@ spec fn is_known_total(intent: Intent, carried: Carried) -> Bool {
 // What one assignment does, and the passes that show it.
 data Evidence { role: Role, carry: Carry, leak: Leak? = none }
 
-fn examine(tracer: Tracer, intent: Intent, carried: Carried, assignment: Int) -> Evidence? {
+fn examine(
+  tracer: Tracer,
+  intent: Intent,
+  carried: Carried,
+  assignment: Int,
+  excused: [Int],
+) -> Evidence? {
   claim if is_known_total(intent, carried) and carried.assignments.has(assignment) {
     result?.role != :gets_skipped
   }
@@ -171,7 +202,7 @@ fn examine(tracer: Tracer, intent: Intent, carried: Carried, assignment: Int) ->
   }
 
   role = intent.role(carried.variable, assignment)
-  if role is none and Leak.find(tracer, intent, carried, assignment) is some(found) {
+  if role is none and Leak.find(tracer, intent, carried, assignment, excused) is some(found) {
     return Evidence { role: :gets_skipped, carry: found.carry, leak: found }
   }
 
@@ -187,6 +218,7 @@ fn classify(
   carried: Carried,
   loop_line: Int,
   marked_lines: [Size],
+  marked: MarkedLeaks,
 ) -> Finding? {
   claim if is_known_total(intent, carried) and result is some(finding) {
     finding.kind is :running_total
@@ -201,16 +233,24 @@ fn classify(
 
   // A leftover 50 makes a clearer example than a leftover 0.
   assignments = carried.assignments.sorted_by(at => tracer.pass().assigns_empty(at))
-  evidence = assignments.filter_map(at => examine(tracer, intent, carried, at))
+  evidence = assignments.filter_map(at => {
+    examine(tracer, intent, carried, at, marked.excused_skips(tracer.pass(), carried.variable, at))
+  })
+
   lasting = try verdict.kind_of(evidence.map(each => each.role))
-  shown = evidence.first_where(each => verdict.kind_of([each.role]) == lasting)
+
+  // A leak with a mark is only shown if there's none without.
+  shown = evidence.first_where(
+    each => each.leak is some(found) and not is_marked(tracer.pass(), found.skipped, marked_lines)
+  )
+    else evidence.first_where(each => verdict.kind_of([each.role]) == lasting)
     else panic("a verdict comes from one of its roles")
 
   // An addition counts even if another assignment, such as `total = max(total, 0)`, always follows.
   is_total = lasting is not :likely_leak and intent.accumulates(carried.variable)
   steps = tracer.pass().steps
   assignment = shown.leak?.skipped else shown.carry.assignment
-  is_accepted = lasting is :likely_leak and marked_lines.has(steps[assignment].span.line)
+  is_accepted = lasting is :likely_leak and is_marked(tracer.pass(), assignment, marked_lines)
   Finding {
     variable: carried.variable,
     spelling: steps[assignment].spelling,

@@ -131,7 +131,7 @@ test "marks on every line accept the leaks, and change nothing else" (
 
 test "only the line that a leak names as its assignment accepts it" {
   var lines: List<Text> = each(
-    ["if t.space: fee = 50", "elif t.pet: fee = 25", "bill(fee)"],
+    ["if t.space: fee = 50", "elif t.pet: fee = 25{mark}", "bill(fee)"],
     ["if t.space: fee = 50", "bill(fee)", "fee = t.pet_fee", "bill(fee)"],
     ["if t.space: fee = (", "  50)", "bill(fee)"],
   )

@@ -25,21 +25,35 @@ fn Leak.takes_skipping_branch(self, pass: Pass, variable: Str) -> Bool {
     and sides.any(side => side != @branch and pass.following(side, _ => false)[@skipped])
 }
 
-pub fn Leak.find(tracer: Tracer, intent: Intent, carried: Carried, skipped: Int) -> Leak? {
+// The branches in `excused` may skip the assignment without making it a leak.
+pub fn Leak.find(
+  tracer: Tracer,
+  intent: Intent,
+  carried: Carried,
+  skipped: Int,
+  excused: [Int],
+) -> Leak? {
   claim if result is some(leak) { rules.is_leak(tracer.pass().steps, leak, carried.variable) }
 
-  if find_from(tracer, intent, carried, skipped, skipped) is some(leak) { return leak }
+  if find_from(tracer, intent, carried, skipped, skipped, excused) is some(leak) { return leak }
   if carried.carry_from(skipped) is not none { return none }
 
   for source in carried.carries.map(each => each.assignment) {
     if intent.role(carried.variable, source) is not none { continue }
-    if find_from(tracer, intent, carried, source, skipped) is some(leak) { return leak }
+    if find_from(tracer, intent, carried, source, skipped, excused) is some(leak) { return leak }
   }
 
   none
 }
 
-fn find_from(tracer: Tracer, intent: Intent, carried: Carried, source: Int, skipped: Int) -> Leak? {
+fn find_from(
+  tracer: Tracer,
+  intent: Intent,
+  carried: Carried,
+  source: Int,
+  skipped: Int,
+  excused: [Int],
+) -> Leak? {
   claim if result is some(leak) { rules.is_leak(tracer.pass().steps, leak, carried.variable) }
 
   pass = tracer.pass()
@@ -60,7 +74,7 @@ fn find_from(tracer: Tracer, intent: Intent, carried: Carried, source: Int, skip
   if reads.is_empty() { return none }
 
   for branch in clearest_first(pass, intent.unexplained_skips(variable, skipped)) {
-    if not stale.has(branch) { continue }
+    if not stale.has(branch) or excused.has(branch) { continue }
     ruled_out = intent.ruled_out_by(branch, skipped)
     if not ruled_out.is_empty()
         and not pass.following(

@@ -224,3 +224,21 @@ test "a field that's set up when it's missing is remembered, unless it's a recor
   (value, kind) = each(("connect()", "previous_item"), ("t.rate", "likely_leak"))
   expect kinds(["if not hasattr(s, 'a'): s.a = {value}", "print(s.a)"]) == "s.a: {kind}"
 }
+
+test "a part in its holder's marked branch isn't named for another branch's leak" {
+  (mark, expected) = each(("", "likely_leak"), ("  # leftover: ok", "accepted"))
+  expect kinds([
+    "if t.active:",
+    "  if t.lot:",
+    "    row = new()  # leftover: ok",
+    "    row.fee = t.base",
+    "  else: row.fee = 50{mark}",
+    "write(row)",
+  ]) == "row.fee: {expected}, row: accepted"
+}
+
+test "a marked branch may share a holder whose part leaks within it" {
+  charge = each("if t.space: row.fee = 50", "with suppress(KeyError): row.fee = fees[t]")
+  expect kinds(["if t.lot:", "  row = blank  # leftover: ok", "  {charge}", "write(row)"])
+    == "row.fee: likely_leak, row: accepted"
+}

@@ -8,6 +8,7 @@ line of one that isn't.
 import itertools
 import random
 import re
+from collections import namedtuple
 from types import SimpleNamespace
 
 from harness import check_each, every_combination, reports
@@ -20,7 +21,7 @@ MARK = "  # leftover: ok"
 STATEMENTS = [
     ["fee = t, @"],
     ["row.fee = t, @"],
-    ["row = load(t, @)", "row.fee = t, @", "row.fee = t, @"],
+    *[["row = load(t, @)", "row.fee = t, @", "row.fee = t, @"]] * 2,
 ]
 
 
@@ -37,38 +38,54 @@ def draw(rng):
                 yield heading if heading == "else:" else f"{heading} t.has({next(numbers)}):"
                 yield from ("  " + line for line in block(depth + 1))
 
-    lines = ["for t in tenants:", *("  " + line for line in [*block(0), "bill(fee, row)"])]
+    lines = ["for t in tenants:", *("  " + line for line in [*block(0), "bill(t, fee, row)"])]
     if next(numbers) > MAX_CONDITIONS:
         return draw(rng)
     return "".join(line.replace("@", str(number)) + "\n" for number, line in enumerate(lines, 1))
 
 
-def carried_lines(source):
-    """The lines whose values the second tenant can be billed, and those of them that weren't meant."""
+# A line whose value is used for the next tenant. If that's only a row whose field is set, it isn't billed.
+Carry = namedtuple("Carry", "line is_meant is_billed")
+
+
+class Row:
+    def __init__(self, use, made=None):
+        vars(self).update(use=use, made=made, fee=None)
+
+    def __setattr__(self, name, value):
+        self.use(value[0], self.made)
+        vars(self)[name] = value
+
+
+def carries(source):
     marked = {number for number, line in enumerate(source.splitlines(), 1) if line.endswith(MARK)}
-    code, carried, unmeant = compile(source, "script", "exec"), set(), set()
+    code, found = compile(source, "script", "exec"), set()
+
+    def use(tenant, made, *fees):
+        is_row_meant = made and made[0] is not tenant and made[1] in marked
+        found.update(Carry(line, is_row_meant or line in marked, bool(fees))
+                     for owner, line in filter(None, [made, *fees]) if owner is not tenant)
+
     for answers in every_combination():
-        first, second = (SimpleNamespace(name=name, has=lambda _: answers.next()) for name in "ab")
-        names = dict(tenants=[first, second], fee=None, row=SimpleNamespace(made=None, fee=None),
-                     bill=lambda *_: None, load=lambda *made: SimpleNamespace(made=made, fee=None))
-        exec(code, names)
-        row = names["row"]
-        lines = {line for tenant, line in filter(None, [names["fee"], row.made, row.fee]) if tenant is first}
-        carried |= lines
-        if not (row.made and row.made[0] is first and row.made[1] in marked):
-            unmeant |= lines - marked
-    return carried, unmeant
+        tenants = [SimpleNamespace(has=lambda _: answers.next()) for _ in range(2)]
+        exec(code, dict(tenants=tenants, fee=None, row=Row(use), load=lambda *made: Row(use, made),
+                        bill=lambda tenant, fee, row: use(tenant, row.made, fee, row.fee)))
+    return found
 
 
 def check(source, findings):
-    carried, unmeant = carried_lines(source)
+    carried = carries(source)
     said = [re.match(r"\S+py:(\d+): (.*): `(.*)`", finding).groups() for finding in findings]
     leaks = {int(line) for line, kind, _ in said if kind == "likely leak"}
+    wrongly_billed = {each.line for each in carried if each.is_billed and not each.is_meant}
     assert len({name for _, _, name in said}) == len(said), "a variable was reported twice"
-    assert {int(line) for line, _, _ in said} <= carried, "a line was named whose value is never carried"
-    assert bool(said) == bool(carried), "a value is carried, and nothing was listed"
-    assert leaks or not unmeant, f"a mark hid the leak from lines {unmeant}"
-    assert leaks <= unmeant, "a value that was meant is called a leak"
+    assert bool(said) == bool(carried), "something is listed exactly if a value is carried"
+    assert leaks or not wrongly_billed, f"a mark hid the leak from lines {wrongly_billed}"
+    assert not any(source.splitlines()[line - 1].endswith(MARK) for line in leaks), "a marked line is called a leak"
+
+    # A row that's used before it's replaced gives more branches to skip, whatever line its value came from.
+    if all(each.is_billed for each in carried):
+        assert leaks <= wrongly_billed, "a value that was meant is called a leak"
 
 
 def main():
