@@ -1,12 +1,7 @@
 # Notes
 
 ## Open questions
-- Does accepting a holder accept all that's left in it? The ticket doesn't say. It would let a mark on
-  `if t.new: row = {}` pass `if t.space: row["fee"] = 50` unseen, against rule 5. So a part that leaks by
-  a branch of its own is listed, and needs its own mark.
-- Should a fee that's left at the end of a walk be found? After `row = forms` and
-  `while row.next: row = row.next`, the row is taken to be new, so that fee passes with exit 0. The ticket
-  says that an ordinary walk mustn't start to fail, so such a script isn't cut short.
+None.
 
 ## Rules that must always hold
 1. A variable that's assigned on every path before it's read is never reported, whether the loop or a
@@ -30,6 +25,9 @@
 
 ## Other rules
 - Only a space or the line's end may follow `# leftover: ok`, and not a tab or a comma.
+- Accepting a holder doesn't accept a part that leaks by another branch.
+- The holder that an inner loop walks to, as in `while row.next: row = row.next`, is taken to be new. A fee
+  that's left there passes, and the script isn't cut short.
 - A part that's assigned in its holder's marked branch needs no mark for being skipped along with that.
   The marked branch is the one that the holder's leak would name.
 - An accepted leak is listed just where the leak would have been, so once for nested loops.
