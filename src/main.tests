@@ -1105,3 +1105,21 @@ test "a marked holder doesn't accept a fee that another branch sets" with scenar
     expect run_command("a.py") == CommandResult { exit_code: 1, stdout }
   })
 }
+
+const notebook =
+  `{"cells": [{"cell_type": "code", "execution_count": null, "metadata": {}, "outputs": [], `
+    + `"source": ["for t in tenants:\n", "    if t.space:\n", "        fee = 50\n", "    bill(t, fee)"]}], `
+    + `"metadata": {}, "nbformat": 4, "nbformat_minor": 4}`
+
+test "a notebook is refused, and the rest are still checked" with scenarios {
+  with_scripts(() => {
+    write_file("billing.ipynb", notebook)
+    write_file("a.py", "total = 0\nfor t in tenants:\n    total += t.rent\n")
+    expect run_command("billing.ipynb a.py") == CommandResult {
+      exit_code: 2,
+      stdout: "a.py:3: running total: `total` in the loop at line 2, read on line 3\n"
+        + "Checked 1 script: 0 likely leaks, 1 value carried on purpose.\n",
+      stderr: "leftover: billing.ipynb: notebooks can't be checked\n",
+    }
+  })
+}
