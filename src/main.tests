@@ -1123,3 +1123,26 @@ test "a notebook is refused, and the rest are still checked" with scenarios {
     }
   })
 }
+
+test "a leak in a named file never passes, whatever the file is called" with scenarios {
+  (name, contents, exit_code) = each(
+    ("a.{each("i", "I")}{each("py", "PY")}{each("nb", "Nb", "NB")}", notebook, 2),
+    (each(".ipynb", "a.py.ipynb", "office/a.ipynb"), notebook, 2),
+    (each("a", "ipynb", "a.ipynb.py", "a.ipynb/a"), "for t in ts:\n if t: fee = 5\n bill(fee)", 1),
+  )
+  with_scripts(() => {
+    write_file(name, contents)
+    ran = run_command(name)
+    expect ran.exit_code == exit_code
+    expect ran.stdout.contains("Checked 0 scripts") == (exit_code == 2)
+  })
+}
+
+test "a folder's search leaves notebooks out, whatever the folder is called" with scenarios {
+  folder = each("office", "office.ipynb")
+  with_scripts(() => {
+    write_file("{folder}/billing.ipynb", notebook)
+    write_file("{folder}/clean.py", "for t in ts: n += 1\n")
+    expect run_command(folder) == CommandResult { stdout: "{folder}/{clean_report}" }
+  })
+}
