@@ -29,6 +29,8 @@ Checked 1 script: 1 likely leak, 3 values carried on purpose.
 To mend a leak, give the variable its default at the top of the loop's body.
 
 The exit code is 0 for no likely leaks, 1 for a likely leak, and 2 if anything couldn't be checked in full.
+A notebook can't be checked. If you name a file that ends in .ipynb, in capitals or not, it's refused and isn't
+counted, and the run exits with 2. A folder's search leaves notebooks out.
 If you move the program, keep the folder main.foreign beside it.
 
 | It's called a | When it looks like |
@@ -209,8 +211,8 @@ and that they guarantee this:
 - Which steps of those passes are printed, and which of several nested loops they're told for.
 - Recognizing a best-so-far, a previous item, a first pass, and any total that isn't plain. That includes
   `total = round(total + rent, 2)`, and one that's restarted another way or kept under two names.
-- Finding every script in a folder, a subfolder that can't be listed, the wording, and the other exit
-  codes.
+- Finding every script in a folder, a subfolder that can't be listed, refusing a notebook, the wording,
+  and the other exit codes.
 
 Two scripts run random loops in Python itself, with every combination of answers. They check that
 carried values are reported and no others, that each leak's two passes really happen, and that a fee

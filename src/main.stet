@@ -67,6 +67,9 @@ fn is_script(name: Str) -> Bool {
   lower.ends_with(".py") or lower.ends_with(".pyw")
 }
 
+// A notebook's JSON can be read as Python, but its code is all in strings.
+fn is_notebook(name: Str) -> Bool { name.lower_ascii().ends_with(".ipynb") }
+
 fn Run.check_folder(edit self, folder: Path, name: Str) {
   claim @keeps_bad_news(old self)
   claim @is_incomplete
@@ -94,7 +97,13 @@ fn Run.check(edit self, path: Path, name: Str) {
   claim every Syntax.parse(_) returned script { @is_incomplete or not script.is_cut_short }
 
   stat = io.stat(path) catch e { return @complain(e.unquoted()) }
-  if stat?.kind == :folder { @check_folder(path, name) } else { @check_script(path, name) }
+  if stat?.kind == :folder {
+    @check_folder(path, name)
+  } else if is_notebook(name) {
+    @complain("{name}: notebooks can't be checked")
+  } else {
+    @check_script(path, name)
+  }
 }
 
 fn Run.exit_code(self) -> u8 {
