@@ -1146,3 +1146,64 @@ test "a folder's search leaves notebooks out, whatever the folder is called" wit
     expect run_command(folder) == CommandResult { stdout: "{folder}/{clean_report}" }
   })
 }
+
+test "a comprehension is a loop" with scenarios {
+  with_scripts(() => {
+    write_file(
+      "a.py",
+      """
+        fee = 0
+        def amount(t):
+            global fee
+            if t.space:
+                fee = 50
+            return t.rent + fee
+        bills = [amount(t) for t in tenants]
+
+        """,
+    )
+    write_file(
+      "b.py",
+      """
+        total = 0
+        def add(t):
+            global total
+            total += t.rent
+            return total
+        sums = \{t.name: add(t) for t in tenants}
+
+        """,
+    )
+    write_file(
+      "c.py",
+      """
+        def amount(t):
+            global fee
+            fee = 0
+            if t.space:
+                fee = 50
+            return t.rent + fee
+        print(sum(amount(t) for t in tenants if t.active))
+
+        """,
+    )
+    stdout = """
+      a.py:5: likely leak: `fee` in the loop at line 7
+        assignment  line 5: fee = 50
+        branch      line 4: if t.space:
+        read        line 6: return t.rent + fee
+        first pass
+          line 7: `tenants` gives an item
+          line 4: `t.space` is true
+          line 5: `fee` is assigned
+        next pass
+          line 7: `tenants` gives an item
+          line 4: `t.space` is false, which skips the assignment on line 5
+          line 6: `fee` is read, and still has the first pass's value
+      b.py:4: running total: `total` in the loop at line 6, read on line 4
+      Checked 3 scripts: 1 likely leak, 1 value carried on purpose.
+
+      """
+    expect run_command("a.py b.py c.py") == CommandResult { exit_code: 1, stdout }
+  })
+}
