@@ -22,6 +22,7 @@ None.
 11. Only a comment can be a mark.
 12. Adding a mark never makes a clean script fail.
 13. A mark never hides a leak from an unmarked branch.
+14. Writing a loop as a comprehension never hides a leak.
 
 ## Other rules
 - Only a space or the line's end may follow `# leftover: ok`, and not a tab or a comma.
@@ -35,6 +36,10 @@ None.
   part of anything that the unfollowed holder may be, and then read that. So past the limit, even a
   best-so-far that's kept there, or a leak that's reported anyway, can give exit 2.
 - A mark doesn't excuse a script that a limit cut short.
+- A part of a comprehension's own name, such as `b.fee` in `for b in bs for t in b.ts`, can be reported.
+- Loops that are on the same line, as a comprehension's may be, have one report between them for each
+  assignment.
+- A comprehension counts as a loop toward the limits on following calls.
 - A holder that a followed helper returns is still the same one, so `row = fill(row, t)` resets nothing.
 - `for k in row: row[k] = 0` isn't a reset. It reads the whole row, and may run no times.
 - A variable is a plain name, or a part such as `self.row["fee"]`. `locals()` reads none.

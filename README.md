@@ -44,6 +44,11 @@ A call in the condition chooses a best-so-far by one rule: its arguments include
 and the very value that then replaces it. So `if better(t, best): best = t` is a best-so-far, and
 `if changed(t, fee): fee = t.fee` is a leak. The object in front of a method's dot isn't an argument.
 
+## Comprehensions
+A list, set or dict comprehension, or a generator expression, is judged as the loop that it spells out, standing
+where it's written. Each `for` is a loop at its own line, and each `if` is a branch. Its own names are never
+reported. So `[amount(t) for t in tenants]` has a leak if `amount` sets a global fee for only some tenants.
+
 ## Accepting a carry that you meant
 Put a *mark* on the line that the leak names as its assignment, in a helper or out of one:
 
@@ -106,8 +111,8 @@ the call.
 These calls aren't followed:
 - A call to a helper that only reads, to an inherited method, to a method of any other object, or to a
   function from another file.
-- A call by another name, such as a parameter's, or one that's made inside a lambda that has no name.
-  Nor is a helper that's only passed on, as in `rows.apply(look)`.
+- A call by another name, such as a parameter's, or one that's made inside a lambda that has no name,
+  except for that lambda's own comprehensions. Nor is a helper that's only passed on, as in `rows.apply(look)`.
 - A call to a generator, a decorated function, an `async` function that isn't awaited there, or a
   function whose name is defined or assigned twice.
 - A helper's call to itself, directly or through others.
@@ -198,8 +203,9 @@ and that they guarantee this:
   assigning it.
 
 **Only tested.**
-- Turning Python into the graph, and never running a script. That includes following helpers, and
-  working out which lines read, assign or end a part, and which names share a holder.
+- Turning Python into the graph, and never running a script. That includes following helpers, spelling out
+  comprehensions, and working out which lines read, assign or end a part, and which names share a
+  holder.
 - That a variable is called the same when it moves into a field or key.
 - That a mark hides no other leak. That includes choosing an unmarked assignment to name, and which parts
   are left out when their holder leaks or is accepted.
@@ -226,6 +232,7 @@ that the fee is called a leak exactly when one tenant's bill depends on who came
 
 test/against_helpers.py moves the lines of random loops into helpers, and checks that the same leaks,
 totals and bests are reported, with the same assignment, branch and read.
+test/against_comprehensions.py writes random loops as comprehensions, and checks the same.
 
 test/against_parts.py moves the variables of random loops into fields and keys, with and without helpers
 and methods, and checks that each is called the same. test/against_rows.py runs random billing scripts

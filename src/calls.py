@@ -1,5 +1,6 @@
 """Decides which calls are followed into a helper's lines, and what the names in those lines stand for."""
 import ast
+import contextlib
 import itertools
 
 from classes import has_decorator
@@ -37,6 +38,15 @@ class Frame:
         self.stand_ins = {}  # for a parameter, the Expr that's written in its place
         self.compound = set()  # the parameters for which that has parts
         self.callbacks = {}  # for a parameter that's given a function, the Exprs that calling it evaluates
+
+    @contextlib.contextmanager
+    def in_loop(self):
+        """Each of the home scope's outermost loops has its own allowance."""
+        outside = self.allowance, self.is_in_loop
+        if not self.is_in_loop and not self.caller:
+            self.allowance, self.is_in_loop = Allowance(), True
+        yield
+        self.allowance, self.is_in_loop = outside
 
     def call_of(self, scope):
         """The innermost call of a helper that these lines are in."""

@@ -1,5 +1,5 @@
 // What can be told about an expression just by looking at it.
-import ./syntax { Expr, Span }
+import ./syntax { Clause, Expr, Span }
 
 // The expressions directly inside this one.
 pub fn parts(expr: Expr) -> List<read Expr> {
@@ -25,6 +25,14 @@ pub fn parts(expr: Expr) -> List<read Expr> {
       | :any_of(items)
       | :collection(_, items)
       | :opaque(items) => for item in items { found.push(item) }
+    :comprehension(clauses, results) => {
+      for clause in clauses {
+        :repeats(_, _, part, _) | :filters(part) = clause
+        found.push(part)
+      }
+
+      for each in results { found.push(each) }
+    }
   }
 
   found
@@ -60,6 +68,15 @@ pub fn edit_parts(edit expr: Expr, change: fn(edit Expr)) {
       | :any_of(items)
       | :collection(_, items)
       | :opaque(items) => for edit item in items { change(edit item) }
+    :comprehension(clauses, results) => {
+      for edit clause in clauses {
+        match edit clause {
+          :repeats(_, _, part, _) | :filters(part) => change(edit part)
+        }
+      }
+
+      for edit each in results { change(edit each) }
+    }
   }
 }
 
@@ -180,7 +197,8 @@ pub fn dotted_name(expr: Expr) -> Text? {
   }
 }
 
-// For `t.space.fee`, that's also `t.space` and `t`.
+// For `t.space.fee`, that's also `t.space` and `t`. A comprehension's own names are left out, since
+// they're only made from its other ones.
 pub fn dotted_names(expr: Expr) -> Set<Text> {
   claim if expr.form is :variable(name) { result.has(name) }
   claim if expr.form is :operation(_, operands) {
@@ -192,7 +210,16 @@ pub fn dotted_names(expr: Expr) -> Set<Text> {
   var names = Set<Text>()
   if dotted_name(expr) is some(name) { names.add(name) }
   for part in parts(expr) { names.add_all(dotted_names(part)) }
+  if expr.form is :comprehension(clauses, _) {
+    own = own_names(clauses)
+    names.retain(name => not own.has(name.cut('.').0))
+  }
+
   names
+}
+
+pub fn own_names(clauses: [Clause]) -> List<Text> {
+  clauses.flat_map(clause => if clause is :repeats(_, _, _, names) { names } else { [] })
 }
 
 // The name of the object that this is, or is inside of. For `t.fees[0].paid`, that's `t.fees`.

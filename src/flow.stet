@@ -4,7 +4,9 @@ import ./expressions
 import ./flags
 import ./parts { Lookup, Mention, Touch }
 import ./places { MethodCall }
-import ./syntax { Arm, Call, Entry, Expr, Handler, Jump, LoopBlocks, Script, Span, Statement }
+import ./syntax {
+  Arm, Call, Clause, Entry, Expr, Handler, Jump, LoopBlocks, Script, Span, Statement,
+}
 
 pub type Action =
   | reads(name: Text)
@@ -229,6 +231,7 @@ fn Builder.evaluate(edit self, expr: Expr, fate: Fate = :used) {
       @mention(expr.span, expressions.result_name(call), :uses)
     }
     :repeated(like, written) => @repeat(like, written)
+    :comprehension(clauses, results) => @block(spelled_out(expr.span, clauses, results))
     :all_of(_) | :any_of(_) => {
       when_false = @test(expr)
       @open += when_false
@@ -242,6 +245,28 @@ fn Builder.evaluate(edit self, expr: Expr, fate: Fate = :used) {
     }
     else => for part in expressions.parts(expr) { @evaluate(part) }
   }
+}
+
+// The loops and branches that a comprehension stands for. Its own names have no value as it begins,
+// and lose theirs at the end of each pass, so they're never carried.
+fn spelled_out(span: Span, clauses: [Clause], results: [Expr]) -> List<Statement> {
+  var body = results.map(each => Statement.evaluate(each))
+  for clause in reverse clauses {
+    body = match clause {
+      :filters(condition) => [:conditional([Arm { condition, body }], [])]
+      :repeats(line, target, items, names) => {
+        body.push(deletion(span, names))
+        [:for_loop(target, items, LoopBlocks { line, body, otherwise: [] })]
+      }
+    }
+  }
+
+  body.insert(0, deletion(span, expressions.own_names(clauses)))
+  body
+}
+
+fn deletion(span: Span, names: [Text]) -> Statement {
+  :delete(names.map(name => Expr { span, form: :variable(name) }))
 }
 
 fn Builder.call(edit self, call: Expr, is_used: Bool) {
@@ -673,7 +698,9 @@ fn Builder.loop_blocks(edit self, start: Int, take finished: List<Int>, blocks: 
   @steps[end].next.push(start)
   added = Loop { line: blocks.line, start, end }
   @all_loops.push(added)
-  if @receiver is none { @loops.push(added) }
+
+  // A loop in a followed call's argument is built during that call, but isn't the helper's.
+  if @steps[start].span.call == 0 { @loops.push(added) }
 
   @open = finished
   @block(blocks.otherwise)

@@ -9,6 +9,7 @@ from holders import Touches, place_of, updated_keys
 from stet import How
 
 COMPREHENSIONS = (ast.ListComp, ast.SetComp, ast.DictComp, ast.GeneratorExp)
+LOOPS = (ast.For, ast.AsyncFor, ast.While, *COMPREHENSIONS)
 INNER_SCOPES = (*FUNCTIONS, *COMPREHENSIONS, ast.Lambda, ast.ClassDef)
 EXITS = {("sys", "exit"), ("os", "_exit"), ("os", "abort")}
 
@@ -106,7 +107,7 @@ class Scope:
                     self.assigned_links.update(updated_keys(node))
             case ast.Await():
                 self.awaited.add(node.value)
-            case ast.For() | ast.AsyncFor() | ast.While():
+            case _ if isinstance(node, LOOPS):
                 self.last_loop_line = max(self.last_loop_line, node.end_lineno)
             case ast.Global():
                 self.globals.update(node.names)
@@ -123,6 +124,10 @@ class Scope:
         yield self
         for child in self.children.values():
             yield from child.walk()
+
+    def is_checked(self):
+        """A comprehension is checked as a part of the scope around it, and a lambda can have no other loop."""
+        return bool(self.last_loop_line) if isinstance(self.node, ast.Lambda) else not isinstance(self.node, ast.expr)
 
     def owner(self, name):
         scope = self
@@ -275,7 +280,8 @@ class Scope:
     def used(self):
         """The variables that this scope names, or that the helpers do which it's followed into."""
         scopes = [scope for scope in self.with_callees() if scope is self or scope.is_followed]
-        return {variable for scope in scopes for variable in scope.variables(scope.read + scope.bound)}
+        return {variable for body in scopes for scope in body.inline_scopes()
+                for variable in scope.variables(scope.read + scope.bound)}
 
     @cached_property
     def may_change_objects(self):

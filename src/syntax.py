@@ -4,15 +4,16 @@ import functools
 import gc
 import importlib.util
 import itertools
+import re
 import warnings
 
-from calls import FINALLY_COPIES, Allowance, Frame, arguments_of, match_arguments, receiver_of
+from calls import FINALLY_COPIES, Frame, arguments_of, match_arguments, receiver_of
 from classes import class_fields, instance_fields
 from holders import Usages, key_spelling, keys_given_by, literal, shown_keys
 from marks import marked_lines
 from scopes import Scope
-from stet import (Arm, Borrower, Call, Entry, Expr, Form, Handler, InvalidScript, Jump, LoopBlocks, Script, Span,
-                  Statement)
+from stet import (Arm, Borrower, Call, Clause, Entry, Expr, Form, Handler, InvalidScript, Jump, LoopBlocks, Script,
+                  Span, Statement)
 
 # A result with records and cases nested much deeper than this can't be returned to Stet.
 MAX_DEPTH = 250
@@ -28,9 +29,9 @@ def parse(contents):
     try:
         source = importlib.util.decode_source(contents)
         module = Scope(ast.parse(source))
-        starts, waiting, usages = line_starts(source), [], Usages()
-        frames = [Frame(scope) for scope in module.walk() if not isinstance(scope.node, ast.expr)]
-        scopes = [Translator(frame, starts, waiting, usages).block(frame.scope.node.body) for frame in frames]
+        lines, waiting, usages = Lines(source), [], Usages()
+        frames = [Frame(scope) for scope in module.walk() if scope.is_checked()]
+        scopes = [Translator(frame, lines, waiting, usages).own_lines() for frame in frames]
         calls = [translate() for translate in waiting]  # Each may add more to the list.
         check_depth([scopes, calls], MAX_DEPTH)
         return Script(source, scopes, calls, usages.table(), module.shared_names(), marked_lines(source),
@@ -90,6 +91,10 @@ def captures(pattern):
     return [name for name in names if name]
 
 
+def names_assigned_by(target):
+    return [each.id for each in ast.walk(target) if isinstance(each, ast.Name) and isinstance(each.ctx, ast.Store)]
+
+
 def always_matches(pattern):
     match pattern:
         case ast.MatchAs():
@@ -113,20 +118,32 @@ def catches_all(handler):
     return False
 
 
-def line_starts(source):
-    return list(itertools.accumulate((len(line) + 1 for line in source.encode().split(b"\n")), initial=0))
+class Lines:
+    """A script's lines. They're in bytes, since ast counts columns so."""
+
+    def __init__(self, source):
+        self.texts = source.encode().split(b"\n")
+        self.starts = list(itertools.accumulate((len(line) + 1 for line in self.texts), initial=0))
+
+    def of_for(self, before, target):
+        """The line of a comprehension's `for`, which ast doesn't give. It's between these two nodes."""
+        for line in range(before.end_lineno, target.lineno):
+            start = before.end_col_offset if line == before.end_lineno else 0
+            if re.match(rb"[^#]*(async|for)", self.texts[line - 1][start:]):
+                return line
+        return target.lineno
 
 
 class Translator:
-    def __init__(self, frame, line_starts, calls, usages):
+    def __init__(self, frame, lines, calls, usages):
         """`calls` has a function for each followed call in the script, which translates the helper for it."""
-        self.frame, self.scope, self.line_starts, self.calls = frame, frame.scope, line_starts, calls
+        self.frame, self.scope, self.lines, self.calls = frame, frame.scope, lines, calls
         self.usages = usages
         self.read_by = functools.cache(self.scope.read_by)
 
     def span(self, node):
-        start = self.line_starts[node.lineno - 1] + node.col_offset
-        end = self.line_starts[node.end_lineno - 1] + node.end_col_offset
+        start = self.lines.starts[node.lineno - 1] + node.col_offset
+        end = self.lines.starts[node.end_lineno - 1] + node.end_col_offset
         return Span(node.lineno, start, end, self.frame.number)
 
     def opaque(self, node, parts=()):
@@ -147,18 +164,21 @@ class Translator:
     def binding(self, node, name, parts=()):
         return Statement.assign([self.target(node, name)], self.opaque(node, parts))
 
-    def expr(self, node, hidden=frozenset()):
-        """`hidden` has the names that belong to an enclosing lambda or comprehension, and not to the scope."""
+    def expr(self, node, hidden={}):
+        """`hidden` has the names that belong to an enclosing lambda or comprehension, and not to the scope.
+
+        With each of a comprehension's, it has the variable that stands for that.
+        """
         return Expr(self.span(node), self.form(node, hidden))
 
-    def exprs(self, nodes, hidden=frozenset()):
+    def exprs(self, nodes, hidden={}):
         return [self.expr(node, hidden) for node in nodes]
 
     def form(self, node, hidden):
         match node:
             case ast.Name():
                 if node.id in hidden:
-                    return Form.opaque([])
+                    return Form.variable(hidden[node.id]) if hidden[node.id] else Form.opaque([])
                 if not self.frame.caller:
                     return Form.variable(node.id)
                 return self.variable(node, self.scope.owner(node.id), node.id).form
@@ -233,7 +253,7 @@ class Translator:
         if like:
             return Form.repeated(like, written)
 
-        callee = Translator(self.frame.enter(helper, len(self.calls) + 1), self.line_starts, self.calls, self.usages)
+        callee = Translator(self.frame.enter(helper, len(self.calls) + 1), self.lines, self.calls, self.usages)
         passing, handed = self.pass_arguments(node, values, hidden, callee)
         assigned = sorted(self.frame.name_of(*variable) for variable in helper.assigned_outside)
         self.calls.append(lambda: Call(passing + callee.helper_lines(), handed, assigned))
@@ -267,8 +287,7 @@ class Translator:
             elif reads := self.run_as(argument, call, hidden):
                 callee.frame.callbacks[parameter] = reads
 
-            is_hidden = any(isinstance(part, ast.Name) and part.id in hidden for part in ast.walk(argument))
-            if callee.scope.is_bound_once(parameter) and not is_hidden and self.frame.can_stand_in(argument, call):
+            if callee.scope.is_bound_once(parameter) and self.frame.can_stand_in(argument, call):
                 callee.frame.stand_ins[parameter] = value
                 if not isinstance(value.form, (Form.variable, Form.constant)):
                     callee.frame.compound.add(parameter)
@@ -330,19 +349,26 @@ class Translator:
             return self.expr(node, hidden)
         own = {each.arg for each in ast.walk(node.args) if isinstance(each, ast.arg)}
         own |= {each.target.id for each in ast.walk(node.body) if isinstance(each, ast.NamedExpr)}
-        return self.opaque(node, [self.expr(node, hidden), self.expr(node.body, hidden | own)])
+        return self.opaque(node, [self.expr(node, hidden), self.expr(node.body, hidden | dict.fromkeys(own))])
 
     def comprehension(self, node, hidden):
-        """Each clause may keep the later ones from running, just as the operands of `and` may."""
-        targets = (each for clause in node.generators for each in ast.walk(clause.target))
-        inside = hidden | {each.id for each in targets if isinstance(each, ast.Name)}
-        clauses = []
-        for clause in node.generators:
-            clauses.append(self.opaque(clause.iter, [self.expr(clause.iter, inside if clauses else hidden)]))
-            clauses += self.exprs(clause.ifs, inside)
-        clauses.append(self.opaque(node, self.exprs(
-            [node.key, node.value] if isinstance(node, ast.DictComp) else [node.elt], inside)))
-        return Form.opaque([Expr(self.span(node), Form.all_of(clauses))])
+        tag = f"{self.frame.number}@{node.lineno}:{node.col_offset}"
+        own = [{name: f"{name} {tag}" for name in names_assigned_by(each.target)} for each in node.generators]
+        inside = hidden | {name: variable for names in own for name, variable in names.items()}
+        results = [node.key, node.value] if isinstance(node, ast.DictComp) else [node.elt]
+        clauses, before = [], results[-1]
+        with self.frame.in_loop():
+            for each, names in zip(node.generators, own):
+                items = self.expr(each.iter, inside if clauses else hidden)
+                line = self.lines.of_for(before, each.target)
+                clauses.append(Clause.repeats(line, self.expr(each.target, inside), items, [*names.values()]))
+                clauses += map(Clause.filters, self.exprs(each.ifs, inside))
+                before = [each.iter, *each.ifs][-1]
+            return Form.comprehension(clauses, self.exprs(results, inside))
+
+    def own_lines(self):
+        body = self.scope.node.body
+        return self.block(body) if isinstance(body, list) else [Statement.evaluate(self.expr(body))]
 
     def block(self, nodes):
         return [statement for node in nodes for statement in self.statements(node)]
@@ -371,12 +397,12 @@ class Translator:
             case ast.Match():
                 arms = [self.case(case) for case in node.cases]
                 return [Statement.evaluate(self.expr(node.subject)), Statement.conditional(arms, [])]
-            case ast.For() | ast.AsyncFor() | ast.While() if not self.frame.is_in_loop and not self.frame.caller:
-                return self.outermost_loop(node)
             case ast.For() | ast.AsyncFor():
-                return [Statement.for_loop(self.expr(node.target), self.expr(node.iter), self.loop_blocks(node))]
+                with self.frame.in_loop():
+                    return [Statement.for_loop(self.expr(node.target), self.expr(node.iter), self.loop_blocks(node))]
             case ast.While():
-                return [Statement.while_loop(self.expr(node.test), self.loop_blocks(node))]
+                with self.frame.in_loop():
+                    return [Statement.while_loop(self.expr(node.test), self.loop_blocks(node))]
             case ast.Try() | ast.TryStar():
                 return self.attempt(node)
             case ast.With() | ast.AsyncWith():
@@ -436,13 +462,6 @@ class Translator:
             if is_assigned:
                 yield Statement.starts(part, value)
             yield from self.starting_values(part, node, value)
-
-    def outermost_loop(self, node):
-        outside = self.frame.allowance
-        self.frame.allowance, self.frame.is_in_loop = Allowance(), True
-        statements = self.statements(node)
-        self.frame.allowance, self.frame.is_in_loop = outside, False
-        return statements
 
     def conditional(self, node):
         """Flattens a chain of elifs, which ast nests one level for each."""

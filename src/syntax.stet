@@ -28,9 +28,15 @@ pub type Form =
   | choice(condition: Expr, if_true: Expr, if_false: Expr)
   | walrus(name: Text, value: Expr)
   | collection(kind: Text, items: List<Expr>)  // The kind is List, Tuple or Dict.
+  | comprehension(clauses: List<Clause>, results: List<Expr>)
   | starred(operand: Expr)
   | pattern(captures: List<Text>, always_matches: Bool)
   | opaque(parts: List<Expr>)  // It evaluates its parts, and nothing is known of its value.
+
+// A comprehension's `for` or `if`. The names that a `for` assigns are the comprehension's own.
+pub type Clause =
+  | repeats(line: Size, target: Expr, items: Expr, names: List<Text>)
+  | filters(condition: Expr)
 
 pub type Borrower = function | method | followed
 
@@ -76,12 +82,13 @@ pub data Call {
   assigned: List<Text>,  // what they may assign with `global` or `nonlocal`
 }
 
-// In a Call, a variable that isn't the loop's own of that name has a space and a tag after it.
+// In a Call or a comprehension, a variable that isn't the scope's own of that name has a space and
+// a tag after it.
 pub fn written_name(variable: Str) -> Str { variable.cut(' ').0 }
 
 pub data Script {
   source: Text,
-  scopes: List<List<Statement>>,  // the bodies of the module, and of each function and class
+  scopes: List<List<Statement>>,  // the bodies of the module, its functions and its classes
   calls: List<Call>,              // They're numbered from 1.
   usages: List<List<Usage>>,
   shared_names: List<Text>,  // what's imported, or is used in more than one of those

@@ -13,7 +13,7 @@ from harness import check_each, reports
 from loops import CONDITIONS, VARIABLES, call, draw
 
 SCRIPT_COUNT = 2000
-BRACKETS = [("[", "]"), ("{", "}"), ("{t:", "}"), ("sum(", ")")]
+BRACKETS = [("[", "]"), ("{", "}"), ("{next(ids):", "}"), ("sum(", ")")]
 ELEMENTS = ["bill(t, fee)", "(total := total + t.rent)", "t.space and (fee := 50), bill(fee)", "(last := t.lot)"]
 
 # Where the loop may stand, and then the comprehension. `keep` is a helper that's followed.
@@ -48,7 +48,7 @@ def pair(rng):
 
     opening, closing = rng.choice(BRACKETS)
     written = [opening, element, *(f"{clause} #{number}" for clause, number in clauses), closing]
-    spelled = [*(f"{clause}: #{number}" for clause, number in clauses), f"bills.append(\n{element}\n)"]
+    spelled = [*(f"{clause}: #{number}" for clause, number in clauses), f"item = [\n{element}\n]"]
     spelled = [textwrap.indent(line, "  " * depth) for depth, line in enumerate(spelled)]
 
     def script(place, lines):
