@@ -1207,3 +1207,60 @@ test "a comprehension is a loop" with scenarios {
     expect run_command("a.py b.py c.py") == CommandResult { exit_code: 1, stdout }
   })
 }
+
+test "a row that's handed on by a copy keeps its fee" with scenarios {
+  with_scripts(() => {
+    write_file(
+      "a.py",
+      """
+        row = \{"fee": 0}
+        for t in tenants:
+            row = row.copy()
+            if t.space:
+                row["fee"] = 50
+            bill(t, row)
+
+        """,
+    )
+    write_file(
+      "b.py",
+      """
+        row = \{"fee": 0}
+        for t in tenants:
+            if t.space:
+                row = \{**row, "fee": 50}
+            bill(t, row)
+
+        """,
+    )
+    stdout = """
+      a.py:5: likely leak: `row["fee"]` in the loop at line 2
+        assignment  line 5: row["fee"] = 50
+        branch      line 4: if t.space:
+        read        line 6: bill(t, row)
+        first pass
+          line 2: `tenants` gives an item
+          line 4: `t.space` is true
+          line 5: `row["fee"]` is assigned
+        next pass
+          line 2: `tenants` gives an item
+          line 4: `t.space` is false, which skips the assignment on line 5
+          line 6: `row["fee"]` is read, and still has the first pass's value
+      b.py:4: likely leak: `row["fee"]` in the loop at line 2
+        assignment  line 4: row = \{**row, "fee": 50}
+        branch      line 3: if t.space:
+        read        line 5: bill(t, row)
+        first pass
+          line 2: `tenants` gives an item
+          line 3: `t.space` is true
+          line 4: `row["fee"]` is assigned
+        next pass
+          line 2: `tenants` gives an item
+          line 3: `t.space` is false, which skips the assignment on line 4
+          line 5: `row["fee"]` is read, and still has the first pass's value
+      Checked 2 scripts: 2 likely leaks, 0 values carried on purpose.
+
+      """
+    expect run_command("a.py b.py") == CommandResult { exit_code: 1, stdout }
+  })
+}
