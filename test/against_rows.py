@@ -4,6 +4,7 @@
 Each keeps its fee in a field or a key, and none carries it on purpose. So the fee has to be called a leak
 if one tenant's bill depends on who came before, and otherwise mustn't be reported.
 """
+import copy
 import random
 import re
 import textwrap
@@ -11,7 +12,7 @@ from types import SimpleNamespace
 
 from harness import check_each, reports
 
-SCRIPT_COUNT = 3000
+SCRIPT_COUNT = 4500
 
 # A line that's just a name in capitals stands for any one of that part's choices. @ is the row, as the lines
 # around it know it.
@@ -28,6 +29,7 @@ PARTS = dict(
         "  def start(self):\n    RESET self.row\n"
         "  def look(self, t):\n    CHARGE self.row\n"
         "  def show(self):\n    BILL self.row\n"
+        "  def hand_on(self):\n    COPY self.row\n"
         "  def both(self, t):\n    own = self.row\n    look(own, t)\n    self.show()\n"
         "biller = Biller()",
     ],
@@ -35,6 +37,10 @@ PARTS = dict(
         *["for t in tenants:\n  PICK\n  WORK row\n  ENDING"] * 4,
         "for t in tenants:\n  row = blank\n  START blank\n  LOOK row\n  SHOW blank",
         "for t in tenants:\n  START row\n  LOOK blank\n  SHOW row",
+        *["for t in tenants:\n  PICK\n  HANDED row"] * 3,
+        "for t in tenants:\n  HANDED office.row",
+        "for t in tenants:\n  HANDED biller.row",
+        "for t in tenants:\n  biller.hand_on()\n  biller.both(t)",
         "for t in tenants:\n  WORK office.row",
         "for t in tenants:\n  WORK t.row",
         "for t in tenants:\n  biller.start()\n  biller.look(t)\n  biller.show()",
@@ -53,6 +59,16 @@ PARTS = dict(
     ],
     ENDING=["pass", "pass", "row = blank", "repr(t)"],
     WORK=["START @\nLOOK @\nSHOW @", "START @\nLOOK @\nSHOW @", "START @\nboth(t, @)"],
+    HANDED=[
+        "COPY @\nWORK @", "START @\nCOPY @\nLOOK @\nSHOW @", "START @\nLOOK @\nCOPY @\nSHOW @", "WORK @\nCOPY @",
+        "START @\nif t.space: @ = {**@, 'fee': t.space}\nSHOW @",
+        "START @\nif t.space: @ = dict(@, name=2, fee=t.space)\nSHOW @",
+    ],
+    COPY=[
+        "@ = @.copy()", "@ = dict(@)", "@ = {**@}", "@ = copy.copy(@)", "@ = copy.deepcopy(@)",
+        "@ = dict(@, name=1)", "@ = {**@, 'name': 1}", "@ = dict(@, fee=0)", "@ = {**@, 'fee': 0}",
+        "@, n = @.copy(), 0", "@: dict = dict(@)",
+    ],
     START=["pass", "RESET @", "start(@)", "start(r=@)"],
     LOOK=["CHARGE @", "look(@, t)"],
     SHOW=["BILL @", "show(@)"],
@@ -97,7 +113,7 @@ def last_bills(code, records):
             yield SimpleNamespace(space=space, is_vip=is_vip, row={"fee": 0})
 
     exec(code, dict(tenants=tenants(), send=bills.append, write=lambda row: bills.append(row.get("fee", 0)),
-                    Office=Office, DEFAULTS={"fee": 0}))
+                    copy=copy, Office=Office, DEFAULTS={"fee": 0}))
     return bills
 
 
@@ -115,6 +131,7 @@ def check(source, findings):
         assert kinds == {"likely leak"}, "a tenant is billed for another's fee, and it isn't called a leak"
     else:
         assert not kinds, "every bill is right, but the fee was reported"
+    assert "running total" not in "".join(findings), "nothing is added up, but a total was reported"
 
 
 def main():
