@@ -40,6 +40,8 @@ None.
 - Loops that are on the same line, as a comprehension's may be, have one report between them for each
   assignment.
 - A comprehension counts as a loop toward the limits on following calls.
+- A holder's copy of itself may be assigned in a tuple, by `:=`, or by a followed helper's `return`. It ends
+  any sharing of that holder, and a deep copy also ends the sharing of those inside it.
 - A holder that a followed helper returns is still the same one, so `row = fill(row, t)` resets nothing.
 - `for k in row: row[k] = 0` isn't a reset. It reads the whole row, and may run no times.
 - A variable is a plain name, or a part such as `self.row["fee"]`. `locals()` reads none.

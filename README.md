@@ -86,6 +86,8 @@ that leak by another branch than the marked one, and each of those assignments n
 | `row[k] = 0`, `row.update(defaults)`, `del row[k]`, `row.pop(k)` | ends every key's old value, and isn't reported |
 | `row["fee"]`, `row.get("fee")`, a `pop` whose answer is used | reads it |
 | `write(row)`, `**row`, `row[k]`, `row.items()`, or any other use of `row` as a whole | reads it |
+| `row = row.copy()`, `row = dict(row)`, `row = {**row}`, `row = copy.copy(row)`, `row = copy.deepcopy(row)` | keeps its old value, and reads nothing. `row` isn't listed for it |
+| `row = dict(row, fee=5)`, `row = {**row, "fee": 5}` | assigns it as `update` does, and keeps the other keys' values |
 | `row = template`, where that name or part lasts from pass to pass | makes it the same part as `template["fee"]`, and reads nothing |
 
 Giving a holder to one of the script's own functions or methods reads only the parts that it might use.
@@ -135,6 +137,12 @@ its helper always assigns. Either can hide a leak, or give a false alarm.
   `row = a if vip else b`, the answer of a call that isn't followed, or the inner rows of a shallow copy.
   Nor is the holder that an inner loop walks to, as in `while node.next: node = node.next`. That can hide
   a leak.
+- A holder keeps its parts only through the copies of itself that the table lists. One that adds other keys,
+  as `{**row, **extras}`, `{**row, k: 0}` and `{"fee": 0, **row}` do, makes a new holder. So does a copy of
+  another holder, even if it's handed back, as by `new = row.copy()` and `row = new`, or by a helper that
+  copies its parameter. Either can hide a leak, and `row` may be called a running total.
+- A copy of a holder that's still shared, as after `row = template`, is a copy of another holder, so it reads
+  all that's in it. That can give a false alarm.
 - A part that the loop doesn't assign or remove is taken to stay where it is. So the fields of
   `t = heap[0]` are taken to last, even if a function reorders the heap.
 - It sees what the script's own helpers read, but not what a property or `locals()` does, or which

@@ -1,4 +1,5 @@
 // Works out which holder a place means at each step, after lines such as `row = template`.
+import graph
 import ./flow { Flow, Loop, Sharing }
 import ./parts { Mention }
 import ./places
@@ -60,6 +61,47 @@ pub fn Aliases.is_kept(self, slot: Str, source: Str?) -> Bool {
   source is some(given) and @holders(given).any(holder => holder.name == slot)
 }
 
+// The holders that stop being shared when a place gets a copy of its own.
+pub fn Aliases.parted_by_copy(self, place: Str, is_deep: Bool) -> List<Target> {
+  @names_parted(place, is_deep)
+    .flat_map(name => @holders_within(name).filter(holder => holder.name != name))
+}
+
+fn Aliases.names_parted(self, place: Str, is_deep: Bool) -> List<Text> {
+  slots = @slots(place)
+  @meanings.keys()
+    .filter(name => (@meanings[name] + [name]).any(each => is_copied(each, slots, is_deep)))
+}
+
+// A copy needn't part a name that the loop has finished with, since nothing is read through that.
+fn Aliases.before_copy(self, flow: Flow, mention: Mention, is_deep: Bool) -> Aliases {
+  var kept = copy self
+  for name in @names_parted(mention.place, is_deep) {
+    if not places.is_part(name) and not is_read_after(flow, mention.after, name) {
+      kept.set(name, [name])
+    }
+  }
+
+  kept
+}
+
+fn is_read_after(flow: Flow, from: Int, name: Str) -> Bool {
+  around = flow.loops.last_where(each => each.has(from)) else return false
+  graph
+    .reachable(
+      [from],
+      at => flow.steps[at].next.filter(
+        to => around.has(to) and not flow.steps[to].overwrites(name)
+      ),
+    )
+    .any(at => flow.steps[at].reads(name))
+}
+
+// A copy that isn't deep has the same holders inside it.
+fn is_copied(name: Str, slots: [Target], is_deep: Bool) -> Bool {
+  slots.any(slot => name == slot.name or (is_deep and places.is_inside(name, slot.name)))
+}
+
 fn Aliases.meant_by(self, name: Str) -> List<Text> { @meanings.get(name) else [name] }
 
 fn Aliases.set(edit self, name: Str, take meant: List<Text>) {
@@ -103,6 +145,10 @@ fn Aliases.apply(edit self, mention: Mention, source_limit: Int) -> ignorable Bo
       }
 
       return given.size <= limit
+    }
+    :copies(is_deep) => {
+      slots = @slots(mention.place)
+      @drop(name => is_copied(name, slots, is_deep))
     }
     :ends(links) => for holder in @holders(mention.place) {
       @drop(name => name.starts_with(holder.name + links))
@@ -209,8 +255,13 @@ fn trace(flow: Flow, mentions: [Mention], at_ends: Map<Int, Aliases>) -> History
 
     history.before_step.push(version)
     while mentions.get(history.before_mention.size) is some(mention) and mention.after == at {
+      if mention.touch is :copies(is_deep) {
+        version =
+          history.add(history.versions[version].before_copy(flow, mention, is_deep), version)
+      }
+
       history.before_mention.push(version)
-      if mention.touch is not :binds(_) | :ends(_) { continue }
+      if mention.touch is not :binds(_) | :copies(_) | :ends(_) { continue }
       var aliases = copy history.versions[version]
       if not aliases.apply(mention, source_limit) { history.strays.add(mention.place) }
       aliases.prune(last_needed, at)

@@ -119,3 +119,27 @@ test "deleting a part ends it in a try, though only some paths share its holder"
   expect kinds([choice, "try: del row.fee", "except AttributeError: pass", charge, "write(row)"])
     == ""
 }
+
+test "a copy ends the sharing, on the paths that make it" {
+  expect kinds(["row = template", "if t.space: row = row.copy()", charge, "write(row)"]) == ""
+  expect kinds(["row = template", "if t.pet: row = row.copy()", charge, "write(row)"])
+    == "row.fee: likely_leak"
+  expect kinds(["row = blank", "blank = blank.copy()", charge, "write(row)"]) == ""
+}
+
+test "a fee that's left in a shared holder is seen on either side of its copy" {
+  billed = each("row", "template")
+  copied = each("row", "template")
+  expect kinds(["row = template", charge, "{copied} = {copied}.copy()", "write({billed})"])
+    == "row.fee: likely_leak"
+}
+
+test "only a deep copy ends the sharing of the holders inside it" {
+  (made, expected) = each(("copy", "a.row.fee: likely_leak"), ("deepcopy", ""))
+  expect kinds(["a.row = blank", "a = copy.{made}(a)", "if t.space: a.row.fee = 50", "write(a)"])
+    == expected
+}
+
+test "a name that's finished with a holder doesn't make its copy read it" {
+  expect kinds(["row = row.copy()", "other = row", "other.fee = 0", charge, "write(other)"]) == ""
+}

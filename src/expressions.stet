@@ -33,6 +33,9 @@ pub fn parts(expr: Expr) -> List<read Expr> {
 
       for each in results { found.push(each) }
     }
+    :own_copy(_, entries) => for entry in entries {
+      if entry is :shown(_, _, value) { found.push(value) }
+    }
   }
 
   found
@@ -77,6 +80,9 @@ pub fn edit_parts(edit expr: Expr, change: fn(edit Expr)) {
 
       for edit each in results { change(edit each) }
     }
+    :own_copy(_, entries) => for edit entry in entries {
+      if edit entry is :shown(_, _, value) { change(edit value) }
+    }
   }
 }
 
@@ -102,6 +108,7 @@ pub fn can_raise(expr: Expr) -> Bool {
     :walrus(_, _) => false  // Its value is asked separately, before the name is assigned.
     :followed(_, _) => false  // The helper's lines are asked instead.
     :repeated(_, _) | :update(_, _) => false  // The call that's written is asked separately.
+    :own_copy(..) => false  // It's asked as it's assigned.
     :collection(_, items) => items.any(can_raise)
     :operation("USub", [operand]) => operand.form is not :constant(_, _)
     else => true

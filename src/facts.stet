@@ -94,7 +94,7 @@ pub fn Tracker.of(pass: Pass, shared_names: Set<Text>) -> Tracker {
   Tracker { effects, is_needed, exposed }
 }
 
-// Adds a topic for each sharing that only some paths have. Assigning its name ends it.
+// Adds a topic for each sharing that only some paths have. Assigning or copying its name ends it.
 fn note_sharings(pass: Pass, edit effects: [Effect], edit asked_at: Map<Int, List<Int>>) {
   var topics = Map<Sharing, Int>(), by_name = Map<Text, List<Int>>()
   for at, step in pass.steps {
@@ -110,7 +110,7 @@ fn note_sharings(pass: Pass, edit effects: [Effect], edit asked_at: Map<Int, Lis
   // ones.
   var assigned_at = Map<Text, Int>()
   for at, step in pass.steps {
-    if step.action is :assigns(name, _) and by_name.get(name) is some(ended) {
+    if step.action is :assigns(name, _) | :unshares(name) and by_name.get(name) is some(ended) {
       effects[at].learns += ended.map(topic => Fact { topic, answer: false })
       assigned_at[name] = at
     }

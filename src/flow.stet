@@ -16,6 +16,7 @@ pub type Action =
   | uses(prefix: Text)               // It reads each part whose name begins so.
   | ends(prefix: Text)               // Each such part loses its old value.
   | shares(Sharing)
+  | unshares(name: Text)  // It's given a copy of its holder.
   // It may change an object in place. The name can be dotted, as `t.fees` is, or a prefix.
   | changes(name: Text, is_addition: Bool)
   | hands_over(name: Text)                     // It passes an object to a function.
@@ -325,16 +326,28 @@ fn Builder.update(edit self, written: Expr, entries: [Entry]) {
   @reach(method.owner)
   for argument in method.arguments { @evaluate(argument) }
   @after_call(written)
-  @may_miss(written.span, looked_up_by_update(method.owner, entries), is_read: false)
+  @assign_entries(written.span, method.owner, entries)
+}
 
+// A holder that's given a copy of itself keeps its parts, so it isn't read or assigned.
+fn Builder.assign_own_copy(edit self, target: Expr, span: Span, is_deep: Bool, entries: [Entry]) {
+  holder = places.name_of(target) else return
+  @mention(span, holder, :copies(is_deep))
+  if not entries.is_empty() { @may_change(target, is_addition: false) }
+  @assign_entries(span, target, entries)
+}
+
+fn Builder.assign_entries(edit self, span: Span, owner: Expr, entries: [Entry]) {
+  holder = places.name_of(owner) else panic("only a place has parts")
+  @may_miss(span, looked_up_by_update(owner, entries), is_read: false)
   for entry in entries {
     :shown(key, key_spelling, value) = entry else {
-      @end_parts(written.span, method.holder, places.every_key)
+      @end_parts(span, holder, places.every_key)
       continue
     }
 
-    part = places.keyed(method.owner, key) else panic("a key that's shown is a literal")
-    spelling = Spelling { place: part, span: method.owner.span, key: key_spelling }
+    part = places.keyed(owner, key) else panic("a key that's shown is a literal")
+    spelling = Spelling { place: part, span: owner.span, key: key_spelling }
     @mention(key.span, part, :assigns(value, spelling))
     @mention(key.span, part, :binds(places.name_of(value)))
   }
@@ -589,6 +602,10 @@ fn Builder.test_simple(edit self, condition: Expr, span: Span) -> List<Int> {
 fn part_of(whole: Expr) -> Expr { Expr { span: whole.span, form: :opaque([whole]) } }
 
 fn Builder.assign(edit self, target: Expr, value: Expr, is_stale: Bool = false) {
+  if value.form is :own_copy(is_deep, entries) {
+    return @assign_own_copy(target, value.span, is_deep, entries)
+  }
+
   source = if is_stale { none } else { places.name_of(value) }
   match target.form {
     :variable(name) => {

@@ -10,6 +10,9 @@ from stet import How, Link, Usage
 # Something that's done with a variable's part. If that's handed `to` another variable, there's no `how`.
 Touch = namedtuple("Touch", "path how to call")
 
+# A copy of the holder in `source`. Its `additions` are written as the arguments of `update` are.
+Copy = namedtuple("Copy", "source is_deep additions")
+
 
 def literal(value):
     """Python refuses to write a very long number in decimal."""
@@ -114,15 +117,31 @@ class Touches:
             case "clear", []:
                 self.add(holder, How.empties)
             case "update", _:
-                for key in updated_keys(call):
+                for key in updated_keys([*call.args, *call.keywords]):
                     self.add(holder, *[How.empties] if key is None else [How.assigns, key_link(key)])
             case _:
                 self.add(holder, How.changes)
         return rest
 
 
-def updated_keys(call):
-    return [key for argument in [*call.args, *call.keywords] for key in keys_given_by(argument)]
+def copy_in(node):
+    """The Copy that an expression makes, if it's of a place and writes out any keys that it adds."""
+    match node:
+        case ast.Call(func=ast.Attribute(ast.Name("copy"), "copy" | "deepcopy"), args=[source], keywords=[]):
+            made = Copy(source, node.func.attr == "deepcopy", [])
+        case ast.Call(func=ast.Attribute(source, "copy"), args=[], keywords=[]):
+            made = Copy(source, False, [])
+        case ast.Call(func=ast.Name("dict"), args=[source]):
+            made = Copy(source, False, node.keywords)
+        case ast.Dict(keys=[None, *keys], values=[source, *values]):
+            made = Copy(source, False, [ast.copy_location(ast.Dict(keys, values), node)])
+        case _:
+            return None
+    return made if place_of(made.source) and None not in updated_keys(made.additions) else None
+
+
+def updated_keys(arguments):
+    return [key for argument in arguments for key in keys_given_by(argument)]
 
 
 def keys_given_by(argument):

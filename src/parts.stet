@@ -18,8 +18,9 @@ pub type Touch =
   | assigns(value: Expr, spelling: Spelling)
   | starts(value: Expr)
   | deletes
-  | binds(source: Text?)  // It gets another holder, which may be the one in this place.
-  | ends(links: Text)     // The parts whose names go on with these links lose their values.
+  | binds(source: Text?)   // It gets another holder, which may be the one in this place.
+  | copies(is_deep: Bool)  // It gets a copy of its holder.
+  | ends(links: Text)      // The parts whose names go on with these links lose their values.
   | changes(is_addition: Bool)
   | changes_inside
   | hands_over
@@ -266,6 +267,12 @@ fn Variables.steps_for(self, mention: Mention, aliases: Aliases) -> List<Step> {
     })
     :deletes => steps_at(span, @prefixes_of(aliases.slots(place), ""), name => :deletes(name))
     :binds(source) => @starting_steps(mention, aliases) + @sharings(mention, source, aliases)
+    :copies(is_deep) => {
+      // Parts can't be followed from one holder into another, so a shared one's are read here.
+      used = @prefixes_of(aliases.parted_by_copy(place, is_deep), places.every_part)
+      steps_at(span, used, prefix => :uses(prefix))
+        + steps_at(span, aliases.slots(place), name => :unshares(name))
+    }
     :starts(_) | :ends(_) => @starting_steps(mention, aliases)
     :changes(is_addition) =>
       steps_at(span, @objects_at(place, aliases), name => :changes(name, is_addition))

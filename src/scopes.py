@@ -5,7 +5,7 @@ from functools import cached_property
 
 from calls import arguments_of, match_arguments, name_in, receiver_of
 from classes import FUNCTIONS, Classes, has_decorator, self_of
-from holders import Touches, place_of, updated_keys
+from holders import Touches, copy_in, place_of, updated_keys
 from stet import How
 
 COMPREHENSIONS = (ast.ListComp, ast.SetComp, ast.DictComp, ast.GeneratorExp)
@@ -104,7 +104,11 @@ class Scope:
                 if isinstance(receiver_of(node) or node.func, ast.Name):
                     self.calls.add(node)
                 if receiver_of(node) and node.func.attr == "update":
-                    self.assigned_links.update(updated_keys(node))
+                    self.assigned_links.update(updated_keys([*node.args, *node.keywords]))
+                elif made := copy_in(node):
+                    self.assigned_links.update(updated_keys(made.additions))
+            case ast.Dict() if made := copy_in(node):
+                self.assigned_links.update(updated_keys(made.additions))
             case ast.Await():
                 self.awaited.add(node.value)
             case _ if isinstance(node, LOOPS):

@@ -37,7 +37,7 @@ fn is_replacement(mention: Mention) -> Bool {
 
 fn may_read(mention: Mention, part: Str) -> Bool {
   match mention.touch {
-    :uses | :lends(..) => true
+    :uses | :lends(..) | :copies(_) => true
     :reaches => pieces(mention.place).has(last_piece(part))
     else => false
   }
@@ -58,8 +58,9 @@ fn may_be_skipped(pass: Pass, within: [Mention], part: Str, reads: [Mention]) ->
   holder_pieces = pieces(holder_of(part))
   var bindings = Map.of_pairs([(0, false)])
   for each in within {
-    if each.touch is :binds(source) and holder_pieces.has(last_piece(each.place)) {
-      bindings[each.after] = source is none and places.is_inside(part, each.place)
+    if each.touch is :binds(_) | :copies(_) and holder_pieces.has(last_piece(each.place)) {
+      bindings[each.after] =
+        each.touch is not :binds(some(_)) and places.is_inside(part, each.place)
     }
   }
 

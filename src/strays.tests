@@ -99,3 +99,8 @@ test "an ordinary walk isn't cut short, and has no leak" {
   expect not outcome.is_cut_short
   expect outcome.findings.all(each => each.kind is not :likely_leak)
 }
+
+test "a copy of a stray reads it, and is no stray" {
+  expect is_cut_short(in_loop([deep(), charge, "row = row.copy()", "write(row)"]))
+  expect not is_cut_short(in_loop([deep(), "row = row.copy()", charge, "write(row)"]))
+}

@@ -9,7 +9,7 @@ import warnings
 
 from calls import FINALLY_COPIES, Frame, arguments_of, match_arguments, receiver_of
 from classes import class_fields, instance_fields
-from holders import Usages, key_spelling, keys_given_by, literal, shown_keys
+from holders import Usages, copy_in, key_spelling, keys_given_by, literal, shown_keys
 from marks import marked_lines
 from scopes import Scope
 from stet import (Arm, Borrower, Call, Clause, Entry, Expr, Form, Handler, InvalidScript, Jump, LoopBlocks, Script,
@@ -185,8 +185,7 @@ class Translator:
             case ast.Constant():
                 return Form.constant(literal(node.value), bool(node.value))
             case ast.NamedExpr():
-                name, value = node.target.id, self.expr(node.value, hidden)
-                return Form.opaque([value]) if name in hidden else Form.walrus(self.name(name), value)
+                return self.walrus(node, hidden)
             case ast.Call():
                 return self.call(node, hidden)
             case ast.Await() if self.scope.followed_helper(node.value):
@@ -226,6 +225,24 @@ class Translator:
                 return Form.starred(*parts)
         return Form.opaque(parts)
 
+    def walrus(self, node, hidden):
+        if node.target.id in hidden:
+            return Form.opaque([self.expr(node.value, hidden)])
+        target = self.target(node.target, node.target.id)
+        own_copy = self.own_copy(target, node.value, hidden)
+        form = Form.walrus(target.form.name, own_copy or self.expr(node.value, hidden))
+
+        # The copy reads nothing, but whatever is given its value does.
+        return Form.opaque([Expr(self.span(node), form), target]) if own_copy else form
+
+    def own_copy(self, target, node, hidden={}):
+        """Translates a value, if it's a copy of the holder that it's assigned to."""
+        made = copy_in(node)
+        if not made or moved(self.expr(made.source, hidden), target.span) != moved(target, target.span):
+            return None
+        arguments = self.exprs((each.value if isinstance(each, ast.keyword) else each for each in made.additions), hidden)
+        return Expr(self.span(node), Form.own_copy(made.is_deep, list(self.entries(made.additions, arguments))))
+
     def arithmetic(self, node, hidden):
         """Flattens `a + b - c`, which ast nests one level for each operator."""
         links = []
@@ -249,7 +266,8 @@ class Translator:
         written = Expr(self.span(node), Form.call(function, arguments + reads, keywords))
         if not helper:
             is_update = receiver_of(node) and node.func.attr == "update" and not self.scope.named_by(node.func)
-            return Form.update(written, list(self.entries(node, arguments))) if is_update else written.form
+            entries = self.entries([*node.args, *node.keywords], arguments)
+            return Form.update(written, list(entries)) if is_update else written.form
         if like:
             return Form.repeated(like, written)
 
@@ -259,9 +277,9 @@ class Translator:
         self.calls.append(lambda: Call(passing + callee.helper_lines(), handed, assigned))
         return Form.followed(callee.frame.number, written)
 
-    def entries(self, call, arguments):
-        """What a call to `update` assigns, in order."""
-        for node, argument in zip([*call.args, *call.keywords], arguments):
+    def entries(self, nodes, arguments):
+        """What the arguments of `update` assign, in order."""
+        for node, argument in zip(nodes, arguments):
             display = node.value if isinstance(node, ast.keyword) else node
             is_display = isinstance(display, ast.Dict) and display.keys and not getattr(node, "arg", None)
             values = argument.form.parts[-len(display.keys):] if is_display else [argument]  # The keys come first.
@@ -310,12 +328,15 @@ class Translator:
         """Its locals begin with no value, and it returns None if it gets to its end."""
         scope, node = self.scope, self.scope.node
         if isinstance(node, ast.Lambda):
-            return [Statement.gives(self.expr(node.body))]
+            return [self.gives(node, node.body)]
         own = [name for name in scope.bound if scope.owner(name) is scope and name not in scope.parameters]
         return [Statement.delete([self.target(node, name) for name in own]), *self.block(node.body), self.gives(node)]
 
     def gives(self, node, value=None):
-        return Statement.gives(self.expr(value) if value else constant(self.span(node), None))
+        if not value:
+            return Statement.gives(constant(self.span(node), None))
+        target = self.frame.top.receivers.get(self.frame.number)
+        return Statement.gives(self.whole_value(target, value) if target else self.expr(value))
 
     def helper_reads(self, call, values, hidden, is_followed):
         """A helper that's passed to a call, as in `rows.apply(amount)`, is taken to run during that call."""
@@ -421,8 +442,30 @@ class Translator:
         jumps = {ast.Break: Jump.breaks, ast.Continue: Jump.continues, ast.Return: Jump.returns, ast.Raise: Jump.raises}
         return [*evaluated, Statement.jump(jumps[type(node)])] if type(node) in jumps else evaluated
 
+    def whole_value(self, target, node):
+        """If it's a followed call, the helper's own `return` assigns to the target."""
+        value = self.value_for(target, node)
+        if isinstance(value.form, Form.followed):
+            self.frame.top.receivers[value.form.call] = target
+        return value
+
+    def value_for(self, target, node):
+        match target.form, node:
+            case Form.collection(_, targets), ast.Tuple(items) | ast.List(items) if (
+                    len(targets) == len(items) and not any(isinstance(each, ast.Starred) for each in items)):
+                return Expr(self.span(node), Form.collection(type(node).__name__, [*map(self.value_for, targets, items)]))
+        return self.own_copy(target, node) or self.expr(node)
+
     def assignment(self, target_nodes, node):
-        targets, value = self.exprs(target_nodes), self.expr(node)
+        targets = self.exprs(target_nodes)
+        if len(targets) == 1:
+            value = self.whole_value(targets[0], node)
+        else:
+            for target in targets:
+                if own_copy := self.own_copy(target, node):  # The other targets then share it.
+                    return [Statement.assign([target], own_copy), Statement.assign(
+                        [each for each in targets if each is not target], target)]
+            value = self.expr(node)
         statements = [Statement.assign(targets, value)]
         if self.frame.is_above_a_loop(node):
             statements += (each for target in targets for each in self.starting_values(target, node, value))

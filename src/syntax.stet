@@ -18,6 +18,7 @@ pub type Form =
   | followed(call: Size, written: Expr)  // It runs the lines of one of the Script's calls.
   | repeated(like: Size, written: Expr)  // It isn't followed, but that call of its helper was.
   | update(written: Expr, entries: List<Entry>)  // a call such as `row.update(fee=5)`
+  | own_copy(is_deep: Bool, entries: List<Entry>)  // of the very holder that it's assigned to
   // One of the Script's usages is made of it.
   | lent(holder: Expr, usage: Size, borrower: Borrower)
   | comparison(operator: Text, operands: List<Expr>)  // The operator is ast's name, such as NotEq.
@@ -52,7 +53,7 @@ pub type How =
   | empties
   | passes(usage: Size)  // It gives it to another function, or another name.
 
-// What `update` assigns. The spelling follows the holder's, as `["fee"]` does.
+// What `update` or a copy assigns. The spelling follows the holder's, as `["fee"]` does.
 pub type Entry = shown(key: Expr, spelling: Text, value: Expr) | hidden
 
 pub type Statement =

@@ -10,7 +10,7 @@ import re
 import textwrap
 from types import SimpleNamespace
 
-from harness import check_each, reports
+from harness import check_each, reports, source_and_read
 
 SCRIPT_COUNT = 4500
 
@@ -61,13 +61,13 @@ PARTS = dict(
     WORK=["START @\nLOOK @\nSHOW @", "START @\nLOOK @\nSHOW @", "START @\nboth(t, @)"],
     HANDED=[
         "COPY @\nWORK @", "START @\nCOPY @\nLOOK @\nSHOW @", "START @\nLOOK @\nCOPY @\nSHOW @", "WORK @\nCOPY @",
+        "@ = dict(@, fee=0)\nWORK @", "LOOK @\n@ = {**@, 'fee': 0}\nSHOW @",
         "START @\nif t.space: @ = {**@, 'fee': t.space}\nSHOW @",
         "START @\nif t.space: @ = dict(@, name=2, fee=t.space)\nSHOW @",
     ],
     COPY=[
         "@ = @.copy()", "@ = dict(@)", "@ = {**@}", "@ = copy.copy(@)", "@ = copy.deepcopy(@)",
-        "@ = dict(@, name=1)", "@ = {**@, 'name': 1}", "@ = dict(@, fee=0)", "@ = {**@, 'fee': 0}",
-        "@, n = @.copy(), 0", "@: dict = dict(@)",
+        "@ = dict(@, name=1)", "@ = {**@, 'name': 1}", "@, n = @.copy(), 0", "@: dict = dict(@)",
     ],
     START=["pass", "RESET @", "start(@)", "start(r=@)"],
     LOOK=["CHARGE @", "look(@, t)"],
@@ -124,13 +124,22 @@ def has_leak(source):
                for was_vip in (False, True) for is_vip in (False, True))
 
 
+def is_read_by_shared_copy(source, finding):
+    """A copy of a row that the pass took from another name is a copy of that holder, and reads all of it."""
+    read = source.splitlines()[source_and_read(finding)[1] - 1]
+    return re.search(r"\brow(, n|: dict)? = .*\brow\b", read) and re.search(
+        r"\brow(, n)? = (blank$|spare|other|office)", source.partition("tenants")[2], re.M)
+
+
 def check(source, findings):
     line = source.partition("tenants")[0].count("\n") + 1
     kinds = set(re.findall(rf"py:\d+: (.*): `.*fee.*` in the loop at line {line}\b", "".join(findings)))
     if has_leak(source):
         assert kinds == {"likely leak"}, "a tenant is billed for another's fee, and it isn't called a leak"
     else:
-        assert not kinds, "every bill is right, but the fee was reported"
+        is_excused = kinds == {"likely leak"} and all(
+            is_read_by_shared_copy(source, each) for each in findings if "fee" in each.partition("\n")[0])
+        assert not kinds or is_excused, "every bill is right, but the fee was reported"
     assert "running total" not in "".join(findings), "nothing is added up, but a total was reported"
 
 
