@@ -1264,3 +1264,38 @@ test "a row that's handed on by a copy keeps its fee" with scenarios {
     expect run_command("a.py b.py") == CommandResult { exit_code: 1, stdout }
   })
 }
+
+test "a row that's made new for the next pass isn't listed" with scenarios {
+  with_scripts(() => {
+    write_file(
+      "a.py",
+      """
+        row = \{}
+        for t in tenants:
+            row["name"] = t.name
+            if t.space:
+                row["fee"] = 50
+            bill(t, row)
+            row = \{}
+
+        """,
+    )
+    write_file(
+      "b.py",
+      """
+        blank = \{"fee": 0}
+        for t in tenants:
+            row = dict(blank, name=t.name)
+            if t.space:
+                row = \{**row, "fee": 50}
+            bill(t, row)
+
+        """,
+    )
+    stdout = """
+      Checked 2 scripts: 0 likely leaks, 0 values carried on purpose.
+
+      """
+    expect run_command("a.py b.py") == CommandResult { stdout }
+  })
+}
