@@ -296,3 +296,22 @@ test "an inner loop's count that's never started again begins one total for all"
     "log(fee)",
   ])) == ["fee: running_total", "fee: running_total"]
 }
+
+test "what's filled in place is a total only if some of its filling can last" {
+  holder = each("row", "self.row")
+  (above, new) =
+    each(("\{}", "\{}"), ("[]", "[]"), ("set()", "set()"), ("dict()", "\{}"), ("a", "a"))
+  fill =
+    each("#[t.id] = 1", "#.append(t)", "if t.space: #.add(t)", "for s in t.spaces: #.extend(s)")
+  (lines, is_total) = each(
+    ("FILL / write(#) / # = NEW", false),
+    ("if t.away: continue / FILL / write(#); # = NEW", false),
+    ("if t.due: /   FILL /   write(#); # = NEW", false),
+    ("FILL / if t.away: continue / write(#); # = NEW", true),
+    ("FILL / write(#) / if t.is_last: # = NEW", true),
+    ("FILL / write(#); # = NEW / FILL", true),
+  )
+  billing = in_loop(lines.split_text(" / ")).replace("FILL", fill).replace("NEW", new)
+  expect kinds_in("# = {above}\n{billing}".replace("#", holder))
+    == if is_total { "{holder}: running_total" } else { "" }
+}
