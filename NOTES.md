@@ -79,7 +79,7 @@ None.
 - If a leak's value was made by another assignment than the skipped one, a `value from` line names it.
 - A variable that's always put back to its starting value before the next pass isn't reported.
   That's its last assignment above the loop, or in a helper that's followed there, if every path to the
-  loop makes it.
+  loop makes it. So a row or a list that's filled and then made new, as it was above the loop, isn't a total.
 - `if i == 0` marks the first pass of the loop that counts `i`: by `range`, by `enumerate`, or by
   adding a fixed number to it on every pass and changing it in no other way.
 - A sum that an inner loop starts on its first pass is a leak in the outer loop, if it's read after

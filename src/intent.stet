@@ -96,10 +96,25 @@ pub fn Intent.role(self, variable: Str, assignment: Int) -> Role? {
   if not @is_restart(variable, assignment) { return none }
 
   // A list that's filled in place is a total too, and has no other assignment to say so.
-  if not @builders[variable].any(at => @pass.overwrites(at, variable)) { return :adds }
+  is_filled = not @builders[variable].any(at => @pass.overwrites(at, variable))
+  if is_filled and not @always_puts_back(variable, assignment) { return :adds }
 
   // Starting again from a record's amount carries that amount, even if nothing else does.
   if @varies(assignment) { :remembers } else { :restarts }
+}
+
+// Whether an assignment puts a holder back as the loop found it, and nothing that's added to that
+// can last to the end of a pass.
+fn Intent.always_puts_back(self, variable: Str, assignment: Int) -> Bool {
+  is_as_above = @is_reset(assignment)
+    or (expressions.is_zero(@inputs.resolve(@pass, assignment))
+      and @pass.begins_with(variable, expressions.is_zero))
+  is_as_above
+    and not (any at, step in @pass.steps {
+      step.action is :changes(name, true)
+        and name == variable
+        and @holding_value(variable, at)[@pass.end()]
+    })
 }
 
 fn Intent.building_role(self, variable: Str, assignment: Int) -> Role? {

@@ -4,6 +4,7 @@ import graph { Graph }
 import ./expressions
 import ./flow { Flow, Loop, Step }
 import ./rules
+import ./syntax { Expr }
 
 pub type Pass {
   pub readonly steps: List<Step>,
@@ -93,9 +94,14 @@ pub fn Pass.finds_empty(self, at: Int, variable: Str) -> Bool {
 pub fn Pass.restores(self, assignment: Int) -> Bool {
   :assigns(variable, value) = @steps[assignment].action else return false
   key = expressions.stable_key(value) else return false
+  @begins_with(variable, first => expressions.stable_key(first) == key)
+}
+
+// Whether a variable is sure to have a value of some kind as the loop begins.
+pub fn Pass.begins_with(self, variable: Str, is_wanted: fn(Expr) -> Bool) -> Bool {
   for at, step in reverse @before_loop {
     if step.action is :assigns(name, first) | :starts(name, first) and name == variable {
-      return expressions.stable_key(first) == key and not @can_begin_without(at)
+      return is_wanted(first) and not @can_begin_without(at)
     }
 
     if step.action is :ends(_) and step.overwrites(variable) { break }
