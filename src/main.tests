@@ -1299,3 +1299,49 @@ test "a row that's made new for the next pass isn't listed" with scenarios {
     expect run_command("a.py b.py") == CommandResult { stdout }
   })
 }
+
+test "a helper's default keeps the last tenant's fee" with scenarios {
+  with_scripts(() => {
+    write_file(
+      "a.py",
+      """
+        def invoice(t, row=\{}):
+            if t.space:
+                row["fee"] = 50
+            bill(t, row)
+        for t in tenants:
+            invoice(t)
+
+        """,
+    )
+    write_file(
+      "b.py",
+      """
+        def invoice(t, row=\{}):
+            if t.space:
+                row["fee"] = 50
+            bill(t, row)
+        for t in tenants:
+            invoice(t, \{})
+
+        """,
+    )
+    stdout = """
+      a.py:3: likely leak: `row["fee"]` in the loop at line 5
+        assignment  line 3: row["fee"] = 50
+        branch      line 2: if t.space:
+        read        line 4: bill(t, row)
+        first pass
+          line 5: `tenants` gives an item
+          line 2: `t.space` is true
+          line 3: `row["fee"]` is assigned
+        next pass
+          line 5: `tenants` gives an item
+          line 2: `t.space` is false, which skips the assignment on line 3
+          line 4: `row["fee"]` is read, and still has the first pass's value
+      Checked 2 scripts: 1 likely leak, 0 values carried on purpose.
+
+      """
+    expect run_command("a.py b.py") == CommandResult { exit_code: 1, stdout }
+  })
+}
