@@ -12,7 +12,7 @@ from types import SimpleNamespace
 
 from harness import check_each, reports, source_and_read
 
-SCRIPT_COUNT = 4500
+SCRIPT_COUNT = 5500
 
 # A line that's just a name in capitals stands for any one of that part's choices. @ is the row, as the lines
 # around it know it.
@@ -43,10 +43,26 @@ PARTS = dict(
         "for t in tenants:\n  biller.hand_on()\n  biller.both(t)",
         "for t in tenants:\n  WORK office.row",
         "for t in tenants:\n  WORK t.row",
+        *["INVOICE\nfor t in tenants:\n  CALL"] * 3,
+        "for t in tenants:\n  INVOICE\n  CALL",
+        "def invoice(t, r=blank):\n  LOOK r\nfor t in tenants:\n  START blank\n  invoice(t)\n  SHOW blank",
+        "def invoice(t, r=spare):\n  WORK r\nfor t in tenants:\n  spare = {'fee': 0}\n  invoice(t)",
+        "class Clerk:\n  def invoice(self, t, r={}):\n    WORK r\nclerk = Clerk()\nfor t in tenants:\n  clerk.invoice(t)",
         "for t in tenants:\n  biller.start()\n  biller.look(t)\n  biller.show()",
         "for t in tenants:\n  START biller.row\n  biller.both(t)",
         "for t in tenants:\n  biller.look(t)\n  SHOW biller.row",
     ],
+    INVOICE=[
+        "def invoice(t, r={}):\n  WORK r",
+        "def invoice(t, *, n=-1, r=dict(fee=0)):\n  WORK r",
+        "def invoice(t, r=blank):\n  WORK r",
+        "def invoice(t, r=office.row):\n  WORK r",
+        "def invoice(t, r={}):\n  if t.is_vip: r = {}\n  WORK r",
+        "def invoice(t, r=None):\n  if r is None: r = {}\n  WORK r",
+        "def inner(t, r={}):\n  WORK r\ndef invoice(t, r=None):\n  inner(t)",
+        "def invoice(t, r=None):\n  def inner(r={}):\n    WORK r\n  inner()",
+    ],
+    CALL=["invoice(t)", "invoice(t)", "invoice(t, r={})", "if t.is_vip: invoice(t, r={})\nelse: invoice(t)"],
     PICK=[
         "pass", "row = blank", "row = office.row", "row = t.row", "row = blank.copy()", "row = {**blank}",
         "other = blank\nrow = other", "office.row = {'fee': 0}\nrow = office.row", "row, n = spare, 0",
