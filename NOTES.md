@@ -42,6 +42,10 @@ None.
 - A comprehension counts as a loop toward the limits on following calls.
 - A holder's copy of itself may be assigned in a tuple, by `:=`, or by a followed helper's `return`. It ends
   any sharing of that holder, and a deep copy also ends the sharing of those inside it.
+- A default is new each time that its `def` runs, unless it shares a holder, as `row=blank` does. From
+  another function, that sharing is only seen for a plain name that's assigned no more than once. Where it's
+  seen in the `def`'s own scope, a call that isn't followed reads the whole of that holder.
+- A helper is followed if it leaves out another's default, and that one assigns a part of it.
 - A holder that a followed helper returns is still the same one, so `row = fill(row, t)` resets nothing.
 - `for k in row: row[k] = 0` isn't a reset. It reads the whole row, and may run no times.
 - A variable is a plain name, or a part such as `self.row["fee"]`. `locals()` reads none.

@@ -108,7 +108,7 @@ A call is followed if its helper assigns with `global` or `nonlocal`, or assigns
 that's global, enclosing or passed to it, either itself or through further helpers. The loop is judged
 as if the helper's lines stood at the call, and the report quotes them. Its parameters and locals are new
 at each call, though a holder that it's given or returns is still the same one. Its `return` ends only
-the call.
+the call. A default, as in `def invoice(t, row={})`, is the same holder at every call that leaves it out.
 
 These calls aren't followed:
 - A call to a helper that only reads, to an inherited method, to a method of any other object, or to a
@@ -135,8 +135,8 @@ its helper always assigns. Either can hide a leak, or give a false alarm.
 - It sees a holder shared by `row = template`, in the loop's own function or a helper that's followed,
   and by passing it to a helper. Other ways to share one aren't seen, such as `row = rows[i]`,
   `row = a if vip else b`, the answer of a call that isn't followed, or the inner rows of a shallow copy.
-  Nor is the holder that an inner loop walks to, as in `while node.next: node = node.next`. That can hide
-  a leak.
+  Nor is the holder that an inner loop walks to, as in `while node.next: node = node.next`, or a default
+  that's left out by a call with a `*` or a `**`. That can hide a leak.
 - A holder keeps its parts only through the copies of itself that the table lists. One that adds other keys,
   as `{**row, **extras}`, `{**row, k: 0}` and `{"fee": 0, **row}` do, makes a new holder. So does a copy of
   another holder, even if it's handed back, as by `new = row.copy()` and `row = new`, or by a helper that

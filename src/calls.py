@@ -144,7 +144,7 @@ def name_in(function):
 
 
 def match_arguments(function, call):
-    """Returns the parameter for each argument that plainly has one, and the literal defaults that are used."""
+    """Returns the parameter for each argument that plainly has one, and for each default that's used."""
     signature = function.args
     bound = [receiver_of(call)] if receiver_of(call) and not has_decorator(function, "staticmethod") else []
     positional = [*signature.posonlyargs, *signature.args]
@@ -155,7 +155,12 @@ def match_arguments(function, call):
     if len(plain) < len(call.args) or any(keyword.arg is None for keyword in call.keywords):
         return given, {}
 
-    defaults = [*zip(reversed(positional), reversed(signature.defaults)),
+    return given, {default: name for default, name in defaults_of(function).items() if name not in given.values()}
+
+
+def defaults_of(function):
+    """The parameter for each of a function's defaults."""
+    signature = function.args
+    defaults = [*zip(reversed([*signature.posonlyargs, *signature.args]), reversed(signature.defaults)),
                 *zip(signature.kwonlyargs, signature.kw_defaults)]
-    return given, {default: parameter.arg for parameter, default in defaults
-                   if isinstance(default, ast.Constant) and parameter.arg not in given.values()}
+    return {default: parameter.arg for parameter, default in defaults if default}

@@ -506,3 +506,31 @@ test "each for of a comprehension is a loop at its own line" {
   found = findings.find(Syntax.parse(written)).findings
   expect found.map(each => "{each.loop_line}").join(" ") == lines
 }
+
+test "a part of a helper's default is judged as a global's is" {
+  (lines, expected) = each(
+    ("if t.space: row['fee'] = 50", "row['fee']: likely_leak"),
+    ("row['fee'] += t.rent", "row['fee']: running_total"),
+    ("if 'db' not in row: row['db'] = connect()", "row['db']: previous_item"),
+    ("if t.space: row['fee'] = 50\n write(row); row['fee'] = 0; return", ""),
+  )
+  billing = each(in_loop(["invoice(t)"]), "[invoice(t) for t in tenants]")
+  expect kinds_in("def invoice(t, row=\{'fee': 0}):\n {lines}\n write(row)\n{billing}") == expected
+}
+
+test "each default is a holder of its own" {
+  helpers = "def look(t, a=\{}, b=\{}):\n b.clear()\n if t.space: a['fee'] = 50\n write(a)\n"
+    + "def start(a=\{}): a.clear()\n"
+  expect kinds_in(helpers + in_loop(["start()", "look(t)"])) == "a['fee']: likely_leak"
+}
+
+test "what's set up from a default is set up once" {
+  look = helper("look(rates={each("RATES", "load()", "-1")})", ["if fee is None: fee = f(rates)"])
+  expect kinds_in(look + in_loop(["look()", "bill(fee)"])) == "fee: previous_item"
+}
+
+test "a call that isn't followed reads the holder that its default shares" {
+  (show, charge) = ("def show(r=row): write(r)", "if t.space: row.fee = 50")
+  source = each("{show}\n{in_loop([charge, "show()"])}", in_loop([charge, show, "show()"]))
+  expect kinds_in(source) == "row.fee: likely_leak"
+}

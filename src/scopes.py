@@ -202,6 +202,9 @@ class Scope:
     def is_bound_once(self, name):
         return self.bound[name] == 1 and (self, name) not in self.module.assigned_from_inside
 
+    def is_rebound(self, name):
+        return self.bound[name] > 1 or (self, name) in self.module.assigned_from_inside
+
     def callee(self, call):
         """The function whose lines a call is sure to run, there and then."""
         if call not in self.calls:
@@ -265,8 +268,17 @@ class Scope:
             return bool(receiver) and touch.to in receiver.solved_holders
 
         found = {each for callee in self.callees for each in callee.solved_holders if callee.is_inside(each[0])}
+        if any(map(self.assigns_default, self.calls)):
+            found.add((self.module, "<default>"))
         return found | {variable for scope in self.inline_scopes()
                         for variable, touches in scope.touches.items() if any(map(assigns, touches))}
+
+    def assigns_default(self, call):
+        """Whether a call has been found to assign a part of a default, which lasts as a global does."""
+        callee = self.callee(call)
+        return callee and callee.solved_holders and any(
+            (callee, parameter) in callee.solved_holders and not isinstance(default, ast.Constant)
+            for default, parameter in match_arguments(callee.node, call)[1].items())
 
     @cached_property
     def is_followed(self):

@@ -7,9 +7,9 @@ import itertools
 import re
 import warnings
 
-from calls import FINALLY_COPIES, Frame, arguments_of, match_arguments, receiver_of
+from calls import FINALLY_COPIES, Frame, arguments_of, defaults_of, match_arguments, name_in, receiver_of
 from classes import class_fields, instance_fields
-from holders import Usages, copy_in, key_spelling, keys_given_by, literal, shown_keys
+from holders import Usages, copy_in, key_spelling, keys_given_by, literal, place_of, shown_keys
 from marks import marked_lines
 from scopes import Scope
 from stet import (Arm, Borrower, Call, Clause, Entry, Expr, Form, Handler, InvalidScript, Jump, LoopBlocks, Script,
@@ -65,6 +65,11 @@ def moved(value, span):
 
 def constant(span, value):
     return Expr(span, Form.constant(literal(value), bool(value)))
+
+
+def default_in(function, parameter):
+    """A default is kept in a field of its function, with a name that no script can use."""
+    return Expr(function.span, Form.attribute(function, f"<{parameter}>"))
 
 
 def as_key(node, key):
@@ -296,9 +301,15 @@ class Translator:
         known to be `t.space` in the loop.
         """
         given, defaults = match_arguments(callee.scope.node, call)
-        values = values | {default: self.expr(default) for default in defaults}
         statements, handed = [], []
-        for argument, parameter in (given | defaults).items():
+        for default, parameter in defaults.items():
+            value = self.default(call, callee.scope, default, parameter)
+            if callee.scope.is_bound_once(parameter):
+                callee.frame.stand_ins[parameter] = value
+            else:
+                statements.append(Statement.assign([callee.target(default, parameter)], value))
+
+        for argument, parameter in given.items():
             value = values[argument]
             if isinstance(argument, ast.Lambda):
                 callee.frame.callbacks[parameter], value = [value], self.expr(argument, hidden)
@@ -323,6 +334,16 @@ class Translator:
         else:
             statements.append(Statement.delete(others))
         return statements, handed + rest
+
+    def default(self, call, helper, node, parameter):
+        """A default is worked out where its function is defined, and is the same holder at every call."""
+        if isinstance(node, ast.Constant):
+            return self.expr(node)
+
+        # The `def` shares such a holder too, but only a loop in its own scope can see that.
+        if isinstance(node, ast.Name) and not (owner := helper.parent.owner(node.id)).is_rebound(node.id):
+            return self.variable(node, owner, node.id)
+        return default_in(self.variable(node, helper.parent, name_in(call.func)), parameter)
 
     def helper_lines(self):
         """Its locals begin with no value, and it returns None if it gets to its end."""
@@ -406,7 +427,7 @@ class Translator:
             case ast.Delete():
                 return [Statement.delete(self.exprs(node.targets))]
             case ast.FunctionDef() | ast.AsyncFunctionDef():
-                return [self.binding(node, node.name, self.exprs(expressions_in(node)))]
+                return self.definition(node)
             case ast.ClassDef():
                 binding = self.binding(node, node.name, self.exprs(expressions_in(node)))
                 fields = self.literal_fields(class_fields(node)) if self.frame.is_above_a_loop(node) else []
@@ -441,6 +462,18 @@ class Translator:
         evaluated = [Statement.evaluate(part) for part in self.exprs(expressions_in(node))]
         jumps = {ast.Break: Jump.breaks, ast.Continue: Jump.continues, ast.Return: Jump.returns, ast.Raise: Jump.raises}
         return [*evaluated, Statement.jump(jumps[type(node)])] if type(node) in jumps else evaluated
+
+    def definition(self, node):
+        defaults = defaults_of(node) if self.frame.is_above_a_loop(node) else {}
+        shared = [each for each in defaults if place_of(each)]
+        values = {each: self.expr(each) for each in expressions_in(node)}
+        statements = [self.binding(node, node.name, [values[each] for each in values if each not in shared])]
+        for default, parameter in defaults.items():
+            holder = default_in(self.target(default, node.name), parameter)
+            if default in shared:
+                statements.append(Statement.assign([holder], values[default]))
+            statements += self.starting_values(holder, default, values[default])
+        return statements
 
     def whole_value(self, target, node):
         """If it's a followed call, the helper's own `return` assigns to the target."""
