@@ -1345,3 +1345,53 @@ test "a helper's default keeps the last tenant's fee" with scenarios {
     expect run_command("a.py b.py") == CommandResult { exit_code: 1, stdout }
   })
 }
+
+test "a total may be started again from a named zero" with scenarios {
+  with_scripts(() => {
+    write_file(
+      "a.py",
+      """
+        ZERO = Decimal("0.00")
+        def report(tenants):
+            for t in tenants:
+                if t.new_building:
+                    total = ZERO
+                total += t.rent
+                print(total)
+
+        """,
+    )
+    write_file(
+      "b.py",
+      """
+        base = 0
+        base = ask()
+        for t in tenants:
+            if t.space:
+                fee = base
+            fee += t.rent
+            bill(t, fee)
+
+        """,
+    )
+    stdout = """
+      a.py:6: running total: `total` in the loop at line 3, read on line 6
+      b.py:5: likely leak: `fee` in the loop at line 3
+        assignment  line 5: fee = base
+        branch      line 4: if t.space:
+        read        line 6: fee += t.rent
+        first pass
+          line 3: `tenants` gives an item
+          line 4: `t.space` is true
+          line 5: `fee` is assigned
+          line 6: `fee` is assigned
+        next pass
+          line 3: `tenants` gives an item
+          line 4: `t.space` is false, which skips the assignment on line 5
+          line 6: `fee` is read, and still has the first pass's value
+      Checked 2 scripts: 1 likely leak, 1 value carried on purpose.
+
+      """
+    expect run_command("a.py b.py") == CommandResult { exit_code: 1, stdout }
+  })
+}
