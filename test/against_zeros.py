@@ -1,0 +1,63 @@
+#!/usr/bin/env python3
+"""Checks that the built program, $PROGRAM, finds the same leaks and totals in a random loop when its zero has a name.
+
+The other scripts check what it says with the zero written out.
+"""
+import itertools
+import random
+import re
+import textwrap
+
+from harness import check_each, reports
+from loops import STATEMENTS, VARIABLES, draw, lines, move
+
+SCRIPT_COUNT = 2000
+ZEROS = ["0", "0", "0.0", "''", "None", "False", "[]", "Decimal('0.00')", "Money(0, 'USD')", "timedelta()"]
+MORE_STATEMENTS = [
+    *["total = ZERO", "fee = ZERO", "total += t.rent", "fee += t.fee"] * 2,
+    "total = Decimal(ZERO)", "total, top = ZERO, ZERO", "total = max(total, ZERO)", "top = ZERO", "restart(ZERO)",
+    "restart()", "if i == ZERO: total = t.opening", "if total < ZERO: total = ZERO", "if t.new: sums.rent = ZERO",
+    "sums.rent += t.rent",
+]
+RESTART = "def restart(start=ZERO):\n  global total\n  total = start"
+
+# Each has one line that names the zero, so that the others keep their numbers if it's left out.
+NAMINGS = [
+    "ZERO = @", "ZERO: Final = @", "NIL = ZERO = @", "ZERO, ONE = @, 1", "NIL = @; ZERO = NIL", "if ready: ZERO = @",
+    "def set_up(): global ZERO; ZERO = @",
+]
+
+
+def pair(rng):
+    helpers, zero, naming = [], rng.choice(ZEROS), rng.choice(NAMINGS)
+    body = draw(rng, itertools.count(1), STATEMENTS + MORE_STATEMENTS)
+    body = move(rng, body, helpers, "global") if rng.random() < 0.4 else body
+    start = VARIABLES.replace(",", " =") + " = " + rng.choice(["ZERO", "ask()"])
+    loop = [start, "for i, t in enumerate(tenants):", *("  " + line for line in lines(body))]
+    text = "\n".join([RESTART, *itertools.chain(*helpers), *loop])
+    in_main = f"def main():\n  global {VARIABLES}\n"
+    source = rng.choice([f"NAMING\n{text}", f"NAMING\n{in_main}{textwrap.indent(text, '  ')}"] + (
+        [] if "global" in naming else [in_main + textwrap.indent(f"NAMING\n{text}", "  ")])) + "\n"
+    return source.replace("NAMING", "pass").replace("ZERO", zero), source.replace("NAMING", naming.replace("@", zero))
+
+
+def verdicts(findings):
+    return sorted(each for finding in findings for each in re.findall(r"(?:likely leak|running total): .*? line \d+", finding))
+
+
+def main():
+    rng = random.Random(1)
+    written, named = zip(*(pair(rng) for _ in range(SCRIPT_COUNT)))
+    found = reports("written", written)
+    expected = dict(zip(named, map(verdicts, found)))
+
+    def check(source, findings):
+        assert verdicts(findings) == expected[source], f"naming the zero changed the report, which was {expected[source]}"
+
+    check_each(check, named, reports("named", named))
+    for outcome in ["likely leak", "running total"]:
+        count = sum(outcome in "".join(findings) for findings in found)
+        assert count > 100, f"only {count} reports match {outcome}, so the scripts aren't varied enough"
+
+
+main()
