@@ -1,7 +1,10 @@
 # Notes
 
 ## Open questions
-None.
+- Is a name for an empty list a zero, if that list gets filled? After `vips = []`, a loop with
+  `if t.vip: group = vips` and `group.append(t)` never starts anything again, and puts each tenant in the last
+  one's group. Calling that a total would break rule 5. So an empty list, dict or set isn't a zero where the
+  loop's function fills it in place by either name, though rule 15 could be read to say that it is.
 
 ## Rules that must always hold
 1. A variable that's assigned on every path before it's read is never reported, whether the loop or a
@@ -23,6 +26,7 @@ None.
 12. Adding a mark never makes a clean script fail.
 13. A mark never hides a leak from an unmarked branch.
 14. Writing a loop as a comprehension never hides a leak.
+15. Giving zero a name never turns a total into a leak.
 
 ## Other rules
 - Only a space or the line's end may follow `# leftover: ok`, and not a tab or a comma.
@@ -94,6 +98,8 @@ None.
 - A value that's worked out from the old best or key, as `usage = r.value - prev` is, belongs to its
   own record, and can leak. A plain copy, such as `second = top`, is part of the best-so-far.
 - A call whose name has a capital and whose amount is 0, such as `Money(0, "USD")`, counts as a zero.
+- A named zero may be given another name, or be a helper's default. A condition that's only its name, such as
+  `if DEBUG:`, can still go either way.
 - Rounding or converting a variable, or capping it at a fixed limit, doesn't make it a total or a
   best-so-far.
 - A lookup that's kept while its key is the same is a leak if another condition can skip it too, and

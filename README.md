@@ -44,6 +44,10 @@ A call in the condition chooses a best-so-far by one rule: its arguments include
 and the very value that then replaces it. So `if better(t, best): best = t` is a best-so-far, and
 `if changed(t, fee): fee = t.fee` is a leak. The object in front of a method's dot isn't an argument.
 
+A total may be started again from a named zero, as in `total = ZERO`. A plain name counts as a zero if it's
+assigned only once, outside any loop, and to a zero such as `0` or `Decimal("0.00")`. That holds inside functions
+too. An imported name isn't known, and nor is a field such as `self.ZERO`, so either can give a false alarm.
+
 ## Comprehensions
 A list, set or dict comprehension, or a generator expression, is judged as the loop that it spells out, standing
 where it's written. Each `for` is a loop at its own line, and each `if` is a branch. Its own names are never
@@ -225,6 +229,7 @@ and that they guarantee this:
 - Which steps of those passes are printed, and which of several nested loops they're told for.
 - Recognizing a best-so-far, a previous item, a first pass, and any total that isn't plain. That includes
   `total = round(total + rent, 2)`, and one that's restarted another way or kept under two names.
+- Which names are zeros.
 - Finding every script in a folder, a subfolder that can't be listed, refusing a notebook, the wording,
   and the other exit codes.
 
@@ -249,4 +254,5 @@ test/against_trees.py runs ones that pick their row out of a tree, and checks th
 passes.
 
 test/against_marks.py runs random loops with marks on some lines, and checks that one passes only if each
-value that's billed to the next tenant was meant.
+value that's billed to the next tenant was meant. test/against_zeros.py gives the zero in random loops a
+name, and checks that no total turns into a leak.

@@ -143,6 +143,7 @@ const total_types: List<Text> = [
 
 // Whether it's what a total starts from, such as `0`, `[]`, `set()` or `Money("0.00", "USD")`.
 pub fn is_zero(expr: Expr) -> Bool {
+  if expr.form is :operation("zero", _) { return true }  // It's a name for one.
   :call(function, arguments, keywords) = expr.form else return fixed_truth(expr) == false
   :variable(name) | :attribute(_, name) = function.form else return false
   if name is "defaultdict" | "zeros" { return arguments.size - keywords.size <= 1 }

@@ -5,8 +5,9 @@ import ./flags
 import ./parts { Lookup, Mention, Touch }
 import ./places { MethodCall }
 import ./syntax {
-  Arm, Call, Clause, Entry, Expr, Handler, Jump, LoopBlocks, Script, Span, Statement,
+  Arm, Call, Clause, Entry, Expr, Handler, Jump, LoopBlocks, Scope, Script, Span, Statement,
 }
+import ./zeros
 
 pub type Action =
   | reads(name: Text)
@@ -79,16 +80,17 @@ pub data Flow {
 }
 
 // Which lookups can't raise is only known once there's a graph, so it may be built twice.
-pub fn Flow.of(scope: [Statement], script: Script) -> Flow {
+pub fn Flow.of(scope: Scope, script: Script) -> Flow {
   (flow, safe_lookups) = build(scope, script, Set())
   if safe_lookups.is_empty() { flow } else { build(scope, script, safe_lookups).0 }
 }
 
-fn build(scope: [Statement], script: Script, take safe_lookups: Set<Span>) -> (Flow, Set<Span>) {
+fn build(scope: Scope, script: Script, take safe_lookups: Set<Span>) -> (Flow, Set<Span>) {
   var builder = Builder { calls: script.calls, safe_lookups }
-  builder.block(scope)
+  builder.block(scope.body)
   var flow = Flow { steps: builder.steps, loops: builder.loops, all_loops: builder.all_loops }
   found_safe = parts.add_steps(edit flow, builder.mentions, builder.lookups, script.usages)
+  zeros.write_out(edit flow.steps, scope.constants)
   flags.simplify_tests(edit flow.steps)
   (flow, found_safe)
 }

@@ -9,11 +9,13 @@ import warnings
 
 from calls import FINALLY_COPIES, Frame, arguments_of, defaults_of, match_arguments, name_in, receiver_of
 from classes import class_fields, instance_fields
+from constants import Constants
 from holders import Usages, copy_in, key_spelling, keys_given_by, literal, place_of, shown_keys
 from marks import marked_lines
 from scopes import Scope
-from stet import (Arm, Borrower, Call, Clause, Entry, Expr, Form, Handler, InvalidScript, Jump, LoopBlocks, Script,
-                  Span, Statement)
+from stet import Scope as Body
+from stet import (Arm, Borrower, Call, Clause, Constant, Entry, Expr, Form, Handler, InvalidScript, Jump, LoopBlocks,
+                  Script, Span, Statement)
 
 # A result with records and cases nested much deeper than this can't be returned to Stet.
 MAX_DEPTH = 250
@@ -29,11 +31,12 @@ def parse(contents):
     try:
         source = importlib.util.decode_source(contents)
         module = Scope(ast.parse(source))
-        lines, waiting, usages = Lines(source), [], Usages()
+        lines, waiting, usages, constants = Lines(source), [], Usages(), Constants(module)
         frames = [Frame(scope) for scope in module.walk() if scope.is_checked()]
-        scopes = [Translator(frame, lines, waiting, usages).own_lines() for frame in frames]
+        bodies = [Translator(frame, lines, waiting, usages, constants).own_lines() for frame in frames]
         calls = [translate() for translate in waiting]  # Each may add more to the list.
-        check_depth([scopes, calls], MAX_DEPTH)
+        check_depth([bodies, calls], MAX_DEPTH)
+        scopes = [Body(body, [*frame.constants.values()]) for body, frame in zip(bodies, frames)]
         return Script(source, scopes, calls, usages.table(), module.shared_names(), marked_lines(source),
                       any(frame.is_cut_short for frame in frames))
     except SyntaxError as error:
@@ -140,10 +143,10 @@ class Lines:
 
 
 class Translator:
-    def __init__(self, frame, lines, calls, usages):
+    def __init__(self, frame, lines, calls, usages, constants):
         """`calls` has a function for each followed call in the script, which translates the helper for it."""
         self.frame, self.scope, self.lines, self.calls = frame, frame.scope, lines, calls
-        self.usages = usages
+        self.usages, self.constants = usages, constants
         self.read_by = functools.cache(self.scope.read_by)
 
     def span(self, node):
@@ -161,7 +164,10 @@ class Translator:
         call = self.frame.call_of(owner)
         if call and name in call.stand_ins:
             return moved(call.stand_ins[name], self.span(node))
-        return Expr(self.span(node), Form.variable(self.frame.name_of(owner, name)))
+        variable = Expr(self.span(node), Form.variable(self.frame.name_of(owner, name)))
+        if outline := self.constants.outlines.get((owner, name)):
+            self.frame.top.constants[variable.form.name] = Constant(variable, outline)
+        return variable
 
     def target(self, node, name):
         return Expr(self.span(node), Form.variable(self.name(name)))
@@ -184,7 +190,7 @@ class Translator:
             case ast.Name():
                 if node.id in hidden:
                     return Form.variable(hidden[node.id]) if hidden[node.id] else Form.opaque([])
-                if not self.frame.caller:
+                if not self.frame.caller and not self.scope.last_loop_line:
                     return Form.variable(node.id)
                 return self.variable(node, self.scope.owner(node.id), node.id).form
             case ast.Constant():
@@ -276,7 +282,8 @@ class Translator:
         if like:
             return Form.repeated(like, written)
 
-        callee = Translator(self.frame.enter(helper, len(self.calls) + 1), self.lines, self.calls, self.usages)
+        frame = self.frame.enter(helper, len(self.calls) + 1)
+        callee = Translator(frame, self.lines, self.calls, self.usages, self.constants)
         passing, handed = self.pass_arguments(node, values, hidden, callee)
         assigned = sorted(self.frame.name_of(*variable) for variable in helper.assigned_outside)
         self.calls.append(lambda: Call(passing + callee.helper_lines(), handed, assigned))
@@ -343,7 +350,11 @@ class Translator:
         # The `def` shares such a holder too, but only a loop in its own scope can see that.
         if isinstance(node, ast.Name) and not (owner := helper.parent.owner(node.id)).is_rebound(node.id):
             return self.variable(node, owner, node.id)
-        return default_in(self.variable(node, helper.parent, name_in(call.func)), parameter)
+        function = self.variable(node, helper.parent, name_in(call.func))
+        holder = default_in(function, parameter)
+        if outline := self.constants.outline(helper.parent, node):
+            self.frame.top.constants[function.form.name, parameter] = Constant(holder, outline)
+        return holder
 
     def helper_lines(self):
         """Its locals begin with no value, and it returns None if it gets to its end."""

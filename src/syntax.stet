@@ -87,10 +87,17 @@ pub data Call {
 // a tag after it.
 pub fn written_name(variable: Str) -> Str { variable.cut(' ').0 }
 
+// A name that's assigned only once, outside any loop, or a helper's default. Its value has only as
+// much as shows whether it's a zero.
+pub data Constant { place: Expr, value: Expr }
+
+// The constants are those that the body names, itself or in a followed call.
+pub data Scope { body: List<Statement>, constants: List<Constant> }
+
 pub data Script {
   source: Text,
-  scopes: List<List<Statement>>,  // the bodies of the module, its functions and its classes
-  calls: List<Call>,              // They're numbered from 1.
+  scopes: List<Scope>,  // the module, its functions and its classes
+  calls: List<Call>,    // They're numbered from 1.
   usages: List<List<Usage>>,
   shared_names: List<Text>,  // what's imported, or is used in more than one of those
   marked_lines: List<Size>,  // those whose comment accepts a leak

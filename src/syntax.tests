@@ -6,7 +6,7 @@ test "each function and class is a scope" {
 
 test "a span counts the bytes of the decoded source" {
   script = Syntax.parse(concat(["# coding: latin-1\r\n'", [0xa3], "'; fee\r\n"]))
-  [_, :discard(value)] = script.scopes[0] else panic("expected two statements")
+  [_, :discard(value)] = script.scopes[0].body else panic("expected two statements")
   expect value.span.line == 2 and script.source[value.span.start..value.span.end] == "fee"
 }
 

@@ -1,5 +1,5 @@
 #!/usr/bin/env python3
-"""Checks that the built program, $PROGRAM, finds the same leaks and totals in a random loop when its zero has a name.
+"""Checks that the built program, $PROGRAM, finds the same leaks and totals in a random loop when its zero is named.
 
 The other scripts check what it says with the zero written out.
 """
@@ -42,17 +42,23 @@ def pair(rng):
 
 
 def verdicts(findings):
-    return sorted(each for finding in findings for each in re.findall(r"(?:likely leak|running total): .*? line \d+", finding))
+    return sorted(re.findall(r"(?:likely leak|running total): .*? line \d+", "".join(findings)))
 
 
 def main():
     rng = random.Random(1)
     written, named = zip(*(pair(rng) for _ in range(SCRIPT_COUNT)))
     found = reports("written", written)
-    expected = dict(zip(named, map(verdicts, found)))
+    originals = dict(zip(named, zip(written, map(verdicts, found))))
 
     def check(source, findings):
-        assert verdicts(findings) == expected[source], f"naming the zero changed the report, which was {expected[source]}"
+        (original, expected), said = originals[source], verdicts(findings)
+        turned = [each for each in said if each.replace("likely leak", "running total") in expected and "leak" in each]
+        assert not turned, f"naming the zero turned a total into a leak: {turned}"
+
+        # Unlike its name, a call or a list may raise, is no fixed limit, and is new for each helper that gets it.
+        if not re.search(r"(try:.*|max\(total, |restart\()(\[]|Decimal\('|Money|timedelta)", original, re.S):
+            assert said == expected, f"naming the zero changed the report from {expected}"
 
     check_each(check, named, reports("named", named))
     for outcome in ["likely leak", "running total"]:
