@@ -108,6 +108,7 @@ pub fn can_raise(expr: Expr) -> Bool {
     :walrus(_, _) => false  // Its value is asked separately, before the name is assigned.
     :followed(_, _) => false  // The helper's lines are asked instead.
     :repeated(_, _) | :update(_, _) => false  // The call that's written is asked separately.
+    :attribute(_, field) => not field.starts_with("<")  // A helper's default is always there.
     :own_copy(..) => false  // It's asked as it's assigned.
     :collection(_, items) => items.any(can_raise)
     :operation("USub", [operand]) => operand.form is not :constant(_, _)

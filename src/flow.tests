@@ -534,3 +534,9 @@ test "a call that isn't followed reads the holder that its default shares" {
   source = each("{show}\n{in_loop([charge, "show()"])}", in_loop([charge, show, "show()"]))
   expect kinds_in(source) == "row.fee: likely_leak"
 }
+
+test "reading a default can't raise" {
+  start = helper("start(base=load())", ["fee = base"])
+  expect kinds_in(start + in_loop(["try: start(); fee = fees[t]", "except: pass", "bill(fee)"]))
+    == ""
+}
