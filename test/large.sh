@@ -118,3 +118,43 @@ expect_summary wide_tree.py '1 likely leak, 0 values'
 
 repeat 2000 'for t in ts:| if t.a: lot& = t.a  # leftover: ok| if t.b: fee& = 50| bill(lot&, fee&)' > many_marks.py
 expect_summary many_marks.py '2,000 likely leaks, 2,000 values'
+
+{
+  printf 'for t in ts:\n if t.free: pass\n'
+  repeat 200 ' elif t.kind == &: row = load(&); row.fee = &  # leftover: ok| elif t.has&: row.due = 50'
+  echo ' write(row)'
+} > marked_rows.py
+expect_summary marked_rows.py '1 likely leak, 1 value'
+
+amount='def amount(t):\n global fee\n if t.space: fee = 50\n return fee\n'
+{ printf "$amount"; repeat 5000 'bills& = [amount(t) for t in ts if t.has&]'; } > many_comprehensions.py
+expect_summary many_comprehensions.py '5,000 likely leaks, 0 values'
+
+{ printf "${amount}bills = [amount(t200)\n"; repeat 200 ' for t& in ts if t&.active'; echo ']'; } > many_fors.py
+expect_summary many_fors.py '1 likely leak, 0 values'
+
+{
+  printf 'for t in ts:\n if t.space: fee = 50\n'
+  repeat 500 ' due& = sum(s.fee + fee for s in t.spaces if s.has&)'
+} > many_sums.py
+expect_summary many_sums.py '1 likely leak, 0 values'
+
+{
+  echo 'for t in ts:'
+  repeat 500 ' if t.has&: row = {**row, "fee&": t.fee}| other = row| row = row.copy()'
+  echo ' write(row)'
+} > many_copies.py
+expect_summary many_copies.py '500 likely leaks, 0 values'
+
+{
+  repeat 500 'def invoice&(t, row={}, form=blank):| if t.has&: row["fee"] = 50| write(row, form)'
+  repeat 500 'for t in ts: invoice&(t)'
+} > many_defaults.py
+expect_summary many_defaults.py '500 likely leaks, 0 values'
+
+{
+  echo 'zero0 = Decimal(0)'
+  seq 10000 | awk '{ print "zero" $1 " = zero" $1 - 1 }'
+  printf 'for t in ts:\n if t.space: fee = 50\n if t.new: total = zero10000\n total += fee\n'
+} > many_zeros.py
+expect_summary many_zeros.py '1 likely leak, 1 value'
