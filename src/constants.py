@@ -21,13 +21,13 @@ def pairs(target, value):
 
 
 def assignments_outside_loops(scope):
-    """Yields each name and its value's node, in the order that they're written."""
+    """Yields each name and its value's node, in the order that they're written. A bare annotation has none."""
     waiting = scope.own_nodes()[::-1]
     while waiting:
         match node := waiting.pop():
             case ast.Assign(targets, value):
                 yield from (each for target in targets for each in pairs(target, value))
-            case ast.AnnAssign(target, value=value) if value:
+            case ast.AnnAssign(target, value=value):
                 yield from pairs(target, value)
             case _ if not isinstance(node, (ast.expr, *LOOPS, *INNER_SCOPES)):
                 waiting += reversed([*ast.iter_child_nodes(node)])
@@ -44,7 +44,9 @@ class Constants:
         for scope in module.walk():
             for name, node in assignments_outside_loops(scope):
                 variable = scope.owner(name), name
-                if counts[variable] == 1 and (outline := self.outline(scope, node)):
+                if not node:
+                    counts[variable] -= 1
+                elif counts[variable] == 1 and (outline := self.outline(scope, node)):
                     self.outlines[variable] = outline
 
     def outline(self, scope, node):

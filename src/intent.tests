@@ -319,7 +319,13 @@ test "what's filled in place is a total only if some of its filling can last" {
 test "a name is a zero if it's assigned only once, outside any loop, and to a zero" {
   (above, kind) = each(
     (
-      each("base = 0", "base = []", "n = 0; base = Money(n)", "try: base = 0\nexcept: pass"),
+      each(
+        "base = 0",
+        "base: int; base = 0",
+        "base = []",
+        "n = 0; base = Money(n)",
+        "try: base = 0\nexcept: pass",
+      ),
       "running_total",
     ),
     (each("base = 5", "base = ask()", "base = Money(n)", "*base, n = 0, 0", "pass"), "likely_leak"),
