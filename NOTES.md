@@ -44,8 +44,8 @@
 - Loops that are on the same line, as a comprehension's may be, have one report between them for each
   assignment.
 - A comprehension counts as a loop toward the limits on following calls.
-- A holder's copy of itself may be assigned in a tuple, by `:=`, or by a followed helper's `return`. It ends
-  any sharing of that holder, and a deep copy also ends the sharing of those inside it.
+- A holder's copy of itself may be assigned in a tuple, by `:=`, or by a followed helper's `return`, as in
+  `row = fill(row, t)`. It ends any sharing of that holder, and a deep copy also ends that of those inside it.
 - A default is new each time that its `def` runs, unless it shares a holder, as `row=blank` does. From
   another function, that sharing is only seen for a plain name that's assigned no more than once. Where it's
   seen in the `def`'s own scope, a call that isn't followed reads the whole of that holder.

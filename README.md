@@ -109,7 +109,8 @@ own classes, called on `self` or on a name that's only ever assigned a call of t
 `biller = Biller()`.
 
 A call is followed if its helper assigns with `global` or `nonlocal`, or assigns a part of a holder
-that's global, enclosing or passed to it, either itself or through further helpers. The loop is judged
+that's global, enclosing or passed to it, either itself or through further helpers. A parameter that's only given
+copies of itself, and is always returned, counts as the holder that's passed. The loop is judged
 as if the helper's lines stood at the call, and the report quotes them. Its parameters and locals are new
 at each call, though a holder that it's given or returns is still the same one. Its `return` ends only
 the call. A default, as in `def invoice(t, row={})`, is the same holder at every call that leaves it out.
@@ -143,8 +144,8 @@ its helper always assigns. Either can hide a leak, or give a false alarm.
   that's left out by a call with a `*` or a `**`. That can hide a leak.
 - A holder keeps its parts only through the copies of itself that the table lists. One that adds other keys,
   as `{**row, **extras}`, `{**row, k: 0}` and `{"fee": 0, **row}` do, makes a new holder. So does a copy of
-  another holder, even if it's handed back, as by `new = row.copy()` and `row = new`, or by a helper that
-  copies its parameter. Either can hide a leak, and `row` may be called a running total.
+  another holder, even if it's handed back, as by `new = row.copy()` and `row = new`. Either can hide a leak,
+  and `row` may be called a running total. So can a copy that's returned by a call that isn't followed.
 - A copy of a holder that's still shared, as after `row = template`, is a copy of another holder, so it reads
   all that's in it. That can give a false alarm.
 - A part that the loop doesn't assign or remove is taken to stay where it is. So the fields of

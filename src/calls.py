@@ -35,7 +35,7 @@ class Frame:
         self.is_in_loop = bool(caller) and caller.is_in_loop  # in one of the home scope's
         self.is_cut_short = False  # for the top frame, whether a limit has left a call unfollowed
         self.constants = {}  # for the top frame, each Constant that's named, by its name
-        self.receivers = {}  # for the top frame, the Expr that each numbered call's answer is assigned to
+        self.target = None  # the Expr that the call's answer is assigned to, if there's just one
         self.copies = caller.copies if caller else 1  # of the line that's being translated
         self.stand_ins = {}  # for a parameter, the Expr that's written in its place
         self.compound = set()  # the parameters for which that has parts

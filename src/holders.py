@@ -79,6 +79,10 @@ class Touches:
             case ast.AugAssign() if place_of(node.target):
                 self.add(node.target, How.uses)
                 return [node.target, node.value]
+            case ast.Assign(targets=[target]) if copies_itself(node) and target.id == self.scope.handed_on:
+                for key in updated_keys(copy_in(node.value).additions):
+                    self.add(target, How.assigns, key_link(key))
+                return [node.value]
             case ast.Assign(targets=[ast.Name() as target]) | ast.AnnAssign(target=ast.Name() as target) if (
                     place_of(node.value) and self.scope.owner(target.id) is self.scope):
                 self.add(node.value, None, to=(self.scope, target.id))
@@ -140,6 +144,14 @@ def copy_in(node):
     return made if place_of(made.source) and None not in updated_keys(made.additions) else None
 
 
+def copies_itself(node):
+    """Whether a node is a line such as `row = dict(row)`."""
+    match node:
+        case ast.Assign(targets=[ast.Name(id=name)]) if made := copy_in(node.value):
+            return getattr(made.source, "id", None) == name
+    return False
+
+
 def updated_keys(arguments):
     return [key for argument in arguments for key in keys_given_by(argument)]
 
@@ -156,7 +168,8 @@ def renewals(scope):
     for node in reversed(scope.node.body) if isinstance(scope.node, FUNCTIONS) else []:
         match node:
             case ast.Assign(targets=[ast.Name(id=name)]) if name in scope.parameters and not place_of(node.value):
-                yield name, (node.end_lineno, node.end_col_offset)
+                if name != scope.handed_on:
+                    yield name, (node.end_lineno, node.end_col_offset)
 
 
 class Usages:

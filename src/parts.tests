@@ -296,3 +296,17 @@ test "a copy that adds other keys makes a new holder" {
   expect kinds(["row = {made}", "if t.space: row['fee'] = 50", "write(row)"])
     == "row: running_total, row['fee']: previous_item"
 }
+
+test "a row may be handed on through a helper that copies it and returns it" {
+  (lines, is_leak) = each(
+    ("r = r.copy()\n if t.space: r[\"fee\"] = 50\n write(r)", true),
+    ("if t.space: r = \{**r, 'fee': 50}\n write(r)", true),
+    ("r = dict(r, fee=0)\n if t.space: r[\"fee\"] = 50\n write(r)", false),
+  )
+  (call, is_handed_on) = each(
+    (each("row = fill(row, t)", "a.row = fill(t=t, r=a.row)"), true),
+    (each("row = fill(blank, t)", "fill(row, t)"), false),
+  )
+  expect kinds_in("def fill(r, t):\n {lines}\n return r\n" + in_loop([call]))
+    == if is_leak and is_handed_on { `r["fee"]: likely_leak` } else { "" }
+}

@@ -5,7 +5,7 @@ from functools import cached_property
 
 from calls import arguments_of, match_arguments, name_in, receiver_of
 from classes import FUNCTIONS, Classes, has_decorator, self_of
-from holders import Touches, copy_in, place_of, updated_keys
+from holders import Touches, copies_itself, copy_in, place_of, updated_keys
 from stet import How
 
 COMPREHENSIONS = (ast.ListComp, ast.SetComp, ast.DictComp, ast.GeneratorExp)
@@ -204,6 +204,17 @@ class Scope:
 
     def is_rebound(self, name):
         return self.bound[name] > 1 or (self, name) in self.module.assigned_from_inside
+
+    @cached_property
+    def handed_on(self):
+        """The parameter that a function always returns, if it only ever assigns that copies of itself."""
+        match self.node:
+            case ast.FunctionDef(body=[*_, ast.Return(ast.Name(name))]) if name in self.parameters:
+                nodes = list(ast.walk(self.node))
+                copies = sum(copies_itself(each) and each.targets[0].id == name for each in nodes)
+                answers = {getattr(each.value, "id", None) for each in nodes if isinstance(each, ast.Return)}
+                return name if 0 < copies == self.bound[name] - 1 and answers == {name} else None
+        return None
 
     def callee(self, call):
         """The function whose lines a call is sure to run, there and then."""

@@ -66,6 +66,10 @@ def moved(value, span):
     return type(value)(*(moved(getattr(value, field), span) for field in value.__match_args__))
 
 
+def is_same(one, other):
+    return moved(one, one.span) == moved(other, one.span)
+
+
 def constant(span, value):
     return Expr(span, Form.constant(literal(value), bool(value)))
 
@@ -147,6 +151,7 @@ class Translator:
         """`calls` has a function for each followed call in the script, which translates the helper for it."""
         self.frame, self.scope, self.lines, self.calls = frame, frame.scope, lines, calls
         self.usages, self.constants = usages, constants
+        self.targets = {}  # for a value's node, the Expr that it's assigned to, if there's just one
         self.read_by = functools.cache(self.scope.read_by)
 
     def span(self, node):
@@ -249,7 +254,7 @@ class Translator:
     def own_copy(self, target, node, hidden={}):
         """Translates a value, if it's a copy of the holder that it's assigned to."""
         made = copy_in(node)
-        if not made or moved(self.expr(made.source, hidden), target.span) != moved(target, target.span):
+        if not made or not is_same(self.expr(made.source, hidden), target):
             return None
         arguments = self.exprs((each.value if isinstance(each, ast.keyword) else each for each in made.additions), hidden)
         return Expr(self.span(node), Form.own_copy(made.is_deep, list(self.entries(made.additions, arguments))))
@@ -283,6 +288,7 @@ class Translator:
             return Form.repeated(like, written)
 
         frame = self.frame.enter(helper, len(self.calls) + 1)
+        frame.target = self.targets.get(node)
         callee = Translator(frame, self.lines, self.calls, self.usages, self.constants)
         passing, handed = self.pass_arguments(node, values, hidden, callee)
         assigned = sorted(self.frame.name_of(*variable) for variable in helper.assigned_outside)
@@ -323,7 +329,10 @@ class Translator:
             elif reads := self.run_as(argument, call, hidden):
                 callee.frame.callbacks[parameter] = reads
 
-            if callee.scope.is_bound_once(parameter) and self.frame.can_stand_in(argument, call):
+            # In `row = fill(row)`, a helper that copies its parameter and returns it gives `row` a copy of itself.
+            target = callee.frame.target
+            is_handed_on = target and parameter == callee.scope.handed_on and is_same(value, target)
+            if (is_handed_on or callee.scope.is_bound_once(parameter)) and self.frame.can_stand_in(argument, call):
                 callee.frame.stand_ins[parameter] = value
                 if not isinstance(value.form, (Form.variable, Form.constant)):
                     callee.frame.compound.add(parameter)
@@ -367,8 +376,9 @@ class Translator:
     def gives(self, node, value=None):
         if not value:
             return Statement.gives(constant(self.span(node), None))
-        target = self.frame.top.receivers.get(self.frame.number)
-        return Statement.gives(self.whole_value(target, value) if target else self.expr(value))
+        if self.scope.handed_on in self.frame.stand_ins:
+            return Statement.gives(Expr(self.span(value), Form.own_copy(False, [])))
+        return Statement.gives(self.whole_value(self.frame.target, value) if self.frame.target else self.expr(value))
 
     def helper_reads(self, call, values, hidden, is_followed):
         """A helper that's passed to a call, as in `rows.apply(amount)`, is taken to run during that call."""
@@ -488,10 +498,8 @@ class Translator:
 
     def whole_value(self, target, node):
         """If it's a followed call, the helper's own `return` assigns to the target."""
-        value = self.value_for(target, node)
-        if isinstance(value.form, Form.followed):
-            self.frame.top.receivers[value.form.call] = target
-        return value
+        self.targets[node.value if isinstance(node, ast.Await) else node] = target
+        return self.value_for(target, node)
 
     def value_for(self, target, node):
         match target.form, node:

@@ -38,6 +38,7 @@ PARTS = dict(
         "for t in tenants:\n  row = blank\n  START blank\n  LOOK row\n  SHOW blank",
         "for t in tenants:\n  START row\n  LOOK blank\n  SHOW row",
         *["for t in tenants:\n  PICK\n  HANDED row"] * 3,
+        "def fill(r, t):\n  r = dict(r)\n  WORK r\n  return r\nfor t in tenants:\n  PICK\n  row = fill(row, t)",
         "for t in tenants:\n  HANDED office.row",
         "for t in tenants:\n  HANDED biller.row",
         "for t in tenants:\n  biller.hand_on()\n  biller.both(t)",
