@@ -46,7 +46,8 @@ and the very value that then replaces it. So `if better(t, best): best = t` is a
 
 A total may be started again from a named zero, as in `total = ZERO`. A plain name counts as a zero if it's
 assigned only once, outside any loop, and to a zero such as `0` or `Decimal("0.00")`. That holds inside functions
-too. An imported name isn't known, and nor is a field such as `self.ZERO`, so either can give a false alarm.
+too. An imported name isn't known, and nor is a field such as `self.ZERO`, so either can give a false alarm. An
+empty list that's filled in place isn't a zero.
 
 ## Comprehensions
 A list, set or dict comprehension, or a generator expression, is judged as the loop that it spells out, standing
@@ -109,11 +110,13 @@ own classes, called on `self` or on a name that's only ever assigned a call of t
 `biller = Biller()`.
 
 A call is followed if its helper assigns with `global` or `nonlocal`, or assigns a part of a holder
-that's global, enclosing or passed to it, either itself or through further helpers. A parameter that's only given
-copies of itself, and is always returned, counts as the holder that's passed. The loop is judged
+that's global, enclosing or passed to it, either itself or through further helpers. The loop is judged
 as if the helper's lines stood at the call, and the report quotes them. Its parameters and locals are new
 at each call, though a holder that it's given or returns is still the same one. Its `return` ends only
-the call. A default, as in `def invoice(t, row={})`, is the same holder at every call that leaves it out.
+the call.
+
+A default, as in `def invoice(t, row={})`, is the same holder at every call that leaves it out. A parameter
+that's only given copies of itself, and is always returned, hands on the row in `row = fill(row, t)`.
 
 These calls aren't followed:
 - A call to a helper that only reads, to an inherited method, to a method of any other object, or to a
@@ -250,7 +253,8 @@ test/against_comprehensions.py writes random loops as comprehensions, and checks
 
 test/against_parts.py moves the variables of random loops into fields and keys, with and without helpers
 and methods, and checks that each is called the same. test/against_rows.py runs random billing scripts
-that share, copy, empty and pass on a row, and checks its fee as test/against_bills.py does.
+that share, copy, empty, hand on and default a row, and checks its fee as test/against_bills.py does, apart
+from the false alarm at a copy of a shared holder.
 test/against_trees.py runs ones that pick their row out of a tree, and checks that none with a wrong bill
 passes.
 

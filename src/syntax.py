@@ -256,7 +256,8 @@ class Translator:
         made = copy_in(node)
         if not made or not is_same(self.expr(made.source, hidden), target):
             return None
-        arguments = self.exprs((each.value if isinstance(each, ast.keyword) else each for each in made.additions), hidden)
+        values = (each.value if isinstance(each, ast.keyword) else each for each in made.additions)
+        arguments = self.exprs(values, hidden)
         return Expr(self.span(node), Form.own_copy(made.is_deep, list(self.entries(made.additions, arguments))))
 
     def arithmetic(self, node, hidden):
@@ -505,7 +506,8 @@ class Translator:
         match target.form, node:
             case Form.collection(_, targets), ast.Tuple(items) | ast.List(items) if (
                     len(targets) == len(items) and not any(isinstance(each, ast.Starred) for each in items)):
-                return Expr(self.span(node), Form.collection(type(node).__name__, [*map(self.value_for, targets, items)]))
+                values = [*map(self.value_for, targets, items)]
+                return Expr(self.span(node), Form.collection(type(node).__name__, values))
         return self.own_copy(target, node) or self.expr(node)
 
     def assignment(self, target_nodes, node):

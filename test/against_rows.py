@@ -47,10 +47,12 @@ PARTS = dict(
         *["INVOICE\nfor t in tenants:\n  CALL"] * 3,
         "for t in tenants:\n  INVOICE\n  CALL",
         "def invoice(t, r=blank):\n  LOOK r\nfor t in tenants:\n  START blank\n  invoice(t)\n  SHOW blank",
-        "def invoice(t, r=office.row):\n  LOOK r\nfor t in tenants:\n  START office.row\n  invoice(t)\n  SHOW office.row",
+        "def invoice(t, r=office.row):\n  LOOK r\n"
+        "for t in tenants:\n  START office.row\n  invoice(t)\n  SHOW office.row",
         "def invoice(t, r=blank):\n  LOOK r\ndef run():\n  for t in tenants:\n    invoice(t)\n    SHOW blank\nrun()",
         "def invoice(t, r=spare):\n  WORK r\nfor t in tenants:\n  spare = {'fee': 0}\n  invoice(t)",
-        "class Clerk:\n  def invoice(self, t, r={}):\n    WORK r\nclerk = Clerk()\nfor t in tenants:\n  clerk.invoice(t)",
+        "class Clerk:\n  def invoice(self, t, r={}):\n    WORK r\n"
+        "clerk = Clerk()\nfor t in tenants:\n  clerk.invoice(t)",
         "for t in tenants:\n  biller.start()\n  biller.look(t)\n  biller.show()",
         "for t in tenants:\n  START biller.row\n  biller.both(t)",
         "for t in tenants:\n  biller.look(t)\n  SHOW biller.row",
