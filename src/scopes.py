@@ -11,7 +11,6 @@ from stet import How
 COMPREHENSIONS = (ast.ListComp, ast.SetComp, ast.DictComp, ast.GeneratorExp)
 LOOPS = (ast.For, ast.AsyncFor, ast.While, *COMPREHENSIONS)
 INNER_SCOPES = (*FUNCTIONS, *COMPREHENSIONS, ast.Lambda, ast.ClassDef)
-EXITS = {("sys", "exit"), ("os", "_exit"), ("os", "abort")}
 
 
 def split(node):
@@ -357,71 +356,3 @@ class Scope:
         # What a helper assigns as well may be read only after that. If it's followed, the graph will show.
         return {each: read[each] for each in sorted(read, key=lambda variable: variable[1])
                 if is_followed or each not in assigned}
-
-    def never_returns(self, call, callers=()):
-        match call:
-            case ast.Call(func=ast.Attribute(value=ast.Name(id=module), attr=name)):
-                methods = self.named_by(call.func)
-                return (module, name) in EXITS or (bool(methods) and all(
-                    each not in callers and not each.is_abstract() and each.always_stops(callers) for each in methods))
-            case ast.Call(func=ast.Name(id=name)):
-                if not self.helpers(name) or name in self.owner(name).imported:
-                    return name in ("exit", "quit")
-                return all(helper not in callers and helper.always_stops(callers) for helper in self.helpers(name))
-        return False
-
-    def is_abstract(self):
-        return "NotImplementedError" in self.read
-
-    def always_stops(self, callers):
-        """Whether this function can only end by raising, or by ending the script."""
-        match self.node:
-            case ast.FunctionDef(decorator_list=[], body=[*_, ast.Raise()]):
-                return not self.may_return
-            case ast.FunctionDef(decorator_list=[], body=[*_, ast.Expr(value=last)]):
-                return not self.may_return and self.never_returns(last, (*callers, self))
-        return False
-
-    def body(self):
-        """The module, class or function that this is, or that it's an expression in."""
-        is_inline = isinstance(self.node, ast.expr) and not any(
-            self.node in nodes for nodes in self.parent.functions.values())
-        return self.parent.body() if is_inline else self
-
-    def hosts(self):
-        """For each helper that's followed, and only ever runs as a part of one other body's lines, that body."""
-        calls = [(scope, call) for scope in self.walk() if scope.calls and scope.body() is scope
-                 for call in scope.calls]
-        followed = set()
-        for scope, call in calls:
-            helper = call.lineno <= scope.last_loop_line and scope.followed_helper(call)
-            if helper and helper not in followed:
-                followed.update(helper.with_callees())
-        if not followed:
-            return {}
-
-        uses, callers = Counter(), {}
-        for scope in self.walk():
-            uses.update({(scope.owner(name), name): count for name, count in scope.read.items()})
-            uses.update((None, each.attr) for each in scope.attributes)
-        for scope, call in calls:
-            if (helper := scope.callee(call)) in followed and helper.is_followed:
-                name = (None if receiver_of(call) else helper.parent, name_in(call.func))
-                callers.setdefault((helper, name), []).append(scope)
-        guests = {helper for (helper, name), scopes in callers.items() if len(scopes) == uses[name]}
-
-        hosts = {}
-        for host in {scope for scopes in callers.values() for scope in scopes} - guests:
-            for guest in host.with_callees(among=guests) - {host}:
-                hosts[guest] = guest if guest in hosts else host
-        return hosts
-
-    def shared_names(self):
-        """The names of what other code may change behind a loop's back, since that can get at it too."""
-        imported, users, hosts = set(), {}, self.hosts()
-        for scope in self.walk():
-            imported |= scope.imported
-            body = hosts.get(scope.body(), scope.body())
-            for name in scope.read.keys() | scope.globals | scope.nonlocals:
-                users.setdefault((scope.owner(name), name), set()).add(body)
-        return sorted(imported | {name for (_, name), bodies in users.items() if len(bodies) > 1})

@@ -10,9 +10,11 @@ import warnings
 from calls import FINALLY_COPIES, Frame, arguments_of, defaults_of, match_arguments, name_in, receiver_of
 from classes import class_fields, instance_fields
 from constants import Constants
+from exits import never_returns
 from holders import Usages, copy_in, key_spelling, keys_given_by, literal, place_of, shown_keys
 from marks import marked_lines
 from scopes import Scope
+from shared_names import shared_names
 from stet import Scope as Body
 from stet import (Arm, Borrower, Call, Clause, Constant, Entry, Expr, Form, Handler, InvalidScript, Jump, LoopBlocks,
                   Script, Span, Statement)
@@ -37,7 +39,7 @@ def parse(contents):
         calls = [translate() for translate in waiting]  # Each may add more to the list.
         check_depth([bodies, calls], MAX_DEPTH)
         scopes = [Body(body, [*frame.constants.values()]) for body, frame in zip(bodies, frames)]
-        return Script(source, scopes, calls, usages.table(), module.shared_names(), marked_lines(source),
+        return Script(source, scopes, calls, usages.table(), shared_names(module), marked_lines(source),
                       any(frame.is_cut_short for frame in frames))
     except SyntaxError as error:
         raise InvalidScript(error.lineno or None, error.msg)
@@ -471,7 +473,7 @@ class Translator:
                 return self.attempt(node)
             case ast.With() | ast.AsyncWith():
                 return self.managed(node)
-            case ast.Expr() if self.scope.never_returns(node.value):
+            case ast.Expr() if never_returns(self.scope, node.value):
                 return [Statement.evaluate(self.expr(node.value)), Statement.jump(Jump.exits)]
             case ast.Expr():
                 return [Statement.discard(self.expr(node.value))]
