@@ -1,135 +1,8 @@
-"""Decides which calls are followed into a helper's lines, and what the names in those lines stand for."""
+"""Takes a call apart, and matches its arguments with a function's parameters."""
 import ast
-import contextlib
 import itertools
 
 from classes import has_decorator
-
-# Helpers that each call the next twice double the lines at every level. So once a loop has been given
-# this many of their statements, it only follows a helper that it hasn't yet.
-MAX_STATEMENTS = 2000
-
-# The graph has a copy of a `finally` for each way out of its `try`, which is usually no more than this.
-FINALLY_COPIES = 4
-
-# What an argument can be made of, if it's to be written out in place of its parameter.
-SIMPLE = (ast.Name, ast.Constant, ast.Attribute, ast.Subscript, ast.Compare, ast.cmpop, ast.Load)
-
-
-class Allowance:
-    """What has been followed for one outermost loop, or for the lines outside a scope's loops."""
-
-    def __init__(self):
-        self.statements = 0
-        self.first_calls = {}  # for each helper, that call's number
-
-
-class Frame:
-    """A scope's own lines, or a helper's lines at one call. Calls are numbered from 1."""
-
-    def __init__(self, scope, caller=None, number=0):
-        self.scope, self.caller, self.number = scope, caller, number
-        self.home = caller.home if caller else scope  # the scope whose loops are being checked
-        self.allowance = caller.allowance if caller else Allowance()
-        self.top = caller.top if caller else self
-        self.is_in_loop = bool(caller) and caller.is_in_loop  # in one of the home scope's
-        self.is_cut_short = False  # for the top frame, whether a limit has left a call unfollowed
-        self.constants = {}  # for the top frame, each Constant that's named, by its name
-        self.target = None  # the Expr that the call's answer is assigned to, if there's just one
-        self.copies = caller.copies if caller else 1  # of the line that's being translated
-        self.stand_ins = {}  # for a parameter, the Expr that's written in its place
-        self.compound = set()  # the parameters for which that has parts
-        self.callbacks = {}  # for a parameter that's given a function, the Exprs that calling it evaluates
-
-    @contextlib.contextmanager
-    def in_loop(self):
-        """Each of the home scope's outermost loops has its own allowance."""
-        outside = self.allowance, self.is_in_loop
-        if not self.is_in_loop and not self.caller:
-            self.allowance, self.is_in_loop = Allowance(), True
-        yield
-        self.allowance, self.is_in_loop = outside
-
-    def call_of(self, scope):
-        """The innermost call of a helper that these lines are in."""
-        if not scope.parent:
-            return None
-        frame = self
-        while frame.caller and frame.scope is not scope:
-            frame = frame.caller
-        return frame if frame.caller else None
-
-    def name_of(self, owner, name):
-        """Tags a call's local, and a variable that the home scope hides, to tell them from its own."""
-        if call := self.call_of(owner):
-            return f"{name} {call.number}"
-        return name if self.home.owner(name) is owner else f"{name} @{getattr(owner.node, 'lineno', 0)}"
-
-    def is_above_a_loop(self, node):
-        """What's below the end of the last loop can't matter to it."""
-        return self.caller or node.lineno <= self.scope.last_loop_line
-
-    def helper_for(self, call, hidden):
-        """The helper to follow, if any."""
-        if not self.is_above_a_loop(call):
-            return None
-        helper = self.scope.followed_helper(call)
-        if not helper or (receiver_of(call) or call.func).id in hidden:
-            return None
-        if self.copies > MAX_STATEMENTS:
-            self.top.is_cut_short = True
-            return None
-        return helper
-
-    def repeated_call(self, helper):
-        """If a helper isn't to be followed yet again, the number of a call at which it was."""
-        if call := self.call_of(helper):
-            return call.number
-        if self.allowance.statements <= MAX_STATEMENTS or helper not in self.allowance.first_calls:
-            return None
-        self.top.is_cut_short = True
-        return self.allowance.first_calls[helper]
-
-    def enter(self, helper, number):
-        self.allowance.statements += helper.size * self.copies
-        self.allowance.first_calls.setdefault(helper, number)
-        return Frame(helper, self, number)
-
-    def can_stand_in(self, argument, call):
-        """Whether an argument is sure to mean the same all through a call as it did at the start."""
-        parts = list(ast.walk(argument))
-        if not all(isinstance(part, SIMPLE) for part in parts):
-            return False
-        names = {part.id for part in parts if isinstance(part, ast.Name)}
-        variables = {(self.scope.owner(name), name) for name in names}
-        helpers = [helper for helper in map(self.scope.followed_helper, ast.walk(call)) if helper]
-        if any(variables & helper.assigned_outside for helper in helpers):
-            return False
-        if isinstance(argument, (ast.Name, ast.Constant)):
-            return True
-
-        # A helper that can get at `t` may change `t.space`. And parts of parts could grow without end.
-        if variables & self.holders_changed_beside(argument, call):
-            return False
-        given = {each.id for each in [receiver_of(call), *arguments_of(call)] if isinstance(each, ast.Name)}
-        return not (any(map(self.is_compound, variables)) or any(
-            (names & given or variables & helper.used) and helper.may_change_objects for helper in helpers))
-
-    def holders_changed_beside(self, argument, call):
-        """The variables that a call may assign a part of, other than through one of its arguments."""
-        found = set()
-        for inner in ast.walk(call):
-            if helper := self.scope.followed_helper(inner):
-                found |= helper.assigned_holders()
-                for other, parameter in match_arguments(helper.node, inner)[0].items():
-                    if other is not argument and (helper, parameter) in helper.assigned_holders():
-                        found |= self.scope.variables(each.id for each in ast.walk(other) if isinstance(each, ast.Name))
-        return found
-
-    def is_compound(self, variable):
-        owner, name = variable
-        call = self.call_of(owner)
-        return bool(call) and name in call.compound
 
 
 def arguments_of(call):

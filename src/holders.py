@@ -1,14 +1,8 @@
-"""Works out what the script's lines do with fields and keys."""
+"""Recognizes fields, keys and copies of holders, as they're written."""
 import ast
-import math
 from collections import namedtuple
 
-from calls import arguments_of, receiver_of
-from classes import FUNCTIONS
-from stet import How, Link, Usage
-
-# Something that's done with a variable's part. If that's handed `to` another variable, there's no `how`.
-Touch = namedtuple("Touch", "path how to call")
+from stet import Link
 
 # A copy of the holder in `source`. Its `additions` are written as the arguments of `update` are.
 Copy = namedtuple("Copy", "source is_deep additions")
@@ -50,84 +44,6 @@ def key_link(key):
     return Link.key(literal(key))
 
 
-class Touches:
-    """What one scope's own lines do with each variable and its parts, in no particular order."""
-
-    def __init__(self, scope):
-        self.scope, self.by_variable = scope, {}
-        self.renewals = dict(renewals(scope))
-        waiting = scope.own_nodes()
-        while waiting:
-            waiting += self.visit(waiting.pop())
-
-    def add(self, node, how, *links, to=None, call=None):
-        name, path = place_of(node)
-        if (name.lineno, name.col_offset) <= self.renewals.get(name.id, (math.inf,)):
-            variable = self.scope.owner(name.id), name.id
-            self.by_variable.setdefault(variable, []).append(Touch([*path, *links], how, to, call))
-
-    def visit(self, node):
-        """Notes what a node does, and returns the nodes in it that are still to be visited."""
-        match node:
-            case ast.Name(ctx=ast.Load()):
-                self.add(node, How.uses)
-            case ast.Attribute() | ast.Subscript() if place_of(node):
-                self.add(node, How.uses if isinstance(node.ctx, ast.Load) else How.assigns)
-            case ast.Subscript(ctx=ast.Store() | ast.Del()) if place_of(node.value):
-                self.add(node.value, How.empties)
-                return [node.slice]
-            case ast.AugAssign() if place_of(node.target):
-                self.add(node.target, How.uses)
-                return [node.target, node.value]
-            case ast.Assign(targets=[target]) if copies_itself(node) and target.id == self.scope.handed_on:
-                for key in updated_keys(copy_in(node.value).additions):
-                    self.add(target, How.assigns, key_link(key))
-                return [node.value]
-            case ast.Assign(targets=[ast.Name() as target]) | ast.AnnAssign(target=ast.Name() as target) if (
-                    place_of(node.value) and self.scope.owner(target.id) is self.scope):
-                self.add(node.value, None, to=(self.scope, target.id))
-            case ast.Compare(ops=[ast.In() | ast.NotIn()], comparators=[holder]) if (
-                    is_key(node.left) and place_of(holder)):
-                self.add(holder, How.reaches)
-            case ast.Expr(value=ast.Call()):
-                return self.call(node.value, is_used=False)
-            case ast.Call():
-                return self.call(node, is_used=True)
-            case _:
-                return self.scope.nodes_in(node)
-        return []
-
-    def call(self, call, is_used):
-        lent = self.scope.loans(call)
-        for argument, parameters in lent.items():
-            self.add(argument, How.reaches)
-            for parameter in parameters:
-                self.add(argument, None, to=parameter, call=call)
-        rest = [each for each in arguments_of(call) if each not in lent]
-        if receiver_of(call) in lent:
-            return rest
-        if not receiver_of(call) or not place_of(call.func):
-            return [call.func, *rest]
-
-        holder = call.func.value
-        match call.func.attr, call.args:
-            case "get", [key, *_] if is_key(key):
-                self.add(holder, How.uses, key_link(key.value))
-            case "pop", [key, *_]:
-                links = [key_link(key.value)] if is_key(key) else []
-                self.add(holder, How.assigns if links else How.empties, *links)
-                if is_used:
-                    self.add(holder, How.uses, *links)
-            case "clear", []:
-                self.add(holder, How.empties)
-            case "update", _:
-                for key in updated_keys([*call.args, *call.keywords]):
-                    self.add(holder, *[How.empties] if key is None else [How.assigns, key_link(key)])
-            case _:
-                self.add(holder, How.changes)
-        return rest
-
-
 def copy_in(node):
     """The Copy that an expression makes, if it's of a place and writes out any keys that it adds."""
     match node:
@@ -161,38 +77,3 @@ def keys_given_by(argument):
     if isinstance(argument, ast.keyword):
         return [argument.arg] if argument.arg else keys_given_by(argument.value)
     return shown_keys(argument) if isinstance(argument, ast.Dict) else [None]
-
-
-def renewals(scope):
-    """Where a line such as `row = dict(row)` ends a parameter's hold on its argument, last of all first."""
-    for node in reversed(scope.node.body) if isinstance(scope.node, FUNCTIONS) else []:
-        match node:
-            case ast.Assign(targets=[ast.Name(id=name)]) if name in scope.parameters and not place_of(node.value):
-                if name != scope.handed_on:
-                    yield name, (node.end_lineno, node.end_col_offset)
-
-
-class Usages:
-    """Numbers the ways in which the script's functions use what they're lent, for `Script.usages`."""
-
-    def __init__(self):
-        self.numbers, self.wanted = {}, []
-
-    def number(self, uses):
-        """Each of the uses is a scope, and a variable that it may name."""
-        uses = tuple(uses)
-        if uses not in self.numbers:
-            self.numbers[uses] = len(self.wanted)
-            self.wanted.append(uses)
-        return self.numbers[uses]
-
-    def of_locals(self, variables):
-        return self.number((scope, variable) for variable in variables for scope in variable[0].walk())
-
-    def of_outer(self, variable, readers):
-        return self.number((scope, variable) for scope in readers)
-
-    def table(self):
-        return [[Usage(touch.path, How.passes(self.of_locals([touch.to])) if touch.to else touch.how)
-                 for scope, variable in uses for touch in scope.touches.get(variable, [])]
-                for uses in self.wanted]  # Each may add more to the list.

@@ -2,7 +2,9 @@
 import ast
 from collections import Counter
 
+from callees import sure_calls, with_callees
 from calls import name_in, receiver_of
+from effects import followed_helper, is_followed
 
 
 def shared_names(module):
@@ -30,9 +32,9 @@ def find_hosts(module):
              for call in scope.calls]
     followed = set()
     for scope, call in calls:
-        helper = call.lineno <= scope.last_loop_line and scope.followed_helper(call)
+        helper = call.lineno <= scope.last_loop_line and followed_helper(scope, call)
         if helper and helper not in followed:
-            followed.update(helper.with_callees())
+            followed.update(with_callees(helper))
     if not followed:
         return {}
 
@@ -41,13 +43,13 @@ def find_hosts(module):
         uses.update({(scope.owner(name), name): count for name, count in scope.read.items()})
         uses.update((None, each.attr) for each in scope.attributes)
     for scope, call in calls:
-        if (helper := scope.callee(call)) in followed and helper.is_followed:
+        if (helper := sure_calls(scope).get(call)) in followed and is_followed(helper):
             name = (None if receiver_of(call) else helper.parent, name_in(call.func))
             callers.setdefault((helper, name), []).append(scope)
     guests = {helper for (helper, name), scopes in callers.items() if len(scopes) == uses[name]}
 
     hosts = {}
     for host in {scope for scopes in callers.values() for scope in scopes} - guests:
-        for guest in host.with_callees(among=guests) - {host}:
+        for guest in with_callees(host, among=guests) - {host}:
             hosts[guest] = guest if guest in hosts else host
     return hosts

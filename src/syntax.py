@@ -7,17 +7,21 @@ import itertools
 import re
 import warnings
 
-from calls import FINALLY_COPIES, Frame, arguments_of, defaults_of, match_arguments, name_in, receiver_of
+from callees import loans, named_by, passed_by
+from calls import arguments_of, defaults_of, match_arguments, name_in, receiver_of
 from classes import class_fields, instance_fields
 from constants import Constants
+from effects import assigned_outside, followed_helper, read_by, variables_used
 from exits import never_returns
-from holders import Usages, copy_in, key_spelling, keys_given_by, literal, place_of, shown_keys
+from frames import FINALLY_COPIES, Frame
+from holders import copy_in, key_spelling, keys_given_by, literal, place_of, shown_keys
 from marks import marked_lines
 from scopes import Scope
 from shared_names import shared_names
 from stet import Scope as Body
 from stet import (Arm, Borrower, Call, Clause, Constant, Entry, Expr, Form, Handler, InvalidScript, Jump, LoopBlocks,
                   Script, Span, Statement)
+from touches import Usages, handed_on
 
 # A result with records and cases nested much deeper than this can't be returned to Stet.
 MAX_DEPTH = 250
@@ -154,7 +158,7 @@ class Translator:
         self.frame, self.scope, self.lines, self.calls = frame, frame.scope, lines, calls
         self.usages, self.constants = usages, constants
         self.targets = {}  # for a value's node, the Expr that it's assigned to, if there's just one
-        self.read_by = functools.cache(self.scope.read_by)
+        self.read_by = functools.cache(read_by)
 
     def span(self, node):
         start = self.lines.starts[node.lineno - 1] + node.col_offset
@@ -206,7 +210,7 @@ class Translator:
                 return self.walrus(node, hidden)
             case ast.Call():
                 return self.call(node, hidden)
-            case ast.Await() if self.scope.followed_helper(node.value):
+            case ast.Await() if followed_helper(self.scope, node.value):
                 return self.call(node.value, hidden)
             case ast.BinOp():
                 return self.arithmetic(node, hidden)
@@ -274,7 +278,7 @@ class Translator:
 
     def call(self, node, hidden):
         function, *arguments = (self.call_part(part, hidden) for part in expressions_in(node))
-        if node.args and getattr(node.func, "attr", None) in ("get", "pop") and not self.scope.named_by(node.func):
+        if node.args and getattr(node.func, "attr", None) in ("get", "pop") and not named_by(self.scope, node.func):
             arguments[0] = as_key(node.args[0], arguments[0])
         keywords = [each.arg or "**" for each in node.keywords]
         helper = self.frame.helper_for(node, hidden)
@@ -284,7 +288,7 @@ class Translator:
         reads = self.helper_reads(node, values, hidden, is_followed=bool(helper and not like))
         written = Expr(self.span(node), Form.call(function, arguments + reads, keywords))
         if not helper:
-            is_update = receiver_of(node) and node.func.attr == "update" and not self.scope.named_by(node.func)
+            is_update = receiver_of(node) and node.func.attr == "update" and not named_by(self.scope, node.func)
             entries = self.entries([*node.args, *node.keywords], arguments)
             return Form.update(written, list(entries)) if is_update else written.form
         if like:
@@ -294,7 +298,7 @@ class Translator:
         frame.target = self.targets.get(node)
         callee = Translator(frame, self.lines, self.calls, self.usages, self.constants)
         passing, handed = self.pass_arguments(node, values, hidden, callee)
-        assigned = sorted(self.frame.name_of(*variable) for variable in helper.assigned_outside)
+        assigned = sorted(self.frame.name_of(*variable) for variable in assigned_outside(helper))
         self.calls.append(lambda: Call(passing + callee.helper_lines(), handed, assigned))
         return Form.followed(callee.frame.number, written)
 
@@ -334,7 +338,7 @@ class Translator:
 
             # In `row = fill(row)`, a helper that copies its parameter and returns it gives `row` a copy of itself.
             target = callee.frame.target
-            is_handed_on = target and parameter == callee.scope.handed_on and is_same(value, target)
+            is_handed_on = target and parameter == handed_on(callee.scope) and is_same(value, target)
             if (is_handed_on or callee.scope.is_bound_once(parameter)) and self.frame.can_stand_in(argument, call):
                 callee.frame.stand_ins[parameter] = value
                 if not isinstance(value.form, (Form.variable, Form.constant)):
@@ -379,7 +383,7 @@ class Translator:
     def gives(self, node, value=None):
         if not value:
             return Statement.gives(constant(self.span(node), None))
-        if self.scope.handed_on in self.frame.stand_ins:
+        if handed_on(self.scope) in self.frame.stand_ins:
             return Statement.gives(Expr(self.span(value), Form.own_copy(False, [])))
         return Statement.gives(self.whole_value(self.frame.target, value) if self.frame.target else self.expr(value))
 
@@ -387,7 +391,7 @@ class Translator:
         """A helper that's passed to a call, as in `rows.apply(amount)`, is taken to run during that call."""
         reads = [read for part in expressions_in(call) for read in self.run_as(part, call, hidden, is_followed)]
         if self.frame.is_in_loop and getattr(receiver_of(call) or call.func, "id", None) not in hidden:
-            for each, parameters in self.scope.loans(call).items():
+            for each, parameters in loans(self.scope, call).items():
                 usage = self.usages.of_locals(parameters)
                 reads.append(self.lent(call, values[each], usage, is_followed, each is receiver_of(call)))
         return [Expr(self.span(call), Form.operation("reads", reads))] if reads else []
@@ -405,9 +409,10 @@ class Translator:
         if frame and name is node and name.id in frame.callbacks:
             return [moved(each, self.span(call)) if isinstance(each.form, Form.lent) else each
                     for each in frame.callbacks[name.id]]
-        helpers = tuple(self.scope.passed_by(node))
+        helpers = tuple(passed_by(self.scope, node))
         return [self.lent(call, self.variable(call, *read), self.usages.of_outer(read, readers), is_followed)
-                for read, readers in self.read_by(helpers, is_followed).items() if read in self.frame.home.used]
+                for read, readers in self.read_by(helpers, is_followed).items()
+                if read in variables_used(self.frame.home)]
 
     def call_part(self, node, hidden):
         """A lambda that's passed to a call, as a sort's key is, is taken to run during that call."""
