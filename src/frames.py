@@ -69,12 +69,12 @@ class Frame:
         """What's below the end of the last loop can't matter to it."""
         return self.caller or node.lineno <= self.scope.last_loop_line
 
-    def helper_for(self, call, hidden):
+    def helper_for(self, call, inner_names):
         """The helper to follow, if any."""
         if not self.is_above_a_loop(call):
             return None
         helper = followed_helper(self.scope, call)
-        if not helper or (receiver_of(call) or call.func).id in hidden:
+        if not helper or inner_names.has((receiver_of(call) or call.func).id):
             return None
         if self.copies > MAX_STATEMENTS:
             self.top.is_cut_short = True

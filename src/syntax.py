@@ -152,6 +152,27 @@ class Lines:
         return target.lineno
 
 
+class InnerNames:
+    """The names that belong to the lambdas and comprehensions around an expression, and not to its scope."""
+
+    def __init__(self, of_lambdas, of_comprehensions):
+        self.of_lambdas = of_lambdas  # Nothing is known of their values.
+        self.of_comprehensions = of_comprehensions  # each with the variable that stands for it
+
+    def has(self, name):
+        return name in self.of_lambdas or name in self.of_comprehensions
+
+    def with_lambda(self, names):
+        visible = {name: variable for name, variable in self.of_comprehensions.items() if name not in names}
+        return InnerNames(self.of_lambdas | names, visible)
+
+    def with_comprehension(self, variables):
+        return InnerNames(self.of_lambdas - variables.keys(), self.of_comprehensions | variables)
+
+
+NO_INNER_NAMES = InnerNames(set(), {})
+
+
 class Translator:
     def __init__(self, frame, lines, calls, usages, constants):
         """`calls` has a function for each followed call in the script, which translates the helper for it."""
@@ -186,40 +207,38 @@ class Translator:
     def binding(self, node, name, parts=()):
         return Statement.assign([self.target(node, name)], self.opaque(node, parts))
 
-    def expr(self, node, hidden={}):
-        """`hidden` has the names that belong to an enclosing lambda or comprehension, and not to the scope.
+    def expr(self, node, inner=NO_INNER_NAMES):
+        return Expr(self.span(node), self.form(node, inner))
 
-        With each of a comprehension's, it has the variable that stands for that.
-        """
-        return Expr(self.span(node), self.form(node, hidden))
+    def exprs(self, nodes, inner=NO_INNER_NAMES):
+        return [self.expr(node, inner) for node in nodes]
 
-    def exprs(self, nodes, hidden={}):
-        return [self.expr(node, hidden) for node in nodes]
-
-    def form(self, node, hidden):
+    def form(self, node, inner):
         match node:
             case ast.Name():
-                if node.id in hidden:
-                    return Form.variable(hidden[node.id]) if hidden[node.id] else Form.opaque([])
+                if node.id in inner.of_lambdas:
+                    return Form.opaque([])
+                if node.id in inner.of_comprehensions:
+                    return Form.variable(inner.of_comprehensions[node.id])
                 if not self.frame.caller and not self.scope.last_loop_line:
                     return Form.variable(node.id)
                 return self.variable(node, self.scope.owner(node.id), node.id).form
             case ast.Constant():
                 return Form.constant(literal(node.value), bool(node.value))
             case ast.NamedExpr():
-                return self.walrus(node, hidden)
+                return self.walrus(node, inner)
             case ast.Call():
-                return self.call(node, hidden)
+                return self.call(node, inner)
             case ast.Await() if followed_helper(self.scope, node.value):
-                return self.call(node.value, hidden)
+                return self.call(node.value, inner)
             case ast.BinOp():
-                return self.arithmetic(node, hidden)
+                return self.arithmetic(node, inner)
             case ast.ListComp() | ast.SetComp() | ast.DictComp() | ast.GeneratorExp():
-                return self.comprehension(node, hidden)
+                return self.comprehension(node, inner)
             case ast.Lambda():
-                return Form.opaque(self.exprs(expressions_in(node.args), hidden))
+                return Form.opaque(self.exprs(expressions_in(node.args), inner))
 
-        parts = self.exprs(expressions_in(node), hidden)
+        parts = self.exprs(expressions_in(node), inner)
         match node:
             case ast.Attribute():
                 return Form.attribute(*parts, node.attr)
@@ -247,45 +266,45 @@ class Translator:
                 return Form.starred(*parts)
         return Form.opaque(parts)
 
-    def walrus(self, node, hidden):
-        if node.target.id in hidden:
-            return Form.opaque([self.expr(node.value, hidden)])
+    def walrus(self, node, inner):
+        if inner.has(node.target.id):
+            return Form.opaque([self.expr(node.value, inner)])
         target = self.target(node.target, node.target.id)
-        own_copy = self.own_copy(target, node.value, hidden)
-        form = Form.walrus(target.form.name, own_copy or self.expr(node.value, hidden))
+        own_copy = self.own_copy(target, node.value, inner)
+        form = Form.walrus(target.form.name, own_copy or self.expr(node.value, inner))
 
         # The copy reads nothing, but whatever is given its value does.
         return Form.opaque([Expr(self.span(node), form), target]) if own_copy else form
 
-    def own_copy(self, target, node, hidden={}):
+    def own_copy(self, target, node, inner=NO_INNER_NAMES):
         """Translates a value, if it's a copy of the holder that it's assigned to."""
         made = copy_in(node)
-        if not made or not is_same(self.expr(made.source, hidden), target):
+        if not made or not is_same(self.expr(made.source, inner), target):
             return None
         values = (each.value if isinstance(each, ast.keyword) else each for each in made.additions)
-        arguments = self.exprs(values, hidden)
+        arguments = self.exprs(values, inner)
         return Expr(self.span(node), Form.own_copy(made.is_deep, list(self.entries(made.additions, arguments))))
 
-    def arithmetic(self, node, hidden):
+    def arithmetic(self, node, inner):
         """Flattens `a + b - c`, which ast nests one level for each operator."""
         links = []
         while isinstance(node, ast.BinOp):
             links.append(node)
             node = node.left
         links.reverse()
-        operands = self.exprs([node, *(link.right for link in links)], hidden)
+        operands = self.exprs([node, *(link.right for link in links)], inner)
         return Form.operation(operator_name(*(link.op for link in links)), operands)
 
-    def call(self, node, hidden):
-        function, *arguments = (self.call_part(part, hidden) for part in expressions_in(node))
+    def call(self, node, inner):
+        function, *arguments = (self.call_part(part, inner) for part in expressions_in(node))
         if node.args and getattr(node.func, "attr", None) in ("get", "pop") and not named_by(self.scope, node.func):
             arguments[0] = as_key(node.args[0], arguments[0])
         keywords = [each.arg or "**" for each in node.keywords]
-        helper = self.frame.helper_for(node, hidden)
+        helper = self.frame.helper_for(node, inner)
         like = helper and self.frame.repeated_call(helper)
         values = dict(zip([node.func, *arguments_of(node)], [function, *arguments]))
         values |= {each.value: value.form.owner for each, value in values.items() if isinstance(each, ast.Attribute)}
-        reads = self.helper_reads(node, values, hidden, is_followed=bool(helper and not like))
+        reads = self.helper_reads(node, values, inner, is_followed=bool(helper and not like))
         written = Expr(self.span(node), Form.call(function, arguments + reads, keywords))
         if not helper:
             is_update = receiver_of(node) and node.func.attr == "update" and not named_by(self.scope, node.func)
@@ -297,7 +316,7 @@ class Translator:
         frame = self.frame.enter(helper, len(self.calls) + 1)
         frame.target = self.targets.get(node)
         callee = Translator(frame, self.lines, self.calls, self.usages, self.constants)
-        passing, handed = self.pass_arguments(node, values, hidden, callee)
+        passing, handed = self.pass_arguments(node, values, inner, callee)
         assigned = sorted(self.frame.name_of(*variable) for variable in assigned_outside(helper))
         self.calls.append(lambda: Call(passing + callee.helper_lines(), handed, assigned))
         return Form.followed(callee.frame.number, written)
@@ -314,7 +333,7 @@ class Translator:
                 else:
                     yield Entry.shown(constant(value.span, key), key_spelling(key), value)
 
-    def pass_arguments(self, call, values, hidden, callee):
+    def pass_arguments(self, call, values, inner, callee):
         """Returns the statements that give a helper its parameters, and the values that it has by another name.
 
         Where it can, it writes the argument in the parameter's place, so that `tenant.space` in the helper is
@@ -332,8 +351,8 @@ class Translator:
         for argument, parameter in given.items():
             value = values[argument]
             if isinstance(argument, ast.Lambda):
-                callee.frame.callbacks[parameter], value = [value], self.expr(argument, hidden)
-            elif reads := self.run_as(argument, call, hidden):
+                callee.frame.callbacks[parameter], value = [value], self.expr(argument, inner)
+            elif reads := self.run_as(argument, call, inner):
                 callee.frame.callbacks[parameter] = reads
 
             # In `row = fill(row)`, a helper that copies its parameter and returns it gives `row` a copy of itself.
@@ -352,7 +371,7 @@ class Translator:
         others = [callee.target(call, name) for name in callee.scope.parameters
                   if name not in (given | defaults).values()]
         if rest := [part for each in arguments_of(call) if each not in given
-                    for part in [values[each], *self.run_as(each, call, hidden)]]:
+                    for part in [values[each], *self.run_as(each, call, inner)]]:
             statements.append(Statement.assign(others, self.opaque(call, rest)))
         else:
             statements.append(Statement.delete(others))
@@ -387,10 +406,10 @@ class Translator:
             return Statement.gives(Expr(self.span(value), Form.own_copy(False, [])))
         return Statement.gives(self.whole_value(self.frame.target, value) if self.frame.target else self.expr(value))
 
-    def helper_reads(self, call, values, hidden, is_followed):
+    def helper_reads(self, call, values, inner, is_followed):
         """A helper that's passed to a call, as in `rows.apply(amount)`, is taken to run during that call."""
-        reads = [read for part in expressions_in(call) for read in self.run_as(part, call, hidden, is_followed)]
-        if self.frame.is_in_loop and getattr(receiver_of(call) or call.func, "id", None) not in hidden:
+        reads = [read for part in expressions_in(call) for read in self.run_as(part, call, inner, is_followed)]
+        if self.frame.is_in_loop and not inner.has(getattr(receiver_of(call) or call.func, "id", None)):
             for each, parameters in loans(self.scope, call).items():
                 usage = self.usages.of_locals(parameters)
                 reads.append(self.lent(call, values[each], usage, is_followed, each is receiver_of(call)))
@@ -400,10 +419,10 @@ class Translator:
         borrower = Borrower.followed if is_followed else Borrower.method if is_receiver else Borrower.function
         return Expr(self.span(call), Form.lent(holder, usage, borrower))
 
-    def run_as(self, node, call, hidden, is_followed=False):
+    def run_as(self, node, call, inner, is_followed=False):
         """What's read if a part of a call names a function or a method, and that runs."""
         name = node.value if isinstance(node, ast.Attribute) else node
-        if not isinstance(name, ast.Name) or name.id in hidden or not self.frame.is_in_loop:
+        if not isinstance(name, ast.Name) or inner.has(name.id) or not self.frame.is_in_loop:
             return []
         frame = self.frame.call_of(self.scope.owner(name.id))
         if frame and name is node and name.id in frame.callbacks:
@@ -414,23 +433,23 @@ class Translator:
                 for read, readers in self.read_by(helpers, is_followed).items()
                 if read in variables_used(self.frame.home)]
 
-    def call_part(self, node, hidden):
+    def call_part(self, node, inner):
         """A lambda that's passed to a call, as a sort's key is, is taken to run during that call."""
         if not isinstance(node, ast.Lambda):
-            return self.expr(node, hidden)
+            return self.expr(node, inner)
         own = {each.arg for each in ast.walk(node.args) if isinstance(each, ast.arg)}
         own |= {each.target.id for each in ast.walk(node.body) if isinstance(each, ast.NamedExpr)}
-        return self.opaque(node, [self.expr(node, hidden), self.expr(node.body, hidden | dict.fromkeys(own))])
+        return self.opaque(node, [self.expr(node, inner), self.expr(node.body, inner.with_lambda(own))])
 
-    def comprehension(self, node, hidden):
+    def comprehension(self, node, inner):
         tag = f"{self.frame.number}@{node.lineno}:{node.col_offset}"
         own = [{name: f"{name} {tag}" for name in names_assigned_by(each.target)} for each in node.generators]
-        inside = hidden | {name: variable for names in own for name, variable in names.items()}
+        inside = inner.with_comprehension({name: variable for names in own for name, variable in names.items()})
         results = [node.key, node.value] if isinstance(node, ast.DictComp) else [node.elt]
         clauses, before = [], results[-1]
         with self.frame.in_loop():
             for each, names in zip(node.generators, own):
-                items = self.expr(each.iter, inside if clauses else hidden)
+                items = self.expr(each.iter, inside if clauses else inner)
                 line = self.lines.of_for(before, each.target)
                 clauses.append(Clause.repeats(line, self.expr(each.target, inside), items, [*names.values()]))
                 clauses += map(Clause.filters, self.exprs(each.ifs, inside))
