@@ -8,20 +8,22 @@ import re
 import warnings
 
 from callees import loans, named_by, passed_by
-from calls import arguments_of, defaults_of, match_arguments, name_in, receiver_of
-from classes import class_fields, instance_fields
+from calls import arguments_of, match_arguments, receiver_of
 from constants import Constants
+from defaults import default_at_call, define_with_defaults
 from effects import assigned_outside, followed_helper, read_by, variables_used
 from exits import never_returns
 from frames import FINALLY_COPIES, Frame
-from holders import copy_in, key_spelling, keys_given_by, literal, place_of, shown_keys
+from holders import copy_in, key_spelling, keys_given_by, literal
 from marks import marked_lines
 from scopes import Scope
 from shared_names import shared_names
+from starts import starts_of_class, starts_of_value
 from stet import Scope as Body
 from stet import (Arm, Borrower, Call, Clause, Constant, Entry, Expr, Form, Handler, InvalidScript, Jump, LoopBlocks,
                   Script, Span, Statement)
 from touches import Usages, handed_on
+from trees import check_depth, constant, expressions_in, is_same, moved
 
 # A result with records and cases nested much deeper than this can't be returned to Stet.
 MAX_DEPTH = 250
@@ -37,13 +39,13 @@ def parse(contents):
     try:
         source = importlib.util.decode_source(contents)
         module = Scope(ast.parse(source))
-        lines, waiting, usages, constants = Lines(source), [], Usages(), Constants(module)
+        script = Translation(source, module)
         frames = [Frame(scope) for scope in module.walk() if scope.is_checked()]
-        bodies = [Translator(frame, lines, waiting, usages, constants).own_lines() for frame in frames]
-        calls = [translate() for translate in waiting]  # Each may add more to the list.
+        bodies = [Translator(script, frame).own_lines() for frame in frames]
+        calls = [translate() for translate in script.calls]  # Each may add more to the list.
         check_depth([bodies, calls], MAX_DEPTH)
         scopes = [Body(body, [*frame.constants.values()]) for body, frame in zip(bodies, frames)]
-        return Script(source, scopes, calls, usages.table(), shared_names(module), marked_lines(source),
+        return Script(source, scopes, calls, script.usages.table(), shared_names(module), marked_lines(source),
                       any(frame.is_cut_short for frame in frames))
     except SyntaxError as error:
         raise InvalidScript(error.lineno or None, error.msg)
@@ -53,51 +55,10 @@ def parse(contents):
         raise InvalidScript(None, "it's nested too deeply")
 
 
-def check_depth(values, room):
-    for value in values:
-        if isinstance(value, list):
-            check_depth(value, room)
-        elif not isinstance(value, (Span, str, int)):
-            if room == 0:
-                raise RecursionError
-            check_depth([getattr(value, field) for field in value.__match_args__], room - 1)
-
-
-def moved(value, span):
-    """Copies an Expr, with all of its parts at another place in the script."""
-    if isinstance(value, list):
-        return [moved(each, span) for each in value]
-    if isinstance(value, (Span, str, int)):
-        return span if isinstance(value, Span) else value
-    return type(value)(*(moved(getattr(value, field), span) for field in value.__match_args__))
-
-
-def is_same(one, other):
-    return moved(one, one.span) == moved(other, one.span)
-
-
-def constant(span, value):
-    return Expr(span, Form.constant(literal(value), bool(value)))
-
-
-def default_in(function, parameter):
-    """A default is kept in a field of its function, with a name that no script can use."""
-    return Expr(function.span, Form.attribute(function, f"<{parameter}>"))
-
-
 def as_key(node, key):
     """A helper's `row[k]` doesn't show its key, even if a literal is written in the place of `k`."""
     is_hidden = isinstance(node, ast.Name) and isinstance(key.form, Form.constant)
     return Expr(key.span, Form.operation("parameter", [key])) if is_hidden else key
-
-
-def expressions_in(node):
-    """Yields the outermost expressions below a node, apart from those in its statements."""
-    for child in ast.iter_child_nodes(node):
-        if isinstance(child, ast.expr):
-            yield child
-        elif not isinstance(child, ast.stmt):
-            yield from expressions_in(child)
 
 
 def operator_name(*operators):
@@ -152,6 +113,15 @@ class Lines:
         return target.lineno
 
 
+class Translation:
+    """What all of a script's Translators share."""
+
+    def __init__(self, source, module):
+        self.lines, self.usages, self.constants = Lines(source), Usages(), Constants(module)
+        self.calls = []  # for each followed call, a function that translates the helper for it
+        self.read_by = functools.cache(read_by)
+
+
 class InnerNames:
     """The names that belong to the lambdas and comprehensions around an expression, and not to its scope."""
 
@@ -174,12 +144,11 @@ NO_INNER_NAMES = InnerNames(set(), {})
 
 
 class Translator:
-    def __init__(self, frame, lines, calls, usages, constants):
-        """`calls` has a function for each followed call in the script, which translates the helper for it."""
-        self.frame, self.scope, self.lines, self.calls = frame, frame.scope, lines, calls
-        self.usages, self.constants = usages, constants
+    """Translates the lines of one Frame."""
+
+    def __init__(self, script, frame):
+        self.script, self.frame, self.scope, self.lines = script, frame, frame.scope, script.lines
         self.targets = {}  # for a value's node, the Expr that it's assigned to, if there's just one
-        self.read_by = functools.cache(read_by)
 
     def span(self, node):
         start = self.lines.starts[node.lineno - 1] + node.col_offset
@@ -197,7 +166,7 @@ class Translator:
         if call and name in call.stand_ins:
             return moved(call.stand_ins[name], self.span(node))
         variable = Expr(self.span(node), Form.variable(self.frame.name_of(owner, name)))
-        if outline := self.constants.outlines.get((owner, name)):
+        if outline := self.script.constants.outlines.get((owner, name)):
             self.frame.top.constants[variable.form.name] = Constant(variable, outline)
         return variable
 
@@ -313,12 +282,12 @@ class Translator:
         if like:
             return Form.repeated(like, written)
 
-        frame = self.frame.enter(helper, len(self.calls) + 1)
+        frame = self.frame.enter(helper, len(self.script.calls) + 1)
         frame.target = self.targets.get(node)
-        callee = Translator(frame, self.lines, self.calls, self.usages, self.constants)
+        callee = Translator(self.script, frame)
         passing, handed = self.pass_arguments(node, values, inner, callee)
         assigned = sorted(self.frame.name_of(*variable) for variable in assigned_outside(helper))
-        self.calls.append(lambda: Call(passing + callee.helper_lines(), handed, assigned))
+        self.script.calls.append(lambda: Call(passing + callee.helper_lines(), handed, assigned))
         return Form.followed(callee.frame.number, written)
 
     def entries(self, nodes, arguments):
@@ -342,7 +311,7 @@ class Translator:
         given, defaults = match_arguments(callee.scope.node, call)
         statements, handed = [], []
         for default, parameter in defaults.items():
-            value = self.default(call, callee.scope, default, parameter)
+            value = default_at_call(self, call, callee.scope, default, parameter)
             if callee.scope.is_bound_once(parameter):
                 callee.frame.stand_ins[parameter] = value
             else:
@@ -377,20 +346,6 @@ class Translator:
             statements.append(Statement.delete(others))
         return statements, handed + rest
 
-    def default(self, call, helper, node, parameter):
-        """A default is worked out where its function is defined, and is the same holder at every call."""
-        if isinstance(node, ast.Constant):
-            return self.expr(node)
-
-        # The `def` shares such a holder too, but only a loop in its own scope can see that.
-        if isinstance(node, ast.Name) and not (owner := helper.parent.owner(node.id)).is_rebound(node.id):
-            return self.variable(node, owner, node.id)
-        function = self.variable(node, helper.parent, name_in(call.func))
-        holder = default_in(function, parameter)
-        if outline := self.constants.outline(helper.parent, node):
-            self.frame.top.constants[function.form.name, parameter] = Constant(holder, outline)
-        return holder
-
     def helper_lines(self):
         """Its locals begin with no value, and it returns None if it gets to its end."""
         scope, node = self.scope, self.scope.node
@@ -411,7 +366,7 @@ class Translator:
         reads = [read for part in expressions_in(call) for read in self.run_as(part, call, inner, is_followed)]
         if self.frame.is_in_loop and not inner.has(getattr(receiver_of(call) or call.func, "id", None)):
             for each, parameters in loans(self.scope, call).items():
-                usage = self.usages.of_locals(parameters)
+                usage = self.script.usages.of_locals(parameters)
                 reads.append(self.lent(call, values[each], usage, is_followed, each is receiver_of(call)))
         return [Expr(self.span(call), Form.operation("reads", reads))] if reads else []
 
@@ -429,8 +384,8 @@ class Translator:
             return [moved(each, self.span(call)) if isinstance(each.form, Form.lent) else each
                     for each in frame.callbacks[name.id]]
         helpers = tuple(passed_by(self.scope, node))
-        return [self.lent(call, self.variable(call, *read), self.usages.of_outer(read, readers), is_followed)
-                for read, readers in self.read_by(helpers, is_followed).items()
+        return [self.lent(call, self.variable(call, *read), self.script.usages.of_outer(read, readers), is_followed)
+                for read, readers in self.script.read_by(helpers, is_followed).items()
                 if read in variables_used(self.frame.home)]
 
     def call_part(self, node, inner):
@@ -475,11 +430,11 @@ class Translator:
             case ast.Delete():
                 return [Statement.delete(self.exprs(node.targets))]
             case ast.FunctionDef() | ast.AsyncFunctionDef():
-                return self.definition(node)
+                return define_with_defaults(self, node)
             case ast.ClassDef():
                 binding = self.binding(node, node.name, self.exprs(expressions_in(node)))
-                fields = self.literal_fields(class_fields(node)) if self.frame.is_above_a_loop(node) else []
-                return [binding, *self.starting_parts(binding.targets[0], fields, [])]
+                starts = starts_of_class(self, binding.targets[0], node) if self.frame.is_above_a_loop(node) else []
+                return [binding, *starts]
             case ast.Import() | ast.ImportFrom():
                 return [self.binding(node, alias.asname or alias.name.partition(".")[0]) for alias in node.names]
             case ast.If():
@@ -511,18 +466,6 @@ class Translator:
         jumps = {ast.Break: Jump.breaks, ast.Continue: Jump.continues, ast.Return: Jump.returns, ast.Raise: Jump.raises}
         return [*evaluated, Statement.jump(jumps[type(node)])] if type(node) in jumps else evaluated
 
-    def definition(self, node):
-        defaults = defaults_of(node) if self.frame.is_above_a_loop(node) else {}
-        shared = [each for each in defaults if place_of(each)]
-        values = {each: self.expr(each) for each in expressions_in(node)}
-        statements = [self.binding(node, node.name, [values[each] for each in values if each not in shared])]
-        for default, parameter in defaults.items():
-            holder = default_in(self.target(default, node.name), parameter)
-            if default in shared:
-                statements.append(Statement.assign([holder], values[default]))
-            statements += self.starting_values(holder, default, values[default])
-        return statements
-
     def whole_value(self, target, node):
         """If it's a followed call, the helper's own `return` assigns to the target."""
         self.targets[node.value if isinstance(node, ast.Await) else node] = target
@@ -548,43 +491,8 @@ class Translator:
             value = self.expr(node)
         statements = [Statement.assign(targets, value)]
         if self.frame.is_above_a_loop(node):
-            statements += (each for target in targets for each in self.starting_values(target, node, value))
+            statements += (each for target in targets for each in starts_of_value(self, target, node, value))
         return statements
-
-    def starting_values(self, holder, node, value):
-        """Gives a new holder the parts that it's written with, as in `{"fee": 0}` or `Namespace(fee=0)`."""
-        fields, keys = [], []
-        match node, value.form:
-            case ast.Dict(), Form.opaque(parts):
-                keys = zip(shown_keys(node), node.values, parts[-len(node.values):])
-            case ast.List(), Form.collection(_, items) if not any(isinstance(each, ast.Starred) for each in node.elts):
-                keys = zip(itertools.count(), node.elts, items)
-            case ast.Call(func=ast.Name(id=name) | ast.Attribute(attr=name)), Form.call(_, arguments, _):
-                named = [(each.arg, each.value, given)
-                         for each, given in zip(node.keywords, arguments[len(node.args):])]
-                fields, keys = named if name[0].isupper() else [], named if name == "dict" else []
-                if isinstance(node.func, ast.Name) and (made := self.scope.own_classes.named(self.scope, name)):
-                    fields = self.literal_fields(instance_fields(made, node)) + named
-        return self.starting_parts(holder, fields, keys)
-
-    def literal_fields(self, fields):
-        """A name in a class would mean something else here, so only a literal's value is kept."""
-        def is_literal(node):
-            return not any(isinstance(each, ast.Name) for each in ast.walk(node))
-
-        return [(field, node, self.expr(node) if is_literal(node) else self.opaque(node)) for field, node in fields]
-
-    def starting_parts(self, holder, fields, keys):
-        """Each field or key comes with its value's node, and that value."""
-        for is_field, (link, node, value) in [*((True, each) for each in fields), *((False, each) for each in keys)]:
-            is_assigned = link in self.scope.assigned_links
-            if link is None or not (is_assigned or isinstance(node, (ast.Dict, ast.List, ast.Call))):
-                continue
-            form = Form.attribute(holder, link) if is_field else Form.item(holder, constant(holder.span, link))
-            part = Expr(holder.span, form)
-            if is_assigned:
-                yield Statement.starts(part, value)
-            yield from self.starting_values(part, node, value)
 
     def conditional(self, node):
         """Flattens a chain of elifs, which ast nests one level for each."""
