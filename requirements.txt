@@ -1,4 +1,5 @@
 # List every package with its version, as pip freeze does, those that your own packages need included.
-# files: src/callees.py src/calls.py src/classes.py src/constants.py src/defaults.py src/effects.py
-# files: src/exits.py src/frames.py src/holders.py src/marks.py src/scopes.py src/shared_names.py
-# files: src/starts.py src/touches.py src/trees.py
+# files: src/arguments.py src/callees.py src/calls.py src/classes.py src/constants.py
+# files: src/defaults.py src/effects.py src/exits.py src/following.py src/frames.py src/holders.py
+# files: src/marks.py src/reads.py src/scopes.py src/shared_names.py src/starts.py src/touches.py
+# files: src/trees.py

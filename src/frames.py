@@ -1,9 +1,8 @@
 """Decides which calls are followed into a helper's lines, and what the names in those lines stand for."""
-import ast
 import contextlib
 
-from calls import arguments_of, match_arguments, receiver_of
-from effects import assigned_holders, assigned_outside, followed_helper, may_change_objects, variables_used
+from calls import receiver_of
+from effects import followed_helper
 
 # Helpers that each call the next twice double the lines at every level. So once a loop has been given
 # this many of their statements, it only follows a helper that it hasn't yet.
@@ -11,9 +10,6 @@ MAX_STATEMENTS = 2000
 
 # The graph has a copy of a `finally` for each way out of its `try`, which is usually no more than this.
 FINALLY_COPIES = 4
-
-# What an argument can be made of, if it's to be written out in place of its parameter.
-SIMPLE = (ast.Name, ast.Constant, ast.Attribute, ast.Subscript, ast.Compare, ast.cmpop, ast.Load)
 
 
 class Allowance:
@@ -27,7 +23,7 @@ class Allowance:
 class Frame:
     """A scope's own lines, or a helper's lines at one call. Calls are numbered from 1."""
 
-    def __init__(self, scope, caller=None, number=0):
+    def __init__(self, scope, caller=None, number=0, target=None):
         self.scope, self.caller, self.number = scope, caller, number
         self.home = caller.home if caller else scope  # the scope whose loops are being checked
         self.allowance = caller.allowance if caller else Allowance()
@@ -35,7 +31,8 @@ class Frame:
         self.is_in_loop = bool(caller) and caller.is_in_loop  # in one of the home scope's
         self.is_cut_short = False  # for the top frame, whether a limit has left a call unfollowed
         self.constants = {}  # for the top frame, each Constant that's named, by its name
-        self.target = None  # the Expr that the call's answer is assigned to, if there's just one
+        self.target = target  # the Expr that the call's answer is assigned to, if there's just one
+        self.targets = {}  # the same for the node of each value that's assigned in these lines
         self.copies = caller.copies if caller else 1  # of the line that's being translated
         self.stand_ins = {}  # for a parameter, the Expr that's written in its place
         self.compound = set()  # the parameters for which that has parts
@@ -90,41 +87,10 @@ class Frame:
         self.top.is_cut_short = True
         return self.allowance.first_calls[helper]
 
-    def enter(self, helper, number):
+    def enter(self, helper, call, number):
         self.allowance.statements += helper.size * self.copies
         self.allowance.first_calls.setdefault(helper, number)
-        return Frame(helper, self, number)
-
-    def can_stand_in(self, argument, call):
-        """Whether an argument is sure to mean the same all through a call as it did at the start."""
-        parts = list(ast.walk(argument))
-        if not all(isinstance(part, SIMPLE) for part in parts):
-            return False
-        names = {part.id for part in parts if isinstance(part, ast.Name)}
-        variables = {(self.scope.owner(name), name) for name in names}
-        helpers = [helper for inner in ast.walk(call) if (helper := followed_helper(self.scope, inner))]
-        if any(variables & assigned_outside(helper) for helper in helpers):
-            return False
-        if isinstance(argument, (ast.Name, ast.Constant)):
-            return True
-
-        # A helper that can get at `t` may change `t.space`. And parts of parts could grow without end.
-        if variables & self.holders_changed_beside(argument, call):
-            return False
-        given = {each.id for each in [receiver_of(call), *arguments_of(call)] if isinstance(each, ast.Name)}
-        return not (any(map(self.is_compound, variables)) or any(
-            (names & given or variables & variables_used(helper)) and may_change_objects(helper) for helper in helpers))
-
-    def holders_changed_beside(self, argument, call):
-        """The variables that a call may assign a part of, other than through one of its arguments."""
-        found = set()
-        for inner in ast.walk(call):
-            if helper := followed_helper(self.scope, inner):
-                found |= assigned_holders(helper).variables
-                for other, parameter in match_arguments(helper.node, inner)[0].items():
-                    if other is not argument and (helper, parameter) in assigned_holders(helper).variables:
-                        found |= self.scope.variables(each.id for each in ast.walk(other) if isinstance(each, ast.Name))
-        return found
+        return Frame(helper, self, number, self.targets.get(call))
 
     def is_compound(self, variable):
         owner, name = variable

@@ -7,12 +7,13 @@ import itertools
 import re
 import warnings
 
-from callees import loans, named_by, passed_by
-from calls import arguments_of, match_arguments, receiver_of
+from callees import named_by
+from calls import receiver_of
 from constants import Constants
-from defaults import default_at_call, define_with_defaults
-from effects import assigned_outside, followed_helper, read_by, variables_used
+from defaults import define_with_defaults
+from effects import followed_helper, read_by
 from exits import never_returns
+from following import CallSite, follow, helper_return
 from frames import FINALLY_COPIES, Frame
 from holders import copy_in, key_spelling, keys_given_by, literal
 from marks import marked_lines
@@ -20,9 +21,9 @@ from scopes import Scope
 from shared_names import shared_names
 from starts import starts_of_class, starts_of_value
 from stet import Scope as Body
-from stet import (Arm, Borrower, Call, Clause, Constant, Entry, Expr, Form, Handler, InvalidScript, Jump, LoopBlocks,
-                  Script, Span, Statement)
-from touches import Usages, handed_on
+from stet import (Arm, Clause, Constant, Entry, Expr, Form, Handler, InvalidScript, Jump, LoopBlocks, Script, Span,
+                  Statement)
+from touches import Usages
 from trees import check_depth, constant, expressions_in, is_same, moved
 
 # A result with records and cases nested much deeper than this can't be returned to Stet.
@@ -148,7 +149,9 @@ class Translator:
 
     def __init__(self, script, frame):
         self.script, self.frame, self.scope, self.lines = script, frame, frame.scope, script.lines
-        self.targets = {}  # for a value's node, the Expr that it's assigned to, if there's just one
+
+    def for_frame(self, frame):
+        return Translator(self.script, frame)
 
     def span(self, node):
         start = self.lines.starts[node.lineno - 1] + node.col_offset
@@ -266,29 +269,15 @@ class Translator:
 
     def call(self, node, inner):
         function, *arguments = (self.call_part(part, inner) for part in expressions_in(node))
-        if node.args and getattr(node.func, "attr", None) in ("get", "pop") and not named_by(self.scope, node.func):
+        method = receiver_of(node) and not named_by(self.scope, node.func) and node.func.attr
+        if method in ("get", "pop") and node.args:
             arguments[0] = as_key(node.args[0], arguments[0])
-        keywords = [each.arg or "**" for each in node.keywords]
-        helper = self.frame.helper_for(node, inner)
-        like = helper and self.frame.repeated_call(helper)
-        values = dict(zip([node.func, *arguments_of(node)], [function, *arguments]))
-        values |= {each.value: value.form.owner for each, value in values.items() if isinstance(each, ast.Attribute)}
-        reads = self.helper_reads(node, values, inner, is_followed=bool(helper and not like))
-        written = Expr(self.span(node), Form.call(function, arguments + reads, keywords))
-        if not helper:
-            is_update = receiver_of(node) and node.func.attr == "update" and not named_by(self.scope, node.func)
-            entries = self.entries([*node.args, *node.keywords], arguments)
-            return Form.update(written, list(entries)) if is_update else written.form
-        if like:
-            return Form.repeated(like, written)
-
-        frame = self.frame.enter(helper, len(self.script.calls) + 1)
-        frame.target = self.targets.get(node)
-        callee = Translator(self.script, frame)
-        passing, handed = self.pass_arguments(node, values, inner, callee)
-        assigned = sorted(self.frame.name_of(*variable) for variable in assigned_outside(helper))
-        self.script.calls.append(lambda: Call(passing + callee.helper_lines(), handed, assigned))
-        return Form.followed(callee.frame.number, written)
+        site = CallSite(self, node, inner, function, arguments)
+        if helper := self.frame.helper_for(node, inner):
+            return follow(site, helper)
+        if method == "update":
+            return Form.update(site.written(), list(self.entries([*node.args, *node.keywords], arguments)))
+        return site.written().form
 
     def entries(self, nodes, arguments):
         """What the arguments of `update` assign, in order."""
@@ -301,92 +290,6 @@ class Translator:
                     yield Entry.hidden
                 else:
                     yield Entry.shown(constant(value.span, key), key_spelling(key), value)
-
-    def pass_arguments(self, call, values, inner, callee):
-        """Returns the statements that give a helper its parameters, and the values that it has by another name.
-
-        Where it can, it writes the argument in the parameter's place, so that `tenant.space` in the helper is
-        known to be `t.space` in the loop.
-        """
-        given, defaults = match_arguments(callee.scope.node, call)
-        statements, handed = [], []
-        for default, parameter in defaults.items():
-            value = default_at_call(self, call, callee.scope, default, parameter)
-            if callee.scope.is_bound_once(parameter):
-                callee.frame.stand_ins[parameter] = value
-            else:
-                statements.append(Statement.assign([callee.target(default, parameter)], value))
-
-        for argument, parameter in given.items():
-            value = values[argument]
-            if isinstance(argument, ast.Lambda):
-                callee.frame.callbacks[parameter], value = [value], self.expr(argument, inner)
-            elif reads := self.run_as(argument, call, inner):
-                callee.frame.callbacks[parameter] = reads
-
-            # In `row = fill(row)`, a helper that copies its parameter and returns it gives `row` a copy of itself.
-            target = callee.frame.target
-            is_handed_on = target and parameter == handed_on(callee.scope) and is_same(value, target)
-            if (is_handed_on or callee.scope.is_bound_once(parameter)) and self.frame.can_stand_in(argument, call):
-                callee.frame.stand_ins[parameter] = value
-                if not isinstance(value.form, (Form.variable, Form.constant)):
-                    callee.frame.compound.add(parameter)
-                statements.append(Statement.discard(value))
-            else:
-                statements.append(Statement.assign([callee.target(argument, parameter)], value))
-                handed.append(value)
-
-        # Any other parameter may get any of the other arguments, and never keeps its value from the last call.
-        others = [callee.target(call, name) for name in callee.scope.parameters
-                  if name not in (given | defaults).values()]
-        if rest := [part for each in arguments_of(call) if each not in given
-                    for part in [values[each], *self.run_as(each, call, inner)]]:
-            statements.append(Statement.assign(others, self.opaque(call, rest)))
-        else:
-            statements.append(Statement.delete(others))
-        return statements, handed + rest
-
-    def helper_lines(self):
-        """Its locals begin with no value, and it returns None if it gets to its end."""
-        scope, node = self.scope, self.scope.node
-        if isinstance(node, ast.Lambda):
-            return [self.gives(node, node.body)]
-        own = [name for name in scope.bound if scope.owner(name) is scope and name not in scope.parameters]
-        return [Statement.delete([self.target(node, name) for name in own]), *self.block(node.body), self.gives(node)]
-
-    def gives(self, node, value=None):
-        if not value:
-            return Statement.gives(constant(self.span(node), None))
-        if handed_on(self.scope) in self.frame.stand_ins:
-            return Statement.gives(Expr(self.span(value), Form.own_copy(False, [])))
-        return Statement.gives(self.whole_value(self.frame.target, value) if self.frame.target else self.expr(value))
-
-    def helper_reads(self, call, values, inner, is_followed):
-        """A helper that's passed to a call, as in `rows.apply(amount)`, is taken to run during that call."""
-        reads = [read for part in expressions_in(call) for read in self.run_as(part, call, inner, is_followed)]
-        if self.frame.is_in_loop and not inner.has(getattr(receiver_of(call) or call.func, "id", None)):
-            for each, parameters in loans(self.scope, call).items():
-                usage = self.script.usages.of_locals(parameters)
-                reads.append(self.lent(call, values[each], usage, is_followed, each is receiver_of(call)))
-        return [Expr(self.span(call), Form.operation("reads", reads))] if reads else []
-
-    def lent(self, call, holder, usage, is_followed, is_receiver=False):
-        borrower = Borrower.followed if is_followed else Borrower.method if is_receiver else Borrower.function
-        return Expr(self.span(call), Form.lent(holder, usage, borrower))
-
-    def run_as(self, node, call, inner, is_followed=False):
-        """What's read if a part of a call names a function or a method, and that runs."""
-        name = node.value if isinstance(node, ast.Attribute) else node
-        if not isinstance(name, ast.Name) or inner.has(name.id) or not self.frame.is_in_loop:
-            return []
-        frame = self.frame.call_of(self.scope.owner(name.id))
-        if frame and name is node and name.id in frame.callbacks:
-            return [moved(each, self.span(call)) if isinstance(each.form, Form.lent) else each
-                    for each in frame.callbacks[name.id]]
-        helpers = tuple(passed_by(self.scope, node))
-        return [self.lent(call, self.variable(call, *read), self.script.usages.of_outer(read, readers), is_followed)
-                for read, readers in self.script.read_by(helpers, is_followed).items()
-                if read in variables_used(self.frame.home)]
 
     def call_part(self, node, inner):
         """A lambda that's passed to a call, as a sort's key is, is taken to run during that call."""
@@ -457,7 +360,7 @@ class Translator:
             case ast.Expr():
                 return [Statement.discard(self.expr(node.value))]
             case ast.Return() if self.frame.caller:
-                return [self.gives(node, node.value)]
+                return [helper_return(self, node, node.value)]
             case ast.Assert():
                 message = [Statement.evaluate(self.expr(node.msg))] if node.msg else []
                 return [Statement.conditional([Arm(self.expr(node.test), [])], [*message, Statement.jump(Jump.raises)])]
@@ -468,7 +371,7 @@ class Translator:
 
     def whole_value(self, target, node):
         """If it's a followed call, the helper's own `return` assigns to the target."""
-        self.targets[node.value if isinstance(node, ast.Await) else node] = target
+        self.frame.targets[node.value if isinstance(node, ast.Await) else node] = target
         return self.value_for(target, node)
 
     def value_for(self, target, node):
