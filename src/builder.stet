@@ -289,7 +289,7 @@ fn Builder.try_except(edit self, body: [Statement], handlers: [Handler], otherwi
 fn Builder.test_handler(edit self, caught: Expr) -> List<Int> {
   span = caught.span
   exception = Expr { span, form: :variable(current_exception) }
-  @branch(span, :is_caught(Expr { span, form: :operation("catches", [caught, exception]) }))
+  @branch(span, :is_caught(Expr { span, form: :catches(caught, exception) }))
 }
 
 // Each way out of the body gets its own copy of the cleanup. With one copy, a path could go in by

@@ -12,8 +12,10 @@ pub fn parts(expr: Expr) -> List<read Expr> {
       | :lent(only, _, _)
       | :negation(only)
       | :walrus(_, only)
+      | :passed_key(only)
+      | :named_zero(only)
       | :starred(only) => found.push(only)
-    :item(owner, key) => found = [owner, key]
+    :item(first, second) | :catches(first, second) => found = [first, second]
     :choice(condition, if_true, if_false) => found = [condition, if_true, if_false]
     :call(function, arguments, _) => {
       found.push(function)
@@ -51,10 +53,12 @@ pub fn edit_parts(edit expr: Expr, change: fn(edit Expr)) {
       | :lent(only, _, _)
       | :negation(only)
       | :walrus(_, only)
+      | :passed_key(only)
+      | :named_zero(only)
       | :starred(only) => change(edit only)
-    :item(owner, key) => {
-      change(edit owner)
-      change(edit key)
+    :item(first, second) | :catches(first, second) => {
+      change(edit first)
+      change(edit second)
     }
     :choice(condition, if_true, if_false) => {
       change(edit condition)
@@ -144,7 +148,7 @@ const total_types: List<Text> = [
 
 // Whether it's what a total starts from, such as `0`, `[]`, `set()` or `Money("0.00", "USD")`.
 pub fn is_zero(expr: Expr) -> Bool {
-  if expr.form is :operation("zero", _) { return true }  // It's a name for one.
+  if expr.form is :named_zero(_) { return true }
   :call(function, arguments, keywords) = expr.form else return fixed_truth(expr) == false
   :variable(name) | :attribute(_, name) = function.form else return false
   if name is "defaultdict" | "zeros" { return arguments.size - keywords.size <= 1 }
@@ -290,10 +294,12 @@ pub fn stable_key(expr: Expr) -> Text? {
   operator: Text = match expr.form {
     :variable(text) | :constant(text, _) => return text
     :followed(call, _) => return result_name(call)
-    :operation("parameter", [literal]) => return stable_key(literal)
+    :passed_key(literal) => return stable_key(literal)
     :attribute(_, name) => ".{name}"
     :item(_, _) => "item"
     :lent(..) => "lent"
+    :named_zero(_) => "zero"
+    :catches(..) => "catches"
     :call(_, _, keywords) if is_pure_call(expr) or is_query(expr) => "call {keywords.join(" ")}"
     :collection(name, _) | :comparison(name, _) | :operation(name, _) => name
     else => return none

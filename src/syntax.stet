@@ -22,6 +22,8 @@ pub type Form =
   // One of the Script's usages is made of it.
   | lent(holder: Expr, usage: Size, borrower: Borrower)
   | comparison(operator: Text, operands: List<Expr>)  // The operator is ast's name, such as NotEq.
+  // Python's own operators, by ast's names. `a + b - c` has "Add Sub", a set's display has "Set",
+  // and a slice has the bounds that it gives, such as "lower step".
   | operation(operator: Text, operands: List<Expr>)
   | negation(operand: Expr)
   | all_of(operands: List<Expr>)
@@ -33,6 +35,13 @@ pub type Form =
   | starred(operand: Expr)
   | pattern(captures: List<Text>, always_matches: Bool)
   | opaque(parts: List<Expr>)  // It evaluates its parts, and nothing is known of its value.
+
+  // The literal that a helper's parameter stands for, where it would be a key. It isn't one.
+  | passed_key(literal: Expr)
+
+  // Only the graph has these, and no Script does.
+  | named_zero(name: Expr)  // A name for an object such as `Decimal(0)`, as it's assigned.
+  | catches(caught: Expr, exception: Expr)  // A handler's test.
 
 // A comprehension's `for` or `if`. The names that a `for` assigns are the comprehension's own.
 pub type Clause =

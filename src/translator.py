@@ -23,7 +23,7 @@ from trees import expressions_in, moved
 def as_key(node, key):
     """A helper's `row[k]` doesn't show its key, even if a literal is written in the place of `k`."""
     is_hidden = isinstance(node, ast.Name) and isinstance(key.form, Form.constant)
-    return Expr(key.span, Form.operation("parameter", [key])) if is_hidden else key
+    return Expr(key.span, Form.passed_key(key)) if is_hidden else key
 
 
 def operator_name(*operators):

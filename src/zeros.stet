@@ -29,7 +29,7 @@ pub fn write_out(edit steps: [Step], constants: [Constant]) {
 
         // Filling a list that has another name fills that too, so going back to it starts nothing.
         if places.name_of(value) is some(name) and zeros.has(name) and not filled.has(variable) {
-          value.form = :operation("zero", [value])
+          value.form = :named_zero(value)
         }
       }
       :decides(:is_true(condition), _) => if edit condition.form is :comparison(_, operands) {
