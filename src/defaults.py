@@ -9,8 +9,7 @@ from trees import expressions_in
 
 
 def default_in(function, parameter):
-    """A default is kept in a field of its function, with a name that no script can use."""
-    return Expr(function.span, Form.attribute(function, f"<{parameter}>"))
+    return Expr(function.span, Form.default(function, parameter))
 
 
 def define_with_defaults(translator, node):

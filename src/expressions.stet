@@ -7,6 +7,7 @@ pub fn parts(expr: Expr) -> List<read Expr> {
   match expr.form {
     :variable(_) | :constant(_, _) | :pattern(_, _) | :followed(_, _) => {}
     :attribute(only, _)
+      | :default(only, _)
       | :repeated(_, only)
       | :update(only, _)
       | :lent(only, _, _)
@@ -48,6 +49,7 @@ pub fn edit_parts(edit expr: Expr, change: fn(edit Expr)) {
   match edit expr.form {
     :variable(_) | :constant(_, _) | :pattern(_, _) | :followed(_, _) => {}
     :attribute(only, _)
+      | :default(only, _)
       | :repeated(_, only)
       | :update(only, _)
       | :lent(only, _, _)
@@ -101,6 +103,18 @@ pub fn written_arguments(call: Expr) -> [Expr] {
   if reads_during(call).is_empty() { arguments } else { arguments[..arguments.size - 1] }
 }
 
+pub data Method { owner: read Expr, name: Str }
+
+// What's called, if that's taken out of an object. A default counts as a nameless method of its
+// function.
+pub fn method_in(function: Expr) -> Method? {
+  match function.form {
+    :attribute(owner, name) => Method { owner, name }
+    :default(owner, _) => Method { owner, name: "" }
+    else => none
+  }
+}
+
 // Whether a call gives one of its own parts to the script's own function.
 pub fn is_lent(part: Expr, call: Expr) -> Bool {
   reads_during(call).any(each => each.form is :lent(holder, _, _) and holder.span == part.span)
@@ -108,11 +122,10 @@ pub fn is_lent(part: Expr, call: Expr) -> Bool {
 
 pub fn can_raise(expr: Expr) -> Bool {
   match expr.form {
-    :variable(_) | :constant(_, _) => false
+    :variable(_) | :constant(_, _) | :default(_, _) => false
     :walrus(_, _) => false  // Its value is asked separately, before the name is assigned.
     :followed(_, _) => false  // The helper's lines are asked instead.
     :repeated(_, _) | :update(_, _) => false  // The call that's written is asked separately.
-    :attribute(_, field) => not field.starts_with("<")  // A helper's default is always there.
     :own_copy(..) => false  // It's asked as it's assigned.
     :collection(_, items) => items.any(can_raise)
     :operation("USub", [operand]) => operand.form is not :constant(_, _)
@@ -122,7 +135,7 @@ pub fn can_raise(expr: Expr) -> Bool {
 
 pub fn only_copies(expr: Expr) -> Bool {
   match expr.form {
-    :variable(_) | :constant(_, _) => true
+    :variable(_) | :constant(_, _) | :default(_, _) => true
     :attribute(owner, _) => only_copies(owner)
     :item(owner, key) => key.form is :constant(_, _) and only_copies(owner)
     :collection(_, items) => items.all(only_copies)
@@ -199,6 +212,9 @@ fn whole_number(expr: Expr) -> Int? {
 // A name that no script can use, for what a followed call returns.
 pub fn result_name(call: Int) -> Text { "<result> {call}" }
 
+// It follows a function's name, to name a default. None of the function's own fields can have it.
+pub fn default_link(parameter: Str) -> Text { ".<{parameter}>" }
+
 pub fn dotted_name(expr: Expr) -> Text? {
   claim if expr.form is :variable(name) { result == name }
 
@@ -206,6 +222,7 @@ pub fn dotted_name(expr: Expr) -> Text? {
     :variable(name) => name
     :followed(call, _) => result_name(call)
     :attribute(owner, name) => "{try dotted_name(owner)}.{name}"
+    :default(function, parameter) => "{try dotted_name(function)}{default_link(parameter)}"
     else => none
   }
 }
@@ -254,8 +271,8 @@ pub fn objects_in(expr: Expr) -> List<read Expr> {
 
   if enclosing_name(expr) is not none { return [expr] }
   match expr.form {
-    :call(function, arguments, _) if function.form is :attribute(owner, _) =>
-      objects_in(owner) + arguments.flat_map(objects_in)
+    :call(function, arguments, _) if method_in(function) is some(method) =>
+      objects_in(method.owner) + arguments.flat_map(objects_in)
     :call(_, items, _) | :collection(_, items) => items.flat_map(objects_in)
     :starred(items) => objects_in(items)
     else => []
@@ -296,6 +313,7 @@ pub fn stable_key(expr: Expr) -> Text? {
     :followed(call, _) => return result_name(call)
     :passed_key(literal) => return stable_key(literal)
     :attribute(_, name) => ".{name}"
+    :default(_, parameter) => default_link(parameter)
     :item(_, _) => "item"
     :lent(..) => "lent"
     :named_zero(_) => "zero"

@@ -1,12 +1,13 @@
 // Names for places. A place is a plain name or a part, and each link of a part begins with a dot,
 // as in `self.row.['fee']`. So the names of all that's in a holder have the same prefix.
-import ./expressions
+import ./expressions { Method }
 import ./syntax { Expr }
 
 pub fn name_of(expr: Expr) -> Text? {
   match expr.form {
     :variable(name) => name
     :attribute(owner, field) => "{try name_of(owner)}.{field}"
+    :default(function, parameter) => "{try name_of(function)}{expressions.default_link(parameter)}"
     :item(owner, key) => try keyed(owner, key)
     else => none
   }
@@ -42,11 +43,11 @@ pub data MethodCall {
 
 pub fn method_call(expr: Expr) -> MethodCall? {
   :call(function, arguments, keywords) = expr.form else return none
-  :attribute(owner, method) = function.form else return none
+  Method { owner, name } = try expressions.method_in(function)
   if expressions.is_lent(owner, expr) { return none }
   has_key = arguments.size > keywords.size
   part = if has_key { keyed(owner, arguments[0]) } else { none }
-  MethodCall { owner, holder: try name_of(owner), method, arguments, has_key, part }
+  MethodCall { owner, holder: try name_of(owner), method: name, arguments, has_key, part }
 }
 
 pub fn key_link(literal: Str) -> Text { ".[{literal.replace(".", `\x2e`)}]" }

@@ -14,6 +14,8 @@ pub type Form =
   | constant(text: Text, is_true: Bool)
   | attribute(owner: Expr, name: Text)
   | item(owner: Expr, key: Expr)
+  // A helper's default. It's kept in its function as a field would be, but is always there.
+  | default(function: Expr, parameter: Text)
   | call(function: Expr, arguments: List<Expr>, keywords: List<Text>)
   | followed(call: Size, written: Expr)  // It runs the lines of one of the Script's calls.
   | repeated(like: Size, written: Expr)  // It isn't followed, but that call of its helper was.

@@ -58,7 +58,7 @@ fn only_chooses(expr: Expr, variable: Str) -> Bool {
   claim if expr.form is :operation(_, _) { not result }
 
   match expr.form {
-    :variable(_) => true
+    :variable(_) | :default(_, _) => true
     :attribute(owner, _) | :item(owner, _) => only_chooses(owner, variable)
     :choice(_, if_true, if_false) => is_an_option([if_true, if_false], variable)
     :any_of(options) | :all_of(options) => is_an_option(options, variable)

@@ -39,7 +39,8 @@ pub fn reach(edit builder: Builder, expr: Expr) {
 }
 
 fn root_span(place: Expr) -> Span {
-  if place.form is :attribute(owner, _) | :item(owner, _) { root_span(owner) } else { place.span }
+  :attribute(owner, _) | :item(owner, _) | :default(owner, _) = place.form else return place.span
+  root_span(owner)
 }
 
 pub fn evaluate(edit builder: Builder, expr: Expr, fate: Fate = :used) {
@@ -102,8 +103,12 @@ pub fn after_call(edit builder: Builder, call: Expr) {
     for name in expressions.dotted_names(call) { builder.add(call.span, :hands_over(name)) }
     hand_over(edit builder, call)
   } else if call.form is :call(function, arguments, _) and not expressions.is_pure_call(call) {
-    if function.form is :attribute(owner, method) {
-      may_change(edit builder, owner, is_addition: method is "append" | "extend" | "add")
+    if expressions.method_in(function) is some(method) {
+      may_change(
+        edit builder,
+        method.owner,
+        is_addition: method.name is "append" | "extend" | "add",
+      )
     }
 
     for argument in arguments { hand_over(edit builder, argument) }
@@ -172,7 +177,8 @@ fn unpack(edit builder: Builder, targets: [Expr], value: Expr) {
 
 // Does what it takes to get at an attribute or an item that's being assigned or deleted.
 fn change_part(edit builder: Builder, target: Expr) {
-  :attribute(owner, _) | :item(owner, _) = target.form else panic("any other target is a name")
+  :attribute(owner, _) | :item(owner, _) | :default(owner, _) =
+    target.form else panic("any other target is a name")
   reach(edit builder, owner)
   if target.form is :item(_, key) { evaluate(edit builder, key) }
   builder.may_miss(target.span, places.looked_up([target]), is_read: false)
