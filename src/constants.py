@@ -61,7 +61,7 @@ class Constants:
             case ast.Call(func=ast.Name() | ast.Attribute()):
                 form = Form.call(Expr(NOWHERE, Form.variable(name_in(node.func))),
                                  [self.literal_in(scope, each) for each in arguments_of(node)],
-                                 [each.arg or "**" for each in node.keywords])
+                                 [each.arg or "**" for each in node.keywords], None)
             case _:
                 return None
         return Expr(NOWHERE, form)

@@ -18,15 +18,17 @@ pub fn parts(expr: Expr) -> List<read Expr> {
       | :starred(only) => found.push(only)
     :item(first, second) | :catches(first, second) => found = [first, second]
     :choice(condition, if_true, if_false) => found = [condition, if_true, if_false]
-    :call(function, arguments, _) => {
+    :call(function, arguments, _, during) => {
       found.push(function)
       for argument in arguments { found.push(argument) }
+      if during is some(reads) { found.push(reads) }
     }
     :comparison(_, items)
       | :operation(_, items)
       | :all_of(items)
       | :any_of(items)
       | :collection(_, items)
+      | :reads(items)
       | :opaque(items) => for item in items { found.push(item) }
     :comprehension(clauses, results) => {
       for clause in clauses {
@@ -67,15 +69,17 @@ pub fn edit_parts(edit expr: Expr, change: fn(edit Expr)) {
       change(edit if_true)
       change(edit if_false)
     }
-    :call(function, arguments, _) => {
+    :call(function, arguments, _, during) => {
       change(edit function)
       for edit argument in arguments { change(edit argument) }
+      if edit during is some(reads) { change(edit reads) }
     }
     :comparison(_, items)
       | :operation(_, items)
       | :all_of(items)
       | :any_of(items)
       | :collection(_, items)
+      | :reads(items)
       | :opaque(items) => for edit item in items { change(edit item) }
     :comprehension(clauses, results) => {
       for edit clause in clauses {
@@ -92,15 +96,21 @@ pub fn edit_parts(edit expr: Expr, change: fn(edit Expr)) {
   }
 }
 
-// A call's last argument may stand for what the script's own functions read during it.
+// What the script's own functions read during a call.
 pub fn reads_during(call: Expr) -> [Expr] {
-  :call(_, [.., last], _) = call.form else return []
-  if last.form is :operation("reads", reads) { reads } else { [] }
+  :call(_, _, _, some(during)) = call.form else return []
+  :reads(values) = during.form else panic("only reads are made during a call")
+  values
 }
 
-pub fn written_arguments(call: Expr) -> [Expr] {
-  :call(_, arguments, _) = call.form else return []
-  if reads_during(call).is_empty() { arguments } else { arguments[..arguments.size - 1] }
+// All that a call's answer may be made from, apart from its function: its arguments, and then as
+// one more input, whatever is read during it.
+pub fn call_inputs(call: Expr) -> List<read Expr> {
+  var found = List<read Expr>()
+  :call(_, arguments, _, during) = call.form else return found
+  for argument in arguments { found.push(argument) }
+  if during is some(reads) { found.push(reads) }
+  found
 }
 
 pub data Method { owner: read Expr, name: Str }
@@ -162,13 +172,14 @@ const total_types: List<Text> = [
 // Whether it's what a total starts from, such as `0`, `[]`, `set()` or `Money("0.00", "USD")`.
 pub fn is_zero(expr: Expr) -> Bool {
   if expr.form is :named_zero(_) { return true }
-  :call(function, arguments, keywords) = expr.form else return fixed_truth(expr) == false
+  :call(function, _, keywords, _) = expr.form else return fixed_truth(expr) == false
   :variable(name) | :attribute(_, name) = function.form else return false
-  if name is "defaultdict" | "zeros" { return arguments.size - keywords.size <= 1 }
-  if total_types.has(name) { return arguments.all(each => literal_amount(each) == 0.0) }
+  inputs = call_inputs(expr)
+  if name is "defaultdict" | "zeros" { return inputs.size - keywords.size <= 1 }
+  if total_types.has(name) { return inputs.all(each => literal_amount(each) == 0.0) }
 
   // A capital marks a class. With any other call, such as `fees.pop(0)`, the 0 may be an index.
-  name[0] is 'A'..='Z' and match arguments {
+  name[0] is 'A'..='Z' and match inputs {
     [amount] => literal_amount(amount) == 0.0
     [amount, unit] => literal_amount(amount) == 0.0
       and (keywords is ["currency"]
@@ -187,12 +198,12 @@ pub fn surely_has_items(expr: Expr) -> Bool {
     return items.any(item => item.form is not :starred(_))
   }
 
-  :call(function, arguments, _) = expr.form else return fixed_truth(expr) == true
+  :call(function, arguments, _, during) = expr.form else return fixed_truth(expr) == true
   if function.form is :variable("enumerate" | "list" | "reversed" | "sorted") {
     return arguments is [items, ..] and surely_has_items(items)
   }
 
-  if function.form is not :variable("range") { return false }
+  if function.form is not :variable("range") or during is not none { return false }
   match arguments.map(whole_number) {
     [some(end)] => end > 0
     [some(start), some(end)] => start < end
@@ -271,9 +282,9 @@ pub fn objects_in(expr: Expr) -> List<read Expr> {
 
   if enclosing_name(expr) is not none { return [expr] }
   match expr.form {
-    :call(function, arguments, _) if method_in(function) is some(method) =>
+    :call(function, arguments, ..) if method_in(function) is some(method) =>
       objects_in(method.owner) + arguments.flat_map(objects_in)
-    :call(_, items, _) | :collection(_, items) => items.flat_map(objects_in)
+    :call(_, items, ..) | :collection(_, items) => items.flat_map(objects_in)
     :starred(items) => objects_in(items)
     else => []
   }
@@ -286,11 +297,11 @@ const pure_functions: List<Text> = [
 ]
 
 pub fn is_pure_call(expr: Expr) -> Bool {
-  :call(function, _, keywords) = expr.form else return false
+  :call(function, arguments, keywords, _) = expr.form else return false
   :variable(name) | :attribute(_, name) = function.form else return false
 
   // A `get` with no key takes the next item from a queue.
-  pure_functions.has(name) and (name != "get" or written_arguments(expr).size > keywords.size)
+  pure_functions.has(name) and (name != "get" or arguments.size > keywords.size)
 }
 
 const query_prefixes: List<Text> = ["can_", "has_", "is_", "needs_", "should_"]
@@ -298,7 +309,7 @@ const query_names: List<Text> = ["hasattr", "isna", "isnan", "isnull", "notna", 
 
 // Whether it's a call whose name says that it only asks about something, as `t.has_space()` does.
 pub fn is_query(expr: Expr) -> Bool {
-  :call(function, _, _) = expr.form else return false
+  :call(function, ..) = expr.form else return false
   function.form is :variable(name) | :attribute(_, name)
     and (query_names.has(name)
       or query_prefixes.any(prefix => name.trim_prefix("_").starts_with(prefix)))
@@ -316,9 +327,10 @@ pub fn stable_key(expr: Expr) -> Text? {
     :default(_, parameter) => default_link(parameter)
     :item(_, _) => "item"
     :lent(..) => "lent"
+    :reads(_) => "reads"
     :named_zero(_) => "zero"
     :catches(..) => "catches"
-    :call(_, _, keywords) if is_pure_call(expr) or is_query(expr) => "call {keywords.join(" ")}"
+    :call(_, _, keywords, _) if is_pure_call(expr) or is_query(expr) => "call {keywords.join(" ")}"
     :collection(name, _) | :comparison(name, _) | :operation(name, _) => name
     else => return none
   }

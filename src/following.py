@@ -25,9 +25,9 @@ class CallSite:
     def written(self, is_followed=False):
         """The call as it stands, without its helper's lines."""
         reads = reads_during(self, is_followed)
-        last = [Expr(self.span, Form.operation("reads", reads))] if reads else []
+        during = Expr(self.span, Form.reads(reads)) if reads else None
         keywords = [each.arg or "**" for each in self.node.keywords]
-        return Expr(self.span, Form.call(self.function, self.arguments + last, keywords))
+        return Expr(self.span, Form.call(self.function, self.arguments, keywords, during))
 
 
 def follow(site, helper):

@@ -58,7 +58,7 @@ pub fn test_call(edit builder: Builder, call: Int, written: Expr) -> List<Int> {
   }
 
   // A question is still trusted to repeat its answer, though only for this pass.
-  if written.form is :call(function, _, _) { values.hand_over(edit builder, function) }
+  if written.form is :call(function, ..) { values.hand_over(edit builder, function) }
   when_false = follow(edit builder, call, span, :tested(result_of(call, span)))
   when_true = replace(edit builder.open, when_false)
   no = builder.add(span, :decides(:is_true(written), false))

@@ -410,7 +410,7 @@ fn Intent.keepers_of_best(self, skip: Int) -> List<Int> {
           @is_chosen_at(skip, at)
         })
       })
-    :call(_, arguments, _) => @weighed_by(skip)
+    :call(_, arguments, ..) => @weighed_by(skip)
       .flat_map(best => @assigned[best].filter(at => @stores_rival(arguments, at)))
       .filter(at => @is_chosen_at(skip, at))
     else => []

@@ -194,7 +194,7 @@ fn Variables.rename(self, edit expr: Expr, aliases: Aliases, assigned: Str) {
       }
     })
 
-    expr.form = :operation("reads", [holder] + read)
+    expr.form = :reads([holder] + read)
   }
 
   renamed = as_variable(expr, place => {
@@ -218,19 +218,20 @@ fn as_variable(expr: Expr, name_for: fn(Str) -> Text?) -> Form? {
     return :comparison(operator, [asked.key, tested])
   }
 
-  if expr.form is :call(function, [owner, field], _)
+  if expr.form is :call(function, [owner, field], _, none)
       and function.form is :variable("hasattr")
       and field.form is :constant(quoted, _) {
     part = "{try places.name_of(owner)}.{quoted.trim_chars("'")}"
-    return :call(function, [Expr { span: expr.span, form: :variable(try name_for(part)) }], [])
+    tested = Expr { span: expr.span, form: :variable(try name_for(part)) }
+    return :call(function, [tested], [], none)
   }
 
   call = try places.method_call(expr)
   variable = Expr { span: expr.span, form: :variable(try name_for(try call.part)) }
-  fallback = call.arguments[1..]
+  fallback = call.inputs[1..]
   match call.method {
     "get" if fallback.all(each => expressions.dotted_names(each).is_empty()) => variable.form
-    "get" | "pop" => :any_of([variable] + fallback)
+    "get" | "pop" => :any_of([variable] + fallback.map(each => copy each))
     else => none
   }
 }

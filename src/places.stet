@@ -36,18 +36,20 @@ pub data MethodCall {
   owner: read Expr,
   holder: Text,
   method: Str,
-  arguments: [Expr],
+  inputs: List<read Expr>,
   has_key: Bool,
   part: Text?,
 }
 
 pub fn method_call(expr: Expr) -> MethodCall? {
-  :call(function, arguments, keywords) = expr.form else return none
+  :call(function, _, keywords, _) = expr.form else return none
   Method { owner, name } = try expressions.method_in(function)
   if expressions.is_lent(owner, expr) { return none }
-  has_key = arguments.size > keywords.size
-  part = if has_key { keyed(owner, arguments[0]) } else { none }
-  MethodCall { owner, holder: try name_of(owner), method: name, arguments, has_key, part }
+  holder = try name_of(owner)
+  inputs = expressions.call_inputs(expr)
+  has_key = inputs.size > keywords.size
+  part = if has_key { keyed(owner, inputs[0]) } else { none }
+  MethodCall { owner, holder, method: name, inputs, has_key, part }
 }
 
 pub fn key_link(literal: Str) -> Text { ".[{literal.replace(".", `\x2e`)}]" }
@@ -89,14 +91,14 @@ pub fn enclosing(expr: Expr) -> Text? {
 }
 
 // The parts in some values, unless there's something else in them that may raise.
-pub fn looked_up(values: [Expr]) -> List<Text>? {
+pub fn looked_up(values: [read Expr]) -> List<Text>? {
   var found = List<Text>()
   for value in values {
-    if value.form is :collection(_, items) {
-      found += try looked_up(items)
+    if value.form is :collection(..) {
+      found += try looked_up(expressions.parts(value))
     } else if method_call(value) is some(call) and call.method == "get" {
       found.push(try call.part)
-      found += try looked_up(call.arguments)
+      found += try looked_up(call.inputs)
     } else if expressions.can_raise(value) {
       found.push(try name_of(value))
     }

@@ -9,11 +9,11 @@ import ./values
 
 pub fn call(edit builder: Builder, written: Expr, method: MethodCall, is_used: Bool) {
   (span, holder) = (written.span, method.holder)
-  is_clear = method.method == "clear" and method.arguments.is_empty()
+  is_clear = method.method == "clear" and method.inputs.is_empty()
   is_pop = method.method == "pop" and method.has_key
   values.reach(edit builder, method.owner)
   if not is_clear and (is_used or not is_pop) { read_through(edit builder, method, span) }
-  for argument in method.arguments { values.evaluate(edit builder, argument) }
+  for input in method.inputs { values.evaluate(edit builder, input) }
   values.after_call(edit builder, written)
 
   if is_clear {
@@ -39,7 +39,7 @@ fn read_through(edit builder: Builder, method: MethodCall, span: Span) {
 pub fn update(edit builder: Builder, written: Expr, entries: [Entry]) {
   method = places.method_call(written) else return values.compute(edit builder, written)
   values.reach(edit builder, method.owner)
-  for argument in method.arguments { values.evaluate(edit builder, argument) }
+  for input in method.inputs { values.evaluate(edit builder, input) }
   values.after_call(edit builder, written)
   assign_entries(edit builder, written.span, method.owner, entries)
 }

@@ -16,7 +16,7 @@ def starts_of_value(translator, holder, node, value):
             keys = zip(shown_keys(node), node.values, parts[-len(node.values):])
         case ast.List(), Form.collection(_, items) if not any(isinstance(each, ast.Starred) for each in node.elts):
             keys = zip(itertools.count(), node.elts, items)
-        case ast.Call(func=ast.Name(id=name) | ast.Attribute(attr=name)), Form.call(_, arguments, _):
+        case ast.Call(func=ast.Name(id=name) | ast.Attribute(attr=name)), Form.call(_, arguments):
             named = [(each.arg, each.value, given) for each, given in zip(node.keywords, arguments[len(node.args):])]
             fields, keys = named if name[0].isupper() else [], named if name == "dict" else []
             if isinstance(node.func, ast.Name) and (made := scope.own_classes.named(scope, name)):

@@ -11,18 +11,9 @@ pub data Expr { span: Span, form: Form }
 
 pub type Form =
   | variable(name: Text)
-  | constant(text: Text, is_true: Bool)
+  | constant(text: Text, is_true: Bool)  // a literal
   | attribute(owner: Expr, name: Text)
   | item(owner: Expr, key: Expr)
-  // A helper's default. It's kept in its function as a field would be, but is always there.
-  | default(function: Expr, parameter: Text)
-  | call(function: Expr, arguments: List<Expr>, keywords: List<Text>)
-  | followed(call: Size, written: Expr)  // It runs the lines of one of the Script's calls.
-  | repeated(like: Size, written: Expr)  // It isn't followed, but that call of its helper was.
-  | update(written: Expr, entries: List<Entry>)  // a call such as `row.update(fee=5)`
-  | own_copy(is_deep: Bool, entries: List<Entry>)  // of the very holder that it's assigned to
-  // One of the Script's usages is made of it.
-  | lent(holder: Expr, usage: Size, borrower: Borrower)
   | comparison(operator: Text, operands: List<Expr>)  // The operator is ast's name, such as NotEq.
   // Python's own operators, by ast's names. `a + b - c` has "Add Sub", a set's display has "Set",
   // and a slice has the bounds that it gives, such as "lower step".
@@ -38,12 +29,24 @@ pub type Form =
   | pattern(captures: List<Text>, always_matches: Bool)
   | opaque(parts: List<Expr>)  // It evaluates its parts, and nothing is known of its value.
 
-  // The literal that a helper's parameter stands for, where it would be a key. It isn't one.
-  | passed_key(literal: Expr)
+  // The keywords belong to the last arguments. If the script's own functions may read something
+  // while the call runs, `during` has a `reads` of that.
+  | call(function: Expr, arguments: List<Expr>, keywords: List<Text>, during: Expr?)
+  | followed(call: Size, written: Expr)  // It runs the lines of one of the Script's calls.
+  | repeated(like: Size, written: Expr)  // It isn't followed, but that call of its helper was.
+  | update(written: Expr, entries: List<Entry>)  // a call such as `row.update(fee=5)`
+  | own_copy(is_deep: Bool, entries: List<Entry>)  // of the very holder that it's assigned to
+
+  // These say what the script's own functions do, and aren't written where they stand.
+  | reads(values: List<Expr>)
+  // One of the Script's usages is made of it.
+  | lent(holder: Expr, usage: Size, borrower: Borrower)
+  | default(function: Expr, parameter: Text)  // It's kept as a field would be, but is always there.
+  | passed_key(literal: Expr)  // It stands for the parameter in `row[k]`, so it picks out no part.
 
   // Only the graph has these, and no Script does.
-  | named_zero(name: Expr)  // A name for an object such as `Decimal(0)`, as it's assigned.
-  | catches(caught: Expr, exception: Expr)  // A handler's test.
+  | named_zero(name: Expr)                  // a name for an object such as `Decimal(0)`
+  | catches(caught: Expr, exception: Expr)  // a handler's test
 
 // A comprehension's `for` or `if`. The names that a `for` assigns are the comprehension's own.
 pub type Clause =

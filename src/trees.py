@@ -4,6 +4,9 @@ import ast
 from holders import literal
 from stet import Expr, Form, Span
 
+# What's in the fields of an Expr or a Statement, apart from lists, records and cases that have more in them.
+LEAVES = (Span, str, int, type(None))
+
 
 def expressions_in(node):
     """Yields the outermost expressions below a node, apart from those in its statements."""
@@ -22,7 +25,7 @@ def moved(value, span):
     """Copies an Expr, with all of its parts at another place in the script."""
     if isinstance(value, list):
         return [moved(each, span) for each in value]
-    if isinstance(value, (Span, str, int)):
+    if isinstance(value, LEAVES):
         return span if isinstance(value, Span) else value
     return type(value)(*(moved(getattr(value, field), span) for field in value.__match_args__))
 
@@ -36,7 +39,7 @@ def check_depth(values, room):
     for value in values:
         if isinstance(value, list):
             check_depth(value, room)
-        elif not isinstance(value, (Span, str, int)):
+        elif not isinstance(value, LEAVES):
             if room == 0:
                 raise RecursionError
             check_depth([getattr(value, field) for field in value.__match_args__], room - 1)

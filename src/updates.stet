@@ -41,16 +41,17 @@ const conversions: List<Text> = [
 pub fn only_tidies(expr: Expr, variable: Str) -> Bool {
   claim if expr.form is :operation(_, _) { not result }
 
-  :call(function, arguments, _) = expr.form else return expr.form is :variable(_)
+  :call(function, ..) = expr.form else return expr.form is :variable(_)
   :variable(name) | :attribute(_, name) = function.form else return false
   if not mentions(expr, variable) { return false }
   if function.form is :attribute(owner, _) and not only_tidies(owner, variable) { return false }
+  inputs = expressions.call_inputs(expr)
   if is_extreme(function) {
-    return arguments.all(each => each.form is :constant(_, _) or only_tidies(each, variable))
+    return inputs.all(each => each.form is :constant(_, _) or only_tidies(each, variable))
   }
 
   conversions.has(name)
-    and arguments.all(each => not mentions(each, variable) or only_tidies(each, variable))
+    and inputs.all(each => not mentions(each, variable) or only_tidies(each, variable))
 }
 
 // Whether the old value is either kept as it is or replaced, and never combined with another.
@@ -61,22 +62,23 @@ fn only_chooses(expr: Expr, variable: Str) -> Bool {
     :variable(_) | :default(_, _) => true
     :attribute(owner, _) | :item(owner, _) => only_chooses(owner, variable)
     :choice(_, if_true, if_false) => is_an_option([if_true, if_false], variable)
-    :any_of(options) | :all_of(options) => is_an_option(options, variable)
-    :call(function, options, _) if is_extreme(function) => is_an_option(options, variable)
-    :call(function, _, _) if function.form is :attribute(_, "get") =>
-      expressions.written_arguments(expr) is [_, fallback] and is_an_option([fallback], variable)
+    :any_of(_) | :all_of(_) => is_an_option(expressions.parts(expr), variable)
+    :call(function, ..) if is_extreme(function) =>
+      is_an_option(expressions.call_inputs(expr), variable)
+    :call(function, arguments, ..) if function.form is :attribute(_, "get") =>
+      arguments is [_, fallback] and is_an_option([fallback], variable)
     else => false
   }
 }
 
-fn is_an_option(options: [Expr], variable: Str) -> Bool {
+fn is_an_option(options: [read Expr], variable: Str) -> Bool {
   options.any(option => mentions(option, variable))
     and options.all(option => not mentions(option, variable) or only_chooses(option, variable))
 }
 
 fn ranks(expr: Expr, variable: Str) -> Bool {
   is_ranking = match expr.form {
-    :call(function, _, _) => is_extreme(function)
+    :call(function, ..) => is_extreme(function)
     :comparison(operator, _) => expressions.is_ordering(operator)
     else => false
   }

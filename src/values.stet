@@ -102,7 +102,7 @@ pub fn after_call(edit builder: Builder, call: Expr) {
   if expressions.is_query(call) {
     for name in expressions.dotted_names(call) { builder.add(call.span, :hands_over(name)) }
     hand_over(edit builder, call)
-  } else if call.form is :call(function, arguments, _) and not expressions.is_pure_call(call) {
+  } else if call.form is :call(function, arguments, ..) and not expressions.is_pure_call(call) {
     if expressions.method_in(function) is some(method) {
       may_change(
         edit builder,
