@@ -226,6 +226,10 @@ pub fn result_name(call: Int) -> Text { "<result> {call}" }
 // It follows a function's name, to name a default. None of the function's own fields can have it.
 pub fn default_link(parameter: Str) -> Text { ".<{parameter}>" }
 
+// The name by which a condition depends on an object, and a step changes one. It can't be
+// `places.name_of`, for two reasons. It stops at a key, since `row["fees"]` can also be got at as
+// `row[k]` or `row.get("fees")`, so a change there has to count as one to `row`. And it names a
+// followed call's answer, which is no place, since that has lines to run and isn't just read.
 pub fn dotted_name(expr: Expr) -> Text? {
   claim if expr.form is :variable(name) { result == name }
 
@@ -263,14 +267,12 @@ pub fn own_names(clauses: [Clause]) -> List<Text> {
   clauses.flat_map(clause => if clause is :repeats(_, _, _, names) { names } else { [] })
 }
 
-// The name of the object that this is, or is inside of. For `t.fees[0].paid`, that's `t.fees`.
-pub fn enclosing_name(expr: Expr) -> Text? {
-  dotted_name(expr)
-    else if expr.form is :attribute(owner, _) | :item(owner, _) {
-      enclosing_name(owner)
-    } else {
-      none
-    }
+// The name of what this is, or is inside of. For `t.fees[0][i].paid`, that's `t.fees` by
+// `dotted_name`, and `t.fees[0]` by `places.name_of`.
+pub fn enclosing(expr: Expr, name_for: fn(Expr) -> Text?) -> Text? {
+  if name_for(expr) is some(name) { return name }
+  :attribute(owner, _) | :item(owner, _) = expr.form else return none
+  enclosing(owner, name_for)
 }
 
 // The named objects that a value may be, hold or come out of. For `enumerate(db.rows())`, it's
@@ -280,7 +282,7 @@ pub fn objects_in(expr: Expr) -> List<read Expr> {
     return objects_in(written)
   }
 
-  if enclosing_name(expr) is not none { return [expr] }
+  if enclosing(expr, dotted_name) is not none { return [expr] }
   match expr.form {
     :call(function, arguments, ..) if method_in(function) is some(method) =>
       objects_in(method.owner) + arguments.flat_map(objects_in)

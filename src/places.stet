@@ -3,6 +3,7 @@
 import ./expressions { Method }
 import ./syntax { Expr }
 
+// `expressions.dotted_name` says why it's a different name from this one.
 pub fn name_of(expr: Expr) -> Text? {
   match expr.form {
     :variable(name) => name
@@ -82,12 +83,6 @@ pub fn with_holders(place: Str) -> List<Text> {
   var found = holders(place)
   found.push(place)
   found
-}
-
-// The place that this is, or is inside of. For `t.fees[0][i].paid`, that's `t.fees[0]`.
-pub fn enclosing(expr: Expr) -> Text? {
-  name_of(expr)
-    else if expr.form is :attribute(owner, _) | :item(owner, _) { enclosing(owner) } else { none }
 }
 
 // The parts in some values, unless there's something else in them that may raise.

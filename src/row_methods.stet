@@ -1,5 +1,6 @@
 // Adds the steps for a method that's called on a holder, such as `get`, `pop`, `clear` or `update`,
-// and for a holder's copy of itself.
+// and for a holder's copy of itself. `Touches.row_method` in touches.py sums up the same methods
+// for a whole function, and says why that's separate. A test here checks that the two agree.
 import ./builder { Builder }
 import ./expressions
 import ./flow { Spelling }

@@ -77,8 +77,16 @@ class Touches:
             return rest
         if not receiver_of(call) or not place_of(call.func):
             return [call.func, *rest]
+        self.row_method(call.func.value, call, is_used)
+        return rest
 
-        holder = call.func.value
+    def row_method(self, holder, call, is_used):
+        """Notes what a method that isn't the script's own may do with its holder.
+
+        row_methods.stet knows the same methods, and has to be changed along with this. They're two because this is
+        needed first, to decide which calls are followed, and is for all of a function's calls at once. That one
+        says what's sure to happen at one call, and in what order, once its arguments stand for the parameters.
+        """
         match call.func.attr, call.args:
             case "get", [key, *_] if is_key(key):
                 self.add(holder, How.uses, key_link(key.value))
@@ -94,7 +102,6 @@ class Touches:
                     self.add(holder, *[How.empties] if key is None else [How.assigns, key_link(key)])
             case _:
                 self.add(holder, How.changes)
-        return rest
 
 
 @remembered

@@ -1,8 +1,9 @@
 // Adds the steps with which a line reads, assigns and deletes its variables.
 import ./builder { Builder }
 import ./expressions
-import ./flow { Spelling }
+import ./flow { Action, Spelling }
 import ./helpers
+import ./parts { Touch }
 import ./places
 import ./row_methods
 import ./syntax { Expr, Span }
@@ -117,21 +118,33 @@ pub fn after_call(edit builder: Builder, call: Expr) {
 
 pub fn hand_over(edit builder: Builder, value: Expr) {
   for object in expressions.objects_in(value) {
-    if expressions.enclosing_name(object) is some(name) {
-      builder.add(value.span, :hands_over(name))
-    }
-
-    if places.enclosing(object) is some(place) { builder.mention(value.span, place, :hands_over) }
+    affect(edit builder, value.span, object, name => :hands_over(name), :hands_over)
   }
 }
 
 pub fn may_change(edit builder: Builder, object: Expr, is_addition: Bool) {
-  if expressions.enclosing_name(object) is some(name) {
-    builder.add(object.span, :changes(name, is_addition))
-  }
+  affect(
+    edit builder,
+    object.span,
+    object,
+    name => :changes(name, is_addition),
+    :changes(is_addition),
+  )
+}
 
-  if places.enclosing(object) is some(place) {
-    builder.mention(object.span, place, :changes(is_addition))
+// What's done to an object gets a step now, by its dotted name. It needs a mention as well, since
+// it may be in a part that turns out to be a variable, perhaps under another holder's name.
+fn affect(
+  edit builder: Builder,
+  span: Span,
+  object: Expr,
+  action_for: fn(Text) -> Action,
+  take touch: Touch,
+) {
+  name = expressions.enclosing(object, expressions.dotted_name) else return
+  builder.add(span, action_for(name))
+  if expressions.enclosing(object, places.name_of) is some(place) {
+    builder.mention(span, place, touch)
   }
 }
 
