@@ -1,5 +1,5 @@
 # List every package with its version, as pip freeze does, those that your own packages need included.
-# files: src/arguments.py src/callees.py src/calls.py src/classes.py src/constants.py
-# files: src/defaults.py src/effects.py src/entries.py src/exits.py src/following.py src/frames.py
-# files: src/holders.py src/marks.py src/reads.py src/scopes.py src/shared_names.py src/starts.py
+# files: src/arguments.py src/callees.py src/calls.py src/classes.py src/defaults.py src/effects.py
+# files: src/entries.py src/exits.py src/following.py src/frames.py src/holders.py src/marks.py
+# files: src/possible_zeros.py src/reads.py src/scopes.py src/shared_names.py src/starts.py
 # files: src/touches.py src/translator.py src/trees.py

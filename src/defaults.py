@@ -4,7 +4,7 @@ import ast
 from calls import defaults_of, name_in
 from holders import place_of
 from starts import starts_of_value
-from stet import Constant, Expr, Form, Statement
+from stet import Expr, Form, PossibleZero, Statement
 from trees import expressions_in
 
 
@@ -36,6 +36,6 @@ def default_at_call(translator, call, helper, node, parameter):
         return translator.variable(node, owner, node.id)
     function = translator.variable(node, helper.parent, name_in(call.func))
     holder = default_in(function, parameter)
-    if outline := translator.script.constants.outline(helper.parent, node):
-        translator.frame.top.constants[function.form.name, parameter] = Constant(holder, outline)
+    if outline := translator.script.possible_zeros.outline(helper.parent, node):
+        translator.frame.top.possible_zeros[function.form.name, parameter] = PossibleZero(holder, outline)
     return holder

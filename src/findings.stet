@@ -33,11 +33,12 @@ fn holders_of(variable: Str, spelling: Spelling?) -> List<Text> {
   places.holders(variable) + places.holders(written.place)
 }
 
-// It's cut short if the limit on shared holders may hide a leak.
-pub data Outcome { findings: List<Finding>, is_cut_short: Bool }
+// It has too many holders if the limit on shared holders may hide a leak.
+pub data Outcome { findings: List<Finding>, has_too_many_holders: Bool }
 
 pub fn find(script: Script) -> Outcome {
-  claim result.is_cut_short == (any scope in script.scopes { Flow.of(scope, script).is_cut_short })
+  claim result.has_too_many_holders
+    == (any scope in script.scopes { Flow.of(scope, script).has_too_many_holders })
   claim every finding in result.findings {
     any scope in script.scopes {
       any around in Flow.of(scope, script).loops {
@@ -57,7 +58,7 @@ pub fn find(script: Script) -> Outcome {
   Outcome {
     findings: without_repeats(found.sorted_by(each => (each.is_doubtful, each.nest.size)))
       .sorted_by(each => (each.loop_line, each.assignment.start)),
-    is_cut_short: flows.any(flow => flow.is_cut_short),
+    has_too_many_holders: flows.any(flow => flow.has_too_many_holders),
   }
 }
 

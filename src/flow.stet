@@ -73,7 +73,7 @@ pub data Flow {
   steps: List<Step>,
   loops: List<Loop>,
   all_loops: List<Loop>,  // with those of followed helpers, which are checked in their own scopes
-  is_cut_short: Bool = false,  // whether the limit on shared holders may hide a leak
+  has_too_many_holders: Bool = false,  // whether the limit on shared holders may hide a leak
 }
 
 // Which lookups can't raise is only known once there's a graph, so it may be built twice.
@@ -87,7 +87,7 @@ fn build(scope: Scope, script: Script, take safe_lookups: Set<Span>) -> (Flow, S
   builder.block(scope.body)
   var flow = Flow { steps: builder.steps, loops: builder.loops, all_loops: builder.all_loops }
   found_safe = parts.add_steps(edit flow, builder.mentions, builder.lookups, script.usages)
-  zeros.write_out(edit flow.steps, scope.constants)
+  zeros.write_out(edit flow.steps, scope.possible_zeros)
   flags.simplify_tests(edit flow.steps)
   (flow, found_safe)
 }

@@ -29,8 +29,8 @@ class Frame:
         self.allowance = caller.allowance if caller else Allowance()
         self.top = caller.top if caller else self
         self.is_in_loop = bool(caller) and caller.is_in_loop  # in one of the home scope's
-        self.is_cut_short = False  # for the top frame, whether a limit has left a call unfollowed
-        self.constants = {}  # for the top frame, each Constant that's named, by its name
+        self.has_too_many_calls = False  # for the top frame, whether a limit has left a call unfollowed
+        self.possible_zeros = {}  # for the top frame, each PossibleZero that's named, by its name
         self.target = target  # the Expr that the call's answer is assigned to, if there's just one
         self.targets = {}  # the same for the node of each value that's assigned in these lines
         self.copies = caller.copies if caller else 1  # of the line that's being translated
@@ -74,7 +74,7 @@ class Frame:
         if not helper or inner_names.has((receiver_of(call) or call.func).id):
             return None
         if self.copies > MAX_STATEMENTS:
-            self.top.is_cut_short = True
+            self.top.has_too_many_calls = True
             return None
         return helper
 
@@ -84,7 +84,7 @@ class Frame:
             return call.number
         if self.allowance.statements <= MAX_STATEMENTS or helper not in self.allowance.first_calls:
             return None
-        self.top.is_cut_short = True
+        self.top.has_too_many_calls = True
         return self.allowance.first_calls[helper]
 
     def enter(self, helper, call, number):

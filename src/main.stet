@@ -24,7 +24,7 @@ spec fn Run.keeps_bad_news(self, earlier: Run) -> Bool {
 }
 
 spec fn Run.notes_bad_news(self, found: findings.Outcome) -> Bool {
-  (@is_incomplete or not found.is_cut_short)
+  (@is_incomplete or not found.has_too_many_holders)
     and (@kinds.has(:likely_leak)
       or every finding in found.findings { finding.kind is not :likely_leak })
 }
@@ -38,7 +38,7 @@ fn Run.check_script(edit self, path: Path, name: Str) {
   claim @keeps_bad_news(old self)
   claim @is_incomplete or (io.read never failed and Syntax.parse never failed)
   claim every findings.find(_) returned found { @notes_bad_news(found) }
-  claim every Syntax.parse(_) returned script { @is_incomplete or not script.is_cut_short }
+  claim every Syntax.parse(_) returned script { @is_incomplete or not script.has_too_many_calls }
 
   contents = io.read(path) catch e { return @complain(e.unquoted()) }
   script = Syntax.parse(contents) catch InvalidScript(e) {
@@ -53,8 +53,8 @@ fn Run.check_script(edit self, path: Path, name: Str) {
   }
 
   @checked += 1
-  if script.is_cut_short { @complain("{name}: too many calls to follow") }
-  if outcome.is_cut_short { @complain("{name}: too many shared holders to follow") }
+  if script.has_too_many_calls { @complain("{name}: too many calls to follow") }
+  if outcome.has_too_many_holders { @complain("{name}: too many shared holders to follow") }
 }
 
 // Hidden folders and installed packages aren't the user's own scripts.
@@ -75,7 +75,7 @@ fn Run.check_folder(edit self, folder: Path, name: Str) {
   claim @is_incomplete
     or (io.read never failed and Syntax.parse never failed and io.walk never failed)
   claim every findings.find(_) returned found { @notes_bad_news(found) }
-  claim every Syntax.parse(_) returned script { @is_incomplete or not script.is_cut_short }
+  claim every Syntax.parse(_) returned script { @is_incomplete or not script.has_too_many_calls }
 
   entries = io.walk(folder, is_searched, on_failure: (_, e) => @complain(e.unquoted())) catch e {
     return @complain(e.unquoted())
@@ -94,7 +94,7 @@ fn Run.check(edit self, path: Path, name: Str) {
     or (io.read never failed and Syntax.parse never failed and io.walk never failed)
   claim @is_incomplete or io.stat never failed
   claim every findings.find(_) returned found { @notes_bad_news(found) }
-  claim every Syntax.parse(_) returned script { @is_incomplete or not script.is_cut_short }
+  claim every Syntax.parse(_) returned script { @is_incomplete or not script.has_too_many_calls }
 
   stat = io.stat(path) catch e { return @complain(e.unquoted()) }
   if stat?.kind == :folder {
@@ -114,8 +114,8 @@ fn main() -> u8 {
   // A script that couldn't be checked is never passed as clean, and nor is one with a leak.
   claim result == 2 or (io.read never failed and Syntax.parse never failed and io.walk never failed)
   claim result == 2 or io.stat never failed
-  claim every Syntax.parse(_) returned script { result == 2 or not script.is_cut_short }
-  claim every findings.find(_) returned found { result == 2 or not found.is_cut_short }
+  claim every Syntax.parse(_) returned script { result == 2 or not script.has_too_many_calls }
+  claim every findings.find(_) returned found { result == 2 or not found.has_too_many_holders }
   claim every findings.find(_) returned found {
     result != 0 or every finding in found.findings { finding.kind is not :likely_leak }
   }

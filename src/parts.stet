@@ -52,7 +52,7 @@ pub fn add_steps(
   }
 
   history = History.of(flow, mentions)
-  flow.is_cut_short = strays.may_hide_leak(flow, mentions, history.strays)
+  flow.has_too_many_holders = strays.may_hide_leak(flow, mentions, history.strays)
   nests = loops
     .map(around => Nest.of(flow, around, mentions, history, usages))
     .filter(nest => not nest.variables.parts.is_empty())

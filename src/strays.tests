@@ -4,7 +4,9 @@ import ./syntax { Syntax }
 
 const charge = "if t.space: row.fee = 50"
 
-fn is_cut_short(source: Str) -> Bool { findings.find(Syntax.parse(source)).is_cut_short }
+fn has_too_many_holders(source: Str) -> Bool {
+  findings.find(Syntax.parse(source)).has_too_many_holders
+}
 
 fn deep() -> Text { picking("forms", 5) }
 
@@ -18,7 +20,7 @@ test "a fee that may be left in a stray cuts the script short" {
     "row = new(); write(forms)",
     "else: write(row); break",
   )
-  expect is_cut_short(in_loop([picking("forms", each(5, 6, 12)), charge, use]))
+  expect has_too_many_holders(in_loop([picking("forms", each(5, 6, 12)), charge, use]))
 }
 
 test "the fee may be assigned by another name than the stray's" {
@@ -28,16 +30,21 @@ test "the fee may be assigned by another name than the stray's" {
     ("a.row = row", "a.row"),
     ("forms.blank.inner = spare", "spare"),
   )
-  expect is_cut_short(in_loop([deep(), sharing, "if t.space: {holder}.fee = 50", "write(row)"]))
+  expect has_too_many_holders(in_loop([
+    deep(),
+    sharing,
+    "if t.space: {holder}.fee = 50",
+    "write(row)",
+  ]))
 }
 
 test "a stray may be an old holder that's been put in a new tree" {
   storing = each("t.blank = spare", "other = t; other.blank = spare")
-  expect is_cut_short(in_loop([storing, picking("t", 5), charge, "write(row)"]))
+  expect has_too_many_holders(in_loop([storing, picking("t", 5), charge, "write(row)"]))
 }
 
 test "an old holder may be put in a new tree through a stray" {
-  expect is_cut_short(in_loop([
+  expect has_too_many_holders(in_loop([
     picking("t", 5),
     "row.inner = spare",
     "if t.space: t.blank.inner.fee = 50",
@@ -46,8 +53,8 @@ test "an old holder may be put in a new tree through a stray" {
 }
 
 test "a stray may be picked above the loop, or in a helper" {
-  expect is_cut_short("if ready:\n  {deep()}\n" + in_loop([charge, "write(forms)"]))
-  expect is_cut_short(
+  expect has_too_many_holders("if ready:\n  {deep()}\n" + in_loop([charge, "write(forms)"]))
+  expect has_too_many_holders(
     "def fill(t):\n  {deep()}\n  {charge}\n  return row\n" + in_loop(["write(fill(t))"])
   )
 }
@@ -60,7 +67,7 @@ test "a reset only counts if it's sure to be made, and in the same holder" {
     ["if t.new: row = new()", charge],
     ["if t.space: row = row.inner; row.fee = 50", "else: row.fee = 0"],
   )
-  expect is_cut_short(in_loop([deep(), lines[0], lines[1], "write(row)"]))
+  expect has_too_many_holders(in_loop([deep(), lines[0], lines[1], "write(row)"]))
 }
 
 test "a stray in which nothing can be left doesn't cut the script short" {
@@ -72,12 +79,12 @@ test "a stray in which nothing can be left doesn't cut the script short" {
     [charge, "else: row.fee = t.fee"],
     ["if t.space: t.fee = row.fee", "if t.lot: other.lot = t.lot"],
   )
-  expect not is_cut_short(in_loop([deep(), lines[0], lines[1], "write(t, row, other)"]))
-  expect not is_cut_short(in_loop([deep(), each("pass", "a.row = row"), charge, "log(t)"]))
+  expect not has_too_many_holders(in_loop([deep(), lines[0], lines[1], "write(t, row, other)"]))
+  expect not has_too_many_holders(in_loop([deep(), each("pass", "a.row = row"), charge, "log(t)"]))
 }
 
 test "nor does one that's picked out of the loop's own record" {
-  expect not is_cut_short(in_loop([
+  expect not has_too_many_holders(in_loop([
     picking("t", 12),
     "if t.space: row.fee = usual",
     "write(row, last)",
@@ -96,11 +103,11 @@ test "an ordinary walk isn't cut short, and has no leak" {
       + "node.seen = True; node.count += 1",
   )
   outcome = findings.find(Syntax.parse(in_loop(["node = root", walk, "log(t)"])))
-  expect not outcome.is_cut_short
+  expect not outcome.has_too_many_holders
   expect outcome.findings.all(each => each.kind is not :likely_leak)
 }
 
 test "a copy of a stray reads it, and is no stray" {
-  expect is_cut_short(in_loop([deep(), charge, "row = row.copy()", "write(row)"]))
-  expect not is_cut_short(in_loop([deep(), "row = row.copy()", charge, "write(row)"]))
+  expect has_too_many_holders(in_loop([deep(), charge, "row = row.copy()", "write(row)"]))
+  expect not has_too_many_holders(in_loop([deep(), "row = row.copy()", charge, "write(row)"]))
 }

@@ -36,9 +36,9 @@ def parse(contents):
         bodies = [Translator(script, frame).own_lines() for frame in frames]
         calls = [translate() for translate in script.calls]  # Each may add more to the list.
         check_depth([bodies, calls], MAX_DEPTH)
-        scopes = [Body(body, [*frame.constants.values()]) for body, frame in zip(bodies, frames)]
+        scopes = [Body(body, [*frame.possible_zeros.values()]) for body, frame in zip(bodies, frames)]
         return Script(source, scopes, calls, script.usages.table(), shared_names(module), marked_lines(source),
-                      any(frame.is_cut_short for frame in frames))
+                      any(frame.has_too_many_calls for frame in frames))
     except SyntaxError as error:
         raise InvalidScript(error.lineno or None, error.msg)
     except (ValueError, LookupError) as error:  # The bytes don't fit the encoding, or it isn't one for text.

@@ -103,19 +103,19 @@ pub fn written_name(variable: Str) -> Str { variable.cut(' ').0 }
 
 // A name that's assigned only once, outside any loop, or a helper's default. Its value has only as
 // much as shows whether it's a zero.
-pub data Constant { place: Expr, value: Expr }
+pub data PossibleZero { place: Expr, value: Expr }
 
-// The constants are those that the body names, itself or in a followed call.
-pub data Scope { body: List<Statement>, constants: List<Constant> }
+// The possible zeros are those that the body names, itself or in a followed call.
+pub data Scope { body: List<Statement>, possible_zeros: List<PossibleZero> }
 
 pub data Script {
   source: Text,
-  scopes: List<Scope>,  // the module, its functions and its classes
+  scopes: List<Scope>,  // the module, its functions and classes, and its lambdas that have loops
   calls: List<Call>,    // They're numbered from 1.
   usages: List<List<Usage>>,
-  shared_names: List<Text>,  // what's imported, or is used in more than one of those
+  shared_names: List<Text>,  // what's imported, or is used in more than one scope
   marked_lines: List<Size>,  // those whose comment accepts a leak
-  is_cut_short: Bool,        // whether a limit left a call unfollowed
+  has_too_many_calls: Bool,  // whether a limit left a call unfollowed
 }
 
 pub data InvalidScript { line: Size?, reason: Text }

@@ -32,14 +32,15 @@ test "a script that's nested too deeply is refused" {
 }
 
 test "only a limit cuts a script short" {
-  (call, depth, is_cut_short) =
+  (call, depth, has_too_many_calls) =
     each(("look(t)", 5, false), ("look(t)", 6, true), ("log(t)", 6, false), ("again(t)", 0, false))
   var source = "def look(t): global fee; fee = 1\ndef again(t): look(t); again(t)\nfor t in ts:\n"
   for level in 1..=depth {
     source.add("{" ".repeat(level)}try: pass\n{" ".repeat(level)}finally:\n")
   }
 
-  expect Syntax.parse("{source}{" ".repeat(depth + 1)}{call}").is_cut_short == is_cut_short
+  expect Syntax.parse("{source}{" ".repeat(depth + 1)}{call}").has_too_many_calls
+    == has_too_many_calls
 }
 
 test "a comment that contains the words is a mark" {

@@ -6,7 +6,6 @@ import re
 
 from callees import named_by
 from calls import receiver_of
-from constants import Constants
 from defaults import define_with_defaults
 from effects import followed_helper, read_by
 from entries import entries_of, own_copy
@@ -14,8 +13,9 @@ from exits import never_returns
 from following import CallSite, follow, helper_return
 from frames import FINALLY_COPIES
 from holders import literal
+from possible_zeros import PossibleZeros
 from starts import starts_of_class, starts_of_value
-from stet import Arm, Clause, Constant, Expr, Form, Handler, Jump, LoopBlocks, Span, Statement
+from stet import Arm, Clause, Expr, Form, Handler, Jump, LoopBlocks, PossibleZero, Span, Statement
 from touches import Usages
 from trees import expressions_in, moved
 
@@ -82,7 +82,7 @@ class Translation:
     """What all of a script's Translators share."""
 
     def __init__(self, source, module):
-        self.lines, self.usages, self.constants = Lines(source), Usages(), Constants(module)
+        self.lines, self.usages, self.possible_zeros = Lines(source), Usages(), PossibleZeros(module)
         self.calls = []  # for each followed call, a function that translates the helper for it
         self.read_by = functools.cache(read_by)
 
@@ -133,8 +133,8 @@ class Translator:
         if call and name in call.stand_ins:
             return moved(call.stand_ins[name], self.span(node))
         variable = Expr(self.span(node), Form.variable(self.frame.name_of(owner, name)))
-        if outline := self.script.constants.outlines.get((owner, name)):
-            self.frame.top.constants[variable.form.name] = Constant(variable, outline)
+        if outline := self.script.possible_zeros.outlines.get((owner, name)):
+            self.frame.top.possible_zeros[variable.form.name] = PossibleZero(variable, outline)
         return variable
 
     def target(self, node, name):

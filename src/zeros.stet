@@ -2,11 +2,11 @@
 import ./expressions
 import ./flow { Step }
 import ./places
-import ./syntax { Constant, Expr, Form }
+import ./syntax { Expr, Form, PossibleZero }
 
 // Changes the values and the comparisons that name a zero. The graph keeps its reads and its
 // branches, so the lines under `if DEBUG:` are still checked.
-pub fn write_out(edit steps: [Step], constants: [Constant]) {
+pub fn write_out(edit steps: [Step], candidates: [PossibleZero]) {
   filled = Set.of(steps.filter_map(step => if step.action is :changes(name, true) {
     "{name}"
   } else {
@@ -14,10 +14,10 @@ pub fn write_out(edit steps: [Step], constants: [Constant]) {
   }))
 
   var zeros = Map<Text, Form>()
-  for constant in constants {
-    name = places.name_of(constant.place) else panic("a constant is kept in a place")
-    if expressions.is_zero(constant.value) and not filled.has(name) {
-      zeros[name] = constant.value.form
+  for candidate in candidates {
+    name = places.name_of(candidate.place) else panic("a possible zero is kept in a place")
+    if expressions.is_zero(candidate.value) and not filled.has(name) {
+      zeros[name] = candidate.value.form
     }
   }
 

@@ -33,7 +33,7 @@ def assignments_outside_loops(scope):
                 waiting += reversed([*ast.iter_child_nodes(node)])
 
 
-class Constants:
+class PossibleZeros:
     def __init__(self, module):
         counts = Counter()
         for scope in module.walk():
