@@ -5,9 +5,10 @@ import ./intent { Intent }
 import ./leak { Leak }
 import ./pass { Pass }
 import ./places
+import ./repeats { without_repeats }
 import ./rules
 import ./story { Story }
-import ./syntax { Script, Span, written_name }
+import ./syntax { Script, Span }
 import ./verdict { Kind, Role }
 import ./witness { Carry }
 
@@ -25,7 +26,7 @@ pub data Finding {
   is_doubtful: Bool,
 }
 
-fn Finding.is_leak(self) -> Bool { @kind is :likely_leak | :accepted }
+pub fn Finding.is_leak(self) -> Bool { @kind is :likely_leak | :accepted }
 
 // A part's holders, by the names that they go by and as they're written.
 fn holders_of(variable: Str, spelling: Spelling?) -> List<Text> {
@@ -61,43 +62,6 @@ pub fn find(script: Script) -> Outcome {
     has_too_many_holders: flows.any(flow => flow.has_too_many_holders),
   }
 }
-
-// A leak is only told for the first of its nested loops, even if one of those is in a helper. A
-// loop in a `finally` also has several copies.
-fn without_repeats(take found: List<Finding>) -> List<Finding> {
-  claim every finding in result { (old found).has(finding) }
-
-  var told = Set<Place>(), inside_told = Set<Place>(), calls_told = Set<(Place, Size)>()
-  found.retain(each => {
-    is_leak = each.is_leak()
-    own = Place {
-      variable: if each.spelling is none { written_name(each.variable) } else { "" },
-      start: each.assignment.start,
-      is_leak,
-      loop_line: each.loop_line,
-    }
-
-    seen_from: List<Place> = if is_leak {
-      each.nest.map(loop_line => Place { ..own, loop_line })
-    } else {
-      [own]
-    }
-
-    // A helper that's given two holders assigns two parts with the one line.
-    is_new_call = calls_told.add((own, each.assignment.call))
-    if each.spelling is not none and is_new_call and told.has(own) { return true }
-
-    if inside_told.has(own) or seen_from.any(place => told.has(place)) { return false }
-    inside_told.extend(seen_from)
-    told.add(own)
-  })
-
-  found
-}
-
-// An assignment in the script, as one loop sees it. A part is told by its start alone, since a
-// helper has its own name for the holder.
-data Place { variable: Text, start: Size, is_leak: Bool, loop_line: Int }
 
 fn find_in_scope(flow: Flow, shared_names: Set<Text>, marked_lines: [Size]) -> List<Finding> {
   claim every finding in result {
