@@ -7,10 +7,9 @@ bill depends on who came before, and otherwise mustn't be reported.
 import contextlib
 import random
 import re
-import textwrap
 from types import SimpleNamespace
 
-from harness import check_each, reports
+from harness import check_each, check_varied, draw_part, reports
 
 SCRIPT_COUNT = 3000
 
@@ -176,13 +175,6 @@ class Office:
             yield self.desk.tenant
 
 
-def draw(rng, part):
-    def fill(line):
-        return textwrap.indent(draw(rng, line[2]), line[1])
-
-    return re.sub(r"^( *)([A-Z]+)$", fill, rng.choice(PARTS[part]), flags=re.M)
-
-
 def last_bill(code, tenants):
     """Returns None if the script stops early."""
     bills = []
@@ -200,17 +192,19 @@ def has_leak(source):
 def check(source, findings):
     line = source.partition("tenants")[0].count("\n") + 1
     kinds = re.findall(rf"py:\d+: (.*): `fee` in the loop at line {line}\b", "".join(findings))
-    if has_leak(source):
+    is_leak = has_leak(source)
+    if is_leak:
         assert kinds == ["likely leak"], "a tenant is billed for another's fee, and it isn't called a leak"
     else:
         assert not kinds, "every bill is right, but the fee was reported"
+    return "leak" if is_leak else "clean"
 
 
 def main():
     rng = random.Random(1)
-    sources = [draw(rng, "SCRIPT") + "\n" for _ in range(SCRIPT_COUNT)]
-    check_each(check, sources, reports("bills", sources))
-    assert 0.2 < sum(map(has_leak, sources)) / SCRIPT_COUNT < 0.8, "the scripts aren't varied enough to show much"
+    sources = [draw_part(rng, PARTS, "SCRIPT") + "\n" for _ in range(SCRIPT_COUNT)]
+    verdicts = check_each(check, sources, reports("bills", sources))
+    check_varied(verdicts, ["leak", "clean"], more_than=0.2 * SCRIPT_COUNT)
 
 
 main()

@@ -9,8 +9,8 @@ import random
 import re
 import textwrap
 
-from harness import check_each, reports
-from loops import CONDITIONS, VARIABLES, call, draw
+from harness import EVERY_OUTCOME, check_each, check_varied, reports
+from loops import CONDITIONS, VARIABLES, call, draw, renumbered
 
 SCRIPT_COUNT = 2000
 BRACKETS = [("[", "]"), ("{", "}"), ("{next(ids):", "}"), ("sum(", ")")]
@@ -61,10 +61,7 @@ def pair(rng):
 
 def in_numbers(source, findings):
     """Rewrites findings in terms that are the same for both ways of writing a loop."""
-    numbers = dict(enumerate((line.partition("#")[2] or "?" for line in source.splitlines()), 1))
-    for finding in findings:
-        text = re.sub(r"(^\S+py:|line )(\d+)", lambda found: f"line {numbers[int(found[2])]}", finding)
-
+    for text in renumbered(source, findings):
         # A comprehension's own names end with it, but a loop's can last into the loop around it.
         if not re.match(r".*: `(i|t|lease|half)` in the loop at line 900", text):
             yield text.replace(": #", " #")
@@ -81,9 +78,7 @@ def main():
             "writing the loop as a comprehension changed the report, which was:\n" + "".join(expected[source]))
 
     check_each(check, written, reports("written", written))
-    for outcome in ["likely leak", "running total", "best-so-far", "previous item", "^$"]:
-        count = sum(bool(re.search(outcome, "".join(findings))) for findings in found)
-        assert count > 10, f"only {count} reports match {outcome}, so the scripts aren't varied enough"
+    check_varied(found, EVERY_OUTCOME, more_than=10)
 
 
 main()

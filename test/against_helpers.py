@@ -8,8 +8,8 @@ import itertools
 import random
 import re
 
-from harness import check_each, reports
-from loops import call, draw, lines, move, script
+from harness import EVERY_OUTCOME, check_each, check_varied, reports
+from loops import call, draw, lines, move, renumbered, script
 
 SCRIPT_COUNT = 3000
 
@@ -27,9 +27,7 @@ def pair(rng):
 
 def in_numbers(source, findings):
     """Rewrites findings in terms that moving a line doesn't change."""
-    numbers = dict(enumerate((line.partition("#")[2] or "?" for line in source.splitlines()), 1))
-    for finding in findings:
-        text = re.sub(r"(^\S+py:|line )(\d+)", lambda found: f"line {numbers[int(found[2])]}", finding)
+    for text in renumbered(source, findings):
         text = re.sub(r"\b(tenant|renter)\b", "t", text)
         text = re.sub(rf"  value from  {text.partition(':')[0]}:.*\n", "", text)
 
@@ -41,8 +39,8 @@ def in_numbers(source, findings):
             yield text
 
 
-def check(source, findings, written):
-    expected = sorted(in_numbers(*written))
+def check(source, findings, written, written_findings):
+    expected = sorted(in_numbers(written, written_findings))
     assert sorted(in_numbers(source, findings)) == expected, (
         "moving lines into helpers changed the report, which was:\n" + "".join(expected))
 
@@ -51,11 +49,8 @@ def main():
     rng = random.Random(1)
     written, moved = zip(*(pair(rng) for _ in range(SCRIPT_COUNT)))
     found = reports("written", written)
-    originals = dict(zip(moved, zip(written, found)))
-    check_each(lambda source, findings: check(source, findings, originals[source]), moved, reports("moved", moved))
-    for outcome in ["likely leak", "running total", "best-so-far", "previous item", "^$"]:
-        count = sum(bool(re.search(outcome, "".join(findings))) for findings in found)
-        assert count > 10, f"only {count} reports match {outcome}, so the scripts aren't varied enough"
+    check_each(check, moved, reports("moved", moved), written, found)
+    check_varied(found, EVERY_OUTCOME, more_than=10)
 
 
 main()

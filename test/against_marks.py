@@ -11,7 +11,7 @@ import re
 from collections import namedtuple
 from types import SimpleNamespace
 
-from harness import check_each, every_combination, reports
+from harness import check_each, check_varied, every_combination, reports
 
 SCRIPT_COUNT = 2000
 MAX_CONDITIONS = 4
@@ -93,9 +93,7 @@ def main():
     sources = [draw(rng) for _ in range(SCRIPT_COUNT)]
     found = reports("marks", sources)
     check_each(check, sources, found)
-    for outcome in ["likely leak", r"\A(?!.*likely leak).*accepted", "accepted.*likely leak"]:
-        count = sum(bool(re.search(outcome, "".join(findings), re.S)) for findings in found)
-        assert count > 50, f"only {count} reports match {outcome}, so the scripts aren't varied enough"
+    check_varied(found, ["likely leak", r"\A(?!.*likely leak).*accepted", "accepted.*likely leak"], more_than=50)
 
 
 main()

@@ -9,8 +9,8 @@ import random
 import re
 import textwrap
 
-from harness import check_each, reports
-from loops import STATEMENTS, VARIABLES, draw, lines, move, script
+from harness import EVERY_OUTCOME, check_each, check_varied, reports
+from loops import STATEMENTS, VARIABLES, draw, lines, move, renumbered, script
 
 SCRIPT_COUNT = 3000
 MORE_STATEMENTS = [
@@ -63,11 +63,8 @@ def pair(rng):
 
 def verdicts(source, findings):
     """The heading of each finding, with the variable's first name and the numbers that its lines end with."""
-    numbers = dict(enumerate((line.partition("#")[2] or "?" for line in source.splitlines()), 1))
-    for finding in findings:
-        heading = re.sub(r"(^\S+py:|line )(\d+)", lambda found: f"line {numbers[int(found[2])]}",
-                         finding.partition("\n")[0])
-        yield re.sub(r"`.*?(\w+)\W*`", r"`\1`", heading)
+    for finding in renumbered(source, findings):
+        yield re.sub(r"`.*?(\w+)\W*`", r"`\1`", finding.partition("\n")[0])
 
 
 def main():
@@ -80,9 +77,7 @@ def main():
         assert sorted(verdicts(source, findings)) == expected[source], f"the report was {expected[source]}"
 
     check_each(check, moved, reports("moved", moved))
-    for outcome in ["likely leak", "running total", "best-so-far", "previous item", "^$"]:
-        count = sum(bool(re.search(outcome, "".join(findings))) for findings in found)
-        assert count > 10, f"only {count} reports match {outcome}, so the scripts aren't varied enough"
+    check_varied(found, EVERY_OUTCOME, more_than=10)
 
 
 main()

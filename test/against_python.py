@@ -7,7 +7,7 @@ record where they were assigned, so a read can tell when it sees one from the pa
 import random
 import re
 
-from harness import check_each, every_combination, reports, source_and_read
+from harness import NO_FINDINGS, check_each, check_varied, every_combination, reports, source_and_read
 
 SCRIPT_COUNT = 1500
 MAX_QUESTIONS = 5  # in a script, to keep the combinations few
@@ -149,8 +149,7 @@ def main():
     sources = [script(rng, ["fee = @"]) for _ in range(SCRIPT_COUNT)]
     found = reports("fees", [*map(as_checked, sources)])
     check_each(check, sources, found)
-    leak_count = sum("likely leak" in "".join(findings) for findings in found)
-    assert leak_count > 100 and found.count([]) > 100, "the scripts aren't varied enough to show much"
+    check_varied(found, ["likely leak", NO_FINDINGS], more_than=100)
 
     totals = [script(rng, ["fee += t.rent", "fee = fee + 1"]) for _ in range(SCRIPT_COUNT)]
     for source, findings in zip(totals, reports("totals", [*map(as_checked, totals)])):

@@ -12,7 +12,7 @@ import re
 from functools import partialmethod
 from types import SimpleNamespace
 
-from harness import check_each, every_combination, reports, source_and_read
+from harness import NO_FINDINGS, check_each, check_varied, every_combination, reports, source_and_read
 
 MAX_LINES = 12
 MAX_QUESTIONS = 3  # different ones in a script, to keep the combinations few
@@ -270,11 +270,9 @@ def compare(folder, script_count, statements, outcomes):
     sources = [script(rng, rng.sample(TOPICS, rng.randint(1, 2)), statements) for _ in range(script_count)]
     found = reports(folder, sources)
     check_each(check, sources, found)
-    for outcome in outcomes:
-        count = sum(bool(re.search(outcome, "".join(findings))) for findings in found)
-        assert count > 100, f"only {count} reports match {outcome}, so the scripts aren't varied enough"
+    check_varied(found, outcomes, more_than=100)
 
 
-compare("conditions", 3000, SETS, ["likely leak", "^$"])
+compare("conditions", 3000, SETS, ["likely leak", NO_FINDINGS])
 compare("totals", 500, [*ADDITIONS, ZERO], ["running total"])
 compare("mixed", 1500, SETS + ADDITIONS, ["likely leak", "running total"])

@@ -7,10 +7,9 @@ if one tenant's bill depends on who came before, and otherwise mustn't be report
 import copy
 import random
 import re
-import textwrap
 from types import SimpleNamespace
 
-from harness import check_each, reports, source_and_read
+from harness import check_each, check_varied, draw_part, reports, source_and_read
 
 SCRIPT_COUNT = 5500
 
@@ -118,13 +117,6 @@ class Office:
         self.row = {"fee": 0}
 
 
-def draw(rng, part, row=""):
-    def fill(line):
-        return textwrap.indent(draw(rng, line[2], line[3]), line[1])
-
-    return re.sub(r"^( *)([A-Z]+) ?(\S*)$", fill, rng.choice(PARTS[part]).replace("@", row), flags=re.M)
-
-
 def last_bills(code, records):
     bills = []
 
@@ -155,20 +147,22 @@ def is_read_by_shared_copy(source, finding):
 def check(source, findings):
     line = source.partition("tenants")[0].count("\n") + 1
     kinds = set(re.findall(rf"py:\d+: (.*): `.*fee.*` in the loop at line {line}\b", "".join(findings)))
-    if has_leak(source):
+    is_leak = has_leak(source)
+    if is_leak:
         assert kinds == {"likely leak"}, "a tenant is billed for another's fee, and it isn't called a leak"
     else:
         is_excused = kinds == {"likely leak"} and all(
             is_read_by_shared_copy(source, each) for each in findings if "fee" in each.partition("\n")[0])
         assert not kinds or is_excused, "every bill is right, but the fee was reported"
     assert "running total" not in "".join(findings), "nothing is added up, but a total was reported"
+    return "leak" if is_leak else "clean"
 
 
 def main():
     rng = random.Random(1)
-    sources = [draw(rng, "SCRIPT") + "\n" for _ in range(SCRIPT_COUNT)]
-    check_each(check, sources, reports("rows", sources))
-    assert 0.15 < sum(map(has_leak, sources)) / SCRIPT_COUNT < 0.85, "the scripts aren't varied enough to show much"
+    sources = [draw_part(rng, PARTS, "SCRIPT") + "\n" for _ in range(SCRIPT_COUNT)]
+    verdicts = check_each(check, sources, reports("rows", sources))
+    check_varied(verdicts, ["leak", "clean"], more_than=0.15 * SCRIPT_COUNT)
 
 
 main()

@@ -11,7 +11,7 @@ import re
 import textwrap
 from types import SimpleNamespace
 
-from harness import reports_and_errors
+from harness import check_each, check_varied, reports_and_errors
 
 SCRIPT_COUNT = 600
 CUT_SHORT = "too many shared holders to follow"
@@ -50,7 +50,7 @@ def has_leak(source, depth):
     return bills[-1] == 40
 
 
-def verdict(source, depth, findings, errors):
+def verdict(source, findings, errors, depth):
     is_called_leak = any("likely leak: " in finding for finding in findings)
     assert errors in ([], [CUT_SHORT]) and (depth > 4 or not errors), f"it says {errors}"
     if not has_leak(source, depth):
@@ -66,14 +66,8 @@ def main():
     rng = random.Random(1)
     depths = [rng.randrange(10) for _ in range(SCRIPT_COUNT)]
     sources = [draw(rng, depth) for depth in depths]
-    counts = collections.Counter()
-    for source, depth, findings, errors in zip(sources, depths, *reports_and_errors("trees", sources)):
-        try:
-            counts[verdict(source, depth, findings, errors)] += 1
-        except AssertionError:
-            print(source, *findings, sep="\n")
-            raise
-    assert len(counts) == 3 and min(counts.values()) > SCRIPT_COUNT / 20, f"the scripts aren't varied enough: {counts}"
+    verdicts = check_each(verdict, sources, *reports_and_errors("trees", sources), depths)
+    check_varied(verdicts, ["clean", "cut short", "leak"], more_than=SCRIPT_COUNT / 20)
 
 
 main()

@@ -8,7 +8,7 @@ import random
 import re
 import textwrap
 
-from harness import check_each, reports
+from harness import check_each, check_varied, reports
 from loops import STATEMENTS, VARIABLES, draw, lines, move
 
 SCRIPT_COUNT = 2000
@@ -61,9 +61,7 @@ def main():
             assert said == expected, f"naming the zero changed the report from {expected}"
 
     check_each(check, named, reports("named", named))
-    for outcome in ["likely leak", "running total"]:
-        count = sum(outcome in "".join(findings) for findings in found)
-        assert count > 100, f"only {count} reports match {outcome}, so the scripts aren't varied enough"
+    check_varied(found, ["likely leak", "running total"], more_than=100)
 
 
 main()

@@ -1,7 +1,24 @@
-"""What the comparisons with Python's own runs have in common."""
+"""What the random tests, against_*.py, have in common."""
 import os
 import re
 import subprocess
+import textwrap
+
+# Patterns for `check_varied`.
+NO_FINDINGS = "^$"
+EVERY_OUTCOME = ["likely leak", "running total", "best-so-far", "previous item", NO_FINDINGS]
+
+
+def draw_part(rng, parts, name, row=None):
+    """Draws one of a part's choices, in which a line that's just a name in capitals stands for another part.
+
+    If a row follows that name, as in `RESET self.row`, it's written in place of each @ in that part.
+    """
+    def fill(line):
+        return textwrap.indent(draw_part(rng, parts, line[2], line[3]), line[1])
+
+    choice = rng.choice(parts[name])
+    return re.sub(r"^( *)([A-Z]+)(?: (\S+))?$", fill, choice.replace("@", row) if row else choice, flags=re.M)
 
 
 class Answers:
@@ -54,13 +71,23 @@ def reports_and_errors(folder, sources):
     return found, errors
 
 
-def check_each(check, sources, found):
-    for source, findings in zip(sources, found):
+def check_each(check, sources, found, *more):
+    """Gives `check` each script, its findings and its item of any more lists. Returns what that says of each."""
+    results = []
+    for source, findings, *rest in zip(sources, found, *more, strict=True):
         try:
-            check(source, findings)
+            results.append(check(source, findings, *rest))
         except AssertionError:
             print(source, *findings, sep="\n")
             raise
+    return results
+
+
+def check_varied(results, outcomes, more_than):
+    """Checks that enough scripts match each outcome's pattern. A result is a script's findings, or a verdict on it."""
+    for outcome in outcomes:
+        count = sum(bool(re.search(outcome, "".join(result), re.S)) for result in results)
+        assert count > more_than, f"only {count} results match {outcome}, so the scripts aren't varied enough"
 
 
 def source_and_read(finding):

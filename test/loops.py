@@ -71,3 +71,10 @@ def script(body, helpers, keyword):
     loop = ["for i, t in enumerate(tenants): #0", *("  " + each for each in lines(body))]
     text = [start, *itertools.chain(*helpers), *loop]
     return "\n".join(text if keyword == "global" else ["def main():", *("  " + each for each in text)]) + "\n"
+
+
+def renumbered(source, findings):
+    """Gives each line in some findings the number that its comment has, which it keeps wherever it's moved."""
+    numbers = dict(enumerate((line.partition("#")[2] or "?" for line in source.splitlines()), 1))
+    return [re.sub(r"(^\S+py:|line )(\d+)", lambda found: f"line {numbers[int(found[2])]}", finding)
+            for finding in findings]
