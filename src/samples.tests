@@ -29,3 +29,8 @@ pub fn picking(root: Str, depth: Int) -> Text {
   choices = List.filled_by(depth, level => "  if t.has{level}: row = row.kind{level}\n")
   "row = {root}\n{choices.join("")}  row = row.blank"
 }
+
+// A helper that assigns `fee` with global, and has this body.
+pub fn helper(signature: Str, lines: [Str]) -> Text {
+  "def {signature}:\n  global fee\n" + lines.map(line => "  {line}\n").join("")
+}
