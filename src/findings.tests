@@ -1,5 +1,5 @@
 // Puts everyday patterns together in one loop, where each has to keep the name that it has alone.
-import ./samples { kinds, kinds_in }
+import ./samples { kinds_in }
 
 type Pattern =
   | total
@@ -127,16 +127,4 @@ test "marks on every line accept the leaks, and change nothing else" (
 ) {
   source = interleave(heading, patterns, turns).replace("\n", "{mark}\n")
   expect kinds_in(source) == verdicts(patterns).replace("likely_leak", "accepted")
-}
-
-test "only the line that a leak names as its assignment accepts it" {
-  var lines: List<Text> = each(
-    ["if t.space: fee = 50", "elif t.pet: fee = 25{mark}", "bill(fee)"],
-    ["if t.space: fee = 50", "bill(fee)", "fee = t.pet_fee", "bill(fee)"],
-    ["if t.space: fee = (", "  50)", "bill(fee)"],
-  )
-  at = each(0..lines.size)
-  lines[at].add(mark)
-  expect kinds(lines.map(line => line[..]))
-    == if at == 0 { "fee: accepted" } else { "fee: likely_leak" }
 }

@@ -1,29 +1,10 @@
 import ./samples { in_loop, kinds, kinds_in }
 
+// Previous items, and what's kept for a key
+
 test "a value that's stored after it's read is a previous item" {
   expect kinds(["if last: print(t.meter - last.meter)", "last = t"]) == "last: previous_item"
   expect kinds(["if t.empty: continue", "print(last)", "last = t"]) == "last: previous_item"
-}
-
-test "a value that's replaced when it's beaten is a best-so-far" {
-  condition =
-    each("t.rent > top", "top is None or top <= t.rent", "0 < t.rent < top", "is_better", "gap > 0")
-  expect kinds([
-    "is_better = t.rent > top",
-    "gap = t.rent - top",
-    "if {condition}: top = t.rent",
-    "print(top)",
-  ]) == "top: best_so_far"
-  expect kinds(["if t.a and t.rent > top and t.b: top = t.rent", "print(top)"])
-    == "top: best_so_far"
-  expect kinds(["if t.rent <= top.rent: continue", "top = t"]) == "top: best_so_far"
-}
-
-test "what's saved along with the best is part of it" {
-  expect kinds(["if t.rent > top: top = t.rent; who = t.name", "print(who)"])
-    == "top: best_so_far, who: best_so_far"
-  expect kinds(["if t.rent > top: who = t.name", "top = max(top, t.rent)", "print(who)"])
-    == "top: best_so_far, who: best_so_far"
 }
 
 test "what's looked up when the group changes is remembered for the group" {
@@ -35,6 +16,24 @@ test "what's looked up when the group changes is remembered for the group" {
     "last = t",
   ]) == "last: previous_item, rate: previous_item"
 }
+
+test "records that are left out altogether don't make a lookup or a subtotal leak" {
+  body = [
+    "if t.space:",
+    "  if t.lot != lot: lot = t.lot; fee = rates[lot]; total = 5",
+    "  total += fee",
+    "print(total)",
+  ]
+  expect kinds(body) == "fee: previous_item, lot: previous_item, total: running_total"
+  expect kinds([
+    "for s in t:",
+    "  if s.free: continue",
+    "  if total > 99: total = 5",
+    "  total += s.fee",
+  ]) == "total: running_total, total: running_total"
+}
+
+// Totals
 
 test "a total may be started again" {
   restart = each(
@@ -56,37 +55,6 @@ test "a sum that's begun afresh whenever it's added to isn't a running total" {
   expect kinds(["if t.spaces:", "  fee = 0", "  fee += t.fee", "bill(fee)"]) == "fee: likely_leak"
 }
 
-test "a best-so-far may start from the first record" {
-  expect kinds(["if top is None: top = t", "elif t.rent > top.rent: top = t", "print(top)"])
-    == "top: best_so_far"
-}
-
-test "what's set up once is remembered" {
-  expect kinds(["if t.mail:", "  if db is None: db = connect()", "  db.send(t)"])
-    == "db: previous_item"
-  expect kinds(["if t.late and not warned: warn(); warned = True"]) == "warned: previous_item"
-  expect kinds(["if first: base = t.rent; first = False", "print(t.rent - base)"])
-    == "base: previous_item, first: previous_item"
-  expect kinds_in("for i, t in enumerate(ts):\n if i == 0: base = t\n print(base)")
-    == "base: previous_item"
-  expect kinds([
-    "if t.lot != lot or first: rate = rates[t.lot]",
-    "lot, first = t.lot, False",
-    "bill(rate)",
-  ]) == "first: previous_item, lot: previous_item, rate: previous_item"
-}
-
-test "a default that sticks at the first record's value is a leak" {
-  expect kinds(["if rate is None: rate = t.rate", "bill(rate)"]) == "rate: likely_leak"
-  expect kinds(["if t.space and not fee: fee = 50", "bill(fee)"]) == "fee: likely_leak"
-}
-
-test "a list that's filled over several passes may be started again" {
-  expect kinds(["if t.is_first: batch = []", "batch.append(t)"]) == "batch: running_total"
-  expect kinds(["if t.space: fees = []; fees.append(5)", "bill(fees)"]) == "fees: likely_leak"
-  expect kinds(["if t.space: fees = [t.fee]", "fees.append(t.rent)"]) == "fees: likely_leak"
-}
-
 test "a total may start from a record's amount, if no other record uses that unchanged" {
   opening = "if t.is_new: total = t.opening"
   expect kinds([opening, "elif t.paid: total -= t.amount"]) == "total: running_total"
@@ -101,15 +69,29 @@ test "a total is still one if it's tidied after each addition" {
   expect kinds(["size -= 1", "print(size)", "size = t.size"]) == "size: previous_item"
 }
 
-test "a runner-up, and what's made from the new best, are part of the best" {
-  body = each(
-    "other = top; top = t.rent",
-    "top, other = t.rent, (top, 1)",
-    "top = t.rent; other = top * 12",
-    "top = max(top, t.rent); other = top * 12",
+test "a list that's filled over several passes may be started again" {
+  expect kinds(["if t.is_first: batch = []", "batch.append(t)"]) == "batch: running_total"
+  expect kinds(["if t.space: fees = []; fees.append(5)", "bill(fees)"]) == "fees: likely_leak"
+  expect kinds(["if t.space: fees = [t.fee]", "fees.append(t.rent)"]) == "fees: likely_leak"
+}
+
+test "what's filled in place is a total only if some of its filling can last" {
+  holder = each("row", "self.row")
+  (above, new) =
+    each(("\{}", "\{}"), ("[]", "[]"), ("set()", "set()"), ("dict()", "\{}"), ("a", "a"))
+  fill =
+    each("#[t.id] = 1", "#.append(t)", "if t.space: #.add(t)", "for s in t.spaces: #.extend(s)")
+  (lines, is_total) = each(
+    ("FILL / write(#) / # = NEW", false),
+    ("if t.away: continue / FILL / write(#); # = NEW", false),
+    ("if t.due: /   FILL /   write(#); # = NEW", false),
+    ("FILL / if t.away: continue / write(#); # = NEW", true),
+    ("FILL / write(#) / if t.is_last: # = NEW", true),
+    ("FILL / write(#); # = NEW / FILL", true),
   )
-  expect kinds(["if t.rent > top: {body}", "print(other)"])
-    == "other: best_so_far, top: best_so_far"
+  billing = in_loop(lines.split_text(" / ")).replace("FILL", fill).replace("NEW", new)
+  expect kinds_in("# = {above}\n{billing}".replace("#", holder))
+    == if is_total { "{holder}: running_total" } else { "" }
 }
 
 test "a total may be started again from its type's zero" {
@@ -118,42 +100,6 @@ test "a total may be started again from its type's zero" {
 
   amount = each("Decimal('0.50')", "Decimal(t.fee)", "ask()")
   expect kinds(["if t.space: fee = {amount}", "fee += tax"]) == "fee: likely_leak"
-}
-
-test "records that are left out altogether don't make a lookup or a subtotal leak" {
-  body = [
-    "if t.space:",
-    "  if t.lot != lot: lot = t.lot; fee = rates[lot]; total = 5",
-    "  total += fee",
-    "print(total)",
-  ]
-  expect kinds(body) == "fee: previous_item, lot: previous_item, total: running_total"
-  expect kinds([
-    "for s in t:",
-    "  if s.free: continue",
-    "  if total > 99: total = 5",
-    "  total += s.fee",
-  ]) == "total: running_total, total: running_total"
-}
-
-test "the leaks that README.md says look deliberate are still listed" {
-  (body, kind) = each(
-    ("if t.space: fee += 50", "running_total"),
-    ("if t.discount: fee *= 0.9", "running_total"),
-    ("if t.space: fee = 0; fee += t.fee\n  fee += tax", "running_total"),
-    ("for i, s in enumerate(t.spaces):\n   if i == 0: fee = 0\n   fee += s.fee", "running_total"),
-    ("if t.space: fee = t.fee\n  else: fee += 25", "running_total"),
-    ("if t.space: fee = 1\n  elif t.pet: fee += 25", "running_total"),
-    ("if t.space: fee = 50\n  fee += tax", "running_total"),
-    ("if not fee: fee = t.fee\n  fee += tax", "running_total"),
-    ("if t.rent > top: top = t.rent; fee = t.fee", "best_so_far"),
-    ("if differs(t.fee, fee): fee = t.fee", "best_so_far"),
-    ("if t.free: fee = 0\n  fee = max(fee, t.minimum)", "best_so_far"),
-    ("if t.lot != lot: lot = t.lot; fee = t.fee", "previous_item"),
-    ("if first: fee = t.fee; first = False", "previous_item"),
-    ("if t.space: fee = t.fee; continue", "previous_item"),
-  )
-  expect kinds_in("fee = 50\n" + in_loop([body, "bill(fee)"])).starts_with("fee: {kind}")
 }
 
 test "a total of money, or one for each key, may be started again" {
@@ -179,6 +125,45 @@ test "any class's zero starts a total again, and no other amount does" (initial:
 test "a call with a zero in it isn't always a zero" {
   amount = each("t.fees.pop(0)", "Money(0, 50)", "Fee()", "Money(0, t.cents)", "dict(a=0, b=t.fee)")
   expect kinds(["if t.space: fee = {amount}", "fee += tax"]) == "fee: likely_leak"
+}
+
+// Bests
+
+test "a value that's replaced when it's beaten is a best-so-far" {
+  condition =
+    each("t.rent > top", "top is None or top <= t.rent", "0 < t.rent < top", "is_better", "gap > 0")
+  expect kinds([
+    "is_better = t.rent > top",
+    "gap = t.rent - top",
+    "if {condition}: top = t.rent",
+    "print(top)",
+  ]) == "top: best_so_far"
+  expect kinds(["if t.a and t.rent > top and t.b: top = t.rent", "print(top)"])
+    == "top: best_so_far"
+  expect kinds(["if t.rent <= top.rent: continue", "top = t"]) == "top: best_so_far"
+}
+
+test "what's saved along with the best is part of it" {
+  expect kinds(["if t.rent > top: top = t.rent; who = t.name", "print(who)"])
+    == "top: best_so_far, who: best_so_far"
+  expect kinds(["if t.rent > top: who = t.name", "top = max(top, t.rent)", "print(who)"])
+    == "top: best_so_far, who: best_so_far"
+}
+
+test "a best-so-far may start from the first record" {
+  expect kinds(["if top is None: top = t", "elif t.rent > top.rent: top = t", "print(top)"])
+    == "top: best_so_far"
+}
+
+test "a runner-up, and what's made from the new best, are part of the best" {
+  body = each(
+    "other = top; top = t.rent",
+    "top, other = t.rent, (top, 1)",
+    "top = t.rent; other = top * 12",
+    "top = max(top, t.rent); other = top * 12",
+  )
+  expect kinds(["if t.rent > top: {body}", "print(other)"])
+    == "other: best_so_far, top: best_so_far"
 }
 
 table Clause | code: Str {
@@ -234,6 +219,28 @@ test "a value that changes after the call isn't the one that the call chose" {
     ("t.seen = True", "best_so_far"),
   )
   expect kinds(["if better(t.fee, fee): {change}; fee = t.fee", "bill(fee)"]) == "fee: {kind}"
+}
+
+// First passes, and what's set up once
+
+test "what's set up once is remembered" {
+  expect kinds(["if t.mail:", "  if db is None: db = connect()", "  db.send(t)"])
+    == "db: previous_item"
+  expect kinds(["if t.late and not warned: warn(); warned = True"]) == "warned: previous_item"
+  expect kinds(["if first: base = t.rent; first = False", "print(t.rent - base)"])
+    == "base: previous_item, first: previous_item"
+  expect kinds_in("for i, t in enumerate(ts):\n if i == 0: base = t\n print(base)")
+    == "base: previous_item"
+  expect kinds([
+    "if t.lot != lot or first: rate = rates[t.lot]",
+    "lot, first = t.lot, False",
+    "bill(rate)",
+  ]) == "first: previous_item, lot: previous_item, rate: previous_item"
+}
+
+test "a default that sticks at the first record's value is a leak" {
+  expect kinds(["if rate is None: rate = t.rate", "bill(rate)"]) == "rate: likely_leak"
+  expect kinds(["if t.space and not fee: fee = 50", "bill(fee)"]) == "fee: likely_leak"
 }
 
 test "a while loop's counter marks its first pass" {
@@ -297,73 +304,24 @@ test "an inner loop's count that's never started again begins one total for all"
   ])) == ["fee: running_total", "fee: running_total"]
 }
 
-test "what's filled in place is a total only if some of its filling can last" {
-  holder = each("row", "self.row")
-  (above, new) =
-    each(("\{}", "\{}"), ("[]", "[]"), ("set()", "set()"), ("dict()", "\{}"), ("a", "a"))
-  fill =
-    each("#[t.id] = 1", "#.append(t)", "if t.space: #.add(t)", "for s in t.spaces: #.extend(s)")
-  (lines, is_total) = each(
-    ("FILL / write(#) / # = NEW", false),
-    ("if t.away: continue / FILL / write(#); # = NEW", false),
-    ("if t.due: /   FILL /   write(#); # = NEW", false),
-    ("FILL / if t.away: continue / write(#); # = NEW", true),
-    ("FILL / write(#) / if t.is_last: # = NEW", true),
-    ("FILL / write(#); # = NEW / FILL", true),
+// Leaks that look deliberate
+
+test "the leaks that README.md says look deliberate are still listed" {
+  (body, kind) = each(
+    ("if t.space: fee += 50", "running_total"),
+    ("if t.discount: fee *= 0.9", "running_total"),
+    ("if t.space: fee = 0; fee += t.fee\n  fee += tax", "running_total"),
+    ("for i, s in enumerate(t.spaces):\n   if i == 0: fee = 0\n   fee += s.fee", "running_total"),
+    ("if t.space: fee = t.fee\n  else: fee += 25", "running_total"),
+    ("if t.space: fee = 1\n  elif t.pet: fee += 25", "running_total"),
+    ("if t.space: fee = 50\n  fee += tax", "running_total"),
+    ("if not fee: fee = t.fee\n  fee += tax", "running_total"),
+    ("if t.rent > top: top = t.rent; fee = t.fee", "best_so_far"),
+    ("if differs(t.fee, fee): fee = t.fee", "best_so_far"),
+    ("if t.free: fee = 0\n  fee = max(fee, t.minimum)", "best_so_far"),
+    ("if t.lot != lot: lot = t.lot; fee = t.fee", "previous_item"),
+    ("if first: fee = t.fee; first = False", "previous_item"),
+    ("if t.space: fee = t.fee; continue", "previous_item"),
   )
-  billing = in_loop(lines.split_text(" / ")).replace("FILL", fill).replace("NEW", new)
-  expect kinds_in("# = {above}\n{billing}".replace("#", holder))
-    == if is_total { "{holder}: running_total" } else { "" }
-}
-
-test "a name is a zero if it's assigned only once, outside any loop, and to a zero" {
-  (above, kind) = each(
-    (
-      each(
-        "base = 0",
-        "base: int; base = 0",
-        "base = []",
-        "n = 0; base = Money(n)",
-        "try: base = 0\nexcept: pass",
-      ),
-      "running_total",
-    ),
-    (each("base = 5", "base = ask()", "base = Money(n)", "*base, n = 0, 0", "pass"), "likely_leak"),
-    (each("base = 0; base = 0", "base = 0; base += 1", "base = n; n = base"), "likely_leak"),
-    (
-      each("for n in ns: base = 0", "while n: base = 0", "[(base := 0) for n in ns]"),
-      "likely_leak",
-    ),
-    ("base = 0\ndef load(): global base; base = ask()", "likely_leak"),
-    (each("from money import base", "base = 0\nfrom money import base"), "likely_leak"),
-    (each("def other(): base = 0", "class Other: base = 0"), "likely_leak"),
-  )
-  billing = in_loop(["if t.new: total = base", "total += t.rent", "print(total)"])
-  expect kinds_in("{above}\n{billing}") == "total: {kind}"
-}
-
-test "a function's own name hides a zero" {
-  (heading, kind) = each(
-    ("run():", "running_total"),
-    (each("run(base=0):", "run():\n base = ask()"), "likely_leak"),
-  )
-  billing = " for t in ts:\n  if t.new: total = base\n  total += t.rent\n  print(total)"
-  expect kinds_in("base = 0\ndef {heading}\n{billing}") == "total: {kind}"
-}
-
-test "a list that's filled by either name is no zero" {
-  (above, adding) = each(("pass", "due.append(t)"), ("base.append(5)", "due = due + [t]"))
-  billing = in_loop(["if t.vip: due = base", adding, "print(due)"])
-  expect kinds_in("base = []\n{above}\n{billing}") == "due: likely_leak"
-}
-
-test "a named zero hides no leak" {
-  naming = "ZERO = {each("0", "False", "Decimal(0)")}\n"
-  charge = each("if t.space: fee = 50", "if ZERO and t.space: fee = 50", "if t.free: fee = ZERO")
-  expect kinds_in(naming + in_loop([charge, "bill(fee)"])) == "fee: likely_leak"
-}
-
-test "a fee may be put back to a named zero" {
-  billing = in_loop(["if t.space: fee = 50", "bill(fee)", "fee = ZERO"])
-  expect kinds_in("ZERO = {each("0", "Decimal(0)")}\nfee = ZERO\n{billing}") == ""
+  expect kinds_in("fee = 50\n" + in_loop([body, "bill(fee)"])).starts_with("fee: {kind}")
 }

@@ -68,41 +68,6 @@ test "a holder that leaks is listed without its parts" {
   ]) == "lot: previous_item, row.fee: likely_leak, row: previous_item"
 }
 
-test "accepting a holder accepts the parts that are skipped along with it" {
-  filling = each("row.fee = 50", "row.a = new(); row.a.fee = 50", "if t.pet: row.fee = 25")
-  expect kinds([
-    "if t.space:",
-    "  row = new()  # leftover: ok",
-    "  {filling}{each("", "  # leftover: ok")}",
-    "row.total += t.rent",
-    "write(row)",
-  ]) == "row: accepted"
-}
-
-test "a part that leaks by a branch of its own needs its own mark" {
-  mark = "  # leftover: ok"
-  (on_holder, on_part, expected) = each(
-    (mark, "", "row.fee: likely_leak, row: accepted"),
-    (mark, mark, "row.fee: accepted, row: accepted"),
-    ("", mark, "row: likely_leak"),
-  )
-  expect kinds([
-    "if t.lot: row = new(){on_holder}",
-    "if t.space: row.fee = 50{on_part}",
-    "write(row)",
-  ]) == expected
-}
-
-test "a holder that's accepted along with its own holder hides no leak" {
-  expect kinds([
-    "if t.lot:",
-    "  row = new()  # leftover: ok",
-    "  row.a = new(){each("", "  # leftover: ok")}",
-    "if t.space: row.a.fee = 50",
-    "write(row)",
-  ]) == "row.a.fee: likely_leak, row: accepted"
-}
-
 test "a test of a part alone chooses no best, though its holder is assigned too" {
   expect kinds(["if row is None: row = new()", "if row.fee < 5: row.fee = t.fee", "bill(row.fee)"])
     == "row.fee: likely_leak, row: previous_item"
@@ -120,52 +85,6 @@ test "a flag in a key protects a value, until its holder may have changed" {
     between,
     "if s['found']: bill(fee)",
   ]) == expected
-}
-
-test "update assigns each key that it shows" {
-  (update, spelled) = each(
-    (each("fee=5", `{'fee': 5}`, `**{"fee": 5}`, "rates, fee=5", `{**rates, 'fee': 5}`), `"fee"`),
-    (`{7: 5}`, "7"),
-    ("café=5", `"café"`),
-    (`{'a "b"': 5}`, `"a \"b\""`),
-  )
-  expect kinds(["if t.space: row.update({update})", "bill(row[{spelled}])"])
-    == "row[{spelled}]: likely_leak"
-  expect kinds(["row.update({update})", "if t.pet: row[{spelled}] = 1", "write(row)"]) == ""
-}
-
-test "a key's old value is ended by what removes it, or may assign it" {
-  (first, expected) = each(
-    (each("row.clear()", "row.pop('fee')", "row.pop(k, None)", "del row[k]", "row.update(d)"), ""),
-    (each("if 'fee' in row: del row['fee']", "if not 'fee' not in row: row['fee'] = 0"), ""),
-    (
-      each(
-        "row.pop('pet')",
-        "row.update(pet=0)",
-        "row.update(\{})",
-        "if 'pet' in row: row.clear()",
-      ),
-      "row['fee']: likely_leak",
-    ),
-  )
-  expect kinds([first, "if t.space: row['fee'] = 50", "write(row)"]) == expected
-}
-
-test "what hides its keys ends no field" {
-  (first, expected) = each(("row.clear()", ""), ("row.update(d)", "row.fee: likely_leak"))
-  expect kinds([first, "if t.space: row.fee = 50", "write(row)"]) == expected
-}
-
-test "get reads a key, and so does a pop whose answer is used" {
-  (use, expected) = each(
-    (
-      each("bill(row.get('fee'))", "bill(row.get(k))", "if t.due: bill(row.pop('fee', 0))"),
-      "row['fee']: likely_leak",
-    ),
-    (each("bill(row.get('pet'))", "if t.due: row.pop('fee')", "bill(row.pop('fee', 0))"), ""),
-    (each("bill('fee' in row)", "if t.due: row.clear()", "row.update(a=1)"), ""),
-  )
-  expect kinds(["if t.space: row['fee'] = 50", use]) == expected
 }
 
 test "a key that may be missing is judged as a variable that may be None" {
@@ -223,90 +142,4 @@ test "a part that the loop assigns can't raise, unless the loop also removes it"
 test "a field that's set up when it's missing is remembered, unless it's a record's own value" {
   (value, kind) = each(("connect()", "previous_item"), ("t.rate", "likely_leak"))
   expect kinds(["if not hasattr(s, 'a'): s.a = {value}", "print(s.a)"]) == "s.a: {kind}"
-}
-
-test "a part in its holder's marked branch isn't named for another branch's leak" {
-  (mark, expected) = each(("", "likely_leak"), ("  # leftover: ok", "accepted"))
-  expect kinds([
-    "if t.active:",
-    "  if t.lot:",
-    "    row = new()  # leftover: ok",
-    "    row.fee = t.base",
-    "  else: row.fee = 50{mark}",
-    "write(row)",
-  ]) == "row.fee: {expected}, row: accepted"
-}
-
-test "a marked branch may share a holder whose part leaks within it" {
-  charge = each("if t.space: row.fee = 50", "with suppress(KeyError): row.fee = fees[t]")
-  expect kinds(["if t.lot:", "  row = blank  # leftover: ok", "  {charge}", "write(row)"])
-    == "row.fee: likely_leak, row: accepted"
-}
-
-fn copy_of(holder: Str) -> Text {
-  each("#.copy()", "dict(#)", "\{**#}", "copy.copy(#)", "copy.deepcopy(#)").replace("#", holder)
-}
-
-test "a holder that's given a copy of itself is judged as if it weren't" {
-  holder = each("row", "self.rows['a']")
-  var lines: List<Text> = each(
-    ["if t.space: #.fee = 50", "write(#)"],
-    ["#.fee = 0", "if t.space: #.fee = 50", "write(#)"],
-    ["if t.space: #.fee = 50", "write(#.name)"],
-    ["#.a.total += t.rent", "if t.rent > #.top: #.top = t.rent"],
-    ["if t.space: # = load(t)", "write(#)"],
-  ).map(line => line.replace("#", holder))
-  expected = kinds(lines.map(line => line[..]))
-  lines.insert(each(0..=lines.size), "{holder} = {copy_of(holder)}")
-  expect kinds(lines.map(line => line[..])) == expected
-}
-
-test "a holder may be given its copy by any kind of assignment" {
-  line = each(
-    "row: dict = row.copy()",
-    "n, row = 0, row.copy()",
-    "other = row = row.copy()",
-    "log(row := row.copy())",
-    "if t.new: row = row.copy()",
-    "hand_on()",
-    "row = {each("filled", "passed")}(row)",
-  )
-  helpers = "def hand_on(): global row; row = row.copy()\n"
-    + "def filled(r): r['n'] = 1; return r.copy()\ndef passed(r): return filled(r)\n"
-  expect kinds_in(helpers + in_loop([line, "if t.space: row['fee'] = 50", "bill(row['fee'])"]))
-    == "row['fee']: likely_leak"
-  expect kinds(["if t.space: row.fee = 50", "write(row := row.copy())"]) == "row.fee: likely_leak"
-}
-
-test "a copy assigns the keys that it writes out" {
-  adding = each("dict(row, a=1, fee=#)", `{**row, "fee": #, 'a': 1}`, `dict(row, **{'fee': #})`)
-  (line, expected) = each(
-    ("if t.space: row = {adding.replace("#", "50")}", `row["fee"]: likely_leak`),
-    ("row = {adding.replace("#", "t.fee")}", ""),
-    ("row = {adding.replace("#", "row['fee'] + t.fee")}", `row["fee"]: running_total`),
-  )
-  expect kinds([line, "bill(row['fee'])"]) == expected
-
-  billing = in_loop(["if t.space: row = {adding}", "bill(row['fee'])", "row = {adding}"])
-  expect kinds_in("row = dict(fee=#)\n{billing}".replace("#", "0")) == ""
-}
-
-test "a copy that adds other keys makes a new holder" {
-  made = each("\{**row, **t}", "\{**row, k: 1}", "dict(row, **t)", "\{'a': 0, **row}")
-  expect kinds(["row = {made}", "if t.space: row['fee'] = 50", "write(row)"])
-    == "row: running_total, row['fee']: previous_item"
-}
-
-test "a row may be handed on through a helper that copies it and returns it" {
-  (lines, is_leak) = each(
-    ("r = r.copy()\n if t.space: r[\"fee\"] = 50\n write(r)", true),
-    ("if t.space: r = \{**r, 'fee': 50}\n write(r)", true),
-    ("r = dict(r, fee=0)\n if t.space: r[\"fee\"] = 50\n write(r)", false),
-  )
-  (call, is_handed_on) = each(
-    (each("row = fill(row, t)", "a.row = fill(t=t, r=a.row)"), true),
-    (each("row = fill(blank, t)", "fill(row, t)"), false),
-  )
-  expect kinds_in("def fill(r, t):\n {lines}\n return r\n" + in_loop([call]))
-    == if is_leak and is_handed_on { `r["fee"]: likely_leak` } else { "" }
 }

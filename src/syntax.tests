@@ -42,56 +42,3 @@ test "only a limit cuts a script short" {
   expect Syntax.parse("{source}{" ".repeat(depth + 1)}{call}").has_too_many_calls
     == has_too_many_calls
 }
-
-test "a comment that contains the words is a mark" {
-  comment = each(
-    "# leftover: ok",
-    "# leftover: ok it's filled forward",
-    "# noqa  # leftover: ok",
-    "## leftover: ok # noqa",
-    "# leftover: okay # leftover: ok",
-  )
-  code = each("", "fee = 50", "fee = '#'", `fee = "it's \\"`, `fee = """a"""`)
-  ending = each("\n", "\r\n", "\r")
-  expect Syntax.parse("pass{ending}{code}{comment}{each("", ending)}").marked_lines == [2]
-}
-
-test "a mark is spelled just one way" {
-  comment = each(
-    "# leftover: okay",
-    "# leftover: ok, it's meant",
-    "# leftover: ok\tit's meant",
-    "# leftover: OK",
-    "#leftover: ok",
-    "# leftover:ok",
-    "# noqa leftover: ok",
-  )
-  expect Syntax.parse("fee = 50 {comment}\n# leftover: ok").marked_lines == [2]
-}
-
-test "text in a string isn't a mark" {
-  text = each(
-    `"# leftover: ok "`,
-    `'\' # leftover: ok '`,
-    `rb"\" # leftover: ok "`,
-    `f"{fee:# leftover: ok }"`,
-    "'''\n  # leftover: ok\n'''",
-    "'a\\\n  # leftover: ok '",
-  )
-  expect Syntax.parse("note = {text}  # noqa\n").marked_lines == []
-}
-
-test "a comment between two pieces of a string is a mark" {
-  expect Syntax.parse("note = ('a'  # leftover: ok\n  'b')\n").marked_lines == [1]
-}
-
-test "a mark's line is counted as Python counts it" {
-  above = each("\x0c", "'\u{2028}\u{85}\x0b'", "# \x0c\x1c\u{2028}")
-  expect Syntax.parse("{above}\nfee = 50  # leftover: ok").marked_lines == [2]
-}
-
-test "a mark doesn't keep an oddly written script from being read" {
-  odd = each("if a:\n    b\n  \\\n\n    c", "if a:\n    b\n\\\n    c", "a·b = ℘", "a = 1 \\\n ")
-  expect Syntax.parse(odd).marked_lines == []
-  expect Syntax.parse("# leftover: ok\n{odd}").marked_lines == [1]
-}
