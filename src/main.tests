@@ -42,6 +42,21 @@ test "the parking fee" with scenarios {
   })
 }
 
+const readme: [u8] = embed "../README.md"
+
+test "README.md's examples print what it shows" with scenarios {
+  blocks = readme.utf8_lossy().split_text("```").map(block => "{block.cut('\n').1 else ""}")
+  marked = blocks.first_where(block => block.starts_with("for row in")) else panic("it has a mark")
+  with_scripts(() => {
+    write_file("examples/billing.py", billing)
+    write_file("rows.py", marked)
+    for path in ["examples", "rows.py"] {
+      printed = run_command(path).stdout
+      expect printed.starts_with(path) and blocks.has(printed)
+    }
+  })
+}
+
 test "values that are carried on purpose don't fail the run" with scenarios {
   with_scripts(() => {
     expect run_command("clean.py") == CommandResult { stdout: clean_report }

@@ -114,6 +114,40 @@ test "a fee that a helper resets, or sets for all who are billed, is no leak" wi
   })
 }
 
+test "a helper that's passed to a call reads the fee there" with scenarios {
+  with_scripts(() => {
+    write_file(
+      "a.py",
+      """
+        def amount(month):
+            return month.rent + fee
+        for t in tenants:
+            if t.space:
+                fee = 50
+            bill(t, t.months.apply(amount))
+
+        """,
+    )
+    stdout = """
+      a.py:5: likely leak: `fee` in the loop at line 3
+        assignment  line 5: fee = 50
+        branch      line 4: if t.space:
+        read        line 6: bill(t, t.months.apply(amount))
+        first pass
+          line 3: `tenants` gives an item
+          line 4: `t.space` is true
+          line 5: `fee` is assigned
+        next pass
+          line 3: `tenants` gives an item
+          line 4: `t.space` is false, which skips the assignment on line 5
+          line 6: `fee` is read, and still has the first pass's value
+      Checked 1 script: 1 likely leak, 0 values carried on purpose.
+
+      """
+    expect run_command("a.py") == CommandResult { exit_code: 1, stdout }
+  })
+}
+
 test "a comprehension is a loop" with scenarios {
   with_scripts(() => {
     write_file(
@@ -208,6 +242,43 @@ test "a helper may fill in the row that it's given" with scenarios {
           line 10: `tenants` gives an item
           line 3: `t.space` is false, which skips the assignment on line 4
           line 13: `row["parking"]` is read, and still has the first pass's value
+      Checked 1 script: 1 likely leak, 0 values carried on purpose.
+
+      """
+    expect run_command("a.py") == CommandResult { exit_code: 1, stdout }
+  })
+}
+
+test "a helper that copies its row and returns it hands the fee on" with scenarios {
+  with_scripts(() => {
+    write_file(
+      "a.py",
+      """
+        def fill(row, t):
+            row = dict(row)
+            if t.space:
+                row["fee"] = 50
+            return row
+        row = \{"fee": 0}
+        for t in tenants:
+            row = fill(row, t)
+            bill(t, row)
+
+        """,
+    )
+    stdout = """
+      a.py:4: likely leak: `row["fee"]` in the loop at line 7
+        assignment  line 4: row["fee"] = 50
+        branch      line 3: if t.space:
+        read        line 9: bill(t, row)
+        first pass
+          line 7: `tenants` gives an item
+          line 3: `t.space` is true
+          line 4: `row["fee"]` is assigned
+        next pass
+          line 7: `tenants` gives an item
+          line 3: `t.space` is false, which skips the assignment on line 4
+          line 9: `row["fee"]` is read, and still has the first pass's value
       Checked 1 script: 1 likely leak, 0 values carried on purpose.
 
       """

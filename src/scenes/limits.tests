@@ -58,6 +58,36 @@ test "a script that's cut short says so once, and still has its findings" with s
   })
 }
 
+test "five choices of a holder are too many to follow" with scenarios {
+  with_scripts(() => {
+    write_file(
+      "a.py",
+      """
+        for t in tenants:
+            row = forms
+            if t.has0:
+                row = row["kind0"]
+            if t.has1:
+                row = row["kind1"]
+            if t.has2:
+                row = row["kind2"]
+            if t.has3:
+                row = row["kind3"]
+            if t.has4:
+                row = row["kind4"]
+            row = row["blank"]
+            if t.space:
+                row["fee"] = 50
+            bill(t, row)
+
+        """,
+    )
+    stdout = "Checked 1 script: 0 likely leaks, 0 values carried on purpose.\n"
+    stderr = "leftover: a.py: too many shared holders to follow\n"
+    expect run_command("a.py") == CommandResult { exit_code: 2, stdout, stderr }
+  })
+}
+
 test "a fee that's left in a holder from a tree is never passed as clean" with scenarios {
   (depth, mark, exit_code, counts) = each(
     (4, "", 1, "1 likely leak, 1 value"),

@@ -2,6 +2,109 @@
 import server/scenarios { CommandResult, run_command, write_file }
 import ../main { with_scripts }
 
+test "an exception can skip the assignment" with scenarios {
+  with_scripts(() => {
+    write_file(
+      "a.py",
+      """
+        for t in tenants:
+            try:
+                fee = fees[t.unit]
+            except KeyError:
+                pass
+            bill(t, fee)
+
+        """,
+    )
+    stdout = """
+      a.py:3: likely leak: `fee` in the loop at line 1
+        assignment  line 3: fee = fees[t.unit]
+        branch      line 3: fee = fees[t.unit]
+        read        line 6: bill(t, fee)
+        first pass
+          line 1: `tenants` gives an item
+          line 3: `fee` is assigned
+        next pass
+          line 1: `tenants` gives an item
+          line 3: `fees[t.unit]` raises an exception, which skips the assignment on line 3
+          line 4: `KeyError` catches it
+          line 6: `fee` is read, and still has the first pass's value
+      Checked 1 script: 1 likely leak, 0 values carried on purpose.
+
+      """
+    expect run_command("a.py") == CommandResult { exit_code: 1, stdout }
+  })
+}
+
+test "a leak names the line that its value came from" with scenarios {
+  with_scripts(() => {
+    write_file(
+      "a.py",
+      """
+        for t in tenants:
+            if t.space:
+                fee = 50
+            bill(t, fee)
+            fee = t.pet_fee
+            bill(t, fee)
+
+        """,
+    )
+    stdout = """
+      a.py:3: likely leak: `fee` in the loop at line 1
+        assignment  line 3: fee = 50
+        branch      line 2: if t.space:
+        read        line 4: bill(t, fee)
+        value from  line 5: fee = t.pet_fee
+        first pass
+          line 1: `tenants` gives an item
+          line 5: `fee` is assigned
+        next pass
+          line 1: `tenants` gives an item
+          line 2: `t.space` is false, which skips the assignment on line 3
+          line 4: `fee` is read, and still has the first pass's value
+      Checked 1 script: 1 likely leak, 0 values carried on purpose.
+
+      """
+    expect run_command("a.py") == CommandResult { exit_code: 1, stdout }
+  })
+}
+
+test "nested loops tell a leak once, and a total for each of them" with scenarios {
+  with_scripts(() => {
+    write_file(
+      "a.py",
+      """
+        for b in buildings:
+            for t in b.tenants:
+                if t.space:
+                    fee = 50
+                total += fee
+
+        """,
+    )
+    stdout = """
+      a.py:5: running total: `total` in the loop at line 1, read on line 5
+      a.py:4: likely leak: `fee` in the loop at line 2
+        assignment  line 4: fee = 50
+        branch      line 3: if t.space:
+        read        line 5: total += fee
+        first pass
+          line 2: `b.tenants` gives an item
+          line 3: `t.space` is true
+          line 4: `fee` is assigned
+        next pass
+          line 2: `b.tenants` gives an item
+          line 3: `t.space` is false, which skips the assignment on line 4
+          line 5: `fee` is read, and still has the first pass's value
+      a.py:5: running total: `total` in the loop at line 2, read on line 5
+      Checked 1 script: 1 likely leak, 2 values carried on purpose.
+
+      """
+    expect run_command("a.py") == CommandResult { exit_code: 1, stdout }
+  })
+}
+
 test "a tenant with no spaces doesn't start an inner loop's total again" with scenarios {
   with_scripts(() => {
     write_file(
@@ -111,6 +214,54 @@ test "a total may be started again from a named zero" with scenarios {
   })
 }
 
+test "a default may be a zero, but a list that's filled in place isn't one" with scenarios {
+  with_scripts(() => {
+    write_file(
+      "default.py",
+      """
+        ZERO = Decimal("0.00")
+        def restart(start=ZERO):
+            global total
+            total = start
+        for t in tenants:
+            if t.new_building:
+                restart()
+            total += t.rent
+
+        """,
+    )
+    write_file(
+      "vips.py",
+      """
+        vips = []
+        for t in tenants:
+            if t.vip:
+                group = vips
+            group.append(t)
+
+        """,
+    )
+    stdout = """
+      default.py:8: running total: `total` in the loop at line 5, read on line 8
+      vips.py:4: likely leak: `group` in the loop at line 2
+        assignment  line 4: group = vips
+        branch      line 3: if t.vip:
+        read        line 5: group.append(t)
+        first pass
+          line 2: `tenants` gives an item
+          line 3: `t.vip` is true
+          line 4: `group` is assigned
+        next pass
+          line 2: `tenants` gives an item
+          line 3: `t.vip` is false, which skips the assignment on line 4
+          line 5: `group` is read, and still has the first pass's value
+      Checked 2 scripts: 1 likely leak, 1 value carried on purpose.
+
+      """
+    expect run_command("default.py vips.py") == CommandResult { exit_code: 1, stdout }
+  })
+}
+
 test "a best may be chosen by a saved condition, or by a call" with scenarios {
   with_scripts(() => {
     write_file(
@@ -177,5 +328,60 @@ test "a while loop's counter and a flag that's compared with True aren't leaks" 
 
       """
     expect run_command("header.py found.py") == CommandResult { stdout }
+  })
+}
+
+test "a path that can't be taken, or a key that may be reset, is no leak" with scenarios {
+  with_scripts(() => {
+    write_file(
+      "stop.py",
+      """
+        def stop(why):
+            raise SystemExit(why)
+        for t in tenants:
+            if t.space:
+                fee = 50
+            else:
+                stop("no space")
+            bill(t, fee)
+
+        """,
+    )
+    write_file(
+      "setting.py",
+      """
+        for t in tenants:
+            if monthly:
+                fee = t.fee
+            bill(t, fee)
+
+        """,
+    )
+    write_file(
+      "question.py",
+      """
+        for t in tenants:
+            if t.has_space():
+                fee = 50
+            if t.has_space():
+                bill(t, fee)
+
+        """,
+    )
+    write_file(
+      "key.py",
+      """
+        def reset(row, key):
+            row[key] = 0
+        for t in tenants:
+            reset(row, "fee")
+            if t.space:
+                row["fee"] = 50
+            bill(t, row)
+
+        """,
+    )
+    stdout = "Checked 4 scripts: 0 likely leaks, 0 values carried on purpose.\n"
+    expect run_command("stop.py setting.py question.py key.py") == CommandResult { stdout }
   })
 }
