@@ -161,6 +161,8 @@ class Translator:
                 return self.variable(node, self.scope.owner(node.id), node.id).form
             case ast.Constant():
                 return Form.constant(literal(node.value), bool(node.value))
+            case ast.Attribute():
+                return Form.attribute(self.expr(node.value, inner), node.attr)
             case ast.NamedExpr():
                 return self.walrus(node, inner)
             case ast.Call():
@@ -176,8 +178,6 @@ class Translator:
 
         parts = self.exprs(expressions_in(node), inner)
         match node:
-            case ast.Attribute():
-                return Form.attribute(*parts, node.attr)
             case ast.Subscript():
                 return Form.item(parts[0], as_key(node.slice, parts[1]))
             case ast.Compare():

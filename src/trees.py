@@ -34,12 +34,15 @@ def is_same(one, other):
     return moved(one, one.span) == moved(other, one.span)
 
 
-def check_depth(values, room):
+def check_depth(value, room):
     """Raises RecursionError if records and cases are nested more deeply than there's room for."""
-    for value in values:
-        if isinstance(value, list):
-            check_depth(value, room)
-        elif not isinstance(value, LEAVES):
-            if room == 0:
-                raise RecursionError
-            check_depth([getattr(value, field) for field in value.__match_args__], room - 1)
+    if isinstance(value, list):
+        for each in value:
+            if not isinstance(each, LEAVES):
+                check_depth(each, room)
+    elif room == 0:
+        raise RecursionError
+    else:
+        for field in value.__match_args__:
+            if not isinstance(inside := getattr(value, field), LEAVES):
+                check_depth(inside, room - 1)
