@@ -38,9 +38,8 @@ pub type Form =
   | own_copy(is_deep: Bool, entries: List<Entry>)  // of the very holder that it's assigned to
 
   // These say what the script's own functions do, and aren't written where they stand.
-  | reads(values: List<Expr>)
-  // One of the Script's usages is made of it.
-  | lent(holder: Expr, usage: Size, borrower: Borrower)
+  | reads(values: List<Expr>)  // They read each of these, and nothing is known of the result.
+  | lent(holder: Expr, usage: Size, borrower: Borrower)  // They make one of the Script's usages.
   | default(function: Expr, parameter: Text)  // It's kept as a field would be, but is always there.
   | passed_key(literal: Expr)  // It stands for the parameter in `row[k]`, so it picks out no part.
 

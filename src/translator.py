@@ -129,13 +129,16 @@ class Translator:
         return self.frame.name_of(self.scope.owner(name), name)
 
     def variable(self, node, owner, name):
+        return Expr(self.span(node), self.variable_form(node, owner, name))
+
+    def variable_form(self, node, owner, name):
         call = self.frame.call_of(owner)
         if call and name in call.stand_ins:
-            return moved(call.stand_ins[name], self.span(node))
-        variable = Expr(self.span(node), Form.variable(self.frame.name_of(owner, name)))
+            return moved(call.stand_ins[name].form, self.span(node))
+        form = Form.variable(self.frame.name_of(owner, name))
         if outline := self.script.possible_zeros.outlines.get((owner, name)):
-            self.frame.top.possible_zeros[variable.form.name] = PossibleZero(variable, outline)
-        return variable
+            self.frame.top.possible_zeros[form.name] = PossibleZero(Expr(self.span(node), form), outline)
+        return form
 
     def target(self, node, name):
         return Expr(self.span(node), Form.variable(self.name(name)))
@@ -158,7 +161,7 @@ class Translator:
                     return Form.variable(inner.of_comprehensions[node.id])
                 if not self.frame.caller and not self.scope.last_loop_line:
                     return Form.variable(node.id)
-                return self.variable(node, self.scope.owner(node.id), node.id).form
+                return self.variable_form(node, self.scope.owner(node.id), node.id)
             case ast.Constant():
                 return Form.constant(literal(node.value), bool(node.value))
             case ast.Attribute():

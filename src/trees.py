@@ -22,7 +22,7 @@ def constant(span, value):
 
 
 def moved(value, span):
-    """Copies an Expr, with all of its parts at another place in the script."""
+    """Copies an Expr or a Form, with all of its parts at another place in the script."""
     if isinstance(value, list):
         return [moved(each, span) for each in value]
     if isinstance(value, LEAVES):
